@@ -1,0 +1,78 @@
+// The trace styles, as a table of the forms that their lines take. A new style needs only new rows.
+
+must not panic
+
+import arrays
+
+pub type Style = cinder | basalt | quill
+
+pub type Role =
+  | begin  // opens a trace
+  | call   // names one call
+  | cause  // divides the calls of one error from those of the next in its chain
+  | end    // closes a trace
+
+// A line has a form if it starts with the form's pattern. There `_` stands for one or more spaces
+// or tabs, and `%` for one or more hex digits. The name of the call or the error comes next, and
+// runs up to `name_end` or the end of the line. A form with no `name_end` has no name.
+pub table Form | style: Style | role: Role | pattern: Str          | name_end: Str? {
+  cinder_begin | :cinder      | :begin     | "!! Unhandled_"       | " "
+  cinder_call  | :cinder      | :call      | "_at_"                | " ("
+  cinder_cause | :cinder      | :cause     | "!! Caused by_"       | " "
+  cinder_end   | :cinder      | :end       | "!! End of trace"     | none
+  basalt_begin | :basalt      | :begin     | "*** Fatal signal_"   | " "
+  basalt_call  | :basalt      | :call      | "#%_0x%_"             | " ("
+  basalt_cause | :basalt      | :cause     | "*** While handling_" | " "
+  basalt_end   | :basalt      | :end       | "*** Core dumped"     | none
+  quill_begin  | :quill       | :begin     | "Script backtrace:"   | none
+  quill_call   | :quill       | :call      | "_>_"                 | ", line "
+  quill_cause  | :quill       | :cause     | "Script raised_"      | " "
+  quill_end    | :quill       | :end       | "Script stopped by_"  | " "
+}
+
+// What a line of a trace says.
+pub data Token { form: Form, name: [u8] }
+
+const blanks = ascii_set(" \t")
+pub const hex_digits = ascii_set("0123456789abcdefABCDEF")
+const name_padding = ascii_set(" \t:")
+
+// Most of a log isn't part of any trace, and its first byte is usually enough to show that.
+const forms_by_first_byte: [List<Form>; 256] = arrays.filled_by(byte => {
+  Form.all.filter(form => can_start_with(form.pattern, u8(byte)))
+})
+
+fn can_start_with(pattern: [u8], byte: u8) -> Bool {
+  match_pattern(pattern.first_items(1), [byte]) is not none
+}
+
+// Returns none for ordinary output.
+pub fn tokenize(text: [u8]) -> Token? {
+  for form in forms_by_first_byte[try text.first()] {
+    rest = match_pattern(form.pattern, text) else continue
+    name_end = form.name_end else return Token { form, name: rest[..0] }
+    return Token { form, name: rest.cut_bytes(name_end).0.trim_end_chars(name_padding) }
+  }
+
+  none
+}
+
+// Returns what follows the pattern, if the text starts with it.
+fn match_pattern(pattern: [u8], text: [u8]) -> [u8]? {
+  from text
+
+  var at: Size = 0
+  for symbol in pattern {
+    if at >= text.size { return none }
+    next = match symbol {
+      '_' => text.skip(at, blanks)
+      '%' => text.skip(at, hex_digits)
+      else => at + Int(text[at] == symbol)
+    }
+
+    if next == at { return none }
+    at = next
+  }
+
+  text[at..]
+}

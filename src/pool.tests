@@ -1,0 +1,42 @@
+import random
+
+type SmallCapacity = Int where 1 <= it <= 6
+
+// A small pool has few buckets, so among a dozen names some always share one.
+test "a pool agrees with a plain list in order of use" (capacity: SmallCapacity, seed: u64) {
+  var pool = Pool(capacity), model = List<(Text, SlotId)>(), rng = random.new(seed)
+  for _ in 0..200 {
+    source = "s{rng.below(12)}"
+    if model.find_where(((name, _)) => name == source) is some(at) {
+      (_, id) = model.remove(at)
+      expect pool.find(source) == id and pool.source(id) == source.bytes
+      if rng.below(2) == 0 {
+        pool.release(id)
+      } else {
+        pool.mark_used(id)
+        model.push((source, id))
+      }
+    } else {
+      expect pool.find(source) is none
+      acquired = pool.acquire(source)
+      expect (acquired is none) == (model.size == capacity)
+      if acquired is some(id) {
+        expect id < capacity and model.all(((_, other)) => other != id)
+        model.push((source, id))
+      }
+    }
+
+    expect pool.least_recently_used() == model.first().map(((_, id)) => id)
+  }
+}
+
+test "sources that share a bucket get slots of their own" {
+  var pool = Pool(3)
+  names = List.filled_by(200, n => "s{n}").filter(name => pool.bucket_of(name) == 0)
+  ids = names[..3].map(name => pool.acquire(name) else panic("the pool has room"))
+  released = each(0..3)
+  pool.release(ids[released])
+  for n in 0..3 {
+    expect pool.find(names[n]) == if n == released { none } else { ids[n] }
+  }
+}

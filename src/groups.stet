@@ -1,0 +1,51 @@
+// The distinct crashes, and how often each was seen.
+
+import ./styles { Style }
+import ./trace { Trace }
+
+pub type Ending =
+  | whole       // its closing line was read
+  | pool_limit  // its slot was needed for another source
+  | next_trace  // its source began another trace
+  | end_of_log
+
+pub data Group {
+  fingerprint: u64,
+  is_complete: Bool,
+  style: Style,
+  first_line: Int,  // of the first trace to join the group
+  source: List<u8>,
+  counts: [Int; Ending.all.size] = [0; Ending.all.size],
+}
+
+pub fn Group.count(self) -> Int { @counts.sum() }
+
+pub fn Group.count_of(self, ending: Ending) -> Int { @counts[Int(ending)] }
+
+// Traces that were cut short are grouped apart from whole ones, since their missing lines could
+// have been anything.
+pub type Groups { by_key: Map<(u64, Bool), Group> = Map() }
+
+pub fn Groups.new() -> Groups { Groups {} }
+
+pub fn Groups.record(edit self, trace: Trace, source: [u8], ending: Ending) {
+  fingerprint = trace.fingerprint.value()
+  is_complete = ending == :whole
+  edit group = @by_key.get_or_insert_by((fingerprint, is_complete), () => Group {
+    fingerprint,
+    is_complete,
+    style: trace.style,
+    first_line: trace.first_line,
+    source,
+  })
+
+  group.counts[Int(ending)] += 1
+}
+
+// Whole crashes come first, then the commonest, and then the earliest.
+pub fn Groups.ranked(take self) -> List<Group> {
+  var groups = List<Group>()
+  for (_, group) in (take @by_key).into_list() { groups.push(group) }
+  groups.sort_by(group => (not group.is_complete, -group.count(), group.first_line))
+  groups
+}

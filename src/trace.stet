@@ -1,0 +1,50 @@
+// One source's recognizer: what each line does to it, and the trace that it has read so far.
+
+import ./fingerprint { Fingerprint }
+import ./styles { Role, Style, Token }
+
+// What a source is in the middle of, compared with the style of the line that it has just written.
+pub type State = idle | in_same_style | in_other_style
+
+pub type Action =
+  | start
+  | restart  // the open trace will never be finished
+  | extend
+  | finish
+  | skip  // the line belongs to no open trace
+
+// Only a first line starts a trace, so the rest of one that was cut short can't pass for a new one.
+pub table next_action(state: State, role: Role) -> Action {
+  :idle          | :begin          => :start
+  _              | :begin          => :restart
+  :in_same_style | :call or :cause => :extend
+  :in_same_style | :end            => :finish
+  _              | _               => :skip
+}
+
+pub type Trace {
+  pub readonly style: Style = :cinder,
+  pub readonly first_line: Int = 0,  // its number in the log
+  pub readonly fingerprint: Fingerprint = Fingerprint(),
+}
+
+pub fn Trace.new() -> Trace { Trace {} }
+
+pub fn Trace.state_for(self, style: Style) -> State {
+  if style == @style { :in_same_style } else { :in_other_style }
+}
+
+// Forgets the trace that was here, to read another.
+pub fn Trace.reset(edit self, style: Style, first_line: Int) {
+  @style = style
+  @first_line = first_line
+  @fingerprint = Fingerprint()
+}
+
+pub fn Trace.add(edit self, token: Token) {
+  if token.form.role == :call {
+    _ = @fingerprint.add_call(token.name)
+  } else {
+    @fingerprint.add_heading(token)
+  }
+}

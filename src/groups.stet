@@ -14,7 +14,7 @@ pub data Group {
   is_complete: Bool,
   style: Style,
   first_line: Int,  // of the first trace to join the group
-  source: List<u8>,
+  example: Text,    // that trace, shortened
   counts: [Int; Ending.all.size] = [0; Ending.all.size],
 }
 
@@ -36,7 +36,7 @@ pub fn Groups.record(edit self, trace: Trace, source: [u8], ending: Ending) {
     is_complete,
     style: trace.style,
     first_line: trace.first_line,
-    source,
+    example: trace.excerpt.render(source, trace.first_line),
   })
 
   group.counts[Int(ending)] += 1

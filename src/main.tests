@@ -21,10 +21,16 @@ test "a log is read from a file or from standard input" with scenarios {
     skipped 1 line with no source
 
     crash 5049f3367dfe7551 (cinder), seen 1 time
-      example from [eu-1], line 1
+      example from [eu-1], line 1, at 08:00:01:
+        !! Unhandled NullTarget: unit 4411
+          at Turret.aim (turret.cn:88)
+        !! End of trace
 
     crash 8fb5066592b1a77e (basalt), seen 1 time
-      example from [us-2], line 2
+      example from [us-2], line 2, at 08:00:01:
+        *** Fatal signal SIGSEGV at 0x18
+        #0 0x7f3a Body::step+0x4c (libphys.so)
+        *** Core dumped
 
     """
   with_tool(() => {
@@ -42,11 +48,15 @@ test "a trace that the pool cuts short is marked incomplete" with scenarios {
     skipped 2 trace lines outside any open trace
 
     crash 8fb5066592b1a77e (basalt), seen 1 time
-      example from [us-2], line 2
+      example from [us-2], line 2, at 08:00:01:
+        *** Fatal signal SIGSEGV at 0x18
+        #0 0x7f3a Body::step+0x4c (libphys.so)
+        *** Core dumped
 
     incomplete 63d742676131918e (cinder), seen 1 time
       1 cut short by the pool's limit
-      example from [eu-1], line 1
+      example from [eu-1], line 1, at 08:00:01:
+        !! Unhandled NullTarget: unit 4411
 
     """
   with_tool(() => {

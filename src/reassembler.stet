@@ -1,7 +1,7 @@
 // Hands each line of the log to its source's recognizer, and collects the traces that come out.
 
 import ./groups { Ending, Group, Groups }
-import ./log_line
+import ./log_line { Line }
 import ./pool { Capacity, Pool, SlotId }
 import ./styles { Token }
 import ./trace { State, Trace, next_action }
@@ -38,17 +38,17 @@ pub fn Reassembler.add_line(edit self, raw: [u8]) {
   state: State = if slot is some(id) { @traces[id].state_for(token.form.style) } else { :idle }
   match (next_action(state, token.form.role), slot) {
     (:skip, _) => @lines.stray += 1
-    (:start, _) => @start(line.source, token)
+    (:start, _) => @start(line, token)
     (:restart, some(id)) => {
       @close(id, :next_trace)
-      @start(line.source, token)
+      @start(line, token)
     }
     (:extend, some(id)) => {
-      @traces[id].add(token)
+      @traces[id].add(line, token)
       @pool.mark_used(id)
     }
     (:finish, some(id)) => {
-      @traces[id].add(token)
+      @traces[id].add(line, token)
       @close(id, :whole)
     }
     (_, none) => panic("an idle source can only start a trace")
@@ -60,14 +60,14 @@ pub fn Reassembler.finish(take self) -> Findings {
   Findings { lines: @lines, groups: (take @groups).ranked() }
 }
 
-fn Reassembler.start(edit self, source: [u8], token: Token) {
-  id = @pool.acquire(source) else {
+fn Reassembler.start(edit self, line: Line, token: Token) {
+  id = @pool.acquire(line.source) else {
     @close(@pool.least_recently_used() else panic("a full pool has lent a slot"), :pool_limit)
-    @pool.acquire(source) else panic("a slot was just released")
+    @pool.acquire(line.source) else panic("a slot was just released")
   }
 
-  @traces[id].reset(token.form.style, first_line: @lines.all)
-  @traces[id].add(token)
+  @traces[id].reset(token.form.style, first_line: @lines.all, time: line.time)
+  @traces[id].add(line, token)
 }
 
 fn Reassembler.close(edit self, id: SlotId, ending: Ending) {

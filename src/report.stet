@@ -1,6 +1,5 @@
 // Words the findings for a terminal.
 
-import printf
 import ./groups { Ending, Group }
 import ./reassembler { Findings }
 
@@ -52,9 +51,5 @@ fn describe(group: Group) -> Text {
     if count > 0 and explain(ending) is some(why) { text.add("  {count.with_commas()} {why}\n") }
   }
 
-  text.add("  example from [{printable(group.source)}], line {group.first_line}\n")
-  text
+  text + group.example
 }
-
-// Everything that's quoted from the log has to go through this.
-fn printable(bytes: [u8]) -> Text { printf.replace_control_chars(bytes.utf8_lossy()) }

@@ -1,6 +1,8 @@
 // One source's recognizer: what each line does to it, and the trace that it has read so far.
 
+import ./excerpt { Excerpt }
 import ./fingerprint { Fingerprint }
+import ./log_line { Line }
 import ./styles { Role, Style, Token }
 
 // What a source is in the middle of, compared with the style of the line that it has just written.
@@ -26,6 +28,7 @@ pub type Trace {
   pub readonly style: Style = :cinder,
   pub readonly first_line: Int = 0,  // its number in the log
   pub readonly fingerprint: Fingerprint = Fingerprint(),
+  pub readonly excerpt: Excerpt = Excerpt(),
 }
 
 pub fn Trace.new() -> Trace { Trace {} }
@@ -35,16 +38,19 @@ pub fn Trace.state_for(self, style: Style) -> State {
 }
 
 // Forgets the trace that was here, to read another.
-pub fn Trace.reset(edit self, style: Style, first_line: Int) {
+pub fn Trace.reset(edit self, style: Style, first_line: Int, time: [u8]) {
   @style = style
   @first_line = first_line
   @fingerprint = Fingerprint()
+  @excerpt.reset(time)
 }
 
-pub fn Trace.add(edit self, token: Token) {
+pub fn Trace.add(edit self, line: Line, token: Token) {
   if token.form.role == :call {
-    _ = @fingerprint.add_call(token.name)
+    is_repeat = @fingerprint.add_call(token.name)
+    @excerpt.add_call(line.text, is_repeat)
   } else {
     @fingerprint.add_heading(token)
+    @excerpt.add_heading(line.text)
   }
 }

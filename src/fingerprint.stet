@@ -6,26 +6,72 @@ import splitmix
 import xxh
 import ./styles { Token }
 
-pub type Fingerprint { hash: u64 = 0, last_call: u64? = none }
+// The most calls that a cycle of mutual recursion can have, and still be folded.
+const max_cycle = 8
+
+// Finding a cycle takes two turns of it. The rest is slack, so that folding an inner cycle leaves
+// enough calls to find an outer one.
+const window_size = 4 * max_cycle
+
+type WindowCount = Int where 0 <= it <= window_size
+
+// The latest calls wait in a window, since they may yet turn out to be a repeat.
+pub type Fingerprint {
+  settled: u64 = 0,  // the hash of all that came before the window
+  window: [u64; window_size] = [0; window_size],
+  count: WindowCount = 0,
+}
 
 pub fn Fingerprint.new() -> Fingerprint { Fingerprint {} }
 
 // Returns true if the call only repeats the one before it.
 pub fn Fingerprint.add_call(edit self, name: [u8]) -> Bool {
   call = hash_name(name)
-  if @last_call == call { return true }
-  @hash = absorb(@hash, call)
-  @last_call = call
+  if @count > 0 and @window[@count - 1] == call { return true }
+  if @count == window_size { @settle(max_cycle) }
+  @window[@count] = call
+  @count += 1
+  @count -= repeated_length(@window[..@count])
   false
 }
 
 // Adds a line that isn't a call. Recursion is never folded across one.
 pub fn Fingerprint.add_heading(edit self, heading: Token) {
-  @hash = absorb(absorb(@hash, xxh.xxh64(heading.form.name)), hash_name(heading.name))
-  @last_call = none
+  @settled = absorb(absorb(@value(), xxh.xxh64(heading.form.name)), hash_name(heading.name))
+  @count = 0
 }
 
-pub fn Fingerprint.value(self) -> u64 { @hash }
+pub fn Fingerprint.value(self) -> u64 { absorb_all(@settled, @window[..@count]) }
+
+// Moves the oldest calls out of the window, which leaves the value as it was.
+fn Fingerprint.settle(edit self, oldest: Size) {
+  require oldest <= @count
+
+  @settled = absorb_all(@settled, @window[..oldest])
+  @window.copy_items(oldest, 0, @count - oldest)
+  @count -= oldest
+}
+
+// If the calls end with two turns of a cycle, returns the length of one. Otherwise returns 0.
+fn repeated_length(calls: [u64]) -> Size {
+  end = calls.size
+  for length in 2..=min(max_cycle, end / 2) {
+    turn = end - length
+
+    // The first test is only a shortcut.
+    if calls[end - 1] == calls[turn - 1] and calls[turn..] == calls[turn - length..turn] {
+      return length
+    }
+  }
+
+  0
+}
+
+fn absorb_all(start: u64, words: [u64]) -> u64 {
+  var hash = start
+  for word in words { hash = absorb(hash, word) }
+  hash
+}
 
 fn absorb(hash: u64, word: u64) -> u64 { splitmix.mix((hash +% splitmix.increment) ^ word) }
 

@@ -36,10 +36,37 @@ test "a call that repeats itself counts once" (depth: u8) {
   expect is_same("a b c", "a b {"b+0x8 ".repeat(depth)} c")
 }
 
+fn calls(prefix: Str, count: Size) -> Text { List.filled_by(count, n => "{prefix}{n} ").join("") }
+
+test "a cycle of up to eight calls counts once, wherever it falls in the window" {
+  before = calls("before", each(0..40))
+  for length in 2..=9 {
+    cycle = calls("turn", length)
+    for depth in [2, 3, 11] {
+      is_folded = is_same("{before} {cycle} main", "{before} {cycle.repeat(depth)} main")
+      expect is_folded == (length <= 8)
+    }
+  }
+}
+
+test "recursion inside a cycle is folded too" {
+  before = calls("before", each(0..40))
+  expect is_same("{before} a b c", "{before} a b b c a a b c c c")
+  expect is_same("{before} a b c d e f g h i", "{before} a b c d e f g h a b c d e f g f g h i")
+}
+
+test "a call still matters once it has left the window" {
+  deep = calls("f", 100)
+  expect not is_same(deep, deep.replace("f{each(0..100)} ", "other "))
+}
+
 test "the calls, their order and their causes all matter" {
   expect not is_same("a b", "b a")
   expect not is_same("a b", "ab")
   expect not is_same("a b a c", "a b c")
+  expect not is_same("a b a", "a b")
+  expect not is_same("a b c a d c", "a b c")
+  expect not is_same("a b !X a b", "a b !X")
   expect not is_same("a b", "a !b")
   expect not is_same("a !X b", "a !Y b")
   expect not is_same("a !X b c", "a b !X c")

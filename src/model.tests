@@ -1,0 +1,128 @@
+// Compares the real thing with a slow, plain model on random logs. The model is told what each line
+// means, keeps every trace whole, and uses no hashes.
+import random
+import ./groups
+import ./reassembler { Reassembler }
+
+type Dialect = cinder | basalt | quill
+type Meaning = begin | call | cause | end | chatter
+data Event { source: Text, dialect: Dialect, meaning: Meaning, name: Text }
+
+table template(dialect: Dialect, meaning: Meaning) -> Str {
+  :cinder | :begin   => "!! Unhandled NAME: TAG"
+  :cinder | :call    => "  at NAME (TAG)"
+  :cinder | :cause   => "!! Caused by NAME: TAG"
+  :cinder | :end     => "!! End of trace TAG"
+  :basalt | :begin   => "*** Fatal signal NAME TAG"
+  :basalt | :call    => "#12 0x4f NAME (TAG)"
+  :basalt | :cause   => "*** While handling NAME TAG"
+  :basalt | :end     => "*** Core dumped TAG"
+  :quill  | :begin   => "Script backtrace: TAG"
+  :quill  | :call    => "  > NAME, line TAG"
+  :quill  | :cause   => "Script raised NAME: TAG"
+  :quill  | :end     => "Script stopped by NAME: TAG"
+  _       | :chatter => "NAME joined TAG"
+}
+
+fn Event.template(self) -> Str { template(@dialect, @meaning) }
+
+// Each line gets a time and an address of its own, and a tag that says whose it is.
+fn Event.line(self, number: Int) -> Text {
+  name = "{@name}@0x{number.hex(1)}"
+  "10:{number} [{@source}] {@template().replace("NAME", name).replace("TAG", "<{@source}>")}"
+}
+
+fn random_events(seed: u64) -> List<Event> {
+  var rng = random.new(seed)
+  call_weight = rng.below(12)
+  List.filled_by(150, _ => {
+    source = rng.below(4)
+    dialect = Dialect.all[if rng.below(10) == 0 { rng.below(3) } else { source % 3 }]
+    meaning = Meaning.all.get(rng.below(5 + call_weight)) else :call
+    Event { source: "s{source}", dialect, meaning, name: "f{rng.below(3)}" }
+  })
+}
+
+data Reading { source: Text, dialect: Dialect, first_line: Int, steps: List<Text> }
+data Crash { first: Reading, is_complete: Bool, endings: List<Str> }
+
+// `open` is in order of each trace's latest line.
+type Model { capacity: Int, open: List<Reading> = [], crashes: List<Crash> = [], stray: Int = 0 }
+
+fn Reading.add(edit self, event: Event) {
+  name = if event.template().contains("NAME") { event.name } else { "" }
+  @steps.push("{event.dialect.name} {event.meaning.name} {name}")
+  for length in 1..=min(8, @steps.size / 2) {
+    turn = copy @steps.last_items(length)
+    if turn.all(step => step.contains(" call ")) and @steps.ends_with(turn + turn) {
+      @steps.truncate(@steps.size - length)
+      return
+    }
+  }
+}
+
+fn Model.close(edit self, take reading: Reading, ending: Literal) {
+  is_complete = ending == "whole"
+  for edit crash in @crashes {
+    if crash.first.steps == reading.steps and crash.is_complete == is_complete {
+      crash.endings.push(ending)
+      return
+    }
+  }
+
+  @crashes.push(Crash { first: reading, is_complete, endings: [ending] })
+}
+
+fn Model.add(edit self, event: Event, number: Int) {
+  if event.meaning == :chatter { return }
+  own = @open.find_where(reading => reading.source == event.source)
+  if event.meaning == :begin {
+    if own is some(at) { @close(@open.remove(at), "next_trace") }
+    if @open.size == @capacity { @close(@open.remove(0), "pool_limit") }
+    var reading = Reading {
+      source: event.source,
+      dialect: event.dialect,
+      first_line: number,
+      steps: [],
+    }
+
+    reading.add(event)
+    @open.push(reading)
+  } else if own is some(at) and @open[at].dialect == event.dialect {
+    var reading = @open.remove(at)
+    reading.add(event)
+    if event.meaning == :end { @close(reading, "whole") } else { @open.push(reading) }
+  } else {
+    @stray += 1
+  }
+}
+
+type SmallCapacity = Int where 1 <= it <= 4
+
+test "the groups are those of a plain model" (seed: u64, capacity: SmallCapacity) {
+  var real = Reassembler(capacity), model = Model { capacity }
+  for at, event in random_events(seed) {
+    real.add_line(event.line(at + 1))
+    model.add(event, at + 1)
+  }
+
+  while not model.open.is_empty() { model.close(model.open.remove(0), "end_of_log") }
+  crashes = model.crashes.sorted_by(crash => {
+    (not crash.is_complete, -crash.endings.size, crash.first.first_line)
+  })
+
+  findings = real.finish()
+  expect findings.lines.stray == model.stray and findings.groups.size == crashes.size
+  for at, group in findings.groups {
+    Crash { first, is_complete, endings } = crashes[at]
+    expect group.is_complete == is_complete and group.style.name == first.dialect.name
+    for ending in groups.Ending.all {
+      expect group.count_of(ending) == endings.count(name => name == ending.name)
+    }
+
+    lines = group.example.lines()
+    number = first.first_line
+    expect lines[0] == "  example from [{first.source}], line {number}, at 10:{number}:"
+    expect lines[1..].all(quote => quote.contains("<{first.source}>") or quote.contains(" more ca"))
+  }
+}

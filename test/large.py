@@ -1,0 +1,94 @@
+#!/usr/bin/env python3
+"""Runs the built program on large logs whose answers are known from how they were made."""
+import collections
+import os
+import random
+import re
+import subprocess
+
+
+def run(log, *options):
+    return subprocess.run(
+        [os.environ["PROGRAM"], *options], input=log, stdout=subprocess.PIPE, check=True
+    ).stdout.decode()
+
+
+def trace(crash, rng):
+    """The lines of one occurrence of a crash, with its own addresses and depth."""
+    names = [f"combat.Turret{crash}.aim", *["world.Tree.walk"] * rng.randint(1, 9)]
+    names += ["vm.eval", "vm.apply"] * rng.randint(1, 4) + ["server.Loop.tick", "main"]
+    address = rng.getrandbits(47)
+    if crash % 3 == 0:
+        calls = [f"  at {name} (game.cn:88)" for name in names]
+        return [f"!! Unhandled Fault: at {address:#x}", *calls, "!! Caused by Timeout", *calls,
+                "!! End of trace"]
+    if crash % 3 == 1:
+        calls = [f"#{n} {address + n:#x} {name}+{n:#x} (game.so)" for n, name in enumerate(names)]
+        return [f"*** Fatal signal SIGSEGV at {address:#x}", *calls, "*** Core dumped"]
+    calls = [f"  > {name}@{address:#x}, line 12" for name in reversed(names)]
+    return ["Script backtrace:", *calls, "Script stopped by NilIndex: no door"]
+
+
+def busy_log(line_count, source_count, chatter_share):
+    """Returns a shuffled log, and how often each crash is in it."""
+    rng = random.Random(1)
+    lines, counts, unwritten = [], collections.Counter(), collections.defaultdict(list)
+
+    def write(source, text):
+        lines.append(f"2027-01-07T08:12:{len(lines) % 60:02}.123Z [eu-match-{source}] {text}\n")
+
+    while len(lines) < line_count:
+        source = rng.randrange(source_count)
+        if rng.random() < chatter_share:
+            write(source, f"player {rng.randrange(9999)} picked up an item in sector 7")
+            continue
+        if not unwritten[source]:
+            crash = int(rng.expovariate(0.02))
+            counts[crash] += 1
+            unwritten[source] = trace(crash, rng)[::-1]
+        write(source, unwritten[source].pop())
+
+    for source, rest in unwritten.items():
+        for text in reversed(rest):
+            write(source, text)
+    return "".join(lines).encode(), counts
+
+
+def counts_of(label, report):
+    found = re.findall(rf"^{label} \w+ \(\w+\), seen ([\d,]+) time", report, re.MULTILINE)
+    return [int(count.replace(",", "")) for count in found]
+
+
+def check_busy_log():
+    log, counts = busy_log(1_000_000, 1000, chatter_share=0.3)
+    report = run(log)
+    assert counts_of("crash", report) == sorted(counts.values(), reverse=True)
+    assert counts_of("incomplete", report) == []
+
+    # A pool that's too small loses no trace from the count, and invents no crash.
+    squeezed = run(log, "--pool", "900")
+    whole, cut = sum(counts_of("crash", squeezed)), sum(counts_of("incomplete", squeezed))
+    assert whole > 0 and cut > 0 and whole + cut == sum(counts.values())
+    fingerprints = re.compile(r"^crash (\w+)", re.MULTILINE)
+    assert set(fingerprints.findall(squeezed)) <= set(fingerprints.findall(report))
+
+
+def check_largest_pool():
+    log = b"".join(b"[%d] !! Unhandled X\n" % source for source in range(1_000_001))
+    report = run(log, "--pool", "1000000")
+    assert "  1 cut short by the pool's limit\n  1,000,000 cut short by the end" in report
+
+
+def check_deep_trace_and_long_line():
+    log = b"[a] !! Unhandled Overflow: " + b"x" * 50_000_000 + b"\n"
+    log += b"[a]  at ping\n[a]  at pong\n" * 1_000_000 + b"[a] !! End of trace\n"
+    log += b"[b] !! Unhandled Overflow\n[b]  at ping\n[b]  at pong\n[b] !! End of trace\n"
+    report = run(log)
+    assert counts_of("crash", report) == [2]
+    assert "... 1,999,994 more calls" in report and len(report) < 1000
+
+
+if __name__ == "__main__":
+    check_busy_log()
+    check_largest_pool()
+    check_deep_trace_and_long_line()

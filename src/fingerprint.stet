@@ -26,6 +26,10 @@ pub fn Fingerprint.new() -> Fingerprint { Fingerprint {} }
 
 // Returns true if the call only repeats the one before it.
 pub fn Fingerprint.add_call(edit self, name: [u8]) -> Bool {
+  // Together these say that making a call again, any number of times, changes nothing.
+  claim @count > 0 and @window[@count - 1] == hash_name(name)
+  claim if old (@count > 0 and @window[@count - 1] == hash_name(name)) { identical(self, old self) }
+
   call = hash_name(name)
   if @count > 0 and @window[@count - 1] == call { return true }
   if @count == window_size { @settle(max_cycle) }
@@ -54,6 +58,10 @@ fn Fingerprint.settle(edit self, oldest: Size) {
 
 // If the calls end with two turns of a cycle, returns the length of one. Otherwise returns 0.
 fn repeated_length(calls: [u64]) -> Size {
+  // Only calls that repeat the ones just before them are ever folded away.
+  claim 2 * result <= calls.size
+  claim calls.last_items(result) == calls[..calls.size - result].last_items(result)
+
   end = calls.size
   for length in 2..=min(max_cycle, end / 2) {
     turn = end - length

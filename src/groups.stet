@@ -25,10 +25,28 @@ pub fn Group.count_of(self, ending: Ending) -> Int { @counts[Int(ending)] }
 // Traces that were cut short are grouped apart from whole ones, since their missing lines could
 // have been anything.
 pub type Groups { by_key: Map<(u64, Bool), Group> = Map() }
+  // No group mixes whole traces with incomplete ones, or is labeled as the wrong kind.
+  claim every key, group in @by_key { key.1 == group.is_complete }
+  claim every _, group in @by_key {
+    every ending: Ending {
+      if (ending == :whole) != group.is_complete { group.count_of(ending) == 0 }
+    }
+  }
 
 pub fn Groups.new() -> Groups { Groups {} }
 
+spec fn Groups.tally(self, hash: u64, ending: Ending) -> Int {
+  if @by_key.get((hash, ending == :whole)) is some(group) { group.count_of(ending) } else { 0 }
+}
+
 pub fn Groups.record(edit self, trace: Trace, source: [u8], ending: Ending) {
+  // The trace is counted once, in the group for its fingerprint, and no other count changes.
+  claim every hash: u64, counted: Ending {
+    @tally(hash, counted)
+      == (old self).tally(hash, counted)
+        + Int(hash == trace.fingerprint.value() and counted == ending)
+  }
+
   fingerprint = trace.fingerprint.value()
   is_complete = ending == :whole
   edit group = @by_key.get_or_insert_by((fingerprint, is_complete), () => Group {

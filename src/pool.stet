@@ -31,7 +31,12 @@ pub fn Pool.new(capacity: Capacity) -> Pool {
 
 pub fn Pool.source(self, id: SlotId) -> [u8] { @slots[id].source }
 
+// The source that each slot was last lent to.
+pub spec fn Pool.sources(self) -> [List<u8>] { @slots.map(slot => slot.source) }
+
 pub fn Pool.find(self, source: [u8]) -> SlotId? {
+  claim if result is some(id) { @sources().get(id) == source }
+
   var id = try @buckets[@bucket_of(source)]
   while @slots[id].source != source { id = try @slots[id].next }
   id
@@ -39,6 +44,13 @@ pub fn Pool.find(self, source: [u8]) -> SlotId? {
 
 // Lends a slot to a source that has none. Returns none if the pool is full.
 pub fn Pool.acquire(edit self, source: [u8]) -> SlotId? {
+  claim if result is none { @sources() == old @sources() }
+  claim if result is some(id) {
+    @sources().get(id) == source and every other in 0..(old @sources()).size {
+      other == id or @sources().get(other) == (old @sources()).get(other)
+    }
+  }
+
   id = try @first_free
   bucket = @bucket_of(source)
   edit slot = @slots[id]
@@ -52,6 +64,8 @@ pub fn Pool.acquire(edit self, source: [u8]) -> SlotId? {
 }
 
 pub fn Pool.release(edit self, id: SlotId) {
+  claim @sources() == old @sources()
+
   @unlink(id)
   next = replace(edit @slots[id].next, @first_free)
   @first_free = id
@@ -68,6 +82,8 @@ pub fn Pool.release(edit self, id: SlotId) {
 }
 
 pub fn Pool.mark_used(edit self, id: SlotId) {
+  claim @sources() == old @sources()
+
   @unlink(id)
   @link_as_newest(id)
 }

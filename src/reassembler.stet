@@ -21,12 +21,19 @@ pub type Reassembler {
   groups: Groups = Groups(),
   lines: LineCounts = LineCounts {},
 }
+  // Lines from different sources never end up in one trace.
+  claim every id, trace in @traces {
+    every writer in trace.writers { @pool.sources().get(id) == writer }
+  }
 
 pub fn Reassembler.new(capacity: Capacity) -> Reassembler {
   Reassembler { pool: Pool(capacity), traces: List.filled(capacity, Trace()) }
 }
 
 pub fn Reassembler.add_line(edit self, raw: [u8]) {
+  // A trace is counted as whole on a closing line, and as incomplete on any other.
+  claim before Groups.record(_, _, _, ending) { (ending == :whole) == is_closing_line(raw) }
+
   @lines.all += 1
   line = log_line.parse(raw) else {
     @lines.untagged += 1
@@ -55,12 +62,23 @@ pub fn Reassembler.add_line(edit self, raw: [u8]) {
   }
 }
 
+spec fn is_closing_line(raw: [u8]) -> Bool {
+  log_line.parse(raw) is some(line)
+    and styles.tokenize(line.text) is some(token)
+    and token.form.role == :end
+}
+
 pub fn Reassembler.finish(take self) -> Findings {
+  claim before Groups.record(_, _, _, ending) { ending == :end_of_log }
+
   while @pool.least_recently_used() is some(id) { @close(id, :end_of_log) }
   Findings { lines: @lines, groups: (take @groups).ranked() }
 }
 
 fn Reassembler.start(edit self, line: Line, token: Token) {
+  // No trace loses its slot without being marked as cut short by the pool's limit.
+  claim before Pool.release(_, _) { Groups.record(ending: :pool_limit) returned _ }
+
   id = @pool.acquire(line.source) else {
     @close(@pool.least_recently_used() else panic("a full pool has lent a slot"), :pool_limit)
     @pool.acquire(line.source) else panic("a slot was just released")
@@ -71,6 +89,8 @@ fn Reassembler.start(edit self, line: Line, token: Token) {
 }
 
 fn Reassembler.close(edit self, id: SlotId, ending: Ending) {
+  claim @pool.sources() == old @pool.sources() and identical(@traces, old @traces)
+
   @groups.record(@traces[id], @pool.source(id), ending)
   @pool.release(id)
 }

@@ -29,6 +29,7 @@ pub type Trace {
   pub readonly first_line: Int = 0,  // its number in the log
   pub readonly fingerprint: Fingerprint = Fingerprint(),
   pub readonly excerpt: Excerpt = Excerpt(),
+  pub readonly writers: ProofOnly<List<List<u8>>> = proof_only([]),  // the source of each line
 }
 
 pub fn Trace.new() -> Trace { Trace {} }
@@ -43,9 +44,13 @@ pub fn Trace.reset(edit self, style: Style, first_line: Int, time: [u8]) {
   @first_line = first_line
   @fingerprint = Fingerprint()
   @excerpt.reset(time)
+  @writers = proof_only([])
 }
 
 pub fn Trace.add(edit self, line: Line, token: Token) {
+  claim @writers == old @writers + [line.source]
+
+  @writers = proof_only(@writers + [line.source])
   if token.form.role == :call {
     is_repeat = @fingerprint.add_call(token.name)
     @excerpt.add_call(line.text, is_repeat)

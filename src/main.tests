@@ -64,6 +64,16 @@ test "a trace that the pool cuts short is marked incomplete" with scenarios {
   })
 }
 
+const demo_log: [u8] = embed "../demo/servers.log"
+const demo_report: [u8] = embed "../demo/report.txt"
+
+// The demo has every form of line, so it's also what the damaged logs are made from.
+test "the demo's report is as shown" with scenarios {
+  with_tool(() => {
+    expect run_command("", input: demo_log) == CommandResult { stdout: demo_report.utf8_lossy() }
+  })
+}
+
 test "an empty log has no crashes" with scenarios {
   expected = "0 lines: 0 distinct crashes in 0 whole traces, 0 incomplete traces\n"
   with_tool(() => {

@@ -2,8 +2,6 @@
 
 must not panic
 
-import arrays
-
 pub type Style = cinder | basalt | quill
 
 pub type Role =
@@ -38,7 +36,7 @@ pub const hex_digits = ascii_set("0123456789abcdefABCDEF")
 const name_padding = ascii_set(" \t:")
 
 // Most of a log isn't part of any trace, and its first byte is usually enough to show that.
-const forms_by_first_byte: [List<Form>; 256] = arrays.filled_by(byte => {
+const forms_by_first_byte: List<List<Form>> = List.filled_by(256, byte => {
   Form.all.filter(form => can_start_with(form.pattern, u8(byte)))
 })
 

@@ -64,6 +64,20 @@ test "a trace that the pool cuts short is marked incomplete" with scenarios {
   })
 }
 
+test "an incomplete group counts each reason" with scenarios {
+  reasons = """
+    (quill), seen 4 times
+      1 cut short by the pool's limit
+      2 cut short by its source's next trace
+      1 cut short by the end of the log
+      example from [a], line 1:
+    """
+  log = "[a] Script backtrace:\n".repeat(3) + "[b] Script backtrace:\n"
+  with_tool(() => {
+    expect run_command("--pool 1", input: log).stdout.contains(reasons)
+  })
+}
+
 const demo_log: [u8] = embed "../demo/servers.log"
 const demo_report: [u8] = embed "../demo/report.txt"
 

@@ -38,7 +38,7 @@ The log is read in one pass, and memory grows only with the pool, the longest li
 ## How it's checked
 Proved:
 - A line is only ever added to a trace of its own source. That a reused slot keeps nothing of its last trace is only tested.
-- Making the same call again, any number of times, leaves a fingerprint as it was.
+- A call that repeats the one just before it, any number of times, leaves a fingerprint as it was.
 - A trace is only counted as whole on a closing line. One that loses its slot to another source is first counted as cut short by the pool's limit. No group mixes whole and incomplete traces.
 - Counting a trace adds one to the group for its fingerprint, and changes no other count.
 - No line can crash the code that splits it, recognizes it or fingerprints it.

@@ -32,14 +32,26 @@ fn Event.line(self, number: Int) -> Text {
   "10:{number} [{@source}] {@template().replace("NAME", name).replace("TAG", "<{@source}>")}"
 }
 
+// A log's calls all have one of these shapes, so they differ only where the `#` is.
+const call_shapes: List<Text> = [
+  "f#",
+  "Handler<void (), Job#::step>::invoke",
+  "Map<Fn<int (int) const>, Id>.get#",
+  "void (anonymous namespace)::load#<Mesh>",
+  "Slot<void (int)>::Id#::operator<",
+  "Ptr<void (T#)>::operator->",
+]
+
 fn random_events(seed: u64) -> List<Event> {
   var rng = random.new(seed)
   call_weight = rng.below(12)
+  call_shape = call_shapes[rng.below(call_shapes.size)]
   List.filled_by(150, _ => {
     source = rng.below(4)
     dialect = Dialect.all[if rng.below(10) == 0 { rng.below(3) } else { source % 3 }]
     meaning = Meaning.all.get(rng.below(5 + call_weight)) else :call
-    Event { source: "s{source}", dialect, meaning, name: "f{rng.below(3)}" }
+    shape: Str = if meaning == :call { call_shape } else { "f#" }
+    Event { source: "s{source}", dialect, meaning, name: shape.replace("#", "{rng.below(3)}") }
   })
 }
 

@@ -2,6 +2,8 @@
 
 must not panic
 
+import ./call_name
+
 pub type Style = cinder | basalt | quill
 
 pub type Role =
@@ -10,22 +12,28 @@ pub type Role =
   | cause  // divides the calls of one error from those of the next in its chain
   | end    // closes a trace
 
+// What ends the name of a call or an error, if the line doesn't end first.
+pub type NameEnd =
+  | space
+  | line_number  // `, line `
+  | location     // a ` (` that isn't part of the name
+
 // A line has a form if it starts with the form's pattern. There `_` stands for one or more spaces
 // or tabs, and `%` for one or more hex digits. The name of the call or the error comes next, and
 // runs up to `name_end` or the end of the line. A form with no `name_end` has no name.
-pub table Form | style: Style | role: Role | pattern: Str          | name_end: Str? {
-  cinder_begin | :cinder      | :begin     | "!! Unhandled_"       | " "
-  cinder_call  | :cinder      | :call      | "_at_"                | " ("
-  cinder_cause | :cinder      | :cause     | "!! Caused by_"       | " "
+pub table Form | style: Style | role: Role | pattern: Str          | name_end: NameEnd? {
+  cinder_begin | :cinder      | :begin     | "!! Unhandled_"       | :space
+  cinder_call  | :cinder      | :call      | "_at_"                | :location
+  cinder_cause | :cinder      | :cause     | "!! Caused by_"       | :space
   cinder_end   | :cinder      | :end       | "!! End of trace"     | none
-  basalt_begin | :basalt      | :begin     | "*** Fatal signal_"   | " "
-  basalt_call  | :basalt      | :call      | "#%_0x%_"             | " ("
-  basalt_cause | :basalt      | :cause     | "*** While handling_" | " "
+  basalt_begin | :basalt      | :begin     | "*** Fatal signal_"   | :space
+  basalt_call  | :basalt      | :call      | "#%_0x%_"             | :location
+  basalt_cause | :basalt      | :cause     | "*** While handling_" | :space
   basalt_end   | :basalt      | :end       | "*** Core dumped"     | none
   quill_begin  | :quill       | :begin     | "Script backtrace:"   | none
-  quill_call   | :quill       | :call      | "_>_"                 | ", line "
-  quill_cause  | :quill       | :cause     | "Script raised_"      | " "
-  quill_end    | :quill       | :end       | "Script stopped by_"  | " "
+  quill_call   | :quill       | :call      | "_>_"                 | :line_number
+  quill_cause  | :quill       | :cause     | "Script raised_"      | :space
+  quill_end    | :quill       | :end       | "Script stopped by_"  | :space
 }
 
 // What a line of a trace says.
@@ -49,7 +57,13 @@ pub fn tokenize(text: [u8]) -> Token? {
   for form in forms_by_first_byte[try text.first()] {
     rest = match_pattern(form.pattern, text) else continue
     name_end = form.name_end else return Token { form, name: rest[..0] }
-    return Token { form, name: rest.cut_bytes(name_end).0.trim_end_chars(name_padding) }
+    name = match name_end {
+      :space => rest.cut(' ').0
+      :line_number => rest.cut_bytes(", line ").0
+      :location => rest[..call_name.find_end(rest)]
+    }
+
+    return Token { form, name: name.trim_end_chars(name_padding) }
   }
 
   none

@@ -35,3 +35,37 @@ test "ordinary output that resembles a trace isn't taken for one" {
   )
   expect reading(text) is none
 }
+
+// README.md's rule, word for word. Unlike the code and its claims, it finds the pairs themselves.
+fn plain_call_name(text: Str) -> Str {
+  var open = List<Int>(), pairs = List<(Int, Int)>()
+  for at, byte in text.bytes {
+    if byte == '<' { open.push(at) }
+    if byte == '>' and open.pop() is some(start) { pairs.push((start, at)) }
+  }
+
+  for at in 0..text.size {
+    is_outside = pairs.all(((start, end)) => at < start or end < at)
+    is_namespace = text[at..].starts_with(" (anonymous namespace)")
+    if text[at..].starts_with(" (") and is_outside and not is_namespace { return text[..at] }
+  }
+
+  text
+}
+
+const pieces: List<Text> = ["<", ">", " (", " ", "(anonymous namespace)", "(anonymous"]
+
+test "a call's name ends where the rule says, in every line of up to six pieces" {
+  for length in 0..=6 {
+    for choices in 0..pieces.size.pow(length) {
+      var text = "f"
+      for place in 0..length {
+        text.add(pieces[choices / pieces.size.pow(place) % pieces.size])
+      }
+
+      name = plain_call_name(text).trim_end()
+      expect reading("  at {text}") == "cinder_call {name}"
+      expect reading("#0 0x4f {text}") == "basalt_call {name}"
+    }
+  }
+}

@@ -2,7 +2,10 @@
 
 must not panic
 
+import cost
+
 const anonymous_namespace = " (anonymous namespace)"
+const brackets_and_space = ascii_set("<> ")
 
 // `text` runs from the start of the name to the end of the line.
 pub fn find_end(text: [u8]) -> Size {
@@ -10,7 +13,50 @@ pub fn find_end(text: [u8]) -> Size {
   claim result == text.size or can_end_name(text, result)
   claim every at in 0..result { not can_end_name(text, at) }
 
-  text.find_bytes(" (") else text.size
+  // However many brackets there are, the work is in proportion to the line's length.
+  claim cost.steps() <= 4 * text.size
+
+  // A `<` may never find a partner, so a ` (` after one is kept as the end until a `>` encloses it.
+  var end: Size = text.size, open_at_end = 0
+  var at: Size = 0, open = 0
+  while at < text.size {
+    invariant open == open_brackets(text, at)
+    invariant if end != text.size {
+      end < at
+        and may_begin_location(text, end)
+        and open_at_end == open_brackets(text, end)
+        and not is_in_pair(text, end, at)
+    }
+
+    invariant every earlier in 0..min(at, end) {
+      not may_begin_location(text, earlier) or is_in_pair(text, earlier, at)
+    }
+
+    mark = at + text[at..].find_in_or_end(brackets_and_space)
+    proof only_brackets_open_or_close(text, at, mark)
+    if mark == text.size { break }
+    at = mark + 1
+
+    match text[mark] {
+      '<' => open += 1
+      '>' if open > 0 => {
+        open -= 1
+        if open < open_at_end { end = text.size }
+      }
+      ' ' if end == text.size and looks_like_location(text[mark..]) => {
+        if open == 0 { return mark }
+        end = mark
+        open_at_end = open
+      }
+      else => {}
+    }
+  }
+
+  end
+}
+
+fn looks_like_location(text: [u8]) -> Bool {
+  text.starts_with(" (") and not text.starts_with(anonymous_namespace)
 }
 
 spec fn can_end_name(text: [u8], at: Int) -> Bool {
@@ -39,4 +85,12 @@ spec fn open_brackets(text: [u8], at: Int) -> Int {
     '>' => max(before - 1, 0)
     else => before
   }
+}
+
+proof fn only_brackets_open_or_close(text: [u8], start: Int, end: Int) {
+  require 0 <= start <= end <= text.size
+  require every at in start..end { text[at] != '<' and text[at] != '>' }
+  claim every at in start..=end { open_brackets(text, at) == open_brackets(text, start) }
+
+  if start < end { only_brackets_open_or_close(text, start, end - 1) }
 }

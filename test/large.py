@@ -88,7 +88,27 @@ def check_deep_trace_and_long_line():
     assert "... 1,999,994 more calls" in report and len(report) < 1000
 
 
+def check_many_brackets():
+    """These would take hours if each bracket or ` (` started another search of the line."""
+    n = 5_000_000
+    calls = [
+        # Two crashes, whose names differ only after a deep nest.
+        b"f" + b"<a (" * n + b">" * n + b".get (a.cn:1)",
+        b"f" + b"<a (" * n + b">" * n + b".put (a.cn:1)",
+        # Two more, after many pairs that follow a bracket with no partner.
+        b"f<" + b"<a ()>" * n + b".get (a.cn:1)",
+        b"f<" + b"<a ()>" * n + b".put (a.cn:1)",
+        # One crash, since no bracket here has a partner.
+        b"f" + b">" * n + b"<" * n + b" (<" * n,
+        b"f" + b">" * n + b"<" * n,
+    ]
+    template = b"[a] !! Unhandled X\n[a]  at %s\n[a] !! End of trace\n"
+    log = b"".join(template % call for call in calls)
+    assert counts_of("crash", run(log)) == [2, 1, 1, 1, 1]
+
+
 if __name__ == "__main__":
     check_busy_log()
     check_largest_pool()
     check_deep_trace_and_long_line()
+    check_many_brackets()

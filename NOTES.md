@@ -1,22 +1,21 @@
 # Notes
 
 ## Open questions
-SPEC.md is a brief, so these were decided here.
-
-- **What does the shared log look like?** Each line is taken to be `TIME [SOURCE] TEXT`, written whole. If two servers could write into the middle of each other's lines, nothing here would notice.
-- **Can a trace end without saying so?** Every style has a closing line. Without one, the last trace of a server that died would look just like one that was cut short.
-- **Is the kind of error part of a crash?** Yes: `SIGSEGV` and `SIGABRT` under the same calls are two crashes. Messages, files and line numbers aren't part of it.
-- **Which trace gives way when the pool is full?** The one that has waited longest for its next line, since its server is the likeliest to be gone.
+- **Should an operator's bracket be able to pair with another?** By the owner's rule for where a name ends, it can. So in `Id::operator< (a.so) -> 08:12:01` the file and the time are part of the name, and can split a group, against rules 2 and 7. The rule is followed as given, and README.md lists this among its limits.
 
 ## What must always hold
 1. Lines from different sources never end up in one trace.
 2. Traces that differ only in addresses, times or the depth of a self-repeating call share a group.
-3. Crashes with different calls, causes or kinds of error aren't lumped together.
+3. Crashes with different calls, causes or kinds of error aren't lumped together. Calls are different if they differ anywhere in their names, apart from addresses.
 4. A trace that was cut short, by the pool's limit or anything else, is marked incomplete, and a whole one never is.
 5. Every trace that begins is counted exactly once.
 6. No log, however damaged, crashes the command or sends control codes to my terminal.
+7. An address, or a file or time after a call's name, never splits a group.
+8. A line takes time in proportion to its length, however many brackets it has.
 
 ## Other rules
+- Each line is taken to be written whole. If two servers wrote into the middle of each other's lines, nothing here would notice.
+- Spaces, tabs and colons at the end of a name aren't part of it.
 - A source's ordinary output doesn't end its open trace, join it, or keep its slot alive.
 - Only a first line starts a trace. A call, a cause or a closing line is skipped, and counted in the summary, if its source has no open trace in that style.
 - A source's name is compared byte for byte, and can't be empty or contain `]`.

@@ -33,6 +33,18 @@ Each line is `TIME [SOURCE] TEXT`. The time is optional, and is made of digits, 
 
 The styles are rows of a table in src/styles.stet. A fingerprint covers the style and each KIND and NAME in order, without any addresses in them. A call, or a cycle of up to eight calls, that repeats straight away counts once. NOTES.md has the finer rules.
 
+### Where a call's name ends
+In a cinder or basalt call:
+- The name ends at the first ` (` that is outside every pair of angle brackets and doesn't begin ` (anonymous namespace)`. If there's none, it ends with the line.
+- Pairs are found from the start of the name to the end of the line. Each `>` closes the nearest `<` before it that's still open. A bracket with no partner, as in `operator<` or `operator->`, is an ordinary character.
+
+So `Handler<void (), Audio::mix>::invoke` and `void (anonymous namespace)::load<Mesh>` are whole names. What follows a name is ignored, even if it has parentheses of its own.
+
+The rule goes by the characters alone, so it can't suit every line:
+- **A name can end too early,** which lumps together calls that differ only after that point. That happens at a ` (` of its own outside brackets, as in `run(void (*)())::step`, or after an operator's `>` has closed a template's `<`, as in `Bind<&Ptr::operator->, void (int)>::call`.
+- **A name can end too late,** so that a file or a time becomes part of it and can split a group. That happens when a `<` with no partner in the name finds one after it, as in `Id::operator< (a.so) -> 08:12:01`.
+
+### Size and speed
 The log is read in one pass, and memory grows only with the pool, the longest line and the number of distinct crashes. On one core, a 625 MB log with 1,000 sources took about a second and 14 MB when 70% of its lines were traces, and a quarter of a second at 3%. A million distinct crashes take about 400 MB, and the largest pool about 500 MB before it's used.
 
 ## How it's checked
@@ -41,10 +53,11 @@ Proved:
 - A call that repeats the one just before it, any number of times, leaves a fingerprint as it was.
 - A trace is only counted as whole on a closing line. One that loses its slot to another source is first counted as cut short by the pool's limit. No group mixes whole and incomplete traces.
 - Counting a trace adds one to the group for its fingerprint, and changes no other count.
+- The search for the end of a cinder or basalt call's name follows the rule above on every line, in a number of steps that's in proportion to the line's length. That those calls use this search, and that the rest of a line's handling is as quick, is only tested.
 - No line can crash the code that splits it, recognizes it or fingerprints it.
 
 Only tested, by examples, against a plain model on random logs, and on logs of millions of lines:
-- Which source and form a line has, and that addresses and times are ignored.
+- Which source and form a line has, and that addresses, times and whatever follows a name are ignored.
 - That cycles fold, and that different crashes stay apart.
 - Which trace a full pool cuts short, and that every trace is counted exactly once.
 - The report and its examples, that they hold no control codes, and that damaged logs don't crash the rest of the program.

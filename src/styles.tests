@@ -36,6 +36,14 @@ test "ordinary output that resembles a trace isn't taken for one" {
   expect reading(text) is none
 }
 
+test "the rule for a call's name has the limits that README.md gives" {
+  expect reading("  at run(void (*)())::step (a.cn:1)") == "cinder_call run(void"
+  expect reading("  at Bind<&Ptr::operator->, void (int)>::call (a.cn:1)")
+    == "cinder_call Bind<&Ptr::operator->, void"
+  expect reading("#0 0x4f Id::operator< (a.so) -> 08:12:01")
+    == "basalt_call Id::operator< (a.so) -> 08:12:01"
+}
+
 // README.md's rule, word for word. Unlike the code and its claims, it finds the pairs themselves.
 fn plain_call_name(text: Str) -> Str {
   var open = List<Int>(), pairs = List<(Int, Int)>()

@@ -1,4 +1,5 @@
-// The trace styles, as a table of the forms that their lines take. A new style needs only new rows.
+// The trace styles, as a table of the forms that their lines take. A new style needs only new rows,
+// and a NameEnd if its names end in a new way.
 
 must not panic
 

@@ -53,11 +53,12 @@ Proved:
 - A call that repeats the one just before it, any number of times, leaves a fingerprint as it was.
 - A trace is only counted as whole on a closing line. One that loses its slot to another source is first counted as cut short by the pool's limit. No group mixes whole and incomplete traces.
 - Counting a trace adds one to the group for its fingerprint, and changes no other count.
-- The search for the end of a cinder or basalt call's name follows the rule above on every line, in a number of steps that's in proportion to the line's length. That those calls use this search, and that the rest of a line's handling is as quick, is only tested.
+- The search for the end of a cinder or basalt call's name follows the rule above on every line. That those calls use this search is only tested.
 - No line can crash the code that splits it, recognizes it or fingerprints it.
 
 Only tested, by examples, against a plain model on random logs, and on logs of millions of lines:
 - Which source and form a line has, and that addresses, times and whatever follows a name are ignored.
+- That a line with millions of brackets is read quickly.
 - That cycles fold, and that different crashes stay apart.
 - Which trace a full pool cuts short, and that every trace is counted exactly once.
 - The report and its examples, that they hold no control codes, and that damaged logs don't crash the rest of the program.

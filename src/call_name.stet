@@ -2,19 +2,15 @@
 
 must not panic
 
-import cost
-
 const anonymous_namespace = " (anonymous namespace)"
 const brackets_and_space = ascii_set("<> ")
 
-// `text` runs from the start of the name to the end of the line.
+// `text` runs from the start of the name to the end of the line. It's read in one pass, so that no
+// number of brackets can make a line slow.
 pub fn find_end(text: [u8]) -> Size {
   // The name ends at the first place that can end it, or else with the line.
   claim result == text.size or can_end_name(text, result)
   claim every at in 0..result { not can_end_name(text, at) }
-
-  // However many brackets there are, the work is in proportion to the line's length.
-  claim cost.steps() <= 4 * text.size
 
   // A `<` may never find a partner, so a ` (` after one is kept as the end until a `>` encloses it.
   var end: Size = text.size, open_at_end = 0

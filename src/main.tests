@@ -1,5 +1,7 @@
 // These tests run the real main on a simulated machine.
 import server/scenarios { CommandResult, run_command, start_command }
+import ./plain
+import ./random_logs
 
 const sample = """
   08:00:01 [eu-1] !! Unhandled NullTarget: unit 4411
@@ -86,6 +88,23 @@ test "the demo's report is as shown" with scenarios {
   with_tool(() => {
     expect run_command("", input: demo_log) == CommandResult { stdout: demo_report.utf8_lossy() }
   })
+}
+
+type SmallCapacity = Int where 1 <= it <= 7
+
+test "the report is that of a plain version" (seed: u64, capacity: SmallCapacity) with scenarios {
+  log = random_logs.log(seed, 200)
+  with_tool(() => {
+    expect run_command("--pool {capacity}", input: log)
+      == CommandResult { stdout: plain.report(log, capacity) }
+  })
+}
+
+test "a log can begin and end in any way" with scenarios {
+  log = each("", "\u{feff}")
+    + each("", "\u{feff}", "[a] !! Unhandled X")
+    + each("", "\r", "\n", "\r\n")
+  expect_report(log, plain.report(log, 1))
 }
 
 test "an empty log has no crashes" with scenarios {

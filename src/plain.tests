@@ -1,0 +1,184 @@
+// A slow, plain version of the whole command, whose report the real one has to match byte for byte.
+// It takes a line at a time, keeps every trace whole, and searches lists.
+import printf
+import splitmix
+import xxh
+import ./log_line
+import ./styles { Form, Style }
+
+data Step { form: Form, hash: u64, text: List<u8> }
+data Trace { source: List<u8>, time: List<u8>, first_line: Int, style: Style, steps: List<Step> }
+data Crash { fingerprint: u64, is_whole: Bool, example: Trace, endings: List<Str> }
+
+const whole = "whole"
+const pool_limit = "cut short by the pool's limit"
+const next_trace = "cut short by its source's next trace"
+const end_of_log = "cut short by the end of the log"
+
+pub fn report(log: [u8], capacity: Int) -> Text {
+  // `open` is in order of each one's latest line.
+  var open = List<Trace>(), crashes = List<Crash>()
+  var untagged = 0, stray = 0
+  lines = log.split_inclusive('\n')
+  for index, written in lines {
+    raw = if index == 0 { written.strip_prefix("\u{feff}") else written } else { written }
+    line = log_line.parse(raw.strip_suffix("\r\n") else raw.strip_suffix("\n") else raw) else {
+      untagged += 1
+      continue
+    }
+
+    token = styles.tokenize(line.text) else continue
+    form = token.form
+    step = Step { form, hash: hash_name(token.name), text: line.text }
+    own = open.find_where(trace => trace.source == line.source)
+    if form.role == :begin {
+      if own is some(at) { count(edit crashes, open.remove(at), next_trace) }
+      if open.size == capacity { count(edit crashes, open.remove(0), pool_limit) }
+      (source, time) = (line.source, line.time.trim())
+      open.push(Trace { source, time, first_line: index + 1, style: form.style, steps: [step] })
+    } else if own is some(at) and open[at].style == form.style {
+      var trace = open.remove(at)
+      trace.steps.push(step)
+      if form.role == :end { count(edit crashes, trace, whole) } else { open.push(trace) }
+    } else {
+      stray += 1
+    }
+  }
+
+  for trace in open { count(edit crashes, trace, end_of_log) }
+  crashes.sort_by(crash => (not crash.is_whole, -crash.endings.size, crash.example.first_line))
+
+  distinct = crashes.count(crash => crash.is_whole)
+  finished = crashes.sum(crash => crash.endings.count(ending => ending == whole))
+  incomplete = crashes.sum(crash => crash.endings.size) - finished
+  var out = "{lines.size.with_noun("line")}: "
+  out.add("{distinct.with_noun("distinct crash", "distinct crashes")} ")
+  out.add("in {finished.with_noun("whole trace")}, {incomplete.with_noun("incomplete trace")}\n")
+  if untagged > 0 {
+    out.add("skipped {untagged.with_noun("line")} with no source\n")
+  }
+
+  if stray > 0 {
+    out.add("skipped {stray.with_noun("trace line")} outside any open trace\n")
+  }
+
+  for crash in crashes { out.add(describe(crash)) }
+  out
+}
+
+fn count(edit crashes: List<Crash>, trace: Trace, ending: Literal) {
+  (fingerprint, is_whole) = (fingerprint_of(trace.steps), ending == whole)
+  for edit crash in crashes {
+    if crash.fingerprint == fingerprint and crash.is_whole == is_whole {
+      crash.endings.push(ending)
+      return
+    }
+  }
+
+  crashes.push(Crash { fingerprint, is_whole, example: trace, endings: [ending] })
+}
+
+fn fingerprint_of(steps: [Step]) -> u64 {
+  // Only the words from `settled` on can still be folded.
+  var words = List<u64>(), settled = 0
+  for step in steps {
+    if step.form.role != :call {
+      words.extend([xxh.xxh64(step.form.name), step.hash])
+      settled = words.size
+    } else if words[settled..].last() != step.hash {
+      if words.size - settled == 32 { settled += 8 }
+      words.push(step.hash)
+      for length in 2..=8 {
+        turn = copy words.last_items(length)
+        if turn.size == length and words[settled..].ends_with(turn + turn) {
+          words.truncate(words.size - length)
+          break
+        }
+      }
+    }
+  }
+
+  var hash: u64 = 0
+  for word in words { hash = splitmix.mix((hash +% splitmix.increment) ^ word) }
+  hash
+}
+
+pub fn hash_name(name: [u8]) -> u64 {
+  var hash: u64 = 0, piece = List<u8>(), at = 0
+  while at < name.size {
+    digits_end = if name[at..].starts_with("0x") {
+      name.skip(at + 2, styles.hex_digits)
+    } else {
+      at
+    }
+
+    before = piece.last() else ' '
+    if digits_end > at + 2 and not before.is_letter() and not before.is_digit() {
+      if before is '+' | '@' { piece.truncate(piece.size - 1) }
+      if not piece.is_empty() { hash = xxh.xxh64(piece, seed: hash) }
+      piece.clear()
+      at = digits_end
+    } else {
+      piece.push(name[at])
+      at += 1
+    }
+  }
+
+  if piece.is_empty() { hash } else { xxh.xxh64(piece, seed: hash) }
+}
+
+fn describe(crash: Crash) -> Text {
+  trace = crash.example
+  label = if crash.is_whole { "crash" } else { "incomplete" }
+  var out = "\n{label} {crash.fingerprint.hex(16)} ({trace.style.name}), "
+  out.add("seen {crash.endings.size.with_noun("time")}\n")
+  for why in [pool_limit, next_trace, end_of_log] {
+    times = crash.endings.count(ending => ending == why)
+    if times > 0 { out.add("  {times.with_commas()} {why}\n") }
+  }
+
+  out.add("  example from [{printable(trace.source)}], line {trace.first_line}")
+  if not trace.time.is_empty() { out.add(", at {quote(trace.time)}") }
+  out.add(":\n")
+
+  var sections = List<List<Step>>()
+  for step in trace.steps {
+    if step.form.role != :call { sections.push([]) }
+    sections[sections.size - 1].push(step)
+  }
+
+  for n, section in sections {
+    if n < 2 or n >= sections.size - 2 {
+      out.add("    {quote(section[0].text)}\n{describe_calls(section[1..])}")
+    } else if n == 2 {
+      out.add("    ... {(sections.size - 4).with_noun("more cause")}\n")
+    }
+  }
+
+  out
+}
+
+fn describe_calls(calls: [Step]) -> Text {
+  var out = ""
+  runs = calls.chunks_by(call => call.hash)
+  for n, run in runs {
+    if n < 3 or n >= runs.size - 3 {
+      times = if run.size > 1 { "  [{run.size.with_commas()} times]" } else { "" }
+      out.add("    {quote(run[0].text)}{times}\n")
+    } else if n == 3 {
+      out.add(
+        "      ... {runs[3..runs.size - 3].sum(omitted => omitted.size).with_noun("more call")}\n"
+      )
+    }
+  }
+
+  out
+}
+
+fn quote(text: [u8]) -> Text {
+  if text.size > 160 { printable(text[..160].trim_partial_char()) + "..." } else { printable(text) }
+}
+
+fn printable(bytes: [u8]) -> Text {
+  printf.replace_control_chars(bytes.utf8_lossy().replace("\t", "  "))
+}

@@ -4,7 +4,7 @@ must not panic
 
 import splitmix
 import xxh
-import ./styles { Token }
+import ./styles { Form }
 
 // The most calls that a cycle of mutual recursion can have, and still be folded.
 const max_cycle = 8
@@ -24,13 +24,12 @@ pub type Fingerprint {
 
 pub fn Fingerprint.new() -> Fingerprint { Fingerprint {} }
 
-// Returns true if the call only repeats the one before it.
-pub fn Fingerprint.add_call(edit self, name: [u8]) -> Bool {
+// Takes the hash of a call's name. Returns true if the call only repeats the one before it.
+pub fn Fingerprint.add_call(edit self, call: u64) -> Bool {
   // Together these say that making a call again, any number of times, changes nothing.
-  claim @count > 0 and @window[@count - 1] == hash_name(name)
-  claim if old (@count > 0 and @window[@count - 1] == hash_name(name)) { identical(self, old self) }
+  claim @count > 0 and @window[@count - 1] == call
+  claim if old (@count > 0 and @window[@count - 1] == call) { identical(self, old self) }
 
-  call = hash_name(name)
   if @count > 0 and @window[@count - 1] == call { return true }
   if @count == window_size { @settle(max_cycle) }
   @window[@count] = call
@@ -40,8 +39,8 @@ pub fn Fingerprint.add_call(edit self, name: [u8]) -> Bool {
 }
 
 // Adds a line that isn't a call. Recursion is never folded across one.
-pub fn Fingerprint.add_heading(edit self, heading: Token) {
-  @settled = absorb(absorb(@value(), xxh.xxh64(heading.form.name)), hash_name(heading.name))
+pub fn Fingerprint.add_heading(edit self, form: Form, name_hash: u64) {
+  @settled = absorb(absorb(@value(), xxh.xxh64(form.name)), name_hash)
   @count = 0
 }
 
@@ -85,7 +84,7 @@ fn absorb(hash: u64, word: u64) -> u64 { splitmix.mix((hash +% splitmix.incremen
 
 // Hashes the pieces of a name that lie between its addresses. An address is `0x` and hex digits,
 // along with a `+` or `@` just before them, so `step+0x4c` is the same call as `step`.
-fn hash_name(name: [u8]) -> u64 {
+pub fn hash_name(name: [u8]) -> u64 {
   var hash: u64 = 0, piece_start: Size = 0, at: Size = 0
   while at < name.size {
     x = at + name[at..].find_or_end('x')

@@ -3,9 +3,9 @@ fn of(words: Str) -> u64 {
   var fingerprint = Fingerprint()
   for word in words.words() {
     if word.strip_prefix("!") is some(kind) {
-      fingerprint.add_heading(Token { form: :cinder_cause, name: kind })
+      fingerprint.add_heading(:cinder_cause, hash_name(kind))
     } else {
-      _ = fingerprint.add_call(word)
+      _ = fingerprint.add_call(hash_name(word))
     }
   }
 

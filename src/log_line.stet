@@ -4,7 +4,12 @@ must not panic
 
 // A time is only ever shown, so any mix of these will do. They leave out most letters, so that a
 // bracket in the middle of an untagged line isn't taken for a source.
-const time_chars = ascii_set("0123456789-+:.,/TZ ")
+// The first test is for `+,-./`, the digits and `:`, which are neighbors in ASCII.
+pub inline fn is_time_char(byte: u8) -> Bool {
+  (byte -% '+' < 16) | (byte == ' ') | (byte == 'T') | (byte == 'Z')
+}
+
+const time_chars = ascii_set_where(is_time_char)
 
 pub data Line { time: [u8], source: [u8], text: [u8] }
 

@@ -14,3 +14,9 @@ test parts {
   "1 [eu-3 never closed"               => none
   ""                                   => none
 }
+
+test "a time is made of digits, spaces and a few marks" {
+  for byte in 0..256 {
+    expect is_time_char(u8(byte)) == "0123456789-+:.,/TZ ".bytes.has(u8(byte))
+  }
+}

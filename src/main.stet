@@ -1,8 +1,10 @@
 import cli
 import io
+import ./blocks
 import ./pool
 import ./reassembler { Findings, Reassembler }
 import ./report
+import ./scanner { Batch }
 
 // Picks the crash traces out of a shared server log, and lists the distinct crashes.
 data Options {
@@ -14,8 +16,11 @@ Options is cli.Cli { log as "LOG", pool as "-p --pool" }
 
 fn scan(options: Options) -> Findings {
   input = io.reader_or_stdin(options.log?.path())
-  var reassembler = Reassembler(options.pool)
-  input.each_line(line => reassembler.add_line(line))
+  var reassembler = Reassembler(options.pool), batch = Batch()
+  blocks.each(input, block => {
+    batch.scan(block, scanned => reassembler.add_batch(block.bytes, scanned))
+  })
+
   reassembler.finish()
 }
 

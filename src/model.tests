@@ -2,7 +2,7 @@
 // means, keeps every trace whole, and uses no hashes.
 import random
 import ./groups
-import ./reassembler { Reassembler }
+import ./reassembler
 
 type Dialect = cinder | basalt | quill
 type Meaning = begin | call | cause | end | chatter
@@ -112,9 +112,9 @@ fn Model.add(edit self, event: Event, number: Int) {
 type SmallCapacity = Int where 1 <= it <= 4
 
 test "the groups are those of a plain model" (seed: u64, capacity: SmallCapacity) {
-  var real = Reassembler(capacity), model = Model { capacity }
+  var log = List<Text>(), model = Model { capacity }
   for at, event in random_events(seed) {
-    real.add_line(event.line(at + 1))
+    log.push(event.line(at + 1))
     model.add(event, at + 1)
   }
 
@@ -123,7 +123,7 @@ test "the groups are those of a plain model" (seed: u64, capacity: SmallCapacity
     (not crash.is_complete, -crash.endings.size, crash.first.first_line)
   })
 
-  findings = real.finish()
+  findings = reassembler.find(log.map(line => line[..]), capacity)
   expect findings.lines.stray == model.stray and findings.groups.size == crashes.size
   for at, group in findings.groups {
     Crash { first, is_complete, endings } = crashes[at]

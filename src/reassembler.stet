@@ -3,7 +3,8 @@
 import ./groups { Ending, Group, Groups }
 import ./log_line { Line }
 import ./pool { Capacity, Pool, SlotId }
-import ./styles { Token }
+import ./scanner { Batch }
+import ./styles { Form }
 import ./trace { State, Trace, next_action }
 
 pub data LineCounts {
@@ -30,42 +31,45 @@ pub fn Reassembler.new(capacity: Capacity) -> Reassembler {
   Reassembler { pool: Pool(capacity), traces: List.filled(capacity, Trace()) }
 }
 
-pub fn Reassembler.add_line(edit self, raw: [u8]) {
-  // A trace is counted as whole on a closing line, and as incomplete on any other.
-  claim before Groups.record(_, _, _, ending) { (ending == :whole) == is_closing_line(raw) }
+pub fn Reassembler.add_batch(edit self, bytes: [u8], batch: Batch) {
+  for entry in batch.entries() {
+    form = entry.form else continue
+    line = Line {
+      time: bytes[entry.start..entry.source_start - 1],
+      source: bytes[entry.source_start..entry.source_end],
+      text: bytes[entry.text_start..entry.end],
+    }
 
-  @lines.all += 1
-  line = log_line.parse(raw) else {
-    @lines.untagged += 1
-    return
+    @add(line, @lines.all + entry.line + 1, form, entry.name_hash)
   }
 
-  token = styles.tokenize(line.text) else return
+  @lines.all += batch.line_count
+  @lines.untagged += batch.untagged
+}
+
+fn Reassembler.add(edit self, line: Line, number: Int, form: Form, name_hash: u64) {
+  // A trace is counted as whole on a closing line, and as incomplete on any other.
+  claim before Groups.record(_, _, _, ending) { (ending == :whole) == (form.role == :end) }
+
   slot = @pool.find(line.source)
-  state: State = if slot is some(id) { @traces[id].state_for(token.form.style) } else { :idle }
-  match (next_action(state, token.form.role), slot) {
+  state: State = if slot is some(id) { @traces[id].state_for(form.style) } else { :idle }
+  match (next_action(state, form.role), slot) {
     (:skip, _) => @lines.stray += 1
-    (:start, _) => @start(line, token)
+    (:start, _) => @start(line, number, form, name_hash)
     (:restart, some(id)) => {
       @close(id, :next_trace)
-      @start(line, token)
+      @start(line, number, form, name_hash)
     }
     (:extend, some(id)) => {
-      @traces[id].add(line, token)
+      @traces[id].add(line, form, name_hash)
       @pool.mark_used(id)
     }
     (:finish, some(id)) => {
-      @traces[id].add(line, token)
+      @traces[id].add(line, form, name_hash)
       @close(id, :whole)
     }
     (_, none) => panic("an idle source can only start a trace")
   }
-}
-
-spec fn is_closing_line(raw: [u8]) -> Bool {
-  log_line.parse(raw) is some(line)
-    and styles.tokenize(line.text) is some(token)
-    and token.form.role == :end
 }
 
 pub fn Reassembler.finish(take self) -> Findings {
@@ -75,7 +79,7 @@ pub fn Reassembler.finish(take self) -> Findings {
   Findings { lines: @lines, groups: (take @groups).ranked() }
 }
 
-fn Reassembler.start(edit self, line: Line, token: Token) {
+fn Reassembler.start(edit self, line: Line, number: Int, form: Form, name_hash: u64) {
   // No trace loses its slot without being marked as cut short by the pool's limit.
   claim before Pool.release(_, _) { Groups.record(ending: :pool_limit) returned _ }
 
@@ -84,8 +88,8 @@ fn Reassembler.start(edit self, line: Line, token: Token) {
     @pool.acquire(line.source) else panic("a slot was just released")
   }
 
-  @traces[id].reset(token.form.style, first_line: @lines.all, time: line.time)
-  @traces[id].add(line, token)
+  @traces[id].reset(form.style, first_line: number, time: line.time)
+  @traces[id].add(line, form, name_hash)
 }
 
 fn Reassembler.close(edit self, id: SlotId, ending: Ending) {

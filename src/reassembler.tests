@@ -1,6 +1,13 @@
-fn find(lines: [Str], capacity: Capacity = 8) -> Findings {
-  var reassembler = Reassembler(capacity)
-  for line in lines { reassembler.add_line(line) }
+import ./scanner { Block }
+
+pub fn find(lines: [Str], capacity: Capacity = 8) -> Findings {
+  log = lines.map(line => "{line}\n").join("")
+  bytes = concat([log, " ".repeat(scanner.padding)])
+  var reassembler = Reassembler(capacity), batch = Batch()
+  batch.scan(Block { bytes, start: 0, end: log.size }, scanned => {
+    reassembler.add_batch(bytes, scanned)
+  })
+
   reassembler.finish()
 }
 

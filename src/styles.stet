@@ -44,18 +44,42 @@ const blanks = ascii_set(" \t")
 pub const hex_digits = ascii_set("0123456789abcdefABCDEF")
 const name_padding = ascii_set(" \t:")
 
-// Most of a log isn't part of any trace, and its first byte is usually enough to show that.
-const forms_by_first_byte: List<List<Form>> = List.filled_by(256, byte => {
-  Form.all.filter(form => can_start_with(form.pattern, u8(byte)))
-})
+// Most of a log isn't part of any trace, and its first two bytes are usually enough to show that.
+// For each byte, these have a bit for each form that could have it in that place.
+const forms_by_first_byte = forms_by_byte(0)
+const forms_by_second_byte = forms_by_byte(1)
 
-fn can_start_with(pattern: [u8], byte: u8) -> Bool {
-  match_pattern(pattern.first_items(1), [byte]) is not none
+fn forms_by_byte(place: Size) -> [u32; 256] {
+  var forms = [u32(0); 256]
+  for byte in 0..256 {
+    for form in Form.all {
+      if can_have(form.pattern, place, u8(byte)) { forms[byte] |= u32(1) << Int(form) }
+    }
+  }
+
+  forms
+}
+
+// A `_` or a `%` can also fill the places after its own.
+fn can_have(pattern: [u8], place: Size, byte: u8) -> Bool {
+  for at, symbol in pattern {
+    can_reach = at == place or (at < place and symbol is '_' | '%')
+    if can_reach and match_pattern([symbol], [byte]) is not none { return true }
+  }
+
+  pattern.size <= place
+}
+
+// Returns false if no text that starts with these bytes has a form.
+pub inline fn may_have_form(first: u8, second: u8) -> Bool {
+  (forms_by_first_byte[first] & forms_by_second_byte[second]) != 0
 }
 
 // Returns none for ordinary output.
 pub fn tokenize(text: [u8]) -> Token? {
-  for form in forms_by_first_byte[try text.first()] {
+  possible = forms_by_first_byte[try text.first()]
+  for form in Form.all {
+    if (possible & (u32(1) << Int(form))) == 0 { continue }
     rest = match_pattern(form.pattern, text) else continue
     name_end = form.name_end else return Token { form, name: rest[..0] }
     name = match name_end {

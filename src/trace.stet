@@ -3,7 +3,7 @@
 import ./excerpt { Excerpt }
 import ./fingerprint { Fingerprint }
 import ./log_line { Line }
-import ./styles { Role, Style, Token }
+import ./styles { Form, Role, Style }
 
 // What a source is in the middle of, compared with the style of the line that it has just written.
 pub type State = idle | in_same_style | in_other_style
@@ -47,15 +47,15 @@ pub fn Trace.reset(edit self, style: Style, first_line: Int, time: [u8]) {
   @writers = proof_only([])
 }
 
-pub fn Trace.add(edit self, line: Line, token: Token) {
+pub fn Trace.add(edit self, line: Line, form: Form, name_hash: u64) {
   claim @writers == old @writers + [line.source]
 
   @writers = proof_only(@writers + [line.source])
-  if token.form.role == :call {
-    is_repeat = @fingerprint.add_call(token.name)
+  if form.role == :call {
+    is_repeat = @fingerprint.add_call(name_hash)
     @excerpt.add_call(line.text, is_repeat)
   } else {
-    @fingerprint.add_heading(token)
+    @fingerprint.add_heading(form, name_hash)
     @excerpt.add_heading(line.text)
   }
 }

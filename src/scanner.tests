@@ -1,0 +1,53 @@
+import ./plain
+import ./random_logs
+
+type Reading = untagged | ordinary | traced(Form, u64, List<u8>, List<u8>, List<u8>)
+
+fn plain_reading(raw: [u8]) -> Reading {
+  line = log_line.parse(raw.strip_suffix("\r") else raw) else return :untagged
+  token = styles.tokenize(line.text) else return :ordinary
+  :traced(token.form, plain.hash_name(token.name), line.time, line.source, line.text)
+}
+
+// Each filler is something that a look past the end of the last line could be misled by.
+fn expect_plain_readings(log: [u8], filler: Str) {
+  lines = log.split('\n').list()
+  bytes = concat(["\n[]", log, "\n", filler.repeat(padding).bytes[..padding]])
+  var batch = Batch(), done = 0
+  batch.scan(Block { bytes, start: 3, end: bytes.size - padding }, scanned => {
+    expected = lines[done..done + scanned.line_count].map(plain_reading)
+    expect scanned.untagged == expected.count(reading => reading == :untagged)
+
+    var found = expected.map(reading => if reading == :untagged { reading } else { :ordinary })
+    for entry in scanned.entries() {
+      form = entry.form else continue
+      found[entry.line] = :traced(
+        form,
+        entry.name_hash,
+        bytes[entry.start..entry.source_start - 1],
+        bytes[entry.source_start..entry.source_end],
+        bytes[entry.text_start..entry.end],
+      )
+    }
+
+    expect found == expected
+    done += scanned.line_count
+  })
+
+  expect done == lines.size
+}
+
+test "each line is read as it would be alone" (seed: u64) {
+  expect_plain_readings(random_logs.log(seed, 400), each("\n", "] ", " (>", "0x1"))
+}
+
+test "a batch can be filled by short lines" {
+  expect_plain_readings(each("\n", "x\n", "[a] at f\n", "[a]\t> f\n").repeat(1000), "\n")
+}
+
+test "a source can end anywhere in a line" {
+  for time in 0..70 {
+    lines = List.filled_by(70, size => "{"1".repeat(time)}[{"s".repeat(size)}]  at f")
+    expect_plain_readings(lines.join("\n"), "]")
+  }
+}

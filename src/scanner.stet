@@ -1,9 +1,12 @@
 // Picks out the lines that have the form of a trace's, a batch at a time. Each step is a short loop
 // over the whole batch, which keeps branches that the data decides out of all of them.
 
-import masks { bitmask_x64, clear_first_set_bit, first_set_bit }
+import masks { clear_first_set_bit, first_set_bit }
 import ./fingerprint
 import ./log_line
+import ./name_hashes { NameHashes }
+import ./quick_call { Call }
+import ./rows
 import ./styles { Form }
 
 // How far past the end of a line the scanner may look. What it finds there doesn't matter.
@@ -40,6 +43,12 @@ pub type Batch {
   candidate_count: LineCount = 0,
   candidates: [Candidate; max_lines] = [Candidate {}; max_lines],
   slots: [Entry; max_lines] = [Entry {}; max_lines],  // one for each candidate
+  hashes: NameHashes<max_lines> = NameHashes(),       // likewise
+
+  // The candidates, by how they'll be read.
+  numbered: [u16; max_lines] = [0; max_lines],
+  indented: [u16; max_lines] = [0; max_lines],
+  others: [u16; max_lines] = [0; max_lines],
 }
 
 pub fn Batch.new() -> Batch { Batch {} }
@@ -52,26 +61,17 @@ pub fn Batch.scan<E>(edit self, block: Block, handle: fn(Batch) fails E) fails E
   while at < block.end {
     @find_lines(block.bytes, at, block.end)
     @find_candidates(block.bytes)
-    @untagged = 0
-    for index in 0..@candidate_count { @read_plainly(block.bytes, index) }
+    @read_candidates(block.bytes)
     handle(self)
     at = @starts[@line_count]
   }
-}
-
-inline fn row_at(bytes: [u8], at: Size) -> [u8; 64] {
-  part = bytes[at..at + 64]
-  var row = [u8(0); 64]
-  for k in 0..64 { row[k] = part[k] }
-  row
 }
 
 simd fn Batch.find_lines(edit self, bytes: [u8], start: Size, end: Size) {
   @starts[0] = start
   var count: LineCount = 0, at = start
   while at < end and count <= max_lines - 64 {
-    row = row_at(bytes, at)
-    var endings = bitmask_x64(k => row[k] == '\n')
+    var endings = rows.at(bytes, at).equal_to('\n')
     found = endings.count_ones()
 
     // Few rows end more than two lines, and it's quicker to store two than to ask how many.
@@ -101,9 +101,9 @@ simd fn Batch.find_candidates(edit self, bytes: [u8]) {
 
     start = @starts[line]
     front = bytes[start..start + 68]
-    row = row_at(front, 0)
-    open = first_set_bit(bitmask_x64(k => not log_line.is_time_char(row[k])))
-    close = first_set_bit(bitmask_x64(k => (row[k] == ']') | (row[k] == '\n')))
+    row = rows.at(front, 0)
+    open = first_set_bit(row.matching(byte => not log_line.is_time_char(byte)))
+    close = first_set_bit(row.matching(byte => (byte == ']') | (byte == '\n')))
     if front[open] != '[' or front[close] != ']' or close <= open + 1 {
       @candidates[count] = Candidate { line: u16(line) }
       count += 1
@@ -116,6 +116,62 @@ simd fn Batch.find_candidates(edit self, bytes: [u8]) {
   }
 
   @candidate_count = count
+}
+
+simd fn Batch.read_candidates(edit self, bytes: [u8]) {
+  var numbered_count: Size = 0, indented_count: Size = 0, other_count: Size = 0
+  for index in 0..@candidate_count {
+    invariant numbered_count <= index, indented_count <= index, other_count <= index
+
+    Candidate { line, open, close } = @candidates[index]
+    (start, end) = (@starts[line], @end_of(bytes, line))
+    text_start = start + close + 1 + Int(bytes[start + close + 1] == ' ')
+    edit entry = @slots[index]
+    entry.line = line
+    entry.start = start
+    entry.source_start = start + open + 1
+    entry.source_end = start + close
+    entry.text_start = text_start
+    entry.end = end
+
+    first = if close == 0 { 0 } else { bytes[text_start] }
+    (is_numbered, is_indented) = (first == '#', (first == ' ') | (first == '\t'))
+    @numbered[numbered_count] = u16(index)
+    @indented[indented_count] = u16(index)
+    @others[other_count] = u16(index)
+    numbered_count += Int(is_numbered)
+    indented_count += Int(is_indented)
+    other_count += 1 - Int(is_numbered | is_indented)
+  }
+
+  for at in 0..numbered_count {
+    index = @numbered[at]
+    call = quick_call.read_numbered(bytes, @slots[index].text_start, @slots[index].end)
+    @add_call(bytes, index, call, edit other_count)
+  }
+
+  for at in 0..indented_count {
+    index = @indented[at]
+    call = quick_call.read_indented(bytes, @slots[index].text_start, @slots[index].end)
+    @add_call(bytes, index, call, edit other_count)
+  }
+
+  @hashes.finish(bytes, @candidate_count)
+  for index in 0..@candidate_count { @slots[index].name_hash = @hashes.get(index) }
+
+  @untagged = 0
+  for at in 0..other_count { @read_plainly(bytes, @others[at]) }
+}
+
+// A call that couldn't be read quickly joins the others.
+inline fn Batch.add_call(edit self, bytes: [u8], index: u16, call: Call?, edit other_count: Size) {
+  if call is some(Call { form, start, end }) {
+    @slots[index].form = form
+    @hashes.add(index, bytes, start, end)
+  } else {
+    @others[other_count] = index
+    other_count += 1
+  }
 }
 
 // Where a line ends, without its LF or CR LF.

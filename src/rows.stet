@@ -1,0 +1,29 @@
+// Sixty-four bytes of the log, to be tested all at once. A test gives a mask, with a bit for each.
+
+import masks
+
+pub const size = 64
+
+pub type Row { bytes: [u8; size] }
+
+pub inline fn at(log: [u8], start: Size) -> Row {
+  part = log[start..start + size]
+  var bytes = [u8(0); size]
+  for k in 0..size { bytes[k] = part[k] }
+  Row { bytes }
+}
+
+pub inline fn Row.matching(self, test: fn(u8) -> Bool) -> u64 {
+  masks.bitmask_x64(k => test(@bytes[k]))
+}
+
+pub inline fn Row.equal_to(self, wanted: u8) -> u64 { @matching(byte => byte == wanted) }
+
+// The bits that come before the first one of `mask`, or all of them if it has none.
+pub inline fn before_first(mask: u64) -> u64 { ~mask & (mask -% 1) }
+
+// The places in the row at `start` where these two bytes begin. The last is checked too.
+pub inline fn pairs(log: [u8], start: Size, first: u8, second: u8) -> u64 {
+  (here, next) = (at(log, start), at(log, start + 1))
+  masks.bitmask_x64(k => (here.bytes[k] == first) & (next.bytes[k] == second))
+}

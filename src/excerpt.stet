@@ -1,82 +1,127 @@
-// A shortened copy of a trace, made as its lines go by. Its size doesn't depend on the trace's.
+// The lines of a trace that its example would show. Few traces become examples, so it only notes
+// where the lines are, and they're copied if it's rendered. Its size doesn't depend on the trace's.
 
 import printf
 import ./ends { Ends }
 
 const max_quote_bytes = 160
 
-// The start of a line, and how many times in a row its call was made.
-type Quote { bytes: List<u8> = [], is_clipped: Bool = false, times: Int = 0 }
+// Where the start of a line is. It has one byte more than a quote, to show if the line goes on.
+pub type Place { packed: u64 = 0 }
+
+pub inline fn Place.new(start: Size, size: Size) -> Place {
+  Place { packed: (u64(start) << 8) | u64(min(size, max_quote_bytes + 1)) }
+}
+
+pub fn Place.start(self) -> Size { Int(@packed >> 8) }
+
+pub fn Place.size(self) -> Size { Int(@packed & 0xff) }
+
+// A call's line, and how many times in a row the call was made.
+type Call { line: Place = Place {}, times: Int = 0 }
 
 // A line that isn't a call, and the calls that follow it. Both ends of those are kept, since some
 // styles put the call that crashed first, and some put it last.
-type Section { heading: Quote = Quote {}, calls: Ends<Quote, 3> = Ends(), call_count: Int = 0 }
+type Section { heading: Place = Place {}, call_count: Int = 0, calls: Ends<Call> = Ends(Call {}) }
 
-pub type Excerpt { time: Quote = Quote {}, sections: Ends<Section, 2> = Ends() }
+pub type Excerpt {
+  latest: Section = Section {},
+  earlier: List<Section> = [],  // the first two, and the one just before the latest
+  dropped: Int = 0,             // sections that came between those
+  time: Place = Place {},
+  closing_line: Place? = none,  // This is apart so that a trace with no cause needs no list.
+}
 
 pub fn Excerpt.new() -> Excerpt { Excerpt {} }
 
-pub fn Excerpt.reset(edit self, time: [u8]) {
-  @time.set(time.trim())
-  @sections.clear()
+pub inline fn Excerpt.reset(edit self, time: Place, first_line: Place) {
+  @latest.reset(first_line)
+  @earlier = []
+  @dropped = 0
+  @time = time
+  @closing_line = none
 }
 
-pub fn Excerpt.add_heading(edit self, text: [u8]) {
-  @sections.advance(() => Section {})
-  edit section = @sections.newest()
-  section.heading.set(text)
-  section.calls.clear()
-  section.call_count = 0
-}
-
-pub fn Excerpt.add_call(edit self, text: [u8], is_repeat: Bool) {
-  edit section = @sections.newest()
-  section.call_count += 1
-  if is_repeat {
-    section.calls.newest().times += 1
+pub fn Excerpt.add_heading(edit self, line: Place) {
+  if @earlier.size == 3 {
+    @earlier[2] = @latest
+    @dropped += 1
   } else {
-    section.calls.advance(() => Quote {})
-    section.calls.newest().set(text)
+    @earlier.push(@latest)
+  }
+
+  @latest.reset(line)
+}
+
+pub inline fn Excerpt.add_closing_line(edit self, line: Place) { @closing_line = line }
+
+pub inline fn Excerpt.add_call(edit self, line: Place, is_repeat: Bool) {
+  @latest.call_count += 1
+  if is_repeat {
+    @latest.calls.newest().times += 1
+  } else {
+    @latest.calls.push(Call { line, times: 1 })
   }
 }
 
-// Returns lines that are safe to show in a terminal.
-pub fn Excerpt.render(self, source: [u8], first_line: Int) -> Text {
+// Replaces each place with the one that `move` returns for it.
+pub fn Excerpt.move_places(edit self, move: fn(Place) -> Place) {
+  @time = move(@time)
+  if @closing_line is some(line) { @closing_line = move(line) }
+  for edit section in @earlier { section.move_places(move) }
+  @latest.move_places(move)
+}
+
+// Returns lines that are safe to show in a terminal. `fetch` gets the bytes at a place.
+pub fn Excerpt.render<E>(
+  take self,
+  source: [u8],
+  first_line: Int,
+  fetch: fn(Place) -> List<u8> fails E,
+) -> Text fails E {
   var out = "  example from [{printable(source)}], line {first_line}"
-  if not @time.bytes.is_empty() { out.add(", at {@time.text()}") }
+  if @time.size() > 0 { out.add(", at {quote(fetch(@time))}") }
   out.add(":\n")
 
-  for section in @sections.head() { section.render(edit out) }
-  dropped = @sections.dropped()
-  if dropped > 0 { out.add("    ... {dropped.with_noun("more cause")}\n") }
-  for section in @sections.tail() { section.render(edit out) }
+  if @closing_line is some(line) { @add_heading(line) }
+  for at, section in @earlier {
+    if at == 2 and @dropped > 0 { out.add("    ... {@dropped.with_noun("more cause")}\n") }
+    section.render(edit out, fetch)
+  }
+
+  @latest.render(edit out, fetch)
   out
 }
 
-fn Section.render(self, edit out: Text) {
-  @heading.render(edit out)
+inline fn Section.reset(edit self, heading: Place) {
+  @heading = heading
+  @call_count = 0
+  @calls.clear()
+}
+
+fn Section.move_places(edit self, move: fn(Place) -> Place) {
+  @heading = move(@heading)
+  for edit call in @calls.kept() { call.line = move(call.line) }
+}
+
+fn Section.render<E>(self, edit out: Text, fetch: fn(Place) -> List<u8> fails E) fails E {
+  out.add("    {quote(fetch(@heading))}\n")
   (head, tail) = (@calls.head(), @calls.tail())
-  for call in head { call.render(edit out) }
+  for call in head { call.render(edit out, fetch(call.line)) }
   omitted = @call_count - head.sum(call => call.times) - tail.sum(call => call.times)
   if omitted > 0 { out.add("      ... {omitted.with_noun("more call")}\n") }
-  for call in tail { call.render(edit out) }
+  for call in tail { call.render(edit out, fetch(call.line)) }
 }
 
-fn Quote.set(edit self, text: [u8]) {
-  @is_clipped = text.size > max_quote_bytes
-  @bytes.clear()
-  @bytes.extend(if @is_clipped { text[..max_quote_bytes].trim_partial_char() } else { text })
-  @times = 1
-}
-
-fn Quote.text(self) -> Text {
-  printable(@bytes) + if @is_clipped { "..." } else { "" }
-}
-
-fn Quote.render(self, edit out: Text) {
-  out.add("    {@text()}")
+fn Call.render(self, edit out: Text, line: [u8]) {
+  out.add("    {quote(line)}")
   if @times > 1 { out.add("  [{@times.with_commas()} times]") }
   out.add("\n")
+}
+
+fn quote(line: [u8]) -> Text {
+  if line.size <= max_quote_bytes { return printable(line) }
+  printable(line[..max_quote_bytes].trim_partial_char()) + "..."
 }
 
 // Everything that's quoted from the log has to go through this.

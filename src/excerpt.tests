@@ -1,16 +1,26 @@
-// A line that starts with a space is a call.
-fn shorten(lines: [Str]) -> List<Text> {
-  var excerpt = Excerpt()
-  excerpt.reset("")
+// Renders a log that has nothing between its lines, and starts with a time. A line that starts with
+// a space is a call, and `end` closes the trace.
+fn render(source: [u8], time: [u8], lines: [[u8]]) -> Text {
+  var excerpt = Excerpt(), log = copy time
   for n, line in lines {
-    if line.starts_with(" ") {
-      excerpt.add_call(line, is_repeat: line == lines[n - 1])
+    place = Place(log.size, line.size)
+    log.extend(line)
+    if n == 0 {
+      excerpt.reset(Place(0, time.size), place)
+    } else if line.starts_with(" ") {
+      excerpt.add_call(place, is_repeat: line == lines[n - 1])
+    } else if line == "end" {
+      excerpt.add_closing_line(place)
     } else {
-      excerpt.add_heading(line)
+      excerpt.add_heading(place)
     }
   }
 
-  excerpt.render("s", 1).lines()[1..].map(line => "{line.trim()}")
+  excerpt.render(source, 1, place => copy log[place.start()..][..place.size()])
+}
+
+fn shorten(lines: [Str]) -> List<Text> {
+  render("s", "", lines.map(line => line.bytes)).lines()[1..].map(line => "{line.trim()}")
 }
 
 test "a short trace is shown whole" {
@@ -34,10 +44,8 @@ test "a long line is clipped between characters" {
 }
 
 test "nothing from the log can control the terminal" (source: List<u8>, text: List<u8>) {
-  var excerpt = Excerpt()
-  excerpt.reset(text)
-  excerpt.add_heading(concat(["\u{1b}[2J", text]))
-  lines = excerpt.render(concat(["\r\u{9b}", source]), 1).split('\n').list()
+  heading = concat(["\u{1b}[2J", text])
+  lines = render(concat(["\r\u{9b}", source]), text, [heading]).split('\n').list()
   expect lines.size == 3
   expect lines.all(line => line.char_list().all(char => not char.is_unsafe_to_print()))
 }

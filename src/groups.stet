@@ -1,5 +1,6 @@
 // The distinct crashes, and how often each was seen.
 
+import ./excerpt { Excerpt, Place }
 import ./styles { Style }
 import ./trace { Trace }
 
@@ -13,8 +14,8 @@ pub data Group {
   fingerprint: u64,
   is_complete: Bool,
   style: Style,
-  first_line: Int,  // of the first trace to join the group
-  example: Text,    // that trace, shortened
+  first_line: Int,     // of the first trace to join the group
+  example: Text = "",  // that trace, shortened, once it has been quoted
   counts: [Int; Ending.all.size] = [0; Ending.all.size],
 }
 
@@ -22,9 +23,14 @@ pub fn Group.count(self) -> Int { @counts.sum() }
 
 pub fn Group.count_of(self, ending: Ending) -> Int { @counts[Int(ending)] }
 
+type Key = (u64, Bool)
+
+// An example whose lines have yet to be fetched.
+type Unquoted { key: Key, source: List<u8>, excerpt: Excerpt }
+
 // Traces that were cut short are grouped apart from whole ones, since their missing lines could
 // have been anything.
-pub type Groups { by_key: Map<(u64, Bool), Group> = Map() }
+pub type Groups { by_key: Map<Key, Group> = Map(), unquoted: List<Unquoted> = [] }
   // No group mixes whole traces with incomplete ones, or is labeled as the wrong kind.
   claim every key, group in @by_key { key.1 == group.is_complete }
   claim every _, group in @by_key {
@@ -49,15 +55,21 @@ pub fn Groups.record(edit self, trace: Trace, source: [u8], ending: Ending) {
 
   fingerprint = trace.fingerprint.value()
   is_complete = ending == :whole
-  edit group = @by_key.get_or_insert_by((fingerprint, is_complete), () => Group {
-    fingerprint,
-    is_complete,
-    style: trace.style,
-    first_line: trace.first_line,
-    example: trace.excerpt.render(source, trace.first_line),
+  key = (fingerprint, is_complete)
+  edit group = @by_key.get_or_insert_by(key, () => {
+    @unquoted.push(Unquoted { key, source, excerpt: trace.excerpt })
+    Group { fingerprint, is_complete, style: trace.style, first_line: trace.first_line }
   })
 
   group.counts[Int(ending)] += 1
+}
+
+// Gives each new group its example. `fetch` gets the bytes at a place.
+pub fn Groups.quote_examples<E>(edit self, fetch: fn(Place) -> List<u8> fails E) fails E {
+  for Unquoted { key, source, excerpt } in replace(edit @unquoted, []) {
+    edit group = @by_key.get(key) else panic("a group is never removed")
+    group.example = excerpt.render(source, group.first_line, fetch)
+  }
 }
 
 // Whole crashes come first, then the commonest, and then the earliest.

@@ -1,10 +1,9 @@
 import cli
 import io
-import ./blocks
 import ./pool
-import ./reassembler { Findings, Reassembler }
+import ./reassembler { Findings }
 import ./report
-import ./scanner { Batch }
+import ./stream
 
 // Picks the crash traces out of a shared server log, and lists the distinct crashes.
 data Options {
@@ -15,13 +14,7 @@ data Options {
 Options is cli.Cli { log as "LOG", pool as "-p --pool" }
 
 fn scan(options: Options) -> Findings {
-  input = io.reader_or_stdin(options.log?.path())
-  var reassembler = Reassembler(options.pool), batch = Batch()
-  blocks.each(input, block => {
-    batch.scan(block, scanned => reassembler.add_batch(block.bytes, scanned))
-  })
-
-  reassembler.finish()
+  stream.read(io.reader_or_stdin(options.log?.path()), options.pool)
 }
 
 fn main() -> u8 {

@@ -2,7 +2,7 @@
 // means, keeps every trace whole, and uses no hashes.
 import random
 import ./groups
-import ./reassembler
+import ./stream
 
 type Dialect = cinder | basalt | quill
 type Meaning = begin | call | cause | end | chatter
@@ -123,7 +123,7 @@ test "the groups are those of a plain model" (seed: u64, capacity: SmallCapacity
     (not crash.is_complete, -crash.endings.size, crash.first.first_line)
   })
 
-  findings = reassembler.find(log.map(line => line[..]), capacity)
+  findings = stream.find(log.map(line => line[..]), capacity)
   expect findings.lines.stray == model.stray and findings.groups.size == crashes.size
   for at, group in findings.groups {
     Crash { first, is_complete, endings } = crashes[at]

@@ -94,6 +94,17 @@ pub fn Pool.least_recently_used(self) -> SlotId? {
   if oldest == @ring_end() { none } else { oldest }
 }
 
+// The slots that are lent, starting with the one that has gone longest without being used.
+pub fn Pool.in_order_of_use(self) -> List<SlotId> {
+  var ids = List<SlotId>(), id = @slots[@ring_end()].newer
+  while id != @ring_end() {
+    ids.push(id)
+    id = @slots[id].newer
+  }
+
+  ids
+}
+
 fn Pool.ring_end(self) -> SlotId { u32(@slots.size - 1) }
 
 fn Pool.bucket_of(self, source: [u8]) -> u32 { u32(xxh.xxh64(source) & u64(@buckets.size - 1)) }

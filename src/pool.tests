@@ -26,6 +26,7 @@ test "a pool agrees with a plain list in order of use" (capacity: SmallCapacity,
       }
     }
 
+    expect pool.in_order_of_use() == model.map(((_, id)) => id)
     expect pool.least_recently_used() == model.first().map(((_, id)) => id)
   }
 }

@@ -1,11 +1,10 @@
 // Hands each line of the log to its source's recognizer, and collects the traces that come out.
 
+import ./excerpt { Place }
 import ./groups { Ending, Group, Groups }
-import ./log_line { Line }
 import ./pool { Capacity, Pool, SlotId }
-import ./scanner { Batch }
-import ./styles { Form }
-import ./trace { State, Trace, next_action }
+import ./scanner { Batch, Block }
+import ./trace { State, Step, Trace, next_action }
 
 pub data LineCounts {
   all: Int = 0,
@@ -20,7 +19,7 @@ pub type Reassembler {
   pool: Pool,
   traces: List<Trace>,  // one for each slot
   groups: Groups = Groups(),
-  lines: LineCounts = LineCounts {},
+  pub readonly lines: LineCounts = LineCounts {},
 }
   // Lines from different sources never end up in one trace.
   claim every id, trace in @traces {
@@ -31,65 +30,83 @@ pub fn Reassembler.new(capacity: Capacity) -> Reassembler {
   Reassembler { pool: Pool(capacity), traces: List.filled(capacity, Trace()) }
 }
 
-pub fn Reassembler.add_batch(edit self, bytes: [u8], batch: Batch) {
+pub fn Reassembler.slot_count(self) -> Size { @traces.size }
+
+pub fn Reassembler.add_batch(edit self, block: Block, batch: Batch) {
   for entry in batch.entries() {
-    form = entry.form else continue
-    line = Line {
-      time: bytes[entry.start..entry.source_start - 1],
-      source: bytes[entry.source_start..entry.source_end],
-      text: bytes[entry.text_start..entry.end],
+    step = Step {
+      form: entry.form else continue,
+      name_hash: entry.name_hash,
+      line: @lines.all + entry.line + 1,
+      text: Place(entry.text_start, entry.end - entry.text_start),
     }
 
-    @add(line, @lines.all + entry.line + 1, form, entry.name_hash)
+    @add(block.bytes[entry.source_start..entry.source_end], step, () => {
+      time = block.bytes[entry.start..entry.source_start - 1].trim_start()
+      Place(entry.source_start - 1 - time.size, time.trim_end().size)
+    })
   }
 
   @lines.all += batch.line_count
   @lines.untagged += batch.untagged
 }
 
-fn Reassembler.add(edit self, line: Line, number: Int, form: Form, name_hash: u64) {
+inline fn Reassembler.add(edit self, source: [u8], step: Step, time: fn() -> Place) {
   // A trace is counted as whole on a closing line, and as incomplete on any other.
-  claim before Groups.record(_, _, _, ending) { (ending == :whole) == (form.role == :end) }
+  claim before Groups.record(_, _, _, ending) { (ending == :whole) == (step.form.role == :end) }
 
-  slot = @pool.find(line.source)
-  state: State = if slot is some(id) { @traces[id].state_for(form.style) } else { :idle }
-  match (next_action(state, form.role), slot) {
+  slot = @pool.find(source)
+  state: State = if slot is some(id) { @traces[id].state_for(step.form.style) } else { :idle }
+  match (next_action(state, step.form.role), slot) {
     (:skip, _) => @lines.stray += 1
-    (:start, _) => @start(line, number, form, name_hash)
+    (:start, _) => @start(source, step, time())
     (:restart, some(id)) => {
       @close(id, :next_trace)
-      @start(line, number, form, name_hash)
+      @start(source, step, time())
     }
     (:extend, some(id)) => {
-      @traces[id].add(line, form, name_hash)
+      @traces[id].add(source, step)
       @pool.mark_used(id)
     }
     (:finish, some(id)) => {
-      @traces[id].add(line, form, name_hash)
+      @traces[id].add(source, step)
       @close(id, :whole)
     }
     (_, none) => panic("an idle source can only start a trace")
   }
 }
 
-pub fn Reassembler.finish(take self) -> Findings {
+// Gives each new group its example. `fetch` gets the bytes at a place.
+pub fn Reassembler.quote_examples<E>(edit self, fetch: fn(Place) -> List<u8> fails E) fails E {
+  @groups.quote_examples(fetch)
+}
+
+// Replaces each place that an open trace has noted with the one that `move` returns for it.
+pub fn Reassembler.move_places(edit self, move: fn(Place) -> Place) {
+  for id in @pool.in_order_of_use() { @traces[id].move_places(move) }
+}
+
+pub fn Reassembler.finish<E>(take self, fetch: fn(Place) -> List<u8> fails E) -> Findings fails E {
   claim before Groups.record(_, _, _, ending) { ending == :end_of_log }
 
-  while @pool.least_recently_used() is some(id) { @close(id, :end_of_log) }
+  for id in @pool.in_order_of_use() {
+    @close(id, :end_of_log)
+    @groups.quote_examples(fetch)
+  }
+
   Findings { lines: @lines, groups: (take @groups).ranked() }
 }
 
-fn Reassembler.start(edit self, line: Line, number: Int, form: Form, name_hash: u64) {
+fn Reassembler.start(edit self, source: [u8], first: Step, time: Place) {
   // No trace loses its slot without being marked as cut short by the pool's limit.
   claim before Pool.release(_, _) { Groups.record(ending: :pool_limit) returned _ }
 
-  id = @pool.acquire(line.source) else {
+  id = @pool.acquire(source) else {
     @close(@pool.least_recently_used() else panic("a full pool has lent a slot"), :pool_limit)
-    @pool.acquire(line.source) else panic("a slot was just released")
+    @pool.acquire(source) else panic("a slot was just released")
   }
 
-  @traces[id].reset(form.style, first_line: number, time: line.time)
-  @traces[id].add(line, form, name_hash)
+  @traces[id].reset(source, first, time)
 }
 
 fn Reassembler.close(edit self, id: SlotId, ending: Ending) {

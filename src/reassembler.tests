@@ -1,15 +1,4 @@
-import ./scanner { Block }
-
-pub fn find(lines: [Str], capacity: Capacity = 8) -> Findings {
-  log = lines.map(line => "{line}\n").join("")
-  bytes = concat([log, " ".repeat(scanner.padding)])
-  var reassembler = Reassembler(capacity), batch = Batch()
-  batch.scan(Block { bytes, start: 0, end: log.size }, scanned => {
-    reassembler.add_batch(bytes, scanned)
-  })
-
-  reassembler.finish()
-}
+import ./stream { find }
 
 // Describes each group as its first source and the endings of its traces.
 fn outline(findings: Findings) -> List<Text> {

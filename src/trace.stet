@@ -1,8 +1,7 @@
 // One source's recognizer: what each line does to it, and the trace that it has read so far.
 
-import ./excerpt { Excerpt }
+import ./excerpt { Excerpt, Place }
 import ./fingerprint { Fingerprint }
-import ./log_line { Line }
 import ./styles { Form, Role, Style }
 
 // What a source is in the middle of, compared with the style of the line that it has just written.
@@ -24,6 +23,9 @@ pub table next_action(state: State, role: Role) -> Action {
   _              | _               => :skip
 }
 
+// What a line says. `line` is its number in the log.
+pub data Step { form: Form, name_hash: u64, line: Int, text: Place }
+
 pub type Trace {
   pub readonly style: Style = :cinder,
   pub readonly first_line: Int = 0,  // its number in the log
@@ -38,24 +40,33 @@ pub fn Trace.state_for(self, style: Style) -> State {
   if style == @style { :in_same_style } else { :in_other_style }
 }
 
-// Forgets the trace that was here, to read another.
-pub fn Trace.reset(edit self, style: Style, first_line: Int, time: [u8]) {
-  @style = style
-  @first_line = first_line
+// Forgets the trace that was here, to read the one that `first` begins.
+pub fn Trace.reset(edit self, source: [u8], first: Step, time: Place) {
+  claim @writers == [source]
+
+  @writers = proof_only([source])
+  @style = first.form.style
+  @first_line = first.line
   @fingerprint = Fingerprint()
-  @excerpt.reset(time)
-  @writers = proof_only([])
+  @fingerprint.add_heading(first.form, first.name_hash)
+  @excerpt.reset(time, first.text)
 }
 
-pub fn Trace.add(edit self, line: Line, form: Form, name_hash: u64) {
-  claim @writers == old @writers + [line.source]
+pub inline fn Trace.add(edit self, source: [u8], step: Step) {
+  claim @writers == old @writers + [source]
 
-  @writers = proof_only(@writers + [line.source])
-  if form.role == :call {
-    is_repeat = @fingerprint.add_call(name_hash)
-    @excerpt.add_call(line.text, is_repeat)
+  @writers = proof_only(@writers + [source])
+  if step.form.role == :call {
+    is_repeat = @fingerprint.add_call(step.name_hash)
+    @excerpt.add_call(step.text, is_repeat)
   } else {
-    @fingerprint.add_heading(form, name_hash)
-    @excerpt.add_heading(line.text)
+    @fingerprint.add_heading(step.form, step.name_hash)
+    if step.form.role == :end {
+      @excerpt.add_closing_line(step.text)
+    } else {
+      @excerpt.add_heading(step.text)
+    }
   }
 }
+
+pub fn Trace.move_places(edit self, move: fn(Place) -> Place) { @excerpt.move_places(move) }

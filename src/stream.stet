@@ -1,0 +1,73 @@
+// Reads a log that can only be read once, in order, such as a pipe.
+
+import io
+import ./excerpt { Place }
+import ./pool { Capacity }
+import ./reassembler { Findings, Reassembler }
+import ./scanner { Batch, Block, padding }
+
+const byte_order_mark = "\u{feff}"
+
+// A place is an index of `bytes`, which holds the lines that have been read until they take up too
+// much room. Then only those that an open trace may yet quote are kept.
+type Stream {
+  reassembler: Reassembler,
+  batch: Batch = Batch(),
+  bytes: List<u8> = [],
+  scanned: Size = 0,  // `bytes[scanned..filled]` is the start of a line
+  filled: Size = 0,
+  kept: Size = 0,  // how much the last clearing out left
+}
+
+pub fn read(take input: io.Reader, capacity: Capacity) -> Findings {
+  var stream = Stream { reassembler: Reassembler(capacity) }
+  while input.fill(1) > 0 {
+    size = input.buffered().size
+    stream.add(input.buffered())
+    input.skip(size)
+
+    // A clearing out visits every slot and copies what's kept, so it has to be this rare.
+    room = (64 << 10) + 6 * stream.kept + 64 * stream.reassembler.slot_count()
+    if stream.scanned > room { stream.clear_out() }
+  }
+
+  stream.finish()
+}
+
+fn Stream.add(edit self, piece: [u8]) {
+  piece_start = @filled
+  @filled += piece.size
+  @bytes.grow_to(@filled + padding, 0)
+  @bytes[piece_start..@filled].copy_from(piece)
+
+  end = piece_start + (piece.find_last('\n') else return) + 1
+  has_mark = @reassembler.lines.all == 0 and @bytes[..end].starts_with(byte_order_mark)
+  start = if has_mark { byte_order_mark.size } else { @scanned }
+  block = Block { bytes: @bytes, start, end }
+  @batch.scan(block, batch => @reassembler.add_batch(block, batch))
+  @reassembler.quote_examples(place => copy at(@bytes, place))
+  @scanned = end
+}
+
+fn Stream.clear_out(edit self) {
+  var kept = List<u8>()
+  @reassembler.move_places(place => {
+    moved = Place(kept.size, place.size())
+    kept.extend(at(@bytes, place))
+    moved
+  })
+
+  @kept = kept.size
+  kept.extend(@bytes[@scanned..@filled])
+  @bytes.grow_to(kept.size, 0)
+  @bytes[..kept.size].copy_from(kept)
+  (@scanned, @filled) = (@kept, kept.size)
+}
+
+fn Stream.finish(take self) -> Findings {
+  // A CR at the very end is part of the last line, so that line gets an ending with its own.
+  if @filled > @scanned { @add("\r\n") }
+  (take @reassembler).finish(place => copy at(@bytes, place))
+}
+
+fn at(bytes: [u8], place: Place) -> [u8] { bytes[place.start()..place.start() + place.size()] }

@@ -1,0 +1,28 @@
+import random
+import ./plain
+import ./random_logs
+import ./report
+
+pub fn find(lines: [Str], capacity: Capacity = 8) -> Findings {
+  var stream = Stream { reassembler: Reassembler(capacity) }
+  stream.add(lines.map(line => "{line}\n").join(""))
+  stream.finish()
+}
+
+type SmallCapacity = Int where 1 <= it <= 7
+
+test "a log can arrive in any pieces, and be cleared out after any" (
+  seed: u64,
+  capacity: SmallCapacity,
+) {
+  log = random_logs.log(seed, 150)
+  var stream = Stream { reassembler: Reassembler(capacity) }, rng = random.new(seed)
+  for piece in log.chunks(1 + rng.below(1 << rng.below(11))) {
+    stream.add(piece)
+    if rng.below(3) == 0 { stream.clear_out() }
+  }
+
+  var printed = List<u8>()
+  report.render(stream.finish(), text => printed.extend(text))
+  expect printed.utf8_lossy() == plain.report(log, capacity)
+}

@@ -15,44 +15,51 @@ const window_size = 4 * max_cycle
 
 type WindowCount = Int where 0 <= it <= window_size
 
-// The latest calls wait in a window, since they may yet turn out to be a repeat.
+// The latest calls are also kept in a window, since they may yet turn out to be a repeat.
 pub type Fingerprint {
-  settled: u64 = 0,  // the hash of all that came before the window
-  window: [u64; window_size] = [0; window_size],
+  pub readonly value: u64 = 0,
   count: WindowCount = 0,
+  window: [u64; window_size] = [0; window_size],
 }
+
+const form_hashes: List<u64> = Form.all.map(form => xxh.xxh64(form.name))
 
 pub fn Fingerprint.new() -> Fingerprint { Fingerprint {} }
 
 // Takes the hash of a call's name. Returns true if the call only repeats the one before it.
-pub fn Fingerprint.add_call(edit self, call: u64) -> Bool {
+pub inline fn Fingerprint.add_call(edit self, call: u64) -> Bool {
   // Together these say that making a call again, any number of times, changes nothing.
   claim @count > 0 and @window[@count - 1] == call
   claim if old (@count > 0 and @window[@count - 1] == call) { identical(self, old self) }
 
-  if @count > 0 and @window[@count - 1] == call { return true }
-  if @count == window_size { @settle(max_cycle) }
+  // A call can only repeat or end a cycle if it's one of the last few.
+  first = max(@count - max_cycle, 0)
+  var is_recent = false
+  for k in 0..max_cycle { is_recent |= @window[first + k] == call }
+  if is_recent and @count > 0 and @window[@count - 1] == call { return true }
+
+  if @count == window_size {
+    for k in 0..window_size - max_cycle { @window[k] = @window[k + max_cycle] }
+    @count -= max_cycle
+  }
+
   @window[@count] = call
   @count += 1
-  @count -= repeated_length(@window[..@count])
+  @value = absorb(@value, call)
+  if is_recent { @fold_cycle() }
   false
 }
 
 // Adds a line that isn't a call. Recursion is never folded across one.
-pub fn Fingerprint.add_heading(edit self, form: Form, name_hash: u64) {
-  @settled = absorb(absorb(@value(), xxh.xxh64(form.name)), name_hash)
+pub inline fn Fingerprint.add_heading(edit self, form: Form, name_hash: u64) {
+  @value = absorb(absorb(@value, form_hashes[Int(form)]), name_hash)
   @count = 0
 }
 
-pub fn Fingerprint.value(self) -> u64 { absorb_all(@settled, @window[..@count]) }
-
-// Moves the oldest calls out of the window, which leaves the value as it was.
-fn Fingerprint.settle(edit self, oldest: Size) {
-  require oldest <= @count
-
-  @settled = absorb_all(@settled, @window[..oldest])
-  @window.copy_items(oldest, 0, @count - oldest)
-  @count -= oldest
+fn Fingerprint.fold_cycle(edit self) {
+  turn = @count - repeated_length(@window[..@count])
+  for call in reverse @window[turn..@count] { @value = undo_absorb(@value, call) }
+  @count = turn
 }
 
 // If the calls end with two turns of a cycle, returns the length of one. Otherwise returns 0.
@@ -74,13 +81,14 @@ fn repeated_length(calls: [u64]) -> Size {
   0
 }
 
-fn absorb_all(start: u64, words: [u64]) -> u64 {
-  var hash = start
-  for word in words { hash = absorb(hash, word) }
-  hash
-}
+inline fn absorb(hash: u64, word: u64) -> u64 { splitmix.mix((hash +% splitmix.increment) ^ word) }
 
-fn absorb(hash: u64, word: u64) -> u64 { splitmix.mix((hash +% splitmix.increment) ^ word) }
+// Takes the steps of `absorb` backward. The multipliers are the inverses of splitmix's.
+fn undo_absorb(hash: u64, word: u64) -> u64 {
+  second = (hash ^ (hash >> 31) ^ (hash >> 62)) *% 0x3196_42b2_d24d_8ec3
+  first = (second ^ (second >> 27) ^ (second >> 54)) *% 0x96de_1b17_3f11_9089
+  (first ^ (first >> 30) ^ (first >> 60) ^ word) -% splitmix.increment
+}
 
 // Hashes the pieces of a name that lie between its addresses. An address is `0x` and hex digits,
 // along with a `+` or `@` just before them, so `step+0x4c` is the same call as `step`.

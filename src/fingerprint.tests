@@ -9,7 +9,7 @@ fn of(words: Str) -> u64 {
     }
   }
 
-  fingerprint.value()
+  fingerprint.value
 }
 
 fn is_same(first: Str, second: Str) -> Bool { of(first) == of(second) }
@@ -72,4 +72,8 @@ test "the calls, their order and their causes all matter" {
   expect not is_same("a !X b c", "a b !X c")
   expect not is_same("a !X a", "a !X")
   expect not is_same("a 0x1", "a")
+}
+
+test "a call can be taken back out of the hash" (hash: u64, call: u64) {
+  expect undo_absorb(absorb(hash, call), call) == hash
 }

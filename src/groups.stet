@@ -50,10 +50,10 @@ pub fn Groups.record(edit self, trace: Trace, source: [u8], ending: Ending) {
   claim every hash: u64, counted: Ending {
     @tally(hash, counted)
       == (old self).tally(hash, counted)
-        + Int(hash == trace.fingerprint.value() and counted == ending)
+        + Int(hash == trace.fingerprint.value and counted == ending)
   }
 
-  fingerprint = trace.fingerprint.value()
+  fingerprint = trace.fingerprint.value
   is_complete = ending == :whole
   key = (fingerprint, is_complete)
   edit group = @by_key.get_or_insert_by(key, () => {

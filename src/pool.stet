@@ -1,76 +1,74 @@
-// A fixed number of slots, each lent to one source at a time. It finds a source's slot, and the
-// slot that has gone longest without being used, in constant time.
+// Up to a fixed number of slots, each lent to one source at a time. It finds a source's slot, and
+// the slot that has gone longest without being used. A slot takes no memory until it's needed.
 
-import xxh
+import ./source { Saved, Source }
 
-pub type Capacity = Int where 1 <= it <= 1_000_000
-pub type SlotId = u32
+const max_capacity = 1_000_000
 
-// A slot that's lent is in two lists: its hash bucket's, and the ring of slots in order of use. One
-// that's free is in the free list, which also goes through `next`.
-type Slot { source: List<u8> = [], bucket: u32 = 0, next: SlotId?, older: SlotId, newer: SlotId }
+pub type Capacity = Int where 1 <= it <= max_capacity
+pub type SlotId = u32 where it < max_capacity
+
+// A slot that's lent is in its hash bucket's list, and one that's free is in the free list. Both go
+// through `next`. `last_used` is the number of a line, or 0 if the slot is free.
+type Slot { source: Saved, next: SlotId? = none, last_used: Int = 0 }
+
+type Use { line: Int, id: SlotId }
 
 pub type Pool {
-  slots: List<Slot>,  // The last is never lent. It joins the newest end of the ring to the oldest.
-  buckets: List<SlotId?>,
-  first_free: SlotId?,
+  pub readonly capacity: Capacity,
+  pub readonly lent_count: Size = 0,
+  slots: List<Slot> = [],
+  buckets: List<SlotId?> = List.filled(16, none),  // a power of two, and at least 4 for each slot
+  first_free: SlotId? = none,
+
+  // The slots' last uses as they once were, oldest last. Keeping this up to date would slow every
+  // line, and most pools never fill.
+  past_uses: List<Use> = [],
 }
 
-pub fn Pool.new(capacity: Capacity) -> Pool {
-  Pool {
-    slots: List.filled_by(capacity + 1, id => Slot {
-      next: if id + 1 < capacity { u32(id + 1) } else { none },
-      older: u32(id),
-      newer: u32(id),
-    }),
-    // This is a power of two, and at least twice the capacity.
-    buckets: List.filled(2 << capacity.bit_width(), none),
-    first_free: 0,
-  }
-}
+pub fn Pool.new(capacity: Capacity) -> Pool { Pool { capacity } }
 
-pub fn Pool.source(self, id: SlotId) -> [u8] { @slots[id].source }
+pub inline fn Pool.source(self, id: SlotId) -> Source { @slots[id].source.source() }
 
 // The source that each slot was last lent to.
-pub spec fn Pool.sources(self) -> [List<u8>] { @slots.map(slot => slot.source) }
+pub spec fn Pool.sources(self) -> [List<u8>] { @slots.map(slot => slot.source.source().name()) }
 
-pub fn Pool.find(self, source: [u8]) -> SlotId? {
-  claim if result is some(id) { @sources().get(id) == source }
+pub inline fn Pool.find(self, source: Source) -> SlotId? {
+  claim if result is some(id) { @sources().get(id) == source.name() }
 
   var id = try @buckets[@bucket_of(source)]
-  while @slots[id].source != source { id = try @slots[id].next }
+  while not @slots[id].source.matches(source) { id = try @slots[id].next }
   id
 }
 
-// Lends a slot to a source that has none. Returns none if the pool is full.
-pub fn Pool.acquire(edit self, source: [u8]) -> SlotId? {
+// Lends a slot to a source that has none, which uses it at `line`. Returns none if the pool is
+// full. New slots are numbered in order.
+pub fn Pool.acquire(edit self, source: Source, line: Int) -> SlotId? {
   claim if result is none { @sources() == old @sources() }
   claim if result is some(id) {
-    @sources().get(id) == source and every other in 0..(old @sources()).size {
+    @sources().get(id) == source.name() and every other in 0..(old @sources()).size {
       other == id or @sources().get(other) == (old @sources()).get(other)
     }
   }
 
+  if @first_free is none and @slots.size < @capacity { @add_slot() }
   id = try @first_free
-  bucket = @bucket_of(source)
-  edit slot = @slots[id]
-  @first_free = slot.next
-  slot.source.clear()
-  slot.source.extend(source)
-  slot.bucket = bucket
-  slot.next = replace(edit @buckets[bucket], id)
-  @link_as_newest(id)
+  @first_free = @slots[id].next
+  @slots[id] = Slot { source: Saved.of(source), last_used: line }
+  @link(id)
+  @lent_count += 1
   id
 }
 
 pub fn Pool.release(edit self, id: SlotId) {
   claim @sources() == old @sources()
 
-  @unlink(id)
   next = replace(edit @slots[id].next, @first_free)
   @first_free = id
+  @slots[id].last_used = 0
+  @lent_count -= 1
 
-  bucket = @slots[id].bucket
+  bucket = @bucket_of(@source(id))
   var previous = @buckets[bucket] else panic("a slot that's lent is in its bucket")
   if previous == id {
     @buckets[bucket] = next
@@ -81,44 +79,56 @@ pub fn Pool.release(edit self, id: SlotId) {
   @slots[previous].next = next
 }
 
-pub fn Pool.mark_used(edit self, id: SlotId) {
+// Lines are numbered from 1, and have to come after any at which the pool was last found full.
+pub inline fn Pool.mark_used(edit self, id: SlotId, line: Int) {
   claim @sources() == old @sources()
 
-  @unlink(id)
-  @link_as_newest(id)
+  @slots[id].last_used = line
 }
 
 // Returns none if no slot is lent.
-pub fn Pool.least_recently_used(self) -> SlotId? {
-  oldest = @slots[@ring_end()].newer
-  if oldest == @ring_end() { none } else { oldest }
+pub fn Pool.least_recently_used(edit self) -> SlotId? {
+  claim @sources() == old @sources()
+
+  // A slot that has been used since the list was made is newer than all that haven't. So each item
+  // of the list is dropped for a line of the log, and the sorts add up to little for each line.
+  while @past_uses.last() is some(use) {
+    if @slots[use.id].last_used == use.line { return use.id }
+    _ = @past_uses.pop()
+  }
+
+  @past_uses = @uses()
+  @past_uses.reverse()
+  (try @past_uses.last()).id
 }
 
 // The slots that are lent, starting with the one that has gone longest without being used.
-pub fn Pool.in_order_of_use(self) -> List<SlotId> {
-  var ids = List<SlotId>(), id = @slots[@ring_end()].newer
-  while id != @ring_end() {
-    ids.push(id)
-    id = @slots[id].newer
+pub fn Pool.in_order_of_use(self) -> List<SlotId> { @uses().map(use => use.id) }
+
+fn Pool.uses(self) -> List<Use> {
+  var uses = List<Use>()
+  for id, slot in @slots {
+    if slot.last_used > 0 { uses.push(Use { line: slot.last_used, id: u32(id) }) }
   }
 
-  ids
+  uses.sort_by_int(use => use.line)
+  uses
 }
 
-fn Pool.ring_end(self) -> SlotId { u32(@slots.size - 1) }
+inline fn Pool.bucket_of(self, source: Source) -> Size { Int(source.hash()) & (@buckets.size - 1) }
 
-fn Pool.bucket_of(self, source: [u8]) -> u32 { u32(xxh.xxh64(source) & u64(@buckets.size - 1)) }
-
-fn Pool.link_as_newest(edit self, id: SlotId) {
-  end = @ring_end()
-  newest = replace(edit @slots[end].older, id)
-  @slots[newest].newer = id
-  @slots[id].older = newest
-  @slots[id].newer = end
+inline fn Pool.link(edit self, id: SlotId) {
+  bucket = @bucket_of(@source(id))
+  @slots[id].next = replace(edit @buckets[bucket], id)
 }
 
-fn Pool.unlink(edit self, id: SlotId) {
-  (older, newer) = (@slots[id].older, @slots[id].newer)
-  @slots[older].newer = newer
-  @slots[newer].older = older
+// Every other slot has to be lent.
+fn Pool.add_slot(edit self) {
+  if 4 * @slots.size == @buckets.size {
+    @buckets = List.filled(2 * @buckets.size, none)
+    for id in 0..@slots.size { @link(u32(id)) }
+  }
+
+  @first_free = u32(@slots.size)
+  @slots.push(Slot { source: Saved() })
 }

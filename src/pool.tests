@@ -1,31 +1,35 @@
 import random
+import ./source { padded }
 
-type SmallCapacity = Int where 1 <= it <= 6
+type SmallCapacity = Int where 1 <= it <= 10
 
 // A small pool has few buckets, so among a dozen names some always share one.
 test "a pool agrees with a plain list in order of use" (capacity: SmallCapacity, seed: u64) {
   var pool = Pool(capacity), model = List<(Text, SlotId)>(), rng = random.new(seed)
-  for _ in 0..200 {
-    source = "s{rng.below(12)}"
-    if model.find_where(((name, _)) => name == source) is some(at) {
+  for line in 1..=200 {
+    text = "s{rng.below(12)}"
+    bytes = padded(text)
+    source = Source { padded: bytes, size: text.size }
+    if model.find_where(((name, _)) => name == text) is some(at) {
       (_, id) = model.remove(at)
-      expect pool.find(source) == id and pool.source(id) == source.bytes
+      expect pool.find(source) == id and pool.source(id).name() == text.bytes
       if rng.below(2) == 0 {
         pool.release(id)
       } else {
-        pool.mark_used(id)
-        model.push((source, id))
+        pool.mark_used(id, line)
+        model.push((text, id))
       }
     } else {
       expect pool.find(source) is none
-      acquired = pool.acquire(source)
+      acquired = pool.acquire(source, line)
       expect (acquired is none) == (model.size == capacity)
       if acquired is some(id) {
         expect id < capacity and model.all(((_, other)) => other != id)
-        model.push((source, id))
+        model.push((text, id))
       }
     }
 
+    expect pool.lent_count == model.size
     expect pool.in_order_of_use() == model.map(((_, id)) => id)
     expect pool.least_recently_used() == model.first().map(((_, id)) => id)
   }
@@ -33,8 +37,10 @@ test "a pool agrees with a plain list in order of use" (capacity: SmallCapacity,
 
 test "sources that share a bucket get slots of their own" {
   var pool = Pool(3)
-  names = List.filled_by(200, n => "s{n}").filter(name => pool.bucket_of(name) == 0)
-  ids = names[..3].map(name => pool.acquire(name) else panic("the pool has room"))
+  texts = List.filled_by(200, n => padded("s{n}"))
+  names =
+    texts.map(text => Source { padded: text, size: 4 }).filter(name => pool.bucket_of(name) == 0)
+  ids = names[..3].map(name => pool.acquire(name, 1) else panic("the pool has room"))
   released = each(0..3)
   pool.release(ids[released])
   for n in 0..3 {

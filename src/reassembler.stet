@@ -4,6 +4,7 @@ import ./excerpt { Place }
 import ./groups { Ending, Group, Groups }
 import ./pool { Capacity, Pool, SlotId }
 import ./scanner { Batch, Block }
+import ./source { Source }
 import ./trace { State, Step, Trace, next_action }
 
 pub data LineCounts {
@@ -17,7 +18,7 @@ pub data Findings { groups: List<Group>, lines: LineCounts }
 // A source is active, and has a slot, only while it's in the middle of a trace.
 pub type Reassembler {
   pool: Pool,
-  traces: List<Trace>,  // one for each slot
+  traces: List<Trace> = [],  // one for each slot
   groups: Groups = Groups(),
   pub readonly lines: LineCounts = LineCounts {},
 }
@@ -26,13 +27,11 @@ pub type Reassembler {
     every writer in trace.writers { @pool.sources().get(id) == writer }
   }
 
-pub fn Reassembler.new(capacity: Capacity) -> Reassembler {
-  Reassembler { pool: Pool(capacity), traces: List.filled(capacity, Trace()) }
-}
+pub fn Reassembler.new(capacity: Capacity) -> Reassembler { Reassembler { pool: Pool(capacity) } }
 
 pub fn Reassembler.slot_count(self) -> Size { @traces.size }
 
-pub fn Reassembler.add_batch(edit self, block: Block, batch: Batch) {
+pub simd fn Reassembler.add_batch(edit self, block: Block, batch: Batch) {
   for entry in batch.entries() {
     step = Step {
       form: entry.form else continue,
@@ -41,35 +40,46 @@ pub fn Reassembler.add_batch(edit self, block: Block, batch: Batch) {
       text: Place(entry.text_start, entry.end - entry.text_start),
     }
 
-    @add(block.bytes[entry.source_start..entry.source_end], step, () => {
-      time = block.bytes[entry.start..entry.source_start - 1].trim_start()
-      Place(entry.source_start - 1 - time.size, time.trim_end().size)
-    })
+    source = Source {
+      padded: block.bytes[entry.source_start..],
+      size: entry.source_end - entry.source_start,
+    }
+
+    slot = @pool.find(source)
+
+    // This is what `add` would do with nearly every line.
+    if slot is some(id) and step.form.role == :call and step.form.style == @traces[id].style {
+      @traces[id].add_call(source.name(), step)
+      @pool.mark_used(id, step.line)
+      continue
+    }
+
+    time = block.bytes[entry.start..entry.source_start - 1].trim_start()
+    @add(source, slot, step, Place(entry.source_start - 1 - time.size, time.trim_end().size))
   }
 
   @lines.all += batch.line_count
   @lines.untagged += batch.untagged
 }
 
-inline fn Reassembler.add(edit self, source: [u8], step: Step, time: fn() -> Place) {
+fn Reassembler.add(edit self, source: Source, slot: SlotId?, step: Step, time: Place) {
   // A trace is counted as whole on a closing line, and as incomplete on any other.
   claim before Groups.record(_, _, _, ending) { (ending == :whole) == (step.form.role == :end) }
 
-  slot = @pool.find(source)
   state: State = if slot is some(id) { @traces[id].state_for(step.form.style) } else { :idle }
   match (next_action(state, step.form.role), slot) {
     (:skip, _) => @lines.stray += 1
-    (:start, _) => @start(source, step, time())
+    (:start, _) => @start(source, step, time)
     (:restart, some(id)) => {
       @close(id, :next_trace)
-      @start(source, step, time())
+      @start(source, step, time)
     }
     (:extend, some(id)) => {
-      @traces[id].add(source, step)
-      @pool.mark_used(id)
+      @traces[id].add(source.name(), step)
+      @pool.mark_used(id, step.line)
     }
     (:finish, some(id)) => {
-      @traces[id].add(source, step)
+      @traces[id].add(source.name(), step)
       @close(id, :whole)
     }
     (_, none) => panic("an idle source can only start a trace")
@@ -97,21 +107,22 @@ pub fn Reassembler.finish<E>(take self, fetch: fn(Place) -> List<u8> fails E) ->
   Findings { lines: @lines, groups: (take @groups).ranked() }
 }
 
-fn Reassembler.start(edit self, source: [u8], first: Step, time: Place) {
+fn Reassembler.start(edit self, source: Source, first: Step, time: Place) {
   // No trace loses its slot without being marked as cut short by the pool's limit.
   claim before Pool.release(_, _) { Groups.record(ending: :pool_limit) returned _ }
 
-  id = @pool.acquire(source) else {
+  id = @pool.acquire(source, first.line) else {
     @close(@pool.least_recently_used() else panic("a full pool has lent a slot"), :pool_limit)
-    @pool.acquire(source) else panic("a slot was just released")
+    @pool.acquire(source, first.line) else panic("a slot was just released")
   }
 
-  @traces[id].reset(source, first, time)
+  if id == @traces.size { @traces.push(Trace()) }
+  @traces[id].reset(source.name(), first, time)
 }
 
 fn Reassembler.close(edit self, id: SlotId, ending: Ending) {
   claim @pool.sources() == old @pool.sources() and identical(@traces, old @traces)
 
-  @groups.record(@traces[id], @pool.source(id), ending)
+  @groups.record(@traces[id], @pool.source(id).name(), ending)
   @pool.release(id)
 }

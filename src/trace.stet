@@ -52,21 +52,25 @@ pub fn Trace.reset(edit self, source: [u8], first: Step, time: Place) {
   @excerpt.reset(time, first.text)
 }
 
-pub inline fn Trace.add(edit self, source: [u8], step: Step) {
+pub fn Trace.add(edit self, source: [u8], step: Step) {
+  claim @writers == old @writers + [source]
+
+  if step.form.role == :call { return @add_call(source, step) }
+  @writers = proof_only(@writers + [source])
+  @fingerprint.add_heading(step.form, step.name_hash)
+  if step.form.role == :end {
+    @excerpt.add_closing_line(step.text)
+  } else {
+    @excerpt.add_heading(step.text)
+  }
+}
+
+pub inline fn Trace.add_call(edit self, source: [u8], step: Step) {
   claim @writers == old @writers + [source]
 
   @writers = proof_only(@writers + [source])
-  if step.form.role == :call {
-    is_repeat = @fingerprint.add_call(step.name_hash)
-    @excerpt.add_call(step.text, is_repeat)
-  } else {
-    @fingerprint.add_heading(step.form, step.name_hash)
-    if step.form.role == :end {
-      @excerpt.add_closing_line(step.text)
-    } else {
-      @excerpt.add_heading(step.text)
-    }
-  }
+  is_repeat = @fingerprint.add_call(step.name_hash)
+  @excerpt.add_call(step.text, is_repeat)
 }
 
 pub fn Trace.move_places(edit self, move: fn(Place) -> Place) { @excerpt.move_places(move) }

@@ -72,14 +72,13 @@ pub fn Excerpt.move_places(edit self, move: fn(Place) -> Place) {
   @latest.move_places(move)
 }
 
-// Returns lines that are safe to show in a terminal. `fetch` gets the bytes at a place.
-pub fn Excerpt.render<E>(
-  take self,
-  source: [u8],
-  first_line: Int,
-  fetch: fn(Place) -> List<u8> fails E,
-) -> Text fails E {
-  var out = "  example from [{printable(source)}], line {first_line}"
+// Text that's safe to show in a terminal. `lines` is what follows the number of the first line.
+pub data Example { source: Text = "", lines: Text = "" }
+
+// `fetch` gets the bytes at a place.
+pub fn Excerpt.render<E>(take self, source: [u8], fetch: fn(Place) -> List<u8> fails E) -> Example
+    fails E {
+  var out = ""
   if @time.size() > 0 { out.add(", at {quote(fetch(@time))}") }
   out.add(":\n")
 
@@ -90,7 +89,7 @@ pub fn Excerpt.render<E>(
   }
 
   @latest.render(edit out, fetch)
-  out
+  Example { source: printable(source), lines: out }
 }
 
 inline fn Section.reset(edit self, heading: Place) {

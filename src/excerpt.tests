@@ -16,7 +16,8 @@ fn render(source: [u8], time: [u8], lines: [[u8]]) -> Text {
     }
   }
 
-  excerpt.render(source, 1, place => copy log[place.start()..][..place.size()])
+  example = excerpt.render(source, place => copy log[place.start()..][..place.size()])
+  example.source + example.lines
 }
 
 fn shorten(lines: [Str]) -> List<Text> {

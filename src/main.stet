@@ -1,5 +1,6 @@
 import cli
 import io
+import ./log_file
 import ./pool
 import ./reassembler { Findings }
 import ./report
@@ -13,8 +14,19 @@ data Options {
 
 Options is cli.Cli { log as "LOG", pool as "-p --pool" }
 
+// A smaller file isn't worth starting cores for. It may also be one whose size is only a guess, as
+// in /sys.
+const large_file_size = 8 << 20
+
 fn scan(options: Options) -> Findings {
-  stream.read(io.reader_or_stdin(options.log?.path()), options.pool)
+  opened = if options.log?.path() is some(path) { io.open(path) } else { io.open_stdin() }
+  file = take opened else return stream.read(io.stdin(), options.pool)
+  stat = file.stat()
+  if stat.kind == :file and stat.size >= large_file_size {
+    log_file.read(file, stat.size, options.pool)
+  } else {
+    stream.read(file.into_reader(), options.pool)
+  }
 }
 
 fn main() -> u8 {

@@ -132,9 +132,10 @@ test "the groups are those of a plain model" (seed: u64, capacity: SmallCapacity
       expect group.count_of(ending) == endings.count(name => name == ending.name)
     }
 
-    lines = group.example.lines()
+    lines = group.example.lines.lines()
     number = first.first_line
-    expect lines[0] == "  example from [{first.source}], line {number}, at 10:{number}:"
+    expect group.example.source == first.source and group.first_line == number
+    expect lines[0] == ", at 10:{number}:"
     expect lines[1..].all(quote => quote.contains("<{first.source}>") or quote.contains(" more ca"))
   }
 }

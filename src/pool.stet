@@ -102,15 +102,22 @@ pub fn Pool.least_recently_used(edit self) -> SlotId? {
   (try @past_uses.last()).id
 }
 
+pub fn Pool.last_used(self, id: SlotId) -> Int { @slots[id].last_used }
+
+pub fn Pool.lent(self) -> List<SlotId> {
+  var ids = List<SlotId>()
+  for id, slot in @slots {
+    if slot.last_used > 0 { ids.push(u32(id)) }
+  }
+
+  ids
+}
+
 // The slots that are lent, starting with the one that has gone longest without being used.
 pub fn Pool.in_order_of_use(self) -> List<SlotId> { @uses().map(use => use.id) }
 
 fn Pool.uses(self) -> List<Use> {
-  var uses = List<Use>()
-  for id, slot in @slots {
-    if slot.last_used > 0 { uses.push(Use { line: slot.last_used, id: u32(id) }) }
-  }
-
+  var uses = @lent().map(id => Use { line: @last_used(id), id })
   uses.sort_by_int(use => use.line)
   uses
 }

@@ -31,13 +31,26 @@ pub fn Reassembler.new(capacity: Capacity) -> Reassembler { Reassembler { pool: 
 
 pub fn Reassembler.slot_count(self) -> Size { @traces.size }
 
-pub simd fn Reassembler.add_batch(edit self, block: Block, batch: Batch) {
+pub fn Reassembler.open_count(self) -> Size { @pool.lent_count }
+
+pub fn Reassembler.is_open(self, source: Source) -> Bool { @pool.find(source) is not none }
+
+pub fn Reassembler.unquoted_count(self) -> Size { @groups.unquoted_count() }
+
+// `is_idle` is asked about each line whose source has no open trace here. If the source may have
+// one in an earlier part of the log, it can return false to have the line left out.
+pub simd fn Reassembler.add_batch<E>(
+  edit self,
+  block: Block,
+  batch: Batch,
+  is_idle: fn(Source, Step) -> Bool fails E,
+) fails E {
   for entry in batch.entries() {
     step = Step {
       form: entry.form else continue,
       name_hash: entry.name_hash,
       line: @lines.all + entry.line + 1,
-      text: Place(entry.text_start, entry.end - entry.text_start),
+      text: Place(block.offset + entry.text_start, entry.end - entry.text_start),
     }
 
     source = Source {
@@ -54,8 +67,14 @@ pub simd fn Reassembler.add_batch(edit self, block: Block, batch: Batch) {
       continue
     }
 
+    if slot is none and not is_idle(source, step) { continue }
     time = block.bytes[entry.start..entry.source_start - 1].trim_start()
-    @add(source, slot, step, Place(entry.source_start - 1 - time.size, time.trim_end().size))
+    @add(
+      source,
+      slot,
+      step,
+      Place(block.offset + entry.source_start - 1 - time.size, time.trim_end().size),
+    )
   }
 
   @lines.all += batch.line_count
@@ -64,14 +83,14 @@ pub simd fn Reassembler.add_batch(edit self, block: Block, batch: Batch) {
 
 fn Reassembler.add(edit self, source: Source, slot: SlotId?, step: Step, time: Place) {
   // A trace is counted as whole on a closing line, and as incomplete on any other.
-  claim before Groups.record(_, _, _, ending) { (ending == :whole) == (step.form.role == :end) }
+  claim before Groups.record(_, _, _, ending, _) { (ending == :whole) == (step.form.role == :end) }
 
   state: State = if slot is some(id) { @traces[id].state_for(step.form.style) } else { :idle }
   match (next_action(state, step.form.role), slot) {
     (:skip, _) => @lines.stray += 1
     (:start, _) => @start(source, step, time)
     (:restart, some(id)) => {
-      @close(id, :next_trace)
+      @close(id, :next_trace, step.line)
       @start(source, step, time)
     }
     (:extend, some(id)) => {
@@ -80,10 +99,41 @@ fn Reassembler.add(edit self, source: Source, slot: SlotId?, step: Step, time: P
     }
     (:finish, some(id)) => {
       @traces[id].add(source.name(), step)
-      @close(id, :whole)
+      @close(id, :whole, step.line)
     }
     (_, none) => panic("an idle source can only start a trace")
   }
+}
+
+// Takes a line that the next part of the log couldn't place, before that part is appended.
+pub fn Reassembler.add_deferred(edit self, source: Source, deferred: Step) {
+  step = Step { ..deferred, line: @lines.all + deferred.line }
+  slot = @pool.find(source)
+  if step.form.role != :begin { return @add(source, slot, step, time: Place(0, 0)) }
+
+  // The part has the new trace.
+  if slot is some(id) { @close(id, :next_trace, step.line) }
+}
+
+// Takes over all that was found in the next part of the log. The sources of its open traces can't
+// have one here, and the pool has to have room for them.
+pub fn Reassembler.append<E>(
+  edit self,
+  take next: Reassembler,
+  fetch: fn(Place) -> List<u8> fails E,
+) fails E {
+  for theirs in next.pool.lent() {
+    last_used = @lines.all + next.pool.last_used(theirs)
+    id = @pool.acquire(next.pool.source(theirs), last_used) else panic("the pool has room")
+    if id == @traces.size { @traces.push(Trace()) }
+    @traces[id] = next.traces[theirs]
+    @traces[id].renumber(@lines.all)
+  }
+
+  @groups.append(take next.groups, @lines.all, fetch)
+  @lines.all += next.lines.all
+  @lines.untagged += next.lines.untagged
+  @lines.stray += next.lines.stray
 }
 
 // Gives each new group its example. `fetch` gets the bytes at a place.
@@ -93,14 +143,14 @@ pub fn Reassembler.quote_examples<E>(edit self, fetch: fn(Place) -> List<u8> fai
 
 // Replaces each place that an open trace has noted with the one that `move` returns for it.
 pub fn Reassembler.move_places(edit self, move: fn(Place) -> Place) {
-  for id in @pool.in_order_of_use() { @traces[id].move_places(move) }
+  for id in @pool.lent() { @traces[id].move_places(move) }
 }
 
 pub fn Reassembler.finish<E>(take self, fetch: fn(Place) -> List<u8> fails E) -> Findings fails E {
-  claim before Groups.record(_, _, _, ending) { ending == :end_of_log }
+  claim before Groups.record(_, _, _, ending, _) { ending == :end_of_log }
 
   for id in @pool.in_order_of_use() {
-    @close(id, :end_of_log)
+    @close(id, :end_of_log, @lines.all + 1)
     @groups.quote_examples(fetch)
   }
 
@@ -112,7 +162,11 @@ fn Reassembler.start(edit self, source: Source, first: Step, time: Place) {
   claim before Pool.release(_, _) { Groups.record(ending: :pool_limit) returned _ }
 
   id = @pool.acquire(source, first.line) else {
-    @close(@pool.least_recently_used() else panic("a full pool has lent a slot"), :pool_limit)
+    @close(
+      @pool.least_recently_used() else panic("a full pool has lent a slot"),
+      :pool_limit,
+      first.line,
+    )
     @pool.acquire(source, first.line) else panic("a slot was just released")
   }
 
@@ -120,9 +174,9 @@ fn Reassembler.start(edit self, source: Source, first: Step, time: Place) {
   @traces[id].reset(source.name(), first, time)
 }
 
-fn Reassembler.close(edit self, id: SlotId, ending: Ending) {
+fn Reassembler.close(edit self, id: SlotId, ending: Ending, line: Int) {
   claim @pool.sources() == old @pool.sources() and identical(@traces, old @traces)
 
-  @groups.record(@traces[id], @pool.source(id).name(), ending)
+  @groups.record(@traces[id], @pool.source(id).name(), ending, line)
   @pool.release(id)
 }

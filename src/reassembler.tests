@@ -5,8 +5,7 @@ fn outline(findings: Findings) -> List<Text> {
   findings.groups.map(group => {
     endings = Ending.all.filter(ending => group.count_of(ending) > 0)
     counts = endings.map(ending => "{group.count_of(ending)} {ending.name}")
-    source = group.example.split_in(ascii_set("[]"))[1]
-    "{source}: {counts.join(", ")}"
+    "{group.example.source}: {counts.join(", ")}"
   })
 }
 

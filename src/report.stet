@@ -51,5 +51,5 @@ fn describe(group: Group) -> Text {
     if count > 0 and explain(ending) is some(why) { text.add("  {count.with_commas()} {why}\n") }
   }
 
-  text + group.example
+  text + "  example from [{group.example.source}], line {group.first_line}{group.example.lines}"
 }

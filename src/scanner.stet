@@ -13,7 +13,14 @@ import ./styles { Form }
 pub const padding = 128
 
 // `bytes[start..end]` is whole lines, each of which ends with an LF. The padding comes after them.
-pub data Block { bytes: [u8], start: Size, end: Size }
+// `offset` is the place of `bytes[0]`.
+pub data Block { bytes: [u8], start: Size, end: Size, offset: Size = 0 }
+
+// A reader leaves this out of the log's first block.
+pub const byte_order_mark = "\u{feff}"
+
+// A reader adds this to a last line that has no LF. A CR that was there stays part of the line.
+pub const last_ending = "\r\n"
 
 // Where the parts of a line are in its block. The time runs from `start` to the source's `[`.
 pub data Entry {

@@ -4,9 +4,7 @@ import io
 import ./excerpt { Place }
 import ./pool { Capacity }
 import ./reassembler { Findings, Reassembler }
-import ./scanner { Batch, Block, padding }
-
-const byte_order_mark = "\u{feff}"
+import ./scanner { Batch, Block, byte_order_mark, padding }
 
 // A place is an index of `bytes`, which holds the lines that have been read until they take up too
 // much room. Then only those that an open trace may yet quote are kept.
@@ -44,7 +42,7 @@ fn Stream.add(edit self, piece: [u8]) {
   has_mark = @reassembler.lines.all == 0 and @bytes[..end].starts_with(byte_order_mark)
   start = if has_mark { byte_order_mark.size } else { @scanned }
   block = Block { bytes: @bytes, start, end }
-  @batch.scan(block, batch => @reassembler.add_batch(block, batch))
+  @batch.scan(block, batch => @reassembler.add_batch(block, batch, (_, _) => true))
   @reassembler.quote_examples(place => copy at(@bytes, place))
   @scanned = end
 }
@@ -65,8 +63,7 @@ fn Stream.clear_out(edit self) {
 }
 
 fn Stream.finish(take self) -> Findings {
-  // A CR at the very end is part of the last line, so that line gets an ending with its own.
-  if @filled > @scanned { @add("\r\n") }
+  if @filled > @scanned { @add(scanner.last_ending) }
   (take @reassembler).finish(place => copy at(@bytes, place))
 }
 

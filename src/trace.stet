@@ -73,4 +73,7 @@ pub inline fn Trace.add_call(edit self, source: [u8], step: Step) {
   @excerpt.add_call(step.text, is_repeat)
 }
 
+// For a trace whose lines were counted from the start of a part of the log.
+pub fn Trace.renumber(edit self, lines_before: Int) { @first_line += lines_before }
+
 pub fn Trace.move_places(edit self, move: fn(Place) -> Place) { @excerpt.move_places(move) }

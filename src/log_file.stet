@@ -1,0 +1,118 @@
+// Reads a log that's in a file, a part on each core. A place is an offset in the file.
+
+import cores
+import io
+import ./excerpt { Place }
+import ./part { Part, TooTangled }
+import ./pool { Capacity }
+import ./reassembler { Findings, Reassembler }
+import ./scanner { Batch, Block, byte_order_mark, padding }
+
+// No choice of these changes the answer.
+pub data Tuning {
+  block_size: Size where it > 0 = 64 << 10,
+  min_part_size: Size where it > 0 = 4 << 20,
+  max_part_size: Size = 256 << 20,
+  max_deferred: Size = 1 << 18,
+}
+
+// Whole lines of the file.
+data Span { start: Size, end: Size }
+
+// Reads the first `size` bytes, which have to be more than a byte order mark.
+pub fn read(file: io.File, size: Size, capacity: Capacity, tuning: Tuning = Tuning {}) -> Findings {
+  mark = read_exactly(file, 0, byte_order_mark.size)
+  start = if mark == byte_order_mark.bytes { mark.size } else { 0 }
+  reassembler = cores.fold(
+    divide(file, Span { start, end: size }, tuning),
+    :in_order,
+    Reassembler(capacity),
+    span => (span, read_part(file, span, capacity, tuning)),
+    (edit earlier, take outcome) => match take outcome {
+      (_, some(part)) if part.can_follow(earlier) =>
+        part.join(edit earlier, place => fetch(file, place))
+      (span, _) => each_batch(file, span, tuning, (block, batch) => {
+        earlier.add_batch(block, batch, (_, _) => true)
+        earlier.quote_examples(place => fetch(file, place))
+      })
+    },
+  )
+
+  reassembler.finish(place => fetch(file, place))
+}
+
+// The parts shrink toward the end, so that the cores finish together.
+fn divide(file: io.File, whole: Span, tuning: Tuning) -> List<Span> {
+  var parts = List<Span>(), start = whole.start
+  while start < whole.end {
+    share = (whole.end - start) / (2 * cores.count())
+    size = max(min(share, tuning.max_part_size), tuning.min_part_size)
+    end = end_of_line(file, start + size - 1, whole.end)
+    parts.push(Span { start, end })
+    start = end
+  }
+
+  parts
+}
+
+// Returns the offset after the first LF from `start` on, or else `limit`.
+fn end_of_line(file: io.File, start: Size, limit: Size) -> Size {
+  for at in start..limit by 4096 {
+    if read_exactly(file, at, min(4096, limit - at)).find('\n') is some(found) {
+      return at + found + 1
+    }
+  }
+
+  limit
+}
+
+fn read_part(file: io.File, span: Span, capacity: Capacity, tuning: Tuning) -> Part? {
+  var part = Part(capacity, tuning.max_deferred)
+  each_batch(file, span, tuning, (block, batch) => {
+    part.add_batch(block, batch)
+    part.limit_unquoted(place => fetch(file, place))
+  }) catch TooTangled(_) {
+    return none
+  }
+
+  part
+}
+
+fn each_batch<E>(
+  file: io.File,
+  span: Span,
+  tuning: Tuning,
+  handle: fn(Block, Batch) fails E | io.Error,
+) fails E | io.Error {
+  var batch = Batch(), bytes = List<u8>(), offset = span.start, block_size = tuning.block_size
+  while offset < span.end {
+    size = min(block_size, span.end - offset)
+    bytes.grow_to(size + scanner.last_ending.size + padding, 0)
+    if file.read_at(offset, edit bytes[..size]) < size { fail file.error(:busy) }
+
+    // A line that the block cuts off is read again, at the start of the next.
+    var end = size + scanner.last_ending.size
+    if bytes[..size].find_last('\n') is some(last) {
+      end = last + 1
+    } else if offset + size == span.end {
+      bytes[size..end].copy_from(scanner.last_ending)
+    } else {
+      block_size *= 2
+      continue
+    }
+
+    block = Block { bytes, start: 0, end, offset }
+    batch.scan(block, scanned => handle(block, scanned))
+    offset += end
+    block_size = tuning.block_size
+  }
+}
+
+fn fetch(file: io.File, place: Place) -> List<u8> {
+  read_exactly(file, place.start(), place.size())
+}
+
+// Like an io.Reader, this fails with `busy` if the file has become shorter.
+fn read_exactly(file: io.File, start: Size, size: Size) -> List<u8> {
+  file.read_exact(start, size) else fail file.error(:busy)
+}

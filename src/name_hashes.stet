@@ -1,6 +1,9 @@
 // XXH64 of many short names side by side, one in each lane of a vector. Hashing them in turn would
 // branch on each one's length, which no processor can predict.
 
+import masks
+import ./rows
+
 const prime1: u64 = 0x9e37_79b1_85eb_ca87
 const prime2: u64 = 0xc2b2_ae3d_27d4_eb4f
 const prime3: u64 = 0x1656_67b1_9e37_79f9
@@ -10,45 +13,48 @@ const prime5: u64 = 0x27d4_eb2f_1656_67c5
 // XXH64 takes stripes of this many bytes, and then the rest in words, a half word and bytes.
 const stripe_size = 32
 
-type LongName { lane: u16 = 0, start: Size = 0 }
+pub const lane_count = 320
 
-pub type NameHashes<n> {
-  hashes: [u64; n] = [0; n],
-  sizes: [u64; n] = [0; n],
-  words: [[u64; n]; 3] = [[0; n]; 3],  // what follows the stripes, whether or not it's in the name
-  rests: [u64; n] = [0; n],  // the word that follows the name's whole words
-  long_names: [LongName; n] = [LongName {}; n],  // those that have a stripe
-  long_count: Size = 0,
+pub type NameHashes {
+  pub readonly hashes: [u64; lane_count] = [0; lane_count],
+  starts: [Size; lane_count] = [0; lane_count],
+  sizes: [Size; lane_count] = [0; lane_count],
+
+  // The words that follow the stripes, whether or not they're in the name, and the one that follows
+  // those that are wholly in it.
+  words: [[u64; lane_count]; 3] = [[0; lane_count]; 3],
+  rests: [u64; lane_count] = [0; lane_count],
 }
 
-pub fn NameHashes.new<n>() -> NameHashes<n> { NameHashes {} }
+pub fn NameHashes.new() -> NameHashes { NameHashes {} }
 
-// Puts `log[start..end]` in a lane that isn't in use. The log has to go on for 32 bytes after it.
-pub inline fn NameHashes.add<n>(edit self, lane: u16, log: [u8], start: Size, end: Size) {
-  size = end - start
-  tail_start = end - (size & 31)
-  tail = log[tail_start..tail_start + stripe_size]
+// Puts a name in a lane. The log has to go on for 32 bytes after it.
+pub inline fn NameHashes.set(edit self, lane: Size, log: [u8], start: Size, size: Size) {
+  tail = log[start + (size & ~31)..][..stripe_size]
   for k in 0..3 { @words[k][lane] = tail.load_le64(8 * k) }
   @rests[lane] = tail.load_le64(size & 24)
-  @sizes[lane] = u64(size)
-  @long_names[@long_count] = LongName { lane, start }
-  @long_count += Int(size >= stripe_size)
+  @starts[lane] = start
+  @sizes[lane] = size
 }
 
-// Hashes the names in the first `count` lanes, and makes all of them free again.
-pub simd fn NameHashes.finish<n>(edit self, log: [u8], count: Size) {
-  require count <= n
+// Replaces what `finish` left in a lane.
+pub fn NameHashes.set_hash(edit self, lane: Size, hash: u64) { @hashes[lane] = hash }
 
-  for name in @long_names[..@long_count] {
-    @hashes[name.lane] = hash_stripes(log[name.start..name.start + Int(@sizes[name.lane])])
+// Hashes the names in the first `count` lanes. As in a fingerprint, an empty one's hash is 0.
+pub simd fn NameHashes.finish(edit self, log: [u8], count: Size) {
+  require count <= lane_count
+
+  for first in 0..count by 64 {
+    long = masks.bitmask_x64(k => @sizes[first + k] >= stripe_size) & rows.first_bits(count - first)
+    rows.each_bit(long, first, lane => {
+      @hashes[lane] = hash_stripes(log[@starts[lane]..][..@sizes[lane]])
+    })
   }
-
-  @long_count = 0
 
   // Each multiplication waits for the last, so four vectors are kept going at once.
   for first in 0..count by 32 {
     var hashes = [u64(0); 32], sizes = [u64(0); 32], rests = [u64(0); 32]
-    for k in 0..32 { sizes[k] = @sizes[first + k] }
+    for k in 0..32 { sizes[k] = u64(@sizes[first + k]) }
     for k in 0..32 { rests[k] = @rests[first + k] }
     for k in 0..32 { hashes[k] = @hashes[first + k] }
     for k in 0..32 {
@@ -76,11 +82,11 @@ pub simd fn NameHashes.finish<n>(edit self, log: [u8], count: Size) {
       }
     }
 
-    for k in 0..32 { @hashes[first + k] = avalanche(hashes[k]) }
+    for k in 0..32 {
+      @hashes[first + k] = if sizes[k] == 0 { 0 } else { avalanche(hashes[k]) }
+    }
   }
 }
-
-pub inline fn NameHashes.get<n>(self, lane: Size) -> u64 { @hashes[lane] }
 
 inline fn hash_stripes(name: [u8]) -> u64 {
   var a = prime1 +% prime2, b = prime2, c = u64(0), d = u64(0) -% prime1, at: Size = 0

@@ -1,101 +1,213 @@
-// Reads the usual kinds of call with masks, and hardly a branch. It gives the answer that
-// styles.tokenize and fingerprint.hash_name would, or else none, and then they're asked.
+// Reads the usual kinds of call with masks, for a whole batch at once. It only gives an answer that
+// styles.tokenize and fingerprint.hash_name would, and leaves any other line to them.
 //
-// Each function takes a line's text as `log[start..end]`, which has to be followed by the line's
-// ending and the scanner's padding.
+// Steps that load what they need of each line alternate with ones that work on eight lines at a
+// time. Each text has to be followed by its line's ending, and the scanner's padding.
 
-import masks { clear_first_set_bit, first_set_bit }
-import ./rows { Row, before_first }
+import masks { bitmask_x64, clear_first_set_bit, first_set_bit }
+import ./name_hashes { NameHashes, lane_count }
+import ./rows { after_run, before_first }
 import ./styles { Form }
 
-// `log[start..end]` is the name without the address at its end, if any. It has no other address.
-pub data Call { form: Form, start: Size, end: Size }
+type Lanes = [u64; lane_count]
 
-// Reads a basalt call, given a text that starts with `#`.
-pub inline fn read_numbered(log: [u8], start: Size, end: Size) -> Call? {
-  row = rows.at(log, start)
-  (digits, blanks) = (row.matching(is_hex_digit), row.matching(is_blank))
-  address = after_run(after_run(2, digits), blanks)
-  name = after_run(after_run(address <<% 2, digits), blanks)
-  if name == 0 or log.load_le16(start + first_set_bit(address)) != '0' + 256 * 'x' { return none }
-  read_name(log, start + first_set_bit(name), end, :basalt_call)
+// A place in a row. It's 64 if what was looked for isn't there.
+type Offset = u64 where it <= rows.size
+type Offsets = [Offset; lane_count]
+
+// A call's kind is an index of this, and of the marks that come before each one's name.
+const call_forms: [Form?; 3] = [:cinder_call, :basalt_call, :quill_call]
+type Kind = u64 where it < 3
+const cinder: Kind = 0
+const basalt: Kind = 1
+const quill: Kind = 2
+
+pub type CallReader {
+  // From the row where the text starts. The mark is the `at`, the `0x` or the `>`.
+  first_bytes: Lanes = [0; lane_count],
+  blanks: Lanes = [0; lane_count],
+  digits: Lanes = [0; lane_count],  // This is used again for the name's row.
+  kinds: [Kind; lane_count] = [0; lane_count],
+  mark_offsets: Offsets = [0; lane_count],
+  name_offsets: Offsets = [0; lane_count],
+
+  // From the row where the name starts. What's hashed leaves out an address at the name's end.
+  marks: Lanes = [0; lane_count],
+  breaks: Lanes = [0; lane_count],
+  addresses: Lanes = [0; lane_count],
+  hashed_sizes: Offsets = [0; lane_count],
+  name_sizes: Offsets = [0; lane_count],
+
+  // From where the name ends.
+  edges: Lanes = [0; lane_count],
+  endings: Lanes = [0; lane_count],
+  is_call: Lanes = [0; lane_count],
+  is_read: Lanes = [0; lane_count],
 }
 
-// Reads a cinder or a quill call, given a text that starts with a space or a tab.
-pub inline fn read_indented(log: [u8], start: Size, end: Size) -> Call? {
-  blanks = rows.at(log, start).matching(is_blank)
-  mark = after_run(1, blanks)
-  word = log.load_le16(start + first_set_bit(mark))
-  is_cinder = word == 'a' + 256 * 't'
-  name = after_run(mark <<% (1 + Int(is_cinder)), blanks)
-  if name == 0 or not (is_cinder | (u8.wrap(word) == '>')) { return none }
-  read_name(log, start + first_set_bit(name), end, indented_forms[Int(is_cinder)])
+pub fn CallReader.new() -> CallReader { CallReader {} }
+
+// Sets the form and the name of each text, but they mean nothing for one that `unread` then gives.
+pub simd fn CallReader.read(
+  edit self,
+  log: [u8],
+  starts: [Size; lane_count],
+  count: Size,
+  edit forms: [Form?; lane_count],
+  edit names: NameHashes,
+) {
+  require count <= lane_count
+
+  for lane in 0..count {
+    row = rows.at(log, starts[lane])
+    @first_bytes[lane] = log[starts[lane]]
+    @blanks[lane] = row.matching(is_blank)
+    @digits[lane] = row.matching(is_hex_digit)
+  }
+
+  each_lane(count, lane => @find_name_start(lane))
+
+  for lane in 0..count {
+    text = log[starts[lane]..][..2 * rows.size + 1]
+    name = Int(@name_offsets[lane])
+    row = rows.at(text, name)
+    @marks[lane] = text.load_le16(Int(@mark_offsets[lane]))
+    @breaks[lane] = row.matching(is_break)
+    @addresses[lane] = find_addresses(text, name)
+    @digits[lane] = row.matching(is_hex_digit)
+  }
+
+  each_lane(count, lane => @find_name_end(lane))
+
+  for lane in 0..count {
+    start = starts[lane] + Int(@name_offsets[lane])
+    size = Int(@hashed_sizes[lane])
+    @edges[lane] = log.load_le16(start + size - 1)
+    @endings[lane] = log.load_le64(start + Int(@name_sizes[lane]))
+    forms[lane] = call_forms[Int(@kinds[lane])]
+    names.set(lane, log, start, size)
+  }
+
+  each_lane(count, lane => @check(lane))
 }
 
-const indented_forms: [Form; 2] = [:quill_call, :cinder_call]
+// Of 64 lanes from `first` on, returns the calls whose names weren't read, and the other texts.
+pub inline fn CallReader.unread(self, first: Size, count: Size) -> (u64, u64) {
+  present = rows.first_bits(count - first)
+  calls = bitmask_x64(k => @is_call[first + k] != 0)
+  (present & calls & bitmask_x64(k => @is_read[first + k] == 0), present & ~calls)
+}
 
-// Moves the one bit of `cursor` past a run of bits in `mask`. Returns 0 if no run starts there, or
-// if it goes on to the end of the row.
-inline fn after_run(cursor: u64, mask: u64) -> u64 { ((cursor & mask) +% mask) & ~mask }
+// The last vector may take in lanes past `count`, whose old contents do no harm.
+inline fn each_lane(count: Size, step: fn(Size)) {
+  for first in 0..count by 8 {
+    for k in 0..8 { step(first + k) }
+  }
+}
+
+inline fn offset_of(bit: u64) -> Offset { u64(bit.trailing_zeros()) }
+
+// Moves one bit along the row as a pattern would. A mismatch drops the bit.
+inline fn CallReader.find_name_start(edit self, lane: Size) {
+  (blanks, digits) = (@blanks[lane], @digits[lane])
+  is_numbered = @first_bytes[lane] == '#'
+  mark = after_run(if is_numbered { after_run(2, digits) } else { 1 }, blanks)
+  is_short = ((mark <<% 1) & blanks) != 0
+  after_mark = if is_numbered {
+    after_run(mark <<% 2, digits)
+  } else if is_short {
+    mark <<% 1
+  } else {
+    mark <<% 2
+  }
+
+  @kinds[lane] = if is_numbered { basalt } else if is_short { quill } else { cinder }
+  @mark_offsets[lane] = offset_of(mark)
+  @name_offsets[lane] = offset_of(after_run(after_mark, blanks))
+}
+
+// Most names are one word with no brackets, and at most an address after it.
+inline fn CallReader.find_name_end(edit self, lane: Size) {
+  stops = @breaks[lane] | @addresses[lane]
+  stop = stops & (0 -% stops)
+  has_address = (stop & @addresses[lane]) != 0
+  @hashed_sizes[lane] = offset_of(if has_address { stop >> 1 } else { stop })
+  @name_sizes[lane] =
+    offset_of(if has_address { after_run(stop <<% 2, @digits[lane]) } else { stop })
+}
+
+inline fn CallReader.check(edit self, lane: Size) {
+  (kind, mark) = (@kinds[lane], @marks[lane])
+  has_mark = if kind == basalt {
+    mark == word("0x")
+  } else if kind == cinder {
+    mark == word("at")
+  } else {
+    (mark & 0xff) == '>'
+  }
+
+  (hashed_size, name_size) = (@hashed_sizes[lane], @name_sizes[lane])
+  is_in_row = (hashed_size > 0) & (hashed_size < rows.size) & (name_size < rows.size)
+  is_read = is_in_row & ends_name(@edges[lane], name_size != hashed_size, @endings[lane], kind)
+  @is_call[lane] = if has_mark & (@name_offsets[lane] < rows.size) { 1 } else { 0 }
+  @is_read[lane] = if is_read { 1 } else { 0 }
+}
+
+// `edge` is the last byte that's hashed and the one after it, and `ending` is the eight bytes after
+// the name. An address has to have a `+` or `@`, and a name without one mustn't need trimming.
+inline fn ends_name(edge: u64, has_address: Bool, ending: u64, kind: Kind) -> Bool {
+  (last, sign) = (edge & 0xff, edge >> 8)
+  is_clean = if has_address { (sign == '+') | (sign == '@') } else { (last > ' ') & (last != ':') }
+  ends_line = ((ending & 0xff) == '\n') | ((ending & 0xffff) == word("\r\n"))
+  is_line_number = (ending & 0xff_ffff_ffff_ffff) == word(", line ")
+  is_location = ((ending & 0xffff) == word(" (")) & (ending != word(" (anonym"))
+  is_clean & (ends_line | if kind == quill { is_line_number } else { is_location })
+}
+
+inline fn word(text: [u8]) -> u64 { text.load_le64_padded() }
 
 inline fn is_blank(byte: u8) -> Bool { (byte == ' ') | (byte == '\t') }
 
 inline fn is_hex_digit(byte: u8) -> Bool { (byte -% '0' < 10) | ((byte | 0x20) -% 'a' < 6) }
 
+// The second test is for `,` and `<`.
+inline fn is_break(byte: u8) -> Bool { (byte <= ' ') | ((byte | 0x10) == '<') }
+
 // Where each `0x` begins.
-inline fn addresses(log: [u8], start: Size) -> u64 { rows.pairs(log, start, '0', 'x') }
+inline fn find_addresses(log: [u8], start: Size) -> u64 { rows.pairs(log, start, '0', 'x') }
 
-inline fn read_name(log: [u8], start: Size, end: Size, form: Form) -> Call? {
-  // Most names are one word with no brackets. The second test is for `,` and `<`.
-  breaks = rows.at(log, start).matching(byte => (byte <= ' ') | ((byte | 0x10) == '<'))
-  stops = breaks | addresses(log, start)
-  if stops != 0 and end_name(log, start, start + first_set_bit(stops), end, form) is some(call) {
-    return call
-  }
-
-  stop = if form == :quill_call {
-    find_line_number(log, start)
+// Tries again with a call that `read` left, whose text is `log[start..end]`. Returns the start and
+// the size of what's to be hashed.
+pub inline fn CallReader.read_long(
+  self,
+  log: [u8],
+  lane: Size,
+  start: Size,
+  end: Size,
+) -> (Size, Size)? {
+  (kind, name) = (@kinds[lane], start + Int(@name_offsets[lane]))
+  stop = if kind == quill {
+    min(find_line_number(log, name), end)
   } else {
-    try find_location(log, start, end)
+    try find_location(log, name, end)
   }
 
-  end_name(log, start, min(stop, end), end, form)
-}
-
-// What may come last in what's hashed: a sign if an address follows, and else anything that
-// wouldn't be trimmed. The index is whether an address follows.
-const can_precede: [[Bool; 256]; 2] = [
-  byte_table(byte => byte is not ' ' | '\t' | ':'),
-  byte_table(byte => byte is '+' | '@'),
-]
-
-fn byte_table(test: fn(u8) -> Bool) -> [Bool; 256] {
-  var answers = [false; 256]
-  for byte in 0..256 { answers[byte] = test(u8(byte)) }
-  answers
-}
-
-const location = " (".bytes.load_le64_padded()
-const anonymous = " (anonym".bytes.load_le64_padded()
-const line_number = ", line ".bytes.load_le64_padded()
-
-// Returns the call if its name ends at `stop`, or after an address that's there.
-inline fn end_name(log: [u8], start: Size, stop: Size, end: Size, form: Form) -> Call? {
   has_address = log[stop] == '0'
 
   // The `x` counts as a digit here. Without an address, the run is empty.
   address_size = first_set_bit(~(rows.at(log, stop).matching(is_hex_digit) | 2))
-  name_end = stop + address_size
-  follows = log.load_le64(name_end)
-  is_quill = form == :quill_call
-  ends_here = (name_end == end)
-    | (is_quill & ((follows & 0xff_ffff_ffff_ffff) == line_number))
-    | ((not is_quill) & ((follows & 0xffff) == location) & (follows != anonymous))
-
   hashed_end = stop - Int(has_address)
-  if not ends_here or address_size == 2 or hashed_end <= start { return none }
-  if not can_precede[Int(has_address)][log[stop - 1]] { return none }
-  Call { form, start, end: hashed_end }
+  if hashed_end <= name or address_size == 2 { return none }
+  if not ends_name(
+    log.load_le16(hashed_end - 1),
+    has_address,
+    log.load_le64(stop + address_size),
+    kind,
+  ) {
+    return none
+  }
+
+  (name, hashed_end - name)
 }
 
 // Finds the first `0x`, LF or likely `, line `.
@@ -103,7 +215,7 @@ inline fn find_line_number(log: [u8], start: Size) -> Size {
   var at = start
   loop {
     likely = rows.pairs(log, at, ',', ' ') & rows.pairs(log, at + 2, 'l', 'i')
-    stops = likely | addresses(log, at) | rows.at(log, at).equal_to('\n')
+    stops = likely | find_addresses(log, at) | rows.at(log, at).equal_to('\n')
     if stops != 0 { return at + first_set_bit(stops) }
     at += rows.size
   }
@@ -117,7 +229,7 @@ inline fn find_location(log: [u8], start: Size, end: Size) -> Size? {
     row = rows.at(log, at)
     (opens, closes) = (row.equal_to('<'), row.equal_to('>'))
     locations = rows.pairs(log, at, ' ', '(')
-    var stops = locations | addresses(log, at) | row.equal_to('\n')
+    var stops = locations | find_addresses(log, at) | row.equal_to('\n')
     while stops != 0 {
       earlier = before_first(stops)
       if depth + (opens & earlier).count_ones() <= (closes & earlier).count_ones() {

@@ -1,39 +1,42 @@
 import random
-import xxh
 import ./plain
 import ./random_logs
 import ./scanner
 
+type Rig { reader: CallReader = CallReader(), names: NameHashes = NameHashes() }
+
 // Returns false if the text is left to the plain code, and otherwise expects the plain answer.
-fn is_read(text: [u8], next_line: Str = "") -> Bool {
+fn Rig.reads(edit self, text: [u8], next_line: Str = "") -> Bool {
   log = concat(["[a] ", text, "\r\n", next_line, " ".repeat(scanner.padding)])
-  (start, end) = (4, 4 + text.size)
-  attempt = match log[start] {
-    '#' => read_numbered(log, start, end)
-    ' ' | '\t' => read_indented(log, start, end)
-    else => none
+  var forms: [Form?; lane_count] = [none; lane_count]
+  @reader.read(log, [4; lane_count], 1, edit forms, edit @names)
+  (long_calls, others) = @reader.unread(0, 1)
+  if others != 0 { return false }
+  if long_calls != 0 {
+    (start, size) = @reader.read_long(log, 0, 4, 4 + text.size) else return false
+    @names.set(0, log, start, size)
   }
 
-  call = attempt else return false
+  @names.finish(log, 1)
   token = styles.tokenize(text) else panic("ordinary output was taken for a call")
-  expect call.form == token.form
-  expect xxh.xxh64(log[call.start..call.end]) == plain.hash_name(token.name)
+  expect forms[0] == token.form and @names.hashes[0] == plain.hash_name(token.name)
   true
 }
 
 test "the usual calls aren't left to the plain code" {
+  var rig = Rig {}
   name = each("f", "a.b", "f(int, Id)", "Job<void (), Id>::run", "Map<{"Key, ".repeat(40)}Id>.get")
   address = each("", "+0x4C", "@0x7f3a12c4")
-  expect is_read("  at {name}{address}{each("", " (a.cn:1)")}")
-  expect is_read("#12  0x7f3a {name}{address} (a.so)")
-  expect is_read("\t> {name}{address}, line 7")
+  expect rig.reads("  at {name}{address}{each("", " (a.cn:1)")}")
+  expect rig.reads("#12  0x7f3a {name}{address} (a.so)")
+  expect rig.reads("\t> {name}{address}, line 7")
 }
 
 test "a call that's read quickly is read as the plain code would" (seed: u64) {
-  var rng = random.new(seed)
+  var rng = random.new(seed), rig = Rig {}
   for _ in 0..200 {
     name = random_logs.name(edit rng)
-    _ = is_read(random_logs.call(edit rng, rng.below(3), name), next_line: name)
+    _ = rig.reads(random_logs.call(edit rng, rng.below(3), name), next_line: name)
   }
 }
 
@@ -51,6 +54,7 @@ const pieces: List<Text> = [
 ]
 
 test "so is every call of up to four pieces, in one row or across two" {
+  var rig = Rig {}
   front = each("  at ", "#0 0x4f ", "  > ") + each("", "f", "f".repeat(62))
   for length in 0..=4 {
     for choices in 0..pieces.size.pow(length) {
@@ -59,7 +63,7 @@ test "so is every call of up to four pieces, in one row or across two" {
         text.add(pieces[choices / pieces.size.pow(place) % pieces.size])
       }
 
-      _ = is_read(text)
+      _ = rig.reads(text)
     }
   }
 }

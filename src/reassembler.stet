@@ -45,17 +45,21 @@ pub simd fn Reassembler.add_batch<E>(
   batch: Batch,
   is_idle: fn(Source, Step) -> Bool fails E,
 ) fails E {
-  for entry in batch.entries() {
+  for entry in 0..batch.count {
     step = Step {
-      form: entry.form else continue,
-      name_hash: entry.name_hash,
-      line: @lines.all + entry.line + 1,
-      text: Place(block.offset + entry.text_start, entry.end - entry.text_start),
+      form: batch.forms[entry] else continue,
+      name_hash: batch.names.hashes[entry],
+      line: @lines.all + batch.numbers[entry] + 1,
+      text: Place(
+        block.offset + batch.text_starts[entry],
+        batch.ends[entry] - batch.text_starts[entry],
+      ),
     }
 
+    source_start = batch.source_starts[entry]
     source = Source {
-      padded: block.bytes[entry.source_start..],
-      size: entry.source_end - entry.source_start,
+      padded: block.bytes[source_start..],
+      size: batch.source_ends[entry] - source_start,
     }
 
     slot = @pool.find(source)
@@ -68,12 +72,12 @@ pub simd fn Reassembler.add_batch<E>(
     }
 
     if slot is none and not is_idle(source, step) { continue }
-    time = block.bytes[entry.start..entry.source_start - 1].trim_start()
+    time = block.bytes[batch.starts[entry]..source_start - 1].trim_start()
     @add(
       source,
       slot,
       step,
-      Place(block.offset + entry.source_start - 1 - time.size, time.trim_end().size),
+      Place(block.offset + source_start - 1 - time.size, time.trim_end().size),
     )
   }
 

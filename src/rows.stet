@@ -27,3 +27,23 @@ pub inline fn pairs(log: [u8], start: Size, first: u8, second: u8) -> u64 {
   (here, next) = (at(log, start), at(log, start + 1))
   masks.bitmask_x64(k => (here.bytes[k] == first) & (next.bytes[k] == second))
 }
+
+// Calls `visit` with `first` plus the position of each bit that's set.
+pub inline fn each_bit(mask: u64, first: Size, visit: fn(Size)) {
+  var rest = mask
+  while rest != 0 {
+    visit(first + masks.first_set_bit(rest))
+    rest = masks.clear_first_set_bit(rest)
+  }
+}
+
+// Moves the one bit of `cursor` past a run of bits in `mask`. Returns 0 if no run starts there, or
+// if it goes on to the end of the row.
+pub inline fn after_run(cursor: u64, mask: u64) -> u64 { ((cursor & mask) +% mask) & ~mask }
+
+// A mask of the first `count` bits, or of all 64.
+pub inline fn first_bits(count: Int) -> u64 {
+  require count > 0
+
+  u64.max_value() >> max(64 - count, 0)
+}

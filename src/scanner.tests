@@ -19,14 +19,14 @@ fn expect_plain_readings(log: [u8], filler: Str) {
     expect scanned.untagged == expected.count(reading => reading == :untagged)
 
     var found = expected.map(reading => if reading == :untagged { reading } else { :ordinary })
-    for entry in scanned.entries() {
-      form = entry.form else continue
-      found[entry.line] = :traced(
+    for entry in 0..scanned.count {
+      form = scanned.forms[entry] else continue
+      found[scanned.numbers[entry]] = :traced(
         form,
-        entry.name_hash,
-        bytes[entry.start..entry.source_start - 1],
-        bytes[entry.source_start..entry.source_end],
-        bytes[entry.text_start..entry.end],
+        scanned.names.hashes[entry],
+        bytes[scanned.starts[entry]..scanned.source_starts[entry] - 1],
+        bytes[scanned.source_starts[entry]..scanned.source_ends[entry]],
+        bytes[scanned.text_starts[entry]..scanned.ends[entry]],
       )
     }
 

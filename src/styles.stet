@@ -45,15 +45,21 @@ pub const hex_digits = ascii_set("0123456789abcdefABCDEF")
 const name_padding = ascii_set(" \t:")
 
 // Most of a log isn't part of any trace, and its first two bytes are usually enough to show that.
-// For each byte, these have a bit for each form that could have it in that place.
-const forms_by_first_byte = forms_by_byte(0)
-const forms_by_second_byte = forms_by_byte(1)
+// Forms whose patterns start alike share a bit. There's a table for each half of each byte, since
+// tables this small can be read for many lines at once.
+const first_low = forms_by_half(0, byte => byte & 15)
+const first_high = forms_by_half(0, byte => byte >> 4)
+const second_low = forms_by_half(1, byte => byte & 15)
+const second_high = forms_by_half(1, byte => byte >> 4)
 
-fn forms_by_byte(place: Size) -> [u32; 256] {
-  var forms = [u32(0); 256]
-  for byte in 0..256 {
-    for form in Form.all {
-      if can_have(form.pattern, place, u8(byte)) { forms[byte] |= u32(1) << Int(form) }
+fn forms_by_half(place: Size, half: fn(u8) -> u8) -> [u8; 16] {
+  var forms = [u8(0); 16], starts = List<[u8]>()
+  for form in Form.all {
+    start = form.pattern.bytes.first_items(1)
+    starts.push_unique(start)
+    bit = u8(1) << ((starts.find(start) else 0) % 8)
+    for byte in 0..256 {
+      if can_have(form.pattern, place, u8(byte)) { forms[half(u8(byte))] |= bit }
     }
   }
 
@@ -72,14 +78,16 @@ fn can_have(pattern: [u8], place: Size, byte: u8) -> Bool {
 
 // Returns false if no text that starts with these bytes has a form.
 pub inline fn may_have_form(first: u8, second: u8) -> Bool {
-  (forms_by_first_byte[first] & forms_by_second_byte[second]) != 0
+  by_first = first_low[first & 15] & first_high[first >> 4]
+  (by_first & second_low[second & 15] & second_high[second >> 4]) != 0
 }
+
+const forms_by_first_byte: List<List<Form>> =
+  List.filled_by(256, byte => { Form.all.filter(form => can_have(form.pattern, 0, u8(byte))) })
 
 // Returns none for ordinary output.
 pub fn tokenize(text: [u8]) -> Token? {
-  possible = forms_by_first_byte[try text.first()]
-  for form in Form.all {
-    if (possible & (u32(1) << Int(form))) == 0 { continue }
+  for form in forms_by_first_byte[try text.first()] {
     rest = match_pattern(form.pattern, text) else continue
     name_end = form.name_end else return Token { form, name: rest[..0] }
     name = match name_end {
@@ -104,7 +112,7 @@ fn match_pattern(pattern: [u8], text: [u8]) -> [u8]? {
     next = match symbol {
       '_' => text.skip(at, blanks)
       '%' => text.skip(at, hex_digits)
-      else => at + Int(text[at] == symbol)
+      else => if text[at] == symbol { at + 1 } else { return none }
     }
 
     if next == at { return none }

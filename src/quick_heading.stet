@@ -1,0 +1,62 @@
+// Reads the lines of a trace that aren't calls, with masks and the table of forms. It only gives an
+// answer that styles.tokenize would, and only if the name has no address.
+
+import masks { bitmask_x16, bitmask_x32, first_set_bit }
+import ./rows
+import ./styles { Form }
+
+pub data Heading { form: Form, name_start: Size, name_size: Size }
+
+// A form whose pattern is fixed words, and then `_` if it has a name.
+type Wording { form: Form, text: [u8; 32], size: Int where 8 <= it <= 32, has_name: Bool }
+
+const wordings: List<Wording> = Form.all.filter_map(wording_of).first_items(16).list()
+
+// The first eight bytes of each, which are enough to choose one.
+const openings: [u64; 16] = first_words()
+
+fn wording_of(form: Form) -> Wording? {
+  words = match form.name_end {
+    none => form.pattern
+    some(:space) => try form.pattern.strip_suffix("_")
+    some(:line_number | :location) => return none
+  }
+
+  if words.size < 8 or words.size > 32 or words.has('_') or words.has('%') { return none }
+  var text = [u8(0); 32]
+  text[..words.size].copy_from(words)
+  Wording { form, text, size: words.size, has_name: form.name_end is not none }
+}
+
+fn first_words() -> [u64; 16] {
+  var words = [u64(0); 16]
+  for at, wording in wordings { words[at] = wording.text.load_le64(0) }
+  words
+}
+
+// The text is `log[start..end]`, and is followed by its line's ending and the scanner's padding.
+pub inline fn read(log: [u8], start: Size, end: Size) -> Heading? {
+  text = log[start..][..32]
+  opening = text.load_le64(0)
+  wording = try wordings.get(bitmask_x16(k => openings[k] == opening).trailing_zeros())
+  if bitmask_x32(k => text[k] != wording.text[k]).trailing_zeros() < wording.size { return none }
+
+  // Only the usual single space may come before a name, and a single colon after it.
+  name_start = start + wording.size + 1
+  breaks = rows.at(log, name_start).matching(byte => byte <= ' ')
+  stop = name_start + first_set_bit(breaks)
+  name_end = stop - Int(log[stop - 1] == ':')
+  is_plain = (log[name_start - 1] == ' ')
+    & ((log[stop] == ' ') | (stop == end))
+    & (name_end > name_start)
+    & (log[name_end - 1] != ':')
+    & (breaks != 0)
+    & ((rows.pairs(log, name_start, '0', 'x') & rows.before_first(breaks)) == 0)
+
+  if wording.has_name & (not is_plain) { return none }
+  Heading {
+    form: wording.form,
+    name_start,
+    name_size: (name_end - name_start) * Int(wording.has_name),
+  }
+}

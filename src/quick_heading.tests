@@ -1,0 +1,37 @@
+import xxh
+import ./plain
+import ./scanner
+
+// Returns false if the text is left to the plain code, and otherwise expects the plain answer.
+fn is_read(text: [u8]) -> Bool {
+  log = concat([text, "\r\n: x", " ".repeat(scanner.padding)])
+  heading = read(log, 0, text.size) else return false
+  token = styles.tokenize(text) else panic("ordinary output was taken for a heading")
+  name = log[heading.name_start..][..heading.name_size]
+  expect heading.form == token.form and name == token.name
+  expect name.is_empty() or xxh.xxh64(name) == plain.hash_name(name)
+  true
+}
+
+test "the usual headings aren't left to the plain code" {
+  for form in Form.all.filter(form => form.role != :call) {
+    expect is_read(form.pattern.replace("_", " ") + each("Fault", "std::bad_alloc: at 0x10"))
+  }
+}
+
+const pieces: List<Text> = [" ", "\t", ":", "\r", "0x1", "f", "f".repeat(62)]
+
+test "a heading that's read quickly is read as the plain code would" {
+  words = each(Form.all).pattern.trim_suffix("_")
+  for size in 0..words.size { expect not is_read(words[..size] + "? Fault") }
+  for length in 0..=4 {
+    for choices in 0..pieces.size.pow(length) {
+      var text = copy words
+      for place in 0..length {
+        text.add(pieces[choices / pieces.size.pow(place) % pieces.size])
+      }
+
+      _ = is_read(text)
+    }
+  }
+}

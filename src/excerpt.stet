@@ -64,6 +64,8 @@ pub inline fn Excerpt.add_call(edit self, line: Place, is_repeat: Bool) {
   }
 }
 
+pub inline fn Excerpt.prefetch(self) { @latest.calls.prefetch() }
+
 // Replaces each place with the one that `move` returns for it.
 pub fn Excerpt.move_places(edit self, move: fn(Place) -> Place) {
   @time = move(@time)

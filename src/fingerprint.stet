@@ -50,6 +50,11 @@ pub inline fn Fingerprint.add_call(edit self, call: u64) -> Bool {
   false
 }
 
+pub inline fn Fingerprint.prefetch(self) {
+  @window.prefetch(max(@count - max_cycle, 0))
+  @window.prefetch(@count)
+}
+
 // Adds a line that isn't a call. Recursion is never folded across one.
 pub inline fn Fingerprint.add_heading(edit self, form: Form, name_hash: u64) {
   @value = absorb(absorb(@value, form_hashes[Int(form)]), name_hash)

@@ -18,7 +18,7 @@ pub type Pool {
   pub readonly capacity: Capacity,
   pub readonly lent_count: Size = 0,
   slots: List<Slot> = [],
-  buckets: List<SlotId?> = List.filled(16, none),  // a power of two, and at least 4 for each slot
+  buckets: List<SlotId?> = List.filled(16, none),  // a power of two, and at least 8 for each slot
   first_free: SlotId? = none,
 
   // The slots' last uses as they once were, oldest last. Keeping this up to date would slow every
@@ -39,6 +39,20 @@ pub inline fn Pool.find(self, source: Source) -> SlotId? {
   var id = try @buckets[@bucket_of(source)]
   while not @slots[id].source.matches(source) { id = try @slots[id].next }
   id
+}
+
+// Usually returns the source's slot, if it has one.
+pub inline fn Pool.guess(self, source: Source) -> SlotId {
+  @buckets[@bucket_with(source.short_hash())] else 0
+}
+
+pub inline fn Pool.prefetch(self, id: SlotId) { @slots.prefetch(id) }
+
+// Checks a guess. It always returns false for a long name, which only `find` can look up.
+pub inline fn Pool.is_surely_lent(self, id: SlotId, source: Source) -> Bool {
+  claim if result { @sources().get(id) == source.name() }
+
+  @slots.get(id) is some(slot) and slot.last_used > 0 and slot.source.matches_short(source)
 }
 
 // Lends a slot to a source that has none, which uses it at `line`. Returns none if the pool is
@@ -122,7 +136,9 @@ fn Pool.uses(self) -> List<Use> {
   uses
 }
 
-inline fn Pool.bucket_of(self, source: Source) -> Size { Int(source.hash()) & (@buckets.size - 1) }
+inline fn Pool.bucket_of(self, source: Source) -> Size { @bucket_with(source.hash()) }
+
+inline fn Pool.bucket_with(self, hash: u32) -> Size { Int(hash) & (@buckets.size - 1) }
 
 inline fn Pool.link(edit self, id: SlotId) {
   bucket = @bucket_of(@source(id))
@@ -131,7 +147,7 @@ inline fn Pool.link(edit self, id: SlotId) {
 
 // Every other slot has to be lent.
 fn Pool.add_slot(edit self) {
-  if 4 * @slots.size == @buckets.size {
+  if 8 * @slots.size == @buckets.size {
     @buckets = List.filled(2 * @buckets.size, none)
     for id in 0..@slots.size { @link(u32(id)) }
   }

@@ -1,7 +1,9 @@
 // Hands each line of the log to its source's recognizer, and collects the traces that come out.
 
+import hint
 import ./excerpt { Place }
 import ./groups { Ending, Group, Groups }
+import ./name_hashes { lane_count }
 import ./pool { Capacity, Pool, SlotId }
 import ./scanner { Batch, Block }
 import ./source { Source }
@@ -18,7 +20,8 @@ pub data Findings { groups: List<Group>, lines: LineCounts }
 // A source is active, and has a slot, only while it's in the middle of a trace.
 pub type Reassembler {
   pool: Pool,
-  traces: List<Trace> = [],  // one for each slot
+  traces: List<Trace> = [],                         // one for each slot
+  guesses: [SlotId; lane_count] = [0; lane_count],  // one for each entry of the latest batch
   groups: Groups = Groups(),
   pub readonly lines: LineCounts = LineCounts {},
 }
@@ -39,50 +42,75 @@ pub fn Reassembler.unquoted_count(self) -> Size { @groups.unquoted_count() }
 
 // `is_idle` is asked about each line whose source has no open trace here. If the source may have
 // one in an earlier part of the log, it can return false to have the line left out.
-pub simd fn Reassembler.add_batch<E>(
+pub fn Reassembler.add_batch<E>(
   edit self,
   block: Block,
   batch: Batch,
   is_idle: fn(Source, Step) -> Bool fails E,
 ) fails E {
-  for entry in 0..batch.count {
-    step = Step {
-      form: batch.forms[entry] else continue,
-      name_hash: batch.names.hashes[entry],
-      line: @lines.all + batch.numbers[entry] + 1,
-      text: Place(
-        block.offset + batch.text_starts[entry],
-        batch.ends[entry] - batch.text_starts[entry],
-      ),
-    }
+  @guess_slots(block, batch)
+  var next: Size = 0
+  loop {
+    entry = @add_calls(block, batch, next)
+    if entry == batch.count { break }
+    next = entry + 1
 
-    source_start = batch.source_starts[entry]
-    source = Source {
-      padded: block.bytes[source_start..],
-      size: batch.source_ends[entry] - source_start,
-    }
-
+    (source, step) = (source_of(block, batch, entry), @step_of(block, batch, entry) else continue)
     slot = @pool.find(source)
-
-    // This is what `add` would do with nearly every line.
-    if slot is some(id) and step.form.role == :call and step.form.style == @traces[id].style {
-      @traces[id].add_call(source.name(), step)
-      @pool.mark_used(id, step.line)
-      continue
-    }
-
     if slot is none and not is_idle(source, step) { continue }
-    time = block.bytes[batch.starts[entry]..source_start - 1].trim_start()
-    @add(
-      source,
-      slot,
-      step,
-      Place(block.offset + source_start - 1 - time.size, time.trim_end().size),
-    )
+    time = if step.form.role == :begin { time_of(block, batch, entry) } else { Place(0, 0) }
+    @add(source, slot, step, time)
   }
 
   @lines.all += batch.line_count
   @lines.untagged += batch.untagged
+}
+
+// Looking up a whole batch first lets the processor wait for many slots' memory at once.
+simd fn Reassembler.guess_slots(edit self, block: Block, batch: Batch) {
+  hint.no_inline()
+  for entry in 0..batch.count {
+    @guesses[entry] = @pool.guess(source_of(block, batch, entry))
+  }
+
+  for id in @guesses[..batch.count] {
+    @pool.prefetch(id)
+    if @traces.get(id) is some(trace) { trace.prefetch() }
+  }
+}
+
+// Does what `add` would with the entries from `first` on, for as long as each is a call that
+// extends the trace in its guessed slot. Returns the one that it stopped at.
+simd fn Reassembler.add_calls(edit self, block: Block, batch: Batch, first: Size) -> Size {
+  hint.no_inline()
+  for entry in first..batch.count {
+    step = @step_of(block, batch, entry) else return entry
+    (id, source) = (@guesses[entry], source_of(block, batch, entry))
+    if not @pool.is_surely_lent(id, source) or @traces[id].call_form != step.form { return entry }
+    @traces[id].add_call(source.name(), step)
+    @pool.mark_used(id, step.line)
+  }
+
+  batch.count
+}
+
+inline fn source_of(block: Block, batch: Batch, entry: Size) -> Source {
+  Source { padded: block.bytes[batch.source_starts[entry]..], size: batch.source_sizes[entry] }
+}
+
+inline fn Reassembler.step_of(self, block: Block, batch: Batch, entry: Size) -> Step? {
+  Step {
+    form: try batch.forms[entry],
+    name_hash: batch.names.hashes[entry],
+    line: @lines.all + batch.numbers[entry] + 1,
+    text: Place(block.offset + batch.text_starts[entry], batch.text_sizes[entry]),
+  }
+}
+
+fn time_of(block: Block, batch: Batch, entry: Size) -> Place {
+  end = batch.source_starts[entry] - 1
+  time = block.bytes[batch.starts[entry]..end].trim_start()
+  Place(block.offset + end - time.size, time.trim_end().size)
 }
 
 fn Reassembler.add(edit self, source: Source, slot: SlotId?, step: Step, time: Place) {

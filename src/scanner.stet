@@ -34,9 +34,9 @@ pub type Batch {
   pub readonly numbers: [Size; lane_count] = [0; lane_count],  // how many of the lines come before
   pub readonly starts: [Size; lane_count] = [0; lane_count],
   pub readonly source_starts: [Size; lane_count] = [0; lane_count],
-  pub readonly source_ends: [Size; lane_count] = [0; lane_count],
+  pub readonly source_sizes: [Size; lane_count] = [0; lane_count],
   pub readonly text_starts: [Size; lane_count] = [0; lane_count],
-  pub readonly ends: [Size; lane_count] = [0; lane_count],
+  pub readonly text_sizes: [Size; lane_count] = [0; lane_count],
   pub readonly forms: [Form?; lane_count] = [none; lane_count],  // none for ordinary output
   pub readonly names: NameHashes = NameHashes(),
   lines: Lines = Lines(),
@@ -78,9 +78,10 @@ simd fn Batch.add_entries(edit self, log: [u8]) {
       @numbers[entry] = @line_count + line
       @starts[entry] = start
       @source_starts[entry] = start + @lines.opens[line] + 1
-      @source_ends[entry] = start + @lines.closes[line]
-      @text_starts[entry] = @lines.text_start(line)
-      @ends[entry] = @lines.end(log, line)
+      @source_sizes[entry] = Int(@lines.closes[line]) - @lines.opens[line] - 1
+      text_start = @lines.text_start(line)
+      @text_starts[entry] = text_start
+      @text_sizes[entry] = @lines.end(log, line) - text_start
       entry += 1
       rest = clear_first_set_bit(rest)
     }
@@ -104,9 +105,9 @@ fn Batch.add_entries_plainly(edit self, log: [u8], first: Size, chosen: u64) {
     @numbers[@count] = @line_count + line
     @starts[@count] = start
     @source_starts[@count] = start + parsed.time.size + 1
-    @source_ends[@count] = @source_starts[@count] + parsed.source.size
+    @source_sizes[@count] = parsed.source.size
     @text_starts[@count] = end - parsed.text.size
-    @ends[@count] = end
+    @text_sizes[@count] = parsed.text.size
     @count += 1
   })
 }
@@ -119,7 +120,8 @@ simd fn Batch.read_texts(edit self, log: [u8]) {
   for first in 0..@count by 64 {
     (long_calls, others) = @calls.unread(first, @count)
     each_bit(long_calls, first, entry => {
-      if @calls.read_long(log, entry, @text_starts[entry], @ends[entry]) is some((start, size)) {
+      if @calls.read_long(log, entry, @text_starts[entry], @text_end(entry))
+          is some((start, size)) {
         @names.set(entry, log, start, size)
       } else {
         unread[first / 64] |= u64(1) << (entry - first)
@@ -127,7 +129,7 @@ simd fn Batch.read_texts(edit self, log: [u8]) {
     })
 
     each_bit(others, first, entry => {
-      if quick_heading.read(log, @text_starts[entry], @ends[entry]) is some(heading) {
+      if quick_heading.read(log, @text_starts[entry], @text_end(entry)) is some(heading) {
         @forms[entry] = heading.form
         @names.set(entry, log, heading.name_start, heading.name_size)
       } else {
@@ -142,10 +144,12 @@ simd fn Batch.read_texts(edit self, log: [u8]) {
   }
 }
 
+inline fn Batch.text_end(self, entry: Size) -> Size { @text_starts[entry] + @text_sizes[entry] }
+
 fn Batch.read_text_plainly(edit self, log: [u8], entry: Size) {
   hint.no_inline()
   @forms[entry] = none
-  token = styles.tokenize(log[@text_starts[entry]..@ends[entry]]) else return
+  token = styles.tokenize(log[@text_starts[entry]..@text_end(entry)]) else return
   @forms[entry] = token.form
   @names.set_hash(entry, fingerprint.hash_name(token.name))
 }

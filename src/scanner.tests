@@ -25,8 +25,8 @@ fn expect_plain_readings(log: [u8], filler: Str) {
         form,
         scanned.names.hashes[entry],
         bytes[scanned.starts[entry]..scanned.source_starts[entry] - 1],
-        bytes[scanned.source_starts[entry]..scanned.source_ends[entry]],
-        bytes[scanned.text_starts[entry]..scanned.ends[entry]],
+        bytes[scanned.source_starts[entry]..][..scanned.source_sizes[entry]],
+        bytes[scanned.text_starts[entry]..][..scanned.text_sizes[entry]],
       )
     }
 

@@ -20,10 +20,15 @@ const multipliers: [u64; 4] = [
 ]
 
 pub inline fn Source.hash(self) -> u32 {
-  if @size > short_size { return u32(xxh.xxh64(@name()) >> 32) }
+  if @size > short_size { u32(xxh.xxh64(@name()) >> 32) } else { @short_hash() }
+}
+
+// This is the same as `hash` for a short name, and leaves out the end of a long one.
+pub inline fn Source.short_hash(self) -> u32 {
+  mask = name_masks[max(short_size - @size, 0)..][..short_size]
   var sum = u64(@size)
   for k in 0..4 {
-    word = @padded.load_le64(8 * k) & name_masks.load_le64(short_size - @size + 8 * k)
+    word = @padded.load_le64(8 * k) & mask.load_le64(8 * k)
     sum +%= word *% multipliers[k]
   }
 
@@ -54,7 +59,12 @@ pub inline fn Saved.source(self) -> Source {
 pub inline fn Saved.matches(self, source: Source) -> Bool {
   claim result == (@source().name() == source.name())
 
-  if source.size > short_size { return @source().name() == source.name() }
+  if source.size > short_size { @source().name() == source.name() } else { @matches_short(source) }
+}
+
+pub inline fn Saved.matches_short(self, source: Source) -> Bool {
+  claim result == (source.size <= short_size and @source().name() == source.name())
+
   differences = masks.bitmask_x32(k => @front[k] != source.padded[k])
   @size == source.size and differences.trailing_zeros() >= source.size
 }

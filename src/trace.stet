@@ -28,11 +28,16 @@ pub data Step { form: Form, name_hash: u64, line: Int, text: Place }
 
 pub type Trace {
   pub readonly style: Style = :cinder,
-  pub readonly first_line: Int = 0,  // its number in the log
+  pub readonly call_form: Form? = none,  // in that style
+  pub readonly first_line: Int = 0,      // its number in the log
   pub readonly fingerprint: Fingerprint = Fingerprint(),
   pub readonly excerpt: Excerpt = Excerpt(),
   pub readonly writers: ProofOnly<List<List<u8>>> = proof_only([]),  // the source of each line
 }
+
+const call_forms: List<Form?> = Style.all.map(style => {
+  Form.all.filter(form => form.style == style and form.role == :call).first().map(form => form)
+})
 
 pub fn Trace.new() -> Trace { Trace {} }
 
@@ -46,6 +51,7 @@ pub fn Trace.reset(edit self, source: [u8], first: Step, time: Place) {
 
   @writers = proof_only([source])
   @style = first.form.style
+  @call_form = call_forms[Int(@style)]
   @first_line = first.line
   @fingerprint = Fingerprint()
   @fingerprint.add_heading(first.form, first.name_hash)
@@ -71,6 +77,12 @@ pub inline fn Trace.add_call(edit self, source: [u8], step: Step) {
   @writers = proof_only(@writers + [source])
   is_repeat = @fingerprint.add_call(step.name_hash)
   @excerpt.add_call(step.text, is_repeat)
+}
+
+// Starts to load what the next call will need.
+pub inline fn Trace.prefetch(self) {
+  @fingerprint.prefetch()
+  @excerpt.prefetch()
 }
 
 // For a trace whose lines were counted from the start of a part of the log.

@@ -9,8 +9,8 @@ const max_quote_bytes = 160
 // Where the start of a line is. It has one byte more than a quote, to show if the line goes on.
 pub type Place { packed: u64 = 0 }
 
-pub inline fn Place.new(start: Size, size: Size) -> Place {
-  Place { packed: (u64(start) << 8) | u64(min(size, max_quote_bytes + 1)) }
+pub inline fn Place.new(start: Int, size: Int) -> Place {
+  Place { packed: u64(start) * 256 + min(u64(size), max_quote_bytes + 1) }
 }
 
 pub fn Place.start(self) -> Size { Int(@packed >> 8) }

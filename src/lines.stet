@@ -31,37 +31,43 @@ pub simd fn Lines.split(edit self, log: [u8], start: Size, end: Size) {
   @starts[0] = start
   var count: Count = 0, at = start
   while at < end and count <= max_count - 2 * rows.size {
-    for _ in 0..2 {
-      var endings = rows.at(log, at).equal_to('\n')
-      found = endings.count_ones()
-
-      // Few rows end more than two lines, and it's quicker to store two than to ask how many.
-      for n in 1..=2 {
-        @starts[count + n] = at + first_set_bit(endings) + 1
-        endings = clear_first_set_bit(endings)
-      }
-
-      if endings != 0 {
-        hint.cold_path()
-        for n in 3..=found {
-          @starts[count + n] = at + first_set_bit(endings) + 1
-          endings = clear_first_set_bit(endings)
-        }
-      }
-
-      count += found
-      at += rows.size
-    }
+    pair = log[at..at + 2 * rows.size]
+    @add_row(pair, 0, at, edit count)
+    @add_row(pair, rows.size, at, edit count)
+    at += pair.size
   }
 
   while @starts[count] > end { count -= 1 }
   @count = count
 }
 
+// Adds the lines that end in the row at `offset` of `piece`, which is at `at` in the log.
+inline fn Lines.add_row(edit self, piece: [u8], offset: Size, at: Size, edit count: Count) {
+  var endings = rows.at(piece, offset).equal_to('\n')
+  found = endings.count_ones()
+
+  // Few rows end more than two lines, and it's quicker to store two than to ask how many.
+  for n in 1..=2 {
+    @starts[count + n] = at + offset + first_set_bit(endings) + 1
+    endings = clear_first_set_bit(endings)
+  }
+
+  if found > 2 {
+    hint.cold_path()
+    for n in 3..=found {
+      @starts[count + n] = at + offset + first_set_bit(endings) + 1
+      endings = clear_first_set_bit(endings)
+    }
+  }
+
+  count += found
+}
+
 // Looks for each line's source in its first row.
 pub simd fn Lines.find_sources(edit self, log: [u8]) {
   for line in 0..@count {
-    front = log[@starts[line]..][..rows.size + 4]
+    start = @starts[line]
+    front = log[start..start + rows.size + 4]
     row = rows.at(front, 0)
     open = first_set_bit(row.matching(byte => not log_line.is_time_char(byte)))
     close = first_set_bit(row.equal_to(']'))
@@ -115,6 +121,6 @@ pub inline fn Lines.end(self, log: [u8], line: Size) -> Int {
 }
 
 // Where the text of a line begins, if its source was found.
-pub inline fn Lines.text_start(self, line: Size) -> Size {
+pub inline fn Lines.text_start(self, line: Size) -> Int {
   @starts[line] + @closes[line] + 1 + Int(((@at_closes[line] >> 8) & 0xff) == ' ')
 }

@@ -10,7 +10,7 @@ import ./scanner { Batch, Block, byte_order_mark, padding }
 
 // No choice of these changes the answer.
 pub data Tuning {
-  block_size: Size where it > 0 = 64 << 10,
+  block_size: Size where it > 0 = 128 << 10,
   min_part_size: Size where it > 0 = 4 << 20,
   max_part_size: Size = 256 << 20,
   max_deferred: Size = 1 << 18,

@@ -28,9 +28,9 @@ pub type NameHashes {
 
 pub fn NameHashes.new() -> NameHashes { NameHashes {} }
 
-// Puts a name in a lane. The log has to go on for 32 bytes after it.
-pub inline fn NameHashes.set(edit self, lane: Size, log: [u8], start: Size, size: Size) {
-  tail = log[start + (size & ~31)..][..stripe_size]
+// Puts a name in a lane. `name` is the log from `start` on, up to 32 bytes past the name's end.
+pub inline fn NameHashes.set(edit self, lane: Size, name: [u8], start: Size, size: Size) {
+  tail = name[size & ~31..][..stripe_size]
   for k in 0..3 { @words[k][lane] = tail.load_le64(8 * k) }
   @rests[lane] = tail.load_le64(size & 24)
   @starts[lane] = start

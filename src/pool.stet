@@ -1,7 +1,7 @@
 // Up to a fixed number of slots, each lent to one source at a time. It finds a source's slot, and
 // the slot that has gone longest without being used. A slot takes no memory until it's needed.
 
-import ./source { Saved, Source }
+import ./source { Front, Saved, Source }
 
 const max_capacity = 1_000_000
 
@@ -42,15 +42,15 @@ pub inline fn Pool.find(self, source: Source) -> SlotId? {
 }
 
 // Usually returns the source's slot, if it has one.
-pub inline fn Pool.guess(self, source: Source) -> SlotId {
-  @buckets[@bucket_with(source.short_hash())] else 0
+pub inline fn Pool.guess(self, source: Front) -> SlotId {
+  @buckets[@bucket_with(source.hash())] else 0
 }
 
 pub inline fn Pool.prefetch(self, id: SlotId) { @slots.prefetch(id) }
 
 // Checks a guess. It always returns false for a long name, which only `find` can look up.
-pub inline fn Pool.is_surely_lent(self, id: SlotId, source: Source) -> Bool {
-  claim if result { @sources().get(id) == source.name() }
+pub inline fn Pool.is_surely_lent(self, id: SlotId, source: Front) -> Bool {
+  claim if result { @sources().get(id) == source.bytes[..source.size] }
 
   @slots.get(id) is some(slot) and slot.last_used > 0 and slot.source.matches_short(source)
 }

@@ -51,7 +51,7 @@ pub fn CallReader.new() -> CallReader { CallReader {} }
 pub simd fn CallReader.read(
   edit self,
   log: [u8],
-  starts: [Size; lane_count],
+  starts: [Int; lane_count],
   count: Size,
   edit forms: [Form?; lane_count],
   edit names: NameHashes,
@@ -68,7 +68,8 @@ pub simd fn CallReader.read(
   each_lane(count, lane => @find_name_start(lane))
 
   for lane in 0..count {
-    text = log[starts[lane]..][..2 * rows.size + 1]
+    start = starts[lane]
+    text = log[start..start + 2 * rows.size + 1]
     name = Int(@name_offsets[lane])
     row = rows.at(text, name)
     @marks[lane] = text.load_le16(Int(@mark_offsets[lane]))
@@ -81,11 +82,12 @@ pub simd fn CallReader.read(
 
   for lane in 0..count {
     start = starts[lane] + Int(@name_offsets[lane])
-    size = Int(@hashed_sizes[lane])
-    @edges[lane] = log.load_le16(start + size - 1)
-    @endings[lane] = log.load_le64(start + Int(@name_sizes[lane]))
+    (size, name_size) = (Int(@hashed_sizes[lane]), Int(@name_sizes[lane]))
+    around = log[start - 1..start + 2 * rows.size]
+    @edges[lane] = around.load_le16(size)
+    @endings[lane] = around.load_le64(1 + name_size)
     forms[lane] = call_forms[Int(@kinds[lane])]
-    names.set(lane, log, start, size)
+    names.set(lane, around[1..], start, size)
   }
 
   each_lane(count, lane => @check(lane))

@@ -6,7 +6,7 @@ import ./groups { Ending, Group, Groups }
 import ./name_hashes { lane_count }
 import ./pool { Capacity, Pool, SlotId }
 import ./scanner { Batch, Block }
-import ./source { Source }
+import ./source { Front, Source }
 import ./trace { State, Step, Trace, next_action }
 
 pub data LineCounts {
@@ -69,9 +69,7 @@ pub fn Reassembler.add_batch<E>(
 // Looking up a whole batch first lets the processor wait for many slots' memory at once.
 simd fn Reassembler.guess_slots(edit self, block: Block, batch: Batch) {
   hint.no_inline()
-  for entry in 0..batch.count {
-    @guesses[entry] = @pool.guess(source_of(block, batch, entry))
-  }
+  for entry in 0..batch.count { @guesses[entry] = @pool.guess(front_of(block, batch, entry)) }
 
   for id in @guesses[..batch.count] {
     @pool.prefetch(id)
@@ -85,13 +83,17 @@ simd fn Reassembler.add_calls(edit self, block: Block, batch: Batch, first: Size
   hint.no_inline()
   for entry in first..batch.count {
     step = @step_of(block, batch, entry) else return entry
-    (id, source) = (@guesses[entry], source_of(block, batch, entry))
+    (id, source) = (@guesses[entry], front_of(block, batch, entry))
     if not @pool.is_surely_lent(id, source) or @traces[id].call_form != step.form { return entry }
-    @traces[id].add_call(source.name(), step)
+    @traces[id].add_call(proof_only(source.bytes[..source.size].list()), step)
     @pool.mark_used(id, step.line)
   }
 
   batch.count
+}
+
+inline fn front_of(block: Block, batch: Batch, entry: Size) -> Front {
+  Front.at(block.bytes, batch.source_starts[entry], batch.source_sizes[entry])
 }
 
 inline fn source_of(block: Block, batch: Batch, entry: Size) -> Source {
@@ -102,7 +104,7 @@ inline fn Reassembler.step_of(self, block: Block, batch: Batch, entry: Size) -> 
   Step {
     form: try batch.forms[entry],
     name_hash: batch.names.hashes[entry],
-    line: @lines.all + batch.numbers[entry] + 1,
+    line: @lines.all + batch.numbers[entry],
     text: Place(block.offset + batch.text_starts[entry], batch.text_sizes[entry]),
   }
 }

@@ -6,7 +6,7 @@ pub const size = 64
 
 pub type Row { bytes: [u8; size] }
 
-pub inline fn at(log: [u8], start: Size) -> Row {
+pub inline fn at(log: [u8], start: Int) -> Row {
   part = log[start..start + size]
   var bytes = [u8(0); size]
   for k in 0..size { bytes[k] = part[k] }
@@ -23,7 +23,7 @@ pub inline fn Row.equal_to(self, wanted: u8) -> u64 { @matching(byte => byte == 
 pub inline fn before_first(mask: u64) -> u64 { ~mask & (mask -% 1) }
 
 // The places in the row at `start` where these two bytes begin. The last is checked too.
-pub inline fn pairs(log: [u8], start: Size, first: u8, second: u8) -> u64 {
+pub inline fn pairs(log: [u8], start: Int, first: u8, second: u8) -> u64 {
   (here, next) = (at(log, start), at(log, start + 1))
   masks.bitmask_x64(k => (here.bytes[k] == first) & (next.bytes[k] == second))
 }

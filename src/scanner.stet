@@ -31,12 +31,12 @@ pub type Batch {
   pub readonly line_count: Size = 0,
   pub readonly untagged: Size = 0,  // how many of the lines name no source
   pub readonly count: Int where 0 <= it <= lane_count = 0,
-  pub readonly numbers: [Size; lane_count] = [0; lane_count],  // how many of the lines come before
-  pub readonly starts: [Size; lane_count] = [0; lane_count],
-  pub readonly source_starts: [Size; lane_count] = [0; lane_count],
-  pub readonly source_sizes: [Size; lane_count] = [0; lane_count],
-  pub readonly text_starts: [Size; lane_count] = [0; lane_count],
-  pub readonly text_sizes: [Size; lane_count] = [0; lane_count],
+  pub readonly numbers: [Int; lane_count] = [0; lane_count],  // counting from 1
+  pub readonly starts: [Int; lane_count] = [0; lane_count],
+  pub readonly source_starts: [Int; lane_count] = [0; lane_count],
+  pub readonly source_sizes: [Int; lane_count] = [0; lane_count],
+  pub readonly text_starts: [Int; lane_count] = [0; lane_count],
+  pub readonly text_sizes: [Int; lane_count] = [0; lane_count],
   pub readonly forms: [Form?; lane_count] = [none; lane_count],  // none for ordinary output
   pub readonly names: NameHashes = NameHashes(),
   lines: Lines = Lines(),
@@ -75,7 +75,7 @@ simd fn Batch.add_entries(edit self, log: [u8]) {
     while rest != 0 {
       line = first + first_set_bit(rest)
       start = @lines.starts[line]
-      @numbers[entry] = @line_count + line
+      @numbers[entry] = @line_count + line + 1
       @starts[entry] = start
       @source_starts[entry] = start + @lines.opens[line] + 1
       @source_sizes[entry] = Int(@lines.closes[line]) - @lines.opens[line] - 1
@@ -102,7 +102,7 @@ fn Batch.add_entries_plainly(edit self, log: [u8], first: Size, chosen: u64) {
       return
     }
 
-    @numbers[@count] = @line_count + line
+    @numbers[@count] = @line_count + line + 1
     @starts[@count] = start
     @source_starts[@count] = start + parsed.time.size + 1
     @source_sizes[@count] = parsed.source.size
@@ -122,7 +122,7 @@ simd fn Batch.read_texts(edit self, log: [u8]) {
     each_bit(long_calls, first, entry => {
       if @calls.read_long(log, entry, @text_starts[entry], @text_end(entry))
           is some((start, size)) {
-        @names.set(entry, log, start, size)
+        @names.set(entry, log[start..], start, size)
       } else {
         unread[first / 64] |= u64(1) << (entry - first)
       }
@@ -131,7 +131,7 @@ simd fn Batch.read_texts(edit self, log: [u8]) {
     each_bit(others, first, entry => {
       if quick_heading.read(log, @text_starts[entry], @text_end(entry)) is some(heading) {
         @forms[entry] = heading.form
-        @names.set(entry, log, heading.name_start, heading.name_size)
+        @names.set(entry, log[heading.name_start..], heading.name_start, heading.name_size)
       } else {
         unread[first / 64] |= u64(1) << (entry - first)
       }
@@ -144,7 +144,7 @@ simd fn Batch.read_texts(edit self, log: [u8]) {
   }
 }
 
-inline fn Batch.text_end(self, entry: Size) -> Size { @text_starts[entry] + @text_sizes[entry] }
+inline fn Batch.text_end(self, entry: Size) -> Int { @text_starts[entry] + @text_sizes[entry] }
 
 fn Batch.read_text_plainly(edit self, log: [u8], entry: Size) {
   hint.no_inline()

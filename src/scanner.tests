@@ -21,7 +21,7 @@ fn expect_plain_readings(log: [u8], filler: Str) {
     var found = expected.map(reading => if reading == :untagged { reading } else { :ordinary })
     for entry in 0..scanned.count {
       form = scanned.forms[entry] else continue
-      found[scanned.numbers[entry]] = :traced(
+      found[scanned.numbers[entry] - 1] = :traced(
         form,
         scanned.names.hashes[entry],
         bytes[scanned.starts[entry]..scanned.source_starts[entry] - 1],

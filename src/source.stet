@@ -11,28 +11,42 @@ pub data Source { padded: [u8], size: Size } where padded.size >= short_size, pa
 
 pub inline fn Source.name(self) -> [u8] { @padded[..@size] }
 
-// Read from `short_size - n`, this masks all but `n` bytes.
-const name_masks: List<u8> =
-  List.filled_by(2 * short_size, at => if at < short_size { 0xff } else { 0 })
+// The first bytes of a name and of what follows it, which are all that a short one needs.
+pub data Front { bytes: [u8; short_size], size: Int }
 
-const multipliers: [u64; 4] = [
-  0x9e37_79b1_85eb_ca87, 0xc2b2_ae3d_27d4_eb4f, 0x1656_67b1_9e37_79f9, 0x85eb_ca77_c2b2_ae63,
-]
-
-pub inline fn Source.hash(self) -> u32 {
-  if @size > short_size { u32(xxh.xxh64(@name()) >> 32) } else { @short_hash() }
+pub inline fn Front.at(log: [u8], start: Int, size: Int) -> Front {
+  part = log[start..start + short_size]
+  var bytes = [u8(0); short_size]
+  for k in 0..short_size { bytes[k] = part[k] }
+  Front { bytes, size }
 }
 
-// This is the same as `hash` for a short name, and leaves out the end of a long one.
-pub inline fn Source.short_hash(self) -> u32 {
-  mask = name_masks[max(short_size - @size, 0)..][..short_size]
-  var sum = u64(@size)
-  for k in 0..4 {
-    word = @padded.load_le64(8 * k) & mask.load_le64(8 * k)
-    sum +%= word *% multipliers[k]
+pub inline fn Source.front(self) -> Front { Front.at(@padded, 0, @size) }
+
+pub inline fn Source.hash(self) -> u32 {
+  if @size > short_size { u32(xxh.xxh64(@name()) >> 32) } else { @front().hash() }
+}
+
+const salts: [u32; 8] = [
+  0x9e37_79b1, 0x85eb_ca87, 0xc2b2_ae3d, 0x27d4_eb4f, 0x9656_67b1, 0xd6e8_feb8, 0xa076_1d64,
+  0xe703_7ed1,
+]
+
+// For a short name, this is its hash.
+pub inline fn Front.hash(self) -> u32 {
+  size = i8(min(max(@size, 0), short_size))
+  var name = [u8(0); short_size]
+  for k in 0..short_size {
+    name[k] = if i8(k) < size { @bytes[k] } else { 0 }
   }
 
-  u32(((sum ^ (sum >> 32)) *% multipliers[0]) >> 32)
+  var sum: u64 = 0
+  for k in 0..4 {
+    word = name.load_le64(8 * k) ^ (u64(salts[2 * k]) << 32) ^ salts[2 * k + 1]
+    sum +%= (word & 0xffff_ffff) * (word >> 32)
+  }
+
+  u32((sum *% 0x9e37_79b1_85eb_ca87) >> 32)
 }
 
 // A copy of a name, which only needs memory of its own if it's long.
@@ -45,10 +59,8 @@ pub type Saved {
 pub fn Saved.new() -> Saved { Saved {} }
 
 pub inline fn Saved.of(source: Source) -> Saved {
-  var front = [u8(0); short_size]
-  for k in 0..short_size { front[k] = source.padded[k] }
   long = if source.size > short_size { Box.of(copy source.name()) } else { none }
-  Saved { front, size: source.size, long }
+  Saved { front: source.front().bytes, size: source.size, long }
 }
 
 pub inline fn Saved.source(self) -> Source {
@@ -59,12 +71,14 @@ pub inline fn Saved.source(self) -> Source {
 pub inline fn Saved.matches(self, source: Source) -> Bool {
   claim result == (@source().name() == source.name())
 
-  if source.size > short_size { @source().name() == source.name() } else { @matches_short(source) }
+  if source.size > short_size {
+    @source().name() == source.name()
+  } else {
+    @matches_short(source.front())
+  }
 }
 
-pub inline fn Saved.matches_short(self, source: Source) -> Bool {
-  claim result == (source.size <= short_size and @source().name() == source.name())
-
-  differences = masks.bitmask_x32(k => @front[k] != source.padded[k])
-  @size == source.size and differences.trailing_zeros() >= source.size
+pub inline fn Saved.matches_short(self, other: Front) -> Bool {
+  differences = masks.bitmask_x32(k => @front[k] != other.bytes[k])
+  @size == other.size and differences.trailing_zeros() >= other.size
 }

@@ -61,7 +61,7 @@ pub fn Trace.reset(edit self, source: [u8], first: Step, time: Place) {
 pub fn Trace.add(edit self, source: [u8], step: Step) {
   claim @writers == old @writers + [source]
 
-  if step.form.role == :call { return @add_call(source, step) }
+  if step.form.role == :call { return @add_call(proof_only(source.list()), step) }
   @writers = proof_only(@writers + [source])
   @fingerprint.add_heading(step.form, step.name_hash)
   if step.form.role == :end {
@@ -71,7 +71,7 @@ pub fn Trace.add(edit self, source: [u8], step: Step) {
   }
 }
 
-pub inline fn Trace.add_call(edit self, source: [u8], step: Step) {
+pub inline fn Trace.add_call(edit self, source: ProofOnly<List<u8>>, step: Step) {
   claim @writers == old @writers + [source]
 
   @writers = proof_only(@writers + [source])

@@ -47,6 +47,7 @@ pub fn Excerpt.add_heading(edit self, line: Place) {
     @earlier[2] = @latest
     @dropped += 1
   } else {
+    @earlier.reserve_exact(1)
     @earlier.push(@latest)
   }
 

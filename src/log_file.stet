@@ -11,8 +11,8 @@ import ./scanner { Batch, Block, byte_order_mark, padding }
 // No choice of these changes the answer.
 pub data Tuning {
   block_size: Size where it > 0 = 128 << 10,
-  min_part_size: Size where it > 0 = 4 << 20,
-  max_part_size: Size = 256 << 20,
+  min_part_size: Size where it > 0 = 16 << 20,
+  max_part_size: Size = 512 << 20,
   max_deferred: Size = 1 << 18,
 }
 
@@ -41,12 +41,13 @@ pub fn read(file: io.File, size: Size, capacity: Capacity, tuning: Tuning = Tuni
   reassembler.finish(place => fetch(file, place))
 }
 
-// The parts shrink toward the end, so that the cores finish together.
+// The parts shrink toward the end, so that the cores finish together. The first few are staggered,
+// so that parts mostly finish in order, and few have to be kept until their turn to be joined.
 fn divide(file: io.File, whole: Span, tuning: Tuning) -> List<Span> {
   var parts = List<Span>(), start = whole.start
   while start < whole.end {
-    share = (whole.end - start) / (2 * cores.count())
-    size = max(min(share, tuning.max_part_size), tuning.min_part_size)
+    share = min((whole.end - start) / (cores.count() + 2), tuning.max_part_size)
+    size = max(share * min(parts.size + 1, cores.count()) / cores.count(), tuning.min_part_size)
     end = end_of_line(file, start + size - 1, whole.end)
     parts.push(Span { start, end })
     start = end

@@ -8,16 +8,18 @@ import ./excerpt { Place }
 import ./pool { Capacity, Pool, SlotId }
 import ./reassembler { Reassembler }
 import ./scanner { Batch, Block }
+import ./styles { Form }
 import ./trace { Step }
 
 // A line that may belong to a trace from an earlier part, or cut one short.
-type Deferred { source: SlotId, step: Step }
+// It has a Step's fields, which pack better here than inside one.
+type Deferred { name_hash: u64, line: Int, text: Place, source: SlotId, form: Form }
 
 pub type Part {
   reassembler: Reassembler,
   sources: Pool,               // all that have written a line of a trace
   has_begun: List<Bool> = [],  // for each of those
-  deferred: List<Deferred> = [],
+  deferred: List<Deferred>,
   max_deferred: Size,
 }
 
@@ -26,7 +28,10 @@ pub type Part {
 pub data TooTangled {}
 
 pub fn Part.new(capacity: Capacity, max_deferred: Size) -> Part {
-  Part { reassembler: Reassembler(capacity), sources: Pool(capacity), max_deferred }
+  // Each source may be partway through a trace of some dozens of lines.
+  var deferred = List<Deferred>()
+  deferred.reserve_exact(32 * pool.usual_capacity)
+  Part { reassembler: Reassembler(capacity), sources: Pool(capacity), deferred, max_deferred }
 }
 
 pub fn Part.add_batch(edit self, block: Block, batch: Batch) {
@@ -36,8 +41,9 @@ pub fn Part.add_batch(edit self, block: Block, batch: Batch) {
     if @has_begun[id] { return true }
 
     if @deferred.size == @max_deferred { fail TooTangled {} }
-    @deferred.push(Deferred { source: id, step })
-    @has_begun[id] = step.form.role == :begin
+    Step { form, name_hash, line, text } = step
+    @deferred.push(Deferred { name_hash, line, text, source: id, form })
+    @has_begun[id] = form.role == :begin
     @has_begun[id]
   })
 }
@@ -65,6 +71,9 @@ pub fn Part.can_follow(self, earlier: Reassembler) -> Bool {
 // follow it.
 pub fn Part.join<E>(take self, edit earlier: Reassembler, fetch: fn(Place) -> List<u8> fails E)
     fails E {
-  for Deferred { source, step } in @deferred { earlier.add_deferred(@sources.source(source), step) }
+  for Deferred { name_hash, line, text, source, form } in @deferred {
+    earlier.add_deferred(@sources.source(source), Step { form, name_hash, line, text })
+  }
+
   earlier.append(take @reassembler, fetch)
 }

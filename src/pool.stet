@@ -26,7 +26,15 @@ pub type Pool {
   past_uses: List<Use> = [],
 }
 
-pub fn Pool.new(capacity: Capacity) -> Pool { Pool { capacity } }
+// A list that grows leaves its old memory behind, and room that's reserved costs nothing until it's
+// used. So a pool starts with room for this many slots.
+pub const usual_capacity = 1024
+
+pub fn Pool.new(capacity: Capacity) -> Pool {
+  var pool = Pool { capacity }
+  pool.slots.reserve_exact(usual_capacity)
+  pool
+}
 
 pub inline fn Pool.source(self, id: SlotId) -> Source { @slots[id].source.source() }
 

@@ -30,7 +30,11 @@ pub type Reassembler {
     every writer in trace.writers { @pool.sources().get(id) == writer }
   }
 
-pub fn Reassembler.new(capacity: Capacity) -> Reassembler { Reassembler { pool: Pool(capacity) } }
+pub fn Reassembler.new(capacity: Capacity) -> Reassembler {
+  var traces = List<Trace>()
+  traces.reserve_exact(pool.usual_capacity)
+  Reassembler { pool: Pool(capacity), traces }
+}
 
 pub fn Reassembler.slot_count(self) -> Size { @traces.size }
 

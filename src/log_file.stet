@@ -2,9 +2,9 @@
 
 import cores
 import io
-import ./excerpt { Place }
 import ./part { Part, TooTangled }
 import ./pool { Capacity }
+import ./quoting { Quoter, read_exactly }
 import ./reassembler { Findings, Reassembler }
 import ./scanner { Batch, Block, byte_order_mark, padding }
 
@@ -28,17 +28,21 @@ pub fn read(file: io.File, size: Size, capacity: Capacity, tuning: Tuning = Tuni
     :in_order,
     Reassembler(capacity),
     span => (span, read_part(file, span, capacity, tuning)),
-    (edit earlier, take outcome) => match take outcome {
-      (_, some(part)) if part.can_follow(earlier) =>
-        part.join(edit earlier, place => fetch(file, place))
-      (span, _) => each_batch(file, span, tuning, (block, batch) => {
-        earlier.add_batch(block, batch, (_, _) => true)
-        earlier.quote_examples(place => fetch(file, place))
-      })
+    (edit earlier, take outcome) => {
+      var quoter = Quoter(file, size)
+      match take outcome {
+        (_, some(part)) if part.can_follow(earlier) =>
+          part.join(edit earlier, place => quoter.fetch(place))
+        (span, _) => each_batch(file, span, tuning, (block, batch) => {
+          earlier.add_batch(block, batch, (_, _) => true)
+          earlier.quote_examples(place => quoter.fetch(place))
+        })
+      }
     },
   )
 
-  reassembler.finish(place => fetch(file, place))
+  var quoter = Quoter(file, size)
+  reassembler.finish(place => quoter.fetch(place))
 }
 
 // The parts shrink toward the end, so that the cores finish together. The first few are staggered,
@@ -68,10 +72,10 @@ fn end_of_line(file: io.File, start: Size, limit: Size) -> Size {
 }
 
 fn read_part(file: io.File, span: Span, capacity: Capacity, tuning: Tuning) -> Part? {
-  var part = Part(capacity, tuning.max_deferred)
+  var part = Part(capacity, tuning.max_deferred), quoter = Quoter(file, span.end)
   each_batch(file, span, tuning, (block, batch) => {
     part.add_batch(block, batch)
-    part.limit_unquoted(place => fetch(file, place))
+    part.limit_unquoted(place => quoter.fetch(place))
   }) catch TooTangled(_) {
     return none
   }
@@ -107,13 +111,4 @@ fn each_batch<E>(
     offset += end
     block_size = tuning.block_size
   }
-}
-
-fn fetch(file: io.File, place: Place) -> List<u8> {
-  read_exactly(file, place.start(), place.size())
-}
-
-// Like an io.Reader, this fails with `busy` if the file has become shorter.
-fn read_exactly(file: io.File, start: Size, size: Size) -> List<u8> {
-  file.read_exact(start, size) else fail file.error(:busy)
 }

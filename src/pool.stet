@@ -18,7 +18,7 @@ pub type Pool {
   pub readonly capacity: Capacity,
   pub readonly lent_count: Size = 0,
   slots: List<Slot> = [],
-  buckets: List<SlotId?> = List.filled(16, none),  // a power of two, and at least 8 for each slot
+  buckets: List<SlotId?> = List.filled(16, none),  // a power of two, and at least 4 for each slot
   first_free: SlotId? = none,
 
   // The slots' last uses as they once were, oldest last. Keeping this up to date would slow every
@@ -155,7 +155,7 @@ inline fn Pool.link(edit self, id: SlotId) {
 
 // Every other slot has to be lent.
 fn Pool.add_slot(edit self) {
-  if 8 * @slots.size == @buckets.size {
+  if 4 * @slots.size == @buckets.size {
     @buckets = List.filled(2 * @buckets.size, none)
     for id in 0..@slots.size { @link(u32(id)) }
   }

@@ -8,9 +8,15 @@ import subprocess
 
 
 def run(log, *options):
-    return subprocess.run(
-        [os.environ["PROGRAM"], *options], input=log, stdout=subprocess.PIPE, check=True
-    ).stdout.decode()
+    """A pipe is read in order, and a large file in parts on all cores. The report is the same."""
+    command = [os.environ["PROGRAM"], *options]
+    piped = subprocess.check_output(command, input=log)
+    with open("large.log", "wb") as file:
+        file.write(log)
+    assert subprocess.check_output([*command, "large.log"]) == piped
+    with open("large.log", "rb") as file:
+        assert subprocess.check_output(command, stdin=file) == piped
+    return piped.decode()
 
 
 def trace(crash, rng):
@@ -79,6 +85,14 @@ def check_largest_pool():
     assert "  1 cut short by the pool's limit\n  1,000,000 cut short by the end" in report
 
 
+def check_many_crashes():
+    """There are enough here for each part to quote its own examples, from pages of the file."""
+    count, padding = 100_000, "." * 150
+    template = "[a] !! Unhandled X: {1}\n[a]  at f{0} ({1})\n[a] !! End of trace\n"
+    report = run("".join(template.format(n, padding) for n in range(count)).encode())
+    assert re.findall(r"^ +at f(\d+) ", report, re.MULTILINE) == [str(n) for n in range(count)]
+
+
 def check_deep_trace_and_long_line():
     log = b"[a] !! Unhandled Overflow: " + b"x" * 50_000_000 + b"\n"
     log += b"[a]  at ping\n[a]  at pong\n" * 1_000_000 + b"[a] !! End of trace\n"
@@ -110,5 +124,6 @@ def check_many_brackets():
 if __name__ == "__main__":
     check_busy_log()
     check_largest_pool()
+    check_many_crashes()
     check_deep_trace_and_long_line()
     check_many_brackets()

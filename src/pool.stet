@@ -36,10 +36,14 @@ pub fn Pool.new(capacity: Capacity) -> Pool {
   pool
 }
 
-pub inline fn Pool.source(self, id: SlotId) -> Source { @slots[id].source.source() }
+pub inline fn Pool.source(self, id: SlotId) -> Source {
+  claim @sources().get(id) == result.name()
+
+  @slots[id].source.source()
+}
 
 // The source that each slot was last lent to.
-pub spec fn Pool.sources(self) -> [List<u8>] { @slots.map(slot => slot.source.source().name()) }
+pub spec fn Pool.sources(self) -> [List<u8>] { @slots.map(slot => slot.source.name()) }
 
 pub inline fn Pool.find(self, source: Source) -> SlotId? {
   claim if result is some(id) { @sources().get(id) == source.name() }
@@ -58,7 +62,9 @@ pub inline fn Pool.prefetch(self, id: SlotId) { @slots.prefetch(id) }
 
 // Checks a guess. It always returns false for a long name, which only `find` can look up.
 pub inline fn Pool.is_surely_lent(self, id: SlotId, source: Front) -> Bool {
-  claim if result { @sources().get(id) == source.bytes[..source.size] }
+  claim if result {
+    0 <= source.size <= source.bytes.size and @sources().get(id) == source.bytes[..source.size]
+  }
 
   @slots.get(id) is some(slot) and slot.last_used > 0 and slot.source.matches_short(source)
 }

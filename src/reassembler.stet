@@ -120,6 +120,8 @@ fn time_of(block: Block, batch: Batch, entry: Size) -> Place {
 }
 
 fn Reassembler.add(edit self, source: Source, slot: SlotId?, step: Step, time: Place) {
+  proved require if slot is some(id) { @pool.sources().get(id) == source.name() }
+
   // A trace is counted as whole on a closing line, and as incomplete on any other.
   claim before Groups.record(_, _, _, ending, _) { (ending == :whole) == (step.form.role == :end) }
 
@@ -145,6 +147,10 @@ fn Reassembler.add(edit self, source: Source, slot: SlotId?, step: Step, time: P
 
 // Takes a line that the next part of the log couldn't place, before that part is appended.
 pub fn Reassembler.add_deferred(edit self, source: Source, deferred: Step) {
+  claim before Groups.record(_, _, _, ending, _) {
+    (ending == :whole) == (deferred.form.role == :end)
+  }
+
   step = Step { ..deferred, line: @lines.all + deferred.line }
   slot = @pool.find(source)
   if step.form.role != :begin { return @add(source, slot, step, time: Place(0, 0)) }

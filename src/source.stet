@@ -15,6 +15,8 @@ pub inline fn Source.name(self) -> [u8] { @padded[..@size] }
 pub data Front { bytes: [u8; short_size], size: Int }
 
 pub inline fn Front.at(log: [u8], start: Int, size: Int) -> Front {
+  claim result.size == size and result.bytes == log[start..start + short_size]
+
   part = log[start..start + short_size]
   var bytes = [u8(0); short_size]
   for k in 0..short_size { bytes[k] = part[k] }
@@ -55,21 +57,34 @@ pub type Saved {
   size: Size = 0,
   long: Box<List<u8>>? = none,
 }
+  claim if @long is some(name) {
+    name.value.size == @size > short_size
+  } else {
+    @size <= short_size
+  }
+
+pub spec fn Saved.name(self) -> [u8] {
+  if @long is some(name) { name.value } else { @front[..min(@size, short_size)] }
+}
 
 pub fn Saved.new() -> Saved { Saved {} }
 
 pub inline fn Saved.of(source: Source) -> Saved {
+  claim result.name() == source.name()
+
   long = if source.size > short_size { Box.of(copy source.name()) } else { none }
   Saved { front: source.front().bytes, size: source.size, long }
 }
 
 pub inline fn Saved.source(self) -> Source {
+  claim result.name() == @name()
+
   if @long is some(name) { return Source { padded: name.value, size: @size } }
   Source { padded: @front, size: @size }
 }
 
 pub inline fn Saved.matches(self, source: Source) -> Bool {
-  claim result == (@source().name() == source.name())
+  claim result == (@name() == source.name())
 
   if source.size > short_size {
     @source().name() == source.name()
@@ -79,6 +94,8 @@ pub inline fn Saved.matches(self, source: Source) -> Bool {
 }
 
 pub inline fn Saved.matches_short(self, other: Front) -> Bool {
+  claim result == (0 <= other.size <= short_size and @name() == other.bytes[..other.size])
+
   differences = masks.bitmask_x32(k => @front[k] != other.bytes[k])
   @size == other.size and differences.trailing_zeros() >= other.size
 }

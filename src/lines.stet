@@ -12,14 +12,17 @@ pub const max_count = 256
 
 type Count = Int where 0 <= it <= max_count
 
-// `open` and `close` are where a line's source's brackets are, counted from its start.
+// A place in a line's first row. It's 64 if what was looked for isn't there.
+type Offset = u8 where it <= rows.size
+
+// `opens` and `closes` are where a line's source's brackets are, counted from its start.
 pub type Lines {
   pub readonly count: Count = 0,
   pub readonly starts: [Size; max_count + 1] = [0; max_count + 1],  // also of the line after them
-  pub readonly opens: [u8; max_count] = [0; max_count],
-  pub readonly closes: [u8; max_count] = [0; max_count],
+  pub readonly opens: [Offset; max_count] = [0; max_count],
+  pub readonly closes: [Offset; max_count] = [0; max_count],
 
-  // The byte at `open`, and the four from `close` on.
+  // The byte at each of `opens`, and the four from each of `closes` on.
   at_opens: [u8; max_count] = [0; max_count],
   at_closes: [u32; max_count] = [0; max_count],
 }
@@ -103,7 +106,7 @@ pub inline fn Lines.kinds(self, first: Size) -> Kinds {
   opened = bitmask_x64(k => @at_opens[first + k] == '[')
   untagged = ~opened & bitmask_x64(k => @opens[first + k] < rows.size)
   closed = bitmask_x64(
-    k => (@closes[first + k] > @opens[first + k] +% 1) & (@closes[first + k] < rows.size)
+    k => (@closes[first + k] > @opens[first + k] + 1) & (@closes[first + k] < rows.size)
   )
   in_line = bitmask_x64(k => @starts[first + k] + @closes[first + k] < @starts[first + k + 1])
   tagged = opened & closed & in_line

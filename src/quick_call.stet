@@ -15,7 +15,7 @@ type Lanes = [u64; lane_count]
 type Offset = u64 where it <= rows.size
 type Offsets = [Offset; lane_count]
 
-// A call's kind is an index of this, and of the marks that come before each one's name.
+// A call's kind is an index of this.
 const call_forms: [Form?; 3] = [:cinder_call, :basalt_call, :quill_call]
 type Kind = u64 where it < 3
 const cinder: Kind = 0
@@ -200,15 +200,8 @@ pub inline fn CallReader.read_long(
   address_size = first_set_bit(~(rows.at(log, stop).matching(is_hex_digit) | 2))
   hashed_end = stop - Int(has_address)
   if hashed_end <= name or address_size == 2 { return none }
-  if not ends_name(
-    log.load_le16(hashed_end - 1),
-    has_address,
-    log.load_le64(stop + address_size),
-    kind,
-  ) {
-    return none
-  }
-
+  (edge, ending) = (log.load_le16(hashed_end - 1), log.load_le64(stop + address_size))
+  if not ends_name(edge, has_address, ending, kind) { return none }
   (name, hashed_end - name)
 }
 

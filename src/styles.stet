@@ -1,5 +1,6 @@
 // The trace styles, as a table of the forms that their lines take. A new style needs only new rows,
-// and a NameEnd if its names end in a new way.
+// and a NameEnd if its names end in a new way. quick_call.stet is a shortcut for the three forms of
+// call that are here now, so a change to one of those has to be made there too.
 
 must not panic
 

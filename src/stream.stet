@@ -1,5 +1,6 @@
 // Reads a log that can only be read once, in order, such as a pipe.
 
+import cores
 import io
 import ./excerpt { Place }
 import ./pool { Capacity }
@@ -17,19 +18,45 @@ type Stream {
   kept: Size = 0,  // how much the last clearing out left
 }
 
+const piece_size = 256 << 10
+
 pub fn read(take input: io.Reader, capacity: Capacity) -> Findings {
   var stream = Stream { reassembler: Reassembler(capacity) }
-  while input.fill(1) > 0 {
-    size = input.buffered().size
-    stream.add(input.buffered())
-    input.skip(size)
 
-    // A clearing out visits every slot and copies what's kept, so it has to be this rare.
-    room = (64 << 10) + 6 * stream.kept + 64 * stream.reassembler.slot_count()
-    if stream.scanned > room { stream.clear_out() }
+  // A short log isn't worth starting cores for.
+  while input.position() < 4 * piece_size {
+    stream.add_and_tidy(next_piece(edit input) else return stream.finish())
   }
 
-  stream.finish()
+  // One core waits for the next piece while another works on the last.
+  cores.at_most(2)
+  (whole, _) = cores.fold_stream(
+    input,
+    next_piece,
+    :in_order,
+    stream,
+    piece => piece,
+    (edit earlier, take piece) => earlier.add_and_tidy(piece),
+  )
+
+  whole.finish()
+}
+
+fn next_piece(edit input: io.Reader) -> List<u8>? {
+  var piece = List<u8>()
+  while piece.size < piece_size and input.fill(1) > 0 {
+    piece.extend(input.buffered())
+    input.skip(input.buffered().size)
+  }
+
+  if piece.is_empty() { none } else { piece }
+}
+
+fn Stream.add_and_tidy(edit self, piece: [u8]) {
+  @add(piece)
+
+  // A clearing out visits every slot and copies what's kept, so it has to be this rare.
+  if @scanned > (64 << 10) + 6 * @kept + 64 * @reassembler.slot_count() { @clear_out() }
 }
 
 fn Stream.add(edit self, piece: [u8]) {

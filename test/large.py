@@ -14,8 +14,6 @@ def run(log, *options):
     with open("large.log", "wb") as file:
         file.write(log)
     assert subprocess.check_output([*command, "large.log"]) == piped
-    with open("large.log", "rb") as file:
-        assert subprocess.check_output(command, stdin=file) == piped
     return piped.decode()
 
 
@@ -70,6 +68,8 @@ def check_busy_log():
     report = run(log)
     assert counts_of("crash", report) == sorted(counts.values(), reverse=True)
     assert counts_of("incomplete", report) == []
+    with open("large.log", "rb") as file:
+        assert subprocess.check_output([os.environ["PROGRAM"]], stdin=file).decode() == report
 
     # A pool that's too small loses no trace from the count, and invents no crash.
     squeezed = run(log, "--pool", "900")

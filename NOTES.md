@@ -12,6 +12,7 @@
 6. No log, however damaged, crashes the command or sends control codes to my terminal.
 7. An address, or a file or time after a call's name, never splits a group.
 8. A line takes time in proportion to its length, however many brackets it has.
+9. The report is the same for a file as for a pipe, and on any number of cores.
 
 ## Other rules
 - Each line is taken to be written whole. If two servers wrote into the middle of each other's lines, nothing here would notice.
@@ -25,4 +26,6 @@
 - Recursion is never folded across a cause. Cycles are folded as soon as they repeat, so one whose calls also come just before it can, rarely, split by depth. A single call that repeats never does.
 - Groups are told apart by a 64-bit hash that isn't cryptographic. Two crashes could collide, by a very small chance or by design.
 - Whole crashes are listed first, then the commonest, then the one whose example begins earliest. The example is the first trace of its group to end.
+- A file is read up to the size that it had at the start. If it's found to have become shorter, that's a log that can't be read.
+- A large file's examples are read back from it after their traces end. If it's overwritten in place meanwhile, an example may show the new bytes.
 - An example keeps the first three and last three calls under each error, the first two and last two lines that aren't calls, and 160 bytes of each line. Tabs become two spaces, and other control characters and invalid bytes become U+FFFD.

@@ -45,19 +45,34 @@ The rule goes by the characters alone, so it can't suit every line:
 - **A name can end too late,** so that a file or a time becomes part of it and can split a group. That happens when a `<` with no partner in the name finds one after it, as in `Id::operator< (a.so) -> 08:12:01`.
 
 ### Size and speed
-The log is read in one pass, and memory grows only with the pool, the longest line and the number of distinct crashes. On one core, a 625 MB log with 1,000 sources took about a second and 14 MB when 70% of its lines were traces, and a quarter of a second at 3%. A million distinct crashes take about 400 MB, and the largest pool about 500 MB before it's used.
+A file of 8 MB or more is read in parts, on all cores, whether it's named or given by `< file`. Only the lines of examples are read twice. A pipe is read in order. The report is the same either way.
+
+These times are for 3 GB from 1,000 sources, already in the system's cache, on four cores with AVX-512. The machine was noisy, and with only AVX2 a file takes about a quarter longer. `bench/make_log.py 3000 50` writes the second log.
+
+| Lines in traces | File | File, on one core | Pipe |
+|-|-|-|-|
+| 3% | 0.3 s, 8 MB | 0.9 s, 4 MB | 2.0 s, 10 MB |
+| 50% | 0.7 s, 13 MB | 2.0 s, 5 MB | 3.0 s, 14 MB |
+
+Reading the file and doing nothing with it takes 0.14 s, and the pipe 2 s. If nearly every source is in the middle of a trace at once, a file takes about 17 MB.
+
+A part is up to 512 MB. It's read again, on one core, if the pool could have filled there, as when more sources write traces in it than the pool has slots. So for a log with more than 1,024 sources, a larger `--pool` is also faster. A part is read again too if it has over 262,144 trace lines from before their sources' first traces in it.
+
+Memory grows only with the pool, the longest line, the number of distinct crashes and the number of cores, each of which has a pool of its own. `STET_CORES=1` keeps it to one. A million distinct crashes take about 700 MB, and so do a million open traces.
 
 ## How it's checked
 Proved:
-- A line is only ever added to a trace of its own source. That a reused slot keeps nothing of its last trace is only tested.
+- A line is only ever added to a trace of the source that it's given with. That it's given with the right one, and that a reused slot keeps nothing of its last trace, are only tested.
 - A call that repeats the one just before it, any number of times, leaves a fingerprint as it was.
-- A trace is only counted as whole on a closing line. One that loses its slot to another source is first counted as cut short by the pool's limit. No group mixes whole and incomplete traces.
-- Counting a trace adds one to the group for its fingerprint, and changes no other count.
-- The search for the end of a cinder or basalt call's name follows the rule above on every line. That those calls use this search is only tested.
-- No line can crash the code that splits it, recognizes it or fingerprints it.
+- A trace is only counted as whole on a line that was recognized as a closing one. One that loses its slot to another source is first counted as cut short by the pool's limit. No group mixes whole and incomplete traces.
+- Counting a trace adds one to the group for its fingerprint, and changes no other count. Adding up the counts of a file's parts is only tested.
+- The plain search for the end of a cinder or basalt call's name follows the rule above on every line. Most calls are read by vector code instead, which is only tested against it.
+- No line can crash the plain code that finds its source and its form, or the code that builds a fingerprint. The vector code, which sees every line first, is checked at run time.
 
-Only tested, by examples, against a plain model on random logs, and on logs of millions of lines:
+Only tested, by examples, against a plain version and a plain model on random logs, and on logs of millions of lines:
 - Which source and form a line has, and that addresses, times and whatever follows a name are ignored.
+- That the vector code reads and hashes a line as the plain code does.
+- That the report is the same however the log is divided into parts, blocks or pieces.
 - That a line with millions of brackets is read quickly.
 - That cycles fold, and that different crashes stay apart.
 - Which trace a full pool cuts short, and that every trace is counted exactly once.

@@ -1,7 +1,6 @@
 // Splits the log into lines, a couple of hundred at a time, and marks those that need a closer
 // look.
 
-import hint
 import masks { bitmask_x64, clear_first_set_bit, first_set_bit }
 import ./log_line
 import ./rows
@@ -56,7 +55,6 @@ inline fn Lines.add_row(edit self, piece: [u8], offset: Size, at: Size, edit cou
   }
 
   if found > 2 {
-    hint.cold_path()
     for n in 3..=found {
       @starts[count + n] = at + offset + first_set_bit(endings) + 1
       endings = clear_first_set_bit(endings)

@@ -1,6 +1,5 @@
 // Hands each line of the log to its source's recognizer, and collects the traces that come out.
 
-import hint
 import ./excerpt { Place }
 import ./groups { Ending, Group, Groups }
 import ./name_hashes { lane_count }
@@ -72,7 +71,6 @@ pub fn Reassembler.add_batch<E>(
 
 // Looking up a whole batch first lets the processor wait for many slots' memory at once.
 simd fn Reassembler.guess_slots(edit self, block: Block, batch: Batch) {
-  hint.no_inline()
   for entry in 0..batch.count { @guesses[entry] = @pool.guess(front_of(block, batch, entry)) }
 
   for id in @guesses[..batch.count] {
@@ -84,7 +82,6 @@ simd fn Reassembler.guess_slots(edit self, block: Block, batch: Batch) {
 // Does what `add` would with the entries from `first` on, for as long as each is a call that
 // extends the trace in its guessed slot. Returns the one that it stopped at.
 simd fn Reassembler.add_calls(edit self, block: Block, batch: Batch, first: Size) -> Size {
-  hint.no_inline()
   for entry in first..batch.count {
     step = @step_of(block, batch, entry) else return entry
     (id, source) = (@guesses[entry], front_of(block, batch, entry))

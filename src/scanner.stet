@@ -1,7 +1,6 @@
 // Picks out the lines that have the form of a trace's, a batch at a time. Each step is a short loop
 // over the whole batch, which keeps branches that the data decides out of nearly all of them.
 
-import hint
 import masks { clear_first_set_bit, first_set_bit }
 import ./fingerprint
 import ./lines { Lines }
@@ -94,7 +93,6 @@ simd fn Batch.add_entries(edit self, log: [u8]) {
 
 // `chosen` has a bit for each line of the group that begins with `first`.
 fn Batch.add_entries_plainly(edit self, log: [u8], first: Size, chosen: u64) {
-  hint.no_inline()
   each_bit(chosen, first, line => {
     (start, end) = (@lines.starts[line], @lines.end(log, line))
     parsed = log_line.parse(log[start..end]) else {
@@ -147,7 +145,6 @@ simd fn Batch.read_texts(edit self, log: [u8]) {
 inline fn Batch.text_end(self, entry: Size) -> Int { @text_starts[entry] + @text_sizes[entry] }
 
 fn Batch.read_text_plainly(edit self, log: [u8], entry: Size) {
-  hint.no_inline()
   @forms[entry] = none
   token = styles.tokenize(log[@text_starts[entry]..@text_end(entry)]) else return
   @forms[entry] = token.form

@@ -1,17 +1,13 @@
 // Hashes a trace as its lines go by, in a fixed amount of memory however deep it is.
 
+part proofs/fingerprint
+
 must not panic
 
 import splitmix
 import xxh
+import ./folding { Folded, ends_twice, max_cycle, shortest_cycle, window_size }
 import ./styles { Form }
-
-// The most calls that a cycle of mutual recursion can have, and still be folded.
-const max_cycle = 8
-
-// Finding a cycle takes two turns of it. The rest is slack, so that folding an inner cycle leaves
-// enough calls to find an outer one.
-const window_size = 4 * max_cycle
 
 type WindowCount = Int where 0 <= it <= window_size
 
@@ -20,14 +16,36 @@ pub type Fingerprint {
   pub readonly value: u64 = 0,
   count: WindowCount = 0,
   window: [u64; window_size] = [0; window_size],
+  settled: ProofOnly<List<u64>> = proof_only([]),  // the words that came before the window's
+}
+  // The value is the hash of the folded trace. So once a turn of a cycle is folded away, the value
+  // is what it was before that turn.
+  claim @value == hash_words(@settled + @window[..@count])
+
+pub spec fn Fingerprint.folded(self) -> Folded {
+  Folded { settled: @settled, recent: @window[..@count] }
+}
+
+pub spec fn hash_words(words: [u64]) -> u64 {
+  last = words.last() else return 0
+  absorb(hash_words(words[..words.size - 1]), last)
 }
 
 const form_hashes: List<u64> = Form.all.map(form => xxh.xxh64(form.name))
 
-pub fn Fingerprint.new() -> Fingerprint { Fingerprint {} }
+pub spec fn form_hash(form: Form) -> u64 { form_hashes[Int(form)] }
+
+pub fn Fingerprint.new() -> Fingerprint {
+  claim result.folded() == Folded {}
+
+  Fingerprint {}
+}
 
 // Takes the hash of a call's name. Returns true if the call only repeats the one before it.
 pub inline fn Fingerprint.add_call(edit self, call: u64) -> Bool {
+  claim @folded() == (old self).folded().with_call(call)
+  claim result == ((old self).folded().recent.last() == call)
+
   // Together these say that making a call again, any number of times, changes nothing.
   claim @count > 0 and @window[@count - 1] == call
   claim if old (@count > 0 and @window[@count - 1] == call) { identical(self, old self) }
@@ -38,16 +56,32 @@ pub inline fn Fingerprint.add_call(edit self, call: u64) -> Bool {
   for k in 0..max_cycle { is_recent |= @window[first + k] == call }
   if is_recent and @count > 0 and @window[@count - 1] == call { return true }
 
-  if @count == window_size {
-    for k in 0..window_size - max_cycle { @window[k] = @window[k + max_cycle] }
-    @count -= max_cycle
-  }
+  if @count == window_size { @retire_oldest() }
+  @push(call)
+  if is_recent { @fold_cycle() }
+  false
+}
 
+inline fn Fingerprint.retire_oldest(edit self) {
+  require @count == window_size
+  claim @settled == old (@settled + @window[..max_cycle])
+  claim @window[..@count] == (old @window)[max_cycle..]
+
+  @settled = proof_only(@settled + @window[..max_cycle])
+  for k in 0..window_size - max_cycle { @window[k] = @window[k + max_cycle] }
+  @count -= max_cycle
+  prove @settled + @window[..@count] == old (@settled + @window[..@count])
+}
+
+inline fn Fingerprint.push(edit self, call: u64) {
+  require @count < window_size
+  claim @settled == old @settled and @window[..@count] == old @window[..@count] + [call]
+
+  proof hash_takes_word(@settled + @window[..@count], call)
   @window[@count] = call
   @count += 1
   @value = absorb(@value, call)
-  if is_recent { @fold_cycle() }
-  false
+  prove @settled + @window[..@count] == old (@settled + @window[..@count]) + [call]
 }
 
 pub inline fn Fingerprint.prefetch(self) {
@@ -57,13 +91,30 @@ pub inline fn Fingerprint.prefetch(self) {
 
 // Adds a line that isn't a call. Recursion is never folded across one.
 pub inline fn Fingerprint.add_heading(edit self, form: Form, name_hash: u64) {
+  claim @folded() == (old self).folded().with_heading(form_hash(form), name_hash)
+
+  spec words = @folded().words()
+  proof hash_takes_word(words, form_hash(form))
+  proof hash_takes_word(words + [form_hash(form)], name_hash)
+  @settled = proof_only(words + [form_hash(form)] + [name_hash])
   @value = absorb(absorb(@value, form_hashes[Int(form)]), name_hash)
   @count = 0
 }
 
 fn Fingerprint.fold_cycle(edit self) {
+  spec calls = old @window[..@count]
+  claim @settled == old @settled
+  claim @window[..@count] == calls[..calls.size - shortest_cycle(calls)]
+
   turn = @count - repeated_length(@window[..@count])
-  for call in reverse @window[turn..@count] { @value = undo_absorb(@value, call) }
+  for at in reverse turn..@count {
+    invariant @value == hash_words(@settled + @window[..at])
+
+    prove @settled + @window[..at + 1] == @settled + @window[..at] + [@window[at]]
+    proof hash_takes_word(@settled + @window[..at], @window[at])
+    @value = undo_absorb(@value, @window[at])
+  }
+
   @count = turn
 }
 
@@ -72,9 +123,12 @@ fn repeated_length(calls: [u64]) -> Size {
   // Only calls that repeat the ones just before them are ever folded away.
   claim 2 * result <= calls.size
   claim calls.last_items(result) == calls[..calls.size - result].last_items(result)
+  claim result == shortest_cycle(calls)
 
   end = calls.size
   for length in 2..=min(max_cycle, end / 2) {
+    invariant every shorter in 2..length { not ends_twice(calls, shorter) }
+
     turn = end - length
 
     // The first test is only a shortcut.

@@ -6,6 +6,7 @@ must not panic
 
 import splitmix
 import xxh
+import ./addresses { hash_without_addresses, is_address, next_address }
 import ./folding { Folded, ends_twice, max_cycle, shortest_cycle, window_size }
 import ./styles { Form }
 
@@ -152,8 +153,15 @@ fn undo_absorb(hash: u64, word: u64) -> u64 {
 // Hashes the pieces of a name that lie between its addresses. An address is `0x` and hex digits,
 // along with a `+` or `@` just before them, so `step+0x4c` is the same call as `step`.
 pub fn hash_name(name: [u8]) -> u64 {
+  claim result == hash_without_addresses(name, 0)
+
   var hash: u64 = 0, piece_start: Size = 0, at: Size = 0
   while at < name.size {
+    invariant piece_start <= at <= name.size
+    invariant piece_start == 0 or name.get(piece_start) != '0'
+    invariant every earlier in piece_start..at - 1 { not is_address(name, earlier) }
+    invariant hash_without_addresses(name[piece_start..], hash) == hash_without_addresses(name, 0)
+
     x = at + name[at..].find_or_end('x')
     if x == name.size { break }
     at = name.skip(x + 1, styles.hex_digits)
@@ -166,10 +174,17 @@ pub fn hash_name(name: [u8]) -> u64 {
       if before is '+' | '@' { piece_end -= 1 }
     }
 
+    proof address_ends_piece(name, piece_start, x - 1, hash)
+    prove name[piece_start..piece_end] == addresses.without_sign(name[piece_start..x - 1])
     hash = add_piece(hash, name[piece_start..piece_end])
     piece_start = at
   }
 
+  prove every k in 0..name.size - piece_start { not is_address(name[piece_start..], k) } by {
+    prove not is_address(name, piece_start + k)
+  }
+
+  prove next_address(name[piece_start..], 0) is none
   add_piece(hash, name[piece_start..])
 }
 

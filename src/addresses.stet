@@ -1,0 +1,65 @@
+// What a name's hash leaves out. This is only used in proofs.
+
+import xxh
+import ./styles { hex_digits }
+
+// Hashes the pieces of a name that lie between its addresses, starting from `hash`.
+pub spec fn hash_without_addresses(name: [u8], hash: u64) -> u64 {
+  decreases name.size
+
+  at = next_address(name, 0) else return with_piece(hash, name)
+  rest = name[name.skip(at + 2, hex_digits)..]
+  hash_without_addresses(rest, with_piece(hash, without_sign(name[..at])))
+}
+
+pub spec fn is_address(name: [u8], at: Int) -> Bool {
+  0 <= at
+    and at + 2 < name.size
+    and name[at] == '0'
+    and name[at + 1] == 'x'
+    and hex_digits.has(name[at + 2])
+    and (at == 0 or not (name[at - 1].is_letter() or name[at - 1].is_digit()))
+}
+
+pub spec fn next_address(name: [u8], start: Int) -> Int? {
+  decreases name.size - start
+  claim if result is some(at) { at >= start and is_address(name, at) }
+  claim every at in start..(result else name.size) { not is_address(name, at) }
+
+  if start >= name.size { return none }
+  if is_address(name, start) { start } else { next_address(name, start + 1) }
+}
+
+pub spec fn without_sign(piece: [u8]) -> [u8] {
+  if piece.last() is some('+' | '@') { piece[..piece.size - 1] } else { piece }
+}
+
+pub spec fn with_piece(hash: u64, piece: [u8]) -> u64 {
+  if piece.size == 0 { hash } else { xxh.xxh64_spec(piece, hash) }
+}
+
+// An address can be changed to any other, wherever it is in a name. It begins at `at` in both.
+pub proof fn digits_are_ignored(first: [u8], second: [u8], at: Int, hash: u64) {
+  require is_address(first, at), is_address(second, at)
+  require first[..at] == second[..at]
+  require first[first.skip(at + 2, hex_digits)..] == second[second.skip(at + 2, hex_digits)..]
+  decreases at
+  claim hash_without_addresses(first, hash) == hash_without_addresses(second, hash)
+
+  prove every k in 0..at + 2 { first[k] == second[k] }
+  prove every k in 0..=at { is_address(first, k) == is_address(second, k) }
+
+  earliest = next_address(first, 0) else at
+  prove next_address(second, 0) == earliest
+  if earliest < at {
+    // The byte before an address isn't a digit, so an earlier one ends by then.
+    prove earliest + 2 < at and not hex_digits.has(first[at - 1])
+    end = first.skip(earliest + 2, hex_digits)
+    prove end < at and second.skip(earliest + 2, hex_digits) == end
+    (rest, other) = (first[end..], second[end..])
+    prove end + rest.skip(at - end + 2, hex_digits) == first.skip(at + 2, hex_digits)
+    prove end + other.skip(at - end + 2, hex_digits) == second.skip(at + 2, hex_digits)
+    prove first[..earliest] == second[..earliest]
+    digits_are_ignored(rest, other, at - end, with_piece(hash, without_sign(first[..earliest])))
+  }
+}

@@ -11,6 +11,7 @@ pub fn find_end(text: [u8]) -> Size {
   // The name ends at the first place that can end it, or else with the line.
   claim result == text.size or can_end_name(text, result)
   claim every at in 0..result { not can_end_name(text, at) }
+  claim result == first_end(text, 0)
 
   // A `<` may never find a partner, so a ` (` after one is kept as the end until a `>` encloses it.
   var end: Size = text.size, open_at_end = 0
@@ -53,6 +54,16 @@ pub fn find_end(text: [u8]) -> Size {
 
 fn looks_like_location(text: [u8]) -> Bool {
   text.starts_with(" (") and not text.starts_with(anonymous_namespace)
+}
+
+// The first place from `start` on that can end the name, or else the end of the line.
+pub spec fn first_end(text: [u8], start: Int) -> Int {
+  require 0 <= start <= text.size
+  decreases text.size - start
+  claim start <= result <= text.size and (result == text.size or can_end_name(text, result))
+  claim every at in start..result { not can_end_name(text, at) }
+
+  if start == text.size or can_end_name(text, start) { start } else { first_end(text, start + 1) }
 }
 
 spec fn can_end_name(text: [u8], at: Int) -> Bool {

@@ -2,6 +2,8 @@
 // and a NameEnd if its names end in a new way. quick_call.stet is a shortcut for the three forms of
 // call that are here now, so a change to one of those has to be made there too.
 
+part proofs/styles
+
 must not panic
 
 import ./call_name
@@ -41,9 +43,9 @@ pub table Form | style: Style | role: Role | pattern: Str          | name_end: N
 // What a line of a trace says.
 pub data Token { form: Form, name: [u8] }
 
-const blanks = ascii_set(" \t")
+pub const blanks = ascii_set(" \t")
 pub const hex_digits = ascii_set("0123456789abcdefABCDEF")
-const name_padding = ascii_set(" \t:")
+pub const name_padding = ascii_set(" \t:")
 
 // Most of a log isn't part of any trace, and its first two bytes are usually enough to show that.
 // Forms whose patterns start alike share a bit. There's a table for each half of each byte, since
@@ -79,6 +81,10 @@ fn can_have(pattern: [u8], place: Size, byte: u8) -> Bool {
 
 // Returns false if no text that starts with these bytes has a form.
 pub inline fn may_have_form(first: u8, second: u8) -> Bool {
+  claim every form: Form {
+    if may_start(form, first, second) { result }
+  }
+
   by_first = first_low[first & 15] & first_high[first >> 4]
   (by_first & second_low[second & 15] & second_high[second >> 4]) != 0
 }
@@ -88,12 +94,25 @@ const forms_by_first_byte: List<List<Form>> =
 
 // Returns none for ordinary output.
 pub fn tokenize(text: [u8]) -> Token? {
-  for form in forms_by_first_byte[try text.first()] {
+  claim result?.form == form_of(text)
+  claim if result is some(token) { token.name == name_of(text, token.form) }
+
+  proof forms_exclude_each_other(text)
+  prove every form: Form {
+    if has_form(text, form) { text.size > 0 and forms_by_first_byte[text[0]].has(form) }
+  } by {
+    first_bytes(text, form)
+    listed_by_first_byte(form, text[0])
+  }
+
+  for index, form in forms_by_first_byte[try text.first()] {
+    invariant every earlier in forms_by_first_byte[text[0]][..index] { not has_form(text, earlier) }
+
     rest = match_pattern(form.pattern, text) else continue
     name_end = form.name_end else return Token { form, name: rest[..0] }
     name = match name_end {
       :space => rest.cut(' ').0
-      :line_number => rest.cut_bytes(", line ").0
+      :line_number => rest[..rest.find_bytes(", line ") else rest.size]
       :location => rest[..call_name.find_end(rest)]
     }
 
@@ -106,9 +125,17 @@ pub fn tokenize(text: [u8]) -> Token? {
 // Returns what follows the pattern, if the text starts with it.
 fn match_pattern(pattern: [u8], text: [u8]) -> [u8]? {
   from text
+  claim if pattern_end(pattern, text, 0) is some(end) {
+    result == text[end..]
+  } else {
+    result is none
+  }
 
   var at: Size = 0
-  for symbol in pattern {
+  for index, symbol in pattern {
+    invariant at <= text.size
+      and pattern_end(pattern[index..], text, at) == pattern_end(pattern, text, 0)
+
     if at >= text.size { return none }
     next = match symbol {
       '_' => text.skip(at, blanks)
@@ -121,4 +148,48 @@ fn match_pattern(pattern: [u8], text: [u8]) -> [u8]? {
   }
 
   text[at..]
+}
+
+// Where the pattern ends, if the text has it from `at` on.
+pub spec fn pattern_end(pattern: [u8], text: [u8], at: Int) -> Int? {
+  require 0 <= at <= text.size
+  decreases pattern.size
+  claim if result is some(end) { at + pattern.size <= end <= text.size }
+
+  symbol = pattern.first() else return at
+  next = match symbol {
+    '_' => text.skip(at, blanks)
+    '%' => text.skip(at, hex_digits)
+    else => if text.get(at) == symbol { at + 1 } else { at }
+  }
+
+  if next == at { none } else { pattern_end(pattern[1..], text, next) }
+}
+
+pub spec fn has_form(text: [u8], form: Form) -> Bool {
+  pattern_end(form.pattern, text, 0) is not none
+}
+
+// This is none for ordinary output.
+pub spec fn form_of(text: [u8]) -> Form? {
+  opaque
+
+  claim if result is some(form) { has_form(text, form) }
+  claim every form: Form {
+    if has_form(text, form) { result is not none }
+  }
+
+  Form.all.first_where(form => has_form(text, form))
+}
+
+pub spec fn name_of(text: [u8], form: Form) -> [u8] {
+  rest = text[pattern_end(form.pattern, text, 0) else text.size..]
+  end = match form.name_end {
+    none => 0
+    some(:space) => rest.find_or_end(' ')
+    some(:line_number) => rest.find_bytes(", line ") else rest.size
+    some(:location) => call_name.first_end(rest, 0)
+  }
+
+  rest[..end].trim_end_chars(name_padding)
 }

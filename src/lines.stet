@@ -1,8 +1,11 @@
 // Splits the log into lines, a couple of hundred at a time, and marks those that need a closer
 // look.
 
+part proofs/lines
+
 import masks { bitmask_x64, clear_first_set_bit, first_set_bit }
 import ./log_line
+import ./meaning { is_line, is_traced, line_at }
 import ./rows
 import ./styles
 
@@ -30,43 +33,103 @@ pub fn Lines.new() -> Lines { Lines {} }
 
 // Takes the first lines of `log[start..end]`, which ends with an LF and is followed by padding.
 pub simd fn Lines.split(edit self, log: [u8], start: Size, end: Size) {
+  proved require start < end, end + 2 * rows.size <= log.size, log[end - 1] == '\n'
+  claim @count > 0 and @starts[0] == start and @starts[@count] <= end and @is_split(log)
+  claim never panics
+  claim terminates
+
   @starts[0] = start
   var count: Count = 0, at = start
   while at < end and count <= max_count - 2 * rows.size {
+    invariant @starts[0] == start and has_lines(@starts, count, log, at, 0)
+
     pair = log[at..at + 2 * rows.size]
-    @add_row(pair, 0, at, edit count)
-    @add_row(pair, rows.size, at, edit count)
+    @add_row(log, pair, 0, at, edit count)
+    @add_row(log, pair, rows.size, at, edit count)
     at += pair.size
   }
 
-  while @starts[count] > end { count -= 1 }
+  prove count > 0 and @starts[1] <= end
+  while @starts[count] > end {
+    invariant count > 0 and are_lines(@starts, count, log)
+
+    count -= 1
+  }
+
   @count = count
 }
 
 // Adds the lines that end in the row at `offset` of `piece`, which is at `at` in the log.
-inline fn Lines.add_row(edit self, piece: [u8], offset: Size, at: Size, edit count: Count) {
+inline fn Lines.add_row(
+  edit self,
+  log: [u8],
+  piece: [u8],
+  offset: Size,
+  at: Size,
+  edit count: Count,
+) {
+  spec row_end = at + offset + rows.size
+  proved require offset + rows.size <= piece.size, at + piece.size <= log.size
+  proved require piece == log[at..at + piece.size]
+  proved require count <= max_count - rows.size, has_lines(@starts, count, log, at + offset, 0)
+  claim count <= old count + rows.size and @starts[0] == old @starts[0]
+  claim has_lines(@starts, count, log, row_end, 0)
+  claim never panics
+
   var endings = rows.at(piece, offset).equal_to('\n')
   found = endings.count_ones()
+  prove every k in 0..64 { has_bit(endings, k) == (log[at + offset + k] == '\n') }
+  proof row_is_next(@starts, count, log, at + offset, endings)
 
   // Few rows end more than two lines, and it's quicker to store two than to ask how many.
-  for n in 1..=2 {
-    @starts[count + n] = at + offset + first_set_bit(endings) + 1
-    endings = clear_first_set_bit(endings)
-  }
-
+  @add_start(log, count + 1, at + offset, edit endings)
+  prove has_lines(@starts, count + min(found, 1), log, row_end, endings)
+  @add_start(log, count + 2, at + offset, edit endings)
+  prove has_lines(@starts, count + min(found, 2), log, row_end, endings)
   if found > 2 {
-    for n in 3..=found {
-      @starts[count + n] = at + offset + first_set_bit(endings) + 1
-      endings = clear_first_set_bit(endings)
+    for n in 2..found {
+      invariant endings.count_ones() == found - n and @starts[0] == old @starts[0]
+      invariant has_lines(@starts, count + n, log, row_end, endings)
+
+      @add_start(log, count + n + 1, at + offset, edit endings)
     }
   }
 
+  prove endings == 0
   count += found
+}
+
+// Starts a line after the first of `endings`, which are the LFs that are left in the row at `at`.
+inline fn Lines.add_start(edit self, _log: [u8], line: Size, at: Size, edit endings: u64) {
+  proved require 0 < line <= max_count, at + rows.size <= _log.size
+  claim @starts[0] == old @starts[0]
+  claim endings.count_ones() == max((old endings).count_ones() - 1, 0)
+  claim every count in 0..line {
+    if has_lines(old @starts, count, _log, at + rows.size, old endings) {
+      if old endings == 0 {
+        has_lines(@starts, count, _log, at + rows.size, endings)
+      } else if count == line - 1 {
+        has_lines(@starts, line, _log, at + rows.size, endings)
+      }
+    }
+  }
+
+  claim never panics
+
+  @starts[line] = at + first_set_bit(endings) + 1
+  endings = clear_first_set_bit(endings)
 }
 
 // Looks for each line's source in its first row.
 pub simd fn Lines.find_sources(edit self, log: [u8]) {
+  proved require @is_split(log), @starts[@count] + 2 * rows.size <= log.size
+  claim every line in 0..@count { @has_front(log, line) }
+  claim never panics
+
+  proof starts_rise(@starts, @count, log)
   for line in 0..@count {
+    invariant every earlier in 0..line { @has_front(log, earlier) }
+
     start = @starts[line]
     front = log[start..start + rows.size + 4]
     row = rows.at(front, 0)
@@ -89,13 +152,32 @@ pub data Kinds {
 pub const group_size = 64
 
 // Sorts the group of lines that begins with `first`. Those of no kind are ordinary output.
-pub inline fn Lines.kinds(self, first: Size) -> Kinds {
+pub inline fn Lines.kinds(self, _log: [u8], first: Size) -> Kinds {
   require first < @count, first + group_size <= max_count
+  proved require @is_split(_log), every line in 0..@count { @has_front(_log, line) }
+  claim every k in 0..group_size {
+    (is_candidate, is_unclear) = (has_bit(result.candidates, k), has_bit(result.unclear, k))
+    if first + k < @count {
+      raw = line_at(_log, @starts[first + k])
+      (if is_candidate { @has_source(_log, first + k) })
+        and (if is_candidate or is_unclear { @starts[first + k] + 1 < @starts[first + k + 1] })
+        and (if is_traced(raw) { is_candidate or is_unclear })
+        and (if has_bit(result.untagged, k) { not log_line.is_tagged(raw) })
+    } else {
+      not is_candidate and not is_unclear
+    }
+  }
+
+  claim never panics
 
   var firsts = [u8(0); group_size], seconds = [u8(0); group_size]
   for k in 0..group_size {
-    word = @at_closes[first + k]
-    text = if ((word >> 8) & 0xff) == ' ' { word >> 16 } else { word >> 8 }
+    invariant every j in 0..k {
+      firsts[j] == u8.wrap(text_front(@at_closes[first + j]))
+        and seconds[j] == u8.wrap(text_front(@at_closes[first + j]) >> 8)
+    }
+
+    text = text_front(@at_closes[first + k])
     firsts[k] = u8.wrap(text)
     seconds[k] = u8.wrap(text >> 8)
   }
@@ -108,20 +190,82 @@ pub inline fn Lines.kinds(self, first: Size) -> Kinds {
   )
   in_line = bitmask_x64(k => @starts[first + k] + @closes[first + k] < @starts[first + k + 1])
   tagged = opened & closed & in_line
-  Kinds {
-    candidates: present & tagged & bitmask_x64(k => styles.may_have_form(firsts[k], seconds[k])),
+  likely = bitmask_x64(k => styles.may_have_form(firsts[k], seconds[k]))
+  kinds = Kinds {
+    candidates: present & tagged & likely,
     untagged: present & untagged,
     unclear: present & ~(tagged | untagged),
   }
+
+  prove every k in 0..group_size { has_bit(tagged, k) == @looks_tagged(first + k) }
+  prove every k in 0..group_size { has_bit(untagged, k) == @looks_untagged(first + k) }
+  prove every k in 0..group_size { has_bit(likely, k) == @looks_traced(first + k) }
+  prove every k in 0..group_size {
+    has_bit(kinds.candidates, k)
+      == (first + k < @count and @looks_tagged(first + k) and @looks_traced(first + k))
+  }
+
+  prove every k in 0..group_size {
+    has_bit(kinds.untagged, k) == (first + k < @count and @looks_untagged(first + k))
+  }
+
+  prove every k in 0..group_size {
+    has_bit(kinds.unclear, k)
+      == (first + k < @count and not @looks_tagged(first + k) and not @looks_untagged(first + k))
+  }
+
+  prove every line in 0..@count { @looks_as_it_is(_log, line) } by {
+    looks_are_right(self, _log, line)
+  }
+
+  kinds
+}
+
+// Takes the four bytes from a source's `]` on, and drops those that come before the text.
+inline fn text_front(word: u32) -> u32 {
+  if ((word >> 8) & 0xff) == ' ' { word >> 16 } else { word >> 8 }
 }
 
 // Where a line ends, without its LF or CR LF. It can't be empty.
 pub inline fn Lines.end(self, log: [u8], line: Size) -> Int {
+  proved require line < @count, @is_split(log), @starts[line] + 1 < @starts[line + 1]
+  claim @starts[line] <= result < @starts[line + 1]
+    and line_at(log, @starts[line]) == log[@starts[line]..result]
+  claim meaning.ends_line(log, result)
+  claim never panics
+
+  proof meaning.line_is_found(log, @starts[line], @starts[line + 1])
   next = @starts[line + 1]
   next - 1 - Int(log[next - 2] == '\r')
 }
 
 // Where the text of a line begins, if its source was found.
 pub inline fn Lines.text_start(self, line: Size) -> Int {
+  require line < max_count
+
   @starts[line] + @closes[line] + 1 + Int(((@at_closes[line] >> 8) & 0xff) == ' ')
+}
+
+// Each of the lines runs up to its first LF.
+pub spec fn Lines.is_split(self, log: [u8]) -> Bool { are_lines(@starts, @count, log) }
+
+// Whether a line's source and text were found where they are.
+pub spec fn Lines.has_source(self, log: [u8], line: Int) -> Bool {
+  require 0 <= line < max_count
+
+  raw = line_at(log, @starts[line])
+  log_line.is_tagged(raw)
+    and log_line.source_open(raw) == @opens[line]
+    and log_line.source_close(raw) == @closes[line]
+    and @starts[line] + log_line.text_start(raw) == @text_start(line)
+}
+
+// Whether the lines from `first` up to `last` are no part of any trace.
+pub spec fn Lines.are_untraced(self, log: [u8], first: Int, last: Int) -> Bool {
+  every line in max(first, 0)..min(last, @count) { not is_traced(line_at(log, @starts[line])) }
+}
+
+// The traced lines of `log[..end]`, from this line on.
+pub spec fn Lines.traced_from(self, log: [u8], line: Int, end: Int) -> [List<u8>] {
+  meaning.traced_lines(log, @starts[line.clamp(0, @count)], end)
 }

@@ -4,9 +4,11 @@ import masks
 
 pub const size = 64
 
-pub type Row { bytes: [u8; size] }
+pub type Row { pub readonly bytes: [u8; size] }
 
 pub inline fn at(log: [u8], start: Int) -> Row {
+  claim result.bytes == log[start..start + size]
+
   part = log[start..start + size]
   var bytes = [u8(0); size]
   for k in 0..size { bytes[k] = part[k] }
@@ -17,7 +19,11 @@ pub inline fn Row.matching(self, test: fn(u8) -> Bool) -> u64 {
   masks.bitmask_x64(k => test(@bytes[k]))
 }
 
-pub inline fn Row.equal_to(self, wanted: u8) -> u64 { @matching(byte => byte == wanted) }
+pub inline fn Row.equal_to(self, wanted: u8) -> u64 {
+  claim every k in 0..size { has_bit(result, k) == (@bytes[k] == wanted) }
+
+  @matching(byte => byte == wanted)
+}
 
 // The bits that come before the first one of `mask`, or all of them if it has none.
 pub inline fn before_first(mask: u64) -> u64 { ~mask & (mask -% 1) }
@@ -32,6 +38,10 @@ pub inline fn pairs(log: [u8], start: Int, first: u8, second: u8) -> u64 {
 pub inline fn each_bit(mask: u64, first: Size, visit: fn(Size)) {
   var rest = mask
   while rest != 0 {
+    invariant every k in 0..64 {
+      has_bit(rest, k) == (has_bit(mask, k) and k >= masks.first_set_bit(rest))
+    }
+
     visit(first + masks.first_set_bit(rest))
     rest = masks.clear_first_set_bit(rest)
   }
@@ -44,6 +54,7 @@ pub inline fn after_run(cursor: u64, mask: u64) -> u64 { ((cursor & mask) +% mas
 // A mask of the first `count` bits, or of all 64.
 pub inline fn first_bits(count: Int) -> u64 {
   require count > 0
+  claim every k in 0..64 { has_bit(result, k) == (k < count) }
 
   u64.max_value() >> max(64 - count, 0)
 }

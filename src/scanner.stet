@@ -1,10 +1,13 @@
 // Picks out the lines that have the form of a trace's, a batch at a time. Each step is a short loop
 // over the whole batch, which keeps branches that the data decides out of nearly all of them.
 
+part proofs/scanner
+
 import masks { clear_first_set_bit, first_set_bit }
 import ./fingerprint
 import ./lines { Lines }
 import ./log_line
+import ./meaning { is_traced, line_at, traced_lines }
 import ./name_hashes { NameHashes, lane_count }
 import ./quick_call { CallReader }
 import ./quick_heading
@@ -17,6 +20,7 @@ pub const padding = 256
 // `bytes[start..end]` is whole lines, each of which ends with an LF. The padding comes after them.
 // `offset` is the place of `bytes[0]`.
 pub data Block { bytes: [u8], start: Size, end: Size, offset: Size = 0 }
+  where start <= end, end + padding <= bytes.size, start == end or bytes[end - 1] == '\n'
 
 // A reader leaves this out of the log's first block.
 pub const byte_order_mark = "\u{feff}"
@@ -48,66 +52,164 @@ pub fn Batch.new() -> Batch { Batch {} }
 pub fn Batch.scan<E>(edit self, block: Block, handle: fn(Batch) fails E) fails E {
   var at = block.start
   while at < block.end {
-    (@line_count, @untagged, @count) = (0, 0, 0)
-    while at < block.end and @count + lines.max_count <= lane_count {
-      @lines.split(block.bytes, at, block.end)
-      @lines.find_sources(block.bytes)
-      @add_entries(block.bytes)
-      at = @lines.starts[@lines.count]
-    }
-
+    at = @find_entries(block, at)
     @read_texts(block.bytes)
     handle(self)
   }
 }
 
-simd fn Batch.add_entries(edit self, log: [u8]) {
+// Takes as many lines from `start` on as there's room for, and returns where the rest begin.
+fn Batch.find_entries(edit self, block: Block, start: Size) -> Size {
+  spec log = block.bytes
+  require block.start <= start < block.end
+  claim start < result <= block.end and @are_located(log, @count)
+
+  // No line of a trace is missed, repeated or put out of order.
+  claim @traced(log, @count) + traced_lines(log, result, block.end)
+    == traced_lines(log, start, block.end)
+  claim never panics
+  claim terminates
+
+  (@line_count, @untagged, @count) = (0, 0, 0)
+  var at = start
+  while at < block.end and @count + lines.max_count <= lane_count {
+    invariant start + @line_count <= at <= block.end and @count <= @line_count
+    invariant @untagged <= 128 * @line_count and @are_located(log, @count)
+    invariant @traced(log, @count) + traced_lines(log, at, block.end)
+      == traced_lines(log, start, block.end)
+    decreases block.end - at
+
+    @lines.split(block.bytes, at, block.end)
+    proof lines.starts_rise(@lines.starts, @lines.count, log)
+    @lines.find_sources(block.bytes)
+    @add_entries(block.bytes, block.end)
+    at = @lines.starts[@lines.count]
+  }
+
+  at
+}
+
+simd fn Batch.add_entries(edit self, log: [u8], end: Size) {
+  proved require @can_add(log, end), every line in 0..@lines.count { @lines.has_front(log, line) }
+  proved require @count + lines.max_count <= lane_count, @untagged <= 128 * @line_count
+  proved require @are_located(log, @count)
+  claim @are_located(log, @count) and @count <= old @count + @lines.count
+  claim @traced(log, @count) + @lines.traced_from(log, @lines.count, end)
+    == old (@traced(log, @count) + @lines.traced_from(log, 0, end))
+  claim @line_count == old @line_count + @lines.count and @untagged <= 128 * @line_count
+  claim never panics
+
   for first in 0..@lines.count by lines.group_size {
-    kinds = @lines.kinds(first)
+    invariant @are_located(log, @count) and @count <= old @count + min(first, @lines.count)
+    invariant @traced(log, @count) + @lines.traced_from(log, first, end)
+      == old (@traced(log, @count) + @lines.traced_from(log, 0, end))
+    invariant @untagged <= old @untagged + 2 * first
+
+    kinds = @lines.kinds(log, first)
     @untagged += kinds.untagged.count_ones()
-    if kinds.unclear != 0 {
-      @add_entries_plainly(log, first, kinds.candidates | kinds.unclear)
-      continue
+    if kinds.unclear == 0 {
+      @add_group(log, end, first, kinds.candidates, are_found: true)
+    } else {
+      @add_group(log, end, first, kinds.candidates | kinds.unclear, are_found: false)
     }
-
-    var rest = kinds.candidates, entry = @count
-    while rest != 0 {
-      line = first + first_set_bit(rest)
-      start = @lines.starts[line]
-      @numbers[entry] = @line_count + line + 1
-      @starts[entry] = start
-      @source_starts[entry] = start + @lines.opens[line] + 1
-      @source_sizes[entry] = Int(@lines.closes[line]) - @lines.opens[line] - 1
-      text_start = @lines.text_start(line)
-      @text_starts[entry] = text_start
-      @text_sizes[entry] = @lines.end(log, line) - text_start
-      entry += 1
-      rest = clear_first_set_bit(rest)
-    }
-
-    @count = entry
   }
 
   @line_count += @lines.count
 }
 
-// `chosen` has a bit for each line of the group that begins with `first`.
-fn Batch.add_entries_plainly(edit self, log: [u8], first: Size, chosen: u64) {
-  each_bit(chosen, first, line => {
+// `chosen` has a bit for each line of the group that begins with `first`. Their sources are left to
+// the plain code unless they all `are_found`.
+inline fn Batch.add_group(
+  edit self,
+  log: [u8],
+  _end: Size,
+  first: Size,
+  chosen: u64,
+  are_found: Bool,
+) {
+  proved require @can_add(log, _end), @can_choose(log, first, chosen), @are_located(log, @count)
+  proved require every k in 0..64 {
+    if are_found and has_bit(chosen, k) { @lines.has_source(log, first + k) }
+  }
+
+  proved require @untagged + 64 <= 1 << 56
+  claim @has_added(old self, log, _end, first, 64, @count) and @untagged <= old @untagged + 64
+  claim never panics
+
+  var rest = chosen, entry = @count
+  spec var done = 0
+  while rest != 0 {
+    invariant 0 <= done <= 64
+      and every k in 0..64 { has_bit(rest, k) == (has_bit(chosen, k) and k >= done) }
+    invariant @has_added(old self, log, _end, first, done, entry)
+      and @untagged <= old @untagged + done
+
+    line = first + first_set_bit(rest)
+    proof lines.passes_over(@lines, log, first + done, line, _end)
+    proof lines.takes_line(@lines, log, line, _end)
     (start, end) = (@lines.starts[line], @lines.end(log, line))
-    parsed = log_line.parse(log[start..end]) else {
+    if are_found {
+      source_size = Int(@lines.closes[line]) - @lines.opens[line] - 1
+      @locate(
+        log,
+        entry,
+        line,
+        start + @lines.opens[line] + 1,
+        source_size,
+        @lines.text_start(line),
+        end,
+      )
+      entry += 1
+    } else if log_line.parse(log[start..end]) is some(parsed) {
+      @locate(
+        log,
+        entry,
+        line,
+        start + parsed.time.size + 1,
+        parsed.source.size,
+        end - parsed.text.size,
+        end,
+      )
+      entry += 1
+    } else {
       @untagged += 1
-      return
     }
 
-    @numbers[@count] = @line_count + line + 1
-    @starts[@count] = start
-    @source_starts[@count] = start + parsed.time.size + 1
-    @source_sizes[@count] = parsed.source.size
-    @text_starts[@count] = end - parsed.text.size
-    @text_sizes[@count] = parsed.text.size
-    @count += 1
-  })
+    spec done = line - first + 1
+    rest = clear_first_set_bit(rest)
+  }
+
+  proof lines.passes_over(@lines, log, first + done, first + 64, _end)
+  @count = entry
+}
+
+// Makes a line an entry.
+inline fn Batch.locate(
+  edit self,
+  _log: [u8],
+  entry: Size,
+  line: Size,
+  source_start: Int,
+  source_size: Int,
+  text_start: Int,
+  end: Int,
+) {
+  spec start = old @lines.starts[line]
+  spec raw = line_at(_log, start)
+  proved require entry < lane_count, line < @lines.count, @are_located(_log, entry)
+  proved require is_located(_log, start, source_start, source_size, text_start, end - text_start)
+  claim @are_located(_log, entry + 1)
+  claim @traced(_log, entry + 1)
+    == old @traced(_log, entry) + if is_traced(raw) { [raw] } else { [] }
+  claim never panics
+
+  @numbers[entry] = @line_count + line + 1
+  @starts[entry] = @lines.starts[line]
+  @source_starts[entry] = source_start
+  @source_sizes[entry] = source_size
+  @text_starts[entry] = text_start
+  @text_sizes[entry] = end - text_start
+  prove @starts[..entry + 1] == old @starts[..entry] + [start]
 }
 
 // Gives each entry its form and the hash of its name, by the quickest way that's sure of them.
@@ -149,4 +251,44 @@ fn Batch.read_text_plainly(edit self, log: [u8], entry: Size) {
   token = styles.tokenize(log[@text_starts[entry]..@text_end(entry)]) else return
   @forms[entry] = token.form
   @names.set_hash(entry, fingerprint.hash_name(token.name))
+}
+
+// The lines of the first `count` entries, apart from those that are ordinary output.
+pub spec fn Batch.traced(self, log: [u8], count: Int) -> [List<u8>] {
+  @starts.first_items(max(count, 0)).map(start => line_at(log, start)).filter(raw => is_traced(raw))
+}
+
+// Whether each of the first `count` entries says where its own line's source and text are.
+pub spec fn Batch.are_located(self, log: [u8], count: Int) -> Bool {
+  0 <= count <= lane_count and every entry in 0..count {
+    @numbers[entry] > 0
+      and is_located(
+        log,
+        @starts[entry],
+        @source_starts[entry],
+        @source_sizes[entry],
+        @text_starts[entry],
+        @text_sizes[entry],
+      )
+  }
+}
+
+spec fn is_located(
+  log: [u8],
+  start: Int,
+  source_start: Int,
+  source_size: Int,
+  text_start: Int,
+  text_size: Int,
+) -> Bool {
+  raw = line_at(log, start)
+  end = start + raw.size
+  0 <= start
+    and end + padding < log.size
+    and meaning.ends_line(log, end)
+    and log_line.is_tagged(raw)
+    and source_start == start + log_line.source_open(raw) + 1
+    and source_start + source_size == start + log_line.source_close(raw)
+    and text_start == start + log_line.text_start(raw)
+    and text_start + text_size == end
 }

@@ -1,7 +1,7 @@
 // What a name's hash leaves out. This is only used in proofs.
 
-import xxh
 import ./styles { hex_digits }
+import ./xxh64
 
 // Hashes the pieces of a name that lie between its addresses, starting from `hash`.
 pub spec fn hash_without_addresses(name: [u8], hash: u64) -> u64 {
@@ -34,8 +34,9 @@ pub spec fn without_sign(piece: [u8]) -> [u8] {
   if piece.last() is some('+' | '@') { piece[..piece.size - 1] } else { piece }
 }
 
+// Only a proof's lists can have more than 2^48 items.
 pub spec fn with_piece(hash: u64, piece: [u8]) -> u64 {
-  if piece.size == 0 { hash } else { xxh.xxh64_spec(piece, hash) }
+  if 0 < piece.size <= 1 << 48 { xxh64.hash(piece, hash) } else { hash }
 }
 
 // An address can be changed to any other, wherever it is in a name. It begins at `at` in both.

@@ -9,6 +9,7 @@ import xxh
 import ./addresses { hash_without_addresses, is_address, next_address }
 import ./folding { Folded, ends_twice, max_cycle, shortest_cycle, window_size }
 import ./styles { Form }
+import ./xxh64
 
 type WindowCount = Int where 0 <= it <= window_size
 
@@ -189,5 +190,5 @@ pub fn hash_name(name: [u8]) -> u64 {
 }
 
 fn add_piece(hash: u64, piece: [u8]) -> u64 {
-  if piece.is_empty() { hash } else { xxh.xxh64(piece, seed: hash) }
+  if piece.is_empty() { hash } else { xxh64.hash(piece, seed: hash) }
 }

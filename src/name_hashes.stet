@@ -1,17 +1,12 @@
 // XXH64 of many short names side by side, one in each lane of a vector. Hashing them in turn would
 // branch on each one's length, which no processor can predict.
 
+part proofs/name_hashes
+
 import masks
+import ./addresses { with_piece }
 import ./rows
-
-const prime1: u64 = 0x9e37_79b1_85eb_ca87
-const prime2: u64 = 0xc2b2_ae3d_27d4_eb4f
-const prime3: u64 = 0x1656_67b1_9e37_79f9
-const prime4: u64 = 0x85eb_ca77_c2b2_ae63
-const prime5: u64 = 0x27d4_eb2f_1656_67c5
-
-// XXH64 takes stripes of this many bytes, and then the rest in words, a half word and bytes.
-const stripe_size = 32
+import ./xxh64 { add_byte, add_half_word, add_word, avalanche, hash_stripes, prime5, stripe_size }
 
 pub const lane_count = 320
 
@@ -29,12 +24,37 @@ pub type NameHashes {
 pub fn NameHashes.new() -> NameHashes { NameHashes {} }
 
 // Puts a name in a lane. `name` is the log from `start` on, up to 32 bytes past the name's end.
-pub inline fn NameHashes.set(edit self, lane: Size, name: [u8], start: Size, size: Size) {
+pub inline fn NameHashes.set(
+  edit self,
+  _log: [u8],
+  lane: Size,
+  name: [u8],
+  start: Size,
+  size: Size,
+) {
+  proved require lane < lane_count, size + stripe_size <= name.size
+  proved require start + name.size <= _log.size, name == _log[start..start + name.size]
+  claim @name_in(_log, lane) == name[..size]
+  claim every other in 0..lane_count {
+    other == lane or @name_in(_log, other) == (old self).name_in(_log, other)
+  }
+
+  claim never panics
+
   tail = name[size & ~31..][..stripe_size]
   for k in 0..3 { @words[k][lane] = tail.load_le64(8 * k) }
   @rests[lane] = tail.load_le64(size & 24)
   @starts[lane] = start
   @sizes[lane] = size
+  prove every other in 0..lane_count { other == lane or @lane(other) == (old self).lane(other) }
+  prove @lane(lane).is_from(_log)
+}
+
+// The name that was put in a lane, if it was from this log.
+pub spec fn NameHashes.name_in(self, log: [u8], lane: Int) -> [u8]? {
+  require 0 <= lane < lane_count
+
+  if @lane(lane).is_from(log) { log[@starts[lane]..][..@sizes[lane]] } else { none }
 }
 
 // Replaces what `finish` left in a lane.
@@ -43,71 +63,109 @@ pub fn NameHashes.set_hash(edit self, lane: Size, hash: u64) { @hashes[lane] = h
 // Hashes the names in the first `count` lanes. As in a fingerprint, an empty one's hash is 0.
 pub simd fn NameHashes.finish(edit self, log: [u8], count: Size) {
   require count <= lane_count
+  proved require every lane in 0..count { @name_in(log, lane) is not none }
+  claim every lane in 0..count {
+    (old self).name_in(log, lane) is some(name) and @hashes[lane] == with_piece(0, name)
+  }
+
+  claim never panics
 
   for first in 0..count by 64 {
+    invariant every lane in 0..min(first, count) { @has_stripes(log, lane) }
+
     long = masks.bitmask_x64(k => @sizes[first + k] >= stripe_size) & rows.first_bits(count - first)
+    prove every k in 0..64 {
+      has_bit(long, k) == (@sizes[first + k] >= stripe_size and first + k < count)
+    }
+
     rows.each_bit(long, first, lane => {
-      @hashes[lane] = hash_stripes(log[@starts[lane]..][..@sizes[lane]])
+      invariant every earlier in 0..min(lane, count) { @has_stripes(log, earlier) }
+
+      @hashes[lane] = hash_stripes(log[@starts[lane]..][..@sizes[lane]], 0)
     })
   }
 
-  // Each multiplication waits for the last, so four vectors are kept going at once.
+  spec striped = self
   for first in 0..count by 32 {
-    var hashes = [u64(0); 32], sizes = [u64(0); 32], rests = [u64(0); 32]
-    for k in 0..32 { sizes[k] = u64(@sizes[first + k]) }
-    for k in 0..32 { rests[k] = @rests[first + k] }
-    for k in 0..32 { hashes[k] = @hashes[first + k] }
-    for k in 0..32 {
-      hashes[k] = (if sizes[k] < stripe_size { prime5 } else { hashes[k] }) +% sizes[k]
+    invariant every lane in 0..lane_count {
+      @hashes[lane]
+        == if lane < first { @lane(lane).hash(striped.hashes[lane]) } else { striped.hashes[lane] }
     }
 
-    for word in 0..3 {
-      for k in 0..32 {
-        mixed = (hashes[k] ^ round(0, @words[word][first + k])).rotate_left(27) *% prime1 +% prime4
-        hashes[k] = if (sizes[k] & 24) > u64(8 * word) { mixed } else { hashes[k] }
-      }
-    }
+    @finish_lanes(first)
+  }
 
-    for k in 0..32 {
-      mixed = (hashes[k] ^ ((rests[k] & 0xffff_ffff) *% prime1)).rotate_left(23) *% prime2 +% prime3
-      hashes[k] = if (sizes[k] & 4) != 0 { mixed } else { hashes[k] }
-      rests[k] = if (sizes[k] & 4) != 0 { rests[k] >> 32 } else { rests[k] }
-    }
-
-    for byte in 0..3 {
-      for k in 0..32 {
-        mixed =
-          (hashes[k] ^ (((rests[k] >> (8 * byte)) & 0xff) *% prime5)).rotate_left(11) *% prime1
-        hashes[k] = if (sizes[k] & 3) > u64(byte) { mixed } else { hashes[k] }
-      }
-    }
-
-    for k in 0..32 {
-      @hashes[first + k] = if sizes[k] == 0 { 0 } else { avalanche(hashes[k]) }
-    }
+  prove every lane in 0..count {
+    @hashes[lane] == with_piece(0, log[@starts[lane]..][..@sizes[lane]])
+  } by {
+    lane_has_hash(@lane(lane), log, striped.hashes[lane])
   }
 }
 
-inline fn hash_stripes(name: [u8]) -> u64 {
-  var a = prime1 +% prime2, b = prime2, c = u64(0), d = u64(0) -% prime1, at: Size = 0
-  while at + stripe_size <= name.size {
-    a = round(a, name.load_le64(at))
-    b = round(b, name.load_le64(at + 8))
-    c = round(c, name.load_le64(at + 16))
-    d = round(d, name.load_le64(at + 24))
-    at += stripe_size
+// Each multiplication waits for the last, so four vectors are kept going at once.
+inline fn NameHashes.finish_lanes(edit self, first: Size) {
+  proved require first + 32 <= lane_count
+  claim every lane in 0..lane_count {
+    striped = (old @hashes)[lane]
+    @hashes[lane] == if first <= lane < first + 32 { @lane(lane).hash(striped) } else { striped }
   }
 
-  sum = a.rotate_left(1) +% b.rotate_left(7) +% c.rotate_left(12) +% d.rotate_left(18)
-  merge(merge(merge(merge(sum, a), b), c), d)
+  claim never panics
+
+  var hashes = [u64(0); 32], sizes = [u64(0); 32], rests = [u64(0); 32]
+  for k in 0..32 { sizes[k] = u64(@sizes[first + k]) }
+  for k in 0..32 { rests[k] = @rests[first + k] }
+  for k in 0..32 { hashes[k] = @hashes[first + k] }
+  for k in 0..32 { hashes[k] = begin(hashes[k], sizes[k]) }
+
+  for word in 0..3 {
+    invariant every k in 0..32 {
+      hashes[k] == @lane(first + k).after_words(@hashes[first + k], word)
+    }
+
+    for k in 0..32 {
+      hashes[k] = word_step(hashes[k], sizes[k], word, @words[word][first + k])
+    }
+  }
+
+  for k in 0..32 { hashes[k] = half_word_step(hashes[k], sizes[k], rests[k]) }
+  for k in 0..32 { rests[k] = last_bytes(sizes[k], rests[k]) }
+
+  for byte in 0..3 {
+    invariant every k in 0..32 {
+      hashes[k] == @lane(first + k).after_bytes(@hashes[first + k], byte)
+    }
+
+    for k in 0..32 { hashes[k] = byte_step(hashes[k], sizes[k], byte, rests[k]) }
+  }
+
+  for k in 0..32 {
+    @hashes[first + k] = if sizes[k] == 0 { 0 } else { avalanche(hashes[k]) }
+  }
 }
 
-inline fn round(sum: u64, word: u64) -> u64 { (sum +% word *% prime2).rotate_left(31) *% prime1 }
+// Every lane works each step out, and keeps it only if its name is long enough.
+type StepNumber = Int where 0 <= it < 3
 
-inline fn merge(hash: u64, sum: u64) -> u64 { (hash ^ round(0, sum)) *% prime1 +% prime4 }
+inline fn begin(striped: u64, size: u64) -> u64 {
+  (if size < stripe_size { prime5 } else { striped }) +% size
+}
 
-inline fn avalanche(hash: u64) -> u64 {
-  once = (hash ^ (hash >> 33)) *% prime2
-  twice = (once ^ (once >> 29)) *% prime3
-  twice ^ (twice >> 32)
+inline fn word_step(hash: u64, size: u64, number: StepNumber, word: u64) -> u64 {
+  mixed = add_word(hash, word)
+  if (size & 24) > u64(8 * number) { mixed } else { hash }
+}
+
+inline fn half_word_step(hash: u64, size: u64, rest: u64) -> u64 {
+  mixed = add_half_word(hash, rest & 0xffff_ffff)
+  if (size & 4) != 0 { mixed } else { hash }
+}
+
+inline fn last_bytes(size: u64, rest: u64) -> u64 {
+  if (size & 4) != 0 { rest >> 32 } else { rest }
+}
+
+inline fn byte_step(hash: u64, size: u64, number: StepNumber, bytes: u64) -> u64 {
+  mixed = add_byte(hash, (bytes >> (8 * number)) & 0xff)
+  if (size & 3) > u64(number) { mixed } else { hash }
 }

@@ -87,7 +87,7 @@ pub simd fn CallReader.read(
     @edges[lane] = around.load_le16(size)
     @endings[lane] = around.load_le64(1 + name_size)
     forms[lane] = call_forms[Int(@kinds[lane])]
-    names.set(lane, around[1..], start, size)
+    names.set(log, lane, around[1..], start, size)
   }
 
   each_lane(count, lane => @check(lane))

@@ -14,7 +14,7 @@ fn Rig.reads(edit self, text: [u8], next_line: Str = "") -> Bool {
   if others != 0 { return false }
   if long_calls != 0 {
     (start, size) = @reader.read_long(log, 0, 4, 4 + text.size) else return false
-    @names.set(0, log[start..], start, size)
+    @names.set(log, 0, log[start..], start, size)
   }
 
   @names.finish(log, 1)

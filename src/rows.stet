@@ -35,7 +35,7 @@ pub inline fn pairs(log: [u8], start: Int, first: u8, second: u8) -> u64 {
 }
 
 // Calls `visit` with `first` plus the position of each bit that's set.
-pub inline fn each_bit(mask: u64, first: Size, visit: fn(Size)) {
+pub inline fn each_bit(mask: u64, first: Size, visit: fn(Int)) {
   var rest = mask
   while rest != 0 {
     invariant every k in 0..64 {

@@ -222,7 +222,7 @@ simd fn Batch.read_texts(edit self, log: [u8]) {
     each_bit(long_calls, first, entry => {
       if @calls.read_long(log, entry, @text_starts[entry], @text_end(entry))
           is some((start, size)) {
-        @names.set(entry, log[start..], start, size)
+        @names.set(log, entry, log[start..], start, size)
       } else {
         unread[first / 64] |= u64(1) << (entry - first)
       }
@@ -231,7 +231,7 @@ simd fn Batch.read_texts(edit self, log: [u8]) {
     each_bit(others, first, entry => {
       if quick_heading.read(log, @text_starts[entry], @text_end(entry)) is some(heading) {
         @forms[entry] = heading.form
-        @names.set(entry, log[heading.name_start..], heading.name_start, heading.name_size)
+        @names.set(log, entry, log[heading.name_start..], heading.name_start, heading.name_size)
       } else {
         unread[first / 64] |= u64(1) << (entry - first)
       }

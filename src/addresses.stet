@@ -64,3 +64,28 @@ pub proof fn digits_are_ignored(first: [u8], second: [u8], at: Int, hash: u64) {
     digits_are_ignored(rest, other, at - end, with_piece(hash, without_sign(first[..earliest])))
   }
 }
+
+// Whether no `0x` begins in `bytes[start..end]`.
+pub spec fn has_no_0x(bytes: [u8], start: Int, end: Int) -> Bool {
+  every at in start..end { bytes.get(at) != '0' or bytes.get(at + 1) != 'x' }
+}
+
+pub proof fn plain_name_is_one_piece(name: [u8]) {
+  require has_no_0x(name, 0, name.size)
+  claim hash_without_addresses(name, 0) == with_piece(0, name)
+}
+
+// A name has the same hash with an address at its end, such as `+0x4c`, as without.
+pub proof fn last_address_is_ignored(name: [u8], size: Int) {
+  require 0 <= size, size + 3 < name.size, has_no_0x(name, 0, size + 1)
+  require name[size] is '+' | '@', name[size + 1] == '0', name[size + 2] == 'x'
+  require every at in size + 3..name.size { hex_digits.has(name[at]) }
+  claim hash_without_addresses(name, 0) == with_piece(0, name[..size])
+
+  prove is_address(name, size + 1)
+  prove next_address(name, 0) == size + 1
+  prove name.skip(size + 3, hex_digits) == name.size
+  prove without_sign(name[..size + 1]) == name[..size]
+
+  unfold hash_without_addresses(name, 0) 2
+}

@@ -2,6 +2,7 @@
 
 import ./addresses
 import ./log_line { is_tagged, text_of }
+import ./scanner { padding }
 import ./styles { Form }
 
 // The form of a line's text. It's none for ordinary output, and for a line with no source.
@@ -33,6 +34,14 @@ pub spec fn ends_line(log: [u8], at: Int) -> Bool {
   } else {
     log.get(at) == '\n' and log.get(at - 1) != '\r'
   }
+}
+
+// Whether `log[start..end]` runs to the end of a line that the scanner may look past.
+pub spec fn is_text(log: [u8], start: Int, end: Int) -> Bool {
+  0 < start <= end
+    and end + padding < log.size
+    and ends_line(log, end)
+    and every at in start..end { log[at] != '\n' }
 }
 
 // Where the line after the one at `start` begins.

@@ -1,7 +1,11 @@
 // Reads the lines of a trace that aren't calls, with masks and the table of forms. It only gives an
 // answer that styles.tokenize would, and only if the name has no address.
 
+part proofs/quick_heading
+
 import masks { bitmask_x16, bitmask_x32, first_set_bit }
+import ./addresses
+import ./meaning
 import ./rows
 import ./styles { Form }
 
@@ -36,24 +40,55 @@ fn first_words() -> [u64; 16] {
 
 // The text is `log[start..end]`, and is followed by its line's ending and the scanner's padding.
 pub inline fn read(log: [u8], start: Size, end: Size) -> Heading? {
+  proved require meaning.is_text(log, start, end)
+  claim if result is some(Heading { form, name_start, name_size }) {
+    name_start + name_size + 32 <= log.size
+      and meaning.says(
+        log[start..end],
+        form,
+        addresses.with_piece(0, log[name_start..][..name_size]),
+      )
+  }
+
+  claim never panics
+
   text = log[start..][..32]
   opening = text.load_le64(0)
-  wording = try wordings.get(bitmask_x16(k => openings[k] == opening).trailing_zeros())
+  index = bitmask_x16(k => openings[k] == opening).trailing_zeros()
+  wording = try wordings.get(index)
   if bitmask_x32(k => text[k] != wording.text[k]).trailing_zeros() < wording.size { return none }
+
+  prove every k in 0..wording.size { log[start + k] == wording.text[k] }
+  proof wording_is_right(index)
 
   // Only the usual single space may come before a name, and a single colon after it.
   name_start = start + wording.size + 1
   breaks = rows.at(log, name_start).matching(byte => byte <= ' ')
   stop = name_start + first_set_bit(breaks)
   name_end = stop - Int(log[stop - 1] == ':')
+  hex_starts = rows.pairs(log, name_start, '0', 'x') & rows.before_first(breaks)
   is_plain = (log[name_start - 1] == ' ')
     & ((log[stop] == ' ') | (stop == end))
     & (name_end > name_start)
     & (log[name_end - 1] != ':')
     & (breaks != 0)
-    & ((rows.pairs(log, name_start, '0', 'x') & rows.before_first(breaks)) == 0)
+    & (hex_starts == 0)
 
   if wording.has_name & (not is_plain) { return none }
+  proof if wording.has_name {
+    prove every at in name_start..stop { log[at] > ' ' } by {
+      prove not has_bit(breaks, at - name_start)
+    }
+
+    prove every at in name_start..stop { log[at] != '0' or log[at + 1] != 'x' } by {
+      prove not has_bit(hex_starts, at - name_start)
+    }
+
+    name_is_read(log, start, end, wording, name_end, stop)
+  } else {
+    words_are_read(log, start, end, wording)
+  }
+
   Heading {
     form: wording.form,
     name_start,

@@ -26,10 +26,18 @@ pub inline fn Row.equal_to(self, wanted: u8) -> u64 {
 }
 
 // The bits that come before the first one of `mask`, or all of them if it has none.
-pub inline fn before_first(mask: u64) -> u64 { ~mask & (mask -% 1) }
+pub inline fn before_first(mask: u64) -> u64 {
+  claim every k in 0..64 { has_bit(result, k) == (k < masks.first_set_bit(mask)) }
+
+  ~mask & (mask -% 1)
+}
 
 // The places in the row at `start` where these two bytes begin. The last is checked too.
 pub inline fn pairs(log: [u8], start: Int, first: u8, second: u8) -> u64 {
+  claim every k in 0..size {
+    has_bit(result, k) == (log[start + k] == first and log[start + k + 1] == second)
+  }
+
   (here, next) = (at(log, start), at(log, start + 1))
   masks.bitmask_x64(k => (here.bytes[k] == first) & (next.bytes[k] == second))
 }

@@ -45,3 +45,68 @@ proof fn listed_by_first_byte(form: Form, first: u8) {
 
   cases form
 }
+
+// A pattern has no line ending, so one that's found in the log is found in the line's own text.
+pub proof fn stays_in_line(pattern: [u8], log: [u8], start: Int, at: Int, end: Int) {
+  require 0 <= start <= at <= end < log.size, log[end] is '\r' | '\n'
+  require every symbol in pattern { symbol >= ' ' }
+  decreases pattern.size
+  claim if pattern_end(pattern, log, at) is some(found) {
+    found <= end and pattern_end(pattern, log[start..end], at - start) == found - start
+  }
+
+  if pattern.first() is some(symbol) {
+    text = log[start..end]
+    set = if symbol == '_' { blanks } else { hex_digits }
+    skip_stays_in_line(log, start, at, end, set)
+    next = if symbol is '_' | '%' {
+      log.skip(at, set)
+    } else if log[at] == symbol {
+      at + 1
+    } else {
+      at
+    }
+
+    stays_in_line(pattern[1..], log, start, next, end)
+    unfold pattern_end(pattern, log, at)
+    unfold pattern_end(pattern, text, at - start)
+  }
+}
+
+proof fn skip_stays_in_line(log: [u8], start: Int, at: Int, end: Int, set: AsciiSet) {
+  require 0 <= start <= at <= end < log.size, not set.has(log[end])
+  decreases end - at
+  claim log.skip(at, set) == start + log[start..end].skip(at - start, set)
+
+  if set.has(log[at]) { skip_stays_in_line(log, start, at + 1, end, set) }
+}
+
+// The start of a pattern that has no `_` or `%` matches just itself.
+pub proof fn words_match(pattern: [u8], size: Int, text: [u8], at: Int) {
+  require 0 <= size <= pattern.size, 0 <= at, at + size <= text.size
+  require every k in 0..size {
+    pattern[k] != '_' and pattern[k] != '%' and text[at + k] == pattern[k]
+  }
+
+  decreases size
+  claim pattern_end(pattern, text, at) == pattern_end(pattern[size..], text, at + size)
+
+  if size > 0 {
+    words_match(pattern[1..], size - 1, text, at + 1)
+    prove pattern[1..][size - 1..] == pattern[size..]
+  }
+}
+
+// A form that's found at the start of a line's text is that text's form.
+pub proof fn form_is_found(log: [u8], start: Int, end: Int, form: Form, found: Int) {
+  require 0 <= start <= end < log.size, log[end] is '\r' | '\n'
+  require pattern_end(form.pattern, log, start) == found
+  claim found <= end and form_of(log[start..end]) == form
+  claim pattern_end(form.pattern, log[start..end], 0) == found - start
+
+  prove every symbol in form.pattern.bytes { symbol >= ' ' } by { cases form }
+
+  stays_in_line(form.pattern, log, start, start, end)
+  forms_exclude_each_other(log[start..end])
+  prove has_form(log[start..end], form)
+}

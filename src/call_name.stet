@@ -1,5 +1,7 @@
 // Where the name of a cinder or basalt call ends, since a name can have a ` (` of its own.
 
+part proofs/call_name
+
 must not panic
 
 const anonymous_namespace = " (anonymous namespace)"
@@ -66,18 +68,18 @@ pub spec fn first_end(text: [u8], start: Int) -> Int {
   if start == text.size or can_end_name(text, start) { start } else { first_end(text, start + 1) }
 }
 
-spec fn can_end_name(text: [u8], at: Int) -> Bool {
+pub spec fn can_end_name(text: [u8], at: Int) -> Bool {
   may_begin_location(text, at) and not is_in_pair(text, at, text.size)
 }
 
-spec fn may_begin_location(text: [u8], at: Int) -> Bool {
+pub spec fn may_begin_location(text: [u8], at: Int) -> Bool {
   0 <= at < text.size
     and text[at..].starts_with(" (")
     and not text[at..].starts_with(anonymous_namespace)
 }
 
 // Whether a `<` that's open at `at` has been closed by the time `limit` is reached.
-spec fn is_in_pair(text: [u8], at: Int, limit: Int) -> Bool {
+pub spec fn is_in_pair(text: [u8], at: Int, limit: Int) -> Bool {
   any later in at..=limit { open_brackets(text, later) < open_brackets(text, at) }
 }
 
@@ -92,12 +94,4 @@ spec fn open_brackets(text: [u8], at: Int) -> Int {
     '>' => max(before - 1, 0)
     else => before
   }
-}
-
-proof fn only_brackets_open_or_close(text: [u8], start: Int, end: Int) {
-  require 0 <= start <= end <= text.size
-  require every at in start..end { text[at] != '<' and text[at] != '>' }
-  claim every at in start..=end { open_brackets(text, at) == open_brackets(text, start) }
-
-  if start < end { only_brackets_open_or_close(text, start, end - 1) }
 }

@@ -4,7 +4,12 @@
 // Steps that load what they need of each line alternate with ones that work on eight lines at a
 // time. Each text has to be followed by its line's ending, and the scanner's padding.
 
+part proofs/quick_call
+
 import masks { bitmask_x64, clear_first_set_bit, first_set_bit }
+import ./addresses as address_rules { has_no_0x, with_piece }
+import ./call_name { bracket_depth }
+import ./meaning { is_text, says }
 import ./name_hashes { NameHashes, lane_count }
 import ./rows { after_run, before_first }
 import ./styles { Form }
@@ -52,35 +57,37 @@ pub simd fn CallReader.read(
   edit self,
   log: [u8],
   starts: [Int; lane_count],
+  _sizes: [Int; lane_count],
   count: Size,
   edit forms: [Form?; lane_count],
   edit names: NameHashes,
 ) {
   require count <= lane_count
-
-  for lane in 0..count {
-    row = rows.at(log, starts[lane])
-    @first_bytes[lane] = log[starts[lane]]
-    @blanks[lane] = row.matching(is_blank)
-    @digits[lane] = row.matching(is_hex_digit)
+  proved require every lane in 0..count { is_text(log, starts[lane], starts[lane] + _sizes[lane]) }
+  claim every lane in 0..count {
+    names.name_in(log, lane) is some(name)
+      and if @is_call_at(lane) {
+        @has_call(log, lane, starts[lane])
+          and forms[lane] == @form_at(lane)
+          and if @is_read_at(lane) {
+            says(log[starts[lane]..starts[lane] + _sizes[lane]], forms[lane], with_piece(0, name))
+          }
+      }
   }
 
-  each_lane(count, lane => @find_name_start(lane))
+  claim never panics
+
+  @find_name_starts(log, starts, count)
+  @find_name_ends(log, starts, count)
 
   for lane in 0..count {
-    start = starts[lane]
-    text = log[start..start + 2 * rows.size + 1]
-    name = Int(@name_offsets[lane])
-    row = rows.at(text, name)
-    @marks[lane] = text.load_le16(Int(@mark_offsets[lane]))
-    @breaks[lane] = row.matching(is_break)
-    @addresses[lane] = find_addresses(text, name)
-    @digits[lane] = row.matching(is_hex_digit)
-  }
+    invariant every done in 0..lane {
+      name = starts[done] + @name_offsets[done]
+      @has_edges(log, done, name)
+        and forms[done] == @form_at(done)
+        and names.name_in(log, done) == log[name..name + @hashed_sizes[done]]
+    }
 
-  each_lane(count, lane => @find_name_end(lane))
-
-  for lane in 0..count {
     start = starts[lane] + Int(@name_offsets[lane])
     (size, name_size) = (Int(@hashed_sizes[lane]), Int(@name_sizes[lane]))
     around = log[start - 1..start + 2 * rows.size]
@@ -90,18 +97,127 @@ pub simd fn CallReader.read(
     names.set(log, lane, around[1..], start, size)
   }
 
-  each_lane(count, lane => @check(lane))
+  @check(count)
+  prove every lane in 0..count {
+    @is_right(log, lane, starts[lane], starts[lane] + _sizes[lane])
+  } by {
+    lane_is_right(self, log, lane, starts[lane], starts[lane] + _sizes[lane])
+  }
+}
+
+inline fn CallReader.find_name_starts(
+  edit self,
+  log: [u8],
+  starts: [Int; lane_count],
+  count: Size,
+) {
+  proved require count <= lane_count, every lane in 0..count { has_room(log, starts[lane]) }
+  claim every lane in 0..count { @has_start(log, lane, starts[lane]) }
+  claim never panics
+
+  for lane in 0..count {
+    invariant every done in 0..lane {
+      shows_start(log, starts[done], @first_bytes[done], @blanks[done], @digits[done])
+    }
+
+    row = rows.at(log, starts[lane])
+    @first_bytes[lane] = log[starts[lane]]
+    @blanks[lane] = row.matching(is_blank)
+    @digits[lane] = row.matching(is_hex_digit)
+    prove shows_start(log, starts[lane], @first_bytes[lane], @blanks[lane], @digits[lane])
+  }
+
+  each_lane(count, lane => {
+    invariant every done in 0..min(lane, count) { @has_start(log, done, starts[done]) }
+
+    proof if lane < count {
+      name_start_is_found(log, starts[lane], @first_bytes[lane], @blanks[lane], @digits[lane])
+    }
+
+    (@kinds[lane], @mark_offsets[lane], @name_offsets[lane]) =
+      find_name_start(@first_bytes[lane], @blanks[lane], @digits[lane])
+  })
+}
+
+inline fn CallReader.find_name_ends(edit self, log: [u8], starts: [Int; lane_count], count: Size) {
+  proved require count <= lane_count, every lane in 0..count { has_room(log, starts[lane]) }
+  claim every lane in 0..count { @has_mark_of(log, lane, starts[lane]) }
+  claim every lane in 0..count { @has_end(log, lane, starts[lane]) }
+  claim never panics
+
+  for lane in 0..count {
+    invariant every done in 0..lane {
+      @has_mark_of(log, done, starts[done])
+        and shows_name(
+          log,
+          starts[done] + @name_offsets[done],
+          @breaks[done],
+          @addresses[done],
+          @digits[done],
+        )
+    }
+
+    start = starts[lane]
+    text = log[start..start + 2 * rows.size + 1]
+    name = Int(@name_offsets[lane])
+    row = rows.at(text, name)
+    @marks[lane] = text.load_le16(Int(@mark_offsets[lane]))
+    @breaks[lane] = row.matching(is_break)
+    @addresses[lane] = find_addresses(text, name)
+    @digits[lane] = row.matching(is_hex_digit)
+    prove shows_name(log, start + name, @breaks[lane], @addresses[lane], @digits[lane])
+  }
+
+  each_lane(count, lane => {
+    invariant every done in 0..min(lane, count) { @has_end(log, done, starts[done]) }
+
+    proof if lane < count {
+      name_end_is_found(
+        log,
+        starts[lane] + @name_offsets[lane],
+        @breaks[lane],
+        @addresses[lane],
+        @digits[lane],
+      )
+    }
+
+    (@hashed_sizes[lane], @name_sizes[lane]) =
+      find_name_end(@breaks[lane], @addresses[lane], @digits[lane])
+  })
+}
+
+inline fn CallReader.check(edit self, count: Size) {
+  proved require count <= lane_count
+  claim every lane in 0..count { @is_checked(lane) }
+  claim never panics
+
+  each_lane(count, lane => {
+    invariant every done in 0..min(lane, count) { @is_checked(done) }
+
+    (is_call, is_read) = (@finds_call(lane), @finds_name(lane))
+    @is_call[lane] = if is_call { 1 } else { 0 }
+    @is_read[lane] = if is_read { 1 } else { 0 }
+  })
 }
 
 // Of 64 lanes from `first` on, returns the calls whose names weren't read, and the other texts.
 pub inline fn CallReader.unread(self, first: Size, count: Size) -> (u64, u64) {
+  proved require first < count, first + 64 <= lane_count
+  claim every k in 0..64 {
+    lane = first + k
+    has_bit(result.0, k) == (lane < count and @is_call_at(lane) and not @is_read_at(lane))
+      and has_bit(result.1, k) == (lane < count and not @is_call_at(lane))
+  }
+
+  claim never panics
+
   present = rows.first_bits(count - first)
   calls = bitmask_x64(k => @is_call[first + k] != 0)
   (present & calls & bitmask_x64(k => @is_read[first + k] == 0), present & ~calls)
 }
 
 // The last vector may take in lanes past `count`, whose old contents do no harm.
-inline fn each_lane(count: Size, step: fn(Size)) {
+inline fn each_lane(count: Size, step: fn(Int)) {
   for first in 0..count by 8 {
     for k in 0..8 { step(first + k) }
   }
@@ -110,9 +226,9 @@ inline fn each_lane(count: Size, step: fn(Size)) {
 inline fn offset_of(bit: u64) -> Offset { u64(bit.trailing_zeros()) }
 
 // Moves one bit along the row as a pattern would. A mismatch drops the bit.
-inline fn CallReader.find_name_start(edit self, lane: Size) {
-  (blanks, digits) = (@blanks[lane], @digits[lane])
-  is_numbered = @first_bytes[lane] == '#'
+// Returns the kind of call that it may be, and the offsets of its mark and its name.
+inline fn find_name_start(first_byte: u64, blanks: u64, digits: u64) -> (Kind, Offset, Offset) {
+  is_numbered = first_byte == '#'
   mark = after_run(if is_numbered { after_run(2, digits) } else { 1 }, blanks)
   is_short = ((mark <<% 1) & blanks) != 0
   after_mark = if is_numbered {
@@ -123,36 +239,43 @@ inline fn CallReader.find_name_start(edit self, lane: Size) {
     mark <<% 2
   }
 
-  @kinds[lane] = if is_numbered { basalt } else if is_short { quill } else { cinder }
-  @mark_offsets[lane] = offset_of(mark)
-  @name_offsets[lane] = offset_of(after_run(after_mark, blanks))
+  kind = if is_numbered { basalt } else if is_short { quill } else { cinder }
+  (kind, offset_of(mark), offset_of(after_run(after_mark, blanks)))
 }
 
-// Most names are one word with no brackets, and at most an address after it.
-inline fn CallReader.find_name_end(edit self, lane: Size) {
-  stops = @breaks[lane] | @addresses[lane]
+// Most names are one word with no brackets, and at most an address after it. Returns the size of
+// what's to be hashed, and of the whole name.
+inline fn find_name_end(breaks: u64, addresses: u64, digits: u64) -> (Offset, Offset) {
+  stops = breaks | addresses
   stop = stops & (0 -% stops)
-  has_address = (stop & @addresses[lane]) != 0
-  @hashed_sizes[lane] = offset_of(if has_address { stop >> 1 } else { stop })
-  @name_sizes[lane] =
-    offset_of(if has_address { after_run(stop <<% 2, @digits[lane]) } else { stop })
+  has_address = (stop & addresses) != 0
+  hashed_end = if has_address { stop >> 1 } else { stop }
+  name_end = if has_address { after_run(stop <<% 2, digits) } else { stop }
+  (offset_of(hashed_end), offset_of(name_end))
 }
 
-inline fn CallReader.check(edit self, lane: Size) {
-  (kind, mark) = (@kinds[lane], @marks[lane])
-  has_mark = if kind == basalt {
+inline fn CallReader.finds_call(self, lane: Size) -> Bool {
+  require lane < lane_count
+
+  is_mark(@marks[lane], @kinds[lane]) & (@name_offsets[lane] < rows.size)
+}
+
+inline fn is_mark(mark: u64, kind: Kind) -> Bool {
+  if kind == basalt {
     mark == word("0x")
   } else if kind == cinder {
     mark == word("at")
   } else {
     (mark & 0xff) == '>'
   }
+}
+
+inline fn CallReader.finds_name(self, lane: Size) -> Bool {
+  require lane < lane_count
 
   (hashed_size, name_size) = (@hashed_sizes[lane], @name_sizes[lane])
   is_in_row = (hashed_size > 0) & (hashed_size < rows.size) & (name_size < rows.size)
-  is_read = is_in_row & ends_name(@edges[lane], name_size != hashed_size, @endings[lane], kind)
-  @is_call[lane] = if has_mark & (@name_offsets[lane] < rows.size) { 1 } else { 0 }
-  @is_read[lane] = if is_read { 1 } else { 0 }
+  is_in_row & ends_name(@edges[lane], name_size != hashed_size, @endings[lane], @kinds[lane])
 }
 
 // `edge` is the last byte that's hashed and the one after it, and `ending` is the eight bytes after
@@ -241,4 +364,15 @@ inline fn find_location(log: [u8], start: Size, end: Size) -> Size? {
     depth += opens.count_ones() - closes.count_ones()
     at += rows.size
   }
+}
+
+pub spec fn CallReader.is_call_at(self, lane: Int) -> Bool { @is_call.get(lane) != 0 }
+
+pub spec fn CallReader.is_read_at(self, lane: Int) -> Bool { @is_read.get(lane) != 0 }
+
+pub spec fn CallReader.form_at(self, lane: Int) -> Form { call_form(@kinds.get(lane) else cinder) }
+
+// Whether the lane has the kind of the call at `start`, and the offset of its name.
+pub spec fn CallReader.has_call(self, log: [u8], lane: Int, start: Int) -> Bool {
+  0 <= lane < lane_count and is_call_up_to(log, start, @kinds[lane], start + @name_offsets[lane])
 }

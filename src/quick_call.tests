@@ -9,7 +9,7 @@ type Rig { reader: CallReader = CallReader(), names: NameHashes = NameHashes() }
 fn Rig.reads(edit self, text: [u8], next_line: Str = "") -> Bool {
   log = concat(["[a] ", text, "\r\n", next_line, " ".repeat(scanner.padding)])
   var forms: [Form?; lane_count] = [none; lane_count]
-  @reader.read(log, [4; lane_count], 1, edit forms, edit @names)
+  @reader.read(log, [4; lane_count], [text.size; lane_count], 1, edit forms, edit @names)
   (long_calls, others) = @reader.unread(0, 1)
   if others != 0 { return false }
   if long_calls != 0 {

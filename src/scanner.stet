@@ -214,7 +214,7 @@ inline fn Batch.locate(
 
 // Gives each entry its form and the hash of its name, by the quickest way that's sure of them.
 simd fn Batch.read_texts(edit self, log: [u8]) {
-  @calls.read(log, @text_starts, @count, edit @forms, edit @names)
+  @calls.read(log, @text_starts, @text_sizes, @count, edit @forms, edit @names)
 
   var unread = [u64(0); lane_count / 64]
   for first in 0..@count by 64 {

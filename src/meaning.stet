@@ -14,6 +14,8 @@ pub spec fn is_traced(raw: [u8]) -> Bool { form_in(raw) is not none }
 
 // Whether a text has this form, and a name with this hash.
 pub spec fn says(text: [u8], form: Form?, name_hash: u64) -> Bool {
+  opaque
+
   form == styles.form_of(text)
     and if form is some(found) {
       name_hash == addresses.hash_without_addresses(styles.name_of(text, found), 0)

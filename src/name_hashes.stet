@@ -58,7 +58,11 @@ pub spec fn NameHashes.name_in(self, log: [u8], lane: Int) -> [u8]? {
 }
 
 // Replaces what `finish` left in a lane.
-pub fn NameHashes.set_hash(edit self, lane: Size, hash: u64) { @hashes[lane] = hash }
+pub fn NameHashes.set_hash(edit self, lane: Size, hash: u64) {
+  require lane < lane_count
+
+  @hashes[lane] = hash
+}
 
 // Hashes the names in the first `count` lanes. As in a fingerprint, an empty one's hash is 0.
 pub simd fn NameHashes.finish(edit self, log: [u8], count: Size) {
@@ -73,16 +77,26 @@ pub simd fn NameHashes.finish(edit self, log: [u8], count: Size) {
   for first in 0..count by 64 {
     invariant every lane in 0..min(first, count) { @has_stripes(log, lane) }
 
-    long = masks.bitmask_x64(k => @sizes[first + k] >= stripe_size) & rows.first_bits(count - first)
+    var long =
+      masks.bitmask_x64(k => @sizes[first + k] >= stripe_size) & rows.first_bits(count - first)
     prove every k in 0..64 {
       has_bit(long, k) == (@sizes[first + k] >= stripe_size and first + k < count)
     }
 
-    rows.each_bit(long, first, lane => {
-      invariant every earlier in 0..min(lane, count) { @has_stripes(log, earlier) }
+    while long != 0 {
+      invariant every k in 0..64 {
+        if has_bit(long, k) { first + k < count }
+      }
 
+      invariant every lane in 0..min(first + 64, count) {
+        has_bit(long, lane - first) or @has_stripes(log, lane)
+      }
+
+      decreases long
+
+      lane = first + rows.take_first(edit long)
       @hashes[lane] = hash_stripes(log[@starts[lane]..][..@sizes[lane]], 0)
-    })
+    }
   }
 
   spec striped = self

@@ -4,7 +4,7 @@
 // Steps that load what they need of each line alternate with ones that work on eight lines at a
 // time. Each text has to be followed by its line's ending, and the scanner's padding.
 
-part proofs/quick_call
+part proofs/quick_call, proofs/long_call
 
 import masks { bitmask_x64, clear_first_set_bit, first_set_bit }
 import ./addresses as address_rules { has_no_0x, with_piece }
@@ -310,31 +310,65 @@ pub inline fn CallReader.read_long(
   start: Size,
   end: Size,
 ) -> (Size, Size)? {
+  proved require is_text(log, start, end), @has_call(log, lane, start)
+  claim if result is some((name, size)) {
+    name + size <= end
+      and says(log[start..end], @form_at(lane), with_piece(0, log[name..name + size]))
+  }
+
+  claim never panics
+  claim terminates
+
   (kind, name) = (@kinds[lane], start + Int(@name_offsets[lane]))
+  proof call_is_in_line(log, start, end, kind, name)
   stop = if kind == quill {
-    min(find_line_number(log, name), end)
+    find_line_number(log, name, end)
   } else {
     try find_location(log, name, end)
   }
 
+  prove stop <= end
   has_address = log[stop] == '0'
 
   // The `x` counts as a digit here. Without an address, the run is empty.
-  address_size = first_set_bit(~(rows.at(log, stop).matching(is_hex_digit) | 2))
+  digits = rows.at(log, stop).matching(is_hex_digit)
+  address_size = first_set_bit(~(digits | 2))
   hashed_end = stop - Int(has_address)
   if hashed_end <= name or address_size == 2 { return none }
   (edge, ending) = (log.load_le16(hashed_end - 1), log.load_le64(stop + address_size))
   if not ends_name(edge, has_address, ending, kind) { return none }
+  proof address_is_measured(log, stop, digits)
+  proof name_is_read(log, start, end, kind, name, stop, stop + address_size)
   (name, hashed_end - name)
 }
 
-// Finds the first `0x`, LF or likely `, line `.
-inline fn find_line_number(log: [u8], start: Size) -> Size {
+// Finds the first `0x` or likely `, line `, or else the end of the line.
+inline fn find_line_number(log: [u8], start: Size, end: Size) -> Size {
+  proved require is_text(log, start, end)
+  claim goes_on(log, start, result, end, quill) and is_stop(log, result)
+  claim never panics
+  claim terminates
+
   var at = start
   loop {
+    invariant start <= at <= line_feed(log, end) and has_no_0x(log, start, at)
+    invariant every earlier in start..at { not is_likely_line_number(log, earlier) }
+    decreases end + 1 - at
+
     likely = rows.pairs(log, at, ',', ' ') & rows.pairs(log, at + 2, 'l', 'i')
     stops = likely | find_addresses(log, at) | rows.at(log, at).equal_to('\n')
-    if stops != 0 { return at + first_set_bit(stops) }
+    prove every k in 0..64 {
+      has_bit(stops, k)
+        == (is_likely_line_number(log, at + k) or is_0x(log, at + k) or log[at + k] == '\n')
+    }
+
+    prove every earlier in at..at + first_set_bit(stops) {
+      not is_likely_line_number(log, earlier) and not is_0x(log, earlier) and log[earlier] != '\n'
+    } by {
+      prove not has_bit(stops, earlier - at)
+    }
+
+    if stops != 0 { return min(at + first_set_bit(stops), end) }
     at += rows.size
   }
 }
@@ -342,25 +376,59 @@ inline fn find_line_number(log: [u8], start: Size) -> Size {
 // Finds the first `0x`, LF or ` (` that isn't in angle brackets. It only counts the brackets, so it
 // returns none if it would matter which of them are partners.
 inline fn find_location(log: [u8], start: Size, end: Size) -> Size? {
+  proved require is_text(log, start, end)
+  claim if result is some(stop) {
+    goes_on(log, start, stop, end, cinder) and is_stop(log, stop)
+  }
+
+  claim never panics
+  claim terminates
+
   var at = start, depth = 0
   loop {
+    invariant start <= at <= line_feed(log, end) and is_passed(log, start, at)
+    invariant depth == bracket_depth(log, start, at)
+    decreases end + 1 - at
+
+    prove at <= end + 1
     row = rows.at(log, at)
     (opens, closes) = (row.equal_to('<'), row.equal_to('>'))
     locations = rows.pairs(log, at, ' ', '(')
     var stops = locations | find_addresses(log, at) | row.equal_to('\n')
+    spec all_stops = stops
+    prove every k in 0..64 { has_bit(locations, k) == is_location(log, at + k) }
+    prove shows_stops(log, at, all_stops)
+    prove shows_brackets(log, at, opens, closes)
+    proof passes_to_stop(log, start, at, all_stops, 0, stops)
     while stops != 0 {
+      invariant is_passed(log, start, at + first_set_bit(stops))
+      invariant every k in 0..64 {
+        has_bit(stops, k) == (has_bit(all_stops, k) and k >= first_set_bit(stops))
+      }
+
+      decreases stops
+
       earlier = before_first(stops)
+      spec k = first_set_bit(stops)
+      prove earlier == bits_before(k)
+      proof brackets_are_counted(log, start, at, opens, closes, k)
+      prove has_bit(all_stops, k) and at + k <= line_feed(log, end)
       if depth + (opens & earlier).count_ones() <= (closes & earlier).count_ones() {
         // Each ` (` that was passed over is in a pair, as the depth has fallen since. With no `>`
         // to come, the next one isn't.
         stop = min(at + first_set_bit(stops), end)
+        proof passed_are_in_pairs(log, start, at + k, end)
         return if log[stop..end].has('>') { none } else { stop }
       }
 
       if (locations & (earlier + 1)) == 0 { return none }
+      proof picks_one_bit(locations, k)
+      prove is_location(log, at + k)
       stops = clear_first_set_bit(stops)
+      proof passes_to_stop(log, start, at, all_stops, k + 1, stops)
     }
 
+    proof brackets_are_counted(log, start, at, opens, closes, 64)
     depth += opens.count_ones() - closes.count_ones()
     at += rows.size
   }

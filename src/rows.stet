@@ -42,17 +42,16 @@ pub inline fn pairs(log: [u8], start: Int, first: u8, second: u8) -> u64 {
   masks.bitmask_x64(k => (here.bytes[k] == first) & (next.bytes[k] == second))
 }
 
-// Calls `visit` with `first` plus the position of each bit that's set.
-pub inline fn each_bit(mask: u64, first: Size, visit: fn(Int)) {
-  var rest = mask
-  while rest != 0 {
-    invariant every k in 0..64 {
-      has_bit(rest, k) == (has_bit(mask, k) and k >= masks.first_set_bit(rest))
-    }
+// Clears the first bit that's set, and returns its position.
+pub inline fn take_first(edit mask: u64) -> Int {
+  proved require mask != 0
+  claim has_bit(old mask, result) and mask < old mask
+  claim every k in 0..64 { has_bit(mask, k) == (has_bit(old mask, k) and k != result) }
+  claim never panics
 
-    visit(first + masks.first_set_bit(rest))
-    rest = masks.clear_first_set_bit(rest)
-  }
+  first = masks.first_set_bit(mask)
+  mask = masks.clear_first_set_bit(mask)
+  first
 }
 
 // Moves the one bit of `cursor` past a run of bits in `mask`. Returns 0 if no run starts there, or

@@ -4,14 +4,15 @@
 part proofs/scanner
 
 import masks { clear_first_set_bit, first_set_bit }
+import ./addresses
 import ./fingerprint
 import ./lines { Lines }
 import ./log_line
-import ./meaning { is_traced, line_at, traced_lines }
+import ./meaning { is_traced, line_at, says, traced_lines }
 import ./name_hashes { NameHashes, lane_count }
 import ./quick_call { CallReader }
 import ./quick_heading
-import ./rows { each_bit }
+import ./rows
 import ./styles { Form }
 
 // How far past the end of a line the scanner may look. What it finds there doesn't matter.
@@ -52,19 +53,41 @@ pub fn Batch.new() -> Batch { Batch {} }
 pub fn Batch.scan<E>(edit self, block: Block, handle: fn(Batch) fails E) fails E {
   var at = block.start
   while at < block.end {
-    at = @find_entries(block, at)
-    @read_texts(block.bytes)
+    at = @fill(block, at)
     handle(self)
   }
 }
 
 // Takes as many lines from `start` on as there's room for, and returns where the rest begin.
+fn Batch.fill(edit self, block: Block, start: Size) -> Size {
+  spec log = block.bytes
+  require block.start <= start < block.end
+  claim start < result <= block.end
+
+  // Each entry has the source, the form and the name's hash that the plain code finds in its line.
+  claim @is_from(log)
+
+  // No line of a trace is missed, repeated or put out of order.
+  claim @traced(log, @count) + traced_lines(log, result, block.end)
+    == traced_lines(log, start, block.end)
+
+  // No log can crash the scanner, or keep it going for ever.
+  claim never panics
+  claim terminates
+
+  end = @find_entries(block, start)
+  @read_texts(block.bytes)
+  prove every entry in 0..@count { @agrees_with_line(log, entry) } by {
+    entry_agrees(self, log, entry)
+  }
+
+  end
+}
+
 fn Batch.find_entries(edit self, block: Block, start: Size) -> Size {
   spec log = block.bytes
   require block.start <= start < block.end
   claim start < result <= block.end and @are_located(log, @count)
-
-  // No line of a trace is missed, repeated or put out of order.
   claim @traced(log, @count) + traced_lines(log, result, block.end)
     == traced_lines(log, start, block.end)
   claim never panics
@@ -214,81 +237,182 @@ inline fn Batch.locate(
 
 // Gives each entry its form and the hash of its name, by the quickest way that's sure of them.
 simd fn Batch.read_texts(edit self, log: [u8]) {
+  proved require @are_located(log, @count)
+  claim every entry in 0..@count { @is_read(log, entry) }
+  claim never panics
+  claim terminates
+
+  prove every entry in 0..@count { @has_text(log, entry) } by { entry_has_text(self, log, entry) }
   @calls.read(log, @text_starts, @text_sizes, @count, edit @forms, edit @names)
 
+  // These have a bit for each entry that's left to the plain code.
   var unread = [u64(0); lane_count / 64]
   for first in 0..@count by 64 {
-    (long_calls, others) = @calls.unread(first, @count)
-    each_bit(long_calls, first, entry => {
-      if @calls.read_long(log, entry, @text_starts[entry], @text_end(entry))
-          is some((start, size)) {
-        @names.set(log, entry, log[start..], start, size)
-      } else {
-        unread[first / 64] |= u64(1) << (entry - first)
-      }
-    })
+    invariant every entry in 0..@count {
+      @is_ready(log, entry, entry >= first or has_bit(unread[entry / 64], entry % 64))
+    }
 
-    each_bit(others, first, entry => {
-      if quick_heading.read(log, @text_starts[entry], @text_end(entry)) is some(heading) {
-        @forms[entry] = heading.form
-        @names.set(log, entry, log[heading.name_start..], heading.name_start, heading.name_size)
-      } else {
-        unread[first / 64] |= u64(1) << (entry - first)
-      }
-    })
+    invariant every entry in first..@count { @is_first_read(log, entry) }
+    invariant every entry in 0..lane_count {
+      if has_bit(unread[entry / 64], entry % 64) { entry < @count }
+    }
+
+    unread[first / 64] = @read_group(log, first)
   }
 
+  spec ready = self
   @names.finish(log, @count)
-  for first in 0..@count by 64 {
-    each_bit(unread[first / 64], first, entry => @read_text_plainly(log, entry))
+  prove every entry in 0..@count {
+    has_bit(unread[entry / 64], entry % 64) or @is_read(log, entry)
+  } by {
+    prove ready.is_ready(log, entry, has_bit(unread[entry / 64], entry % 64))
   }
+
+  for first in 0..@count by 64 {
+    invariant every entry in 0..@count {
+      @is_read(log, entry) or (entry >= first and has_bit(unread[entry / 64], entry % 64))
+    }
+
+    @read_plainly(log, first, unread[first / 64])
+  }
+}
+
+// Tries again with what the call reader left of 64 entries. Returns a bit for each that's still
+// left.
+inline fn Batch.read_group(edit self, log: [u8], first: Size) -> u64 {
+  proved require first < @count, first + 64 <= lane_count
+  proved require every entry in 0..@count { @has_text(log, entry) }
+  proved require every entry in first..@count { @is_first_read(log, entry) }
+  claim every k in 0..64 {
+    if first + k < @count {
+      @is_ready(log, first + k, has_bit(result, k))
+    } else {
+      not has_bit(result, k)
+    }
+  }
+
+  claim every entry in 0..lane_count {
+    first <= entry < first + 64 or @reads_like(old self, log, entry)
+  }
+
+  claim never panics
+  claim terminates
+
+  var unread: u64 = 0
+  var (long_calls, others) = @calls.unread(first, @count)
+  while long_calls != 0 {
+    invariant @is_under_way(old self, log, first, long_calls, others, unread)
+    decreases long_calls
+
+    k = rows.take_first(edit long_calls)
+    prove @is_first_read(log, first + k)
+    unread = with_bit(unread, k, not @read_long_call(log, first + k))
+  }
+
+  while others != 0 {
+    invariant @is_under_way(old self, log, first, 0, others, unread)
+    decreases others
+
+    k = rows.take_first(edit others)
+    prove @is_first_read(log, first + k)
+    unread = with_bit(unread, k, not @read_heading(log, first + k))
+  }
+
+  unread
+}
+
+inline fn with_bit(mask: u64, place: Int, is_set: Bool) -> u64 {
+  require 0 <= place < 64
+  claim every k in 0..64 {
+    has_bit(result, k) == (has_bit(mask, k) or (is_set and k == place))
+  }
+
+  if is_set { mask | (u64(1) << place) } else { mask }
+}
+
+// This and the next return false if the entry is left to the plain code.
+inline fn Batch.read_long_call(edit self, log: [u8], entry: Size) -> Bool {
+  proved require @has_text(log, entry), @is_first_read(log, entry), @calls.is_call_at(entry)
+  claim @is_ready(log, entry, not result)
+  claim every other in 0..lane_count { other == entry or @reads_like(old self, log, other) }
+  claim never panics
+  claim terminates
+
+  (start, size) =
+    @calls.read_long(log, entry, @text_starts[entry], @text_end(entry)) else return false
+  @names.set(log, entry, log[start..], start, size)
+  prove log[start..][..size] == log[start..start + size]
+  true
+}
+
+inline fn Batch.read_heading(edit self, log: [u8], entry: Size) -> Bool {
+  proved require @has_text(log, entry), @is_first_read(log, entry)
+  claim @is_ready(log, entry, not result)
+  claim every other in 0..lane_count { other == entry or @reads_like(old self, log, other) }
+  claim never panics
+
+  heading = quick_heading.read(log, @text_starts[entry], @text_end(entry)) else return false
+  @forms[entry] = heading.form
+  @names.set(log, entry, log[heading.name_start..], heading.name_start, heading.name_size)
+  true
 }
 
 inline fn Batch.text_end(self, entry: Size) -> Int { @text_starts[entry] + @text_sizes[entry] }
 
-fn Batch.read_text_plainly(edit self, log: [u8], entry: Size) {
-  @forms[entry] = none
-  token = styles.tokenize(log[@text_starts[entry]..@text_end(entry)]) else return
-  @forms[entry] = token.form
-  @names.set_hash(entry, fingerprint.hash_name(token.name))
+// `chosen` has a bit for each of the 64 entries from `first` on.
+fn Batch.read_plainly(edit self, log: [u8], first: Size, chosen: u64) {
+  proved require first <= lane_count,
+    every k in 0..64 {
+      if has_bit(chosen, k) { @has_text(log, first + k) }
+    }
+
+  claim every entry in 0..@count {
+    if has_bit(chosen, entry - first) or (old self).is_read(log, entry) { @is_read(log, entry) }
+  }
+
+  claim never panics
+  claim terminates
+
+  var rest = chosen
+  while rest != 0 {
+    invariant every k in 0..64 {
+      if has_bit(rest, k) { has_bit(chosen, k) }
+    }
+
+    invariant every entry in 0..@count {
+      if has_bit(chosen, entry - first) or (old self).is_read(log, entry) {
+        has_bit(rest, entry - first) or @is_read(log, entry)
+      }
+    }
+
+    decreases rest
+
+    entry = first + rows.take_first(edit rest)
+    prove @has_text(log, entry)
+    token = styles.tokenize(log[@text_starts[entry]..@text_end(entry)])
+    @forms[entry] = token?.form
+    if token is some(found) { @names.set_hash(entry, fingerprint.hash_name(found.name)) }
+    prove @is_read(log, entry)
+  }
+}
+
+pub spec fn Batch.is_from(self, log: [u8]) -> Bool {
+  every entry in 0..@count { @agrees_with_line(log, entry) }
+}
+
+pub spec fn Batch.agrees_with_line(self, log: [u8], entry: Int) -> Bool {
+  require 0 <= entry < @count
+
+  raw = line_at(log, @starts[entry])
+  (source_start, source_size) = (@source_starts[entry], @source_sizes[entry])
+  @numbers[entry] > 0
+    and log_line.is_tagged(raw)
+    and 0 <= source_start < source_start + source_size <= log.size - padding
+    and log[source_start..source_start + source_size] == log_line.source_of(raw)
+    and says(log_line.text_of(raw), @forms[entry], @names.hashes[entry])
 }
 
 // The lines of the first `count` entries, apart from those that are ordinary output.
 pub spec fn Batch.traced(self, log: [u8], count: Int) -> [List<u8>] {
   @starts.first_items(max(count, 0)).map(start => line_at(log, start)).filter(raw => is_traced(raw))
-}
-
-// Whether each of the first `count` entries says where its own line's source and text are.
-pub spec fn Batch.are_located(self, log: [u8], count: Int) -> Bool {
-  0 <= count <= lane_count and every entry in 0..count {
-    @numbers[entry] > 0
-      and is_located(
-        log,
-        @starts[entry],
-        @source_starts[entry],
-        @source_sizes[entry],
-        @text_starts[entry],
-        @text_sizes[entry],
-      )
-  }
-}
-
-spec fn is_located(
-  log: [u8],
-  start: Int,
-  source_start: Int,
-  source_size: Int,
-  text_start: Int,
-  text_size: Int,
-) -> Bool {
-  raw = line_at(log, start)
-  end = start + raw.size
-  0 <= start
-    and end + padding < log.size
-    and meaning.ends_line(log, end)
-    and log_line.is_tagged(raw)
-    and source_start == start + log_line.source_open(raw) + 1
-    and source_start + source_size == start + log_line.source_close(raw)
-    and text_start == start + log_line.text_start(raw)
-    and text_start + text_size == end
 }

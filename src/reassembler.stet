@@ -26,7 +26,7 @@ pub type Reassembler {
 }
   // Lines from different sources never end up in one trace.
   claim every id, trace in @traces {
-    every writer in trace.writers { @pool.sources().get(id) == writer }
+    every writer in trace.writers { @pool.name(id) == writer }
   }
 
 pub fn Reassembler.new(capacity: Capacity) -> Reassembler {
@@ -117,7 +117,7 @@ fn time_of(block: Block, batch: Batch, entry: Size) -> Place {
 }
 
 fn Reassembler.add(edit self, source: Source, slot: SlotId?, step: Step, time: Place) {
-  proved require if slot is some(id) { @pool.sources().get(id) == source.name() }
+  proved require if slot is some(id) { @pool.name(id) == source.name() }
 
   // A trace is counted as whole on a closing line, and as incomplete on any other.
   claim before Groups.record(_, _, _, ending, _) { (ending == :whole) == (step.form.role == :end) }
@@ -216,7 +216,7 @@ fn Reassembler.start(edit self, source: Source, first: Step, time: Place) {
 }
 
 fn Reassembler.close(edit self, id: SlotId, ending: Ending, line: Int) {
-  claim @pool.sources() == old @pool.sources() and identical(@traces, old @traces)
+  claim identical(@traces, old @traces)
 
   @groups.record(@traces[id], @pool.source(id).name(), ending, line)
   @pool.release(id)

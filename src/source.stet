@@ -26,6 +26,9 @@ pub inline fn Front.at(log: [u8], start: Int, size: Int) -> Front {
 pub inline fn Source.front(self) -> Front { Front.at(@padded, 0, @size) }
 
 pub inline fn Source.hash(self) -> u32 {
+  // What follows a name doesn't change its hash.
+  claim result == hash_of(@name())
+
   if @size > short_size { u32(xxh.xxh64(@name()) >> 32) } else { @front().hash() }
 }
 
@@ -36,12 +39,37 @@ const salts: [u32; 8] = [
 
 // For a short name, this is its hash.
 pub inline fn Front.hash(self) -> u32 {
+  claim if 0 <= @size <= short_size { result == hash_of(@bytes[..@size]) }
+
   size = i8(min(max(@size, 0), short_size))
   var name = [u8(0); short_size]
   for k in 0..short_size {
     name[k] = if i8(k) < size { @bytes[k] } else { 0 }
   }
 
+  prove name == zero_padded_name(@bytes[..size])
+  hash_short(name)
+}
+
+pub spec fn hash_of(name: [u8]) -> u32 {
+  opaque
+
+  if name.size > short_size {
+    u32(xxh.xxh64_spec(name, 0) >> 32)
+  } else {
+    hash_short(zero_padded_name(name))
+  }
+}
+
+spec fn zero_padded_name(name: [u8]) -> [u8; short_size] {
+  claim every k in 0..short_size { result[k] == (name.get(k) else 0) }
+
+  var padded = [u8(0); short_size]
+  for k in 0..short_size { padded[k] = name.get(k) else 0 }
+  padded
+}
+
+inline fn hash_short(name: [u8; short_size]) -> u32 {
   var sum: u64 = 0
   for k in 0..4 {
     word = name.load_le64(8 * k) ^ (u64(salts[2 * k]) << 32) ^ salts[2 * k + 1]

@@ -7,11 +7,19 @@ import ./ends { Ends }
 const max_quote_bytes = 160
 
 // Where the start of a line is. It has one byte more than a quote, to show if the line goes on.
-pub type Place { packed: u64 = 0 }
+// `raw` is the log's line that it's in, or is empty for a place that quotes nothing.
+pub type Place { packed: u64 = 0, pub readonly raw: ProofOnly<List<u8>> = proof_only([]) }
 
 pub inline fn Place.new(start: Int, size: Int) -> Place {
   Place { packed: u64(start) * 256 + min(u64(size), max_quote_bytes + 1) }
 }
+
+pub inline fn Place.in_line(self, raw: ProofOnly<List<u8>>) -> Place { Place { ..self, raw } }
+
+// `move` copies a place's bytes, and returns where the copy is.
+fn Place.move(edit self, move: fn(Place) -> Place) { @packed = move(self).packed }
+
+pub spec fn Place.is_in(self, lines: [List<u8>]) -> Bool { @raw.size == 0 or lines.has(@raw) }
 
 pub fn Place.start(self) -> Size { Int(@packed >> 8) }
 
@@ -30,11 +38,34 @@ pub type Excerpt {
   dropped: Int = 0,             // sections that came between those
   time: Place = Place {},
   closing_line: Place? = none,  // This is apart so that a trace with no cause needs no list.
+  pub readonly lines: ProofOnly<List<List<u8>>> = proof_only([]),  // all that it has been given
+}
+  // It only quotes lines that it has been given since it was reset.
+  claim @time.is_in(@lines) and if @closing_line is some(line) { line.is_in(@lines) }
+  claim @latest.is_in(@lines) and every section in @earlier { section.is_in(@lines) }
+
+spec fn Section.is_in(self, lines: [List<u8>]) -> Bool {
+  @heading.is_in(lines) and every call in @calls.kept() { call.line.is_in(lines) }
 }
 
-pub fn Excerpt.new() -> Excerpt { Excerpt {} }
+pub fn Excerpt.new() -> Excerpt {
+  claim result.lines.size == 0
+
+  Excerpt {}
+}
 
 pub inline fn Excerpt.reset(edit self, time: Place, first_line: Place) {
+  proved require time.is_in([first_line.raw])
+
+  // It's as good as new, but for what's in the unused room for calls.
+  claim @lines == [first_line.raw] and @latest.calls.kept().size == 0
+  claim identical(self, Excerpt {
+    latest: Section { heading: first_line, calls: @latest.calls },
+    time,
+    lines: @lines,
+  })
+
+  @lines = proof_only([first_line.raw])
   @latest.reset(first_line)
   @earlier = []
   @dropped = 0
@@ -43,6 +74,9 @@ pub inline fn Excerpt.reset(edit self, time: Place, first_line: Place) {
 }
 
 pub fn Excerpt.add_heading(edit self, line: Place) {
+  claim @lines == old @lines + [line.raw]
+
+  @lines = proof_only(@lines + [line.raw])
   if @earlier.size == 3 {
     @earlier[2] = @latest
     @dropped += 1
@@ -54,9 +88,17 @@ pub fn Excerpt.add_heading(edit self, line: Place) {
   @latest.reset(line)
 }
 
-pub inline fn Excerpt.add_closing_line(edit self, line: Place) { @closing_line = line }
+pub inline fn Excerpt.add_closing_line(edit self, line: Place) {
+  claim @lines == old @lines + [line.raw]
+
+  @lines = proof_only(@lines + [line.raw])
+  @closing_line = line
+}
 
 pub inline fn Excerpt.add_call(edit self, line: Place, is_repeat: Bool) {
+  claim @lines == old @lines + [line.raw]
+
+  @lines = proof_only(@lines + [line.raw])
   @latest.call_count += 1
   if is_repeat {
     @latest.calls.newest().times += 1
@@ -69,8 +111,10 @@ pub inline fn Excerpt.prefetch(self) { @latest.calls.prefetch() }
 
 // Replaces each place with the one that `move` returns for it.
 pub fn Excerpt.move_places(edit self, move: fn(Place) -> Place) {
-  @time = move(@time)
-  if @closing_line is some(line) { @closing_line = move(line) }
+  claim @lines == old @lines
+
+  @time.move(move)
+  if edit @closing_line is some(line) { line.move(move) }
   for edit section in @earlier { section.move_places(move) }
   @latest.move_places(move)
 }
@@ -102,8 +146,8 @@ inline fn Section.reset(edit self, heading: Place) {
 }
 
 fn Section.move_places(edit self, move: fn(Place) -> Place) {
-  @heading = move(@heading)
-  for edit call in @calls.kept() { call.line = move(call.line) }
+  @heading.move(move)
+  for edit call in @calls.kept() { call.line.move(move) }
 }
 
 fn Section.render<E>(self, edit out: Text, fetch: fn(Place) -> List<u8> fails E) fails E {

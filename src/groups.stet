@@ -20,9 +20,15 @@ pub data Group {
   counts: [Int; Ending.all.size] = [0; Ending.all.size],
 }
 
-pub fn Group.count(self) -> Int { @counts.sum() }
+pub fn Group.count(self) -> Int {
+  claim result == @total()
+
+  @counts.sum()
+}
 
 pub fn Group.count_of(self, ending: Ending) -> Int { @counts[Int(ending)] }
+
+pub spec fn Group.total(self) -> Int { @counts.sum() }
 
 type Key = (u64, Bool)
 
@@ -40,19 +46,42 @@ pub type Groups { by_key: Map<Key, Group> = Map(), unquoted: List<Unquoted> = []
     }
   }
 
-pub fn Groups.new() -> Groups { Groups {} }
+pub fn Groups.new() -> Groups {
+  claim result.total() == 0
+
+  Groups {}
+}
+
+// How many traces have been counted.
+pub spec fn Groups.total(self) -> Int { @by_key.values().sum(group => group.total()) }
+
+pub spec fn Groups.is_sum_of(self, first: Groups, second: Groups) -> Bool {
+  @total() == first.total() + second.total() and every hash: u64, ending: Ending {
+    @tally(hash, ending) == first.tally(hash, ending) + second.tally(hash, ending)
+  }
+}
+
+spec fn Groups.has_counts_of(self, other: Groups) -> Bool {
+  @total() == other.total()
+    and every hash: u64, ending: Ending { @tally(hash, ending) == other.tally(hash, ending) }
+}
 
 spec fn Groups.tally(self, hash: u64, ending: Ending) -> Int {
   if @by_key.get((hash, ending == :whole)) is some(group) { group.count_of(ending) } else { 0 }
 }
 
 pub fn Groups.record(edit self, trace: Trace, source: [u8], ending: Ending, line: Int) {
+  // All of a trace's lines are from one source, and it's whole exactly if one is a closing line.
+  proved require trace.is_from(source), (ending == :whole) == trace.is_closed()
+
   // The trace is counted once, in the group for its fingerprint, and no other count changes.
   claim every hash: u64, counted: Ending {
     @tally(hash, counted)
       == (old self).tally(hash, counted)
         + Int(hash == trace.fingerprint.value and counted == ending)
   }
+
+  claim @total() == (old self).total() + 1
 
   fingerprint = trace.fingerprint.value
   is_complete = ending == :whole
@@ -73,10 +102,20 @@ pub fn Groups.record(edit self, trace: Trace, source: [u8], ending: Ending, line
 
 // Gives each new group its example. `fetch` gets the bytes at a place.
 pub fn Groups.quote_examples<E>(edit self, fetch: fn(Place) -> List<u8> fails E) fails E {
+  claim @has_counts_of(old self)
+
   for Unquoted { key, source, excerpt } in replace(edit @unquoted, []) {
-    edit group = @by_key.get(key) else panic("a group is never removed")
-    group.example = excerpt.render(source, fetch)
+    invariant @has_counts_of(old self)
+
+    @set_example(key, excerpt.render(source, fetch))
   }
+}
+
+fn Groups.set_example(edit self, key: Key, take example: Example) {
+  claim @has_counts_of(old self)
+
+  edit group = @by_key.get(key) else panic("a group is never removed")
+  group.example = example
 }
 
 pub fn Groups.unquoted_count(self) -> Size { @unquoted.size }
@@ -88,6 +127,10 @@ pub fn Groups.append<E>(
   lines_before: Int,
   fetch: fn(Place) -> List<u8> fails E,
 ) fails E {
+  claim if succeeds { @is_sum_of(old self, old later) }
+
+  spec theirs = later.by_key
+
   // A trace that began before that part can have ended in it, either before or after one of its
   // own.
   @quote_examples(fetch)
@@ -96,23 +139,61 @@ pub fn Groups.append<E>(
     if @is_earliest(unquoted.key, lines_before + group.joined_at) { @unquoted.push(unquoted) }
   }
 
-  for (key, added) in (take later.by_key).into_list() {
-    var group = Group {
+  spec before = self
+  entries = (take later.by_key).into_list()
+  for at, (key, added) in take entries {
+    spec done = theirs.entry_list()[..at]
+
+    invariant @total() == before.total() + done.sum(entry => entry.value.total())
+    invariant every hash: u64, ending: Ending {
+      @tally(hash, ending)
+        == before.tally(hash, ending)
+          + if done.any(entry => entry.key == (hash, ending == :whole)) {
+            (old later).tally(hash, ending)
+          } else {
+            0
+          }
+    }
+
+    prove theirs.entry_list()[at].key == key and theirs.get(key) == added
+    @merge(key, Group {
       ..added,
       first_line: lines_before + added.first_line,
       joined_at: lines_before + added.joined_at,
-    }
-
-    edit known = @by_key.get(key) else {
-      @by_key[key] = group
-      continue
-    }
-
-    if group.joined_at < known.joined_at { swap(edit known, edit group) }
-    for ending in Ending.all { known.counts[Int(ending)] += group.count_of(ending) }
+    })
   }
 
   @quote_examples(fetch)
+}
+
+// Adds a group's counts, and takes its example if that ended first.
+fn Groups.merge(edit self, key: Key, take group: Group) {
+  proved require key.1 == group.is_complete
+  proved require every ending: Ending {
+    if (ending == :whole) != key.1 { group.count_of(ending) == 0 }
+  }
+
+  claim @total() == (old self).total() + (old group).total()
+  claim every hash: u64, ending: Ending {
+    @tally(hash, ending)
+      == (old self).tally(hash, ending)
+        + if key == (hash, ending == :whole) { (old group).count_of(ending) } else { 0 }
+  }
+
+  edit known = @by_key.get(key) else {
+    @by_key[key] = group
+    return
+  }
+
+  if group.joined_at < known.joined_at { swap(edit known, edit group) }
+  known.add_counts(group)
+}
+
+fn Group.add_counts(edit self, other: Group) {
+  claim every at, count in @counts { count == (old @counts)[at] + other.counts[at] }
+  claim @total() == (old self).total() + other.total()
+
+  for at, count in other.counts { @counts[at] += count }
 }
 
 fn Groups.is_earliest(self, key: Key, line: Int) -> Bool {
@@ -121,6 +202,8 @@ fn Groups.is_earliest(self, key: Key, line: Int) -> Bool {
 
 // Whole crashes come first, then the commonest, and then the earliest.
 pub fn Groups.ranked(take self) -> List<Group> {
+  claim result.sum(group => group.total()) == (old self).total()
+
   var groups = List<Group>()
   for (_, group) in (take @by_key).into_list() { groups.push(group) }
   groups.sort_by(group => (not group.is_complete, -group.count(), group.first_line))

@@ -2,7 +2,8 @@
 
 import cores
 import io
-import ./part { Part, TooTangled }
+import ./backlog { TooTangled }
+import ./part { Part }
 import ./pool { Capacity }
 import ./quoting { Quoter, read_exactly }
 import ./reassembler { Findings, Reassembler }
@@ -33,8 +34,8 @@ pub fn read(file: io.File, size: Size, capacity: Capacity, tuning: Tuning = Tuni
       match take outcome {
         (_, some(part)) if part.can_follow(earlier) =>
           part.join(edit earlier, place => quoter.fetch(place))
-        (span, _) => each_batch(file, span, tuning, (block, batch) => {
-          earlier.add_batch(block, batch, (_, _) => true)
+        (span, _) => each_block(file, span, tuning, (block, edit batch) => {
+          earlier.add_block(block, edit batch)
           earlier.quote_examples(place => quoter.fetch(place))
         })
       }
@@ -73,8 +74,8 @@ fn end_of_line(file: io.File, start: Size, limit: Size) -> Size {
 
 fn read_part(file: io.File, span: Span, capacity: Capacity, tuning: Tuning) -> Part? {
   var part = Part(capacity, tuning.max_deferred), quoter = Quoter(file, span.end)
-  each_batch(file, span, tuning, (block, batch) => {
-    part.add_batch(block, batch)
+  each_block(file, span, tuning, (block, edit batch) => {
+    part.add_block(block, edit batch)
     part.limit_unquoted(place => quoter.fetch(place))
   }) catch TooTangled(_) {
     return none
@@ -83,11 +84,12 @@ fn read_part(file: io.File, span: Span, capacity: Capacity, tuning: Tuning) -> P
   part
 }
 
-fn each_batch<E>(
+// Passes each block to `handle`, with a batch to scan it in.
+fn each_block<E>(
   file: io.File,
   span: Span,
   tuning: Tuning,
-  handle: fn(Block, Batch) fails E | io.Error,
+  handle: fn(Block, edit Batch) fails E | io.Error,
 ) fails E | io.Error {
   var batch = Batch(), bytes = List<u8>(), offset = span.start, block_size = tuning.block_size
   while offset < span.end {
@@ -106,8 +108,7 @@ fn each_batch<E>(
       continue
     }
 
-    block = Block { bytes, start: 0, end, offset }
-    batch.scan(block, scanned => handle(block, scanned))
+    handle(Block { bytes, start: 0, end, offset }, edit batch)
     offset += end
     block_size = tuning.block_size
   }

@@ -1,9 +1,11 @@
 // What the log's own lines say, by the plain rules. This is only used in proofs.
 
 import ./addresses
+import ./fingerprint
+import ./folding { Folded }
 import ./log_line { is_tagged, text_of }
 import ./scanner { padding }
-import ./styles { Form }
+import ./styles { Form, Role }
 
 // The form of a line's text. It's none for ordinary output, and for a line with no source.
 pub spec fn form_in(raw: [u8]) -> Form? {
@@ -11,6 +13,23 @@ pub spec fn form_in(raw: [u8]) -> Form? {
 }
 
 pub spec fn is_traced(raw: [u8]) -> Bool { form_in(raw) is not none }
+
+pub spec fn has_role(raw: [u8], role: Role) -> Bool {
+  form_in(raw) is some(form) and form.role == role
+}
+
+// What the fingerprint of a trace with these lines is the hash of.
+pub spec fn folded(lines: [List<u8>]) -> Folded {
+  raw = lines.last() else return Folded {}
+  before = folded(lines[..lines.size - 1])
+  form = form_in(raw) else return before
+  name = addresses.hash_without_addresses(styles.name_of(text_of(raw), form), 0)
+  if form.role == :call {
+    before.with_call(name)
+  } else {
+    before.with_heading(fingerprint.form_hash(form), name)
+  }
+}
 
 // Whether a text has this form, and a name with this hash.
 pub spec fn says(text: [u8], form: Form?, name_hash: u64) -> Bool {
@@ -90,4 +109,19 @@ pub proof fn line_is_found(log: [u8], start: Int, next: Int) {
 
   unfold next_line(log, start)
   unfold line_at(log, start)
+}
+
+pub proof fn line_is_folded(lines: [List<u8>], raw: [u8], form: Form, name_hash: u64) {
+  require is_tagged(raw), says(text_of(raw), form, name_hash)
+  claim form_in(raw) == form
+  claim folded(lines + [raw])
+    == if form.role == :call {
+      folded(lines).with_call(name_hash)
+    } else {
+      folded(lines).with_heading(fingerprint.form_hash(form), name_hash)
+    }
+
+  unfold says(text_of(raw), form, name_hash)
+  prove (lines + [raw])[..lines.size] == lines
+  unfold folded(lines + [raw])
 }

@@ -4,48 +4,21 @@
 // Once a source has begun a trace in the part, what came before no longer matters to it, as long as
 // the pool never fills. Its lines up to then are put aside, until the earlier parts have been read.
 
+import ./backlog { Backlog }
 import ./excerpt { Place }
-import ./pool { Capacity, Pool, SlotId }
+import ./pool { Capacity, Pool }
 import ./reassembler { Reassembler }
 import ./scanner { Batch, Block }
-import ./styles { Form }
-import ./trace { Step }
 
-// A line that may belong to a trace from an earlier part, or cut one short.
-// It has a Step's fields, which pack better here than inside one.
-type Deferred { name_hash: u64, line: Int, text: Place, source: SlotId, form: Form }
-
-pub type Part {
-  reassembler: Reassembler,
-  sources: Pool,               // all that have written a line of a trace
-  has_begun: List<Bool> = [],  // for each of those
-  deferred: List<Deferred>,
-  max_deferred: Size,
-}
-
-// The part has more sources than the pool has slots, or too many lines to put aside. It has to be
-// read after the ones before it.
-pub data TooTangled {}
+pub type Part { reassembler: Reassembler, backlog: Backlog }
+  claim @reassembler.is_settled_in(@backlog)
 
 pub fn Part.new(capacity: Capacity, max_deferred: Size) -> Part {
-  // Each source may be partway through a trace of some dozens of lines.
-  var deferred = List<Deferred>()
-  deferred.reserve_exact(32 * pool.usual_capacity)
-  Part { reassembler: Reassembler(capacity), sources: Pool(capacity), deferred, max_deferred }
+  Part { reassembler: Reassembler(capacity), backlog: Backlog(capacity, max_deferred) }
 }
 
-pub fn Part.add_batch(edit self, block: Block, batch: Batch) {
-  @reassembler.add_batch(block, batch, (source, step) => {
-    id = @sources.find(source) else @sources.acquire(source, step.line) else fail TooTangled {}
-    if id == @has_begun.size { @has_begun.push(false) }
-    if @has_begun[id] { return true }
-
-    if @deferred.size == @max_deferred { fail TooTangled {} }
-    Step { form, name_hash, line, text } = step
-    @deferred.push(Deferred { name_hash, line, text, source: id, form })
-    @has_begun[id] = form.role == :begin
-    @has_begun[id]
-  })
+pub fn Part.add_block(edit self, block: Block, edit batch: Batch) {
+  @reassembler.add_block_after(edit @backlog, block, edit batch)
 }
 
 // Most of a part's crashes were seen in an earlier one, so their examples are best left unquoted.
@@ -59,21 +32,91 @@ pub fn Part.limit_unquoted<E>(edit self, fetch: fn(Place) -> List<u8> fails E) f
 // Whether the pool would have had a slot for every trace, if `earlier` had read on through the
 // part.
 pub fn Part.can_follow(self, earlier: Reassembler) -> Bool {
-  var slots_needed = earlier.open_count()
-  for id in 0..@has_begun.size {
-    slots_needed += Int(@has_begun[id] and not earlier.is_open(@sources.source(u32(id))))
+  claim result == @has_room_after(earlier)
+
+  var slots_needed = earlier.pool.lent_count
+  for id in 0..@backlog.has_begun.size {
+    invariant slots_needed == earlier.pool.lent_count + @newcomers(earlier.pool, id).size
+
+    slots_needed += Int(
+      @backlog.has_begun[id] and earlier.pool.find(@backlog.sources.source(u32(id))) is none
+    )
   }
 
-  slots_needed <= @sources.capacity
+  slots_needed <= earlier.pool.capacity
 }
 
-// Leaves `earlier` as it would be if it had read on through the part, which has to be able to
-// follow it.
-pub fn Part.join<E>(take self, edit earlier: Reassembler, fetch: fn(Place) -> List<u8> fails E)
-    fails E {
-  for Deferred { name_hash, line, text, source, form } in @deferred {
-    earlier.add_deferred(@sources.source(source), Step { form, name_hash, line, text })
+pub spec fn Part.has_room_after(self, earlier: Reassembler) -> Bool {
+  earlier.pool.lent_count + @newcomers(earlier.pool, @backlog.has_begun.size).size
+    <= earlier.pool.capacity
+}
+
+// Those of the first `count` sources that have begun a trace here, and have no slot in `earlier`.
+spec fn Part.newcomers(self, earlier: Pool, count: Int) -> [List<u8>] {
+  decreases count
+  claim every id in 0..count {
+    name = @backlog.sources.name(id)
+    if @backlog.has_begun.get(id) == true and not earlier.has(name) { result.has(name) }
   }
 
+  if count <= 0 { return [] }
+  (before, name) = (@newcomers(earlier, count - 1), @backlog.sources.name(count - 1))
+  if @backlog.has_begun.get(count - 1) == true and not earlier.has(name) {
+    before + [name]
+  } else {
+    before
+  }
+}
+
+// Leaves `earlier` as it would be if it had read on through the part.
+pub fn Part.join<E>(take self, edit earlier: Reassembler, fetch: fn(Place) -> List<u8> fails E)
+    fails E {
+  proved require @has_room_after(earlier)
+
+  // No trace is lost or counted twice.
+  claim if succeeds {
+    earlier.trace_count() == (old earlier).trace_count() + (old self).reassembler.trace_count()
+  }
+
+  for at, deferred in @backlog.deferred {
+    invariant earlier.trace_count() == (old earlier).trace_count()
+      and earlier.pool.is_within(old earlier.pool)
+    invariant every line in @backlog.deferred[..at] {
+      if line.form.role == :begin { not earlier.pool.has(@backlog.sources.name(line.source)) }
+    }
+
+    earlier.add_deferred(@backlog.sources.source(deferred.source), deferred.step())
+  }
+
+  proof open_traces_fit(self, old earlier.pool, earlier.pool)
   earlier.append(take @reassembler, fetch)
+}
+
+// `was` is the earlier pool before the part's deferred lines, and `now` is it after them.
+proof fn open_traces_fit(part: Part, was: Pool, now: Pool) {
+  spec (backlog, later) = (part.backlog, part.reassembler.pool)
+
+  require now.is_within(was)
+  require every line in backlog.deferred {
+    if line.form.role == :begin { not now.has(backlog.sources.name(line.source)) }
+  }
+
+  claim now.is_apart_from(later)
+  claim now.lent_count + later.lent_count
+    <= was.lent_count + part.newcomers(was, backlog.has_begun.size).size
+
+  prove every id, has_begun in part.backlog.has_begun {
+    if has_begun { not now.has(part.backlog.sources.name(id)) }
+  }
+
+  prove now.is_apart_from(part.reassembler.pool)
+  pool.lent_names_are_distinct(was)
+  pool.lent_names_are_distinct(now)
+  pool.lent_names_are_distinct(part.reassembler.pool)
+  open = now.lent_names() + part.reassembler.pool.lent_names()
+  room = was.lent_names() + part.newcomers(was, part.backlog.has_begun.size)
+  prove every name in now.lent_names() { was.has(name) and not part.reassembler.pool.has(name) }
+  prove every name in part.reassembler.pool.lent_names() { part.backlog.knows(name) }
+  prove every name in part.reassembler.pool.lent_names() { room.has(name) }
+  pigeonhole(open, name => name, room)
 }

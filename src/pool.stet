@@ -84,6 +84,31 @@ pub spec fn Pool.has(self, name: [u8]) -> Bool {
   any id in 0..@slot_count() { @is_lent(id) and @name(id) == name }
 }
 
+pub spec fn Pool.lent_names(self) -> [List<u8>] { names_in(@slots) }
+
+// Whether each slot that's lent was lent to the same source `before`.
+pub spec fn Pool.is_within(self, before: Pool) -> Bool {
+  @capacity == before.capacity and every id in 0..@slot_count() {
+    if @is_lent(id) { before.is_lent(id) and @name(id) == before.name(id) }
+  }
+}
+
+// The same, but for any that's lent to `newcomer`.
+pub spec fn Pool.only_gained(self, before: Pool, newcomer: [u8]) -> Bool {
+  every id in 0..@slot_count() {
+    if @is_lent(id) {
+      @name(id) == newcomer or (before.is_lent(id) and @name(id) == before.name(id))
+    }
+  }
+}
+
+// Whether no source has a slot in both.
+pub spec fn Pool.is_apart_from(self, other: Pool) -> Bool {
+  every id in 0..other.slot_count() {
+    if other.is_lent(id) { not @has(other.name(id)) }
+  }
+}
+
 // Whether every slot but `id` has the source and the last use that it had `before`.
 pub spec fn Pool.only_changed(self, before: Pool, id: Int) -> Bool {
   @capacity == before.capacity

@@ -1,7 +1,9 @@
 // Hands each line of the log to its source's recognizer, and collects the traces that come out.
 
 import ./excerpt { Place }
+import ./log_line
 import ./groups { Ending, Group, Groups }
+import ./meaning { line_at, traced_lines }
 import ./name_hashes { lane_count }
 import ./pool { Capacity, Pool, SlotId }
 import ./scanner { Batch, Block }
@@ -16,20 +18,59 @@ pub data LineCounts {
 
 pub data Findings { groups: List<Group>, lines: LineCounts }
 
+// What came before the stretch of the log that a reassembler reads.
+pub trait Past {
+  type Failure
+
+  // Whether the source is known to have no open trace from then.
+  spec is_settled(self, name: [u8]) -> Bool
+
+  // This is asked about each line whose source has no open trace in the stretch. It can return
+  // false to have the line left out.
+  is_idle(edit self, source: Source, step: Step) -> Bool fails Self.Failure
+    proved require source.name() == step.source()
+    claim every name: List<u8> {
+      if (old self).is_settled(name) { @is_settled(name) }
+    }
+    claim if succeeds {
+      if result { @is_settled(source.name()) } else { step.form.role != :begin }
+    }
+}
+
+// For a reassembler that has read the log from its start.
+data NoPast {}
+
+NoPast is Past {
+  spec fn is_settled(self, _name: [u8]) -> Bool { true }
+  fn is_idle(edit self, _source: Source, _step: Step) -> Bool { true }
+}
+
 // A source is active, and has a slot, only while it's in the middle of a trace.
 pub type Reassembler {
-  pool: Pool,
+  pub readonly pool: Pool,
   traces: List<Trace> = [],                         // one for each slot
   guesses: [SlotId; lane_count] = [0; lane_count],  // one for each entry of the latest batch
-  groups: Groups = Groups(),
+  pub readonly groups: Groups = Groups(),
   pub readonly lines: LineCounts = LineCounts {},
 }
-  // Lines from different sources never end up in one trace.
-  claim every id, trace in @traces {
-    every writer in trace.writers { @pool.name(id) == writer }
+  // Lines from different sources never end up in one trace, and none that's open has been closed.
+  claim @traces.size == @pool.slot_count() and every id, trace in @traces {
+    if @pool.is_lent(id) { trace.is_open_for(@pool.name(id)) }
   }
+  claim @lines.all >= 0
+
+// The traces that have been counted, and those that are still open.
+pub spec fn Reassembler.trace_count(self) -> Int { @groups.total() + @pool.lent_count }
+
+pub spec fn Reassembler.is_settled_in(self, past: any Past) -> Bool {
+  every id in 0..@pool.slot_count() {
+    if @pool.is_lent(id) { past.is_settled(@pool.name(id)) }
+  }
+}
 
 pub fn Reassembler.new(capacity: Capacity) -> Reassembler {
+  claim result.trace_count() == 0 and result.pool.slot_count() == 0
+
   var traces = List<Trace>()
   traces.reserve_exact(pool.usual_capacity)
   Reassembler { pool: Pool(capacity), traces }
@@ -37,30 +78,70 @@ pub fn Reassembler.new(capacity: Capacity) -> Reassembler {
 
 pub fn Reassembler.slot_count(self) -> Size { @traces.size }
 
-pub fn Reassembler.open_count(self) -> Size { @pool.lent_count }
-
-pub fn Reassembler.is_open(self, source: Source) -> Bool { @pool.find(source) is not none }
-
 pub fn Reassembler.unquoted_count(self) -> Size { @groups.unquoted_count() }
 
-// `is_idle` is asked about each line whose source has no open trace here. If the source may have
-// one in an earlier part of the log, it can return false to have the line left out.
-pub fn Reassembler.add_batch<E>(
+// `batch` is only room to work in.
+pub fn Reassembler.add_block(edit self, block: Block, edit batch: Batch) {
+  claim @trace_count()
+    == (old self).trace_count() + first_lines(traced_lines(block.bytes, block.start, block.end))
+
+  var past = NoPast {}
+  @add_block_after(edit past, block, edit batch)
+}
+
+pub fn Reassembler.add_block_after<P: Past>(
   edit self,
+  edit past: P,
   block: Block,
-  batch: Batch,
-  is_idle: fn(Source, Step) -> Bool fails E,
-) fails E {
+  edit batch: Batch,
+) fails P.Failure {
+  spec log = block.bytes
+  proved require @is_settled_in(past)
+  claim @is_settled_in(past)
+
+  // Each first line in the block makes one more trace, and nothing else changes their number.
+  claim if succeeds {
+    @trace_count()
+      == (old self).trace_count() + first_lines(traced_lines(log, block.start, block.end))
+  }
+
+  var at = block.start
+  while at < block.end {
+    invariant at >= block.start and @is_settled_in(past)
+    invariant @trace_count() + first_lines(traced_lines(log, at, block.end))
+      == (old self).trace_count() + first_lines(traced_lines(log, block.start, block.end))
+
+    at = batch.fill(block, at)
+    @add_batch(edit past, block, batch)
+  }
+}
+
+spec fn first_lines(lines: [List<u8>]) -> Int { lines.count(raw => meaning.has_role(raw, :begin)) }
+
+fn Reassembler.add_batch<P: Past>(edit self, edit past: P, block: Block, batch: Batch)
+    fails P.Failure {
+  spec log = block.bytes
+  proved require batch.is_from(log), @is_settled_in(past)
+  claim @is_settled_in(past)
+  claim if succeeds {
+    @trace_count() == (old self).trace_count() + first_lines(batch.traced(log, batch.count))
+  }
+
   @guess_slots(block, batch)
   var next: Size = 0
   loop {
+    invariant next <= batch.count and @is_settled_in(past)
+    invariant @trace_count() == (old self).trace_count() + first_lines(batch.traced(log, next))
+
     entry = @add_calls(block, batch, next)
     if entry == batch.count { break }
     next = entry + 1
 
-    (source, step) = (source_of(block, batch, entry), @step_of(block, batch, entry) else continue)
+    proof scanner.one_more_entry(batch, log, entry)
+    source = source_of(block, batch, entry)
+    step = step_of(block, batch, entry, @lines.all) else continue
     slot = @pool.find(source)
-    if slot is none and not is_idle(source, step) { continue }
+    if slot is none and not past.is_idle(source, step) { continue }
     time = if step.form.role == :begin { time_of(block, batch, entry) } else { Place(0, 0) }
     @add(source, slot, step, time)
   }
@@ -82,11 +163,27 @@ simd fn Reassembler.guess_slots(edit self, block: Block, batch: Batch) {
 // Does what `add` would with the entries from `first` on, for as long as each is a call that
 // extends the trace in its guessed slot. Returns the one that it stopped at.
 simd fn Reassembler.add_calls(edit self, block: Block, batch: Batch, first: Size) -> Size {
+  spec log = block.bytes
+  proved require batch.is_from(log), first <= batch.count
+  claim first <= result <= batch.count
+    and @pool.is_within(old @pool)
+    and @trace_count() == (old self).trace_count()
+  claim first_lines(batch.traced(log, result)) == first_lines(batch.traced(log, first))
+
   for entry in first..batch.count {
-    step = @step_of(block, batch, entry) else return entry
+    invariant @pool.is_within(old @pool) and @pool.lent_count == old @pool.lent_count
+    invariant @traces.size == @pool.slot_count() and every id, trace in @traces {
+      if @pool.is_lent(id) { trace.is_open_for(@pool.name(id)) }
+    }
+
+    invariant first_lines(batch.traced(log, entry)) == first_lines(batch.traced(log, first))
+
+    step = step_of(block, batch, entry, @lines.all) else return entry
     (id, source) = (@guesses[entry], front_of(block, batch, entry))
     if not @pool.is_surely_lent(id, source) or @traces[id].call_form != step.form { return entry }
-    @traces[id].add_call(proof_only(source.bytes[..source.size].list()), step)
+    prove batch.agrees_with_line(log, entry) and step.source() == @pool.name(id)
+    proof scanner.one_more_entry(batch, log, entry)
+    @traces[id].add_call(step)
     @pool.mark_used(id, step.line)
   }
 
@@ -98,45 +195,77 @@ inline fn front_of(block: Block, batch: Batch, entry: Size) -> Front {
 }
 
 inline fn source_of(block: Block, batch: Batch, entry: Size) -> Source {
+  proved require entry < batch.count, batch.is_from(block.bytes)
+  claim result.name() == log_line.source_of(line_at(block.bytes, batch.starts[entry]))
+
+  prove batch.agrees_with_line(block.bytes, entry)
   Source { padded: block.bytes[batch.source_starts[entry]..], size: batch.source_sizes[entry] }
 }
 
-inline fn Reassembler.step_of(self, block: Block, batch: Batch, entry: Size) -> Step? {
-  Step {
-    form: try batch.forms[entry],
-    name_hash: batch.names.hashes[entry],
-    line: @lines.all + batch.numbers[entry],
-    text: Place(block.offset + batch.text_starts[entry], batch.text_sizes[entry]),
-  }
+inline fn step_of(block: Block, batch: Batch, entry: Size, lines_before: Int) -> Step? {
+  spec raw = line_at(block.bytes, batch.starts[entry])
+  proved require entry < batch.count, batch.is_from(block.bytes), lines_before >= 0
+  claim if result is some(step) { step.text.raw == raw } else { not meaning.is_traced(raw) }
+
+  prove batch.agrees_with_line(block.bytes, entry)
+  proof unfold meaning.says(log_line.text_of(raw), batch.forms[entry], batch.names.hashes[entry])
+  form = try batch.forms[entry]
+  text =
+    Place(block.offset + batch.text_starts[entry], batch.text_sizes[entry]).in_line(proof_only(raw))
+  Step(form, batch.names.hashes[entry], lines_before + batch.numbers[entry], text)
 }
 
 fn time_of(block: Block, batch: Batch, entry: Size) -> Place {
+  claim result.raw == line_at(block.bytes, batch.starts[entry])
+
   end = batch.source_starts[entry] - 1
   time = block.bytes[batch.starts[entry]..end].trim_start()
   Place(block.offset + end - time.size, time.trim_end().size)
+    .in_line(proof_only(line_at(block.bytes, batch.starts[entry])))
 }
 
 fn Reassembler.add(edit self, source: Source, slot: SlotId?, step: Step, time: Place) {
-  proved require if slot is some(id) { @pool.name(id) == source.name() }
+  proved require source.name() == step.source(), time.is_in([step.text.raw])
+  proved require if slot is some(id) {
+    @pool.is_lent(id) and @pool.name(id) == source.name()
+  } else {
+    not @pool.has(source.name())
+  }
 
   // A trace is counted as whole on a closing line, and as incomplete on any other.
   claim before Groups.record(_, _, _, ending, _) { (ending == :whole) == (step.form.role == :end) }
+  claim @trace_count() == (old self).trace_count() + Int(step.form.role == :begin)
+
+  // A line in its open trace's style is added to it, and only a closing line ends it.
+  claim if slot is some(id)
+      and step.form.role != :begin
+      and step.form.style == old @traces[id].style {
+    @traces[id].lines() == old @traces[id].lines() + [step.text.raw]
+      and @pool.is_lent(id) == (step.form.role != :end)
+  }
+
+  claim if step.form.role == :begin {
+    @pool.only_gained(old @pool, source.name())
+  } else {
+    @pool.is_within(old @pool)
+  }
 
   state: State = if slot is some(id) { @traces[id].state_for(step.form.style) } else { :idle }
   match (next_action(state, step.form.role), slot) {
     (:skip, _) => @lines.stray += 1
     (:start, _) => @start(source, step, time)
     (:restart, some(id)) => {
-      @close(id, :next_trace, step.line)
+      @cut_short(id, :next_trace, step.line)
       @start(source, step, time)
     }
     (:extend, some(id)) => {
-      @traces[id].add(source.name(), step)
+      @traces[id].add(step)
       @pool.mark_used(id, step.line)
     }
     (:finish, some(id)) => {
-      @traces[id].add(source.name(), step)
-      @close(id, :whole, step.line)
+      @traces[id].add(step)
+      @groups.record(@traces[id], source.name(), :whole, step.line)
+      @pool.release(id)
     }
     (_, none) => panic("an idle source can only start a trace")
   }
@@ -144,31 +273,73 @@ fn Reassembler.add(edit self, source: Source, slot: SlotId?, step: Step, time: P
 
 // Takes a line that the next part of the log couldn't place, before that part is appended.
 pub fn Reassembler.add_deferred(edit self, source: Source, deferred: Step) {
+  proved require source.name() == deferred.source()
+  claim @trace_count() == (old self).trace_count() and @pool.is_within(old @pool)
+  claim if deferred.form.role == :begin { not @pool.has(source.name()) }
   claim before Groups.record(_, _, _, ending, _) {
     (ending == :whole) == (deferred.form.role == :end)
   }
 
-  step = Step { ..deferred, line: @lines.all + deferred.line }
+  step = Step(deferred.form, deferred.name_hash, @lines.all + deferred.line, deferred.text)
   slot = @pool.find(source)
   if step.form.role != :begin { return @add(source, slot, step, time: Place(0, 0)) }
 
   // The part has the new trace.
-  if slot is some(id) { @close(id, :next_trace, step.line) }
+  if slot is some(id) { @cut_short(id, :next_trace, step.line) }
 }
 
-// Takes over all that was found in the next part of the log. The sources of its open traces can't
-// have one here, and the pool has to have room for them.
+// Takes over all that was found in the next part of the log.
 pub fn Reassembler.append<E>(
   edit self,
   take next: Reassembler,
   fetch: fn(Place) -> List<u8> fails E,
 ) fails E {
-  for theirs in next.pool.lent() {
-    last_used = @lines.all + next.pool.last_used(theirs)
-    id = @pool.acquire(next.pool.source(theirs), last_used) else panic("the pool has room")
-    if id == @traces.size { @traces.push(Trace()) }
-    @traces[id] = next.traces[theirs]
-    @traces[id].renumber(@lines.all)
+  spec later = old next
+  proved require @pool.is_apart_from(next.pool),
+    @pool.lent_count + next.pool.lent_count <= @pool.capacity
+
+  // The counts add up.
+  claim if succeeds {
+    @groups.is_sum_of(old @groups, later.groups)
+      and @pool.lent_count == old @pool.lent_count + later.pool.lent_count
+  }
+
+  claim if succeeds {
+    @lines.all == old @lines.all + later.lines.all
+      and @lines.untagged == old @lines.untagged + later.lines.untagged
+      and @lines.stray == old @lines.stray + later.lines.stray
+  }
+
+  // Each open trace keeps its source, its lines and its place in the pool's order.
+  claim every id in 0..old @traces.size {
+    if (old @pool).is_lent(id) { @holds(id, old self, id, 0) }
+  }
+
+  claim every theirs in 0..later.traces.size {
+    if later.pool.is_lent(theirs) {
+      any id in 0..@traces.size { @holds(id, later, theirs, old @lines.all) }
+    }
+  }
+
+  open = next.pool.lent()
+  for at, theirs in open {
+    invariant @pool.lent_count == old @pool.lent_count + at and @pool.capacity == old @pool.capacity
+    invariant @traces.size == @pool.slot_count() and every id, trace in @traces {
+      if @pool.is_lent(id) { trace.is_open_for(@pool.name(id)) }
+    }
+
+    invariant every id in 0..old @traces.size {
+      if (old @pool).is_lent(id) { @holds(id, old self, id, 0) }
+    }
+
+    invariant every done in 0..at {
+      any id in 0..@traces.size { @holds(id, later, open[done], @lines.all) }
+    }
+
+    invariant every left in at..open.size { not @pool.has(later.pool.name(open[left])) }
+
+    prove every left in at + 1..open.size { later.pool.name(open[left]) != later.pool.name(theirs) }
+    _ = @adopt(next, theirs)
   }
 
   @groups.append(take next.groups, @lines.all, fetch)
@@ -177,8 +348,40 @@ pub fn Reassembler.append<E>(
   @lines.stray += next.lines.stray
 }
 
+// Takes over one of the next part's open traces.
+fn Reassembler.adopt(edit self, next: Reassembler, theirs: SlotId) -> SlotId {
+  proved require next.pool.is_lent(theirs), not @pool.has(next.pool.name(theirs))
+
+  // So the pool has room.
+  proved require @pool.lent_count < @pool.capacity
+  claim Pool.acquire never returned none
+  claim @holds(result, next, theirs, @lines.all) and @pool.lent_count == old @pool.lent_count + 1
+  claim @pool.only_changed(old @pool, result) and not (old @pool).is_lent(result)
+  claim every id, trace in old @traces { id == result or identical(@traces[id], trace) }
+
+  last_used = @lines.all + next.pool.last_used(theirs)
+  id = @pool.acquire(next.pool.source(theirs), last_used) else panic("the pool has room")
+  if id == @traces.size { @traces.push(Trace()) }
+  @traces[id] = next.traces[theirs]
+  @traces[id].renumber(@lines.all)
+  id
+}
+
+// Whether a slot has the open trace that `other` has in `theirs`, `shift` lines further on.
+pub spec fn Reassembler.holds(self, id: Int, other: Reassembler, theirs: Int, shift: Int) -> Bool {
+  @traces.get(id) is some(trace)
+    and other.traces.get(theirs) is some(original)
+    and @pool.name(id) == other.pool.name(theirs)
+    and @pool.use(id) == other.pool.use(theirs) + shift
+    and trace.first_line == original.first_line + shift
+    and trace.style == original.style
+    and trace.lines() == original.lines()
+}
+
 // Gives each new group its example. `fetch` gets the bytes at a place.
 pub fn Reassembler.quote_examples<E>(edit self, fetch: fn(Place) -> List<u8> fails E) fails E {
+  claim @trace_count() == (old self).trace_count()
+
   @groups.quote_examples(fetch)
 }
 
@@ -190,8 +393,17 @@ pub fn Reassembler.move_places(edit self, move: fn(Place) -> Place) {
 pub fn Reassembler.finish<E>(take self, fetch: fn(Place) -> List<u8> fails E) -> Findings fails E {
   claim before Groups.record(_, _, _, ending, _) { ending == :end_of_log }
 
-  for id in @pool.in_order_of_use() {
-    @close(id, :end_of_log, @lines.all + 1)
+  // Every trace is in the findings, once.
+  claim if succeeds {
+    result.groups.sum(group => group.total()) == (old self).trace_count()
+  }
+
+  open = @pool.in_order_of_use()
+  for at, id in open {
+    invariant @trace_count() == (old self).trace_count() and @pool.lent_count == open.size - at
+    invariant every left in at..open.size { @pool.is_lent(open[left]) }
+
+    @cut_short(id, :end_of_log, @lines.all + 1)
     @groups.quote_examples(fetch)
   }
 
@@ -199,11 +411,19 @@ pub fn Reassembler.finish<E>(take self, fetch: fn(Place) -> List<u8> fails E) ->
 }
 
 fn Reassembler.start(edit self, source: Source, first: Step, time: Place) {
+  proved require source.name() == first.source(), not @pool.has(source.name())
+  proved require first.form.role == :begin, time.is_in([first.text.raw])
+
   // No trace loses its slot without being marked as cut short by the pool's limit.
   claim before Pool.release(_, _) { Groups.record(ending: :pool_limit) returned _ }
 
+  // That only happens if every slot is lent.
+  claim before Pool.release(_, _) { old @pool.lent_count == old @pool.capacity }
+  claim @trace_count() == (old self).trace_count() + 1
+    and @pool.only_gained(old @pool, source.name())
+
   id = @pool.acquire(source, first.line) else {
-    @close(
+    @cut_short(
       @pool.least_recently_used() else panic("a full pool has lent a slot"),
       :pool_limit,
       first.line,
@@ -212,11 +432,15 @@ fn Reassembler.start(edit self, source: Source, first: Step, time: Place) {
   }
 
   if id == @traces.size { @traces.push(Trace()) }
-  @traces[id].reset(source.name(), first, time)
+  @traces[id].reset(first, time)
 }
 
-fn Reassembler.close(edit self, id: SlotId, ending: Ending, line: Int) {
+fn Reassembler.cut_short(edit self, id: SlotId, ending: Ending, line: Int) {
+  proved require @pool.is_lent(id), ending != :whole
   claim identical(@traces, old @traces)
+    and @pool.only_changed(old @pool, id)
+    and not @pool.is_lent(id)
+  claim @trace_count() == (old self).trace_count() and @pool.lent_count == old @pool.lent_count - 1
 
   @groups.record(@traces[id], @pool.source(id).name(), ending, line)
   @pool.release(id)

@@ -49,17 +49,8 @@ pub type Batch {
 
 pub fn Batch.new() -> Batch { Batch {} }
 
-// Fills the batch with each part of the block in turn, and passes it to `handle`.
-pub fn Batch.scan<E>(edit self, block: Block, handle: fn(Batch) fails E) fails E {
-  var at = block.start
-  while at < block.end {
-    at = @fill(block, at)
-    handle(self)
-  }
-}
-
 // Takes as many lines from `start` on as there's room for, and returns where the rest begin.
-fn Batch.fill(edit self, block: Block, start: Size) -> Size {
+pub fn Batch.fill(edit self, block: Block, start: Size) -> Size {
   spec log = block.bytes
   require block.start <= start < block.end
   claim start < result <= block.end

@@ -14,25 +14,28 @@ fn expect_plain_readings(log: [u8], filler: Str) {
   lines = log.split('\n').list()
   bytes = concat(["\n[]", log, "\n", filler.repeat(padding).bytes[..padding]])
   var batch = Batch(), done = 0
-  batch.scan(Block { bytes, start: 3, end: bytes.size - padding }, scanned => {
-    expected = lines[done..done + scanned.line_count].map(plain_reading)
-    expect scanned.untagged == expected.count(reading => reading == :untagged)
+  block = Block { bytes, start: 3, end: bytes.size - padding }
+  var at = block.start
+  while at < block.end {
+    at = batch.fill(block, at)
+    expected = lines[done..done + batch.line_count].map(plain_reading)
+    expect batch.untagged == expected.count(reading => reading == :untagged)
 
     var found = expected.map(reading => if reading == :untagged { reading } else { :ordinary })
-    for entry in 0..scanned.count {
-      form = scanned.forms[entry] else continue
-      found[scanned.numbers[entry] - 1] = :traced(
+    for entry in 0..batch.count {
+      form = batch.forms[entry] else continue
+      found[batch.numbers[entry] - 1] = :traced(
         form,
-        scanned.names.hashes[entry],
-        bytes[scanned.starts[entry]..scanned.source_starts[entry] - 1],
-        bytes[scanned.source_starts[entry]..][..scanned.source_sizes[entry]],
-        bytes[scanned.text_starts[entry]..][..scanned.text_sizes[entry]],
+        batch.names.hashes[entry],
+        bytes[batch.starts[entry]..batch.source_starts[entry] - 1],
+        bytes[batch.source_starts[entry]..][..batch.source_sizes[entry]],
+        bytes[batch.text_starts[entry]..][..batch.text_sizes[entry]],
       )
     }
 
     expect found == expected
-    done += scanned.line_count
-  })
+    done += batch.line_count
+  }
 
   expect done == lines.size
 }

@@ -68,8 +68,7 @@ fn Stream.add(edit self, piece: [u8]) {
   end = piece_start + (piece.find_last('\n') else return) + 1
   has_mark = @reassembler.lines.all == 0 and @bytes[..end].starts_with(byte_order_mark)
   start = if has_mark { byte_order_mark.size } else { @scanned }
-  block = Block { bytes: @bytes, start, end }
-  @batch.scan(block, batch => @reassembler.add_batch(block, batch, (_, _) => true))
+  @reassembler.add_block(Block { bytes: @bytes, start, end }, edit @batch)
   @reassembler.quote_examples(place => copy at(@bytes, place))
   @scanned = end
 }

@@ -2,6 +2,8 @@
 
 import ./excerpt { Excerpt, Place }
 import ./fingerprint { Fingerprint }
+import ./log_line
+import ./meaning
 import ./styles { Form, Role, Style }
 
 // What a source is in the middle of, compared with the style of the line that it has just written.
@@ -24,7 +26,26 @@ pub table next_action(state: State, role: Role) -> Action {
 }
 
 // What a line says. `line` is its number in the log.
-pub data Step { form: Form, name_hash: u64, line: Int, text: Place }
+pub type Step {
+  pub readonly form: Form,
+  pub readonly name_hash: u64,
+  pub readonly line: Int,
+  pub readonly text: Place,
+}
+  // It's what the plain code finds in the log's own line.
+  claim is_step(@form, @name_hash, @line, @text.raw)
+
+pub spec fn is_step(form: Form, name_hash: u64, line: Int, raw: [u8]) -> Bool {
+  line > 0 and meaning.form_in(raw) == form and meaning.says(log_line.text_of(raw), form, name_hash)
+}
+
+pub inline fn Step.new(form: Form, name_hash: u64, line: Int, text: Place) -> Step {
+  proved require is_step(form, name_hash, line, text.raw)
+
+  Step { form, name_hash, line, text }
+}
+
+pub spec fn Step.source(self) -> [u8] { log_line.source_of(@text.raw) }
 
 pub type Trace {
   pub readonly style: Style = :cinder,
@@ -32,24 +53,44 @@ pub type Trace {
   pub readonly first_line: Int = 0,      // its number in the log
   pub readonly fingerprint: Fingerprint = Fingerprint(),
   pub readonly excerpt: Excerpt = Excerpt(),
-  pub readonly writers: ProofOnly<List<List<u8>>> = proof_only([]),  // the source of each line
 }
+  // The fingerprint is made of the same lines as the example, and of nothing else.
+  claim @fingerprint.folded() == meaning.folded(@lines())
+  claim if @call_form is some(form) { form.role == :call and form.style == @style }
+
+// The log's lines that are in the trace.
+pub spec fn Trace.lines(self) -> [List<u8>] { @excerpt.lines }
+
+pub spec fn Trace.is_from(self, source: [u8]) -> Bool {
+  every raw in @lines() { log_line.source_of(raw) == source }
+}
+
+pub spec fn Trace.is_closed(self) -> Bool {
+  any raw in @lines() { meaning.has_role(raw, :end) }
+}
+
+pub spec fn Trace.is_open_for(self, source: [u8]) -> Bool { @is_from(source) and not @is_closed() }
 
 const call_forms: List<Form?> = Style.all.map(style => {
   Form.all.filter(form => form.style == style and form.role == :call).first().map(form => form)
 })
 
-pub fn Trace.new() -> Trace { Trace {} }
+pub fn Trace.new() -> Trace {
+  claim result.lines().size == 0
+
+  Trace {}
+}
 
 pub fn Trace.state_for(self, style: Style) -> State {
   if style == @style { :in_same_style } else { :in_other_style }
 }
 
 // Forgets the trace that was here, to read the one that `first` begins.
-pub fn Trace.reset(edit self, source: [u8], first: Step, time: Place) {
-  claim @writers == [source]
+pub fn Trace.reset(edit self, first: Step, time: Place) {
+  proved require first.form.role == :begin, time.is_in([first.text.raw])
+  claim @lines() == [first.text.raw] and @style == first.form.style and @first_line == first.line
 
-  @writers = proof_only([source])
+  proof meaning.line_is_folded([], first.text.raw, first.form, first.name_hash)
   @style = first.form.style
   @call_form = call_forms[Int(@style)]
   @first_line = first.line
@@ -58,11 +99,11 @@ pub fn Trace.reset(edit self, source: [u8], first: Step, time: Place) {
   @excerpt.reset(time, first.text)
 }
 
-pub fn Trace.add(edit self, source: [u8], step: Step) {
-  claim @writers == old @writers + [source]
+pub fn Trace.add(edit self, step: Step) {
+  claim @lines() == (old self).lines() + [step.text.raw]
 
-  if step.form.role == :call { return @add_call(proof_only(source.list()), step) }
-  @writers = proof_only(@writers + [source])
+  if step.form.role == :call { return @add_call(step) }
+  proof meaning.line_is_folded(@lines(), step.text.raw, step.form, step.name_hash)
   @fingerprint.add_heading(step.form, step.name_hash)
   if step.form.role == :end {
     @excerpt.add_closing_line(step.text)
@@ -71,10 +112,11 @@ pub fn Trace.add(edit self, source: [u8], step: Step) {
   }
 }
 
-pub inline fn Trace.add_call(edit self, source: ProofOnly<List<u8>>, step: Step) {
-  claim @writers == old @writers + [source]
+pub inline fn Trace.add_call(edit self, step: Step) {
+  proved require step.form.role == :call
+  claim @lines() == (old self).lines() + [step.text.raw]
 
-  @writers = proof_only(@writers + [source])
+  proof meaning.line_is_folded(@lines(), step.text.raw, step.form, step.name_hash)
   is_repeat = @fingerprint.add_call(step.name_hash)
   @excerpt.add_call(step.text, is_repeat)
 }
@@ -88,4 +130,8 @@ pub inline fn Trace.prefetch(self) {
 // For a trace whose lines were counted from the start of a part of the log.
 pub fn Trace.renumber(edit self, lines_before: Int) { @first_line += lines_before }
 
-pub fn Trace.move_places(edit self, move: fn(Place) -> Place) { @excerpt.move_places(move) }
+pub fn Trace.move_places(edit self, move: fn(Place) -> Place) {
+  claim @lines() == (old self).lines()
+
+  @excerpt.move_places(move)
+}

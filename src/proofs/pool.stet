@@ -99,3 +99,43 @@ proof fn uses_are_kept(before: [Slot], after: [Slot]) {
 
   if after.size > 0 { uses_are_kept(before[1..], after[1..]) }
 }
+
+spec fn names_in(slots: [Slot]) -> [List<u8>] {
+  claim result.size == slots.count(slot => slot.last_used > 0)
+  claim every slot in slots {
+    if slot.last_used > 0 { result.has(slot.source.name()) }
+  }
+
+  claim every name in result {
+    any slot in slots { slot.last_used > 0 and slot.source.name() == name }
+  }
+
+  last = slots.last() else return []
+  before = names_in(slots[..slots.size - 1])
+  if last.last_used > 0 { before + [last.source.name()] } else { before }
+}
+
+pub proof fn lent_names_are_distinct(pool: Pool) {
+  spec names = pool.lent_names()
+  claim names.size == pool.lent_count and names.all_distinct(name => name)
+  claim every name in names { pool.has(name) }
+  claim every id in 0..pool.slot_count() {
+    if pool.is_lent(id) { names.has(pool.name(id)) }
+  }
+
+  first_names_are_distinct(pool, pool.slots.size)
+}
+
+proof fn first_names_are_distinct(pool: Pool, count: Int) {
+  require 0 <= count <= pool.slots.size
+  decreases count
+  claim names_in(pool.slots[..count]).all_distinct(name => name)
+
+  if count > 0 {
+    first_names_are_distinct(pool, count - 1)
+    prove pool.slots[..count][..count - 1] == pool.slots[..count - 1]
+    prove if pool.is_lent(count - 1) {
+      not names_in(pool.slots[..count - 1]).has(pool.name(count - 1))
+    }
+  }
+}

@@ -153,3 +153,13 @@ spec fn Batch.is_under_way(
       }
     }
 }
+
+pub proof fn one_more_entry(batch: Batch, log: [u8], entry: Int) {
+  require 0 <= entry < batch.count
+
+  spec raw = line_at(log, batch.starts[entry])
+  claim batch.traced(log, entry + 1)
+    == batch.traced(log, entry) + if is_traced(raw) { [raw] } else { [] }
+
+  prove batch.starts[..entry + 1] == batch.starts[..entry] + [batch.starts[entry]]
+}

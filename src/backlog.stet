@@ -1,0 +1,92 @@
+// The lines that a part of the log puts aside: those of each source up to its first trace there.
+
+import ./excerpt { Place }
+import ./log_line
+import ./pool { Capacity, Pool, SlotId }
+import ./reassembler { Past }
+import ./source { Source }
+import ./styles { Form }
+import ./trace { Step }
+
+// A line that may belong to a trace from an earlier part, or cut one short.
+// It has a Step's fields, which pack better here than inside one.
+pub type Deferred {
+  name_hash: u64,
+  line: Int,
+  text: Place,
+  pub readonly source: SlotId,
+  pub readonly form: Form,
+}
+  claim trace.is_step(@form, @name_hash, @line, @text.raw)
+
+pub inline fn Deferred.step(self) -> Step { Step(@form, @name_hash, @line, @text) }
+
+pub type Backlog {
+  pub readonly sources: Pool,               // all that have written a line of a trace
+  pub readonly has_begun: List<Bool> = [],  // for each of those
+  pub readonly deferred: List<Deferred>,
+  max_deferred: Size,
+}
+  claim @has_begun.size == @sources.slot_count()
+    and every id in 0..@has_begun.size { @sources.is_lent(id) }
+
+  // Each line is kept with its own source.
+  claim every line in @deferred {
+    line.source < @has_begun.size
+      and @sources.name(line.source) == log_line.source_of(line.text.raw)
+  }
+
+  // A source's first trace will cut short any that it has in an earlier part.
+  claim every id, has_begun in @has_begun {
+    if has_begun {
+      any line in @deferred { line.source == id and line.form.role == :begin }
+    }
+  }
+
+// The part has more sources than the pool has slots, or too many lines to put aside. It has to be
+// read after the ones before it.
+pub data TooTangled {}
+
+pub fn Backlog.new(capacity: Capacity, max_deferred: Size) -> Backlog {
+  // Each source may be partway through a trace of some dozens of lines.
+  var deferred = List<Deferred>()
+  deferred.reserve_exact(32 * pool.usual_capacity)
+  Backlog { sources: Pool(capacity), deferred, max_deferred }
+}
+
+pub spec fn Backlog.knows(self, name: [u8]) -> Bool {
+  any id, has_begun in @has_begun { has_begun and @sources.name(id) == name }
+}
+
+// Takes a line whose source has no open trace in the part. Returns true if that source has begun a
+// trace there by now, and so can't have one from an earlier part.
+inline fn Backlog.take_line(edit self, source: Source, step: Step) -> Bool {
+  proved require source.name() == step.source()
+  claim every id, had_begun in old @has_begun {
+    if had_begun {
+      @has_begun.get(id) == true and @sources.name(id) == (old @sources).name(id)
+    }
+  }
+
+  claim if succeeds {
+    if result { @knows(source.name()) } else { step.form.role != :begin }
+  }
+
+  id = @sources.find(source) else @sources.acquire(source, step.line) else fail TooTangled {}
+  if id == @has_begun.size { @has_begun.push(false) }
+  if @has_begun[id] { return true }
+
+  if @deferred.size == @max_deferred { fail TooTangled {} }
+  Step { form, name_hash, line, text } = step
+  @deferred.push(Deferred { name_hash, line, text, source: id, form })
+  @has_begun[id] = form.role == :begin
+  prove @deferred[@deferred.size - 1].source == id
+  @has_begun[id]
+}
+
+pub Backlog is Past {
+  spec fn is_settled(self, name: [u8]) -> Bool { @knows(name) }
+  inline fn is_idle(edit self, source: Source, step: Step) -> Bool fails TooTangled {
+    @take_line(source, step)
+  }
+}

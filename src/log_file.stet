@@ -25,7 +25,7 @@ pub fn read(file: io.File, size: Size, capacity: Capacity, tuning: Tuning = Tuni
   mark = read_exactly(file, 0, byte_order_mark.size)
   start = if mark == byte_order_mark.bytes { mark.size } else { 0 }
   reassembler = cores.fold(
-    divide(file, Span { start, end: size }, tuning),
+    divide(file, Span { start, end: size }, tuning, cores.count()),
     :in_order,
     Reassembler(capacity),
     span => (span, read_part(file, span, capacity, tuning)),
@@ -48,11 +48,22 @@ pub fn read(file: io.File, size: Size, capacity: Capacity, tuning: Tuning = Tuni
 
 // The parts shrink toward the end, so that the cores finish together. The first few are staggered,
 // so that parts mostly finish in order, and few have to be kept until their turn to be joined.
-fn divide(file: io.File, whole: Span, tuning: Tuning) -> List<Span> {
+fn divide(file: io.File, whole: Span, tuning: Tuning, core_count: Size) -> List<Span> {
+  require whole.start <= whole.end, core_count > 0
+
+  // On any number of cores, each byte is in exactly one part.
+  claim if succeeds {
+    (result.last()?.end else whole.start) == whole.end and follow_on(result, whole.start)
+  }
+
   var parts = List<Span>(), start = whole.start
   while start < whole.end {
-    share = min((whole.end - start) / (cores.count() + 2), tuning.max_part_size)
-    size = max(share * min(parts.size + 1, cores.count()) / cores.count(), tuning.min_part_size)
+    invariant start <= whole.end
+      and start == (parts.last()?.end else whole.start)
+      and follow_on(parts, whole.start)
+
+    share = min((whole.end - start) / (core_count + 2), tuning.max_part_size)
+    size = max(share * min(parts.size + 1, core_count) / core_count, tuning.min_part_size)
     end = end_of_line(file, start + size - 1, whole.end)
     parts.push(Span { start, end })
     start = end
@@ -61,8 +72,16 @@ fn divide(file: io.File, whole: Span, tuning: Tuning) -> List<Span> {
   parts
 }
 
+spec fn follow_on(parts: [Span], start: Int) -> Bool {
+  every at, part in parts {
+    part.start < part.end and part.start == if at == 0 { start } else { parts[at - 1].end }
+  }
+}
+
 // Returns the offset after the first LF from `start` on, or else `limit`.
 fn end_of_line(file: io.File, start: Size, limit: Size) -> Size {
+  claim if succeeds { result == limit or start < result <= limit }
+
   for at in start..limit by 4096 {
     if read_exactly(file, at, min(4096, limit - at)).find('\n') is some(found) {
       return at + found + 1

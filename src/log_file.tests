@@ -15,17 +15,47 @@ fn report_of(log: [u8], capacity: Capacity, tuning: Tuning) -> Text {
 
 type SmallCapacity = Int where 1 <= it <= 8
 
-test "a log can be read in any parts and blocks" (seed: u64, capacity: SmallCapacity) {
+// A test has four cores.
+type CoreCount = Int where 1 <= it <= 4
+
+fn random_tuning(seed: u64) -> Tuning {
   var rng = random.new(seed)
-  log = random_logs.log(seed, 150)
-  tuning = Tuning {
+  Tuning {
     block_size: 1 + rng.below(1000),
     min_part_size: 1 + rng.below(500),
     max_part_size: rng.below(3000),
     max_deferred: rng.below(40),
   }
+}
 
-  expect report_of(log, capacity, tuning) == plain.report(log, capacity)
+test "a log can be read in any parts and blocks, on any number of cores" (
+  seed: u64,
+  capacity: SmallCapacity,
+  core_count: CoreCount,
+) {
+  cores.at_most(core_count)
+  expect cores.count() == core_count
+  log = random_logs.log(seed, 150)
+  expect report_of(log, capacity, random_tuning(seed)) == plain.report(log, capacity)
+}
+
+test "the cores can take their turns in any order" (seed: u64) {
+  log = random_logs.log(seed, 60)
+  expected = plain.report(log, 6)
+  simulate(only: [], () => expect report_of(log, 6, random_tuning(seed)) == expected)
+}
+
+test "the parts are whole lines, on a machine of any size" (seed: u64) {
+  log = random_logs.log(seed, 100)
+  Fs.files["log"] = log
+  parts = divide(
+    io.open("log"),
+    Span { start: 0, end: log.size },
+    random_tuning(seed),
+    each(1, 2, 7, 256),
+  )
+  expect parts.flat_map(part => log[part.start..part.end].list()) == log
+  expect parts[1..].all(part => log[part.start - 1] == '\n')
 }
 
 // The log is padded so that the second part starts at `second`.
@@ -44,6 +74,17 @@ test "the example is the first trace to end, whichever part it began in" {
 test "a trace from an earlier part can fill the pool" {
   second = ["[b] !! Unhandled B", "[c] !! Unhandled C", "[b] !! End of trace"]
   expect_plain_report(["[a] !! Unhandled A"], second, each(2, 3))
+}
+
+test "a trace that's open at the end of a part keeps its place in the pool's order" {
+  // Either of `a` and `b` has waited longer, by its last line in either part.
+  first = ["[a] !! Unhandled A", "[b] !! Unhandled B", each("[a]  at f", "[b]  at f")]
+  lines = ["[a]  at g", "[b]  at g", "[a] !! Unhandled C", "[b] !! Unhandled C", "[x] hello"]
+  second = [lines[each(0..5)], lines[each(0..5)]]
+  log = [first.join("\n"), second.join("\n")].map(part => "{part}\n".pad_end(999) + "\n").join("")
+    + "[c] !! Unhandled D\n"
+  expect report_of(log, 2, Tuning { min_part_size: 1000, max_part_size: 1000 })
+    == plain.report(log, 2)
 }
 
 test "a file that has become shorter can't be read" {

@@ -4,8 +4,8 @@ import ./scanner
 
 // Returns false if the text is left to the plain code, and otherwise expects the plain answer.
 fn is_read(text: [u8]) -> Bool {
-  log = concat([text, "\r\n: x", " ".repeat(scanner.padding)])
-  heading = read(log, 0, text.size) else return false
+  log = concat(["[a] ", text, "\r\n: x", " ".repeat(scanner.padding)])
+  heading = read(log, 4, 4 + text.size) else return false
   token = styles.tokenize(text) else panic("ordinary output was taken for a heading")
   name = log[heading.name_start..][..heading.name_size]
   expect heading.form == token.form and name == token.name

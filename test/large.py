@@ -17,6 +17,13 @@ def run(log, *options):
     return piped.decode()
 
 
+def expect_on_any_cores(report, *options):
+    """The number of cores also decides where the latest log is divided into parts."""
+    for count in ["1", "2", "3", "16"]:
+        command = [os.environ["PROGRAM"], *options, "large.log"]
+        assert subprocess.check_output(command, env={"STET_CORES": count}).decode() == report
+
+
 def trace(crash, rng):
     """The lines of one occurrence of a crash, with its own addresses and depth."""
     names = [f"combat.Turret{crash}.aim", *["world.Tree.walk"] * rng.randint(1, 9)]
@@ -68,11 +75,13 @@ def check_busy_log():
     report = run(log)
     assert counts_of("crash", report) == sorted(counts.values(), reverse=True)
     assert counts_of("incomplete", report) == []
+    expect_on_any_cores(report)
     with open("large.log", "rb") as file:
         assert subprocess.check_output([os.environ["PROGRAM"]], stdin=file).decode() == report
 
     # A pool that's too small loses no trace from the count, and invents no crash.
     squeezed = run(log, "--pool", "900")
+    expect_on_any_cores(squeezed, "--pool", "900")
     whole, cut = sum(counts_of("crash", squeezed)), sum(counts_of("incomplete", squeezed))
     assert whole > 0 and cut > 0 and whole + cut == sum(counts.values())
     fingerprints = re.compile(r"^crash (\w+)", re.MULTILINE)

@@ -120,7 +120,15 @@ pub fn Excerpt.move_places(edit self, move: fn(Place) -> Place) {
 }
 
 // Text that's safe to show in a terminal. `lines` is what follows the number of the first line.
-pub data Example { source: Text = "", lines: Text = "" }
+pub type Example { pub readonly source: Text = "", pub readonly lines: Text = "" }
+  claim is_printable(@source) and is_printable(@lines)
+
+pub fn Example.new() -> Example { Example {} }
+
+// Whether it has no ASCII control code but LF.
+pub spec fn is_printable(text: [u8]) -> Bool {
+  every byte in text { byte == '\n' or (byte >= ' ' and byte != 127) }
+}
 
 // `fetch` gets the bytes at a place.
 pub fn Excerpt.render<E>(take self, source: [u8], fetch: fn(Place) -> List<u8> fails E) -> Example
@@ -151,6 +159,8 @@ fn Section.move_places(edit self, move: fn(Place) -> Place) {
 }
 
 fn Section.render<E>(self, edit out: Text, fetch: fn(Place) -> List<u8> fails E) fails E {
+  claim if is_printable(old out) { is_printable(out) }
+
   out.add("    {quote(fetch(@heading))}\n")
   (head, tail) = (@calls.head(), @calls.tail())
   for call in head { call.render(edit out, fetch(call.line)) }
@@ -160,17 +170,23 @@ fn Section.render<E>(self, edit out: Text, fetch: fn(Place) -> List<u8> fails E)
 }
 
 fn Call.render(self, edit out: Text, line: [u8]) {
+  claim if is_printable(old out) { is_printable(out) }
+
   out.add("    {quote(line)}")
   if @times > 1 { out.add("  [{@times.with_commas()} times]") }
   out.add("\n")
 }
 
 fn quote(line: [u8]) -> Text {
+  claim is_printable(result)
+
   if line.size <= max_quote_bytes { return printable(line) }
   printable(line[..max_quote_bytes].trim_partial_char()) + "..."
 }
 
 // Everything that's quoted from the log has to go through this.
 fn printable(bytes: [u8]) -> Text {
+  claim is_printable(result)
+
   printf.replace_control_chars(bytes.utf8_lossy().replace("\t", "  "))
 }

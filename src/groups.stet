@@ -14,9 +14,9 @@ pub data Group {
   fingerprint: u64,
   is_complete: Bool,
   style: Style,
-  first_line: Int,                // of the first trace to join the group
-  joined_at: Int,                 // the line at which it did
-  example: Example = Example {},  // that trace, shortened, once it has been quoted
+  first_line: Int,               // of the first trace to join the group
+  joined_at: Int,                // the line at which it did
+  example: Example = Example(),  // that trace, shortened, once it has been quoted
   counts: [Int; Ending.all.size] = [0; Ending.all.size],
 }
 

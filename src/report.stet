@@ -1,5 +1,6 @@
 // Words the findings for a terminal.
 
+import ./excerpt { is_printable }
 import ./groups { Ending, Group }
 import ./reassembler { Findings }
 
@@ -12,11 +13,20 @@ table explain(ending: Ending) -> Str? {
 
 // Passes the report to `write` a piece at a time.
 pub fn render<E>(findings: Findings, write: fn([u8]) fails E) fails E {
-  write(summary(findings))
-  for group in findings.groups { write(describe(group)) }
+  emit(summary(findings), write)
+  for group in findings.groups { emit(describe(group), write) }
+}
+
+// All of the report goes through here.
+fn emit<E>(text: Str, write: fn([u8]) fails E) fails E {
+  proved require is_printable(text)
+
+  write(text)
 }
 
 fn summary(findings: Findings) -> Text {
+  claim is_printable(result)
+
   var crashes = 0, whole = 0, incomplete = 0
   for group in findings.groups {
     if group.is_complete {
@@ -43,6 +53,8 @@ fn summary(findings: Findings) -> Text {
 }
 
 fn describe(group: Group) -> Text {
+  claim is_printable(result)
+
   label = if group.is_complete { "crash" } else { "incomplete" }
   var text = "\n{label} {group.fingerprint.hex(16)} ({group.style.name}), "
   text.add("seen {group.count().with_noun("time")}\n")

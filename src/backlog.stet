@@ -1,5 +1,7 @@
 // The lines that a part of the log puts aside: those of each source up to its first trace there.
 
+must only panic explicitly
+
 import ./excerpt { Place }
 import ./log_line
 import ./pool { Capacity, Pool, SlotId }

@@ -4,6 +4,8 @@
 // Once a source has begun a trace in the part, what came before no longer matters to it, as long as
 // the pool never fills. Its lines up to then are put aside, until the earlier parts have been read.
 
+must only panic explicitly
+
 import ./backlog { Backlog }
 import ./excerpt { Place }
 import ./pool { Capacity, Pool }

@@ -3,6 +3,8 @@
 
 part proofs/pool
 
+must only panic explicitly
+
 import ./source { Front, Saved, Source, hash_of }
 
 const max_capacity = 1_000_000
@@ -61,7 +63,8 @@ pub fn Pool.new(capacity: Capacity) -> Pool {
 }
 
 pub inline fn Pool.source(self, id: SlotId) -> Source {
-  claim id < @slot_count() and result.name() == @name(id)
+  proved require id < @slot_count()
+  claim result.name() == @name(id)
 
   @slots[id].source.source()
 }
@@ -246,6 +249,7 @@ pub fn Pool.least_recently_used(edit self) -> SlotId? {
 }
 
 pub fn Pool.last_used(self, id: SlotId) -> Int {
+  proved require id < @slot_count()
   claim result == @use(id)
 
   @slots[id].last_used

@@ -4,6 +4,8 @@
 // Once a source has begun a trace in the part, what came before no longer matters to it, as long as
 // the pool never fills. Its lines up to then are put aside, until the earlier parts have been read.
 
+part proofs/part
+
 must only panic explicitly
 
 import ./backlog { Backlog }
@@ -15,11 +17,19 @@ import ./scanner { Batch, Block }
 pub type Part { reassembler: Reassembler, backlog: Backlog }
   claim @reassembler.is_settled_in(@backlog)
 
+pub spec fn Part.trace_count(self) -> Int { @reassembler.trace_count() }
+
 pub fn Part.new(capacity: Capacity, max_deferred: Size) -> Part {
+  claim result.trace_count() == 0
+
   Part { reassembler: Reassembler(capacity), backlog: Backlog(capacity, max_deferred) }
 }
 
 pub fn Part.add_block(edit self, block: Block, edit batch: Batch) {
+  claim if succeeds {
+    @trace_count() == (old self).trace_count() + reassembler.traces_begun(block)
+  }
+
   @reassembler.add_block_after(edit @backlog, block, edit batch)
 }
 
@@ -28,6 +38,8 @@ pub fn Part.add_block(edit self, block: Block, edit batch: Batch) {
 const max_unquoted = 16_384
 
 pub fn Part.limit_unquoted<E>(edit self, fetch: fn(Place) -> List<u8> fails E) fails E {
+  claim @trace_count() == (old self).trace_count()
+
   if @reassembler.unquoted_count() > max_unquoted { @reassembler.quote_examples(fetch) }
 }
 
@@ -77,7 +89,7 @@ pub fn Part.join<E>(take self, edit earlier: Reassembler, fetch: fn(Place) -> Li
 
   // No trace is lost or counted twice.
   claim if succeeds {
-    earlier.trace_count() == (old earlier).trace_count() + (old self).reassembler.trace_count()
+    earlier.trace_count() == (old earlier).trace_count() + (old self).trace_count()
   }
 
   for at, deferred in @backlog.deferred {
@@ -92,33 +104,4 @@ pub fn Part.join<E>(take self, edit earlier: Reassembler, fetch: fn(Place) -> Li
 
   proof open_traces_fit(self, old earlier.pool, earlier.pool)
   earlier.append(take @reassembler, fetch)
-}
-
-// `was` is the earlier pool before the part's deferred lines, and `now` is it after them.
-proof fn open_traces_fit(part: Part, was: Pool, now: Pool) {
-  spec (backlog, later) = (part.backlog, part.reassembler.pool)
-
-  require now.is_within(was)
-  require every line in backlog.deferred {
-    if line.form.role == :begin { not now.has(backlog.sources.name(line.source)) }
-  }
-
-  claim now.is_apart_from(later)
-  claim now.lent_count + later.lent_count
-    <= was.lent_count + part.newcomers(was, backlog.has_begun.size).size
-
-  prove every id, has_begun in part.backlog.has_begun {
-    if has_begun { not now.has(part.backlog.sources.name(id)) }
-  }
-
-  prove now.is_apart_from(part.reassembler.pool)
-  pool.lent_names_are_distinct(was)
-  pool.lent_names_are_distinct(now)
-  pool.lent_names_are_distinct(part.reassembler.pool)
-  open = now.lent_names() + part.reassembler.pool.lent_names()
-  room = was.lent_names() + part.newcomers(was, part.backlog.has_begun.size)
-  prove every name in now.lent_names() { was.has(name) and not part.reassembler.pool.has(name) }
-  prove every name in part.reassembler.pool.lent_names() { part.backlog.knows(name) }
-  prove every name in part.reassembler.pool.lent_names() { room.has(name) }
-  pigeonhole(open, name => name, room)
 }

@@ -82,8 +82,7 @@ pub fn Reassembler.unquoted_count(self) -> Size { @groups.unquoted_count() }
 
 // `batch` is only room to work in.
 pub fn Reassembler.add_block(edit self, block: Block, edit batch: Batch) {
-  claim @trace_count()
-    == (old self).trace_count() + first_lines(traced_lines(block.bytes, block.start, block.end))
+  claim @trace_count() == (old self).trace_count() + traces_begun(block)
 
   var past = NoPast {}
   @add_block_after(edit past, block, edit batch)
@@ -101,19 +100,23 @@ pub fn Reassembler.add_block_after<P: Past>(
 
   // Each first line in the block makes one more trace, and nothing else changes their number.
   claim if succeeds {
-    @trace_count()
-      == (old self).trace_count() + first_lines(traced_lines(log, block.start, block.end))
+    @trace_count() == (old self).trace_count() + traces_begun(block)
   }
 
   var at = block.start
   while at < block.end {
     invariant at >= block.start and @is_settled_in(past)
     invariant @trace_count() + first_lines(traced_lines(log, at, block.end))
-      == (old self).trace_count() + first_lines(traced_lines(log, block.start, block.end))
+      == (old self).trace_count() + traces_begun(block)
 
     at = batch.fill(block, at)
     @add_batch(edit past, block, batch)
   }
+}
+
+// How many of a block's lines are the first of a trace.
+pub spec fn traces_begun(block: Block) -> Int {
+  first_lines(traced_lines(block.bytes, block.start, block.end))
 }
 
 spec fn first_lines(lines: [List<u8>]) -> Int { lines.count(raw => meaning.has_role(raw, :begin)) }
@@ -170,6 +173,9 @@ simd fn Reassembler.add_calls(edit self, block: Block, batch: Batch, first: Size
     and @trace_count() == (old self).trace_count()
   claim first_lines(batch.traced(log, result)) == first_lines(batch.traced(log, first))
 
+  // None of those calls is dropped.
+  claim every entry in first..result { @has_in_guessed_slot(log, batch, entry) }
+
   for entry in first..batch.count {
     invariant @pool.is_within(old @pool) and @pool.lent_count == old @pool.lent_count
     invariant @traces.size == @pool.slot_count() and every id, trace in @traces {
@@ -177,6 +183,7 @@ simd fn Reassembler.add_calls(edit self, block: Block, batch: Batch, first: Size
     }
 
     invariant first_lines(batch.traced(log, entry)) == first_lines(batch.traced(log, first))
+    invariant every done in first..entry { @has_in_guessed_slot(log, batch, done) }
 
     step = step_of(block, batch, entry, @lines.all) else return entry
     (id, source) = (@guesses[entry], front_of(block, batch, entry))
@@ -188,6 +195,12 @@ simd fn Reassembler.add_calls(edit self, block: Block, batch: Batch, first: Size
   }
 
   batch.count
+}
+
+spec fn Reassembler.has_in_guessed_slot(self, log: [u8], batch: Batch, entry: Int) -> Bool {
+  0 <= entry < batch.count
+    and @traces.get(@guesses[entry]) is some(trace)
+    and trace.lines().has(line_at(log, batch.starts[entry]))
 }
 
 inline fn front_of(block: Block, batch: Batch, entry: Size) -> Front {

@@ -1,0 +1,30 @@
+part of part
+
+// `was` is the earlier pool before the part's deferred lines, and `now` is it after them.
+proof fn open_traces_fit(part: Part, was: Pool, now: Pool) {
+  spec (backlog, later) = (part.backlog, part.reassembler.pool)
+
+  require now.is_within(was)
+  require every line in backlog.deferred {
+    if line.form.role == :begin { not now.has(backlog.sources.name(line.source)) }
+  }
+
+  claim now.is_apart_from(later)
+  claim now.lent_count + later.lent_count
+    <= was.lent_count + part.newcomers(was, backlog.has_begun.size).size
+
+  prove every id, has_begun in part.backlog.has_begun {
+    if has_begun { not now.has(part.backlog.sources.name(id)) }
+  }
+
+  prove now.is_apart_from(part.reassembler.pool)
+  pool.lent_names_are_distinct(was)
+  pool.lent_names_are_distinct(now)
+  pool.lent_names_are_distinct(part.reassembler.pool)
+  open = now.lent_names() + part.reassembler.pool.lent_names()
+  room = was.lent_names() + part.newcomers(was, part.backlog.has_begun.size)
+  prove every name in now.lent_names() { was.has(name) and not part.reassembler.pool.has(name) }
+  prove every name in part.reassembler.pool.lent_names() { part.backlog.knows(name) }
+  prove every name in part.reassembler.pool.lent_names() { room.has(name) }
+  pigeonhole(open, name => name, room)
+}

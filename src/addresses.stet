@@ -47,20 +47,13 @@ pub proof fn digits_are_ignored(first: [u8], second: [u8], at: Int, hash: u64) {
   decreases at
   claim hash_without_addresses(first, hash) == hash_without_addresses(second, hash)
 
-  prove every k in 0..at + 2 { first[k] == second[k] }
-  prove every k in 0..=at { is_address(first, k) == is_address(second, k) }
-
   earliest = next_address(first, 0) else at
   prove next_address(second, 0) == earliest
   if earliest < at {
     // The byte before an address isn't a digit, so an earlier one ends by then.
     prove earliest + 2 < at and not hex_digits.has(first[at - 1])
     end = first.skip(earliest + 2, hex_digits)
-    prove end < at and second.skip(earliest + 2, hex_digits) == end
     (rest, other) = (first[end..], second[end..])
-    prove end + rest.skip(at - end + 2, hex_digits) == first.skip(at + 2, hex_digits)
-    prove end + other.skip(at - end + 2, hex_digits) == second.skip(at + 2, hex_digits)
-    prove first[..earliest] == second[..earliest]
     digits_are_ignored(rest, other, at - end, with_piece(hash, without_sign(first[..earliest])))
   }
 }
@@ -81,11 +74,4 @@ pub proof fn last_address_is_ignored(name: [u8], size: Int) {
   require name[size] is '+' | '@', name[size + 1] == '0', name[size + 2] == 'x'
   require every at in size + 3..name.size { hex_digits.has(name[at]) }
   claim hash_without_addresses(name, 0) == with_piece(0, name[..size])
-
-  prove is_address(name, size + 1)
-  prove next_address(name, 0) == size + 1
-  prove name.skip(size + 3, hex_digits) == name.size
-  prove without_sign(name[..size + 1]) == name[..size]
-
-  unfold hash_without_addresses(name, 0) 2
 }

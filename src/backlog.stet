@@ -82,7 +82,6 @@ inline fn Backlog.take_line(edit self, source: Source, step: Step) -> Bool {
   Step { form, name_hash, line, text } = step
   @deferred.push(Deferred { name_hash, line, text, source: id, form })
   @has_begun[id] = form.role == :begin
-  prove @deferred[@deferred.size - 1].source == id
   @has_begun[id]
 }
 

@@ -72,18 +72,15 @@ inline fn Fingerprint.retire_oldest(edit self) {
   @settled = proof_only(@settled + @window[..max_cycle])
   for k in 0..window_size - max_cycle { @window[k] = @window[k + max_cycle] }
   @count -= max_cycle
-  prove @settled + @window[..@count] == old (@settled + @window[..@count])
 }
 
 inline fn Fingerprint.push(edit self, call: u64) {
   require @count < window_size
   claim @settled == old @settled and @window[..@count] == old @window[..@count] + [call]
 
-  proof hash_takes_word(@settled + @window[..@count], call)
   @window[@count] = call
   @count += 1
   @value = absorb(@value, call)
-  prove @settled + @window[..@count] == old (@settled + @window[..@count]) + [call]
 }
 
 pub inline fn Fingerprint.prefetch(self) {
@@ -96,8 +93,6 @@ pub inline fn Fingerprint.add_heading(edit self, form: Form, name_hash: u64) {
   claim @folded() == (old self).folded().with_heading(form_hash(form), name_hash)
 
   spec words = @folded().words()
-  proof hash_takes_word(words, form_hash(form))
-  proof hash_takes_word(words + [form_hash(form)], name_hash)
   @settled = proof_only(words + [form_hash(form)] + [name_hash])
   @value = absorb(absorb(@value, form_hashes[Int(form)]), name_hash)
   @count = 0
@@ -112,7 +107,6 @@ fn Fingerprint.fold_cycle(edit self) {
   for at in reverse turn..@count {
     invariant @value == hash_words(@settled + @window[..at])
 
-    prove @settled + @window[..at + 1] == @settled + @window[..at] + [@window[at]]
     proof hash_takes_word(@settled + @window[..at], @window[at])
     @value = undo_absorb(@value, @window[at])
   }
@@ -129,8 +123,6 @@ fn repeated_length(calls: [u64]) -> Size {
 
   end = calls.size
   for length in 2..=min(max_cycle, end / 2) {
-    invariant every shorter in 2..length { not ends_twice(calls, shorter) }
-
     turn = end - length
 
     // The first test is only a shortcut.
@@ -158,7 +150,6 @@ pub fn hash_name(name: [u8]) -> u64 {
 
   var hash: u64 = 0, piece_start: Size = 0, at: Size = 0
   while at < name.size {
-    invariant piece_start <= at <= name.size
     invariant piece_start == 0 or name.get(piece_start) != '0'
     invariant every earlier in piece_start..at - 1 { not is_address(name, earlier) }
     invariant hash_without_addresses(name[piece_start..], hash) == hash_without_addresses(name, 0)
@@ -176,13 +167,8 @@ pub fn hash_name(name: [u8]) -> u64 {
     }
 
     proof address_ends_piece(name, piece_start, x - 1, hash)
-    prove name[piece_start..piece_end] == addresses.without_sign(name[piece_start..x - 1])
     hash = add_piece(hash, name[piece_start..piece_end])
     piece_start = at
-  }
-
-  prove every k in 0..name.size - piece_start { not is_address(name[piece_start..], k) } by {
-    prove not is_address(name, piece_start + k)
   }
 
   prove next_address(name[piece_start..], 0) is none

@@ -70,7 +70,6 @@ pub proof fn cycles_are_folded(folded: Folded, call: u64, length: Int) {
   claim folded.with_call(call).words() == folded.settled + calls[..calls.size - length]
 
   seen = calls[if folded.recent.size == window_size { max_cycle } else { 0 }..]
-  prove ends_twice(calls, 1) == (folded.recent.last() == call)
   prove every n in 1..=max_cycle { ends_twice(seen, n) == ends_twice(calls, n) }
   prove if length > 1 { shortest_cycle(seen) == length }
 }

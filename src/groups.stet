@@ -105,8 +105,6 @@ pub fn Groups.quote_examples<E>(edit self, fetch: fn(Place) -> List<u8> fails E)
   claim @has_counts_of(old self)
 
   for Unquoted { key, source, excerpt } in replace(edit @unquoted, []) {
-    invariant @has_counts_of(old self)
-
     @set_example(key, excerpt.render(source, fetch))
   }
 }
@@ -155,7 +153,6 @@ pub fn Groups.append<E>(
           }
     }
 
-    prove theirs.entry_list()[at].key == key and theirs.get(key) == added
     @merge(key, Group {
       ..added,
       first_line: lines_before + added.first_line,

@@ -49,13 +49,7 @@ pub simd fn Lines.split(edit self, log: [u8], start: Size, end: Size) {
     at += pair.size
   }
 
-  prove count > 0 and @starts[1] <= end
-  while @starts[count] > end {
-    invariant count > 0 and are_lines(@starts, count, log)
-
-    count -= 1
-  }
-
+  while @starts[count] > end { count -= 1 }
   @count = count
 }
 
@@ -78,7 +72,6 @@ inline fn Lines.add_row(
 
   var endings = rows.at(piece, offset).equal_to('\n')
   found = endings.count_ones()
-  prove every k in 0..64 { has_bit(endings, k) == (log[at + offset + k] == '\n') }
   proof row_is_next(@starts, count, log, at + offset, endings)
 
   // Few rows end more than two lines, and it's quicker to store two than to ask how many.
@@ -126,10 +119,7 @@ pub simd fn Lines.find_sources(edit self, log: [u8]) {
   claim every line in 0..@count { @has_front(log, line) }
   claim never panics
 
-  proof starts_rise(@starts, @count, log)
   for line in 0..@count {
-    invariant every earlier in 0..line { @has_front(log, earlier) }
-
     start = @starts[line]
     front = log[start..start + rows.size + 4]
     row = rows.at(front, 0)
@@ -172,11 +162,6 @@ pub inline fn Lines.kinds(self, _log: [u8], first: Size) -> Kinds {
 
   var firsts = [u8(0); group_size], seconds = [u8(0); group_size]
   for k in 0..group_size {
-    invariant every j in 0..k {
-      firsts[j] == u8.wrap(text_front(@at_closes[first + j]))
-        and seconds[j] == u8.wrap(text_front(@at_closes[first + j]) >> 8)
-    }
-
     text = text_front(@at_closes[first + k])
     firsts[k] = u8.wrap(text)
     seconds[k] = u8.wrap(text >> 8)
@@ -197,22 +182,8 @@ pub inline fn Lines.kinds(self, _log: [u8], first: Size) -> Kinds {
     unclear: present & ~(tagged | untagged),
   }
 
-  prove every k in 0..group_size { has_bit(tagged, k) == @looks_tagged(first + k) }
   prove every k in 0..group_size { has_bit(untagged, k) == @looks_untagged(first + k) }
   prove every k in 0..group_size { has_bit(likely, k) == @looks_traced(first + k) }
-  prove every k in 0..group_size {
-    has_bit(kinds.candidates, k)
-      == (first + k < @count and @looks_tagged(first + k) and @looks_traced(first + k))
-  }
-
-  prove every k in 0..group_size {
-    has_bit(kinds.untagged, k) == (first + k < @count and @looks_untagged(first + k))
-  }
-
-  prove every k in 0..group_size {
-    has_bit(kinds.unclear, k)
-      == (first + k < @count and not @looks_tagged(first + k) and not @looks_untagged(first + k))
-  }
 
   prove every line in 0..@count { @looks_as_it_is(_log, line) } by {
     looks_are_right(self, _log, line)
@@ -234,7 +205,6 @@ pub inline fn Lines.end(self, log: [u8], line: Size) -> Int {
   claim meaning.ends_line(log, result)
   claim never panics
 
-  proof meaning.line_is_found(log, @starts[line], @starts[line + 1])
   next = @starts[line + 1]
   next - 1 - Int(log[next - 2] == '\r')
 }

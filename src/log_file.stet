@@ -58,10 +58,6 @@ fn divide(file: io.File, whole: Span, tuning: Tuning, core_count: Size) -> List<
 
   var parts = List<Span>(), start = whole.start
   while start < whole.end {
-    invariant start <= whole.end
-      and start == (parts.last()?.end else whole.start)
-      and follow_on(parts, whole.start)
-
     share = min((whole.end - start) / (core_count + 2), tuning.max_part_size)
     size = max(share * min(parts.size + 1, core_count) / core_count, tuning.min_part_size)
     end = end_of_line(file, start + size - 1, whole.end)

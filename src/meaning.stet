@@ -103,12 +103,6 @@ pub proof fn line_is_found(log: [u8], start: Int, next: Int) {
   claim next_line(log, start) == next
   claim line_at(log, start)
     == log[start..next - 1 - Int(start <= next - 2 and log[next - 2] == '\r')]
-
-  prove log[start..][next - 1 - start] == '\n'
-  prove log[start..].find_or_end('\n') == next - 1 - start
-
-  unfold next_line(log, start)
-  unfold line_at(log, start)
 }
 
 pub proof fn line_is_folded(lines: [List<u8>], raw: [u8], form: Form, name_hash: u64) {
@@ -120,8 +114,4 @@ pub proof fn line_is_folded(lines: [List<u8>], raw: [u8], form: Form, name_hash:
     } else {
       folded(lines).with_heading(fingerprint.form_hash(form), name_hash)
     }
-
-  unfold says(text_of(raw), form, name_hash)
-  prove (lines + [raw])[..lines.size] == lines
-  unfold folded(lines + [raw])
 }

@@ -46,8 +46,6 @@ pub inline fn NameHashes.set(
   @rests[lane] = tail.load_le64(size & 24)
   @starts[lane] = start
   @sizes[lane] = size
-  prove every other in 0..lane_count { other == lane or @lane(other) == (old self).lane(other) }
-  prove @lane(lane).is_from(_log)
 }
 
 // The name that was put in a lane, if it was from this log.

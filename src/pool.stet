@@ -208,16 +208,8 @@ pub fn Pool.release(edit self, id: SlotId) {
   claim terminates
 
   unlink(edit @slots, edit @buckets, id)
-  proof list_is_kept(old @slots, @slots, free_list, @first_free)
-  prove @slots.count(slot => slot.last_used > 0) == @lent_count by {
-    uses_are_kept(old @slots, @slots)
-  }
-
-  spec unlinked_slots = @slots
   push(edit @slots, edit @first_free, proof_only(free_list), id)
   @slots[id].last_used = 0
-  prove @slots == unlinked_slots.with_item_at(id, @slots[id])
-  proof buckets_are_kept(unlinked_slots, @slots, @buckets)
   @lent_count -= 1
 }
 
@@ -267,11 +259,6 @@ pub fn Pool.lent(self) -> List<SlotId> {
   for id, slot in @slots {
     invariant ids.size == @slots[..id].count(earlier => earlier.last_used > 0)
     invariant ids.all_distinct(lent => lent) and every lent in ids { lent < id and @is_lent(lent) }
-    invariant every earlier in 0..id {
-      if @is_lent(earlier) {
-        any lent in ids { lent == earlier }
-      }
-    }
 
     if slot.last_used > 0 { ids.push(u32(id)) }
   }
@@ -308,13 +295,8 @@ fn Pool.add_slot(edit self) {
     and @only_changed(old self, old @slots.size)
 
   if 4 * @slots.size == @buckets.size { double_buckets(edit @slots, edit @buckets) }
-  proof uses_are_kept(old @slots, @slots)
-  spec before = @slots
   @slots.push(Slot { source: Saved() })
-  prove is_list(@slots, free_list, none)
   push(edit @slots, edit @first_free, proof_only(free_list), u32(@slots.size - 1))
-  prove @slots == before + [@slots[before.size]]
-  proof buckets_are_kept(before, @slots, @buckets)
 }
 
 fn double_buckets(edit slots: List<Slot>, edit buckets: List<SlotId?>) {
@@ -325,16 +307,8 @@ fn double_buckets(edit slots: List<Slot>, edit buckets: List<SlotId?>) {
 
   buckets = List.filled(2 * buckets.size, none)
   for id in 0..slots.size {
-    invariant buckets.size == 2 * old buckets.size
-      and has_buckets(slots, buckets)
-      and are_same_loans(slots, old slots)
-    invariant every at, slot in slots {
-      if at < id {
-        slot.link.list == list_for(slot.source.name(), buckets.size)
-      } else {
-        slot.link.list < buckets.size
-      }
-    }
+    // The slots that are still to move are in the old buckets' lists, which have lower numbers.
+    invariant every at in id..slots.size { slots[at].link.list < buckets.size }
 
     link(edit slots, edit buckets, u32(id))
   }
@@ -348,11 +322,6 @@ inline fn link(edit slots: List<Slot>, edit buckets: List<SlotId?>, id: SlotId) 
 
   bucket = bucket_with(slots[id].source.source().hash(), buckets.size)
   push(edit slots, edit buckets[bucket], proof_only(buckets.size + bucket), id)
-  prove every other in 0..buckets.size { is_list(slots, buckets.size + other, buckets[other]) } by {
-    if other != bucket {
-      list_is_kept(old slots, slots, buckets.size + other, buckets[other])
-    }
-  }
 }
 
 // Puts a slot at the front of the list that begins with `first`.
@@ -383,11 +352,6 @@ inline fn unlink(edit slots: List<Slot>, edit buckets: List<SlotId?>, id: SlotId
 
   bucket = bucket_with(slots[id].source.source().hash(), buckets.size)
   remove(edit slots, edit buckets[bucket], id)
-  prove every other in 0..buckets.size { is_list(slots, buckets.size + other, buckets[other]) } by {
-    if other != bucket {
-      list_is_kept(old slots, slots, buckets.size + other, buckets[other])
-    }
-  }
 }
 
 // Takes a slot out of the list that begins with `first`.
@@ -419,7 +383,6 @@ inline fn remove(edit slots: List<Slot>, edit first: SlotId?, id: SlotId) {
       previous = other
     }
 
-    prove slots[previous].next == id
     slots[previous].next = slots[id].next
   }
 

@@ -124,7 +124,6 @@ inline fn CallReader.find_name_starts(
     @first_bytes[lane] = log[starts[lane]]
     @blanks[lane] = row.matching(is_blank)
     @digits[lane] = row.matching(is_hex_digit)
-    prove shows_start(log, starts[lane], @first_bytes[lane], @blanks[lane], @digits[lane])
   }
 
   each_lane(count, lane => {
@@ -327,7 +326,6 @@ pub inline fn CallReader.read_long(
     try find_location(log, name, end)
   }
 
-  prove stop <= end
   has_address = log[stop] == '0'
 
   // The `x` counts as a digit here. Without an address, the run is empty.
@@ -364,8 +362,6 @@ inline fn find_line_number(log: [u8], start: Size, end: Size) -> Size {
 
     prove every earlier in at..at + first_set_bit(stops) {
       not is_likely_line_number(log, earlier) and not is_0x(log, earlier) and log[earlier] != '\n'
-    } by {
-      prove not has_bit(stops, earlier - at)
     }
 
     if stops != 0 { return min(at + first_set_bit(stops), end) }

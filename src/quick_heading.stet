@@ -66,24 +66,15 @@ pub inline fn read(log: [u8], start: Size, end: Size) -> Heading? {
   breaks = rows.at(log, name_start).matching(byte => byte <= ' ')
   stop = name_start + first_set_bit(breaks)
   name_end = stop - Int(log[stop - 1] == ':')
-  hex_starts = rows.pairs(log, name_start, '0', 'x') & rows.before_first(breaks)
   is_plain = (log[name_start - 1] == ' ')
     & ((log[stop] == ' ') | (stop == end))
     & (name_end > name_start)
     & (log[name_end - 1] != ':')
     & (breaks != 0)
-    & (hex_starts == 0)
+    & ((rows.pairs(log, name_start, '0', 'x') & rows.before_first(breaks)) == 0)
 
   if wording.has_name & (not is_plain) { return none }
   proof if wording.has_name {
-    prove every at in name_start..stop { log[at] > ' ' } by {
-      prove not has_bit(breaks, at - name_start)
-    }
-
-    prove every at in name_start..stop { log[at] != '0' or log[at + 1] != 'x' } by {
-      prove not has_bit(hex_starts, at - name_start)
-    }
-
     name_is_read(log, start, end, wording, name_end, stop)
   } else {
     words_are_read(log, start, end, wording)

@@ -105,7 +105,6 @@ pub fn Reassembler.add_block_after<P: Past>(
 
   var at = block.start
   while at < block.end {
-    invariant at >= block.start and @is_settled_in(past)
     invariant @trace_count() + first_lines(traced_lines(log, at, block.end))
       == (old self).trace_count() + traces_begun(block)
 
@@ -211,7 +210,6 @@ inline fn source_of(block: Block, batch: Batch, entry: Size) -> Source {
   proved require entry < batch.count, batch.is_from(block.bytes)
   claim result.name() == log_line.source_of(line_at(block.bytes, batch.starts[entry]))
 
-  prove batch.agrees_with_line(block.bytes, entry)
   Source { padded: block.bytes[batch.source_starts[entry]..], size: batch.source_sizes[entry] }
 }
 
@@ -336,7 +334,6 @@ pub fn Reassembler.append<E>(
 
   open = next.pool.lent()
   for at, theirs in open {
-    invariant @pool.lent_count == old @pool.lent_count + at and @pool.capacity == old @pool.capacity
     invariant @traces.size == @pool.slot_count() and every id, trace in @traces {
       if @pool.is_lent(id) { trace.is_open_for(@pool.name(id)) }
     }
@@ -351,7 +348,6 @@ pub fn Reassembler.append<E>(
 
     invariant every left in at..open.size { not @pool.has(later.pool.name(open[left])) }
 
-    prove every left in at + 1..open.size { later.pool.name(open[left]) != later.pool.name(theirs) }
     _ = @adopt(next, theirs)
   }
 

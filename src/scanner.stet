@@ -68,10 +68,6 @@ pub fn Batch.fill(edit self, block: Block, start: Size) -> Size {
 
   end = @find_entries(block, start)
   @read_texts(block.bytes)
-  prove every entry in 0..@count { @agrees_with_line(log, entry) } by {
-    entry_agrees(self, log, entry)
-  }
-
   end
 }
 
@@ -88,7 +84,8 @@ fn Batch.find_entries(edit self, block: Block, start: Size) -> Size {
   var at = start
   while at < block.end and @count + lines.max_count <= lane_count {
     invariant start + @line_count <= at <= block.end and @count <= @line_count
-    invariant @untagged <= 128 * @line_count and @are_located(log, @count)
+
+    // What has been found and what's left make up the whole.
     invariant @traced(log, @count) + traced_lines(log, at, block.end)
       == traced_lines(log, start, block.end)
     decreases block.end - at
@@ -115,8 +112,6 @@ simd fn Batch.add_entries(edit self, log: [u8], end: Size) {
 
   for first in 0..@lines.count by lines.group_size {
     invariant @are_located(log, @count) and @count <= old @count + min(first, @lines.count)
-    invariant @traced(log, @count) + @lines.traced_from(log, first, end)
-      == old (@traced(log, @count) + @lines.traced_from(log, 0, end))
     invariant @untagged <= old @untagged + 2 * first
 
     kinds = @lines.kinds(log, first)
@@ -296,7 +291,6 @@ inline fn Batch.read_group(edit self, log: [u8], first: Size) -> u64 {
     decreases long_calls
 
     k = rows.take_first(edit long_calls)
-    prove @is_first_read(log, first + k)
     unread = with_bit(unread, k, not @read_long_call(log, first + k))
   }
 
@@ -305,7 +299,6 @@ inline fn Batch.read_group(edit self, log: [u8], first: Size) -> u64 {
     decreases others
 
     k = rows.take_first(edit others)
-    prove @is_first_read(log, first + k)
     unread = with_bit(unread, k, not @read_heading(log, first + k))
   }
 
@@ -332,7 +325,6 @@ inline fn Batch.read_long_call(edit self, log: [u8], entry: Size) -> Bool {
   (start, size) =
     @calls.read_long(log, entry, @text_starts[entry], @text_end(entry)) else return false
   @names.set(log, entry, log[start..], start, size)
-  prove log[start..][..size] == log[start..start + size]
   true
 }
 
@@ -379,11 +371,9 @@ fn Batch.read_plainly(edit self, log: [u8], first: Size, chosen: u64) {
     decreases rest
 
     entry = first + rows.take_first(edit rest)
-    prove @has_text(log, entry)
     token = styles.tokenize(log[@text_starts[entry]..@text_end(entry)])
     @forms[entry] = token?.form
     if token is some(found) { @names.set_hash(entry, fingerprint.hash_name(found.name)) }
-    prove @is_read(log, entry)
   }
 }
 

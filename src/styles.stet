@@ -100,14 +100,9 @@ pub fn tokenize(text: [u8]) -> Token? {
   proof forms_exclude_each_other(text)
   prove every form: Form {
     if has_form(text, form) { text.size > 0 and forms_by_first_byte[text[0]].has(form) }
-  } by {
-    first_bytes(text, form)
-    listed_by_first_byte(form, text[0])
   }
 
-  for index, form in forms_by_first_byte[try text.first()] {
-    invariant every earlier in forms_by_first_byte[text[0]][..index] { not has_form(text, earlier) }
-
+  for form in forms_by_first_byte[try text.first()] {
     rest = match_pattern(form.pattern, text) else continue
     name_end = form.name_end else return Token { form, name: rest[..0] }
     name = match name_end {
@@ -133,6 +128,7 @@ fn match_pattern(pattern: [u8], text: [u8]) -> [u8]? {
 
   var at: Size = 0
   for index, symbol in pattern {
+    // The rest of the pattern ends where the whole does.
     invariant at <= text.size
       and pattern_end(pattern[index..], text, at) == pattern_end(pattern, text, 0)
 

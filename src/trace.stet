@@ -90,7 +90,6 @@ pub fn Trace.reset(edit self, first: Step, time: Place) {
   proved require first.form.role == :begin, time.is_in([first.text.raw])
   claim @lines() == [first.text.raw] and @style == first.form.style and @first_line == first.line
 
-  proof meaning.line_is_folded([], first.text.raw, first.form, first.name_hash)
   @style = first.form.style
   @call_form = call_forms[Int(@style)]
   @first_line = first.line
@@ -103,7 +102,6 @@ pub fn Trace.add(edit self, step: Step) {
   claim @lines() == (old self).lines() + [step.text.raw]
 
   if step.form.role == :call { return @add_call(step) }
-  proof meaning.line_is_folded(@lines(), step.text.raw, step.form, step.name_hash)
   @fingerprint.add_heading(step.form, step.name_hash)
   if step.form.role == :end {
     @excerpt.add_closing_line(step.text)

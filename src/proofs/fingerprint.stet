@@ -11,13 +11,9 @@ pub proof fn one_word_matters(before: [u64], first: u64, second: u64, after: [u6
     one_word_matters(before, first, second, rest)
     hash_takes_word(before + [first] + rest, last)
     hash_takes_word(before + [second] + rest, last)
-    prove before + [first] + after == before + [first] + rest + [last]
-    prove before + [second] + after == before + [second] + rest + [last]
   } else {
-    hash_takes_word(before, first)
     hash_takes_word(before, second)
     absorb_is_undone(hash_words(before), first, second)
-    absorb_is_undone(hash_words(before), second, second)
   }
 }
 
@@ -37,7 +33,6 @@ proof fn absorb_is_undone(hash: u64, word: u64, undone: u64) {
   second = once ^ (once >> 27)
   twice = second *% 0x94d0_49bb_1331_11eb
   mixed = twice ^ (twice >> 31)
-  prove absorb(hash, word) == mixed
   prove mixed ^ (mixed >> 31) ^ (mixed >> 62) == twice by bits
   inverse_undoes_product(second, 0x94d0_49bb_1331_11eb, 0x3196_42b2_d24d_8ec3)
   prove second ^ (second >> 27) ^ (second >> 54) == once by bits
@@ -61,10 +56,4 @@ proof fn address_ends_piece(name: [u8], start: Int, at: Int, hash: u64) {
     name[name.skip(at + 2, styles.hex_digits)..],
     addresses.with_piece(hash, addresses.without_sign(name[start..at])),
   )
-
-  rest = name[start..]
-  prove every k in 0..=at - start { is_address(rest, k) == is_address(name, start + k) }
-  prove is_address(rest, at - start)
-  prove next_address(rest, 0) == at - start
-  prove start + rest.skip(at - start + 2, styles.hex_digits) == name.skip(at + 2, styles.hex_digits)
 }

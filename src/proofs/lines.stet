@@ -89,26 +89,18 @@ proof fn looks_are_right(lines: Lines, log: [u8], line: Int) {
   meaning.line_is_found(log, start, lines.starts[line + 1])
   prove every k in 0..raw.size { raw[k] == log[start + k] }
   prove not log_line.is_time_char(log[start + raw.size])
-  prove open <= raw.size
   prove if open < rows.size { log_line.source_open(raw) == open } by {
     prove if open < raw.size { raw[open] == log[start + open] }
-    prove if log_line.source_open(raw) < open {
-      log_line.is_time_char(log[start + log_line.source_open(raw)])
-    }
   }
 
   if lines.looks_tagged(line) {
-    prove close < raw.size and raw[close] == ']'
-    prove log_line.source_close(raw) == close
     word = lines.at_closes[line]
     prove (word >> 8) & 0xff == log[start + close + 1]
-    prove (word >> 16) & 0xff == log[start + close + 2]
     prove word >> 24 == log[start + close + 3]
     prove lines.has_source(log, line)
     if meaning.form_in(raw) is some(form) {
       text = log_line.text_of(raw)
       styles.first_bytes(text, form)
-      prove u8.wrap(text_front(word)) == text[0] and u8.wrap(text_front(word) >> 8) == text[1]
     }
   }
 }
@@ -119,10 +111,7 @@ pub proof fn passes_over(lines: Lines, log: [u8], first: Int, last: Int, end: In
   decreases last - first
   claim lines.traced_from(log, first, end) == lines.traced_from(log, last, end)
 
-  if first < min(last, lines.count) {
-    takes_line(lines, log, first, end)
-    passes_over(lines, log, first + 1, last, end)
-  }
+  if first < min(last, lines.count) { passes_over(lines, log, first + 1, last, end) }
 }
 
 pub proof fn takes_line(lines: Lines, log: [u8], line: Int, end: Int) {
@@ -132,7 +121,4 @@ pub proof fn takes_line(lines: Lines, log: [u8], line: Int, end: Int) {
   claim lines.traced_from(log, line, end)
     == (if is_traced(raw) { [raw] } else { [] }) + lines.traced_from(log, line + 1, end)
   claim lines.starts[line + 1] <= end
-
-  starts_rise(lines.starts, lines.count, log)
-  meaning.line_is_found(log, lines.starts[line], lines.starts[line + 1])
 }

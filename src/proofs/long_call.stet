@@ -16,13 +16,6 @@ proof fn address_is_measured(log: [u8], stop: Int, digits: u64) {
   spec size = first_set_bit(~(digits | 2))
   claim (size > 0) == (log[stop] == '0')
   claim size == 2 or is_address_or_empty(log, stop, stop + size)
-
-  gaps = ~(digits | 2)
-  prove every k in 0..64 { has_bit(gaps, k) == (k != 1 and not has_bit(digits, k)) }
-  prove has_bit(gaps, 0) == (log[stop] != '0') and not has_bit(gaps, 1)
-  prove every at in stop + 2..stop + first_set_bit(gaps) { styles.hex_digits.has(log[at]) } by {
-    prove not has_bit(gaps, at - stop)
-  }
 }
 
 // `log[start..end]` has no LF and no `0x`, and each ` (` in it has more `<` than `>` before it.
@@ -51,13 +44,6 @@ proof fn passes_to_stop(log: [u8], start: Int, at: Int, stops: u64, from: Int, l
   require 0 <= from <= 64, shows_stops(log, at, stops), is_passed(log, start, at + from)
   require every k in 0..64 { has_bit(left, k) == (has_bit(stops, k) and k >= from) }
   claim is_passed(log, start, at + first_set_bit(left))
-
-  prove every p in at + from..at + first_set_bit(left) {
-    not is_location(log, p) and not is_0x(log, p) and log.get(p) != '\n'
-  } by {
-    prove not has_bit(left, p - at)
-    prove not has_bit(stops, p - at)
-  }
 }
 
 spec fn bits_before(place: Int) -> u64 {
@@ -67,16 +53,12 @@ spec fn bits_before(place: Int) -> u64 {
 proof fn picks_one_bit(mask: u64, k: Int) {
   require 0 <= k < 64
   claim ((mask & (bits_before(k) + 1)) != 0) == has_bit(mask, k)
-
-  prove bits_before(k) + 1 == u64(1) << k
 }
 
 proof fn counts_one_more(mask: u64, k: Int) {
   require 0 <= k < 64
   claim (mask & bits_before(k + 1)).count_ones()
     == (mask & bits_before(k)).count_ones() + Int(has_bit(mask, k))
-
-  cases k == 63
 }
 
 proof fn brackets_are_counted(log: [u8], start: Int, at: Int, opens: u64, closes: u64, k: Int) {
@@ -91,7 +73,6 @@ proof fn brackets_are_counted(log: [u8], start: Int, at: Int, opens: u64, closes
     brackets_are_counted(log, start, at, opens, closes, k - 1)
     counts_one_more(opens, k - 1)
     counts_one_more(closes, k - 1)
-    unfold bracket_depth(log, start, at + k)
   }
 }
 
@@ -104,6 +85,5 @@ proof fn passed_are_in_pairs(log: [u8], start: Int, found: Int, end: Int) {
     }
   } by {
     prove bracket_depth(log, start, min(found, end)) <= 0
-    call_name.fall_closes_pair(log, start, at, min(found, end), end)
   }
 }

@@ -62,9 +62,6 @@ proof fn lane_has_hash(lane: Lane, log: [u8], striped: u64) {
 
   words_agree(lane, log, striped)
   bytes_agree(lane, log, striped)
-  prove begin(striped, u64(lane.size))
-    == (if name.size < stripe_size { u64(0) +% prime5 } else { hash_stripes(name, 0) })
-      +% u64(name.size)
 }
 
 proof fn words_agree(lane: Lane, log: [u8], striped: u64) {
@@ -74,12 +71,9 @@ proof fn words_agree(lane: Lane, log: [u8], striped: u64) {
   claim lane.after_words(striped, 3) == xxh64.add_last_words(begin(striped, u64(lane.size)), name)
 
   (at, size) = (lane.size & ~31, lane.size & 24)
-  prove at + size <= lane.size and (u64(lane.size) & 24) == size and size % 8 == 0
   prove if size > 0 { lane.words[0] == name.load_le64(at) }
   prove if size > 8 { lane.words[1] == name.load_le64(at + 8) }
   prove if size > 16 { lane.words[2] == name.load_le64(at + 16) }
-  unfold lane.after_words(striped, 3) 4
-  cases size > 0, size > 8, size > 16
 }
 
 proof fn bytes_agree(lane: Lane, log: [u8], striped: u64) {
@@ -89,14 +83,11 @@ proof fn bytes_agree(lane: Lane, log: [u8], striped: u64) {
   claim lane.after_bytes(striped, 3) == xxh64.add_last_bytes(lane.after_words(striped, 3), name)
 
   (at, size, half) = (lane.size & ~3, lane.size & 3, lane.size & 4)
-  prove (lane.size & ~31) + (lane.size & 24) == lane.size & ~7
   prove (lane.size & ~7) + half == at and at + size == lane.size
-  prove (u64(lane.size) & 4) == half and (u64(lane.size) & 3) == size
   prove if half != 0 { lane.rest & 0xffff_ffff == name.load_le32(lane.size & ~7) }
   bytes = last_bytes(u64(lane.size), lane.rest)
   prove if size > 0 { (bytes >> 0) & 0xff == name[at] }
   prove if size > 1 { (bytes >> 8) & 0xff == name[at + 1] }
   prove if size > 2 { (bytes >> 16) & 0xff == name[at + 2] }
   unfold lane.after_bytes(striped, 3) 4
-  cases half != 0, size > 0, size > 1, size > 2
 }

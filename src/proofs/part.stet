@@ -17,13 +17,11 @@ proof fn open_traces_fit(part: Part, was: Pool, now: Pool) {
     if has_begun { not now.has(part.backlog.sources.name(id)) }
   }
 
-  prove now.is_apart_from(part.reassembler.pool)
   pool.lent_names_are_distinct(was)
   pool.lent_names_are_distinct(now)
   pool.lent_names_are_distinct(part.reassembler.pool)
   open = now.lent_names() + part.reassembler.pool.lent_names()
   room = was.lent_names() + part.newcomers(was, part.backlog.has_begun.size)
-  prove every name in now.lent_names() { was.has(name) and not part.reassembler.pool.has(name) }
   prove every name in part.reassembler.pool.lent_names() { part.backlog.knows(name) }
   prove every name in part.reassembler.pool.lent_names() { room.has(name) }
   pigeonhole(open, name => name, room)

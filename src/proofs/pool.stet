@@ -80,24 +80,12 @@ proof fn buckets_are_kept(before: [Slot], after: [Slot], buckets: [SlotId?]) {
   }
 
   claim has_buckets(after, buckets)
-
-  prove every bucket, first in buckets { is_list(after, buckets.size + bucket, first) } by {
-    list_is_kept(before, after, buckets.size + bucket, first)
-  }
 }
 
 proof fn head_is_removed(before: [Slot], after: [Slot], list: Int, id: SlotId) {
   require is_list(before, list, id), after.size == before.size
   require after == before.with_item_at(id, after[id]), after[id].link.list != list
   claim is_list(after, list, before[id].next)
-}
-
-proof fn uses_are_kept(before: [Slot], after: [Slot]) {
-  require are_same_loans(after, before)
-  decreases after.size
-  claim after.count(slot => slot.last_used > 0) == before.count(slot => slot.last_used > 0)
-
-  if after.size > 0 { uses_are_kept(before[1..], after[1..]) }
 }
 
 spec fn names_in(slots: [Slot]) -> [List<u8>] {
@@ -133,7 +121,6 @@ proof fn first_names_are_distinct(pool: Pool, count: Int) {
 
   if count > 0 {
     first_names_are_distinct(pool, count - 1)
-    prove pool.slots[..count][..count - 1] == pool.slots[..count - 1]
     prove if pool.is_lent(count - 1) {
       not names_in(pool.slots[..count - 1]).has(pool.name(count - 1))
     }

@@ -79,8 +79,6 @@ proof fn cursor_passes_run(cursor: u64, mask: u64, log: [u8], start: Int, set: A
     prove every at in first..last { set.has(log[at]) } by {
       cursor_passes_no_gap(first - start, mask, at - start)
     }
-
-    prove not set.has(log[last])
   }
 }
 
@@ -88,7 +86,6 @@ proof fn name_start_is_found(log: [u8], start: Int, first_byte: u64, blanks: u64
   require has_room(log, start), shows_start(log, start, first_byte, blanks, digits)
   claim is_start(log, start, find_name_start(first_byte, blanks, digits))
 
-  unfold shows_start(log, start, first_byte, blanks, digits)
   if first_byte == '#' {
     cursor_passes_run(2, digits, log, start, styles.hex_digits)
     cursor_passes_run(after_run(2, digits), blanks, log, start, styles.blanks)
@@ -136,11 +133,6 @@ proof fn numbered_call_matches(log: [u8], start: Int, mark: Int, name: Int) {
   require mark + 2 < log.skip(mark + 2, styles.hex_digits) < name
   require log.skip(log.skip(mark + 2, styles.hex_digits), styles.blanks) == name
   claim is_call_up_to(log, start, basalt, name)
-
-  prove log[mark] == '0' and log[mark + 1] == 'x'
-  prove styles.pattern_end("#%_0x%_", log, start) == name by {
-    unfold styles.pattern_end("#%_0x%_", log, start) 8
-  }
 }
 
 proof fn indented_call_matches(log: [u8], start: Int, kind: Kind, mark: Int, name: Int) {
@@ -151,18 +143,6 @@ proof fn indented_call_matches(log: [u8], start: Int, kind: Kind, mark: Int, nam
   require is_mark(log.load_le16(mark), kind)
 
   claim is_call_up_to(log, start, kind, name)
-
-  if kind == quill {
-    prove log[mark] == '>'
-    prove styles.pattern_end("_>_", log, start) == name by {
-      unfold styles.pattern_end("_>_", log, start) 4
-    }
-  } else {
-    prove log[mark] == 'a' and log[mark + 1] == 't'
-    prove styles.pattern_end("_at_", log, start) == name by {
-      unfold styles.pattern_end("_at_", log, start) 5
-    }
-  }
 }
 
 // Where a name of one word ends
@@ -221,18 +201,10 @@ proof fn name_end_is_found(log: [u8], name: Int, breaks: u64, addresses: u64, di
     if k < first { not has_bit(breaks, k) and not has_bit(addresses, k) }
   } by bits
 
-  prove every at in name..name + first { not is_break(log[at]) } by {
-    prove not has_bit(breaks, at - name)
-  }
-
-  prove every at in name..name + first { log[at] != '0' or log[at + 1] != 'x' } by {
-    prove not has_bit(addresses, at - name)
-  }
+  prove every at in name..name + first { log[at] != '0' or log[at + 1] != 'x' }
 
   cursor_moves(stop)
   cursor_passes_run(stop <<% 2, digits, log, name, styles.hex_digits)
-  unfold is_end(log, name, find_name_end(breaks, addresses, digits))
-  cases has_bit(addresses, first)
 }
 
 // What the checks of a name's end show
@@ -281,9 +253,6 @@ proof fn lane_is_right(reader: CallReader, log: [u8], lane: Int, start: Int, end
     stop = hashed_end + Int(name_end != hashed_end)
     call_is_in_line(log, start, end, kind, name)
     unfold is_end(log, name, (reader.hashed_sizes[lane], reader.name_sizes[lane]))
-    prove every at in name..stop { log[at] > ' ' and log[at] != ',' and log[at] != '<' }
-    prove stop <= end by { prove log[end] <= ' ' }
-    prove goes_on(log, name, stop, end, kind)
     name_is_read(log, start, end, kind, name, stop, name_end)
   }
 }
@@ -293,7 +262,6 @@ proof fn call_is_in_line(log: [u8], start: Int, end: Int, kind: Kind, name: Int)
   claim start < name <= end and styles.form_of(log[start..end]) == call_form(kind)
   claim styles.pattern_end(call_form(kind).pattern, log[start..end], 0) == name - start
 
-  unfold is_call_up_to(log, start, kind, name)
   styles.form_is_found(log, start, end, call_form(kind), name)
 }
 
@@ -342,18 +310,8 @@ proof fn name_is_read(
 
   call_is_in_line(log, start, end, kind, name)
   edges_are_read(log, hashed_end, name_end, kind)
-  prove every at in hashed_end..name_end {
-    log[at] > ' ' and log[at] != ':' and log[at] != ',' and log[at] != '<'
-  }
-
-  prove name_end <= end by { prove log[end] <= ' ' }
-  prove log[name_end - 1] > ' ' and log[name_end - 1] != ':'
-  prove if log[name_end] == '\n' or (log[name_end] == '\r' and log[name_end + 1] == '\n') {
-    name_end == end
-  }
 
   (rest, whole) = (log[name..end], log[name..name_end])
-  prove log[start..end][name - start..] == rest and rest[..name_end - name] == whole
   if kind == quill {
     line_number_is_first(log, name, name_end, end)
   } else {
@@ -361,15 +319,11 @@ proof fn name_is_read(
   }
 
   prove not styles.name_padding.has(whole[whole.size - 1])
-  prove whole.skip_back(styles.name_padding) == whole.size
-  prove styles.name_of(log[start..end], call_form(kind)) == whole by { cases kind }
 
-  prove has_no_0x(whole, 0, stop - name)
   if stop == name_end {
     address_rules.plain_name_is_one_piece(whole)
   } else {
     address_rules.last_address_is_ignored(whole, hashed_end - name)
-    prove whole[..hashed_end - name] == log[name..hashed_end]
   }
 }
 
@@ -394,18 +348,6 @@ proof fn edges_are_read(log: [u8], hashed_end: Int, name_end: Int, kind: Kind) {
     } else {
       is_location(log, name_end) and not appears_at(log, " (anonym", name_end)
     }
-
-  (edge, ending) = (u64(log.load_le16(hashed_end - 1)), log.load_le64(name_end))
-  prove edge & 0xff == log[hashed_end - 1] and edge >> 8 == log[hashed_end]
-  loaded_word_has_bytes(log, name_end)
-  prove if (ending & 0xff) == '\n' { log[name_end] == '\n' }
-  prove if (ending & 0xffff) == word("\r\n") { log[name_end] == '\r' and log[name_end + 1] == '\n' }
-  prove if (ending & 0xffff) == word(" (") { is_location(log, name_end) }
-  prove if (ending & 0xff_ffff_ffff_ffff) == word(", line ") {
-    appears_at(log, ", line ", name_end)
-  }
-
-  prove if appears_at(log, " (anonym", name_end) { ending == word(" (anonym") }
 }
 
 proof fn line_number_is_first(log: [u8], name: Int, name_end: Int, end: Int) {
@@ -413,22 +355,6 @@ proof fn line_number_is_first(log: [u8], name: Int, name_end: Int, end: Int) {
   require every at in name..name_end { not is_likely_line_number(log, at) }
   require name_end == end or appears_at(log, ", line ", name_end)
   claim (log[name..end].find_bytes(", line ") else end - name) == name_end - name
-
-  rest = log[name..end]
-  prove every at in 0..name_end - name { not appears_at(rest, ", line ", at) } by {
-    prove not is_likely_line_number(log, name + at)
-    prove if appears_at(rest, ", line ", at) {
-      rest[at] == ',' and rest[at + 1] == ' ' and rest[at + 2] == 'l' and rest[at + 3] == 'i'
-    }
-  }
-
-  prove name_end == end or name_end + 7 <= end by {
-    prove if name_end < end < name_end + 7 {
-      log[name_end + (end - name_end)] == ", line ".bytes[end - name_end]
-    }
-  }
-
-  prove name_end == end or appears_at(rest, ", line ", name_end - name)
 }
 
 proof fn location_is_first(log: [u8], name: Int, name_end: Int, end: Int) {
@@ -446,16 +372,4 @@ proof fn location_is_first(log: [u8], name: Int, name_end: Int, end: Int) {
     or (is_location(log, name_end) and not appears_at(log, " (anonym", name_end))
 
   claim call_name.first_end(rest, 0) == name_end - name
-
-  text = log[name..end]
-  prove every at in 0..name_end - name { not call_name.can_end_name(text, at) } by {
-    prove if call_name.may_begin_location(text, at) { is_location(log, name + at) }
-  }
-
-  if name_end < end {
-    call_name.pair_has_both_brackets(text, name_end - name)
-    prove text[name_end - name..].starts_with(" (")
-    prove call_name.may_begin_location(text, name_end - name)
-    prove call_name.can_end_name(text, name_end - name)
-  }
 }

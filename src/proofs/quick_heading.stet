@@ -17,8 +17,6 @@ spec fn Wording.is_right(self) -> Bool {
 proof fn wording_is_right(index: Int) {
   require 0 <= index < wordings.size
   claim wordings[index].is_right()
-
-  cases index
 }
 
 spec fn Wording.is_at(self, log: [u8], start: Int) -> Bool {
@@ -31,8 +29,6 @@ proof fn words_are_read(log: [u8], start: Int, end: Int, wording: Wording) {
 
   styles.words_match(wording.form.pattern, wording.size, log, start)
   styles.form_is_found(log, start, end, wording.form, start + wording.size)
-  prove styles.name_of(log[start..end], wording.form).size == 0
-  addresses.plain_name_is_one_piece(styles.name_of(log[start..end], wording.form))
 }
 
 // The word after the wording runs up to `stop`, and its name up to `name_end`.
@@ -51,16 +47,8 @@ proof fn name_is_read(log: [u8], start: Int, end: Int, wording: Wording, name_en
 
   pattern = wording.form.pattern.bytes
   styles.words_match(pattern, wording.size, log, start)
-  prove log.skip(name - 1, styles.blanks) == name
-  prove styles.pattern_end(pattern[wording.size..], log, name - 1) == name
   styles.form_is_found(log, start, end, wording.form, name)
-  rest = log[name..end]
-  prove stop <= end and log[start..end][name - start..] == rest
-  prove rest.find_or_end(' ') == stop - name by { prove stop == end or rest[stop - name] == ' ' }
   word = log[name..stop]
-  prove rest[..stop - name] == word
   prove not styles.name_padding.has(word[name_end - name - 1])
-  prove word.skip_back(styles.name_padding) == name_end - name
-  prove styles.name_of(log[start..end], wording.form) == log[name..name_end]
   addresses.plain_name_is_one_piece(log[name..name_end])
 }

@@ -87,11 +87,6 @@ proof fn entry_has_text(batch: Batch, log: [u8], entry: Int) {
 
   spec raw = line_at(log, batch.starts[entry])
   claim batch.has_text(log, entry) and batch.text(log, entry) == log_line.text_of(raw)
-
-  start = batch.starts[entry]
-  prove every at in start..start + raw.size { log[at] != '\n' } by {
-    prove log[at] == raw[at - start]
-  }
 }
 
 // Whether an entry will be read once the names are hashed, unless it `is_left` to the plain code.
@@ -118,13 +113,6 @@ spec fn Batch.reads_like(self, other: Batch, log: [u8], entry: Int) -> Bool {
 // Whether an entry has the form that its text has, and the hash of its name.
 spec fn Batch.is_read(self, log: [u8], entry: Int) -> Bool {
   @has_text(log, entry) and says(@text(log, entry), @forms[entry], @names.hashes[entry])
-}
-
-proof fn entry_agrees(batch: Batch, log: [u8], entry: Int) {
-  require batch.are_located(log, batch.count), batch.is_read(log, entry)
-  claim batch.agrees_with_line(log, entry)
-
-  entry_has_text(batch, log, entry)
 }
 
 // Since `before`, all of the group has been tried but for `long_calls` and `others`.
@@ -160,6 +148,4 @@ pub proof fn one_more_entry(batch: Batch, log: [u8], entry: Int) {
   spec raw = line_at(log, batch.starts[entry])
   claim batch.traced(log, entry + 1)
     == batch.traced(log, entry) + if is_traced(raw) { [raw] } else { [] }
-
-  prove batch.starts[..entry + 1] == batch.starts[..entry] + [batch.starts[entry]]
 }

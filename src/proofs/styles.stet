@@ -17,9 +17,7 @@ proof fn has_one_form(text: [u8], a: Form, b: Form) {
   require has_form(text, a), has_form(text, b)
   claim a == b
 
-  first_bytes(text, a)
   first_bytes(text, b)
-  cases a, b
 }
 
 // What the first two bytes of a text with this form can be.
@@ -34,16 +32,6 @@ pub spec fn may_start(form: Form, first: u8, second: u8) -> Bool {
 pub proof fn first_bytes(text: [u8], form: Form) {
   require has_form(text, form)
   claim text.size >= 2 and may_start(form, text[0], text[1])
-
-  cases form
-  unfold pattern_end(form.pattern, text, 0) 3
-}
-
-proof fn listed_by_first_byte(form: Form, first: u8) {
-  require any second: u8 { may_start(form, first, second) }
-  claim forms_by_first_byte[first].has(form)
-
-  cases form
 }
 
 // A pattern has no line ending, so one that's found in the log is found in the line's own text.
@@ -56,9 +44,7 @@ pub proof fn stays_in_line(pattern: [u8], log: [u8], start: Int, at: Int, end: I
   }
 
   if pattern.first() is some(symbol) {
-    text = log[start..end]
     set = if symbol == '_' { blanks } else { hex_digits }
-    skip_stays_in_line(log, start, at, end, set)
     next = if symbol is '_' | '%' {
       log.skip(at, set)
     } else if log[at] == symbol {
@@ -68,17 +54,7 @@ pub proof fn stays_in_line(pattern: [u8], log: [u8], start: Int, at: Int, end: I
     }
 
     stays_in_line(pattern[1..], log, start, next, end)
-    unfold pattern_end(pattern, log, at)
-    unfold pattern_end(pattern, text, at - start)
   }
-}
-
-proof fn skip_stays_in_line(log: [u8], start: Int, at: Int, end: Int, set: AsciiSet) {
-  require 0 <= start <= at <= end < log.size, not set.has(log[end])
-  decreases end - at
-  claim log.skip(at, set) == start + log[start..end].skip(at - start, set)
-
-  if set.has(log[at]) { skip_stays_in_line(log, start, at + 1, end, set) }
 }
 
 // The start of a pattern that has no `_` or `%` matches just itself.
@@ -91,10 +67,7 @@ pub proof fn words_match(pattern: [u8], size: Int, text: [u8], at: Int) {
   decreases size
   claim pattern_end(pattern, text, at) == pattern_end(pattern[size..], text, at + size)
 
-  if size > 0 {
-    words_match(pattern[1..], size - 1, text, at + 1)
-    prove pattern[1..][size - 1..] == pattern[size..]
-  }
+  if size > 0 { words_match(pattern[1..], size - 1, text, at + 1) }
 }
 
 // A form that's found at the start of a line's text is that text's form.
@@ -104,9 +77,6 @@ pub proof fn form_is_found(log: [u8], start: Int, end: Int, form: Form, found: I
   claim found <= end and form_of(log[start..end]) == form
   claim pattern_end(form.pattern, log[start..end], 0) == found - start
 
-  prove every symbol in form.pattern.bytes { symbol >= ' ' } by { cases form }
-
   stays_in_line(form.pattern, log, start, start, end)
   forms_exclude_each_other(log[start..end])
-  prove has_form(log[start..end], form)
 }

@@ -48,6 +48,15 @@ test "a batch can be filled by short lines" {
   expect_plain_readings(each("\n", "x\n", "[a] at f\n", "[a]\t> f\n").repeat(1000), "\n")
 }
 
+// Random logs are so busy that a batch is full after one round of splitting.
+test "lines keep their numbers among much ordinary output" {
+  gap = each("[a] hello\n", "no source\n").repeat(each(3, 70, 600))
+  expect_plain_readings(
+    "{gap}[a] !! Unhandled X\n{gap}[a]  at f\n".repeat(1 + 20_000 / gap.size),
+    "\n",
+  )
+}
+
 test "a source can end anywhere in a line" {
   for time in 0..70 {
     lines = List.filled_by(70, size => "{"1".repeat(time)}[{"s".repeat(size)}]  at f")

@@ -61,21 +61,29 @@ A part is up to 512 MB. It's read again, on one core, if the pool could have fil
 Memory grows only with the pool, the longest line, the number of distinct crashes and the number of cores, each of which has a pool of its own. `STET_CORES=1` keeps it to one. A million distinct crashes take about 700 MB, and so do a million open traces.
 
 ## How it's checked
-Proved:
-- A line is only ever added to a trace of the source that it's given with. That it's given with the right one, and that a reused slot keeps nothing of its last trace, are only tested.
-- A call that repeats the one just before it, any number of times, leaves a fingerprint as it was.
-- A trace is only counted as whole on a line that was recognized as a closing one. One that loses its slot to another source is first counted as cut short by the pool's limit. No group mixes whole and incomplete traces.
-- Counting a trace adds one to the group for its fingerprint, and changes no other count. Adding up the counts of a file's parts is only tested.
-- The plain search for the end of a cinder or basalt call's name follows the rule above on every line. Most calls are read by vector code instead, which is only tested against it.
-- No line can crash the plain code that finds its source and its form, or the code that builds a fingerprint. The vector code, which sees every line first, is checked at run time.
+The log is cut into blocks of whole lines. The proofs begin with a block's bytes, and src/meaning.stet says what its lines mean.
+
+Proved, for any bytes:
+- **Reading lines.** The vector code finds every line that has a trace's form, once and in order, with the source, the form and the name's hash that the plain code gives it. A cinder or basalt call's name ends where the rule above says, whichever code reads it. No block can crash this scanner or keep it going for ever.
+- **Sources.** All of a trace's lines are from one source, and no source has two slots. A trace's fingerprint is made of those lines and nothing else, and its example is only given those lines, so a reused slot shows nothing of its last trace.
+- **Addresses.** Changing the digits of an address in a name doesn't change the name's hash. A fingerprint takes only a line's form and that hash, so never its time or what follows the name.
+- **Recursion.** A call that repeats the one just before it leaves a fingerprint as it was. Any other call goes into its value, unless it completes a second turn of a cycle of up to eight calls, which leaves the value as it was before that turn. Nothing is dropped but a copy of the calls just before it. Two folded traces that differ in just one name's hash never collide.
+- **Whole and incomplete.** A trace is counted as whole exactly when one of its lines in the log is a closing line. A trace only loses its slot to another source when every slot is in use, and is first counted as cut short by the pool's limit. No group mixes whole and incomplete traces.
+- **Counting.** Each first line in a block makes one more trace, open or counted, and no other line changes their number. Counting a trace adds one to the group for its fingerprint, and changes no other count. The groups that go to the report add up to that number.
+- **A file's parts.** On any number of cores, each byte is in exactly one part. When a part is joined, the pool has room, the counts of lines and of each group add up, and each trace that's still open keeps its source, its lines and its place in the pool's order.
+- **The report** has no ASCII control code but LF.
+
+The proofs assume that the libraries are right, and that work on several cores has a plain loop's result. Apart from the scanner's, they're about runs that don't crash.
 
 Only tested, by examples, against a plain version and a plain model on random logs, and on logs of millions of lines:
-- Which source and form a line has, and that addresses, times and whatever follows a name are ignored.
-- That the vector code reads and hashes a line as the plain code does.
-- That the report is the same however the log is divided into parts, blocks or pieces.
+- That a file or a pipe is cut into blocks with no line lost or repeated, and that a file's parts begin where lines do.
+- That no call, cause or closing line is skipped on its way from the scanner to its trace, including those that a part puts aside.
+- That the report is the same for a file as for a pipe, however it's divided, on 1 to 4 and 16 cores, and whichever core finishes first.
+- The numbers of lines, and the summary's counts of them.
+- That different names get different hashes, and that the hash is XXH64.
+- Which trace a full pool cuts short.
 - That a line with millions of brackets is read quickly.
-- That cycles fold, and that different crashes stay apart.
-- Which trace a full pool cuts short, and that every trace is counted exactly once.
-- The report and its examples, that they hold no control codes, and that damaged logs don't crash the rest of the program.
+- The report's wording and order, which lines an example shows, and finding their bytes in the log again.
+- That the report has no control codes outside ASCII, and that damaged logs don't crash the rest of the program.
 
-The pool's links and the counters are checked at run time.
+A block's bounds, the counters and the indexes outside the scanner and the pool are checked at run time.

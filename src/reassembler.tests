@@ -74,3 +74,8 @@ test "a line in another style neither joins a trace nor closes it" {
   expect outline(findings) == ["a: 1 end_of_log"] and findings.lines.stray == 2
   expect findings.groups[0].fingerprint == find(["[a] !! Unhandled X"]).groups[0].fingerprint
 }
+
+test "ordinary output that begins like a closing line doesn't close a trace" {
+  findings = find(["[a] !! Unhandled X", "[a] !! End of tracer rounds", "[a]  at f"])
+  expect outline(findings) == ["a: 1 end_of_log"] and findings.lines.stray == 0
+}

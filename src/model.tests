@@ -8,6 +8,7 @@ type Dialect = cinder | basalt | quill
 type Meaning = begin | call | cause | end | chatter
 data Event { source: Text, dialect: Dialect, meaning: Meaning, name: Text }
 
+// Some chatter begins with the letters of a closing line.
 table template(dialect: Dialect, meaning: Meaning) -> Str {
   :cinder | :begin   => "!! Unhandled NAME: TAG"
   :cinder | :call    => "  at NAME (TAG)"
@@ -21,7 +22,9 @@ table template(dialect: Dialect, meaning: Meaning) -> Str {
   :quill  | :call    => "  > NAME, line TAG"
   :quill  | :cause   => "Script raised NAME: TAG"
   :quill  | :end     => "Script stopped by NAME: TAG"
-  _       | :chatter => "NAME joined TAG"
+  :cinder | :chatter => "!! End of traceNAME TAG"
+  :basalt | :chatter => "*** Core dumpedNAME TAG"
+  :quill  | :chatter => "NAME joined TAG"
 }
 
 fn Event.template(self) -> Str { template(@dialect, @meaning) }

@@ -73,7 +73,8 @@ pub inline fn read(log: [u8], start: Size, end: Size) -> Heading? {
     & (breaks != 0)
     & ((rows.pairs(log, name_start, '0', 'x') & rows.before_first(breaks)) == 0)
 
-  if wording.has_name & (not is_plain) { return none }
+  runs_on = styles.is_in_word(log[name_start - 1])
+  if runs_on | (wording.has_name & (not is_plain)) { return none }
   proof if wording.has_name {
     name_is_read(log, start, end, wording, name_end, stop)
   } else {

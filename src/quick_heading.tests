@@ -15,7 +15,8 @@ fn is_read(text: [u8]) -> Bool {
 
 test "the usual headings aren't left to the plain code" {
   for form in Form.all.filter(form => form.role != :call) {
-    expect is_read(form.pattern.replace("_", " ") + each("Fault", "std::bad_alloc: at 0x10"))
+    words = form.pattern.trim_suffix("_")
+    expect is_read("{words} {each("Fault", "std::bad_alloc: at 0x10")}")
   }
 }
 

@@ -48,10 +48,14 @@ pub fn call(edit rng: Rng, style: Int, name: Str) -> Text {
 }
 
 const headings: List<List<Text>> = [
-  ["!! Unhandled ", "!! Caused by ", "!! End of trace"],
-  ["*** Fatal signal ", "*** While handling ", "*** Core dumped"],
-  ["Script backtrace:", "Script raised ", "Script stopped by "],
+  ["!! Unhandled", "!! Caused by", "!! End of trace"],
+  ["*** Fatal signal", "*** While handling", "*** Core dumped"],
+  ["Script backtrace:", "Script raised", "Script stopped by"],
 ]
+
+fn heading(edit rng: Rng, style: Int, name: Str) -> Text {
+  "{headings[style][rng.below(3)]}{blanks(edit rng)}{usually(edit rng, ["Fault: x", name])}"
+}
 
 pub fn log(seed: u64, line_count: Size) -> List<u8> {
   var rng = random.new(seed), log = List<u8>()
@@ -68,7 +72,7 @@ pub fn log(seed: u64, line_count: Size) -> List<u8> {
     style = if rng.below(20) == 0 { rng.below(3) } else { source % 3 }
     name = names[rng.below(names.size)]
     text = match rng.below(5 + call_weight) {
-      0 | 1 | 2 => "{headings[style][rng.below(3)]}{usually(edit rng, ["Fault: x", name])}"
+      0 | 1 | 2 => heading(edit rng, style, name)
       3 | 4 => pick(edit rng, ["", " ", "#", "Spawned", "Script", "!!", "  attack", "hello [x] y"])
       else => call(edit rng, style, name)
     }

@@ -22,9 +22,9 @@ pub type NameEnd =
   | line_number  // `, line `
   | location     // a ` (` that isn't part of the name
 
-// A line has a form if it starts with the form's pattern. There `_` stands for one or more spaces
-// or tabs, and `%` for one or more hex digits. The name of the call or the error comes next, and
-// runs up to `name_end` or the end of the line. A form with no `name_end` has no name.
+// A line has a form if it starts with the form's pattern, in whole words. There `_` stands for one
+// or more spaces or tabs, and `%` for one or more hex digits. The name of the call or the error
+// comes next, and runs up to `name_end` or the end of the line. A form with no `name_end` has none.
 pub table Form | style: Style | role: Role | pattern: Str          | name_end: NameEnd? {
   cinder_begin | :cinder      | :begin     | "!! Unhandled_"       | :space
   cinder_call  | :cinder      | :call      | "_at_"                | :location
@@ -109,6 +109,7 @@ pub fn tokenize(text: [u8]) -> Token? {
 
   for form in forms_by_first_byte[try text.first()] {
     rest = match_pattern(form.pattern, text) else continue
+    if are_joined(text.get(text.size - rest.size - 1), rest.first()) { continue }
     name_end = form.name_end else return Token { form, name: rest[..0] }
     name = match name_end {
       :space => rest.cut(' ').0
@@ -121,6 +122,13 @@ pub fn tokenize(text: [u8]) -> Token? {
 
   none
 }
+
+// Whether these two bytes are in one word, as the `e` and the `r` of `!! End of tracer` are.
+fn are_joined(last: u8?, next: u8?) -> Bool {
+  is_in_word(last else ' ') and is_in_word(next else ' ')
+}
+
+pub inline fn is_in_word(byte: u8) -> Bool { byte.is_letter() | byte.is_digit() }
 
 // Returns what follows the pattern, if the text starts with it.
 fn match_pattern(pattern: [u8], text: [u8]) -> [u8]? {
@@ -156,6 +164,7 @@ pub spec fn pattern_end(pattern: [u8], text: [u8], at: Int) -> Int? {
   require 0 <= at <= text.size
   decreases pattern.size
   claim if result is some(end) { at + pattern.size <= end <= text.size }
+  claim if result is some(end) and pattern.last() == '_' { blanks.has(text[end - 1]) }
 
   symbol = pattern.first() else return at
   next = match symbol {
@@ -168,7 +177,8 @@ pub spec fn pattern_end(pattern: [u8], text: [u8], at: Int) -> Int? {
 }
 
 pub spec fn has_form(text: [u8], form: Form) -> Bool {
-  pattern_end(form.pattern, text, 0) is not none
+  pattern_end(form.pattern, text, 0) is some(end)
+    and not are_joined(text.get(end - 1), text.get(end))
 }
 
 // This is none for ordinary output.

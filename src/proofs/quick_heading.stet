@@ -25,6 +25,7 @@ spec fn Wording.is_at(self, log: [u8], start: Int) -> Bool {
 
 proof fn words_are_read(log: [u8], start: Int, end: Int, wording: Wording) {
   require meaning.is_text(log, start, end), wording.is_at(log, start), not wording.has_name
+  require not styles.is_in_word(log[start + wording.size])
   claim meaning.says(log[start..end], wording.form, 0)
 
   styles.words_match(wording.form.pattern, wording.size, log, start)

@@ -74,6 +74,7 @@ pub proof fn words_match(pattern: [u8], size: Int, text: [u8], at: Int) {
 pub proof fn form_is_found(log: [u8], start: Int, end: Int, form: Form, found: Int) {
   require 0 <= start <= end < log.size, log[end] is '\r' | '\n'
   require pattern_end(form.pattern, log, start) == found
+  require form.name_end is not none or not is_in_word(log[found])
   claim found <= end and form_of(log[start..end]) == form
   claim pattern_end(form.pattern, log[start..end], 0) == found - start
 

@@ -79,3 +79,13 @@ test "ordinary output that begins like a closing line doesn't close a trace" {
   findings = find(["[a] !! Unhandled X", "[a] !! End of tracer rounds", "[a]  at f"])
   expect outline(findings) == ["a: 1 end_of_log"] and findings.lines.stray == 0
 }
+
+test "a time after a kind of error and a tab doesn't split a group" {
+  findings = find([
+    "[a] !! Unhandled Timeout:\t08:12:01",
+    "[a] !! End of trace",
+    "[b] !! Unhandled Timeout:\t09:30:44",
+    "[b] !! End of trace",
+  ])
+  expect outline(findings) == ["a: 2 whole"]
+}

@@ -27,12 +27,17 @@ table template(dialect: Dialect, meaning: Meaning) -> Str {
   :quill  | :chatter => "NAME joined TAG"
 }
 
+const gaps: List<Text> = [" ", "\t", " \t", "\t "]
+
 fn Event.template(self) -> Str { template(@dialect, @meaning) }
 
-// Each line gets a time and an address of its own, and a tag that says whose it is.
+// Each line gets a time and an address of its own, and a tag that says whose it is. The tag of a
+// line that isn't a call comes after any blanks.
 fn Event.line(self, number: Int) -> Text {
   name = "{@name}@0x{number.hex(1)}"
-  "10:{number} [{@source}] {@template().replace("NAME", name).replace("TAG", "<{@source}>")}"
+  gap: Str = if @meaning == :call { " " } else { gaps[number % gaps.size] }
+  text = @template().replace("NAME", name).replace(" TAG", "{gap}TAG").replace("TAG", "<{@source}>")
+  "10:{number} [{@source}] {text}"
 }
 
 // A log's calls all have one of these shapes, so they differ only where the `#` is.

@@ -97,6 +97,11 @@ pub fn tokenize(text: [u8]) -> Token? {
   claim result?.form == form_of(text)
   claim if result is some(token) { token.name == name_of(text, token.form) }
 
+  // A kind of error takes in none of the message that follows it, whichever blanks divide them.
+  claim if result is some(token) and token.form.role != :call {
+    every byte in token.name { byte != ' ' and byte != '\t' }
+  }
+
   // Ordinary output isn't taken for a trace's line because of the first letters of a longer word.
   claim if result is some(token) and pattern_end(token.form.pattern, text, 0) is some(end) {
     not (text[end - 1].is_letter() and text.get(end) is some('a'..='z' | 'A'..='Z' | '0'..='9'))

@@ -22,7 +22,7 @@ const openings: [u64; 16] = first_words()
 fn wording_of(form: Form) -> Wording? {
   words = match form.name_end {
     none => form.pattern
-    some(:space) => try form.pattern.strip_suffix("_")
+    some(:blank) => try form.pattern.strip_suffix("_")
     some(:line_number | :location) => return none
   }
 

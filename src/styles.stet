@@ -18,7 +18,7 @@ pub type Role =
 
 // What ends the name of a call or an error, if the line doesn't end first.
 pub type NameEnd =
-  | space
+  | blank        // a space or a tab
   | line_number  // `, line `
   | location     // a ` (` that isn't part of the name
 
@@ -26,18 +26,18 @@ pub type NameEnd =
 // or more spaces or tabs, and `%` for one or more hex digits. The name of the call or the error
 // comes next, and runs up to `name_end` or the end of the line. A form with no `name_end` has none.
 pub table Form | style: Style | role: Role | pattern: Str          | name_end: NameEnd? {
-  cinder_begin | :cinder      | :begin     | "!! Unhandled_"       | :space
+  cinder_begin | :cinder      | :begin     | "!! Unhandled_"       | :blank
   cinder_call  | :cinder      | :call      | "_at_"                | :location
-  cinder_cause | :cinder      | :cause     | "!! Caused by_"       | :space
+  cinder_cause | :cinder      | :cause     | "!! Caused by_"       | :blank
   cinder_end   | :cinder      | :end       | "!! End of trace"     | none
-  basalt_begin | :basalt      | :begin     | "*** Fatal signal_"   | :space
+  basalt_begin | :basalt      | :begin     | "*** Fatal signal_"   | :blank
   basalt_call  | :basalt      | :call      | "#%_0x%_"             | :location
-  basalt_cause | :basalt      | :cause     | "*** While handling_" | :space
+  basalt_cause | :basalt      | :cause     | "*** While handling_" | :blank
   basalt_end   | :basalt      | :end       | "*** Core dumped"     | none
   quill_begin  | :quill       | :begin     | "Script backtrace:"   | none
   quill_call   | :quill       | :call      | "_>_"                 | :line_number
-  quill_cause  | :quill       | :cause     | "Script raised_"      | :space
-  quill_end    | :quill       | :end       | "Script stopped by_"  | :space
+  quill_cause  | :quill       | :cause     | "Script raised_"      | :blank
+  quill_end    | :quill       | :end       | "Script stopped by_"  | :blank
 }
 
 // What a line of a trace says.
@@ -117,7 +117,7 @@ pub fn tokenize(text: [u8]) -> Token? {
     if are_joined(text.get(text.size - rest.size - 1), rest.first()) { continue }
     name_end = form.name_end else return Token { form, name: rest[..0] }
     name = match name_end {
-      :space => rest.cut(' ').0
+      :blank => rest[..rest.find_in_or_end(blanks)]
       :line_number => rest[..rest.find_bytes(", line ") else rest.size]
       :location => rest[..call_name.find_end(rest)]
     }
@@ -202,7 +202,7 @@ pub spec fn name_of(text: [u8], form: Form) -> [u8] {
   rest = text[pattern_end(form.pattern, text, 0) else text.size..]
   end = match form.name_end {
     none => 0
-    some(:space) => rest.find_or_end(' ')
+    some(:blank) => rest.find_in_or_end(blanks)
     some(:line_number) => rest.find_bytes(", line ") else rest.size
     some(:location) => call_name.first_end(rest, 0)
   }

@@ -9,6 +9,7 @@ test reading {
   "  at Turret.aim (turret.cn:88)"                  => "cinder_call Turret.aim"
   "\tat Turret.aim  "                               => "cinder_call Turret.aim"
   "!! Caused by Timeout after 30s"                  => "cinder_cause Timeout"
+  "!! Caused by Timeout\tafter 30s"                 => "cinder_cause Timeout"
   "!! End of trace"                                 => "cinder_end "
   "*** Fatal signal SIGSEGV at 0x18"                => "basalt_begin SIGSEGV"
   "#0  0x7f3a Map<int, Id>::operator()+0x4c (a.so)" => "basalt_call Map<int, Id>::operator()+0x4c"

@@ -5,7 +5,7 @@ spec fn Wording.is_right(self) -> Bool {
   pattern = @form.pattern.bytes
   pattern.size == @size + Int(@has_name)
     and (if @has_name {
-      @form.name_end == :space and pattern[@size] == '_'
+      @form.name_end == :blank and pattern[@size] == '_'
     } else {
       @form.name_end is none
     })

@@ -94,6 +94,13 @@ def check_largest_pool():
     assert "  1 cut short by the pool's limit\n  1,000,000 cut short by the end" in report
 
 
+def check_chosen_sources():
+    """These names shared a bucket when the pool's hash was fixed, and took many minutes."""
+    log = b"".join(b"[\x87\xca\xeb\x85%04x] !! Unhandled X\n" % n for n in range(1 << 16)) * 8
+    report = subprocess.check_output([os.environ["PROGRAM"], "-p", "65536"], input=log, timeout=30)
+    assert counts_of("incomplete", report.decode()) == [8 << 16]
+
+
 def check_many_crashes():
     """There are enough here for each part to quote its own examples, from pages of the file."""
     count, padding = 100_000, "." * 150
@@ -133,6 +140,7 @@ def check_many_brackets():
 if __name__ == "__main__":
     check_busy_log()
     check_largest_pool()
+    check_chosen_sources()
     check_many_crashes()
     check_deep_trace_and_long_line()
     check_many_brackets()

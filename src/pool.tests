@@ -48,3 +48,20 @@ test "sources that share a bucket get slots of their own" {
     expect pool.find(names[n]) == if n == released { none } else { ids[n] }
   }
 }
+
+fn Pool.bucket_of(edit self, name: [u8]) -> Int {
+  bytes = padded(name)
+  id = @acquire(Source { padded: bytes, size: name.size }, 1) else panic("the pool has room")
+  bucket = @buckets.find(id) else panic("a slot that's lent is in its bucket")
+  @release(id)
+  bucket
+}
+
+// Whoever writes a log can try names on a pool of their own first.
+test "names that share a bucket in one pool are spread out in another" (seed: u64) {
+  var tried = Pool(1), attacked = Pool(1), rng = random.new(seed)
+  size = 4 + rng.below(60)
+  names = List.filled_by(1000, _ => rng.bytes(size)).filter(name => tried.bucket_of(name) == 0)
+  buckets = Set.of(names.map(name => attacked.bucket_of(name)))
+  expect 2 * buckets.size > attacked.buckets.size
+}

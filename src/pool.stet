@@ -5,7 +5,7 @@ part proofs/pool
 
 must only panic explicitly
 
-import ./source { Front, Saved, Source, hash_of }
+import ./source { Front, HashKey, Saved, Source, hash_of }
 
 const max_capacity = 1_000_000
 
@@ -28,6 +28,7 @@ pub type Pool {
   pub readonly lent_count: Size = 0,
   slots: List<Slot> = [],
   buckets: List<SlotId?> = List.filled(16, none),  // a power of two, and at least 4 for each slot
+  key: HashKey,
   first_free: SlotId? = none,
 
   // The slots' last uses as they once were, oldest last. Keeping this up to date would slow every
@@ -46,7 +47,11 @@ pub type Pool {
   claim is_list(@slots, free_list, @first_free) and has_buckets(@slots, @buckets)
   claim every slot in @slots {
     slot.link.list
-      == if slot.last_used > 0 { list_for(slot.source.name(), @buckets.size) } else { free_list }
+      == if slot.last_used > 0 {
+        list_for(slot.source.name(), @key, @buckets.size)
+      } else {
+        free_list
+      }
   }
   claim every use in @past_uses { use.id < @slots.size and use.line > 0 }
 
@@ -57,7 +62,7 @@ pub const usual_capacity = 1024
 pub fn Pool.new(capacity: Capacity) -> Pool {
   claim result.capacity == capacity and result.slot_count() == 0
 
-  var pool = Pool { capacity }
+  var pool = Pool { capacity, key: HashKey.random() }
   pool.slots.reserve_exact(usual_capacity)
   pool
 }
@@ -130,8 +135,8 @@ pub inline fn Pool.find(self, source: Source) -> SlotId? {
 
   claim terminates
 
-  spec list = list_for(source.name(), @buckets.size)
-  bucket = bucket_with(source.hash(), @buckets.size)
+  spec list = list_for(source.name(), @key, @buckets.size)
+  bucket = bucket_with(source.hash(@key), @buckets.size)
   prove is_list(@slots, list, @buckets[bucket])
   var id = try @buckets[bucket]
   while not @slots[id].source.matches(source) {
@@ -152,7 +157,7 @@ pub inline fn Pool.find(self, source: Source) -> SlotId? {
 
 // Usually returns the source's slot, if it has one.
 pub inline fn Pool.guess(self, source: Front) -> SlotId {
-  @buckets[bucket_with(source.hash(), @buckets.size)] else 0
+  @buckets[bucket_with(source.hash(@key), @buckets.size)] else 0
 }
 
 pub inline fn Pool.prefetch(self, id: SlotId) { @slots.prefetch(id) }
@@ -194,7 +199,7 @@ pub fn Pool.acquire(edit self, source: Source, line: Int) -> SlotId? {
   proof head_is_removed(before.slots, @slots, free_list, id)
   proof buckets_are_kept(before.slots, @slots, @buckets)
   spec unlinked_slots = @slots
-  link(edit @slots, edit @buckets, id)
+  link(edit @slots, edit @buckets, @key, id)
   proof list_is_kept(unlinked_slots, @slots, free_list, @first_free)
   @lent_count += 1
   prove @slots == before.slots.with_item_at(id, @slots[id])
@@ -207,7 +212,7 @@ pub fn Pool.release(edit self, id: SlotId) {
   claim @lent_count == old @lent_count - 1
   claim terminates
 
-  unlink(edit @slots, edit @buckets, id)
+  unlink(edit @slots, edit @buckets, @key, id)
   push(edit @slots, edit @first_free, proof_only(free_list), id)
   @slots[id].last_used = 0
   @lent_count -= 1
@@ -294,33 +299,35 @@ fn Pool.add_slot(edit self) {
     and not @is_lent(old @slots.size)
     and @only_changed(old self, old @slots.size)
 
-  if 4 * @slots.size == @buckets.size { double_buckets(edit @slots, edit @buckets) }
+  if 4 * @slots.size == @buckets.size { double_buckets(edit @slots, edit @buckets, @key) }
   @slots.push(Slot { source: Saved() })
   push(edit @slots, edit @first_free, proof_only(free_list), u32(@slots.size - 1))
 }
 
-fn double_buckets(edit slots: List<Slot>, edit buckets: List<SlotId?>) {
+fn double_buckets(edit slots: List<Slot>, edit buckets: List<SlotId?>, key: HashKey) {
   proved require buckets.size > 0, slots.size <= max_capacity
   proved require every slot in slots { slot.link.list < 2 * buckets.size }
   claim has_buckets(slots, buckets) and are_same_loans(slots, old slots)
-  claim every slot in slots { slot.link.list == list_for(slot.source.name(), buckets.size) }
+  claim every slot in slots {
+    slot.link.list == list_for(slot.source.name(), key, buckets.size)
+  }
 
   buckets = List.filled(2 * buckets.size, none)
   for id in 0..slots.size {
     // The slots that are still to move are in the old buckets' lists, which have lower numbers.
     invariant every at in id..slots.size { slots[at].link.list < buckets.size }
 
-    link(edit slots, edit buckets, u32(id))
+    link(edit slots, edit buckets, key, u32(id))
   }
 }
 
 // Puts a slot in its source's bucket.
-inline fn link(edit slots: List<Slot>, edit buckets: List<SlotId?>, id: SlotId) {
+inline fn link(edit slots: List<Slot>, edit buckets: List<SlotId?>, key: HashKey, id: SlotId) {
   proved require has_buckets(slots, buckets), id < slots.size, slots[id].link.list < buckets.size
   claim has_buckets(slots, buckets) and buckets.size == old buckets.size
-  claim only_moved(slots, old slots, id, list_for((old slots)[id].source.name(), buckets.size))
+  claim only_moved(slots, old slots, id, list_for((old slots)[id].source.name(), key, buckets.size))
 
-  bucket = bucket_with(slots[id].source.source().hash(), buckets.size)
+  bucket = bucket_with(slots[id].source.source().hash(key), buckets.size)
   push(edit slots, edit buckets[bucket], proof_only(buckets.size + bucket), id)
 }
 
@@ -335,9 +342,9 @@ inline fn push(edit slots: List<Slot>, edit first: SlotId?, list: ProofOnly<Int>
 }
 
 // Takes a slot out of its source's bucket.
-inline fn unlink(edit slots: List<Slot>, edit buckets: List<SlotId?>, id: SlotId) {
+inline fn unlink(edit slots: List<Slot>, edit buckets: List<SlotId?>, key: HashKey, id: SlotId) {
   proved require has_buckets(slots, buckets), id < slots.size
-  proved require slots[id].link.list == list_for(slots[id].source.name(), buckets.size)
+  proved require slots[id].link.list == list_for(slots[id].source.name(), key, buckets.size)
   claim has_buckets(slots, buckets)
     and buckets.size == old buckets.size
     and are_same_loans(slots, old slots)
@@ -350,7 +357,7 @@ inline fn unlink(edit slots: List<Slot>, edit buckets: List<SlotId?>, id: SlotId
 
   claim terminates
 
-  bucket = bucket_with(slots[id].source.source().hash(), buckets.size)
+  bucket = bucket_with(slots[id].source.source().hash(key), buckets.size)
   remove(edit slots, edit buckets[bucket], id)
 }
 

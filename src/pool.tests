@@ -37,10 +37,10 @@ test "a pool agrees with a plain list in order of use" (capacity: SmallCapacity,
 
 test "sources that share a bucket get slots of their own" {
   var pool = Pool(3)
-  texts = List.filled_by(200, n => padded("s{n}"))
+  texts = List.filled_by(1000, n => padded("s{n}"))
   names = texts
     .map(text => Source { padded: text, size: 4 })
-    .filter(name => bucket_with(name.hash(), 16) == 0)
+    .filter(name => bucket_with(name.hash(pool.key), 16) == 0)
   ids = names[..3].map(name => pool.acquire(name, 1) else panic("the pool has room"))
   released = each(0..3)
   pool.release(ids[released])

@@ -1,7 +1,7 @@
 // A source's name, in forms that are quick to hash and compare.
 
 import masks
-import xxh
+import siphash
 
 // A name of up to this many bytes is handled without a branch on its length.
 const short_size = 32
@@ -25,21 +25,30 @@ pub inline fn Front.at(log: [u8], start: Int, size: Int) -> Front {
 
 pub inline fn Source.front(self) -> Front { Front.at(@padded, 0, @size) }
 
-pub inline fn Source.hash(self) -> u32 {
-  // What follows a name doesn't change its hash.
-  claim result == hash_of(@name())
+// A hash depends on a random key, so that no log can be written with names that all collide.
+pub type HashKey { for_short: [u8; short_size], for_long: [u8; 16] }
 
-  if @size > short_size { u32(xxh.xxh64(@name()) >> 32) } else { @front().hash() }
+pub fn HashKey.random() -> HashKey {
+  var key = HashKey { for_short: [0; short_size], for_long: [0; 16] }
+  key.for_short.copy_from(Random.bytes(key.for_short.size))
+  key.for_long.copy_from(Random.bytes(key.for_long.size))
+  key
 }
 
-const salts: [u32; 8] = [
-  0x9e37_79b1, 0x85eb_ca87, 0xc2b2_ae3d, 0x27d4_eb4f, 0x9656_67b1, 0xd6e8_feb8, 0xa076_1d64,
-  0xe703_7ed1,
-]
+pub inline fn Source.hash(self, key: HashKey) -> u32 {
+  // What follows a name doesn't change its hash.
+  claim result == hash_of(@name(), key)
+
+  if @size > short_size {
+    u32.wrap(siphash.siphash13(key.for_long, 0, @name()))
+  } else {
+    @front().hash(key)
+  }
+}
 
 // For a short name, this is its hash.
-pub inline fn Front.hash(self) -> u32 {
-  claim if 0 <= @size <= short_size { result == hash_of(@bytes[..@size]) }
+pub inline fn Front.hash(self, key: HashKey) -> u32 {
+  claim if 0 <= @size <= short_size { result == hash_of(@bytes[..@size], key) }
 
   size = i8(min(max(@size, 0), short_size))
   var name = [u8(0); short_size]
@@ -48,16 +57,16 @@ pub inline fn Front.hash(self) -> u32 {
   }
 
   prove name == zero_padded_name(@bytes[..size])
-  hash_short(name)
+  hash_short(name, key)
 }
 
-pub spec fn hash_of(name: [u8]) -> u32 {
+pub spec fn hash_of(name: [u8], key: HashKey) -> u32 {
   opaque
 
   if name.size > short_size {
-    u32(xxh.xxh64_spec(name, 0) >> 32)
+    u32.wrap(siphash.siphash_with_prefix_spec(key.for_long, 0, name, 1, 3))
   } else {
-    hash_short(zero_padded_name(name))
+    hash_short(zero_padded_name(name), key)
   }
 }
 
@@ -69,10 +78,10 @@ spec fn zero_padded_name(name: [u8]) -> [u8; short_size] {
   padded
 }
 
-inline fn hash_short(name: [u8; short_size]) -> u32 {
+inline fn hash_short(name: [u8; short_size], key: HashKey) -> u32 {
   var sum: u64 = 0
   for k in 0..4 {
-    word = name.load_le64(8 * k) ^ (u64(salts[2 * k]) << 32) ^ salts[2 * k + 1]
+    word = name.load_le64(8 * k) ^ key.for_short.load_le64(8 * k)
     sum +%= (word & 0xffff_ffff) * (word >> 32)
   }
 

@@ -95,7 +95,7 @@ def check_largest_pool():
 
 
 def check_chosen_sources():
-    """These names shared a bucket when the pool's hash was fixed, and took many minutes."""
+    """These would take minutes if they shared a bucket, as they do for one choice of key."""
     log = b"".join(b"[\x87\xca\xeb\x85%04x] !! Unhandled X\n" % n for n in range(1 << 16)) * 8
     report = subprocess.check_output([os.environ["PROGRAM"], "-p", "65536"], input=log, timeout=30)
     assert counts_of("incomplete", report.decode()) == [8 << 16]

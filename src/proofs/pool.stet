@@ -8,9 +8,9 @@ const free_list = 0
 spec fn unlinked() -> Link { Link { list: -1, rank: 0 } }
 
 // The buckets' lists are numbered from the count of buckets, so that a larger table's are all new.
-spec fn list_for(name: [u8], bucket_count: Int) -> Int {
+spec fn list_for(name: [u8], key: HashKey, bucket_count: Int) -> Int {
   if 0 < bucket_count <= 1 << 48 {
-    bucket_count + bucket_with(hash_of(name), bucket_count)
+    bucket_count + bucket_with(hash_of(name, key), bucket_count)
   } else {
     -1
   }

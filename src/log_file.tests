@@ -9,7 +9,10 @@ with Fs, Disk, FileInfo, FileControl = FakeDisk.new()
 fn report_of(log: [u8], capacity: Capacity, tuning: Tuning) -> Text {
   Fs.files["log"] = log
   var printed = List<u8>()
-  report.render(read(io.open("log"), log.size, capacity, tuning), text => printed.extend(text))
+  report.render(
+    read(io.open("log"), log.size, capacity, tuning),
+    piece => printed.extend(piece.text),
+  )
   printed.utf8_lossy()
 }
 

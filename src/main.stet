@@ -32,7 +32,7 @@ fn scan(options: Options) -> Findings {
 fn main() -> u8 {
   options = cli.read<Options>("crashes") catch e { return cli.report(e) }
   findings = scan(options) catch e { return io.report(2, "crashes: {e}") }
-  io.with_stdout(write => report.render(findings, write)) catch e {
+  io.with_stdout(write => report.render(findings, piece => write(piece.text))) catch e {
     return io.report(3, "crashes: output was lost: {e}")
   }
 

@@ -11,17 +11,13 @@ table explain(ending: Ending) -> Str? {
   :end_of_log => "cut short by the end of the log"
 }
 
-// Passes the report to `write` a piece at a time.
-pub fn render<E>(findings: Findings, write: fn([u8]) fails E) fails E {
-  emit(summary(findings), write)
-  for group in findings.groups { emit(describe(group), write) }
-}
+// The report is only given out as these, so none of it has an ASCII control code but LF.
+pub type Piece { pub readonly text: Text }
+  claim is_printable(@text)
 
-// All of the report goes through here.
-fn emit<E>(text: Str, write: fn([u8]) fails E) fails E {
-  proved require is_printable(text)
-
-  write(text)
+pub fn render<E>(findings: Findings, write: fn(Piece) fails E) fails E {
+  write(Piece { text: summary(findings) })
+  for group in findings.groups { write(Piece { text: describe(group) }) }
 }
 
 fn summary(findings: Findings) -> Text {

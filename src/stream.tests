@@ -23,6 +23,6 @@ test "a log can arrive in any pieces, and be cleared out after any" (
   }
 
   var printed = List<u8>()
-  report.render(stream.finish(), text => printed.extend(text))
+  report.render(stream.finish(), piece => printed.extend(piece.text))
   expect printed.utf8_lossy() == plain.report(log, capacity)
 }

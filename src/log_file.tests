@@ -94,3 +94,12 @@ test "a file that has become shorter can't be read" {
   Fs.files["log"] = "[a] !! Unhandled X\n"
   expect read(io.open("log"), 100, 1) fails io.Error { reason: :busy, .. }
 }
+
+test "a read that fails never gives a wrong report" (seed: u64) {
+  log = random_logs.log(seed, 30)
+  expected = plain.report(log, 3)
+  simulate(() => {
+    printed = report_of(log, 3, random_tuning(seed)) catch io.Error(_) { return }
+    expect printed == expected
+  })
+}

@@ -2,6 +2,9 @@
 
 ## Open questions
 - **Should an operator's bracket be able to pair with another?** By the owner's rule for where a name ends, it can. So in `Id::operator< (a.so) -> 08:12:01` the file and the time are part of the name, and can split a group, against rules 2 and 7. The rule is followed as given, and README.md lists this among its limits.
+- **Can a kind of error have a space in it?** It's taken to be one word, so `Result<int, IoError>` and `Result<int, ParseError>` are lumped together, against rule 3, and so are `Out of memory` and `Out of range`. It could run on through angle brackets, or up to `: `, but the second would make `Timeout after 30s: …` split by its time. The owner left kinds as they were when the rule for calls changed.
+- **Should `lambda@0x7f3a.run` be the same call as `lambda.run`?** By rule 7 it should, but a hash keeps the place where an address was, unless that's at either end of the name. A blank before one is kept too, so `step +0x4c` isn't `step`. Hashing what's left as one piece would mend that, but would give a new fingerprint to every crash that has such a name, and the owner has asked before for those to stay the same.
+- **Does rule 2 cover cycles of several calls?** One of more than eight splits at every depth. A shorter one can split if it overlaps another repeat: `c a b a c a b` isn't grouped with `c a b a c a b a b`, which is folded to `c a b`. No folding can keep both rules 2 and 3 there, since the second is one turn deeper than the first, and also one turn of `c a b a` deeper than `c a b a b`. Folding only single calls would be exact, but would split every mutual recursion by depth.
 
 ## What must always hold
 1. Lines from different sources never end up in one trace.
@@ -15,17 +18,17 @@
 9. The report is the same for a file as for a pipe, and on any number of cores.
 
 ## Other rules
-- Each line is taken to be written whole. If two servers wrote into the middle of each other's lines, nothing here would notice.
+- Each line is taken to be written whole. If two servers wrote into the middle of each other's lines, nothing here would notice. That goes for a last line with no LF too, so a log that's cut off in `Script stopped by Ques` has a whole trace of the kind `Ques`.
 - Spaces, tabs and colons at the end of a name aren't part of it.
 - A source's ordinary output doesn't end its open trace, join it, or keep its slot alive.
 - Only a first line starts a trace. A call, a cause or a closing line is skipped, and counted in the summary, if its source has no open trace in that style.
 - A source's name is compared byte for byte, and can't be empty or contain `]`.
 - The same calls in two styles are two crashes.
 - Incomplete traces are grouped with each other by the lines that were read, whatever cut them short.
-- An address is `0x` and hex digits, with any `+` or `@` before them. One that follows a letter or a digit, as in `Grid10x10`, is part of the name.
-- Recursion is never folded across a cause. Cycles are folded as soon as they repeat, so one whose calls also come just before it can, rarely, split by depth. A single call that repeats never does.
-- Groups are told apart by a 64-bit hash that isn't cryptographic. Two crashes could collide, by a very small chance or by design.
+- An address is `0x` and hex digits, with any `+` or `@` before them. One that follows an ASCII letter or a digit, as in `Grid10x10`, is part of the name.
+- Recursion is never folded across a cause. Cycles are folded as soon as they repeat, the shortest first.
+- Groups are told apart by a 64-bit hash that isn't cryptographic. Two crashes could collide, by a very small chance or by design, as when a call has the name of a row in the table of forms, such as `cinder_cause`.
 - Whole crashes are listed first, then the commonest, then the one whose example begins earliest. The example is the first trace of its group to end.
 - A file is read up to the size that it had at the start. If it's found to have become shorter, that's a log that can't be read.
 - A large file's examples are read back from it after their traces end. If it's overwritten in place meanwhile, an example may show the new bytes.
-- An example keeps the first three and last three calls under each error, the first two and last two lines that aren't calls, and 160 bytes of each line. Tabs become two spaces, and other control characters and invalid bytes become U+FFFD.
+- An example keeps the first three and last three calls under each error, the first two and last two lines that aren't calls, and 160 bytes of each line's text. Its source's name is shown whole. Tabs become two spaces, and other control characters and invalid bytes become U+FFFD.

@@ -19,7 +19,7 @@ The first run prints [demo/report.txt](demo/report.txt), which begins:
 
 `--pool` is how many sources can be in the middle of a trace at once: 1,024 by default, and up to 1,000,000. When one more begins, the trace that has waited longest for its next line is cut short and listed as `incomplete`, with the reason. So is a trace that's still open when its source begins another, or when the log ends.
 
-It exits with 0 once it has printed a report, 2 for a wrong option or a log that can't be read, and 3 if the report can't be written.
+It exits with 0 once it has printed a report, 2 for a wrong option or a log that can't be read, and 3 if the report can't be written. If the report's reader goes away, as `head` does, it ends quietly with 141.
 
 ## The log
 Each line is `TIME [SOURCE] TEXT`. The time is optional, and is made of digits, spaces and `-+:.,/TZ`. Lines with no source are counted and skipped. These texts make up a trace, and any others are ordinary output:
@@ -31,9 +31,9 @@ Each line is `TIME [SOURCE] TEXT`. The time is optional, and is made of digits, 
 | A chained cause | `!! Caused by KIND: …` | `*** While handling KIND …` | `Script raised KIND: …` |
 | Closing line | `!! End of trace` | `*** Core dumped` | `Script stopped by KIND: …` |
 
-Each is matched at the start of the text, in whole words. So `!! End of trace at 08:12` is a closing line, and `!! End of tracer rounds` isn't. A KIND ends at the first space or tab.
+Each is matched at the start of the text, in whole words. So `!! End of trace at 08:12` is a closing line, and `!! End of tracer rounds` isn't. A KIND ends at the first space or tab, so kinds that differ only after one are lumped together.
 
-The styles are rows of a table in src/styles.stet. A fingerprint covers the style and each KIND and NAME in order, without any addresses in them. A call, or a cycle of up to eight calls, that repeats straight away counts once. NOTES.md has the finer rules.
+The styles are rows of a table in src/styles.stet. A fingerprint covers the style and each KIND and NAME in order, without the digits of any addresses in them. A call that repeats straight away counts once, and so does a cycle of up to eight calls, unless it overlaps another repeat. NOTES.md has the finer rules, and the cases that can still split a group.
 
 ### Where a call's name ends
 In a cinder or basalt call:
@@ -66,14 +66,14 @@ Memory grows only with the pool, the longest line, the number of distinct crashe
 The log is cut into blocks of whole lines. The proofs begin with a block's bytes, and src/meaning.stet says what its lines mean.
 
 Proved, for any bytes:
-- **Reading lines.** The vector code finds every line that has a trace's form, once and in order, with the source, the form and the name's hash that the plain code gives it. A cinder or basalt call's name ends where the rule above says, whichever code reads it. No block can crash this scanner or keep it going for ever.
+- **Reading lines.** The vector code finds every line that has a trace's form, once and in order, with the source, the form and the name's hash that the plain code gives it. A cinder or basalt call's name ends where the rule above says, whichever code reads it. A kind of error has no space or tab in it, and no form ends in the middle of a word. No block can crash this scanner or keep it going for ever.
 - **Sources.** All of a trace's lines are from one source, and no source has two slots. A trace's fingerprint is made of those lines and nothing else, and its example is only given those lines, so a reused slot shows nothing of its last trace.
 - **Addresses.** Changing the digits of an address in a name doesn't change the name's hash. A fingerprint takes only a line's form and that hash, so never its time or what follows the name.
-- **Recursion.** A call that repeats the one just before it leaves a fingerprint as it was. Any other call goes into its value, unless it completes a second turn of a cycle of up to eight calls, which leaves the value as it was before that turn. Nothing is dropped but a copy of the calls just before it. Two folded traces that differ in just one name's hash never collide.
+- **Recursion.** A call that repeats the one just before it leaves a fingerprint as it was. Any other call goes into its value, unless it completes a second turn of a cycle of up to eight calls, among the latest that are left after earlier folding. Then just that turn is taken out again. Nothing is dropped but a copy of the calls that are left just before it. It doesn't follow that a cycle's depth never splits a group, and it can. Two folded traces that differ in just one name's hash never collide.
 - **Whole and incomplete.** A trace is counted as whole exactly when one of its lines in the log is a closing line. A trace only loses its slot to another source when every slot is in use, and is first counted as cut short by the pool's limit. No group mixes whole and incomplete traces.
 - **Counting.** Each first line in a block makes one more trace, open or counted, and no other line changes their number. Counting a trace adds one to the group for its fingerprint, and changes no other count. The groups that go to the report add up to that number.
 - **A file's parts.** On any number of cores, each byte is in exactly one part. When a part is joined, the pool has room, the counts of lines and of each group add up, and each trace that's still open keeps its source, its lines and its place in the pool's order.
-- **The report** has no ASCII control code but LF.
+- **The report** is made of pieces that have no ASCII control code but LF. That the command prints only those is tested.
 
 The proofs assume that the libraries are right, and that work on several cores has a plain loop's result. Apart from the scanner's, they're about runs that don't crash.
 
@@ -84,7 +84,8 @@ Only tested, by examples, against a plain version and a plain model on random lo
 - The numbers of lines, and the summary's counts of them.
 - That different names get different hashes, and that the hash is XXH64.
 - Which trace a full pool cuts short.
-- That a line with millions of brackets is read quickly.
+- That a line with millions of brackets is read quickly, and so are sources whose names were chosen to collide in the pool.
+- That a failed read of a file is an error, and never gives a wrong report.
 - The report's wording and order, which lines an example shows, and finding their bytes in the log again.
 - That the report has no control codes outside ASCII, and that damaged logs don't crash the rest of the program.
 

@@ -55,6 +55,19 @@ test "recursion inside a cycle is folded too" {
   expect is_same("{before} a b c d e f g h i", "{before} a b c d e f g h a b c d e f g f g h i")
 }
 
+// These two are open questions in NOTES.md.
+test "a cycle that overlaps another repeat can split by depth" {
+  expect not is_same("b a b a c", "b {"a b a c ".repeat(2)}")
+  expect is_same("b {"a b a c ".repeat(2)}", "b {"a b a c ".repeat(each(3..6))}")
+  expect not is_same("c a b a c a b", "c a b a c a b a b")
+  expect is_same("c a b", "c a b a c a b a b")
+}
+
+test "a name can differ by having an address at all" {
+  expect not is_same("lambda@0x7f3a.run", "lambda.run")
+  expect hash_name("step +0x4c") != hash_name("step")
+}
+
 test "a call still matters once it has left the window" {
   deep = calls("f", 100)
   expect not is_same(deep, deep.replace("f{each(0..100)} ", "other "))

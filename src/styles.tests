@@ -45,6 +45,11 @@ test "the rule for a call's name has the limits that README.md gives" {
     == "basalt_call Id::operator< (a.so) -> 08:12:01"
 }
 
+test "a kind of error is one word, as README.md says" {
+  expect reading("!! Unhandled Result<int, IoError>: x") == "cinder_begin Result<int,"
+  expect reading("!! Unhandled Out of memory: x") == "cinder_begin Out"
+}
+
 // README.md's rule, word for word. Unlike the code and its claims, it finds the pairs themselves.
 fn plain_call_name(text: Str) -> Str {
   var open = List<Int>(), pairs = List<(Int, Int)>()

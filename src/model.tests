@@ -50,15 +50,31 @@ const call_shapes: List<Text> = [
   "Ptr<void (T#)>::operator->",
 ]
 
+// Likewise for its kinds of error.
+const kind_shapes: List<Text> = [
+  "f#",
+  "Result<int, Error#>",
+  "Bad<Fn<void (int)>,\tId>::Call#",
+  "<host error#>",
+  "BadOp#<",
+  "BadOp<Id, T#>::operator->",
+]
+
 fn random_events(seed: u64) -> List<Event> {
   var rng = random.new(seed)
   call_weight = rng.below(12)
   call_shape = call_shapes[rng.below(call_shapes.size)]
+  kind_shape = kind_shapes[rng.below(kind_shapes.size)]
   List.filled_by(150, _ => {
     source = rng.below(4)
     dialect = Dialect.all[if rng.below(10) == 0 { rng.below(3) } else { source % 3 }]
     meaning = Meaning.all.get(rng.below(5 + call_weight)) else :call
-    shape: Str = if meaning == :call { call_shape } else { "f#" }
+    shape: Str = match meaning {
+      :call => call_shape
+      :begin | :cause | :end => kind_shape
+      :chatter => "f#"
+    }
+
     Event { source: "s{source}", dialect, meaning, name: shape.replace("#", "{rng.below(3)}") }
   })
 }

@@ -97,9 +97,13 @@ pub fn tokenize(text: [u8]) -> Token? {
   claim result?.form == form_of(text)
   claim if result is some(token) { token.name == name_of(text, token.form) }
 
-  // A kind of error takes in none of the message that follows it, whichever blanks divide them.
-  claim if result is some(token) and token.form.role != :call {
-    every byte in token.name { byte != ' ' and byte != '\t' }
+  // A kind of error is never cut off inside angle brackets, and has no blank outside them, where
+  // its message would begin.
+  claim if result is some(Token { form, name }) and form.role != :call {
+    rest = after_pattern(text, form)
+    not call_name.is_in_pair(rest, name.size, rest.size) and every at in 0..name.size {
+      if name[at] is ' ' | '\t' { call_name.is_in_pair(rest, at, rest.size) }
+    }
   }
 
   // Ordinary output isn't taken for a trace's line because of the first letters of a longer word.
@@ -198,8 +202,12 @@ pub spec fn form_of(text: [u8]) -> Form? {
   Form.all.first_where(form => has_form(text, form))
 }
 
+spec fn after_pattern(text: [u8], form: Form) -> [u8] {
+  text[pattern_end(form.pattern, text, 0) else text.size..]
+}
+
 pub spec fn name_of(text: [u8], form: Form) -> [u8] {
-  rest = text[pattern_end(form.pattern, text, 0) else text.size..]
+  rest = after_pattern(text, form)
   end = match form.name_end {
     none => 0
     some(:blank) => rest.find_in_or_end(blanks)

@@ -2,19 +2,18 @@
 
 ## Open questions
 - **Should an operator's bracket be able to pair with another?** By the owner's rule for where a name ends, it can. So in `Id::operator< (a.so) -> 08:12:01` the file and the time are part of the name, and can split a group, against rules 2 and 7. The rule is followed as given, and README.md lists this among its limits.
-- **Can a kind of error have a space in it?** It's taken to be one word, so `Result<int, IoError>` and `Result<int, ParseError>` are lumped together, against rule 3, and so are `Out of memory` and `Out of range`. It could run on through angle brackets, or up to `: `, but the second would make `Timeout after 30s: …` split by its time. The owner left kinds as they were when the rule for calls changed.
 - **Should `lambda@0x7f3a.run` be the same call as `lambda.run`?** By rule 7 it should, but a hash keeps the place where an address was, unless that's at either end of the name. A blank before one is kept too, so `step +0x4c` isn't `step`. Hashing what's left as one piece would mend that, but would give a new fingerprint to every crash that has such a name, and the owner has asked before for those to stay the same.
 - **Does rule 2 cover cycles of several calls?** One of more than eight splits at every depth. A shorter one can split if it overlaps another repeat: `c a b a c a b` isn't grouped with `c a b a c a b a b`, which is folded to `c a b`. No folding can keep both rules 2 and 3 there, since the second is one turn deeper than the first, and also one turn of `c a b a` deeper than `c a b a b`. Folding only single calls would be exact, but would split every mutual recursion by depth.
 
 ## What must always hold
 1. Lines from different sources never end up in one trace.
 2. Traces that differ only in addresses, times or the depth of a self-repeating call share a group.
-3. Crashes with different calls, causes or kinds of error aren't lumped together. Calls are different if they differ anywhere in their names, apart from addresses.
+3. Crashes with different calls, causes or kinds of error aren't lumped together. Calls or kinds are different if they differ anywhere in their names, apart from addresses.
 4. A trace that was cut short, by the pool's limit or anything else, is marked incomplete, and a whole one never is.
 5. Every trace that begins is counted exactly once.
 6. No log, however damaged, crashes the command or sends control codes to my terminal.
 7. An address, or a file or time after a call's name, never splits a group.
-8. A line takes time in proportion to its length, however many brackets it has.
+8. A line takes time in proportion to its length, however many brackets or blanks it has.
 9. The report is the same for a file as for a pipe, and on any number of cores.
 
 ## Other rules

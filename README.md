@@ -31,7 +31,7 @@ Each line is `TIME [SOURCE] TEXT`. The time is optional, and is made of digits, 
 | A chained cause | `!! Caused by KIND: …` | `*** While handling KIND …` | `Script raised KIND: …` |
 | Closing line | `!! End of trace` | `*** Core dumped` | `Script stopped by KIND: …` |
 
-Each is matched at the start of the text, in whole words. So `!! End of trace at 08:12` is a closing line, and `!! End of tracer rounds` isn't. A KIND ends at the first space or tab, so kinds that differ only after one are lumped together.
+Each is matched at the start of the text, in whole words. So `!! End of trace at 08:12` is a closing line, and `!! End of tracer rounds` isn't.
 
 The styles are rows of a table in src/styles.stet. A fingerprint covers the style and each KIND and NAME in order, without the digits of any addresses in them. A call that repeats straight away counts once, and so does a cycle of up to eight calls, unless it overlaps another repeat. NOTES.md has the finer rules, and the cases that can still split a group.
 
@@ -45,6 +45,15 @@ So `Handler<void (), Audio::mix>::invoke` and `void (anonymous namespace)::load<
 The rule goes by the characters alone, so it can't suit every line:
 - **A name can end too early,** which lumps together calls that differ only after that point. That happens at a ` (` of its own outside brackets, as in `run(void (*)())::step`, or after an operator's `>` has closed a template's `<`, as in `Bind<&Ptr::operator->, void (int)>::call`.
 - **A name can end too late,** so that a file or a time becomes part of it and can split a group. That happens when a `<` with no partner in the name finds one after it, as in `Id::operator< (a.so) -> 08:12:01`.
+
+### Where a kind of error ends
+In every line that has a KIND, in all three styles:
+- The kind ends at the first space or tab that is outside every pair of angle brackets. If there's none, it ends with the line. Colons at its end are dropped.
+- Pairs are found as for a call's name, from the start of the kind to the end of the line.
+
+So `Result<int, IoError>` and `<host error>` are whole kinds. This rule has the same two limits:
+- **A kind can end too early.** `Out of memory` and `Out of range` are one kind, `Out`, since the line can't tell such a kind from its message. An operator's `>` can close a template's `<` here too.
+- **A kind can end too late,** so that some of its message becomes part of it and can split a group, as in `BadOp<: 08:12:01 -> 3`.
 
 ### Size and speed
 A file of 8 MB or more is read in parts, on all cores, whether it's named or given by `< file`. Only the lines of examples are read twice. A pipe is read in order. The report is the same either way.
@@ -66,7 +75,7 @@ Memory grows only with the pool, the longest line, the number of distinct crashe
 The log is cut into blocks of whole lines. The proofs begin with a block's bytes, and src/meaning.stet says what its lines mean.
 
 Proved, for any bytes:
-- **Reading lines.** The vector code finds every line that has a trace's form, once and in order, with the source, the form and the name's hash that the plain code gives it. A cinder or basalt call's name ends where the rule above says, whichever code reads it. A kind of error has no space or tab in it, and no form ends in the middle of a word. No block can crash this scanner or keep it going for ever.
+- **Reading lines.** The vector code finds every line that has a trace's form, once and in order, with the source, the form and the name's hash that the plain code gives it. A kind of error, and a cinder or basalt call's name, end where the rules above say, whichever code reads them. A kind is never cut off inside a pair of angle brackets, and has no space or tab outside one. No form ends in the middle of a word. No block can crash this scanner or keep it going for ever.
 - **Sources.** All of a trace's lines are from one source, and no source has two slots. A trace's fingerprint is made of those lines and nothing else, and its example is only given those lines, so a reused slot shows nothing of its last trace.
 - **Addresses.** Changing the digits of an address in a name doesn't change the name's hash. A fingerprint takes only a line's form and that hash, so never its time or what follows the name.
 - **Recursion.** A call that repeats the one just before it leaves a fingerprint as it was. Any other call goes into its value, unless it completes a second turn of a cycle of up to eight calls, among the latest that are left after earlier folding. Then just that turn is taken out again. Nothing is dropped but a copy of the calls that are left just before it. It doesn't follow that a cycle's depth never splits a group, and it can. Two folded traces that differ in just one name's hash never collide.
@@ -84,7 +93,7 @@ Only tested, by examples, against a plain version and a plain model on random lo
 - The numbers of lines, and the summary's counts of them.
 - That different names get different hashes, and that the hash is XXH64.
 - Which trace a full pool cuts short.
-- That a line with millions of brackets is read quickly, and so are sources whose names were chosen to collide in the pool.
+- That a line with millions of brackets or blanks is read quickly, and so are sources whose names were chosen to collide in the pool.
 - That a failed read of a file is an error, and never gives a wrong report.
 - The report's wording and order, which lines an example shows, and finding their bytes in the log again.
 - That the report has no control codes outside ASCII, and that damaged logs don't crash the rest of the program.

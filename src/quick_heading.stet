@@ -1,10 +1,11 @@
 // Reads the lines of a trace that aren't calls, with masks and the table of forms. It only gives an
-// answer that styles.tokenize would, and only if the name has no address.
+// answer that styles.tokenize would, and only if the name has no address and no `<`.
 
 part proofs/quick_heading
 
 import masks { bitmask_x16, bitmask_x32, first_set_bit }
 import ./addresses
+import ./call_name
 import ./meaning
 import ./rows
 import ./styles { Form }
@@ -63,7 +64,7 @@ pub inline fn read(log: [u8], start: Size, end: Size) -> Heading? {
 
   // Only the usual single space may come before a name, and a single colon after it.
   name_start = start + wording.size + 1
-  breaks = rows.at(log, name_start).matching(byte => byte <= ' ')
+  breaks = rows.at(log, name_start).matching(byte => (byte <= ' ') | (byte == '<'))
   stop = name_start + first_set_bit(breaks)
   name_end = stop - Int(log[stop - 1] == ':')
   is_plain = (log[name_start - 1] == ' ')

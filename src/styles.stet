@@ -18,7 +18,7 @@ pub type Role =
 
 // What ends the name of a call or an error, if the line doesn't end first.
 pub type NameEnd =
-  | blank        // a space or a tab
+  | blank        // a space or a tab that isn't in angle brackets
   | line_number  // `, line `
   | location     // a ` (` that isn't part of the name
 
@@ -121,9 +121,9 @@ pub fn tokenize(text: [u8]) -> Token? {
     if are_joined(text.get(text.size - rest.size - 1), rest.first()) { continue }
     name_end = form.name_end else return Token { form, name: rest[..0] }
     name = match name_end {
-      :blank => rest[..rest.find_in_or_end(blanks)]
+      :blank => rest[..call_name.find_end(rest, :blank)]
       :line_number => rest[..rest.find_bytes(", line ") else rest.size]
-      :location => rest[..call_name.find_end(rest)]
+      :location => rest[..call_name.find_end(rest, :location)]
     }
 
     return Token { form, name: name.trim_end_chars(name_padding) }
@@ -210,9 +210,9 @@ pub spec fn name_of(text: [u8], form: Form) -> [u8] {
   rest = after_pattern(text, form)
   end = match form.name_end {
     none => 0
-    some(:blank) => rest.find_in_or_end(blanks)
+    some(:blank) => call_name.first_end(rest, :blank, 0)
     some(:line_number) => rest.find_bytes(", line ") else rest.size
-    some(:location) => call_name.first_end(rest, 0)
+    some(:location) => call_name.first_end(rest, :location, 0)
   }
 
   rest[..end].trim_end_chars(name_padding)

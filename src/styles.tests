@@ -45,13 +45,15 @@ test "the rule for a call's name has the limits that README.md gives" {
     == "basalt_call Id::operator< (a.so) -> 08:12:01"
 }
 
-test "a kind of error is one word, as README.md says" {
-  expect reading("!! Unhandled Result<int, IoError>: x") == "cinder_begin Result<int,"
+test "the rule for a kind of error has the limits that README.md gives" {
   expect reading("!! Unhandled Out of memory: x") == "cinder_begin Out"
+  expect reading("!! Unhandled Bind<&Ptr::operator->, Id>: x")
+    == "cinder_begin Bind<&Ptr::operator->,"
+  expect reading("!! Unhandled BadOp<: 08:12:01 -> 3") == "cinder_begin BadOp<: 08:12:01 ->"
 }
 
-// README.md's rule, word for word. Unlike the code and its claims, it finds the pairs themselves.
-fn plain_call_name(text: Str) -> Str {
+// README.md's rules, word for word. Unlike the code and its claims, it finds the pairs themselves.
+fn plain_name(text: Str, ends_name: fn(Str) -> Bool) -> Str {
   var open = List<Int>(), pairs = List<(Int, Int)>()
   for at, byte in text.bytes {
     if byte == '<' { open.push(at) }
@@ -60,26 +62,43 @@ fn plain_call_name(text: Str) -> Str {
 
   for at in 0..text.size {
     is_outside = pairs.all(((start, end)) => at < start or end < at)
-    is_namespace = text[at..].starts_with(" (anonymous namespace)")
-    if text[at..].starts_with(" (") and is_outside and not is_namespace { return text[..at] }
+    if is_outside and ends_name(text[at..]) { return text[..at] }
   }
 
   text
 }
 
-const pieces: List<Text> = ["<", ">", " (", " ", "(anonymous namespace)", "(anonymous"]
-
-test "a call's name ends where the rule says, in every line of up to six pieces" {
+fn each_text_of_six(pieces: [Str], check: fn(Str)) {
   for length in 0..=6 {
     for choices in 0..pieces.size.pow(length) {
-      var text = "f"
+      var text = ""
       for place in 0..length {
         text.add(pieces[choices / pieces.size.pow(place) % pieces.size])
       }
 
-      name = plain_call_name(text).trim_end()
-      expect reading("  at {text}") == "cinder_call {name}"
-      expect reading("#0 0x4f {text}") == "basalt_call {name}"
+      check(text)
     }
   }
+}
+
+fn is_location(rest: Str) -> Bool {
+  rest.starts_with(" (") and not rest.starts_with(" (anonymous namespace)")
+}
+
+test "a call's name ends where the rule says, in every line of up to six pieces" {
+  each_text_of_six(["<", ">", " (", " ", "(anonymous namespace)", "(anonymous"], rest => {
+    text = "f{rest}"
+    name = plain_name(text, is_location).trim_end()
+    expect reading("  at {text}") == "cinder_call {name}"
+    expect reading("#0 0x4f {text}") == "basalt_call {name}"
+  })
+}
+
+test "so does a kind of error" {
+  form = each(Form.all.filter(form => form.name_end == :blank))
+  each_text_of_six(["<", ">", " ", "\t", ":"], rest => {
+    text = rest.trim_start()
+    kind = plain_name(text, left => left[0] is ' ' | '\t').trim_end_chars(":")
+    expect reading(form.pattern.replace("_", " ") + text) == "{form.name} {kind}"
+  })
 }

@@ -137,6 +137,22 @@ def check_many_brackets():
     assert counts_of("crash", run(log)) == [2, 1, 1, 1, 1]
 
 
+def check_long_kinds():
+    """Likewise if each bracket or blank in a kind of error did."""
+    n = 5_000_000
+    kinds = [
+        # Two crashes, whose kinds differ only after a deep nest.
+        b"E" + b"<a \t" * n + b">" * n + b"::Read: x",
+        b"E" + b"<a \t" * n + b">" * n + b"::Write: x",
+        # One crash, since the first `<` has no partner.
+        b"E<" + b" <a b>" * n,
+        b"E<" + b" <" * n,
+        b"E<" + b" \t" * n,
+    ]
+    log = b"".join(b"[a] !! Unhandled %s\n[a] !! End of trace\n" % kind for kind in kinds)
+    assert counts_of("crash", run(log)) == [3, 1, 1]
+
+
 if __name__ == "__main__":
     check_busy_log()
     check_largest_pool()
@@ -144,3 +160,4 @@ if __name__ == "__main__":
     check_many_crashes()
     check_deep_trace_and_long_line()
     check_many_brackets()
+    check_long_kinds()

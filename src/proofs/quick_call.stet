@@ -371,5 +371,5 @@ proof fn location_is_first(log: [u8], name: Int, name_end: Int, end: Int) {
   require name_end == end
     or (is_location(log, name_end) and not appears_at(log, " (anonym", name_end))
 
-  claim call_name.first_end(rest, 0) == name_end - name
+  claim call_name.first_end(rest, :location, 0) == name_end - name
 }

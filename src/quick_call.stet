@@ -8,7 +8,7 @@ part proofs/quick_call, proofs/long_call
 
 import masks { bitmask_x64, clear_first_set_bit, first_set_bit }
 import ./addresses as address_rules { has_no_0x, with_piece }
-import ./call_name { bracket_depth }
+import ./brackets { bracket_depth }
 import ./meaning { is_text, says }
 import ./name_hashes { NameHashes, lane_count }
 import ./rows { after_run, before_first }

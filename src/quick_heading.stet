@@ -5,7 +5,7 @@ part proofs/quick_heading
 
 import masks { bitmask_x16, bitmask_x32, first_set_bit }
 import ./addresses
-import ./call_name
+import ./brackets
 import ./meaning
 import ./rows
 import ./styles { Form }

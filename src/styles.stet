@@ -6,7 +6,7 @@ part proofs/styles
 
 must not panic
 
-import ./call_name
+import ./brackets
 
 pub type Style = cinder | basalt | quill
 
@@ -101,8 +101,8 @@ pub fn tokenize(text: [u8]) -> Token? {
   // its message would begin.
   claim if result is some(Token { form, name }) and form.role != :call {
     rest = after_pattern(text, form)
-    not call_name.is_in_pair(rest, name.size, rest.size) and every at in 0..name.size {
-      if name[at] is ' ' | '\t' { call_name.is_in_pair(rest, at, rest.size) }
+    not brackets.is_in_pair(rest, name.size, rest.size) and every at in 0..name.size {
+      if name[at] is ' ' | '\t' { brackets.is_in_pair(rest, at, rest.size) }
     }
   }
 
@@ -121,9 +121,9 @@ pub fn tokenize(text: [u8]) -> Token? {
     if are_joined(text.get(text.size - rest.size - 1), rest.first()) { continue }
     name_end = form.name_end else return Token { form, name: rest[..0] }
     name = match name_end {
-      :blank => rest[..call_name.find_end(rest, :blank)]
+      :blank => rest[..brackets.find_end(rest, :blank)]
       :line_number => rest[..rest.find_bytes(", line ") else rest.size]
-      :location => rest[..call_name.find_end(rest, :location)]
+      :location => rest[..brackets.find_end(rest, :location)]
     }
 
     return Token { form, name: name.trim_end_chars(name_padding) }
@@ -210,9 +210,9 @@ pub spec fn name_of(text: [u8], form: Form) -> [u8] {
   rest = after_pattern(text, form)
   end = match form.name_end {
     none => 0
-    some(:blank) => call_name.first_end(rest, :blank, 0)
+    some(:blank) => brackets.first_end(rest, :blank, 0)
     some(:line_number) => rest.find_bytes(", line ") else rest.size
-    some(:location) => call_name.first_end(rest, :location, 0)
+    some(:location) => brackets.first_end(rest, :location, 0)
   }
 
   rest[..end].trim_end_chars(name_padding)

@@ -81,7 +81,7 @@ proof fn passed_are_in_pairs(log: [u8], start: Int, found: Int, end: Int) {
   require is_passed(log, start, found), bracket_depth(log, start, found) <= 0
   claim every at in start..min(found, end) {
     if is_location(log, at) {
-      call_name.is_in_pair(log[start..end], at - start, end - start)
+      brackets.is_in_pair(log[start..end], at - start, end - start)
     }
   } by {
     prove bracket_depth(log, start, min(found, end)) <= 0

@@ -273,7 +273,7 @@ spec fn goes_on(log: [u8], name: Int, stop: Int, end: Int, kind: Kind) -> Bool {
       every at in name..stop { not is_likely_line_number(log, at) }
     } else {
       (every at in name..stop {
-        if is_location(log, at) { call_name.is_in_pair(log[name..end], at - name, end - name) }
+        if is_location(log, at) { brackets.is_in_pair(log[name..end], at - name, end - name) }
       })
         and ((every at in name..stop { log[at] != '<' })
           or every at in stop..end { log[at] != '>' })
@@ -363,7 +363,7 @@ proof fn location_is_first(log: [u8], name: Int, name_end: Int, end: Int) {
   spec rest = log[name..end]
 
   require every at in name..name_end {
-    if is_location(log, at) { call_name.is_in_pair(rest, at - name, end - name) }
+    if is_location(log, at) { brackets.is_in_pair(rest, at - name, end - name) }
   }
 
   require (every at in name..name_end { log[at] != '<' })
@@ -371,5 +371,5 @@ proof fn location_is_first(log: [u8], name: Int, name_end: Int, end: Int) {
   require name_end == end
     or (is_location(log, name_end) and not appears_at(log, " (anonym", name_end))
 
-  claim call_name.first_end(rest, :location, 0) == name_end - name
+  claim brackets.first_end(rest, :location, 0) == name_end - name
 }

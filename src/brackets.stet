@@ -1,6 +1,6 @@
 // Where a name ends if angle brackets can hide its end, as in `Result<int, IoError>: disk full`.
 
-part proofs/call_name
+part proofs/brackets
 
 must not panic
 

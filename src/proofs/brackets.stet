@@ -1,4 +1,4 @@
-part of call_name
+part of brackets
 
 proof fn only_brackets_open_or_close(text: [u8], start: Int, end: Int) {
   require 0 <= start <= end <= text.size

@@ -1,6 +1,6 @@
 // What a name's hash leaves out. This is only used in proofs.
 
-import ./styles { hex_digits }
+import ./styles { blanks, hex_digits }
 import ./xxh64
 
 // Hashes the pieces of a name that lie between its addresses, starting from `hash`.
@@ -56,6 +56,22 @@ pub proof fn digits_are_ignored(first: [u8], second: [u8], at: Int, hash: u64) {
     (rest, other) = (first[end..], second[end..])
     digits_are_ignored(rest, other, at - end, with_piece(hash, without_sign(first[..earliest])))
   }
+}
+
+// A name has the same hash with an address as without, wherever it is and whatever else is in it.
+// The address begins at `at`, and `name[start..at]` is the blanks and the sign that go with it.
+pub proof fn address_is_ignored(name: [u8], start: Int, at: Int) {
+  require is_address(name, at), 0 <= start <= at
+  require every k in start..at { blanks.has(name[k]) or (k == at - 1 and name[k] is '+' | '@') }
+  require name.get(start - 1) is not some(' ' | '\t')
+  require start < at or name.get(start - 1) is not some('+' | '@')
+
+  // A `0` and an `x` that meet could be read as another address.
+  spec end = name.skip(at + 2, hex_digits)
+
+  require name.get(start - 1) != '0' or name.get(end) != 'x'
+
+  claim hash_without_addresses(name, 0) == hash_without_addresses(name[..start] + name[end..], 0)
 }
 
 // Whether no `0x` begins in `bytes[start..end]`.

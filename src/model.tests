@@ -29,12 +29,21 @@ table template(dialect: Dialect, meaning: Meaning) -> Str {
 
 const gaps: List<Text> = [" ", "\t", " \t", "\t "]
 
+// What can be written before an address's `0x`. The first two have no blank, which ends a kind.
+const address_leads: List<Text> = ["@", "+", " ", " +", "\t @", "\t"]
+
+fn address_or_nothing(leads: [Text], number: Int) -> Text {
+  lead = leads.get(number % (leads.size + 1)) else return ""
+  "{lead}0x{number.hex(1)}"
+}
+
 fn Event.template(self) -> Str { template(@dialect, @meaning) }
 
-// Each line gets a time and an address of its own, and a tag that says whose it is. The tag of a
-// line that isn't a call comes after any blanks.
+// Each line gets a time of its own, and a tag that says whose it is. The tag of a line that isn't a
+// call comes after any blanks. A name may get an address at each `$`, and at its end.
 fn Event.line(self, number: Int) -> Text {
-  name = "{@name}@0x{number.hex(1)}"
+  name = @name.replace("$", address_or_nothing(address_leads, number))
+    + address_or_nothing(address_leads[..2], number)
   gap: Str = if @meaning == :call { " " } else { gaps[number % gaps.size] }
   text = @template().replace("NAME", name).replace(" TAG", "{gap}TAG").replace("TAG", "<{@source}>")
   "10:{number} [{@source}] {text}"
@@ -42,20 +51,21 @@ fn Event.line(self, number: Int) -> Text {
 
 // A log's calls all have one of these shapes, so they differ only where the `#` is.
 const call_shapes: List<Text> = [
-  "f#",
-  "Handler<void (), Job#::step>::invoke",
-  "Map<Fn<int (int) const>, Id>.get#",
-  "void (anonymous namespace)::load#<Mesh>",
-  "Slot<void (int)>::Id#::operator<",
+  "f#$",
+  "lambda$.run#",
+  "Handler<void (), Job#$::step>::invoke",
+  "Map<Fn<int (int) const>, Id>.get#$",
+  "void (anonymous namespace)::load#$<Mesh$>",
+  "Slot<void (int)>::Id#::operator<$",
   "Ptr<void (T#)>::operator->",
 ]
 
 // Likewise for its kinds of error.
 const kind_shapes: List<Text> = [
   "f#",
-  "Result<int, Error#>",
+  "Result<int$, Error#>",
   "Bad<Fn<void (int)>,\tId>::Call#",
-  "<host error#>",
+  "<host$ error#$>",
   "BadOp#<",
   "BadOp<Id, T#>::operator->",
 ]

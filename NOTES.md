@@ -2,7 +2,6 @@
 
 ## Open questions
 - **Should an operator's bracket be able to pair with another?** By the owner's rule for where a name ends, it can. So in `Id::operator< (a.so) -> 08:12:01` the file and the time are part of the name, and can split a group, against rules 2 and 7. The rule is followed as given, and README.md lists this among its limits.
-- **Should `lambda@0x7f3a.run` be the same call as `lambda.run`?** By rule 7 it should, but a hash keeps the place where an address was, unless that's at either end of the name. A blank before one is kept too, so `step +0x4c` isn't `step`. Hashing what's left as one piece would mend that, but would give a new fingerprint to every crash that has such a name, and the owner has asked before for those to stay the same.
 - **Does rule 2 cover cycles of several calls?** One of more than eight splits at every depth. A shorter one can split if it overlaps another repeat: `c a b a c a b` isn't grouped with `c a b a c a b a b`, which is folded to `c a b`. No folding can keep both rules 2 and 3 there, since the second is one turn deeper than the first, and also one turn of `c a b a` deeper than `c a b a b`. Folding only single calls would be exact, but would split every mutual recursion by depth.
 
 ## What must always hold
@@ -12,19 +11,17 @@
 4. A trace that was cut short, by the pool's limit or anything else, is marked incomplete, and a whole one never is.
 5. Every trace that begins is counted exactly once.
 6. No log, however damaged, crashes the command or sends control codes to my terminal.
-7. An address, or a file or time after a call's name, never splits a group.
-8. A line takes time in proportion to its length, however many brackets or blanks it has.
+7. Traces that are the same once their addresses are taken out, as README.md says, share a group. A file or time after a name never splits one.
+8. A line takes time in proportion to its length, however many brackets, blanks or addresses it has.
 9. The report is the same for a file as for a pipe, and on any number of cores.
 
 ## Other rules
 - Each line is taken to be written whole. If two servers wrote into the middle of each other's lines, nothing here would notice. That goes for a last line with no LF too, so a log that's cut off in `Script stopped by Ques` has a whole trace of the kind `Ques`.
-- Spaces, tabs and colons at the end of a name aren't part of it.
 - A source's ordinary output doesn't end its open trace, join it, or keep its slot alive.
 - Only a first line starts a trace. A call, a cause or a closing line is skipped, and counted in the summary, if its source has no open trace in that style.
 - A source's name is compared byte for byte, and can't be empty or contain `]`.
 - The same calls in two styles are two crashes.
 - Incomplete traces are grouped with each other by the lines that were read, whatever cut them short.
-- An address is `0x` and hex digits, with any `+` or `@` before them. One that follows an ASCII letter or a digit, as in `Grid10x10`, is part of the name.
 - Recursion is never folded across a cause. Cycles are folded as soon as they repeat, the shortest first.
 - Groups are told apart by a 64-bit hash that isn't cryptographic. Two crashes could collide, by a very small chance or by design, as when a call has the name of a row in the table of forms, such as `cinder_cause`.
 - Whole crashes are listed first, then the commonest, then the one whose example begins earliest. The example is the first trace of its group to end.

@@ -33,7 +33,7 @@ Each line is `TIME [SOURCE] TEXT`. The time is optional, and is made of digits, 
 
 Each is matched at the start of the text, in whole words. So `!! End of trace at 08:12` is a closing line, and `!! End of tracer rounds` isn't.
 
-The styles are rows of a table in src/styles.stet. A fingerprint covers the style and each KIND and NAME in order, without the digits of any addresses in them. A call that repeats straight away counts once, and so does a cycle of up to eight calls, unless it overlaps another repeat. NOTES.md has the finer rules, and the cases that can still split a group.
+The styles are rows of a table in src/styles.stet. A fingerprint covers the style and each KIND and NAME in order, without any addresses in them. A call that repeats straight away counts once, and so does a cycle of up to eight calls, unless it overlaps another repeat. NOTES.md has the finer rules, and the cases that can still split a group.
 
 ### Where a call's name ends
 In a cinder or basalt call:
@@ -54,6 +54,19 @@ In every line that has a KIND, in all three styles:
 So `Result<int, IoError>` and `<host error>` are whole kinds. This rule has the same two limits:
 - **A kind can end too early.** `Out of memory` and `Out of range` are one kind, `Out`, since the line can't tell such a kind from its message. An operator's `>` can close a template's `<` here too.
 - **A kind can end too late,** so that some of its message becomes part of it and can split a group, as in `BadOp<: 08:12:01 -> 3`.
+
+### How addresses are taken out
+One rule goes for calls and kinds, in all three styles, once the name's end has been found:
+- An address is `0x` and hex digits, unless it follows an ASCII letter or a digit, as in `Grid10x10`. Addresses are found in the name as it's written.
+- Each is taken out together with the one `+` or `@` just before it, if there is one, and any spaces and tabs before that.
+- What's left is joined up. It then loses any spaces and tabs at its start, and any spaces, tabs and colons at its end.
+
+Two names are the same exactly when what's left is the same, also when repeats are folded, and when an example marks a call `[2 times]`. So `lambda@0x7f3a.run` has the fingerprint of `lambda.run`, and `step +0x4c` that of `step`. Examples show lines as they were written.
+
+This rule goes by the characters alone too:
+- **Only one sign goes.** `operator++0x4c` is `operator+`, and `operator+++0x4c` is `operator++`. A sign that stands apart stays, so `step + 0x4c` is `step +`, and not `step`.
+- **A hex constant is taken for an address,** so `Mask<0x10>` and `Mask<0x20>` are lumped together. An address that's written another way, as in `node0x7f3a` or `job@7f3a`, stays in the name and can split a group.
+- **What's left isn't searched again.** `0@0x1x5` leaves `0x5`, which is kept, though a name that's written as `0x5` leaves nothing.
 
 ### Size and speed
 A file of 8 MB or more is read in parts, on all cores, whether it's named or given by `< file`. Only the lines of examples are read twice. A pipe is read in order. The report is the same either way.
@@ -77,7 +90,7 @@ The log is cut into blocks of whole lines. The proofs begin with a block's bytes
 Proved, for any bytes:
 - **Reading lines.** The vector code finds every line that has a trace's form, once and in order, with the source, the form and the name's hash that the plain code gives it. A kind of error, and a cinder or basalt call's name, end where the rules above say, whichever code reads them. A kind is never cut off inside a pair of angle brackets, and has no space or tab outside one. No form ends in the middle of a word. No block can crash this scanner or keep it going for ever.
 - **Sources.** All of a trace's lines are from one source, and no source has two slots. A trace's fingerprint is made of those lines and nothing else, and its example is only given those lines, so a reused slot shows nothing of its last trace.
-- **Addresses.** Changing the digits of an address in a name doesn't change the name's hash. A fingerprint takes only a line's form and that hash, so never its time or what follows the name.
+- **Addresses.** A name's hash is the hash of what the rule above leaves of it. Changing an address's digits doesn't change that. Nor does taking any one address out, with its sign and blanks, unless a `0` and an `x` then meet. A fingerprint takes only a line's form and that hash, so never its time or what follows the name.
 - **Recursion.** A call that repeats the one just before it leaves a fingerprint as it was. Any other call goes into its value, unless it completes a second turn of a cycle of up to eight calls, among the latest that are left after earlier folding. Then just that turn is taken out again. Nothing is dropped but a copy of the calls that are left just before it. It doesn't follow that a cycle's depth never splits a group, and it can. Two folded traces that differ in just one name's hash never collide.
 - **Whole and incomplete.** A trace is counted as whole exactly when one of its lines in the log is a closing line. A trace only loses its slot to another source when every slot is in use, and is first counted as cut short by the pool's limit. No group mixes whole and incomplete traces.
 - **Counting.** Each first line in a block makes one more trace, open or counted, and no other line changes their number. Counting a trace adds one to the group for its fingerprint, and changes no other count. The groups that go to the report add up to that number.
@@ -93,7 +106,7 @@ Only tested, by examples, against a plain version and a plain model on random lo
 - The numbers of lines, and the summary's counts of them.
 - That different names get different hashes, and that the hash is XXH64.
 - Which trace a full pool cuts short.
-- That a line with millions of brackets or blanks is read quickly, and so are sources whose names were chosen to collide in the pool.
+- That a line with millions of brackets, blanks or addresses is read quickly, and so are sources whose names were chosen to collide in the pool.
 - That a failed read of a file is an error, and never gives a wrong report.
 - The report's wording and order, which lines an example shows, and finding their bytes in the log again.
 - That the report has no control codes outside ASCII, and that damaged logs don't crash the rest of the program.

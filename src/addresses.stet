@@ -1,15 +1,19 @@
 // What a name's hash leaves out. This is only used in proofs.
 
-import ./styles { blanks, hex_digits }
+import ./styles { blanks, hex_digits, name_padding }
 import ./xxh64
 
-// Hashes the pieces of a name that lie between its addresses, starting from `hash`.
-pub spec fn hash_without_addresses(name: [u8], hash: u64) -> u64 {
+pub spec fn hash_without_addresses(name: [u8]) -> u64 {
+  left = without_addresses(name)
+  hash_as_written(left.trim_start_chars(blanks).trim_end_chars(name_padding))
+}
+
+// The pieces of a name that lie between its addresses, joined up.
+pub spec fn without_addresses(name: [u8]) -> [u8] {
   decreases name.size
 
-  at = next_address(name, 0) else return with_piece(hash, name)
-  rest = name[name.skip(at + 2, hex_digits)..]
-  hash_without_addresses(rest, with_piece(hash, without_sign(name[..at])))
+  at = next_address(name, 0) else return name
+  without_lead(name[..at]) + without_addresses(name[name.skip(at + 2, hex_digits)..])
 }
 
 pub spec fn is_address(name: [u8], at: Int) -> Bool {
@@ -30,22 +34,23 @@ pub spec fn next_address(name: [u8], start: Int) -> Int? {
   if is_address(name, start) { start } else { next_address(name, start + 1) }
 }
 
-pub spec fn without_sign(piece: [u8]) -> [u8] {
-  if piece.last() is some('+' | '@') { piece[..piece.size - 1] } else { piece }
+// An address takes one sign from the end of the piece before it, and then any blanks.
+pub spec fn without_lead(piece: [u8]) -> [u8] {
+  piece[..piece.size - Int(piece.last() is some('+' | '@'))].trim_end_chars(blanks)
 }
 
 // Only a proof's lists can have more than 2^48 items.
-pub spec fn with_piece(hash: u64, piece: [u8]) -> u64 {
-  if 0 < piece.size <= 1 << 48 { xxh64.hash(piece, hash) } else { hash }
+pub spec fn hash_as_written(name: [u8]) -> u64 {
+  if 0 < name.size <= 1 << 48 { xxh64.hash(name, 0) } else { 0 }
 }
 
 // An address can be changed to any other, wherever it is in a name. It begins at `at` in both.
-pub proof fn digits_are_ignored(first: [u8], second: [u8], at: Int, hash: u64) {
+pub proof fn digits_are_ignored(first: [u8], second: [u8], at: Int) {
   require is_address(first, at), is_address(second, at)
   require first[..at] == second[..at]
   require first[first.skip(at + 2, hex_digits)..] == second[second.skip(at + 2, hex_digits)..]
   decreases at
-  claim hash_without_addresses(first, hash) == hash_without_addresses(second, hash)
+  claim without_addresses(first) == without_addresses(second)
 
   earliest = next_address(first, 0) else at
   prove next_address(second, 0) == earliest
@@ -54,7 +59,7 @@ pub proof fn digits_are_ignored(first: [u8], second: [u8], at: Int, hash: u64) {
     prove earliest + 2 < at and not hex_digits.has(first[at - 1])
     end = first.skip(earliest + 2, hex_digits)
     (rest, other) = (first[end..], second[end..])
-    digits_are_ignored(rest, other, at - end, with_piece(hash, without_sign(first[..earliest])))
+    digits_are_ignored(rest, other, at - end)
   }
 }
 
@@ -62,7 +67,10 @@ pub proof fn digits_are_ignored(first: [u8], second: [u8], at: Int, hash: u64) {
 // The address begins at `at`, and `name[start..at]` is the blanks and the sign that go with it.
 pub proof fn address_is_ignored(name: [u8], start: Int, at: Int) {
   require is_address(name, at), 0 <= start <= at
-  require every k in start..at { blanks.has(name[k]) or (k == at - 1 and name[k] is '+' | '@') }
+  require every k in start..at {
+    blanks.has(name[k]) or (k == at - 1 and name[k] is '+' | '@')
+  }
+
   require name.get(start - 1) is not some(' ' | '\t')
   require start < at or name.get(start - 1) is not some('+' | '@')
 
@@ -71,7 +79,50 @@ pub proof fn address_is_ignored(name: [u8], start: Int, at: Int) {
 
   require name.get(start - 1) != '0' or name.get(end) != 'x'
 
-  claim hash_without_addresses(name, 0) == hash_without_addresses(name[..start] + name[end..], 0)
+  decreases at
+
+  claim without_addresses(name) == without_addresses(name[..start] + name[end..])
+  claim hash_without_addresses(name) == hash_without_addresses(name[..start] + name[end..])
+
+  joined = name[..start] + name[end..]
+  earliest = next_address(name, 0) else at
+  if earliest < at {
+    next = name.skip(earliest + 2, hex_digits)
+    prove earliest + 2 < at and not hex_digits.has(name[at - 1])
+    prove next <= start
+    prove is_address(joined, earliest)
+    prove every k in 0..earliest { not is_address(joined, k) } by { prove not is_address(name, k) }
+    prove next_address(joined, 0) == earliest
+    prove joined.skip(earliest + 2, hex_digits) == next
+    rest = name[next..]
+    prove rest.skip(at - next + 2, hex_digits) == end - next
+    address_is_ignored(rest, start - next, at - next)
+    prove joined[next..] == rest[..start - next] + rest[end - next..]
+    prove joined[..earliest] == name[..earliest]
+  } else {
+    prove without_lead(name[..at]) == name[..start]
+    prove every k in 0..start { not is_address(joined, k) } by { prove not is_address(name, k) }
+    plain_start_is_kept(joined, start)
+    prove joined[start..] == name[end..] and joined[..start] == name[..start]
+  }
+}
+
+proof fn plain_start_is_kept(name: [u8], size: Int) {
+  require 0 <= size <= name.size, every k in 0..size { not is_address(name, k) }
+  require name.get(size - 1) is not some(' ' | '\t'), name.get(size) != '0'
+  claim without_addresses(name) == name[..size] + without_addresses(name[size..])
+
+  rest = name[size..]
+  prove every k in 0..rest.size { is_address(rest, k) == is_address(name, size + k) }
+  if next_address(name, 0) is some(at) {
+    prove at > size and is_address(rest, at - size)
+    prove next_address(rest, 0) == at - size
+    prove rest.skip(at - size + 2, hex_digits) == name.skip(at + 2, hex_digits) - size
+    prove rest[rest.skip(at - size + 2, hex_digits)..] == name[name.skip(at + 2, hex_digits)..]
+    prove without_lead(name[..at]) == name[..size] + without_lead(rest[..at - size])
+  } else {
+    prove next_address(rest, 0) is none
+  }
 }
 
 // Whether no `0x` begins in `bytes[start..end]`.
@@ -80,14 +131,23 @@ pub spec fn has_no_0x(bytes: [u8], start: Int, end: Int) -> Bool {
 }
 
 pub proof fn plain_name_is_one_piece(name: [u8]) {
-  require has_no_0x(name, 0, name.size)
-  claim hash_without_addresses(name, 0) == with_piece(0, name)
+  require has_no_0x(name, 0, name.size), name.size > 0
+  require not blanks.has(name[0]), not name_padding.has(name[name.size - 1])
+  claim hash_without_addresses(name) == hash_as_written(name)
 }
 
-// A name has the same hash with an address at its end, such as `+0x4c`, as without.
+// For a name whose only address is at its end, and has a sign, as `+0x4c` does.
 pub proof fn last_address_is_ignored(name: [u8], size: Int) {
-  require 0 <= size, size + 3 < name.size, has_no_0x(name, 0, size + 1)
+  require 0 <= size, size + 3 < name.size, has_no_0x(name, 0, size + 1), not blanks.has(name[0])
   require name[size] is '+' | '@', name[size + 1] == '0', name[size + 2] == 'x'
   require every at in size + 3..name.size { hex_digits.has(name[at]) }
-  claim hash_without_addresses(name, 0) == with_piece(0, name[..size])
+  claim hash_without_addresses(name) == hash_as_written(name[..size].trim_end_chars(name_padding))
+
+  prove next_address(name, 0) == size + 1
+  prove name.skip(size + 3, hex_digits) == name.size
+
+  left = name[..size].trim_end_chars(blanks)
+  prove without_addresses(name) == left
+  prove left.trim_start_chars(blanks) == left
+  prove left.trim_end_chars(name_padding) == name[..size].trim_end_chars(name_padding)
 }

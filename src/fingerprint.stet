@@ -6,9 +6,9 @@ must not panic
 
 import splitmix
 import xxh
-import ./addresses { hash_without_addresses, is_address, next_address }
+import ./addresses { hash_without_addresses, is_address, next_address, without_addresses }
 import ./folding { Folded, ends_twice, max_cycle, shortest_cycle, window_size }
-import ./styles { Form }
+import ./styles { Form, blanks, name_padding }
 import ./xxh64
 
 type WindowCount = Int where 0 <= it <= window_size
@@ -143,16 +143,17 @@ fn undo_absorb(hash: u64, word: u64) -> u64 {
   (first ^ (first >> 30) ^ (first >> 60) ^ word) -% splitmix.increment
 }
 
-// Hashes the pieces of a name that lie between its addresses. An address is `0x` and hex digits,
-// along with a `+` or `@` just before them, so `step+0x4c` is the same call as `step`.
+// Hashes what's left of a name once its addresses are taken out. An address is `0x` and hex digits,
+// along with a `+` or `@` just before them and any blanks before that. So `step +0x4c` is `step`.
 pub fn hash_name(name: [u8]) -> u64 {
-  claim result == hash_without_addresses(name, 0)
+  claim result == hash_without_addresses(name)
 
-  var hash: u64 = 0, piece_start: Size = 0, at: Size = 0
+  var left = List<u8>(), piece_start: Size = 0, at: Size = 0
   while at < name.size {
     invariant piece_start == 0 or name.get(piece_start) != '0'
     invariant every earlier in piece_start..at - 1 { not is_address(name, earlier) }
-    invariant hash_without_addresses(name[piece_start..], hash) == hash_without_addresses(name, 0)
+    invariant left + without_addresses(name[piece_start..]) == without_addresses(name)
+    invariant left.size <= piece_start
 
     x = at + name[at..].find_or_end('x')
     if x == name.size { break }
@@ -166,15 +167,13 @@ pub fn hash_name(name: [u8]) -> u64 {
       if before is '+' | '@' { piece_end -= 1 }
     }
 
-    proof address_ends_piece(name, piece_start, x - 1, hash)
-    hash = add_piece(hash, name[piece_start..piece_end])
+    proof address_ends_piece(name, piece_start, x - 1)
+    left.extend(name[piece_start..piece_end].trim_end_chars(blanks))
     piece_start = at
   }
 
   prove next_address(name[piece_start..], 0) is none
-  add_piece(hash, name[piece_start..])
-}
-
-fn add_piece(hash: u64, piece: [u8]) -> u64 {
-  if piece.is_empty() { hash } else { xxh64.hash(piece, seed: hash) }
+  left.extend(name[piece_start..])
+  trimmed = left.trim_start_chars(blanks).trim_end_chars(name_padding)
+  if trimmed.is_empty() { 0 } else { xxh64.hash(trimmed, seed: 0) }
 }

@@ -1,3 +1,5 @@
+import ./plain
+
 // Each word is a call, except that one that starts with `!` is a cause.
 fn of(words: Str) -> u64 {
   var fingerprint = Fingerprint()
@@ -21,6 +23,37 @@ test "addresses are ignored wherever they are in a name" {
   expect is_same("jit_0xaa<0xbb>+0xcc", "jit_0x1<0x2>")
   expect is_same("0x7f3a", "0x11")
   expect is_same("!Fault@0x10", "!Fault@0x20")
+}
+
+test "a name is hashed as what's left of it" {
+  (name, left) = each(
+    ("lambda@0x7f3a.run", "lambda.run"),
+    ("step \t+0x4c", "step"),
+    ("operator++0x4c", "operator+"),
+    ("operator+++0x4c", "operator++"),
+    ("step + 0x4c", "step +"),
+    ("step+ +0x1 @0x2+0x3", "step+"),
+    ("0x1f \t0x2 :on_hit: :0x4", ":on_hit"),
+    ("Door 0x7f00 open", "Door open"),
+    // Addresses are only looked for in the name as it's written.
+    ("0@0x1x5", "0x5"),
+  )
+  expect hash_name(name) == xxh.xxh64(left)
+}
+
+const name_pieces: List<Text> = ["0x1", "0", "x", "+", "@", " ", "\t", ":"]
+
+test "every name of up to six pieces has the plain version's hash" {
+  for length in 0..=6 {
+    for choices in 0..name_pieces.size.pow(length) {
+      var name = ""
+      for place in 0..length {
+        name.add(name_pieces[choices / name_pieces.size.pow(place) % name_pieces.size])
+      }
+
+      expect hash_name(name) == plain.hash_name(name)
+    }
+  }
 }
 
 test "what only looks like an address is kept" {
@@ -55,17 +88,12 @@ test "recursion inside a cycle is folded too" {
   expect is_same("{before} a b c d e f g h i", "{before} a b c d e f g h a b c d e f g f g h i")
 }
 
-// These two are open questions in NOTES.md.
+// README.md gives this limit.
 test "a cycle that overlaps another repeat can split by depth" {
   expect not is_same("b a b a c", "b {"a b a c ".repeat(2)}")
   expect is_same("b {"a b a c ".repeat(2)}", "b {"a b a c ".repeat(each(3..6))}")
   expect not is_same("c a b a c a b", "c a b a c a b a b")
   expect is_same("c a b", "c a b a c a b a b")
-}
-
-test "a name can differ by having an address at all" {
-  expect not is_same("lambda@0x7f3a.run", "lambda.run")
-  expect hash_name("step +0x4c") != hash_name("step")
 }
 
 test "a call still matters once it has left the window" {

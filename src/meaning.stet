@@ -23,7 +23,7 @@ pub spec fn folded(lines: [List<u8>]) -> Folded {
   raw = lines.last() else return Folded {}
   before = folded(lines[..lines.size - 1])
   form = form_in(raw) else return before
-  name = addresses.hash_without_addresses(styles.name_of(text_of(raw), form), 0)
+  name = addresses.hash_without_addresses(styles.name_of(text_of(raw), form))
   if form.role == :call {
     before.with_call(name)
   } else {
@@ -37,7 +37,7 @@ pub spec fn says(text: [u8], form: Form?, name_hash: u64) -> Bool {
 
   form == styles.form_of(text)
     and if form is some(found) {
-      name_hash == addresses.hash_without_addresses(styles.name_of(text, found), 0)
+      name_hash == addresses.hash_without_addresses(styles.name_of(text, found))
     }
 }
 

@@ -4,7 +4,7 @@
 part proofs/name_hashes
 
 import masks
-import ./addresses { with_piece }
+import ./addresses { hash_as_written }
 import ./rows
 import ./xxh64 { add_byte, add_half_word, add_word, avalanche, hash_stripes, prime5, stripe_size }
 
@@ -67,7 +67,7 @@ pub simd fn NameHashes.finish(edit self, log: [u8], count: Size) {
   require count <= lane_count
   proved require every lane in 0..count { @name_in(log, lane) is not none }
   claim every lane in 0..count {
-    (old self).name_in(log, lane) is some(name) and @hashes[lane] == with_piece(0, name)
+    (old self).name_in(log, lane) is some(name) and @hashes[lane] == hash_as_written(name)
   }
 
   claim never panics
@@ -108,7 +108,7 @@ pub simd fn NameHashes.finish(edit self, log: [u8], count: Size) {
   }
 
   prove every lane in 0..count {
-    @hashes[lane] == with_piece(0, log[@starts[lane]..][..@sizes[lane]])
+    @hashes[lane] == hash_as_written(log[@starts[lane]..][..@sizes[lane]])
   } by {
     lane_has_hash(@lane(lane), log, striped.hashes[lane])
   }

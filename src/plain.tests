@@ -104,27 +104,24 @@ fn fingerprint_of(steps: [Step]) -> u64 {
 }
 
 pub fn hash_name(name: [u8]) -> u64 {
-  var hash: u64 = 0, piece = List<u8>(), at = 0
-  while at < name.size {
-    digits_end = if name[at..].starts_with("0x") {
-      name.skip(at + 2, styles.hex_digits)
-    } else {
-      at
-    }
+  var is_kept = List.filled(name.size, true)
+  for at in name.find_all_bytes("0x") {
+    end = name.skip(at + 2, styles.hex_digits)
+    before = name.get(at - 1) else ' '
+    if end == at + 2 or before.is_letter() or before.is_digit() { continue }
 
-    before = piece.last() else ' '
-    if digits_end > at + 2 and not before.is_letter() and not before.is_digit() {
-      if before is '+' | '@' { piece.truncate(piece.size - 1) }
-      if not piece.is_empty() { hash = xxh.xxh64(piece, seed: hash) }
-      piece.clear()
-      at = digits_end
-    } else {
-      piece.push(name[at])
-      at += 1
-    }
+    var start = if before is '+' | '@' { at - 1 } else { at }
+    while name.get(start - 1) is some(' ' | '\t') { start -= 1 }
+    for taken in start..end { is_kept[taken] = false }
   }
 
-  if piece.is_empty() { hash } else { xxh.xxh64(piece, seed: hash) }
+  var left = List<u8>()
+  for at, byte in name {
+    if is_kept[at] and not (left.is_empty() and byte is ' ' | '\t') { left.push(byte) }
+  }
+
+  while left.last() is some(' ' | '\t' | ':') { left.truncate(left.size - 1) }
+  if left.is_empty() { 0 } else { xxh.xxh64(left) }
 }
 
 fn describe(crash: Crash) -> Text {

@@ -7,7 +7,7 @@
 part proofs/quick_call, proofs/long_call
 
 import masks { bitmask_x64, clear_first_set_bit, first_set_bit }
-import ./addresses as address_rules { has_no_0x, with_piece }
+import ./addresses as address_rules { has_no_0x, hash_as_written }
 import ./brackets { bracket_depth }
 import ./meaning { is_text, says }
 import ./name_hashes { NameHashes, lane_count }
@@ -70,7 +70,7 @@ pub simd fn CallReader.read(
         @has_call(log, lane, starts[lane])
           and forms[lane] == @form_at(lane)
           and if @is_read_at(lane) {
-            says(log[starts[lane]..starts[lane] + _sizes[lane]], forms[lane], with_piece(0, name))
+            says(log[starts[lane]..starts[lane] + _sizes[lane]], forms[lane], hash_as_written(name))
           }
       }
   }
@@ -274,7 +274,10 @@ inline fn CallReader.finds_name(self, lane: Size) -> Bool {
 
   (hashed_size, name_size) = (@hashed_sizes[lane], @name_sizes[lane])
   is_in_row = (hashed_size > 0) & (hashed_size < rows.size) & (name_size < rows.size)
-  is_in_row & ends_name(@edges[lane], name_size != hashed_size, @endings[lane], @kinds[lane])
+  needs_trimming = (@edges[lane] & 0xff) == ':'
+  is_in_row
+    & (not needs_trimming)
+    & ends_name(@edges[lane], name_size != hashed_size, @endings[lane], @kinds[lane])
 }
 
 // `edge` is the last byte that's hashed and the one after it, and `ending` is the eight bytes after
@@ -312,7 +315,7 @@ pub inline fn CallReader.read_long(
   proved require is_text(log, start, end), @has_call(log, lane, start)
   claim if result is some((name, size)) {
     name + size <= end
-      and says(log[start..end], @form_at(lane), with_piece(0, log[name..name + size]))
+      and says(log[start..end], @form_at(lane), hash_as_written(log[name..name + size]))
   }
 
   claim never panics
@@ -337,7 +340,7 @@ pub inline fn CallReader.read_long(
   if not ends_name(edge, has_address, ending, kind) { return none }
   proof address_is_measured(log, stop, digits)
   proof name_is_read(log, start, end, kind, name, stop, stop + address_size)
-  (name, hashed_end - name)
+  (name, log[name..hashed_end].trim_end_chars(styles.name_padding).size)
 }
 
 // Finds the first `0x` or likely `, line `, or else the end of the line.

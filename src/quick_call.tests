@@ -26,7 +26,7 @@ fn Rig.reads(edit self, text: [u8], next_line: Str = "") -> Bool {
 test "the usual calls aren't left to the plain code" {
   var rig = Rig {}
   name = each("f", "a.b", "f(int, Id)", "Job<void (), Id>::run", "Map<{"Key, ".repeat(40)}Id>.get")
-  address = each("", "+0x4C", "@0x7f3a12c4")
+  address = each("", "+0x4C", " +0x4C", ":+0x4C", "@0x7f3a12c4")
   expect rig.reads("  at {name}{address}{each("", " (a.cn:1)")}")
   expect rig.reads("#12  0x7f3a {name}{address} (a.so)")
   expect rig.reads("\t> {name}{address}, line 7")
@@ -47,6 +47,7 @@ const pieces: List<Text> = [
   " ",
   ":",
   "+0x",
+  "+0x1",
   "0x",
   "1",
   ", line ",

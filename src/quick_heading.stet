@@ -47,7 +47,7 @@ pub inline fn read(log: [u8], start: Size, end: Size) -> Heading? {
       and meaning.says(
         log[start..end],
         form,
-        addresses.with_piece(0, log[name_start..][..name_size]),
+        addresses.hash_as_written(log[name_start..][..name_size]),
       )
   }
 

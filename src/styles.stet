@@ -173,7 +173,9 @@ pub spec fn pattern_end(pattern: [u8], text: [u8], at: Int) -> Int? {
   require 0 <= at <= text.size
   decreases pattern.size
   claim if result is some(end) { at + pattern.size <= end <= text.size }
-  claim if result is some(end) and pattern.last() == '_' { blanks.has(text[end - 1]) }
+  claim if result is some(end) and pattern.last() == '_' {
+    blanks.has(text[end - 1]) and (end == text.size or not blanks.has(text[end]))
+  }
 
   symbol = pattern.first() else return at
   next = match symbol {

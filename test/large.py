@@ -153,6 +153,23 @@ def check_long_kinds():
     assert counts_of("crash", run(log)) == [3, 1, 1]
 
 
+def check_many_addresses():
+    """Likewise if each address had the name copied, or its blanks searched again."""
+    n = 2_000_000
+    names = [
+        # One crash, however its addresses are written.
+        b"f<" + b"." * n + b">",
+        b"f<" + b". +0x1" * n + b">",
+        b"f<" + b" " * n + b"0x1 " * n + b"@0x2" + b"." * n + b">" + b":" * n + b"0x3",
+        # Another, whose blanks are kept.
+        b"f<" + b"0x1. " * n + b">",
+    ]
+    for template in [b"[a] !! Unhandled %s\n[a] !! End of trace\n",
+                     b"[a] !! Unhandled X\n[a]  at %s (a.cn:1)\n[a] !! End of trace\n",
+                     b"[a] Script backtrace:\n[a]  > %s, line 1\n[a] Script stopped by X\n"]:
+        assert counts_of("crash", run(b"".join(template % name for name in names))) == [3, 1]
+
+
 if __name__ == "__main__":
     check_busy_log()
     check_largest_pool()
@@ -161,3 +178,4 @@ if __name__ == "__main__":
     check_deep_trace_and_long_line()
     check_many_brackets()
     check_long_kinds()
+    check_many_addresses()

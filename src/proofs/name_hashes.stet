@@ -58,7 +58,7 @@ proof fn lane_has_hash(lane: Lane, log: [u8], striped: u64) {
 
   require lane.size < stripe_size or striped == hash_stripes(name, 0)
 
-  claim lane.hash(striped) == with_piece(0, name)
+  claim lane.hash(striped) == hash_as_written(name)
 
   words_agree(lane, log, striped)
   bytes_agree(lane, log, striped)

@@ -235,7 +235,11 @@ spec fn CallReader.is_right(self, log: [u8], lane: Int, start: Int, end: Int) ->
   if @is_call_at(lane) {
     @has_call(log, lane, start)
       and if @is_read_at(lane) {
-        says(log[start..end], @form_at(lane), with_piece(0, log[name..name + @hashed_sizes[lane]]))
+        says(
+          log[start..end],
+          @form_at(lane),
+          hash_as_written(log[name..name + @hashed_sizes[lane]]),
+        )
       }
   }
 }
@@ -260,6 +264,7 @@ proof fn lane_is_right(reader: CallReader, log: [u8], lane: Int, start: Int, end
 proof fn call_is_in_line(log: [u8], start: Int, end: Int, kind: Kind, name: Int) {
   require is_text(log, start, end), is_call_up_to(log, start, kind, name)
   claim start < name <= end and styles.form_of(log[start..end]) == call_form(kind)
+  claim not styles.blanks.has(log[name])
   claim styles.pattern_end(call_form(kind).pattern, log[start..end], 0) == name - start
 
   styles.form_is_found(log, start, end, call_form(kind), name)
@@ -306,7 +311,11 @@ proof fn name_is_read(
   require name < hashed_end, name_end + 8 <= log.size
   require ends_name(log.load_le16(hashed_end - 1), stop != name_end, log.load_le64(name_end), kind)
 
-  claim says(log[start..end], call_form(kind), with_piece(0, log[name..hashed_end]))
+  claim says(
+    log[start..end],
+    call_form(kind),
+    hash_as_written(log[name..hashed_end].trim_end_chars(styles.name_padding)),
+  )
 
   call_is_in_line(log, start, end, kind, name)
   edges_are_read(log, hashed_end, name_end, kind)

@@ -44,7 +44,7 @@ proof fn name_is_read(log: [u8], start: Int, end: Int, wording: Wording, name_en
   require every at in name..stop { log[at] > ' ' and log[at] != '<' }
   require addresses.has_no_0x(log, name, stop)
 
-  claim meaning.says(log[start..end], wording.form, addresses.with_piece(0, log[name..name_end]))
+  claim meaning.says(log[start..end], wording.form, addresses.hash_as_written(log[name..name_end]))
 
   pattern = wording.form.pattern.bytes
   styles.words_match(pattern, wording.size, log, start)

@@ -93,7 +93,7 @@ proof fn entry_has_text(batch: Batch, log: [u8], entry: Int) {
 spec fn Batch.is_ready(self, log: [u8], entry: Int, is_left: Bool) -> Bool {
   @has_text(log, entry)
     and @names.name_in(log, entry) is some(name)
-    and (is_left or says(@text(log, entry), @forms[entry], addresses.with_piece(0, name)))
+    and (is_left or says(@text(log, entry), @forms[entry], addresses.hash_as_written(name)))
 }
 
 // What the call reader leaves for an entry.

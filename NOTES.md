@@ -1,12 +1,11 @@
 # Notes
 
 ## Open questions
-- **Should an operator's bracket be able to pair with another?** By the owner's rule for where a name ends, it can. So in `Id::operator< (a.so) -> 08:12:01` the file and the time are part of the name, and can split a group, against rules 2 and 7. The rule is followed as given, and README.md lists this among its limits.
-- **Does rule 2 cover cycles of several calls?** One of more than eight splits at every depth. A shorter one can split if it overlaps another repeat: `c a b a c a b` isn't grouped with `c a b a c a b a b`, which is folded to `c a b`. No folding can keep both rules 2 and 3 there, since the second is one turn deeper than the first, and also one turn of `c a b a` deeper than `c a b a b`. Folding only single calls would be exact, but would split every mutual recursion by depth.
+None.
 
 ## What must always hold
 1. Lines from different sources never end up in one trace.
-2. Traces that differ only in addresses, times or the depth of a self-repeating call share a group.
+2. Traces that differ only in addresses, times or the depth of a call that repeats itself share a group.
 3. Crashes with different calls, causes or kinds of error aren't lumped together. Calls or kinds are different if they differ anywhere in their names, apart from addresses.
 4. A trace that was cut short, by the pool's limit or anything else, is marked incomplete, and a whole one never is.
 5. Every trace that begins is counted exactly once.
@@ -14,6 +13,8 @@
 7. Traces that are the same once their addresses are taken out, as README.md says, share a group. A file or time after a name never splits one.
 8. A line takes time in proportion to its length, however many brackets, blanks or addresses it has.
 9. The report is the same for a file as for a pipe, and on any number of cores.
+
+A name is a call's or a kind of error's, as README.md's rules find it. Rules 2 and 7 speak of what follows the name so found, and rule 3 of that name. Rule 2 doesn't promise cycles of several calls.
 
 ## Other rules
 - Each line is taken to be written whole. If two servers wrote into the middle of each other's lines, nothing here would notice. That goes for a last line with no LF too, so a log that's cut off in `Script stopped by Ques` has a whole trace of the kind `Ques`.

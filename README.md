@@ -33,7 +33,9 @@ Each line is `TIME [SOURCE] TEXT`. The time is optional, and is made of digits, 
 
 Each is matched at the start of the text, in whole words. So `!! End of trace at 08:12` is a closing line, and `!! End of tracer rounds` isn't.
 
-The styles are rows of a table in src/styles.stet. A fingerprint covers the style and each KIND and NAME in order, without any addresses in them. A call that repeats straight away counts once, and so does a cycle of up to eight calls, unless it overlaps another repeat. NOTES.md has the finer rules, and the cases that can still split a group.
+The styles are rows of a table in src/styles.stet. A fingerprint covers the style and each KIND and NAME in order, without any addresses in them. A call that repeats straight away counts once.
+
+So does a cycle of up to eight calls, unless it overlaps another repeat: `c a b a c a b` isn't grouped with `c a b a c a b a b`, which is folded to `c a b`. A longer cycle splits a group at every depth. NOTES.md has the finer rules.
 
 ### Where a call's name ends
 In a cinder or basalt call:

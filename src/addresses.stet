@@ -90,20 +90,12 @@ pub proof fn address_is_ignored(name: [u8], start: Int, at: Int) {
     next = name.skip(earliest + 2, hex_digits)
     prove earliest + 2 < at and not hex_digits.has(name[at - 1])
     prove next <= start
-    prove is_address(joined, earliest)
-    prove every k in 0..earliest { not is_address(joined, k) } by { prove not is_address(name, k) }
     prove next_address(joined, 0) == earliest
-    prove joined.skip(earliest + 2, hex_digits) == next
     rest = name[next..]
-    prove rest.skip(at - next + 2, hex_digits) == end - next
     address_is_ignored(rest, start - next, at - next)
-    prove joined[next..] == rest[..start - next] + rest[end - next..]
-    prove joined[..earliest] == name[..earliest]
   } else {
     prove without_lead(name[..at]) == name[..start]
-    prove every k in 0..start { not is_address(joined, k) } by { prove not is_address(name, k) }
     plain_start_is_kept(joined, start)
-    prove joined[start..] == name[end..] and joined[..start] == name[..start]
   }
 }
 
@@ -113,15 +105,8 @@ proof fn plain_start_is_kept(name: [u8], size: Int) {
   claim without_addresses(name) == name[..size] + without_addresses(name[size..])
 
   rest = name[size..]
-  prove every k in 0..rest.size { is_address(rest, k) == is_address(name, size + k) }
   if next_address(name, 0) is some(at) {
-    prove at > size and is_address(rest, at - size)
-    prove next_address(rest, 0) == at - size
-    prove rest.skip(at - size + 2, hex_digits) == name.skip(at + 2, hex_digits) - size
-    prove rest[rest.skip(at - size + 2, hex_digits)..] == name[name.skip(at + 2, hex_digits)..]
     prove without_lead(name[..at]) == name[..size] + without_lead(rest[..at - size])
-  } else {
-    prove next_address(rest, 0) is none
   }
 }
 
@@ -143,11 +128,7 @@ pub proof fn last_address_is_ignored(name: [u8], size: Int) {
   require every at in size + 3..name.size { hex_digits.has(name[at]) }
   claim hash_without_addresses(name) == hash_as_written(name[..size].trim_end_chars(name_padding))
 
-  prove next_address(name, 0) == size + 1
-  prove name.skip(size + 3, hex_digits) == name.size
-
   left = name[..size].trim_end_chars(blanks)
   prove without_addresses(name) == left
-  prove left.trim_start_chars(blanks) == left
   prove left.trim_end_chars(name_padding) == name[..size].trim_end_chars(name_padding)
 }

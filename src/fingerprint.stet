@@ -153,7 +153,6 @@ pub fn hash_name(name: [u8]) -> u64 {
     invariant piece_start == 0 or name.get(piece_start) != '0'
     invariant every earlier in piece_start..at - 1 { not is_address(name, earlier) }
     invariant left + without_addresses(name[piece_start..]) == without_addresses(name)
-    invariant left.size <= piece_start
 
     x = at + name[at..].find_or_end('x')
     if x == name.size { break }

@@ -50,9 +50,6 @@ proof fn name_is_read(log: [u8], start: Int, end: Int, wording: Wording, name_en
   styles.words_match(pattern, wording.size, log, start)
   styles.form_is_found(log, start, end, wording.form, name)
   brackets.pair_has_both_brackets(log[name..end], stop - name)
-  prove brackets.can_end_name(log[name..end], :blank, stop - name) or stop == end
   prove brackets.first_end(log[name..end], :blank, 0) == stop - name
-  word = log[name..stop]
-  prove not styles.name_padding.has(word[name_end - name - 1])
   addresses.plain_name_is_one_piece(log[name..name_end])
 }

@@ -9,10 +9,14 @@ None.
 3. Crashes with different calls, causes or kinds of error aren't lumped together. Calls or kinds are different if they differ anywhere in their names, apart from addresses.
 4. A trace that was cut short, by the pool's limit or anything else, is marked incomplete, and a whole one never is.
 5. Every trace that begins is counted exactly once.
-6. No log, however damaged, crashes the command or sends control codes to my terminal.
+6. No log or list of known crashes, however damaged, crashes the command or sends control codes to my terminal.
 7. Traces that are the same once their addresses are taken out, as README.md says, share a group. A file or time after a name never splits one.
 8. A line takes time in proportion to its length, however many brackets, blanks or addresses it has.
 9. The report is the same for a file as for a pipe, and on any number of cores.
+10. A group is passed as known only if its own fingerprint is listed as open, or with a number that it doesn't exceed.
+11. The list changes no group, fingerprint, count or example, and every group appears exactly once.
+12. A group's counts by source are exact, and add up to its count.
+13. Memory doesn't grow with the number of traces. Only with `--known` does it grow with the list, and with the distinct pairs of group and source.
 
 A name is a call's or a kind of error's, as README.md's rules find it. Rules 2 and 7 speak of what follows the name so found, and rule 3 of that name. Rule 2 doesn't promise cycles of several calls.
 
@@ -29,3 +33,7 @@ A name is a call's or a kind of error's, as README.md's rules find it. Rules 2 a
 - A file is read up to the size that it had at the start. If it's found to have become shorter, that's a log that can't be read.
 - A large file's examples are read back from it after their traces end. If it's overwritten in place meanwhile, an example may show the new bytes.
 - An example keeps the first three and last three calls under each error, the first two and last two lines that aren't calls, and 160 bytes of each line's text. Its source's name is shown whole. Tabs become two spaces, and other control characters and invalid bytes become U+FFFD.
+- The list's `open` and `fixed` are in lower case only. A CR that no LF follows is part of its line, even at the end of the list, and so is a BOM anywhere but at the very start. A note or a comment can have any bytes.
+- The list has to be named, so `--known -` is refused.
+- An entry goes by the fingerprint alone. If a whole and an incomplete group ever share one, each is judged against that entry by its own count.
+- Sources are counted and ordered by the bytes of their names, so two that are shown alike, with U+FFFD, are still two.

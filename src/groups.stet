@@ -2,6 +2,7 @@
 
 import ./excerpt { Example, Excerpt, Place }
 import ./styles { Style }
+import ./tally { Tally }
 import ./trace { Trace }
 
 pub type Ending =
@@ -30,26 +31,40 @@ pub fn Group.count_of(self, ending: Ending) -> Int { @counts[Int(ending)] }
 
 pub spec fn Group.total(self) -> Int { @counts.sum() }
 
-type Key = (u64, Bool)
+pub type Key = (u64, Bool)
+
+pub fn Group.key(self) -> Key { (@fingerprint, @is_complete) }
+
+// Counting by source takes time and memory, so it's only done if it's asked for.
+pub type Counting = totals_only | by_source
 
 // An example whose lines have yet to be fetched.
 type Unquoted { key: Key, source: List<u8>, excerpt: Excerpt }
 
 // Traces that were cut short are grouped apart from whole ones, since their missing lines could
 // have been anything.
-pub type Groups { by_key: Map<Key, Group> = Map(), unquoted: List<Unquoted> = [] }
+pub type Groups {
+  by_key: Map<Key, Group> = Map(),
+  unquoted: List<Unquoted> = [],
+  pub readonly sources: Tally?,  // if they're counted
+}
   // No group mixes whole traces with incomplete ones, or is labeled as the wrong kind.
-  claim every key, group in @by_key { key.1 == group.is_complete }
+  claim every key, group in @by_key { key == group.key() }
   claim every _, group in @by_key {
     every ending: Ending {
       if (ending == :whole) != group.is_complete { group.count_of(ending) == 0 }
     }
   }
 
-pub fn Groups.new() -> Groups {
+  // A group's counts by source add up to its count.
+  claim if @sources is some(sources) {
+    every key: Key { sources.total(key) == (@by_key.get(key)?.total() else 0) }
+  }
+
+pub fn Groups.new(counting: Counting) -> Groups {
   claim result.total() == 0
 
-  Groups {}
+  Groups { sources: if counting == :by_source { Tally() } else { none } }
 }
 
 // How many traces have been counted.
@@ -98,6 +113,7 @@ pub fn Groups.record(edit self, trace: Trace, source: [u8], ending: Ending, line
   })
 
   group.counts[Int(ending)] += 1
+  if edit @sources is some(sources) { sources.add(key, source) }
 }
 
 // Gives each new group its example. `fetch` gets the bytes at a place.
@@ -137,6 +153,12 @@ pub fn Groups.append<E>(
     if @is_earliest(unquoted.key, lines_before + group.joined_at) { @unquoted.push(unquoted) }
   }
 
+  // The counts by source are set aside until the groups' own have caught up with them.
+  var sources = @sources.take()
+  if edit sources is some(ours) {
+    ours.add_all(later.sources else panic("every part is counted in the same way"))
+  }
+
   spec before = self
   entries = (take later.by_key).into_list()
   for at, (key, added) in take entries {
@@ -160,12 +182,13 @@ pub fn Groups.append<E>(
     })
   }
 
+  @sources = sources
   @quote_examples(fetch)
 }
 
 // Adds a group's counts, and takes its example if that ended first.
 fn Groups.merge(edit self, key: Key, take group: Group) {
-  proved require key.1 == group.is_complete
+  proved require key == group.key(), @sources is none
   proved require every ending: Ending {
     if (ending == :whole) != key.1 { group.count_of(ending) == 0 }
   }
@@ -198,11 +221,11 @@ fn Groups.is_earliest(self, key: Key, line: Int) -> Bool {
 }
 
 // Whole crashes come first, then the commonest, and then the earliest.
-pub fn Groups.ranked(take self) -> List<Group> {
-  claim result.sum(group => group.total()) == (old self).total()
+pub fn Groups.ranked(take self) -> (List<Group>, Tally?) {
+  claim result.0.sum(group => group.total()) == (old self).total()
 
   var groups = List<Group>()
   for (_, group) in (take @by_key).into_list() { groups.push(group) }
   groups.sort_by(group => (not group.is_complete, -group.count(), group.first_line))
-  groups
+  (groups, take @sources)
 }

@@ -3,6 +3,7 @@
 import cores
 import io
 import ./backlog { TooTangled }
+import ./groups { Counting }
 import ./part { Part }
 import ./pool { Capacity }
 import ./quoting { Quoter, read_exactly }
@@ -21,14 +22,20 @@ pub data Tuning {
 data Span { start: Size, end: Size }
 
 // Reads the first `size` bytes, which have to be more than a byte order mark.
-pub fn read(file: io.File, size: Size, capacity: Capacity, tuning: Tuning = Tuning {}) -> Findings {
+pub fn read(
+  file: io.File,
+  size: Size,
+  capacity: Capacity,
+  counting: Counting,
+  tuning: Tuning = Tuning {},
+) -> Findings {
   mark = read_exactly(file, 0, byte_order_mark.size)
   start = if mark == byte_order_mark.bytes { mark.size } else { 0 }
   reassembler = cores.fold(
     divide(file, Span { start, end: size }, tuning, cores.count()),
     :in_order,
-    Reassembler(capacity),
-    span => (span, read_part(file, span, capacity, tuning)),
+    Reassembler(capacity, counting),
+    span => (span, read_part(file, span, capacity, counting, tuning)),
     (edit earlier, take outcome) => {
       var quoter = Quoter(file, size)
       match take outcome {
@@ -87,8 +94,14 @@ fn end_of_line(file: io.File, start: Size, limit: Size) -> Size {
   limit
 }
 
-fn read_part(file: io.File, span: Span, capacity: Capacity, tuning: Tuning) -> Part? {
-  var part = Part(capacity, tuning.max_deferred), quoter = Quoter(file, span.end)
+fn read_part(
+  file: io.File,
+  span: Span,
+  capacity: Capacity,
+  counting: Counting,
+  tuning: Tuning,
+) -> Part? {
+  var part = Part(capacity, counting, tuning.max_deferred), quoter = Quoter(file, span.end)
   each_block(file, span, tuning, (block, edit batch) => {
     part.add_block(block, edit batch)
     part.limit_unquoted(place => quoter.fetch(place))

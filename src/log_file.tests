@@ -10,7 +10,7 @@ fn report_of(log: [u8], capacity: Capacity, tuning: Tuning) -> Text {
   Fs.files["log"] = log
   var printed = List<u8>()
   report.render(
-    read(io.open("log"), log.size, capacity, tuning),
+    read(io.open("log"), log.size, capacity, :totals_only, tuning),
     piece => printed.extend(piece.text),
   )
   printed.utf8_lossy()
@@ -92,7 +92,7 @@ test "a trace that's open at the end of a part keeps its place in the pool's ord
 
 test "a file that has become shorter can't be read" {
   Fs.files["log"] = "[a] !! Unhandled X\n"
-  expect read(io.open("log"), 100, 1) fails io.Error { reason: :busy, .. }
+  expect read(io.open("log"), 100, 1, :totals_only) fails io.Error { reason: :busy, .. }
 }
 
 test "a read that fails never gives a wrong report" (seed: u64) {

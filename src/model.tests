@@ -90,7 +90,7 @@ fn random_events(seed: u64) -> List<Event> {
 }
 
 data Reading { source: Text, dialect: Dialect, first_line: Int, steps: List<Text> }
-data Crash { first: Reading, is_complete: Bool, endings: List<Str> }
+data Crash { first: Reading, is_complete: Bool, endings: List<Str>, sources: List<Text> }
 
 // `open` is in order of each trace's latest line.
 type Model { capacity: Int, open: List<Reading> = [], crashes: List<Crash> = [], stray: Int = 0 }
@@ -112,11 +112,12 @@ fn Model.close(edit self, take reading: Reading, ending: Literal) {
   for edit crash in @crashes {
     if crash.first.steps == reading.steps and crash.is_complete == is_complete {
       crash.endings.push(ending)
+      crash.sources.push(reading.source)
       return
     }
   }
 
-  @crashes.push(Crash { first: reading, is_complete, endings: [ending] })
+  @crashes.push(Crash { sources: [reading.source], first: reading, is_complete, endings: [ending] })
 }
 
 fn Model.add(edit self, event: Event, number: Int) {
@@ -159,12 +160,19 @@ test "the groups are those of a plain model" (seed: u64, capacity: SmallCapacity
 
   findings = stream.find(log.map(line => line[..]), capacity)
   expect findings.lines.stray == model.stray and findings.groups.size == crashes.size
+  spreads = (findings.sources else panic("they were counted")).spreads()
   for at, group in findings.groups {
-    Crash { first, is_complete, endings } = crashes[at]
+    Crash { first, is_complete, endings, sources } = crashes[at]
     expect group.is_complete == is_complete and group.style.name == first.dialect.name
     for ending in groups.Ending.all {
       expect group.count_of(ending) == endings.count(name => name == ending.name)
     }
+
+    shares = Set.of(sources).keys().map(name => (-sources.count(other => other == name), name))
+    spread = spreads[group.key()]
+    expect spread.source_count == shares.size
+    expect spread.busiest.map(share => (-share.count, share.source.utf8_lossy()))
+      == shares.sorted().first_items(3)
 
     lines = group.example.lines.lines()
     number = first.first_line

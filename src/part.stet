@@ -10,6 +10,7 @@ must only panic explicitly
 
 import ./backlog { Backlog }
 import ./excerpt { Place }
+import ./groups { Counting }
 import ./pool { Capacity, Pool }
 import ./reassembler { Reassembler }
 import ./scanner { Batch, Block }
@@ -19,10 +20,10 @@ pub type Part { reassembler: Reassembler, backlog: Backlog }
 
 pub spec fn Part.trace_count(self) -> Int { @reassembler.trace_count() }
 
-pub fn Part.new(capacity: Capacity, max_deferred: Size) -> Part {
+pub fn Part.new(capacity: Capacity, counting: Counting, max_deferred: Size) -> Part {
   claim result.trace_count() == 0
 
-  Part { reassembler: Reassembler(capacity), backlog: Backlog(capacity, max_deferred) }
+  Part { reassembler: Reassembler(capacity, counting), backlog: Backlog(capacity, max_deferred) }
 }
 
 pub fn Part.add_block(edit self, block: Block, edit batch: Batch) {

@@ -2,12 +2,13 @@
 
 import ./excerpt { Place }
 import ./log_line
-import ./groups { Ending, Group, Groups }
+import ./groups { Counting, Ending, Group, Groups }
 import ./meaning { line_at, traced_lines }
 import ./name_hashes { lane_count }
 import ./pool { Capacity, Pool, SlotId }
 import ./scanner { Batch, Block }
 import ./source { Front, Source }
+import ./tally { Tally }
 import ./trace { State, Step, Trace, next_action }
 
 pub data LineCounts {
@@ -16,7 +17,7 @@ pub data LineCounts {
   stray: Int = 0,     // had the form of a trace's line, but belonged to no open trace
 }
 
-pub data Findings { groups: List<Group>, lines: LineCounts }
+pub data Findings { groups: List<Group>, sources: Tally?, lines: LineCounts }
 
 // What came before the stretch of the log that a reassembler reads.
 pub trait Past {
@@ -50,7 +51,7 @@ pub type Reassembler {
   pub readonly pool: Pool,
   traces: List<Trace> = [],                         // one for each slot
   guesses: [SlotId; lane_count] = [0; lane_count],  // one for each entry of the latest batch
-  pub readonly groups: Groups = Groups(),
+  pub readonly groups: Groups,
   pub readonly lines: LineCounts = LineCounts {},
 }
   // Lines from different sources never end up in one trace, and none that's open has been closed.
@@ -68,12 +69,12 @@ pub spec fn Reassembler.is_settled_in(self, past: any Past) -> Bool {
   }
 }
 
-pub fn Reassembler.new(capacity: Capacity) -> Reassembler {
+pub fn Reassembler.new(capacity: Capacity, counting: Counting) -> Reassembler {
   claim result.trace_count() == 0 and result.pool.slot_count() == 0
 
   var traces = List<Trace>()
   traces.reserve_exact(pool.usual_capacity)
-  Reassembler { pool: Pool(capacity), traces }
+  Reassembler { pool: Pool(capacity), traces, groups: Groups(counting) }
 }
 
 pub fn Reassembler.slot_count(self) -> Size { @traces.size }
@@ -416,7 +417,8 @@ pub fn Reassembler.finish<E>(take self, fetch: fn(Place) -> List<u8> fails E) ->
     @groups.quote_examples(fetch)
   }
 
-  Findings { lines: @lines, groups: (take @groups).ranked() }
+  (ranked, sources) = (take @groups).ranked()
+  Findings { lines: @lines, groups: ranked, sources }
 }
 
 fn Reassembler.start(edit self, source: Source, first: Step, time: Place) {

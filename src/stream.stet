@@ -3,6 +3,7 @@
 import cores
 import io
 import ./excerpt { Place }
+import ./groups { Counting }
 import ./pool { Capacity }
 import ./reassembler { Findings, Reassembler }
 import ./scanner { Batch, Block, byte_order_mark, padding }
@@ -20,8 +21,8 @@ type Stream {
 
 const piece_size = 256 << 10
 
-pub fn read(take input: io.Reader, capacity: Capacity) -> Findings {
-  var stream = Stream { reassembler: Reassembler(capacity) }
+pub fn read(take input: io.Reader, capacity: Capacity, counting: Counting) -> Findings {
+  var stream = Stream { reassembler: Reassembler(capacity, counting) }
 
   // A short log isn't worth starting cores for.
   while input.position() < 4 * piece_size {

@@ -4,7 +4,7 @@ import ./random_logs
 import ./report
 
 pub fn find(lines: [Str], capacity: Capacity = 8) -> Findings {
-  var stream = Stream { reassembler: Reassembler(capacity) }
+  var stream = Stream { reassembler: Reassembler(capacity, :by_source) }
   stream.add(lines.map(line => "{line}\n").join(""))
   stream.finish()
 }
@@ -16,7 +16,7 @@ test "a log can arrive in any pieces, and be cleared out after any" (
   capacity: SmallCapacity,
 ) {
   log = random_logs.log(seed, 150)
-  var stream = Stream { reassembler: Reassembler(capacity) }, rng = random.new(seed)
+  var stream = Stream { reassembler: Reassembler(capacity, :totals_only) }, rng = random.new(seed)
   for piece in log.chunks(1 + rng.below(1 << rng.below(11))) {
     stream.add(piece)
     if rng.below(3) == 0 { stream.clear_out() }

@@ -177,15 +177,15 @@ fn Call.render(self, edit out: Text, line: [u8]) {
   out.add("\n")
 }
 
-fn quote(line: [u8]) -> Text {
+pub fn quote(line: [u8]) -> Text {
   claim is_printable(result)
 
   if line.size <= max_quote_bytes { return printable(line) }
   printable(line[..max_quote_bytes].trim_partial_char()) + "..."
 }
 
-// Everything that's quoted from the log has to go through this.
-fn printable(bytes: [u8]) -> Text {
+// Everything that's quoted from the log or the list has to go through this.
+pub fn printable(bytes: [u8]) -> Text {
   claim is_printable(result)
 
   printf.replace_control_chars(bytes.utf8_lossy().replace("\t", "  "))

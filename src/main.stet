@@ -1,19 +1,22 @@
 import cli
 import io
 import ./groups { Counting }
+import ./known
 import ./log_file
 import ./pool
 import ./reassembler { Findings }
 import ./report
 import ./stream
+import ./triage
 
 // Picks the crash traces out of a shared server log, and lists the distinct crashes.
 data Options {
-  log: cli.FileOrDash?,        // the log to read, or else standard input
+  log: cli.FileOrDash?,  // the log to read, or else standard input
   pool: pool.Capacity = 1024,  // how many sources can be in the middle of a trace at once
+  known: cli.File?,  // check the crashes against this list, and exit with 1 if any needs attention
 }
 
-Options is cli.Cli { log as "LOG", pool as "-p --pool" }
+Options is cli.Cli { log as "LOG", pool as "-p --pool", known as "--known FILE" }
 
 // A smaller file isn't worth starting cores for. It may also be one whose size is only a guess, as
 // in /sys.
@@ -30,11 +33,34 @@ fn scan(options: Options, counting: Counting) -> Findings {
   }
 }
 
+// Returns the exit code, which is 1 if a crash needs attention.
+fn check_against(list: cli.File, options: Options) -> u8 {
+  bytes = io.read(list.path()) catch e { return io.report(2, "crashes: {e}") }
+  entries = known.parse(bytes) catch e {
+    return io.report(2, "crashes: {list}: line {e.number}: {e.problem.message}")
+  }
+
+  findings = scan(options, :by_source) catch e { return io.report(2, "crashes: {e}") }
+  sources = findings.sources else panic("the traces were counted by source")
+  checked = triage.check(findings.groups, sources, entries)
+  io.with_stdout(
+    write => report.render_triage(findings, checked, piece => write(piece.text))
+  ) catch e {
+    return lost_output(e)
+  }
+
+  if checked.needs_attention() { 1 } else { 0 }
+}
+
+fn lost_output(e: io.Error) -> u8 { io.report(3, "crashes: output was lost: {e}") }
+
 fn main() -> u8 {
   options = cli.read<Options>("crashes") catch e { return cli.report(e) }
+  if options.known is some(list) { return check_against(list, options) }
+
   findings = scan(options, :totals_only) catch e { return io.report(2, "crashes: {e}") }
   io.with_stdout(write => report.render(findings, piece => write(piece.text))) catch e {
-    return io.report(3, "crashes: output was lost: {e}")
+    return lost_output(e)
   }
 
   0

@@ -1,8 +1,11 @@
 // Words the findings for a terminal.
 
-import ./excerpt { is_printable }
+import ./excerpt { is_printable, printable, quote }
 import ./groups { Ending, Group }
+import ./known { Entry }
 import ./reassembler { Findings }
+import ./tally { Spread }
+import ./triage { Judged, Triage, Verdict }
 
 table explain(ending: Ending) -> Str? {
   :whole      => none
@@ -17,7 +20,26 @@ pub type Piece { pub readonly text: Text }
 
 pub fn render<E>(findings: Findings, write: fn(Piece) fails E) fails E {
   write(Piece { text: summary(findings) })
-  for group in findings.groups { write(Piece { text: describe(group) }) }
+  for group in findings.groups {
+    write(Piece { text: "\n{headline(group)}\n{details(group)}" })
+  }
+}
+
+// The report on findings that have been checked against the list of known crashes.
+pub fn render_triage<E>(findings: Findings, triage: Triage, write: fn(Piece) fails E) fails E {
+  write(Piece { text: summary(findings) + verdict_counts(triage) })
+  var previous: Verdict? = none
+  for judged in triage.judged {
+    // The known groups come last, and share one empty line.
+    if previous != :known { write(Piece { text: "\n" }) }
+    write(Piece { text: describe(judged) })
+    previous = judged.verdict
+  }
+
+  if not triage.not_seen.is_empty() { write(Piece { text: "\n" }) }
+  for missing in triage.not_seen {
+    write(Piece { text: "not seen: {missing.fingerprint.hex(16)}{listed_as(missing.entry)}\n" })
+  }
 }
 
 fn summary(findings: Findings) -> Text {
@@ -48,12 +70,64 @@ fn summary(findings: Findings) -> Text {
   text
 }
 
-fn describe(group: Group) -> Text {
+fn verdict_counts(triage: Triage) -> Text {
+  claim is_printable(result)
+
+  var text = ""
+  for verdict in Verdict.all {
+    count = triage.judged.count(judged => judged.verdict == verdict)
+    text.add("{count.with_commas()} {verdict.name}, ")
+  }
+
+  text + "{triage.not_seen.size.with_commas()} not seen\n"
+}
+
+fn describe(judged: Judged) -> Text {
+  claim is_printable(result)
+
+  var text = "{judged.verdict.name}: {headline(judged.group)}"
+  text.add(" on {judged.spread.source_count.with_noun("source")}")
+  if judged.entry is some(entry) { text.add(listed_as(entry)) }
+  text.add("\n")
+  if judged.verdict != :known {
+    text.add(sources_line(judged.spread) + details(judged.group))
+  }
+
+  text
+}
+
+fn listed_as(entry: Entry) -> Text {
+  claim is_printable(result)
+
+  ", listed as {quote(entry.written)}"
+}
+
+fn sources_line(spread: Spread) -> Text {
+  claim is_printable(result)
+
+  var text = "  from "
+  for at, share in spread.busiest {
+    if at > 0 { text.add(", ") }
+    text.add("[{printable(share.source)}] {share.count.with_commas()}")
+  }
+
+  others = spread.source_count - spread.busiest.size
+  if others > 0 { text.add(", and {others.with_commas()} more") }
+  text + "\n"
+}
+
+fn headline(group: Group) -> Text {
   claim is_printable(result)
 
   label = if group.is_complete { "crash" } else { "incomplete" }
-  var text = "\n{label} {group.fingerprint.hex(16)} ({group.style.name}), "
-  text.add("seen {group.count().with_noun("time")}\n")
+  "{label} {group.fingerprint.hex(16)} ({group.style.name}), seen {group.count().with_noun("time")}"
+}
+
+// Why its traces were cut short, and its example.
+fn details(group: Group) -> Text {
+  claim is_printable(result)
+
+  var text = ""
   for ending in Ending.all {
     count = group.count_of(ending)
     if count > 0 and explain(ending) is some(why) { text.add("  {count.with_commas()} {why}\n") }

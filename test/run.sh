@@ -26,7 +26,14 @@ cat in | "$PROGRAM" | diff out -
 expect_exit 2 "$PROGRAM" missing
 expect_text err 'no such file or folder'
 
+# The crash is new, which gives 1 unless something worse happens.
+: > known
+expect_exit 1 "$PROGRAM" --known known in
+expect_text out '0 back, 1 new, 0 worse, 0 unsure, 0 known, 0 not seen'
+expect_exit 2 "$PROGRAM" --known . in
+
 if [ -c /dev/full ]; then
+  expect_exit 3 sh -c '"$PROGRAM" --known known in > /dev/full'
   expect_exit 3 sh -c '"$PROGRAM" in > /dev/full'
   expect_text err 'output was lost'
 fi

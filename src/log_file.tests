@@ -1,8 +1,10 @@
 import random
 import system { FakeDisk }
+import ./known
 import ./plain
 import ./random_logs
 import ./report
+import ./triage
 
 with Fs, Disk, FileInfo, FileControl = FakeDisk.new()
 
@@ -40,6 +42,28 @@ test "a log can be read in any parts and blocks, on any number of cores" (
   expect cores.count() == core_count
   log = random_logs.log(seed, 150)
   expect report_of(log, capacity, random_tuning(seed)) == plain.report(log, capacity)
+}
+
+test "the counts by source are the same in any parts, whichever core finishes first" (
+  seed: u64,
+  capacity: SmallCapacity,
+  core_count: CoreCount,
+) {
+  cores.at_most(core_count)
+  log = random_logs.log(seed, 150)
+  Fs.files["log"] = log
+  (expected, _) = plain.checked_report(log, capacity, [])
+  simulate(only: [], () => {
+    findings = read(io.open("log"), log.size, capacity, :by_source, random_tuning(seed))
+    (sources, nothing_known) = (findings.sources else panic("they were counted"), known.parse(""))
+    var printed = List<u8>()
+    report.render_triage(
+      findings,
+      triage.check(findings.groups, sources, nothing_known),
+      piece => printed.extend(piece.text),
+    )
+    expect printed.utf8_lossy() == expected
+  })
 }
 
 test "the cores can take their turns in any order" (seed: u64) {

@@ -914,3 +914,26 @@ test "the list is read before the log, and either can be unreadable" with scenar
     expect run_command("--known - empty").exit_code == 2
   })
 }
+
+test "the report with a list is that of a plain version" (seed: u64, capacity: SmallCapacity)
+    with scenarios {
+  log = random_logs.log(seed, 200)
+  entries = plain.random_entries(seed, log, capacity)
+  (stdout, exit_code) = plain.checked_report(log, capacity, entries)
+  expect_checked(
+    plain.list_of(entries),
+    log,
+    CommandResult { exit_code, stdout },
+    "--pool {capacity}",
+  )
+}
+
+test "sources are ordered by their bytes, and shown whole and safe" with scenarios {
+  long = "\u{1b}" + "s".repeat(200)
+  log = concat(["[", [u8(0xff)], "] !! Unhandled X\n[", [u8(0xfe)], "] !! Unhandled X\n"])
+    + concat(["[{long}] !! Unhandled X\n[a\tb] !! Unhandled X\n"])
+  from = "on 4 sources\n  from [\u{fffd}{long[1..]}] 1, [a  b] 1, [\u{fffd}] 1, and 1 more\n"
+  scenarios.run(main, autostart: false, files: [("empty", "")], () => {
+    expect run_command("--known empty", input: log).stdout.contains(from)
+  })
+}

@@ -1,6 +1,7 @@
 // A slow, plain version of the whole command, whose report the real one has to match byte for byte.
 // It takes a line at a time, keeps every trace whole, and searches lists.
 import printf
+import random
 import splitmix
 import xxh
 import ./log_line
@@ -8,7 +9,14 @@ import ./styles { Form, Style }
 
 data Step { form: Form, hash: u64, text: List<u8> }
 data Trace { source: List<u8>, time: List<u8>, first_line: Int, style: Style, steps: List<Step> }
-data Crash { fingerprint: u64, is_whole: Bool, example: Trace, endings: List<Str> }
+
+data Crash {
+  fingerprint: u64,
+  is_whole: Bool,
+  example: Trace,
+  endings: List<Str>,
+  sources: List<List<u8>>,
+}
 
 const whole = "whole"
 const pool_limit = "cut short by the pool's limit"
@@ -16,6 +24,96 @@ const next_trace = "cut short by its source's next trace"
 const end_of_log = "cut short by the end of the log"
 
 pub fn report(log: [u8], capacity: Int) -> Text {
+  (summary, crashes) = read(log, capacity)
+  summary + crashes.map(crash => "\n{headline(crash)}\n{details(crash)}").join("")
+}
+
+// `rest` is what follows the fingerprint and its blanks. It begins with `status`.
+pub data Entry { fingerprint: u64, status: Text, rest: Text }
+
+// Lists some of the log's crashes, often with a number close to their count, and a few others.
+pub fn random_entries(seed: u64, log: [u8], capacity: Int) -> List<Entry> {
+  var rng = random.new(seed), entries = List<Entry>()
+  (_, crashes) = read(log, capacity)
+  counts = crashes.map(crash => (crash.fingerprint, crash.endings.size)) + [(0, 1), (1, 1), (2, 1)]
+  listed_share = rng.below(5)
+  for (fingerprint, count) in counts {
+    if rng.below(4) >= listed_share { continue }
+    statuses: List<Text> = ["open", "fixed", "{count - 1}", "{count}", "0{count + 1}"]
+    notes: List<Text> = ["", " fixed", "\t#1 \u{1b}\u{9b}", " " + "é".repeat(rng.below(90)) + "."]
+    status = statuses[rng.below(statuses.size)]
+    entries.push(Entry { fingerprint, status, rest: status + notes[rng.below(notes.size)] })
+  }
+
+  rng.shuffle(edit entries)
+  entries
+}
+
+pub fn list_of(entries: [Entry]) -> Text {
+  entries.map(entry => "{entry.fingerprint.hex(16)} {entry.rest}\n").join("")
+}
+
+// The report with `--known`, and the exit code.
+pub fn checked_report(log: [u8], capacity: Int, entries: [Entry]) -> (Text, u8) {
+  (summary, crashes) = read(log, capacity)
+  var counts = "", body = "", exit_code: u8 = 0
+  for verdict in ["back", "new", "worse", "unsure", "known"] {
+    section = crashes.filter(crash => verdict_of(crash, entries) == verdict)
+    counts.add("{section.size.with_commas()} {verdict}, ")
+    if section.size > 0 and verdict is "back" | "new" | "worse" { exit_code = 1 }
+    for at, crash in section.sorted_by(crash => -shares(crash).size) {
+      if verdict != "known" or at == 0 { body.add("\n") }
+      body.add("{verdict}: {headline(crash)} on {shares(crash).size.with_noun("source")}")
+      for entry in entries {
+        if entry.fingerprint == crash.fingerprint { body.add(", listed as {quote(entry.rest)}") }
+      }
+
+      body.add("\n")
+      if verdict != "known" {
+        body.add("  from {describe_shares(shares(crash))}\n{details(crash)}")
+      }
+    }
+  }
+
+  not_seen = entries.filter(entry => {
+    entry.status != "fixed" and crashes.all(crash => crash.fingerprint != entry.fingerprint)
+  })
+
+  if not_seen.size > 0 { body.add("\n") }
+  for entry in not_seen {
+    body.add("not seen: {entry.fingerprint.hex(16)}, listed as {quote(entry.rest)}\n")
+  }
+
+  ("{summary}{counts}{not_seen.size.with_commas()} not seen\n{body}", exit_code)
+}
+
+fn verdict_of(crash: Crash, entries: [Entry]) -> Text {
+  entry = entries.first_where(entry => entry.fingerprint == crash.fingerprint) else {
+    return if crash.is_whole { "new" } else { "unsure" }
+  }
+
+  if entry.status == "fixed" { return "back" }
+  if entry.status.to_int() is some(most) and crash.endings.size > most { "worse" } else { "known" }
+}
+
+// Each source's name and count, in the report's order.
+fn shares(crash: Crash) -> List<(List<u8>, Int)> {
+  var names = crash.sources.sorted()
+  names.dedup()
+  names
+    .map(name => (name, crash.sources.count(other => other == name)))
+    .sorted_by(share => -share.1)
+}
+
+fn describe_shares(shares: [(List<u8>, Int)]) -> Text {
+  var parts =
+    shares.first_items(3).map(((name, count)) => "[{printable(name)}] {count.with_commas()}")
+  if shares.size > 3 { parts.push("and {(shares.size - 3).with_commas()} more") }
+  parts.join(", ")
+}
+
+// Returns the summary, and the crashes in the order of a report without `--known`.
+fn read(log: [u8], capacity: Int) -> (Text, List<Crash>) {
   // `open` is in order of each one's latest line.
   var open = List<Trace>(), crashes = List<Crash>()
   var untagged = 0, stray = 0
@@ -62,8 +160,7 @@ pub fn report(log: [u8], capacity: Int) -> Text {
     out.add("skipped {stray.with_noun("trace line")} outside any open trace\n")
   }
 
-  for crash in crashes { out.add(describe(crash)) }
-  out
+  (out, crashes)
 }
 
 fn count(edit crashes: List<Crash>, trace: Trace, ending: Literal) {
@@ -71,11 +168,18 @@ fn count(edit crashes: List<Crash>, trace: Trace, ending: Literal) {
   for edit crash in crashes {
     if crash.fingerprint == fingerprint and crash.is_whole == is_whole {
       crash.endings.push(ending)
+      crash.sources.push(trace.source)
       return
     }
   }
 
-  crashes.push(Crash { fingerprint, is_whole, example: trace, endings: [ending] })
+  crashes.push(Crash {
+    fingerprint,
+    is_whole,
+    example: trace,
+    endings: [ending],
+    sources: [trace.source],
+  })
 }
 
 fn fingerprint_of(steps: [Step]) -> u64 {
@@ -124,11 +228,15 @@ pub fn hash_name(name: [u8]) -> u64 {
   if left.is_empty() { 0 } else { xxh.xxh64(left) }
 }
 
-fn describe(crash: Crash) -> Text {
-  trace = crash.example
+fn headline(crash: Crash) -> Text {
   label = if crash.is_whole { "crash" } else { "incomplete" }
-  var out = "\n{label} {crash.fingerprint.hex(16)} ({trace.style.name}), "
-  out.add("seen {crash.endings.size.with_noun("time")}\n")
+  "{label} {crash.fingerprint.hex(16)} ({crash.example.style.name}), "
+    + "seen {crash.endings.size.with_noun("time")}"
+}
+
+fn details(crash: Crash) -> Text {
+  trace = crash.example
+  var out = ""
   for why in [pool_limit, next_trace, end_of_log] {
     times = crash.endings.count(ending => ending == why)
     if times > 0 { out.add("  {times.with_commas()} {why}\n") }

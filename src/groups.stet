@@ -58,7 +58,7 @@ pub type Groups {
 
   // A group's counts by source add up to its count.
   claim if @sources is some(sources) {
-    every key: Key { sources.total(key) == (@by_key.get(key)?.total() else 0) }
+    every key: Key { sources.total(key) == @total_of(key) }
   }
 
 pub fn Groups.new(counting: Counting) -> Groups {
@@ -81,6 +81,8 @@ spec fn Groups.has_counts_of(self, other: Groups) -> Bool {
     and every hash: u64, ending: Ending { @tally(hash, ending) == other.tally(hash, ending) }
 }
 
+spec fn Groups.total_of(self, key: Key) -> Int { @by_key.get(key)?.total() else 0 }
+
 spec fn Groups.tally(self, hash: u64, ending: Ending) -> Int {
   if @by_key.get((hash, ending == :whole)) is some(group) { group.count_of(ending) } else { 0 }
 }
@@ -97,6 +99,12 @@ pub fn Groups.record(edit self, trace: Trace, source: [u8], ending: Ending, line
   }
 
   claim @total() == (old self).total() + 1
+
+  // If sources are counted, it's also counted once in that group for its own source.
+  claim if old @sources is some(earlier) {
+    @sources is some(now)
+      and now.is_one_more_than(earlier, (trace.fingerprint.value, ending == :whole), source)
+  }
 
   fingerprint = trace.fingerprint.value
   is_complete = ending == :whole
@@ -142,6 +150,9 @@ pub fn Groups.append<E>(
   fetch: fn(Place) -> List<u8> fails E,
 ) fails E {
   claim if succeeds { @is_sum_of(old self, old later) }
+  claim if succeeds and old @sources is some(first) {
+    (old later).sources is some(second) and @sources is some(both) and both.is_sum_of(first, second)
+  }
 
   spec theirs = later.by_key
 
@@ -175,6 +186,12 @@ pub fn Groups.append<E>(
           }
     }
 
+    invariant every counted: Key {
+      @total_of(counted)
+        == before.total_of(counted)
+          + if done.any(entry => entry.key == counted) { (old later).total_of(counted) } else { 0 }
+    }
+
     @merge(key, Group {
       ..added,
       first_line: lines_before + added.first_line,
@@ -194,6 +211,11 @@ fn Groups.merge(edit self, key: Key, take group: Group) {
   }
 
   claim @total() == (old self).total() + (old group).total()
+  claim every other: Key {
+    @total_of(other)
+      == (old self).total_of(other) + if other == key { (old group).total() } else { 0 }
+  }
+
   claim every hash: u64, ending: Ending {
     @tally(hash, ending)
       == (old self).tally(hash, ending)
@@ -223,6 +245,10 @@ fn Groups.is_earliest(self, key: Key, line: Int) -> Bool {
 // Whole crashes come first, then the commonest, and then the earliest.
 pub fn Groups.ranked(take self) -> (List<Group>, Tally?) {
   claim result.0.sum(group => group.total()) == (old self).total()
+  claim identical(result.1, old @sources)
+  claim if result.1 is some(sources) {
+    every group in result.0 { sources.total(group.key()) == group.total() }
+  }
 
   var groups = List<Group>()
   for (_, group) in (take @by_key).into_list() { groups.push(group) }

@@ -408,6 +408,11 @@ pub fn Reassembler.finish<E>(take self, fetch: fn(Place) -> List<u8> fails E) ->
     result.groups.sum(group => group.total()) == (old self).trace_count()
   }
 
+  // Each group's counts by source add up to its count.
+  claim if succeeds and result.sources is some(sources) {
+    every group in result.groups { sources.total(group.key()) == group.total() }
+  }
+
   open = @pool.in_order_of_use()
   for at, id in open {
     invariant @trace_count() == (old self).trace_count() and @pool.lent_count == open.size - at

@@ -50,6 +50,23 @@ pub fn check(ranked: [Group], sources: Tally, known: Known) -> Triage {
     }
   }
 
+  // A whole crash that isn't listed, or any that was fixed or is over its number, needs attention.
+  claim every judged in result.judged {
+    judged.verdict.needs_attention
+      == if known.get(judged.group.fingerprint) is some(entry) {
+        entry.status is :fixed or (entry.status is :at_most(times) and judged.group.total() > times)
+      } else {
+        judged.group.is_complete
+      }
+  }
+
+  // Each count that's shown for a source is the one for that group.
+  claim every judged in result.judged {
+    every share in judged.spread.busiest {
+      share.count == sources.count(judged.group.key(), share.source)
+    }
+  }
+
   var spreads = sources.spreads(), judged = List<Judged>()
   for group in ranked {
     spread = spreads.swap_remove(group.key()) else panic("every trace has a source")
@@ -72,4 +89,8 @@ fn not_seen(ranked: [Group], known: Known) -> List<NotSeen> {
   missing
 }
 
-pub fn Triage.needs_attention(self) -> Bool { @judged.any(one => one.verdict.needs_attention) }
+pub fn Triage.needs_attention(self) -> Bool {
+  claim result == any one in @judged { one.verdict is :back | :new | :worse }
+
+  @judged.any(one => one.verdict.needs_attention)
+}

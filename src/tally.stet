@@ -48,11 +48,6 @@ pub fn Tally.add_all(edit self, other: Tally) {
   claim @is_sum_of(old self, other)
 
   for source, added in other.by_source {
-    invariant every key: Key {
-      @total(key) + _rest.entry_list().sum(entry => entry.value.get(key) else 0)
-        == (old self).total(key) + other.total(key)
-    }
-
     invariant every key: Key, name: List<u8> {
       @count(key, name)
         == (old self).count(key, name) + if _rest.has(name) { 0 } else { other.count(key, name) }

@@ -19,7 +19,56 @@ The first run prints [demo/report.txt](demo/report.txt), which begins:
 
 `--pool` is how many sources can be in the middle of a trace at once: 1,024 by default, and up to 1,000,000. When one more begins, the trace that has waited longest for its next line is cut short and listed as `incomplete`, with the reason. So is a trace that's still open when its source begins another, or when the log ends.
 
-It exits with 0 once it has printed a report, 2 for a wrong option or a log that can't be read, and 3 if the report can't be written. If the report's reader goes away, as `head` does, it ends quietly with 141.
+It exits with 0 once it has printed a report, 2 for a wrong option or a log that can't be read, and 3 if the report can't be written. If the report's reader goes away, as `head` does, it ends quietly with 141. With `--known`, 1 takes the place of 0 if a crash needs attention.
+
+## Which crashes need attention
+`--known FILE` checks the log against a list of the crashes that you know about:
+
+    # filed in January
+    f941eca295105f8f open GAME-412 octree overflow
+    58c1c248e8501d47 fixed GAME-377
+    47fb3a602fbfffb0 20 rare, so it can wait
+
+An entry is a fingerprint (16 hex digits, in either case), a status and an optional note, divided by spaces or tabs. The status is `open`, `fixed`, or the most times that you'll put up with the crash (one to nine digits). Spaces and tabs around a line, a CR before its LF and a leading BOM are ignored, and so are lines that are then empty or begin with `#`. Any other line, a second entry for a fingerprint or a list that can't be read gives exit 2, before the log is read. The message names the first wrong line.
+
+Each group gets a verdict, and the first three give exit 1:
+
+| Verdict | The group is |
+|-|-|
+| `back` | listed as fixed |
+| `new` | whole, and not listed |
+| `worse` | seen more times than its number |
+| `unsure` | incomplete, and not listed. Its fingerprint depends on where it was cut |
+| `known` | listed as open, or seen no more times than its number |
+
+The report goes in that order, and within a verdict, the groups that were seen on the most sources come first. With that list, the demo's begins:
+
+    28 lines: 3 distinct crashes in 4 whole traces, 1 incomplete trace
+    1 back, 0 new, 0 worse, 1 unsure, 2 known, 0 not seen
+
+    back: crash 58c1c248e8501d47 (cinder), seen 1 time on 1 source, listed as fixed GAME-377
+      from [eu-1] 1
+      example from [eu-1], line 2, at 08:12:00.340:
+
+`from` gives the three sources with the most traces in the group, and counts any others. A known group has only its first line. Last come the entries that are `not seen`: those that match no group, and aren't `fixed`.
+
+To start a list from a report that was made without `--known`, take each of its whole crashes as open:
+
+    tmp/crashes demo/servers.log > report.txt
+    sed -n 's/^crash \([0-9a-f]*\) .*/\1 open/p' report.txt > known.txt
+
+A nightly run can then stay quiet unless there's something to do:
+
+    tmp/crashes --known known.txt night.log > tonight.txt
+    case $? in
+      0) ;;
+      1) mail -s "Crashes need attention" "$USER" < tonight.txt ;;
+      *) echo "The log wasn't checked" >&2; exit 1 ;;
+    esac
+
+Once you've filed the night's new crashes, this adds them to the list:
+
+    sed -n 's/^new: crash \([0-9a-f]*\) .*/\1 open/p' tonight.txt >> known.txt
 
 ## The log
 Each line is `TIME [SOURCE] TEXT`. The time is optional, and is made of digits, spaces and `-+:.,/TZ`. Lines with no source are counted and skipped. These texts make up a trace, and any others are ordinary output:
@@ -84,7 +133,9 @@ Reading the file and doing nothing with it takes 0.14 s, and the pipe 2 s. If ne
 
 A part is up to 512 MB. It's read again, on one core, if the pool could have filled there, as when more sources write traces in it than the pool has slots. So for a log with more than 1,024 sources, a larger `--pool` is also faster. A part is read again too if it has over 262,144 trace lines from before their sources' first traces in it.
 
-Memory grows only with the pool, the longest line, the number of distinct crashes and the number of cores, each of which has a pool of its own. `STET_CORES=1` keeps it to one. A million distinct crashes take about 700 MB, and so do a million open traces.
+Without `--known`, memory grows only with the pool, the longest line, the number of distinct crashes and the number of cores, each of which has a pool of its own. `STET_CORES=1` keeps it to one. A million distinct crashes take about 700 MB, and so do a million open traces.
+
+With `--known` and 100,000 entries, the second log above takes 10 to 25% longer, and about 40 MB as a file or 25 MB as a pipe. The extra time is for each trace and not for each line, so it shows more if traces are short. A log of nothing but three-line traces, spread evenly over 300,000 pairs of group and source, takes two to three times as long, and up to 190 MB on four cores. Memory then also grows with the list, and with those pairs, which each part of a file counts for itself. It doesn't grow with the number of traces.
 
 ## How it's checked
 The log is cut into blocks of whole lines. The proofs begin with a block's bytes, and src/meaning.stet says what its lines mean.
@@ -97,6 +148,8 @@ Proved, for any bytes:
 - **Whole and incomplete.** A trace is counted as whole exactly when one of its lines in the log is a closing line. A trace only loses its slot to another source when every slot is in use, and is first counted as cut short by the pool's limit. No group mixes whole and incomplete traces.
 - **Counting.** Each first line in a block makes one more trace, open or counted, and no other line changes their number. Counting a trace adds one to the group for its fingerprint, and changes no other count. The groups that go to the report add up to that number.
 - **A file's parts.** On any number of cores, each byte is in exactly one part. When a part is joined, the pool has room, the counts of lines and of each group add up, and each trace that's still open keeps its source, its lines and its place in the pool's order.
+- **Counts by source.** When sources are counted, counting a trace adds one for its own source in its own group, and changes no other such count. Those of a file's parts add up when they're joined. A group's counts by source add up to its count, and each that's handed to the report is the one for that group and source.
+- **Verdicts.** Checking against the list gives every group exactly once, unchanged. A group is known only if its own fingerprint has an entry that's open, or has a number that it doesn't exceed. It needs attention exactly if it's whole and has no entry, or its entry is fixed or has a number that it exceeds. Reading the entries from the list's text is only tested.
 - **The report** is made of pieces that have no ASCII control code but LF. That the command prints only those is tested.
 
 The proofs assume that the libraries are right, and that work on several cores has a plain loop's result. Apart from the scanner's, they're about runs that don't crash.
@@ -110,7 +163,10 @@ Only tested, by examples, against a plain version and a plain model on random lo
 - Which trace a full pool cuts short.
 - That a line with millions of brackets, blanks or addresses is read quickly, and so are sources whose names were chosen to collide in the pool.
 - That a failed read of a file is an error, and never gives a wrong report.
+- That a log has the same groups, fingerprints and examples with `--known` as without.
+- Reading the list, and which line is named if it's wrong. Which entries are not seen, whether a group that needs attention is called back, new or worse, and the exit code.
+- A group's number of sources, and which three are shown.
 - The report's wording and order, which lines an example shows, and finding their bytes in the log again.
-- That the report has no control codes outside ASCII, and that damaged logs don't crash the rest of the program.
+- That the report has no control codes outside ASCII, and that damaged logs and lists don't crash the rest of the program.
 
 A block's bounds, the counters and the indexes outside the scanner and the pool are checked at run time.

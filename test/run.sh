@@ -32,6 +32,13 @@ expect_exit 1 "$PROGRAM" --known known in
 expect_text out '0 back, 1 new, 0 worse, 0 unsure, 0 known, 0 not seen'
 expect_exit 2 "$PROGRAM" --known . in
 
+# README.md's ways to add to a list, and to start one.
+expect_exit 1 "$PROGRAM" --known known in
+sed -n 's/^new: crash \([0-9a-f]*\) .*/\1 open/p' out > added
+"$PROGRAM" in | sed -n 's/^crash \([0-9a-f]*\) .*/\1 open/p' | diff added -
+expect_exit 0 "$PROGRAM" --known added in
+expect_text out '0 back, 0 new, 0 worse, 0 unsure, 1 known, 0 not seen'
+
 if [ -c /dev/full ]; then
   expect_exit 3 sh -c '"$PROGRAM" --known known in > /dev/full'
   expect_exit 3 sh -c '"$PROGRAM" in > /dev/full'

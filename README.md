@@ -135,7 +135,7 @@ A part is up to 512 MB. It's read again, on one core, if the pool could have fil
 
 Without `--known`, memory grows only with the pool, the longest line, the number of distinct crashes and the number of cores, each of which has a pool of its own. `STET_CORES=1` keeps it to one. A million distinct crashes take about 700 MB, and so do a million open traces.
 
-With `--known` and 100,000 entries, the second log above takes 10 to 25% longer, and about 40 MB as a file or 25 MB as a pipe. The extra time is for each trace and not for each line, so it shows more if traces are short. A log of nothing but three-line traces, spread evenly over 300,000 pairs of group and source, takes two to three times as long, and up to 190 MB on four cores. Memory then also grows with the list, and with those pairs, which each part of a file counts for itself. It doesn't grow with the number of traces.
+With `--known` and 100,000 entries, the second log above takes 10 to 25% longer, and about 40 MB as a file or 25 MB as a pipe. The extra time is for each trace and not for each line, so it shows more if traces are short. A log of nothing but three-line traces, spread evenly over 300,000 pairs of group and source, takes up to about three times as long, and up to 190 MB on four cores. Memory then also grows with the list, and with those pairs, which each part of a file counts for itself. It doesn't grow with the number of traces.
 
 ## How it's checked
 The log is cut into blocks of whole lines. The proofs begin with a block's bytes, and src/meaning.stet says what its lines mean.

@@ -1,0 +1,41 @@
+// The stretch of time that's being checked. Times are compared as they're written, byte by byte.
+
+must only panic explicitly
+
+import ./log_line
+
+// With neither end, it holds every line.
+pub data Window { since: List<u8>? = none, until: List<u8>? = none }
+
+pub table Problem | message: LogLine {
+  bad_since       | "--since has to be a time as the log writes it, of digits, spaces and -+:.,/TZ"
+  bad_until       | "--until has to be a time as the log writes it, of digits, spaces and -+:.,/TZ"
+  empty           | "--since has to be before --until"
+}
+
+// Takes the options as they were given.
+pub fn parse(since: Str?, until: Str?) -> Window {
+  var window = Window {}
+  if since is some(text) { window.since = parse_time(text) else fail Problem.bad_since }
+  if until is some(text) { window.until = parse_time(text) else fail Problem.bad_until }
+  if window.since is some(first) and window.until is some(last) and not first.less(last) {
+    fail Problem.empty
+  }
+
+  window
+}
+
+fn parse_time(text: [u8]) -> List<u8>? {
+  time = text.trim_chars(" ")
+  if time.is_empty() or not time.all(log_line.is_time_char) { return none }
+  copy time
+}
+
+// `written` is all that stands before a line's `[`.
+pub inline fn Window.holds(self, written: [u8]) -> Bool {
+  if @since is none and @until is none { return true }
+  time = written.trim_chars(" ")
+  if time.is_empty() { return true }
+  if @since is some(since) and time.less(since) { return false }
+  if @until is some(until) { time.less(until) } else { true }
+}

@@ -6,6 +6,7 @@ import splitmix
 import xxh
 import ./log_line
 import ./styles { Form, Style }
+import ./window { Window }
 
 data Step { form: Form, hash: u64, text: List<u8> }
 data Trace { source: List<u8>, time: List<u8>, first_line: Int, style: Style, steps: List<Step> }
@@ -23,8 +24,8 @@ const pool_limit = "cut short by the pool's limit"
 const next_trace = "cut short by its source's next trace"
 const end_of_log = "cut short by the end of the log"
 
-pub fn report(log: [u8], capacity: Int) -> Text {
-  (summary, crashes) = read(log, capacity)
+pub fn report(log: [u8], capacity: Int, window: Window = Window {}) -> Text {
+  (summary, crashes) = read(log, capacity, window)
   summary + crashes.map(crash => "\n{headline(crash)}\n{details(crash)}").join("")
 }
 
@@ -34,7 +35,7 @@ pub data Entry { fingerprint: u64, status: Text, rest: Text }
 // Lists some of the log's crashes, often with a number close to their count, and a few others.
 pub fn random_entries(seed: u64, log: [u8], capacity: Int) -> List<Entry> {
   var rng = random.new(seed), entries = List<Entry>()
-  (_, crashes) = read(log, capacity)
+  (_, crashes) = read(log, capacity, Window {})
   counts = crashes.map(crash => (crash.fingerprint, crash.endings.size)) + [(0, 1), (1, 1), (2, 1)]
   listed_share = rng.below(5)
   for (fingerprint, count) in counts {
@@ -54,8 +55,13 @@ pub fn list_of(entries: [Entry]) -> Text {
 }
 
 // The report with `--known`, and the exit code.
-pub fn checked_report(log: [u8], capacity: Int, entries: [Entry]) -> (Text, u8) {
-  (summary, crashes) = read(log, capacity)
+pub fn checked_report(
+  log: [u8],
+  capacity: Int,
+  entries: [Entry],
+  window: Window = Window {},
+) -> (Text, u8) {
+  (summary, crashes) = read(log, capacity, window)
   var counts = "", body = "", exit_code: u8 = 0
   for verdict in ["back", "new", "worse", "unsure", "known"] {
     section = crashes.filter(crash => verdict_of(crash, entries) == verdict)
@@ -112,11 +118,25 @@ fn describe_shares(shares: [(List<u8>, Int)]) -> Text {
   parts.join(", ")
 }
 
+fn is_before(time: [u8], other: [u8]) -> Bool {
+  for at in 0..min(time.size, other.size) {
+    if time[at] != other[at] { return time[at] < other[at] }
+  }
+
+  time.size < other.size
+}
+
+fn is_outside(time: [u8], window: Window) -> Bool {
+  is_early = window.since is some(since) and is_before(time, since)
+  is_late = window.until is some(until) and not is_before(time, until)
+  time.size > 0 and (is_early or is_late)
+}
+
 // Returns the summary, and the crashes in the order of a report without `--known`.
-fn read(log: [u8], capacity: Int) -> (Text, List<Crash>) {
+fn read(log: [u8], capacity: Int, window: Window) -> (Text, List<Crash>) {
   // `open` is in order of each one's latest line.
   var open = List<Trace>(), crashes = List<Crash>()
-  var untagged = 0, stray = 0
+  var latest_first_lines = Map<List<u8>, Int>(), untagged = 0, stray = 0, outside = 0
   lines = log.split_inclusive('\n')
   for index, written in lines {
     raw = if index == 0 { written.strip_prefix("\u{feff}") else written } else { written }
@@ -129,17 +149,23 @@ fn read(log: [u8], capacity: Int) -> (Text, List<Crash>) {
     form = token.form
     step = Step { form, hash: hash_name(token.name), text: line.text }
     own = open.find_where(trace => trace.source == line.source)
-    if form.role == :begin {
+    is_inside = not is_outside(line.time.trim(), window)
+    if form.role == :begin { latest_first_lines[line.source] = index + 1 }
+    if form.role == :begin and is_inside {
       if own is some(at) { count(edit crashes, open.remove(at), next_trace) }
       if open.size == capacity { count(edit crashes, open.remove(0), pool_limit) }
       (source, time) = (line.source, line.time.trim())
       open.push(Trace { source, time, first_line: index + 1, style: form.style, steps: [step] })
-    } else if own is some(at) and open[at].style == form.style {
+    } else if own is some(at)
+        and open[at].style == form.style
+        and open[at].first_line == latest_first_lines[line.source] {
       var trace = open.remove(at)
       trace.steps.push(step)
       if form.role == :end { count(edit crashes, trace, whole) } else { open.push(trace) }
-    } else {
+    } else if is_inside {
       stray += 1
+    } else {
+      outside += 1
     }
   }
 
@@ -158,6 +184,10 @@ fn read(log: [u8], capacity: Int) -> (Text, List<Crash>) {
 
   if stray > 0 {
     out.add("skipped {stray.with_noun("trace line")} outside any open trace\n")
+  }
+
+  if outside > 0 {
+    out.add("skipped {outside.with_noun("trace line")} outside the window\n")
   }
 
   (out, crashes)

@@ -1,6 +1,7 @@
 // Makes logs that favor what real ones lack: odd spacing, brackets and addresses in every place,
 // parts of every length, and damage.
 import random { Rng }
+import ./window { Window }
 
 fn pick(edit rng: Rng, choices: [Str]) -> Text { "{choices[rng.below(choices.size)]}" }
 
@@ -89,4 +90,41 @@ pub fn log(seed: u64, line_count: Size) -> List<u8> {
 
   log.truncate(max(log.size - rng.below(4), 0))
   log
+}
+
+// Times that begin with 10 to 29. Many are the start of another, and some are very long.
+fn time_at(edit rng: Rng, hour: Int) -> Text {
+  "{10 + hour}{usually(edit rng, [":30", "", ":", " 30", ":30:00", ":30" + "0".repeat(rng.below(70))])}"
+}
+
+// A log whose clock runs forward, but some of whose lines have any time, or none of their own.
+pub fn timed_log(seed: u64, line_count: Size) -> List<u8> {
+  var rng = random.new(~seed), timed = List<u8>()
+  lines = log(seed, line_count).split_inclusive('\n')
+  steadiness = 1 << rng.below(7)
+  for at, line in lines {
+    if rng.below(12) > 0 {
+      hour = if rng.below(steadiness) == 0 { rng.below(20) } else { 20 * at / lines.size }
+      timed.extend("{usually(edit rng, ["", " ", "   "])}{time_at(edit rng, hour)}")
+      timed.extend(usually(edit rng, [" ", "", "   "]))
+    }
+
+    timed.extend(line.trim_start_chars(time_chars))
+  }
+
+  timed
+}
+
+const time_chars = ascii_set("0123456789-+:.,/TZ ")
+
+pub fn window(seed: u64) -> Window {
+  var rng = random.new(seed ^ 1)
+  first = rng.below(19)
+  since = time_at(edit rng, first).into_bytes()
+  until = time_at(edit rng, first + 1 + rng.below(19 - first)).into_bytes()
+  match rng.below(4) {
+    0 => Window { since }
+    1 => Window { until }
+    else => Window { since, until }
+  }
 }

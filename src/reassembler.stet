@@ -10,11 +10,13 @@ import ./scanner { Batch, Block }
 import ./source { Front, Source }
 import ./tally { Tally }
 import ./trace { State, Step, Trace, next_action }
+import ./window { Window }
 
 pub data LineCounts {
   all: Int = 0,
   untagged: Int = 0,  // named no source
   stray: Int = 0,     // had the form of a trace's line, but belonged to no open trace
+  outside: Int = 0,   // likewise, but were outside the window
 }
 
 pub data Findings { groups: List<Group>, sources: Tally?, lines: LineCounts }
@@ -48,6 +50,7 @@ NoPast is Past {
 
 // A source is active, and has a slot, only while it's in the middle of a trace.
 pub type Reassembler {
+  pub readonly window: Window,
   pub readonly pool: Pool,
   traces: List<Trace> = [],                         // one for each slot
   guesses: [SlotId; lane_count] = [0; lane_count],  // one for each entry of the latest batch
@@ -69,12 +72,16 @@ pub spec fn Reassembler.is_settled_in(self, past: any Past) -> Bool {
   }
 }
 
-pub fn Reassembler.new(capacity: Capacity, counting: Counting) -> Reassembler {
+pub fn Reassembler.new(
+  capacity: Capacity,
+  counting: Counting,
+  window: Window = Window {},
+) -> Reassembler {
   claim result.trace_count() == 0 and result.pool.slot_count() == 0
 
   var traces = List<Trace>()
   traces.reserve_exact(pool.usual_capacity)
-  Reassembler { pool: Pool(capacity), traces, groups: Groups(counting) }
+  Reassembler { window, pool: Pool(capacity), traces, groups: Groups(counting) }
 }
 
 pub fn Reassembler.slot_count(self) -> Size { @traces.size }
@@ -144,9 +151,10 @@ fn Reassembler.add_batch<P: Past>(edit self, edit past: P, block: Block, batch: 
     source = source_of(block, batch, entry)
     step = step_of(block, batch, entry, @lines.all) else continue
     slot = @pool.find(source)
+    is_inside = @window.holds(written_time(block, batch, entry))
     if slot is none and not past.is_idle(source, step) { continue }
     time = if step.form.role == :begin { time_of(block, batch, entry) } else { Place(0, 0) }
-    @add(source, slot, step, time)
+    @add(source, slot, step, time, is_inside)
   }
 
   @lines.all += batch.line_count
@@ -227,16 +235,27 @@ inline fn step_of(block: Block, batch: Batch, entry: Size, lines_before: Int) ->
   Step(form, batch.names.hashes[entry], lines_before + batch.numbers[entry], text)
 }
 
+inline fn written_time(block: Block, batch: Batch, entry: Size) -> [u8] {
+  block.bytes[batch.starts[entry]..batch.source_starts[entry] - 1]
+}
+
 fn time_of(block: Block, batch: Batch, entry: Size) -> Place {
   claim result.raw == line_at(block.bytes, batch.starts[entry])
 
   end = batch.source_starts[entry] - 1
-  time = block.bytes[batch.starts[entry]..end].trim_start()
+  time = written_time(block, batch, entry).trim_start()
   Place(block.offset + end - time.size, time.trim_end().size)
     .in_line(proof_only(line_at(block.bytes, batch.starts[entry])))
 }
 
-fn Reassembler.add(edit self, source: Source, slot: SlotId?, step: Step, time: Place) {
+fn Reassembler.add(
+  edit self,
+  source: Source,
+  slot: SlotId?,
+  step: Step,
+  time: Place,
+  is_inside: Bool,
+) {
   proved require source.name() == step.source(), time.is_in([step.text.raw])
   proved require if slot is some(id) {
     @pool.is_lent(id) and @pool.name(id) == source.name()
@@ -263,8 +282,13 @@ fn Reassembler.add(edit self, source: Source, slot: SlotId?, step: Step, time: P
   }
 
   state: State = if slot is some(id) { @traces[id].state_for(step.form.style) } else { :idle }
-  match (next_action(state, step.form.role), slot) {
+  match (next_action(state, step.form.role, is_inside), slot) {
     (:skip, _) => @lines.stray += 1
+    (:pass_over, _) => @lines.outside += 1
+    (:stop, some(id)) => {
+      @traces[id].stop()
+      @lines.outside += 1
+    }
     (:start, _) => @start(source, step, time)
     (:restart, some(id)) => {
       @cut_short(id, :next_trace, step.line)
@@ -294,7 +318,9 @@ pub fn Reassembler.add_deferred(edit self, source: Source, deferred: Step) {
 
   step = Step(deferred.form, deferred.name_hash, @lines.all + deferred.line, deferred.text)
   slot = @pool.find(source)
-  if step.form.role != :begin { return @add(source, slot, step, time: Place(0, 0)) }
+  if step.form.role != :begin {
+    return @add(source, slot, step, time: Place(0, 0), is_inside: true)
+  }
 
   // The part has the new trace.
   if slot is some(id) { @cut_short(id, :next_trace, step.line) }

@@ -89,3 +89,53 @@ test "a time after a kind of error and a tab doesn't split a group" {
   ])
   expect outline(findings) == ["a: 2 whole"]
 }
+
+fn find_between(since: Str?, until: Str?, lines: [Str], capacity: Capacity = 8) -> Findings {
+  find(lines, capacity, window.parse(since, until))
+}
+
+test "a trace that begins inside the window is whole, whatever its other lines' times" {
+  findings = find_between("2", "4", [
+    "3 [a] !! Unhandled X",
+    "3 [a]  at f",
+    "3 [a] !! Caused by Y",
+    "3 [a] !! End of trace",
+    "3 [b] !! Unhandled X",
+    "{each(1, 3, 4)} [b]  at f",
+    "{each(1, 3, 4)} [b] !! Caused by Y",
+    "{each(1, 3, 4)} [b] !! End of trace",
+  ])
+  expect outline(findings) == ["a: 2 whole"] and findings.lines == LineCounts { all: 8 }
+}
+
+test "a trace that begins outside the window isn't counted" {
+  findings = find_between("2", none, [
+    "1 [a] !! Unhandled X",
+    "1 [a]  at f",
+    "1 [a] ordinary output isn't counted either",
+    "2 [a] !! End of trace",
+  ])
+  expect findings.groups.is_empty()
+    and findings.lines == LineCounts { all: 4, stray: 1, outside: 2 }
+}
+
+test "a trace that begins outside the window lends no line to its source's last" {
+  time = each("3", "4", "")
+  findings = find_between(none, "4", [
+    "3 [a] !! Unhandled X",
+    "4 [a] !! Unhandled Y",
+    "{time} [a]  at f",
+    "{time} [a] !! End of trace",
+  ])
+  expect outline(findings) == ["a: 1 end_of_log"]
+  expect findings.groups[0].fingerprint == find(["[a] !! Unhandled X"]).groups[0].fingerprint
+}
+
+test "a trace outside the window takes no slot, and frees none" {
+  (first, outside) = ("3 [a] !! Unhandled X", each("4 [a] !! Unhandled Y", "4 [b] !! Unhandled Y"))
+  expect outline(find_between(none, "4", [first, outside], 1)) == ["a: 1 end_of_log"]
+  expect outline(find_between(none, "4", [first, outside, "3 [c] !! Unhandled X"], 1))
+    == ["a: 1 pool_limit, 1 end_of_log"]
+  expect outline(find_between(none, "4", [first, outside, first, "3 [a] !! End of trace"], 1))
+    == ["a: 1 whole", "a: 1 next_trace"]
+}

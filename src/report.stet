@@ -67,6 +67,10 @@ fn summary(findings: Findings) -> Text {
     text.add("skipped {lines.stray.with_noun("trace line")} outside any open trace\n")
   }
 
+  if lines.outside > 0 {
+    text.add("skipped {lines.outside.with_noun("trace line")} outside the window\n")
+  }
+
   text
 }
 

@@ -3,8 +3,8 @@ import ./plain
 import ./random_logs
 import ./report
 
-pub fn find(lines: [Str], capacity: Capacity = 8) -> Findings {
-  var stream = Stream { reassembler: Reassembler(capacity, :by_source) }
+pub fn find(lines: [Str], capacity: Capacity = 8, window: Window = Window {}) -> Findings {
+  var stream = Stream { reassembler: Reassembler(capacity, :by_source, window) }
   stream.add(lines.map(line => "{line}\n").join(""))
   stream.finish()
 }
@@ -15,8 +15,12 @@ test "a log can arrive in any pieces, and be cleared out after any" (
   seed: u64,
   capacity: SmallCapacity,
 ) {
-  log = random_logs.log(seed, 150)
-  var stream = Stream { reassembler: Reassembler(capacity, :totals_only) }, rng = random.new(seed)
+  (log, window) = each(
+    (random_logs.log(seed, 150), Window {}),
+    (random_logs.timed_log(seed, 150), random_logs.window(seed)),
+  )
+  var stream = Stream { reassembler: Reassembler(capacity, :totals_only, window) }
+  var rng = random.new(seed)
   for piece in log.chunks(1 + rng.below(1 << rng.below(11))) {
     stream.add(piece)
     if rng.below(3) == 0 { stream.clear_out() }
@@ -24,5 +28,5 @@ test "a log can arrive in any pieces, and be cleared out after any" (
 
   var printed = List<u8>()
   report.render(stream.finish(), piece => printed.extend(piece.text))
-  expect printed.utf8_lossy() == plain.report(log, capacity)
+  expect printed.utf8_lossy() == plain.report(log, capacity, window)
 }

@@ -7,22 +7,28 @@ import ./meaning
 import ./styles { Form, Role, Style }
 
 // What a source is in the middle of, compared with the style of the line that it has just written.
-pub type State = idle | in_same_style | in_other_style
+pub type State = idle | in_same_style | in_other_style | stopped
 
 pub type Action =
   | start
   | restart  // the open trace will never be finished
   | extend
   | finish
-  | skip  // the line belongs to no open trace
+  | skip       // the line belongs to no open trace
+  | pass_over  // nor is it inside the window
+  | stop       // it's passed over too, and the open trace will never be finished
 
 // Only a first line starts a trace, so the rest of one that was cut short can't pass for a new one.
-pub table next_action(state: State, role: Role) -> Action {
-  :idle          | :begin          => :start
-  _              | :begin          => :restart
-  :in_same_style | :call or :cause => :extend
-  :in_same_style | :end            => :finish
-  _              | _               => :skip
+// A trace that begins inside the window is read to its end, so that no time can change its group.
+pub table next_action(state: State, role: Role, is_inside: Bool) -> Action {
+  :idle          | :begin          | true  => :start
+  _              | :begin          | true  => :restart
+  :idle          | :begin          | false => :pass_over
+  _              | :begin          | false => :stop
+  :in_same_style | :call or :cause | _     => :extend
+  :in_same_style | :end            | _     => :finish
+  _              | _               | true  => :skip
+  _              | _               | false => :pass_over
 }
 
 // What a line says. `line` is its number in the log.
@@ -49,14 +55,17 @@ pub spec fn Step.source(self) -> [u8] { log_line.source_of(@text.raw) }
 
 pub type Trace {
   pub readonly style: Style = :cinder,
-  pub readonly call_form: Form? = none,  // in that style
-  pub readonly first_line: Int = 0,      // its number in the log
+  pub readonly call_form: Form? = none,   // in that style, unless it's stopped
+  pub readonly is_stopped: Bool = false,  // its source has since begun one outside the window
+  pub readonly first_line: Int = 0,       // its number in the log
   pub readonly fingerprint: Fingerprint = Fingerprint(),
   pub readonly excerpt: Excerpt = Excerpt(),
 }
   // The fingerprint is made of the same lines as the example, and of nothing else.
   claim @fingerprint.folded() == meaning.folded(@lines())
-  claim if @call_form is some(form) { form.role == :call and form.style == @style }
+  claim if @call_form is some(form) {
+    form.role == :call and form.style == @style and not @is_stopped
+  }
 
 // The log's lines that are in the trace.
 pub spec fn Trace.lines(self) -> [List<u8>] { @excerpt.lines }
@@ -82,6 +91,7 @@ pub fn Trace.new() -> Trace {
 }
 
 pub fn Trace.state_for(self, style: Style) -> State {
+  if @is_stopped { return :stopped }
   if style == @style { :in_same_style } else { :in_other_style }
 }
 
@@ -92,10 +102,20 @@ pub fn Trace.reset(edit self, first: Step, time: Place) {
 
   @style = first.form.style
   @call_form = call_forms[Int(@style)]
+  @is_stopped = false
   @first_line = first.line
   @fingerprint = Fingerprint()
   @fingerprint.add_heading(first.form, first.name_hash)
   @excerpt.reset(time, first.text)
+}
+
+// The lines that follow are another trace's. This one isn't counted yet, since a trace outside the
+// window mustn't change why or when it's cut short.
+pub fn Trace.stop(edit self) {
+  claim @is_stopped and @lines() == (old self).lines()
+
+  @call_form = none
+  @is_stopped = true
 }
 
 pub fn Trace.add(edit self, step: Step) {

@@ -1,4 +1,5 @@
 // The lines that a part of the log puts aside: those of each source up to its first trace there.
+// If that one begins outside the window, so is the first line of the first to begin inside.
 
 must only panic explicitly
 
@@ -8,7 +9,7 @@ import ./pool { Capacity, Pool, SlotId }
 import ./reassembler { Past }
 import ./source { Source }
 import ./styles { Form }
-import ./trace { Step }
+import ./trace { Step, starts_trace }
 
 // A line that may belong to a trace from an earlier part, or cut one short.
 // It has a Step's fields, which pack better here than inside one.
@@ -18,6 +19,7 @@ pub type Deferred {
   text: Place,
   pub readonly source: SlotId,
   pub readonly form: Form,
+  pub readonly is_inside: Bool,  // the window
 }
   claim trace.is_step(@form, @name_hash, @line, @text.raw)
 
@@ -25,7 +27,8 @@ pub inline fn Deferred.step(self) -> Step { Step(@form, @name_hash, @line, @text
 
 pub type Backlog {
   pub readonly sources: Pool,               // all that have written a line of a trace
-  pub readonly has_begun: List<Bool> = [],  // for each of those
+  pub readonly has_begun: List<Bool> = [],  // for each of those, a trace inside the window
+  has_begun_any: List<Bool> = [],           // inside it or not
   pub readonly deferred: List<Deferred>,
   max_deferred: Size,
 }
@@ -41,7 +44,9 @@ pub type Backlog {
   // A source's first trace will cut short any that it has in an earlier part.
   claim every id, has_begun in @has_begun {
     if has_begun {
-      any line in @deferred { line.source == id and line.form.role == :begin }
+      any line in @deferred {
+        line.source == id and line.form.role == :begin and line.is_inside
+      }
     }
   }
 
@@ -60,9 +65,9 @@ pub spec fn Backlog.knows(self, name: [u8]) -> Bool {
   any id, has_begun in @has_begun { has_begun and @sources.name(id) == name }
 }
 
-// Takes a line whose source has no open trace in the part. Returns true if that source has begun a
-// trace there by now, and so can't have one from an earlier part.
-inline fn Backlog.take_line(edit self, source: Source, step: Step) -> Bool {
+// Takes a line whose source has no open trace in the part. Returns true if the part has to deal
+// with it, since it starts a trace or can do nothing to one from an earlier part.
+inline fn Backlog.take_line(edit self, source: Source, step: Step, is_inside: Bool) -> Bool {
   proved require source.name() == step.source()
   claim every id, had_begun in old @has_begun {
     if had_begun {
@@ -71,23 +76,30 @@ inline fn Backlog.take_line(edit self, source: Source, step: Step) -> Bool {
   }
 
   claim if succeeds {
-    if result { @knows(source.name()) } else { step.form.role != :begin }
+    if starts_trace(step, is_inside) { result and @knows(source.name()) }
   }
 
   id = @sources.find(source) else @sources.acquire(source, step.line) else fail TooTangled {}
-  if id == @has_begun.size { @has_begun.push(false) }
-  if @has_begun[id] { return true }
+  if id == @has_begun.size {
+    @has_begun.push(false)
+    @has_begun_any.push(false)
+  }
+
+  starts = starts_trace(step, is_inside)
+  if @has_begun[id] or (@has_begun_any[id] and not starts) { return true }
 
   if @deferred.size == @max_deferred { fail TooTangled {} }
   Step { form, name_hash, line, text } = step
-  @deferred.push(Deferred { name_hash, line, text, source: id, form })
-  @has_begun[id] = form.role == :begin
-  @has_begun[id]
+  @deferred.push(Deferred { name_hash, line, text, source: id, form, is_inside })
+  @has_begun[id] = starts
+  @has_begun_any[id] = form.role == :begin
+  starts
 }
 
 pub Backlog is Past {
   spec fn is_settled(self, name: [u8]) -> Bool { @knows(name) }
-  inline fn is_idle(edit self, source: Source, step: Step) -> Bool fails TooTangled {
-    @take_line(source, step)
+  inline fn is_idle(edit self, source: Source, step: Step, is_inside: Bool) -> Bool
+      fails TooTangled {
+    @take_line(source, step, is_inside)
   }
 }

@@ -9,6 +9,7 @@ import ./pool { Capacity }
 import ./quoting { Quoter, read_exactly }
 import ./reassembler { Findings, Reassembler }
 import ./scanner { Batch, Block, byte_order_mark, padding }
+import ./window { Window }
 
 // No choice of these changes the answer.
 pub data Tuning {
@@ -27,6 +28,7 @@ pub fn read(
   size: Size,
   capacity: Capacity,
   counting: Counting,
+  window: Window,
   tuning: Tuning = Tuning {},
 ) -> Findings {
   mark = read_exactly(file, 0, byte_order_mark.size)
@@ -34,8 +36,8 @@ pub fn read(
   reassembler = cores.fold(
     divide(file, Span { start, end: size }, tuning, cores.count()),
     :in_order,
-    Reassembler(capacity, counting),
-    span => (span, read_part(file, span, capacity, counting, tuning)),
+    Reassembler(capacity, counting, window),
+    span => (span, read_part(file, span, capacity, counting, window, tuning)),
     (edit earlier, take outcome) => {
       var quoter = Quoter(file, size)
       match take outcome {
@@ -99,9 +101,10 @@ fn read_part(
   span: Span,
   capacity: Capacity,
   counting: Counting,
+  window: Window,
   tuning: Tuning,
 ) -> Part? {
-  var part = Part(capacity, counting, tuning.max_deferred), quoter = Quoter(file, span.end)
+  var part = Part(capacity, counting, window, tuning.max_deferred), quoter = Quoter(file, span.end)
   each_block(file, span, tuning, (block, edit batch) => {
     part.add_block(block, edit batch)
     part.limit_unquoted(place => quoter.fetch(place))

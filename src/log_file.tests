@@ -8,11 +8,11 @@ import ./triage
 
 with Fs, Disk, FileInfo, FileControl = FakeDisk.new()
 
-fn report_of(log: [u8], capacity: Capacity, tuning: Tuning) -> Text {
+fn report_of(log: [u8], capacity: Capacity, tuning: Tuning, window: Window = Window {}) -> Text {
   Fs.files["log"] = log
   var printed = List<u8>()
   report.render(
-    read(io.open("log"), log.size, capacity, :totals_only, tuning),
+    read(io.open("log"), log.size, capacity, :totals_only, window, tuning),
     piece => printed.extend(piece.text),
   )
   printed.utf8_lossy()
@@ -44,6 +44,17 @@ test "a log can be read in any parts and blocks, on any number of cores" (
   expect report_of(log, capacity, random_tuning(seed)) == plain.report(log, capacity)
 }
 
+test "a window holds the same traces in any parts" (
+  seed: u64,
+  capacity: SmallCapacity,
+  core_count: CoreCount,
+) {
+  cores.at_most(core_count)
+  (log, window) = (random_logs.timed_log(seed, 150), random_logs.window(seed))
+  expect report_of(log, capacity, random_tuning(seed), window)
+    == plain.report(log, capacity, window)
+}
+
 test "the counts by source are the same in any parts, whichever core finishes first" (
   seed: u64,
   capacity: SmallCapacity,
@@ -54,7 +65,7 @@ test "the counts by source are the same in any parts, whichever core finishes fi
   Fs.files["log"] = log
   (expected, _) = plain.checked_report(log, capacity, [])
   simulate(only: [], () => {
-    findings = read(io.open("log"), log.size, capacity, :by_source, random_tuning(seed))
+    findings = read(io.open("log"), log.size, capacity, :by_source, Window {}, random_tuning(seed))
     (sources, nothing_known) = (findings.sources else panic("they were counted"), known.parse(""))
     var printed = List<u8>()
     report.render_triage(
@@ -114,9 +125,27 @@ test "a trace that's open at the end of a part keeps its place in the pool's ord
     == plain.report(log, 2)
 }
 
+test "a trace can cross the window's edge, or be stopped, wherever the parts meet" {
+  choices = ["!! Unhandled Y", " at f", "!! End of trace"].flat_map(
+    text => ["1 [a] {text}", "2 [a] {text}"].list()
+  )
+  lines: List<Text> = [
+    "1 [a] !! Unhandled X",
+    choices[each(0..6)],
+    choices[each(0..6)],
+    choices[each(0..6)],
+  ]
+  (log, window) =
+    (lines.map(line => line.pad_end(29) + "\n").join(""), Window { until: copy "2".bytes })
+  for size in [30, 60, 90] {
+    expect report_of(log, 1, Tuning { min_part_size: size, max_part_size: size }, window)
+      == plain.report(log, 1, window)
+  }
+}
+
 test "a file that has become shorter can't be read" {
   Fs.files["log"] = "[a] !! Unhandled X\n"
-  expect read(io.open("log"), 100, 1, :totals_only) fails io.Error { reason: :busy, .. }
+  expect read(io.open("log"), 100, 1, :totals_only, Window {}) fails io.Error { reason: :busy, .. }
 }
 
 test "a read that fails never gives a wrong report" (seed: u64) {

@@ -8,6 +8,7 @@ import ./reassembler { Findings }
 import ./report
 import ./stream
 import ./triage
+import ./window { Window }
 
 // Picks the crash traces out of a shared server log, and lists the distinct crashes.
 data Options {
@@ -24,12 +25,12 @@ const large_file_size = 8 << 20
 
 fn scan(options: Options, counting: Counting) -> Findings {
   opened = if options.log?.path() is some(path) { io.open(path) } else { io.open_stdin() }
-  file = take opened else return stream.read(io.stdin(), options.pool, counting)
+  file = take opened else return stream.read(io.stdin(), options.pool, counting, Window {})
   stat = file.stat()
   if stat.kind == :file and stat.size >= large_file_size {
-    log_file.read(file, stat.size, options.pool, counting)
+    log_file.read(file, stat.size, options.pool, counting, Window {})
   } else {
-    stream.read(file.into_reader(), options.pool, counting)
+    stream.read(file.into_reader(), options.pool, counting, Window {})
   }
 }
 

@@ -3,6 +3,7 @@
 //
 // Once a source has begun a trace in the part, what came before no longer matters to it, as long as
 // the pool never fills. Its lines up to then are put aside, until the earlier parts have been read.
+// A trace that begins outside the window only stops an earlier one, which keeps its slot.
 
 part proofs/part
 
@@ -14,16 +15,25 @@ import ./groups { Counting }
 import ./pool { Capacity, Pool }
 import ./reassembler { Reassembler }
 import ./scanner { Batch, Block }
+import ./window { Window }
 
 pub type Part { reassembler: Reassembler, backlog: Backlog }
   claim @reassembler.is_settled_in(@backlog)
 
 pub spec fn Part.trace_count(self) -> Int { @reassembler.trace_count() }
 
-pub fn Part.new(capacity: Capacity, counting: Counting, max_deferred: Size) -> Part {
+pub fn Part.new(
+  capacity: Capacity,
+  counting: Counting,
+  window: Window,
+  max_deferred: Size,
+) -> Part {
   claim result.trace_count() == 0
 
-  Part { reassembler: Reassembler(capacity, counting), backlog: Backlog(capacity, max_deferred) }
+  Part {
+    reassembler: Reassembler(capacity, counting, window),
+    backlog: Backlog(capacity, max_deferred),
+  }
 }
 
 pub fn Part.add_block(edit self, block: Block, edit batch: Batch) {
@@ -97,10 +107,16 @@ pub fn Part.join<E>(take self, edit earlier: Reassembler, fetch: fn(Place) -> Li
     invariant earlier.trace_count() == (old earlier).trace_count()
       and earlier.pool.is_within(old earlier.pool)
     invariant every line in @backlog.deferred[..at] {
-      if line.form.role == :begin { not earlier.pool.has(@backlog.sources.name(line.source)) }
+      if line.form.role == :begin and line.is_inside {
+        not earlier.pool.has(@backlog.sources.name(line.source))
+      }
     }
 
-    earlier.add_deferred(@backlog.sources.source(deferred.source), deferred.step())
+    earlier.add_deferred(
+      @backlog.sources.source(deferred.source),
+      deferred.step(),
+      deferred.is_inside,
+    )
   }
 
   proof open_traces_fit(self, old earlier.pool, earlier.pool)

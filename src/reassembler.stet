@@ -9,7 +9,7 @@ import ./pool { Capacity, Pool, SlotId }
 import ./scanner { Batch, Block }
 import ./source { Front, Source }
 import ./tally { Tally }
-import ./trace { State, Step, Trace, next_action }
+import ./trace { State, Step, Trace, next_action, starts_trace }
 import ./window { Window }
 
 pub data LineCounts {
@@ -30,13 +30,13 @@ pub trait Past {
 
   // This is asked about each line whose source has no open trace in the stretch. It can return
   // false to have the line left out.
-  is_idle(edit self, source: Source, step: Step) -> Bool fails Self.Failure
+  is_idle(edit self, source: Source, step: Step, is_inside: Bool) -> Bool fails Self.Failure
     proved require source.name() == step.source()
     claim every name: List<u8> {
       if (old self).is_settled(name) { @is_settled(name) }
     }
     claim if succeeds {
-      if result { @is_settled(source.name()) } else { step.form.role != :begin }
+      if starts_trace(step, is_inside) { result and @is_settled(source.name()) }
     }
 }
 
@@ -45,7 +45,7 @@ data NoPast {}
 
 NoPast is Past {
   spec fn is_settled(self, _name: [u8]) -> Bool { true }
-  fn is_idle(edit self, _source: Source, _step: Step) -> Bool { true }
+  fn is_idle(edit self, _source: Source, _step: Step, _is_inside: Bool) -> Bool { true }
 }
 
 // A source is active, and has a slot, only while it's in the middle of a trace.
@@ -72,11 +72,7 @@ pub spec fn Reassembler.is_settled_in(self, past: any Past) -> Bool {
   }
 }
 
-pub fn Reassembler.new(
-  capacity: Capacity,
-  counting: Counting,
-  window: Window = Window {},
-) -> Reassembler {
+pub fn Reassembler.new(capacity: Capacity, counting: Counting, window: Window) -> Reassembler {
   claim result.trace_count() == 0 and result.pool.slot_count() == 0
 
   var traces = List<Trace>()
@@ -152,8 +148,8 @@ fn Reassembler.add_batch<P: Past>(edit self, edit past: P, block: Block, batch: 
     step = step_of(block, batch, entry, @lines.all) else continue
     slot = @pool.find(source)
     is_inside = @window.holds(written_time(block, batch, entry))
-    if slot is none and not past.is_idle(source, step) { continue }
-    time = if step.form.role == :begin { time_of(block, batch, entry) } else { Place(0, 0) }
+    if slot is none and not past.is_idle(source, step, is_inside) { continue }
+    time = if starts_trace(step, is_inside) { time_of(block, batch, entry) } else { Place(0, 0) }
     @add(source, slot, step, time, is_inside)
   }
 
@@ -308,18 +304,18 @@ fn Reassembler.add(
 }
 
 // Takes a line that the next part of the log couldn't place, before that part is appended.
-pub fn Reassembler.add_deferred(edit self, source: Source, deferred: Step) {
+pub fn Reassembler.add_deferred(edit self, source: Source, deferred: Step, is_inside: Bool) {
   proved require source.name() == deferred.source()
   claim @trace_count() == (old self).trace_count() and @pool.is_within(old @pool)
-  claim if deferred.form.role == :begin { not @pool.has(source.name()) }
+  claim if starts_trace(deferred, is_inside) { not @pool.has(source.name()) }
   claim before Groups.record(_, _, _, ending, _) {
     (ending == :whole) == (deferred.form.role == :end)
   }
 
   step = Step(deferred.form, deferred.name_hash, @lines.all + deferred.line, deferred.text)
   slot = @pool.find(source)
-  if step.form.role != :begin {
-    return @add(source, slot, step, time: Place(0, 0), is_inside: true)
+  if not starts_trace(step, is_inside) {
+    return @add(source, slot, step, time: Place(0, 0), is_inside)
   }
 
   // The part has the new trace.
@@ -346,6 +342,7 @@ pub fn Reassembler.append<E>(
     @lines.all == old @lines.all + later.lines.all
       and @lines.untagged == old @lines.untagged + later.lines.untagged
       and @lines.stray == old @lines.stray + later.lines.stray
+      and @lines.outside == old @lines.outside + later.lines.outside
   }
 
   // Each open trace keeps its source, its lines and its place in the pool's order.
@@ -382,6 +379,7 @@ pub fn Reassembler.append<E>(
   @lines.all += next.lines.all
   @lines.untagged += next.lines.untagged
   @lines.stray += next.lines.stray
+  @lines.outside += next.lines.outside
 }
 
 // Takes over one of the next part's open traces.
@@ -411,6 +409,7 @@ pub spec fn Reassembler.holds(self, id: Int, other: Reassembler, theirs: Int, sh
     and @pool.use(id) == other.pool.use(theirs) + shift
     and trace.first_line == original.first_line + shift
     and trace.style == original.style
+    and trace.is_stopped == original.is_stopped
     and trace.lines() == original.lines()
 }
 

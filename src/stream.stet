@@ -26,7 +26,7 @@ pub fn read(
   take input: io.Reader,
   capacity: Capacity,
   counting: Counting,
-  window: Window = Window {},
+  window: Window,
 ) -> Findings {
   var stream = Stream { reassembler: Reassembler(capacity, counting, window) }
 

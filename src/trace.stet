@@ -53,6 +53,10 @@ pub inline fn Step.new(form: Form, name_hash: u64, line: Int, text: Place) -> St
 
 pub spec fn Step.source(self) -> [u8] { log_line.source_of(@text.raw) }
 
+pub inline fn starts_trace(step: Step, is_inside: Bool) -> Bool {
+  step.form.role == :begin and is_inside
+}
+
 pub type Trace {
   pub readonly style: Style = :cinder,
   pub readonly call_form: Form? = none,   // in that style, unless it's stopped

@@ -6,7 +6,9 @@ proof fn open_traces_fit(part: Part, was: Pool, now: Pool) {
 
   require now.is_within(was)
   require every line in backlog.deferred {
-    if line.form.role == :begin { not now.has(backlog.sources.name(line.source)) }
+    if line.form.role == :begin and line.is_inside {
+      not now.has(backlog.sources.name(line.source))
+    }
   }
 
   claim now.is_apart_from(later)

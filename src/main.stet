@@ -8,40 +8,48 @@ import ./reassembler { Findings }
 import ./report
 import ./stream
 import ./triage
-import ./window { Window }
+import ./window as windows { Window }
 
 // Picks the crash traces out of a shared server log, and lists the distinct crashes.
 data Options {
   log: cli.FileOrDash?,  // the log to read, or else standard input
   pool: pool.Capacity = 1024,  // how many sources can be in the middle of a trace at once
   known: cli.File?,  // check the crashes against this list, and exit with 1 if any needs attention
+  since: cli.AnyText?,  // pass over traces that begin before this time, as the log writes it
+  until: cli.AnyText?,  // pass over traces that begin at this time or later
 }
 
-Options is cli.Cli { log as "LOG", pool as "-p --pool", known as "--known FILE" }
+Options is cli.Cli {
+  log as "LOG",
+  pool as "-p --pool",
+  known as "--known FILE",
+  since as "--since TIME",
+  until as "--until TIME"
+}
 
 // A smaller file isn't worth starting cores for. It may also be one whose size is only a guess, as
 // in /sys.
 const large_file_size = 8 << 20
 
-fn scan(options: Options, counting: Counting) -> Findings {
+fn scan(options: Options, counting: Counting, window: Window) -> Findings {
   opened = if options.log?.path() is some(path) { io.open(path) } else { io.open_stdin() }
-  file = take opened else return stream.read(io.stdin(), options.pool, counting, Window {})
+  file = take opened else return stream.read(io.stdin(), options.pool, counting, window)
   stat = file.stat()
   if stat.kind == :file and stat.size >= large_file_size {
-    log_file.read(file, stat.size, options.pool, counting, Window {})
+    log_file.read(file, stat.size, options.pool, counting, window)
   } else {
-    stream.read(file.into_reader(), options.pool, counting, Window {})
+    stream.read(file.into_reader(), options.pool, counting, window)
   }
 }
 
 // Returns the exit code, which is 1 if a crash needs attention.
-fn check_against(list: cli.File, options: Options) -> u8 {
+fn check_against(list: cli.File, options: Options, window: Window) -> u8 {
   bytes = io.read(list.path()) catch e { return io.report(2, "crashes: {e}") }
   entries = known.parse(bytes) catch e {
     return io.report(2, "crashes: {list}: line {e.number}: {e.problem.message}")
   }
 
-  findings = scan(options, :by_source) catch e { return io.report(2, "crashes: {e}") }
+  findings = scan(options, :by_source, window) catch e { return io.report(2, "crashes: {e}") }
   sources = findings.sources else panic("the traces were counted by source")
   checked = triage.check(findings.groups, sources, entries)
   io.with_stdout(
@@ -57,9 +65,13 @@ fn lost_output(e: io.Error) -> u8 { io.report(3, "crashes: output was lost: {e}"
 
 fn main() -> u8 {
   options = cli.read<Options>("crashes") catch e { return cli.report(e) }
-  if options.known is some(list) { return check_against(list, options) }
+  window = windows.parse(options.since?.text(), options.until?.text()) catch e {
+    return cli.report(cli.invalid("crashes", e.message))
+  }
 
-  findings = scan(options, :totals_only) catch e { return io.report(2, "crashes: {e}") }
+  if options.known is some(list) { return check_against(list, options, window) }
+
+  findings = scan(options, :totals_only, window) catch e { return io.report(2, "crashes: {e}") }
   io.with_stdout(write => report.render(findings, piece => write(piece.text))) catch e {
     return lost_output(e)
   }

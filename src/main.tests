@@ -1151,3 +1151,26 @@ test "a wrong window exits with 2, and its option is named" with scenarios {
     expect refused.stderr.starts_with("crashes: {message}")
   })
 }
+
+test "the report for a window is that of a plain version" (seed: u64, capacity: SmallCapacity)
+    with scenarios {
+  (log, window) = (random_logs.timed_log(seed, 200), random_logs.window(seed))
+  var options = "--pool {capacity}"
+  if window.since is some(time) { options.add(" --since '{time.utf8_lossy()}'") }
+  if window.until is some(time) { options.add(" --until '{time.utf8_lossy()}'") }
+  expect_within(options, log, plain.report(log, capacity, window))
+
+  entries = plain.random_entries(seed, log, capacity)
+  (stdout, exit_code) = plain.checked_report(log, capacity, entries, window)
+  expect_checked(plain.list_of(entries), log, CommandResult { exit_code, stdout }, options)
+}
+
+// No time comes before `+`, and none of these logs has one as late as `ZZZZ`.
+test "a window that holds every line changes nothing" (seed: u64, capacity: SmallCapacity)
+    with scenarios {
+  log = random_logs.timed_log(seed, 200)
+  with_tool(() => {
+    expect run_command("--pool {capacity} --since + --until ZZZZ", input: log)
+      == run_command("--pool {capacity}", input: log)
+  })
+}

@@ -3,6 +3,7 @@
 import random
 import ./groups
 import ./stream
+import ./window { Window }
 
 type Dialect = cinder | basalt | quill
 type Meaning = begin | call | cause | end | chatter
@@ -180,4 +181,56 @@ test "the groups are those of a plain model" (seed: u64, capacity: SmallCapacity
     expect lines[0] == ", at 10:{number}:"
     expect lines[1..].all(quote => quote.contains("<{first.source}>") or quote.contains(" more ca"))
   }
+}
+
+// An event's line, at a time from 0 to 9.
+fn Event.line_at(self, number: Int, time: Int) -> Text {
+  @line(number).replace_first("10:{number}", "{time}")
+}
+
+// There's a slot for every source, since fewer traces in a window can only leave a pool more room.
+fn counts_within(log: [Text], window: Window) -> Map<groups.Key, Int> {
+  Map.of(
+    stream.find(log.map(line => line[..]), 4, window).groups,
+    group => (group.key(), group.count()),
+  )
+}
+
+test "windows that meet share out the log's traces, each in the group that it has with no window" (
+  seed: u64,
+) {
+  var rng = random.new(~seed), log = List<Text>()
+  for at, event in random_events(seed) { log.push(event.line_at(at + 1, rng.below(10))) }
+
+  var sums = Map<groups.Key, Int>()
+  for night in [window.parse(none, "3"), window.parse("3", "7"), window.parse("7", none)] {
+    for key, count in counts_within(log, night) { sums.get_or_insert(key, 0) += count }
+  }
+
+  expect sums == counts_within(log, Window {})
+}
+
+test "a trace that lies wholly outside the window changes no group or example" (
+  seed: u64,
+  capacity: SmallCapacity,
+) {
+  var rng = random.new(~seed), with_them = List<Text>(), without = List<Text>()
+
+  // Each source's lines from one first line to the next are all outside, or begin inside.
+  var is_outside = Map<Text, Bool>()
+  for at, event in random_events(seed) {
+    if event.meaning == :begin { is_outside[event.source] = rng.below(2) == 0 }
+    if is_outside.get(event.source) == true {
+      with_them.push(event.line_at(at + 1, 5 + rng.below(5)))
+      without.push("[{event.source}] ordinary output")
+    } else {
+      line = event.line_at(at + 1, rng.below(if event.meaning == :begin { 5 } else { 10 }))
+      with_them.push(line)
+      without.push(line)
+    }
+  }
+
+  night = window.parse(none, "5")
+  expect stream.find(with_them.map(line => line[..]), capacity, night).groups
+    == stream.find(without.map(line => line[..]), capacity, night).groups
 }

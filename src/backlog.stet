@@ -32,7 +32,7 @@ pub type Backlog {
   pub readonly deferred: List<Deferred>,
   max_deferred: Size,
 }
-  claim @has_begun.size == @sources.slot_count()
+  claim @has_begun.size == @has_begun_any.size == @sources.slot_count()
     and every id in 0..@has_begun.size { @sources.is_lent(id) }
 
   // Each line is kept with its own source.

@@ -38,7 +38,8 @@ pub fn Part.new(
 
 pub fn Part.add_block(edit self, block: Block, edit batch: Batch) {
   claim if succeeds {
-    @trace_count() == (old self).trace_count() + reassembler.traces_begun(block)
+    @trace_count()
+      == (old self).trace_count() + reassembler.traces_begun(block, @reassembler.window)
   }
 
   @reassembler.add_block_after(edit @backlog, block, edit batch)

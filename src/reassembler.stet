@@ -86,7 +86,7 @@ pub fn Reassembler.unquoted_count(self) -> Size { @groups.unquoted_count() }
 
 // `batch` is only room to work in.
 pub fn Reassembler.add_block(edit self, block: Block, edit batch: Batch) {
-  claim @trace_count() == (old self).trace_count() + traces_begun(block)
+  claim @trace_count() == (old self).trace_count() + traces_begun(block, @window)
 
   var past = NoPast {}
   @add_block_after(edit past, block, edit batch)
@@ -102,27 +102,29 @@ pub fn Reassembler.add_block_after<P: Past>(
   proved require @is_settled_in(past)
   claim @is_settled_in(past)
 
-  // Each first line in the block makes one more trace, and nothing else changes their number.
+  // Each first line inside the window makes one more trace, and nothing else changes their number.
   claim if succeeds {
-    @trace_count() == (old self).trace_count() + traces_begun(block)
+    @trace_count() == (old self).trace_count() + traces_begun(block, @window)
   }
 
   var at = block.start
   while at < block.end {
-    invariant @trace_count() + first_lines(traced_lines(log, at, block.end))
-      == (old self).trace_count() + traces_begun(block)
+    invariant @trace_count() + first_lines(traced_lines(log, at, block.end), @window)
+      == (old self).trace_count() + traces_begun(block, @window)
 
     at = batch.fill(block, at)
     @add_batch(edit past, block, batch)
   }
 }
 
-// How many of a block's lines are the first of a trace.
-pub spec fn traces_begun(block: Block) -> Int {
-  first_lines(traced_lines(block.bytes, block.start, block.end))
+// How many of a block's lines are the first of a trace, and inside the window.
+pub spec fn traces_begun(block: Block, window: Window) -> Int {
+  first_lines(traced_lines(block.bytes, block.start, block.end), window)
 }
 
-spec fn first_lines(lines: [List<u8>]) -> Int { lines.count(raw => meaning.has_role(raw, :begin)) }
+spec fn first_lines(lines: [List<u8>], window: Window) -> Int {
+  lines.count(raw => meaning.has_role(raw, :begin) and window.has_line(raw))
+}
 
 fn Reassembler.add_batch<P: Past>(edit self, edit past: P, block: Block, batch: Batch)
     fails P.Failure {
@@ -130,14 +132,16 @@ fn Reassembler.add_batch<P: Past>(edit self, edit past: P, block: Block, batch: 
   proved require batch.is_from(log), @is_settled_in(past)
   claim @is_settled_in(past)
   claim if succeeds {
-    @trace_count() == (old self).trace_count() + first_lines(batch.traced(log, batch.count))
+    @trace_count()
+      == (old self).trace_count() + first_lines(batch.traced(log, batch.count), @window)
   }
 
   @guess_slots(block, batch)
   var next: Size = 0
   loop {
     invariant next <= batch.count and @is_settled_in(past)
-    invariant @trace_count() == (old self).trace_count() + first_lines(batch.traced(log, next))
+    invariant @trace_count()
+      == (old self).trace_count() + first_lines(batch.traced(log, next), @window)
 
     entry = @add_calls(block, batch, next)
     if entry == batch.count { break }
@@ -175,7 +179,8 @@ simd fn Reassembler.add_calls(edit self, block: Block, batch: Batch, first: Size
   claim first <= result <= batch.count
     and @pool.is_within(old @pool)
     and @trace_count() == (old self).trace_count()
-  claim first_lines(batch.traced(log, result)) == first_lines(batch.traced(log, first))
+  claim first_lines(batch.traced(log, result), @window)
+    == first_lines(batch.traced(log, first), @window)
 
   // None of those calls is dropped.
   claim every entry in first..result { @has_in_guessed_slot(log, batch, entry) }
@@ -186,7 +191,8 @@ simd fn Reassembler.add_calls(edit self, block: Block, batch: Batch, first: Size
       if @pool.is_lent(id) { trace.is_open_for(@pool.name(id)) }
     }
 
-    invariant first_lines(batch.traced(log, entry)) == first_lines(batch.traced(log, first))
+    invariant first_lines(batch.traced(log, entry), @window)
+      == first_lines(batch.traced(log, first), @window)
     invariant every done in first..entry { @has_in_guessed_slot(log, batch, done) }
 
     step = step_of(block, batch, entry, @lines.all) else return entry
@@ -232,10 +238,15 @@ inline fn step_of(block: Block, batch: Batch, entry: Size, lines_before: Int) ->
 }
 
 inline fn written_time(block: Block, batch: Batch, entry: Size) -> [u8] {
+  spec raw = line_at(block.bytes, batch.starts[entry])
+  proved require entry < batch.count, batch.is_from(block.bytes)
+  claim result == raw[..log_line.source_open(raw)]
+
   block.bytes[batch.starts[entry]..batch.source_starts[entry] - 1]
 }
 
 fn time_of(block: Block, batch: Batch, entry: Size) -> Place {
+  proved require entry < batch.count, batch.is_from(block.bytes)
   claim result.raw == line_at(block.bytes, batch.starts[entry])
 
   end = batch.source_starts[entry] - 1
@@ -261,17 +272,38 @@ fn Reassembler.add(
 
   // A trace is counted as whole on a closing line, and as incomplete on any other.
   claim before Groups.record(_, _, _, ending, _) { (ending == :whole) == (step.form.role == :end) }
-  claim @trace_count() == (old self).trace_count() + Int(step.form.role == :begin)
+  claim @trace_count() == (old self).trace_count() + Int(starts_trace(step, is_inside))
 
-  // A line in its open trace's style is added to it, and only a closing line ends it.
+  // A line in its open trace's style is added to it at any time, unless that has been stopped. Only
+  // a closing line ends it.
   claim if slot is some(id)
       and step.form.role != :begin
-      and step.form.style == old @traces[id].style {
+      and step.form.style == old @traces[id].style
+      and not old @traces[id].is_stopped {
     @traces[id].lines() == old @traces[id].lines() + [step.text.raw]
       and @pool.is_lent(id) == (step.form.role != :end)
   }
 
-  claim if step.form.role == :begin {
+  // Any other line outside the window is counted as that, and changes no group, slot or trace's
+  // lines.
+  claim if not is_inside
+      and (step.form.role == :begin
+        or not (slot is some(id)
+          and step.form.style == old @traces[id].style
+          and not old @traces[id].is_stopped)) {
+    identical(@groups, old @groups)
+      and identical(@pool, old @pool)
+      and @lines.outside == old @lines.outside + 1
+      and @lines.stray == old @lines.stray
+      and every id, trace in @traces { trace.lines() == old @traces[id].lines() }
+  }
+
+  // So that no trace is finished by the next one's lines, a first line there stops it.
+  claim if slot is some(id) and step.form.role == :begin and not is_inside {
+    @traces[id].is_stopped
+  }
+
+  claim if starts_trace(step, is_inside) {
     @pool.only_gained(old @pool, source.name())
   } else {
     @pool.is_within(old @pool)

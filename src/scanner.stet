@@ -388,6 +388,8 @@ pub spec fn Batch.agrees_with_line(self, log: [u8], entry: Int) -> Bool {
   (source_start, source_size) = (@source_starts[entry], @source_sizes[entry])
   @numbers[entry] > 0
     and log_line.is_tagged(raw)
+    and 0 <= @starts[entry]
+    and source_start == @starts[entry] + log_line.source_open(raw) + 1
     and 0 <= source_start < source_start + source_size <= log.size - padding
     and log[source_start..source_start + source_size] == log_line.source_of(raw)
     and says(log_line.text_of(raw), @forms[entry], @names.hashes[entry])

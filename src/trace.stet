@@ -123,6 +123,7 @@ pub fn Trace.stop(edit self) {
 }
 
 pub fn Trace.add(edit self, step: Step) {
+  proved require not @is_stopped
   claim @lines() == (old self).lines() + [step.text.raw]
 
   if step.form.role == :call { return @add_call(step) }
@@ -135,7 +136,7 @@ pub fn Trace.add(edit self, step: Step) {
 }
 
 pub inline fn Trace.add_call(edit self, step: Step) {
-  proved require step.form.role == :call
+  proved require step.form.role == :call, not @is_stopped
   claim @lines() == (old self).lines() + [step.text.raw]
 
   proof meaning.line_is_folded(@lines(), step.text.raw, step.form, step.name_hash)

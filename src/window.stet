@@ -33,9 +33,31 @@ fn parse_time(text: [u8]) -> List<u8>? {
 
 // `written` is all that stands before a line's `[`.
 pub inline fn Window.holds(self, written: [u8]) -> Bool {
+  claim result == @has_time(written)
+
   if @since is none and @until is none { return true }
   time = written.trim_chars(" ")
   if time.is_empty() { return true }
   if @since is some(since) and time.less(since) { return false }
   if @until is some(until) { time.less(until) } else { true }
+}
+
+pub spec fn Window.has_time(self, written: [u8]) -> Bool {
+  opaque
+
+  time = written.trim_chars(" ")
+  is_early = @since is some(since) and time.less(since)
+  is_late = @until is some(until) and not time.less(until)
+  time.size == 0 or not (is_early or is_late)
+}
+
+pub spec fn Window.has_line(self, raw: [u8]) -> Bool { @has_time(raw[..log_line.source_open(raw)]) }
+
+// No time falls between two nights, or into both.
+pub proof fn nights_meet(first: Window, second: Window, written: [u8]) {
+  require first.until is not none, first.until == second.since, written.trim_chars(" ").size > 0
+  claim not (first.has_time(written) and second.has_time(written))
+  claim if Window { since: first.since, until: second.until }.has_time(written) {
+    first.has_time(written) or second.has_time(written)
+  }
 }

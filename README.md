@@ -70,6 +70,25 @@ Once you've filed the night's new crashes, this adds them to the list:
 
     sed -n 's/^new: crash \([0-9a-f]*\) .*/\1 open/p' tonight.txt >> known.txt
 
+## Checking one night of a longer log
+`--since TIME` and `--until TIME` give a window. They work alone or together, and with or without `--known`:
+
+    tmp/crashes --known known.txt --since 2027-01-06 --until 2027-01-07 week.log
+
+A line is inside the window if its time isn't before `--since`, and is before `--until`. Its time is what stands before its `[`, without the spaces around it. A line with no time is inside, and the log needn't be in order.
+
+**TIME must be written as the log writes it, largest unit first.** Times are compared byte by byte, and one that's the start of another comes first. So `2027-01-07` is before `2027-01-07T00:00:00`, but `9:00` is after `10:00`. TIME loses the spaces around it too. If it's then empty or has a character that a line's time can't have, or if `--since` isn't before `--until`, the command exits with 2.
+
+A trace goes by its first line, so one that crosses midnight is counted on the night that it began:
+- One that begins inside is read to its end, even if that's outside. So give the log a little time to run on past `--until` before you check it.
+- One that begins outside isn't counted, and takes no slot. If its source has a trace open, that one takes no more lines, and will be listed as `incomplete`.
+
+Lines outside the window that have a trace's form, and aren't read as part of one, get their own count:
+
+    skipped 1,204 trace lines outside the window
+
+The summary's number of lines, its lines with no source, and examples' line numbers still go by the whole log.
+
 ## The log
 Each line is `TIME [SOURCE] TEXT`. The time is optional, and is made of digits, spaces and `-+:.,/TZ`. Lines with no source are counted and skipped. These texts make up a trace, and any others are ordinary output:
 
@@ -137,6 +156,8 @@ Without `--known`, memory grows only with the pool, the longest line, the number
 
 With `--known` and 100,000 entries, the second log above takes 10 to 25% longer, and about 40 MB as a file or 25 MB as a pipe. The extra time is for each trace and not for each line, so it shows more if traces are short. A log of nothing but three-line traces, spread evenly over 300,000 pairs of group and source, takes up to about three times as long, and up to 190 MB on four cores. Memory then also grows with the list, and with those pairs, which each part of a file counts for itself. It doesn't grow with the number of traces.
 
+With a window, the whole log is still read. The second log above takes up to about 15% longer, in the same memory.
+
 ## How it's checked
 The log is cut into blocks of whole lines. The proofs begin with a block's bytes, and src/meaning.stet says what its lines mean.
 
@@ -145,8 +166,9 @@ Proved, for any bytes:
 - **Sources.** All of a trace's lines are from one source, and no source has two slots. A trace's fingerprint is made of those lines and nothing else, and its example is only given those lines, so a reused slot shows nothing of its last trace.
 - **Addresses.** A name's hash is the hash of what the rule above leaves of it. Changing an address's digits doesn't change that. Nor does taking any one address out, with its sign and blanks, unless a `0` and an `x` then meet. A fingerprint takes only a line's form and that hash, so never its time or what follows the name.
 - **Recursion.** A call that repeats the one just before it leaves a fingerprint as it was. Any other call goes into its value, unless it completes a second turn of a cycle of up to eight calls, among the latest that are left after earlier folding. Then just that turn is taken out again. Nothing is dropped but a copy of the calls that are left just before it. It doesn't follow that a cycle's depth never splits a group, and it can. Two folded traces that differ in just one name's hash never collide.
-- **Whole and incomplete.** A trace is counted as whole exactly when one of its lines in the log is a closing line. A trace only loses its slot to another source when every slot is in use, and is first counted as cut short by the pool's limit. No group mixes whole and incomplete traces.
-- **Counting.** Each first line in a block makes one more trace, open or counted, and no other line changes their number. Counting a trace adds one to the group for its fingerprint, and changes no other count. The groups that go to the report add up to that number.
+- **Whole and incomplete.** A trace is counted as whole exactly when one of the lines that it has taken from the log is a closing line. A trace only loses its slot to another source when every slot is in use, and is first counted as cut short by the pool's limit. No group mixes whole and incomplete traces.
+- **Counting.** Each first line in a block that's inside the window makes one more trace, open or counted, and no other line changes their number. Counting a trace adds one to the group for its fingerprint, and changes no other count. The groups that go to the report add up to that number.
+- **The window.** A line is inside it exactly as the rule above says, and no time falls into both of two windows that meet, or between them. Once a line reaches its source's open trace, it's added if it's a call, a cause or a closing line in that style, whatever its time, unless the trace has been stopped. A first line outside the window stops it, and no line is added to a stopped trace. A trace's line that's outside and isn't added changes no group, slot or trace's lines. Reading the two options is only tested.
 - **A file's parts.** On any number of cores, each byte is in exactly one part. When a part is joined, the pool has room, the counts of lines and of each group add up, and each trace that's still open keeps its source, its lines and its place in the pool's order.
 - **Counts by source.** When sources are counted, counting a trace adds one for its own source in its own group, and changes no other such count. Those of a file's parts add up when they're joined. A group's counts by source add up to its count, and each that's handed to the report is the one for that group and source.
 - **Verdicts.** Checking against the list gives every group exactly once, unchanged. A group is known only if its own fingerprint has an entry that's open, or has a number that it doesn't exceed. It needs attention exactly if it's whole and has no entry, or its entry is fixed or has a number that it exceeds. Reading the entries from the list's text is only tested.
@@ -156,9 +178,10 @@ The proofs assume that the libraries are right, and that work on several cores h
 
 Only tested, by examples, against a plain version and a plain model on random logs, and on logs of millions of lines:
 - That a file or a pipe is cut into blocks with no line lost or repeated, and that a file's parts begin where lines do.
-- That no call, cause or closing line is skipped on its way from the scanner to its trace, including those that a part puts aside.
+- That no call, cause, closing line or first line outside the window is skipped on its way from the scanner to its trace, including those that a part puts aside.
 - That the report is the same for a file as for a pipe, however it's divided, on 1 to 4 and 16 cores, and whichever core finishes first.
 - The numbers of lines, and the summary's counts of them.
+- That a window which holds every line changes nothing, that traces wholly outside one change no group or example, and that nights which meet share out the log's traces, each in the group that it has with no window. The last needs a slot for every source and a time on every first line.
 - That different names get different hashes, and that the hash is XXH64.
 - Which trace a full pool cuts short.
 - That a line with millions of brackets, blanks or addresses is read quickly, and so are sources whose names were chosen to collide in the pool.

@@ -1,5 +1,5 @@
 // The lines that a part of the log puts aside: those of each source up to its first trace there.
-// If that one begins outside the window, so is the first line of the first to begin inside.
+// With a window, it also puts aside each source's earliest first line inside that.
 
 must only panic explicitly
 
@@ -50,6 +50,13 @@ pub type Backlog {
     }
   }
 
+  // One that begins outside the window will stop the earlier one.
+  claim every id, has_begun in @has_begun_any {
+    if has_begun {
+      any line in @deferred { line.source == id and line.form.role == :begin }
+    }
+  }
+
 // The part has more sources than the pool has slots, or too many lines to put aside. It has to be
 // read after the ones before it.
 pub data TooTangled {}
@@ -77,6 +84,13 @@ inline fn Backlog.take_line(edit self, source: Source, step: Step, is_inside: Bo
 
   claim if succeeds {
     if starts_trace(step, is_inside) { result and @knows(source.name()) }
+  }
+
+  // No line is kept from an earlier part's trace, unless a first line has come between them.
+  claim if succeeds and result {
+    any line in @deferred {
+      @sources.name(line.source) == source.name() and line.form.role == :begin
+    }
   }
 
   id = @sources.find(source) else @sources.acquire(source, step.line) else fail TooTangled {}

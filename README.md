@@ -159,37 +159,46 @@ With `--known` and 100,000 entries, the second log above takes 10 to 25% longer,
 With a window, the whole log is still read. The second log above takes up to about 15% longer, in the same memory.
 
 ## How it's checked
-The log is cut into blocks of whole lines. The proofs begin with a block's bytes, and src/meaning.stet says what its lines mean.
+Some rules are proved for any bytes, and the rest are tested. The proofs cover single steps: reading a block of whole lines, adding a line to a trace, counting a trace and joining a file's parts. That these steps make the right report for a whole log is only tested. src/meaning.stet says what a line means to the proofs.
 
-Proved, for any bytes:
-- **Reading lines.** The vector code finds every line that has a trace's form, once and in order, with the source, the form and the name's hash that the plain code gives it. A kind of error, and a cinder or basalt call's name, end where the rules above say, whichever code reads them. A kind is never cut off inside a pair of angle brackets, and has no space or tab outside one. No form ends in the middle of a word. No block can crash this scanner or keep it going for ever.
-- **Sources.** All of a trace's lines are from one source, and no source has two slots. A trace's fingerprint is made of those lines and nothing else, and its example is only given those lines, so a reused slot shows nothing of its last trace.
-- **Addresses.** A name's hash is the hash of what the rule above leaves of it. Changing an address's digits doesn't change that. Nor does taking any one address out, with its sign and blanks, unless a `0` and an `x` then meet. A fingerprint takes only a line's form and that hash, so never its time or what follows the name.
-- **Recursion.** A call that repeats the one just before it leaves a fingerprint as it was. Any other call goes into its value, unless it completes a second turn of a cycle of up to eight calls, among the latest that are left after earlier folding. Then just that turn is taken out again. Nothing is dropped but a copy of the calls that are left just before it. It doesn't follow that a cycle's depth never splits a group, and it can. Two folded traces that differ in just one name's hash never collide.
-- **Whole and incomplete.** A trace is counted as whole exactly when one of the lines that it has taken from the log is a closing line. A trace only loses its slot to another source when every slot is in use, and is first counted as cut short by the pool's limit. No group mixes whole and incomplete traces.
-- **Counting.** Each first line in a block that's inside the window makes one more trace, open or counted, and no other line changes their number. Counting a trace adds one to the group for its fingerprint, and changes no other count. The groups that go to the report add up to that number.
-- **The window.** A line is inside it exactly as the rule above says, and no time falls into both of two windows that meet, or between them. Once a line reaches its source's open trace, it's added if it's a call, a cause or a closing line in that style, whatever its time, unless the trace has been stopped. A first line outside the window stops it, and no line is added to a stopped trace. A trace's line that's outside and isn't added changes no group, slot or trace's lines. Reading the two options is only tested.
-- **A file's parts.** On any number of cores, each byte is in exactly one part. When a part is joined, the pool has room, the counts of lines and of each group add up, and each trace that's still open keeps its source, its lines and its place in the pool's order.
-- **Counts by source.** When sources are counted, counting a trace adds one for its own source in its own group, and changes no other such count. Those of a file's parts add up when they're joined. A group's counts by source add up to its count, and each that's handed to the report is the one for that group and source.
-- **Verdicts.** Checking against the list gives every group exactly once, unchanged. A group is known only if its own fingerprint has an entry that's open, or has a number that it doesn't exceed. It needs attention exactly if it's whole and has no entry, or its entry is fixed or has a number that it exceeds. Reading the entries from the list's text is only tested.
-- **The report** is made of pieces that have no ASCII control code but LF. That the command prints only those is tested.
+Proved:
+- **Reading lines.** The scanner finds every line of a block that has a trace's form, once and in order, with its source, its form and its name's hash. No form ends in the middle of a word. No block can crash the scanner or keep it going for ever.
+- **Names.** A kind of error, and a cinder or basalt call's name, end where the rules above say. A kind is never cut off inside a pair of angle brackets, and has no space or tab outside one.
+- **Sources.** All of a trace's lines are from one source, and no source has two slots. A trace's fingerprint and example are made from its own lines alone, so nothing is left over from the last trace in its slot.
+- **Addresses and times.** A fingerprint takes only each line's form, and its name without addresses. It never takes the line's time or what follows the name. Changing an address's digits doesn't change it. Nor does taking an address out, with its sign and blanks, unless a `0` and an `x` then meet.
+- **Recursion.** A call that repeats the one just before it doesn't change the fingerprint. A cycle of up to eight calls loses its second turn as soon as that's complete. The only calls ever dropped are a copy of those kept just before them. A cycle's depth can still split a group, as described above.
+- **Different crashes.** If two traces differ, after folding, in just one name's hash, their fingerprints differ.
+- **Whole and incomplete.** A trace is counted as whole exactly when a closing line has been added to it. No group mixes whole and incomplete traces. A trace only loses its slot to another source when every slot is in use, and is then counted as cut short by the pool's limit.
+- **Counting.** Each first line inside the window makes exactly one trace, and no other line makes or removes one. Counting a trace adds one to the group for its fingerprint, and to no other. The groups that go to the report add up to the number of traces.
+- **The window.** A time is inside it exactly as the rule above says. Where two windows meet, no time falls into both or between them, though a line with no time is in both.
+- **The window's edge.** A call, a cause or a closing line that reaches its source's open trace, in the same style, is added whatever its time, unless the trace has been stopped. A first line outside the window stops it, and a stopped trace takes no line. A line that's passed over changes no group, frees no slot and adds to no trace.
+- **A file's parts.** On any number of cores, each byte is in exactly one part. When a part is joined, the pool has room, and the counts of lines and of each group add up. Each trace that's still open keeps its source, its lines and its place in the pool's order.
+- **Counts by source.** With `--known`, counting a trace adds one for its own source in its own group, and for no other. The counts from a file's parts add up. A group's counts by source add up to its count, and each that goes to the report is the one for that group and source.
+- **Verdicts.** Checking against the list gives every group exactly once, unchanged. A group is known only if its own fingerprint is listed as open, or with a number that it doesn't exceed. It needs attention exactly if it's whole and not listed, is listed as fixed, or exceeds its number.
+- **The report** is made of pieces that have no ASCII control code but LF.
 
 The proofs assume that the libraries are right, and that work on several cores has a plain loop's result. Apart from the scanner's, they're about runs that don't crash.
 
 Only tested, by examples, against a plain version and a plain model on random logs, and on logs of millions of lines:
+- That the lines' forms, and the characters that a time can have, are the ones on this page. The proofs take both from the code.
+- That the options are read correctly, and that every part of the log is read with the window and the pool that you gave.
 - That a file or a pipe is cut into blocks with no line lost or repeated, and that a file's parts begin where lines do.
-- That no call, cause, closing line or first line outside the window is skipped on its way from the scanner to its trace, including those that a part puts aside.
+- That each call, cause, closing line and first line outside the window gets from the scanner to its source's trace, once and in order, even across a file's parts.
+- That a whole trace is never marked incomplete: nothing cuts a trace short or stops it but what this page says. Also that a stopped trace stays stopped, and which trace a full pool cuts short.
 - That the report is the same for a file as for a pipe, however it's divided, on 1 to 4 and 16 cores, and whichever core finishes first.
 - The numbers of lines, and the summary's counts of them.
-- That a window which holds every line changes nothing, that traces wholly outside one change no group or example, and that nights which meet share out the log's traces, each in the group that it has with no window. The last needs a slot for every source and a time on every first line.
+- That a window which holds every line changes nothing, and that traces wholly outside one change no group or example, apart from stopping an open trace.
+- That nights which meet share out the log's traces, each in the group that it has with no window. This needs a slot for every source and a time on every first line.
 - That different names get different hashes, and that the hash is XXH64.
-- Which trace a full pool cuts short.
 - That a line with millions of brackets, blanks or addresses is read quickly, and so are sources whose names were chosen to collide in the pool.
 - That a failed read of a file is an error, and never gives a wrong report.
 - That a log has the same groups, fingerprints and examples with `--known` as without.
-- Reading the list, and which line is named if it's wrong. Which entries are not seen, whether a group that needs attention is called back, new or worse, and the exit code.
+- Reading the list's entries, which line is named if one is wrong, and which are not seen.
+- Whether a group that needs attention is called back, new or worse, that one which the list allows is called known and not unsure, and the exit code.
 - A group's number of sources, and which three are shown.
-- The report's wording and order, which lines an example shows, and finding their bytes in the log again.
-- That the report has no control codes outside ASCII, and that damaged logs and lists don't crash the rest of the program.
+- The report's wording and order, and that each group keeps its own fingerprint and count when they're sorted.
+- Which lines an example shows, and finding their bytes in the log again.
+- That the command prints only the report's pieces, and that they have no control codes outside ASCII.
+- That damaged logs and lists don't crash the rest of the program.
 
 A block's bounds, the counters and the indexes outside the scanner and the pool are checked at run time.

@@ -37,3 +37,30 @@ Each was seen, and none is counted as a bug, since it follows the written rules 
 
 14. If the list has no last LF, README.md's `sed … >> known.txt` joins the first new entry to the last line. After a note, as in `open GAME-41258c1c248e8501d47 open`, it's lost without warning, and that crash is `new` again.
 15. `--known a --known b` uses only `b`, without warning.
+
+## 2027-01-07, at 9e9a6b3
+**No bug found.** The code is the same as for the review above, so this one looked elsewhere.
+
+### What was tried
+- The fingerprints themselves, which a list depends on. A second model, with its own XXH64, gave the same fingerprints, counts, order and examples' line numbers on 3,200 random logs, each as a file and as a pipe. Names, blanks, addresses, times and sources had lengths on both sides of the vector code's limits. Of those logs, 600 had 16 MB lines that put a part's edge every few trace lines, 16 had 500,000 lines, and 100 ran under valgrind, which hides AVX-512.
+- Logs that begin with 1, 3 and 5 GB of NULs, as after a rotation by truncating. A billion empty lines, a trace with ten million causes, a new source for each of three million traces, long source names, and a million deep traces at once. None took over 10 seconds.
+- A pipe that gives one byte at a time, with a BOM and CR LFs. Non-blocking pipes, a terminal, a socket that's reset, signals, and low limits on memory, stack, open files and file size. A run that failed never exited with 0 or 1.
+- Paths that aren't UTF-8 or go through a link and `..`, `<(…)` for the log and the list, the report appended to its own log, odd numbers in the list, and control codes outside ASCII.
+- Logs whose layout is nearly the documented one, and calls with no symbol.
+
+### More gaps for the owner to decide
+Each was seen, and none is counted as a bug. The 15 above stand. Worst first.
+
+**The nightly run can exit with 0, and so send no mail, when a crash needs attention:**
+
+16. The log's layout is slightly different, and unlike in gap 1, **not even a `skipped` line shows it.** With `--known /dev/null`, demo/servers.log gives `0 distinct crashes` and exit 0 if its lines are written as `[08:12:00.340] [eu-1] …`, `08:12:00.340 [ERROR] [eu-1] …`, `[eu-1] 08:12:00.340 …` or `08:12:00.340 [eu-1]: …`. Each line then has a source and is ordinary output, so the check that gap 1 suggests wouldn't catch this. A tab or a second space after `]`, as when sources are padded to one width, also loses every trace of that source, with only its indented calls counted as skipped.
+17. Calls with no symbol are all one call, since the library isn't part of a name. With a SIGSEGV in `#0 0x1 ?? (libphys.so)` and `#1 0x2 ?? (server)` listed as open, one in `#0 0x1 ?? (libaudio.so)` is `known`. The first one's example shows `?? (libphys.so)  [2 times]`. Calls that have an address in place of a name are lumped in the same way. So one entry can hide every such crash of a stripped build.
+18. The pool fills. With the demo's cinder crash listed as fixed and its other two as open, the run exits with 1. With `--pool 1` it exits with 0, as that crash is only `unsure`. Unlike in gap 3, the log has the whole trace. Should a trace that the pool's limit cut short need attention?
+19. A line that nearly has a form is dropped from a trace that's still called whole, and isn't counted as skipped. Two traces that differ only in `!! Caused by: Disk` and `!! Caused by: Net` are one crash, whose example has no cause. `#1 g (a.so)` and `#3 0x55` are dropped too.
+20. A quill call's name ends at its first `, line `, which README.md doesn't list among the limits. So `> draw(canvas, line a), line 3` and `> draw(canvas, line b), line 9` are lumped.
+21. NULs at the start of a log, as after a rotation by truncating, take its first line's source away. A trace that begins there is skipped, as in gap 4.
+
+**Smaller:**
+
+22. `_` ends a word, so `!! End of trace_buffer reached` closes a trace as whole, and its later calls are skipped.
+23. README.md gives about 700 MB for a million open traces. With 30 calls each, they took 780 MB as a file, but 2.6 GB as a pipe.

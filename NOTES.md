@@ -1,8 +1,7 @@
 # Notes
 
 ## Open questions
-1. **Should a trace that crosses the window's edge go by its first line?** The ticket passes over every line outside the window. But a whole trace that ends just after `--until` would then be incomplete, and no night would call it `new` or `back`. One with a call outside would be whole, under another crash's fingerprint. That breaks rules 2, 3 and 4, so those are kept: a trace that begins inside is read to its end, and its lines aren't counted as skipped.
-2. **Should a first line outside the window stop its source's open trace?** If it were just passed over, the new trace's lines could join the old one and make it whole, against rules 3 and 4. So the old one takes no more lines. This is the exception to rule 14: lines that follow a trace outside the window can't finish one from before it, just as they can't with no window.
+None.
 
 ## What must always hold
 1. Lines from different sources never end up in one trace.
@@ -18,7 +17,7 @@
 11. The list changes no group, fingerprint, count or example, and every group appears exactly once.
 12. A group's counts by source are exact, and add up to its count.
 13. Memory doesn't grow with the number of traces. Only with `--known` does it grow with the list, and with the distinct pairs of group and source.
-14. A trace that lies wholly outside the window changes no group, example or verdict, except as question 2 says.
+14. A trace that lies wholly outside the window changes no group, example or verdict, except that its first line stops its source's open trace, which takes no more lines and is listed as incomplete. Otherwise the new trace's lines could finish the old one, against rules 3 and 4.
 15. A window that holds every line gives the same report as no window.
 
 A name is a call's or a kind of error's, as README.md's rules find it. Rules 2 and 7 speak of what follows the name so found, and rule 3 of that name. Rule 2 doesn't promise cycles of several calls.
@@ -41,5 +40,6 @@ A name is a call's or a kind of error's, as README.md's rules find it. Rules 2 a
 - An entry goes by the fingerprint alone. If a whole and an incomplete group ever share one, each is judged against that entry by its own count.
 - Sources are counted and ordered by the bytes of their names, so two that are shown alike, with U+FFFD, are still two.
 - A trace that a first line outside the window has stopped keeps its slot, so that its reason and its place as an example don't depend on that line. It's cut short by whichever comes first of its source's next trace inside the window, the pool's limit and the end of the log.
+- If a trace begins inside the window, none of its lines are counted as skipped, whatever their times.
 - If a trace begins outside the window, any of its lines that are inside are counted as outside any open trace.
 - Only spaces are taken off a TIME, so one with a tab is refused. A wrong window is refused before the list or the log is read.

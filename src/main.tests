@@ -1174,3 +1174,32 @@ test "a window that holds every line changes nothing" (seed: u64, capacity: Smal
       == run_command("--pool {capacity}", input: log)
   })
 }
+
+test "ordinary output that goes on with a `_` doesn't close a trace" with scenarios {
+  log = """
+    [a] !! Unhandled Fault: x
+    [b] *** Fatal signal SIGBUS
+    [a] !! End of trace_buffer reached
+    [b] *** Core dumped_files: 3
+    [a]   at Turret.aim (turret.cn:88)
+    [a] !! End of trace
+    [c] chat: !! Unhandled again
+
+    """
+  report = """
+    7 lines: 1 distinct crash in 1 whole trace, 1 incomplete trace
+
+    crash d29912973b06d46b (cinder), seen 1 time
+      example from [a], line 1:
+        !! Unhandled Fault: x
+          at Turret.aim (turret.cn:88)
+        !! End of trace
+
+    incomplete d23f64cce017c0e3 (basalt), seen 1 time
+      1 cut short by the end of the log
+      example from [b], line 2:
+        *** Fatal signal SIGBUS
+
+    """
+  expect_report(log, report)
+}

@@ -108,7 +108,8 @@ pub fn tokenize(text: [u8]) -> Token? {
 
   // Ordinary output isn't taken for a trace's line because of the first letters of a longer word.
   claim if result is some(token) and pattern_end(token.form.pattern, text, 0) is some(end) {
-    not (text[end - 1].is_letter() and text.get(end) is some('a'..='z' | 'A'..='Z' | '0'..='9'))
+    not text[end - 1].is_letter()
+      or text.get(end) is not some('a'..='z' | 'A'..='Z' | '0'..='9' | '_')
   }
 
   proof forms_exclude_each_other(text)

@@ -37,6 +37,17 @@ test "ordinary output that resembles a trace isn't taken for one" {
   expect reading(text) is none
 }
 
+test "a form's last word ends at any byte but a letter, a digit or a `_`" {
+  for byte in 0..256 {
+    goes_on = u8(byte) is 'a'..='z' | 'A'..='Z' | '0'..='9' | '_'
+    for words in ["!! End of trace", "*** Core dumped"] {
+      expect (reading(concat([words, [u8(byte)]])) is none) == goes_on
+    }
+
+    expect reading(concat(["Script backtrace:", [u8(byte)]])) == "quill_begin "
+  }
+}
+
 test "the rule for a call's name has the limits that README.md gives" {
   expect reading("  at run(void (*)())::step (a.cn:1)") == "cinder_call run(void"
   expect reading("  at Bind<&Ptr::operator->, void (int)>::call (a.cn:1)")

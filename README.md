@@ -99,7 +99,7 @@ Each line is `TIME [SOURCE] TEXT`. The time is optional, and is made of digits, 
 | A chained cause | `!! Caused by KIND: …` | `*** While handling KIND …` | `Script raised KIND: …` |
 | Closing line | `!! End of trace` | `*** Core dumped` | `Script stopped by KIND: …` |
 
-Each is matched at the start of the text, in whole words. So `!! End of trace at 08:12` is a closing line, and `!! End of tracer rounds` isn't.
+Each is matched at the start of the text, in whole words, which are made of ASCII letters, digits and `_`. So `!! End of trace at 08:12` is a closing line, and `!! End of tracer rounds` and `!! End of trace_buffer reached` aren't.
 
 The styles are rows of a table in src/styles.stet. A fingerprint covers the style and each KIND and NAME in order, without any addresses in them. A call that repeats straight away counts once.
 

@@ -20,7 +20,7 @@ test "the usual headings aren't left to the plain code" {
   }
 }
 
-const pieces: List<Text> = [" ", "\t", ":", "\r", "0x1", "<", ">", "f", "f".repeat(62)]
+const pieces: List<Text> = [" ", "\t", ":", "\r", "0x1", "<", ">", "_", "f", "f".repeat(62)]
 
 test "a heading that's read quickly is read as the plain code would" {
   words = each(Form.all).pattern.trim_suffix("_")

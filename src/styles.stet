@@ -138,7 +138,7 @@ fn are_joined(last: u8?, next: u8?) -> Bool {
   is_in_word(last else ' ') and is_in_word(next else ' ')
 }
 
-pub inline fn is_in_word(byte: u8) -> Bool { byte.is_letter() | byte.is_digit() }
+pub inline fn is_in_word(byte: u8) -> Bool { byte.is_letter() | byte.is_digit() | (byte == '_') }
 
 // Returns what follows the pattern, if the text starts with it.
 fn match_pattern(pattern: [u8], text: [u8]) -> [u8]? {

@@ -905,6 +905,26 @@ test "a wrong line in the list exits with 2, and the first is named" with scenar
   })
 }
 
+test "an option that's given twice exits with 2, and is named" with scenarios {
+  (options, name) = each(
+    ("--known fixed --known open", "--known"),
+    ("--known open log --known=open", "--known"),
+    ("--since 1 --since 2", "--since"),
+    ("--until 1 --since 0 --until 1", "--until"),
+    ("--pool 1 --pool 2", "--pool"),
+    ("-p 1 --pool 2", "--pool"),
+    ("--pool 1 -p2", "--pool"),
+    ("-p 1 -p 1", "--pool"),
+  )
+  with_tool(() => {
+    scenarios.write_file("fixed", "d29912973b06d46b fixed\n")
+    scenarios.write_file("open", "d29912973b06d46b open\n")
+    refused = run_command(options, input: crashes("a", "Turret.aim"))
+    expect refused.exit_code == 2 and refused.stdout == ""
+    expect refused.stderr.starts_with("crashes: {name} was given twice")
+  })
+}
+
 test "the list is read before the log, and either can be unreadable" with scenarios {
   missing = CommandResult { exit_code: 2, stderr: "crashes: \"x\": no such file or folder\n" }
   scenarios.run(main, autostart: false, files: [("empty", ""), ("wrong", "?")], () => {

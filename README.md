@@ -19,7 +19,7 @@ The first run prints [demo/report.txt](demo/report.txt), which begins:
 
 `--pool` is how many sources can be in the middle of a trace at once: 1,024 by default, and up to 1,000,000. When one more begins, the trace that has waited longest for its next line is cut short and listed as `incomplete`, with the reason. So is a trace that's still open when its source begins another, or when the log ends.
 
-It exits with 0 once it has printed a report, 2 for a wrong option or a log that can't be read, and 3 if the report can't be written. If the report's reader goes away, as `head` does, it ends quietly with 141. With `--known`, 1 takes the place of 0 if a crash needs attention.
+It exits with 0 once it has printed a report, 2 for a wrong option, one that's given twice or a log that can't be read, and 3 if the report can't be written. If the report's reader goes away, as `head` does, it ends quietly with 141. With `--known`, 1 takes the place of 0 if a crash needs attention.
 
 ## Which crashes need attention
 `--known FILE` checks the log against a list of the crashes that you know about:

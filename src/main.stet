@@ -64,7 +64,7 @@ fn check_against(list: cli.File, options: Options, window: Window) -> u8 {
 fn lost_output(e: io.Error) -> u8 { io.report(3, "crashes: output was lost: {e}") }
 
 fn main() -> u8 {
-  options = cli.read<Options>("crashes") catch e { return cli.report(e) }
+  options = cli.read<Options>("crashes", reject_repeats: true) catch e { return cli.report(e) }
   window = windows.parse(options.since?.text(), options.until?.text()) catch e {
     return cli.report(cli.invalid("crashes", e.message))
   }

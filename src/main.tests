@@ -1223,3 +1223,39 @@ test "ordinary output that goes on with a `_` doesn't close a trace" with scenar
     """
   expect_report(log, report)
 }
+
+test "a call with no symbol is named by its library" with scenarios {
+  log = """
+    [a] *** Fatal signal SIGSEGV
+    [a] #0 0x1 ?? (libphys.so)
+    [a] #1 0x2 ?? (server)
+    [a] *** Core dumped
+    [b] *** Fatal signal SIGSEGV
+    [b] #0 0x3 ??+0x10 (libphys.so+0x4c) 08:12:01
+    [b] #1 0x4 0x7f3a (libphys.so)
+    [b] #2 0x5 ?? (server) (pid 7)
+    [b] *** Core dumped
+    [c] *** Fatal signal SIGSEGV
+    [c] #0 0x1 ?? (libaudio.so)
+    [c] #1 0x2 0x9 (libaudio.so+0x8)
+    [c] #2 0x3 ?? (server)
+    [c] *** Core dumped
+
+    """
+  report = """
+    14 lines: 2 distinct crashes in 3 whole traces, 0 incomplete traces
+    0 back, 1 new, 0 worse, 0 unsure, 1 known, 0 not seen
+
+    new: crash 37804721cf5700cf (basalt), seen 1 time on 1 source
+      from [c] 1
+      example from [c], line 10:
+        *** Fatal signal SIGSEGV
+        #0 0x1 ?? (libaudio.so)  [2 times]
+        #2 0x3 ?? (server)
+        *** Core dumped
+
+    known: crash e8129ebc56d973e9 (basalt), seen 2 times on 2 sources, listed as open
+
+    """
+  expect_checked("e8129ebc56d973e9 open\n", log, CommandResult { exit_code: 1, stdout: report })
+}

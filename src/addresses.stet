@@ -3,9 +3,10 @@
 import ./styles { blanks, hex_digits, name_padding }
 import ./xxh64
 
-pub spec fn hash_without_addresses(name: [u8]) -> u64 {
-  left = without_addresses(name)
-  hash_as_written(left.trim_start_chars(blanks).trim_end_chars(name_padding))
+pub spec fn hash_without_addresses(name: [u8]) -> u64 { hash_as_written(left_of(name)) }
+
+pub spec fn left_of(name: [u8]) -> [u8] {
+  without_addresses(name).trim_start_chars(blanks).trim_end_chars(name_padding)
 }
 
 // The pieces of a name that lie between its addresses, joined up.

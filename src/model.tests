@@ -234,3 +234,40 @@ test "a trace that lies wholly outside the window changes no group or example" (
   expect stream.find(with_them.map(line => line[..]), capacity, night).groups
     == stream.find(without.map(line => line[..]), capacity, night).groups
 }
+
+fn any_of(edit rng: random.Rng, choices: [Str]) -> Text { "{choices[rng.below(choices.size)]}" }
+
+// Returns a basalt call's text, and the name that it should have. An address may go at each `$`.
+fn stripped_call(edit rng: random.Rng, stem: Str) -> (Text, Text) {
+  library =
+    any_of(edit rng, ["({stem}a.so$)", "({stem}b$.so)", "({stem}$ (x86)", "($)", "(<{stem}>$)"])
+  (symbol, rest) = if rng.below(4) == 0 {
+    (any_of(edit rng, ["?", "???", "f??", "??f", "? ?", ":??", "0x", "?? ??"]), library)
+  } else if rng.below(6) == 0 {
+    ("", library.trim_suffix(")"))
+  } else {
+    ("", library + any_of(edit rng, ["", "", " 08:12:01", " (pid 7)", "/c.so)", " -> 0x1"]))
+  }
+
+  no_symbol = any_of(edit rng, ["??", "??", "??$", "?$?", "??:$", "?? ", "0x7f3a$", "0x1 ??", ":$"])
+  written = "{if symbol.is_empty() { no_symbol } else { symbol }} {rest}"
+  address = if rng.below(2) == 0 { "" } else { address_or_nothing(address_leads, rng.below(1000)) }
+  name = if symbol.is_empty() { library[..min(rest.size, library.size)] } else { symbol }
+  ("#0 0x4f {written.replace("$", address)}", name.replace("$", ""))
+}
+
+test "calls with no symbol are the same exactly when their libraries are" (seed: u64) {
+  var rng = random.new(seed), log = List<Text>(), counts = Map<Text, Int>()
+  var first_lines = Map<Text, Int>()
+  stem = "l".repeat(rng.below(2) * rng.below(80))
+  for _ in 0..100 {
+    (text, name) = stripped_call(edit rng, stem)
+    counts.increment(name)
+    _ = first_lines.get_or_insert(name, log.size + 1)
+    log.append(["[a] *** Fatal signal SIGSEGV", "[a] {text}", "[a] *** Core dumped"])
+  }
+
+  groups = stream.find(log.map(line => line[..])).groups
+  expect groups.map(group => (group.first_line, group.count())).sorted()
+    == counts.map((name, count) => (first_lines[name], count))
+}

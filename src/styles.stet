@@ -6,6 +6,7 @@ part proofs/styles
 
 must not panic
 
+import ./addresses
 import ./brackets
 
 pub type Style = cinder | basalt | quill
@@ -103,6 +104,13 @@ pub fn tokenize(text: [u8]) -> Token? {
     rest = after_pattern(text, form)
     not brackets.is_in_pair(rest, name.size, rest.size) and every at in 0..name.size {
       if name[at] is ' ' | '\t' { brackets.is_in_pair(rest, at, rest.size) }
+    }
+  }
+
+  // A basalt call that has no symbol is named by its library, and by nothing else on its line.
+  claim if result is some(Token { form, name }) and form == :basalt_call {
+    if library_of(after_pattern(text, form)) is some(library) {
+      name == library.trim_end_chars(name_padding)
     }
   }
 
@@ -207,6 +215,15 @@ pub spec fn form_of(text: [u8]) -> Form? {
 
 spec fn after_pattern(text: [u8], form: Form) -> [u8] {
   text[pattern_end(form.pattern, text, 0) else text.size..]
+}
+
+// This is none unless the call has a ` (`, and no symbol before it.
+pub spec fn library_of(rest: [u8]) -> [u8]? {
+  end = brackets.first_end(rest, :location, 0)
+  symbol = addresses.left_of(rest[..end].trim_end_chars(name_padding))
+  if end == rest.size or (symbol.size > 0 and symbol != "??".bytes) { return none }
+  library = rest[end + 1..]
+  library[..min(library.find_or_end(')') + 1, library.size)]
 }
 
 pub spec fn name_of(text: [u8], form: Form) -> [u8] {

@@ -1,7 +1,45 @@
-// What a name's hash leaves out. This is only used in proofs.
+// What a name's hash leaves out.
+
+must not panic
 
 import ./styles { blanks, hex_digits, name_padding }
 import ./xxh64
+
+// An address is `0x` and hex digits, along with a `+` or `@` just before them and any blanks before
+// that. So `step +0x4c` is `step`.
+pub fn take_out(name: [u8]) -> List<u8> {
+  claim result == without_addresses(name)
+
+  var left = List<u8>(), piece_start: Size = 0, at: Size = 0
+  while at < name.size {
+    invariant piece_start == 0 or name.get(piece_start) != '0'
+    invariant every earlier in piece_start..at - 1 { not is_address(name, earlier) }
+    invariant left + without_addresses(name[piece_start..]) == without_addresses(name)
+
+    x = at + name[at..].find_or_end('x')
+    if x == name.size { break }
+    at = name.skip(x + 1, hex_digits)
+    if at == x + 1 or x <= piece_start or name[x - 1] != '0' { continue }
+
+    var piece_end = x - 1
+    if piece_end > piece_start {
+      before = name[piece_end - 1]
+      if before.is_letter() or before.is_digit() { continue }  // as in Grid10x10
+      if before is '+' | '@' { piece_end -= 1 }
+    }
+
+    proof address_ends_piece(name, piece_start, x - 1)
+    left.extend(name[piece_start..piece_end].trim_end_chars(blanks))
+    piece_start = at
+  }
+
+  prove next_address(name[piece_start..], 0) is none
+  left.extend(name[piece_start..])
+  left
+}
+
+// Takes what `take_out` returned.
+pub fn trim(joined: [u8]) -> [u8] { joined.trim_start_chars(blanks).trim_end_chars(name_padding) }
 
 pub spec fn hash_without_addresses(name: [u8]) -> u64 { hash_as_written(left_of(name)) }
 
@@ -43,6 +81,14 @@ pub spec fn without_lead(piece: [u8]) -> [u8] {
 // Only a proof's lists can have more than 2^48 items.
 pub spec fn hash_as_written(name: [u8]) -> u64 {
   if 0 < name.size <= 1 << 48 { xxh64.hash(name, 0) } else { 0 }
+}
+
+proof fn address_ends_piece(name: [u8], start: Int, at: Int) {
+  require 0 <= start <= at, is_address(name, at)
+  require start == 0 or name[start] != '0'
+  require every earlier in start..at { not is_address(name, earlier) }
+  claim without_addresses(name[start..])
+    == without_lead(name[start..at]) + without_addresses(name[name.skip(at + 2, hex_digits)..])
 }
 
 // An address can be changed to any other, wherever it is in a name. It begins at `at` in both.

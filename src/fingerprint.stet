@@ -6,9 +6,9 @@ must not panic
 
 import splitmix
 import xxh
-import ./addresses { hash_without_addresses, is_address, next_address, without_addresses }
+import ./addresses
 import ./folding { Folded, ends_twice, max_cycle, shortest_cycle, window_size }
-import ./styles { Form, blanks, name_padding }
+import ./styles { Form }
 import ./xxh64
 
 type WindowCount = Int where 0 <= it <= window_size
@@ -143,36 +143,11 @@ fn undo_absorb(hash: u64, word: u64) -> u64 {
   (first ^ (first >> 30) ^ (first >> 60) ^ word) -% splitmix.increment
 }
 
-// Hashes what's left of a name once its addresses are taken out. An address is `0x` and hex digits,
-// along with a `+` or `@` just before them and any blanks before that. So `step +0x4c` is `step`.
+// Hashes what's left of a name once its addresses are taken out.
 pub fn hash_name(name: [u8]) -> u64 {
-  claim result == hash_without_addresses(name)
+  claim result == addresses.hash_without_addresses(name)
 
-  var left = List<u8>(), piece_start: Size = 0, at: Size = 0
-  while at < name.size {
-    invariant piece_start == 0 or name.get(piece_start) != '0'
-    invariant every earlier in piece_start..at - 1 { not is_address(name, earlier) }
-    invariant left + without_addresses(name[piece_start..]) == without_addresses(name)
-
-    x = at + name[at..].find_or_end('x')
-    if x == name.size { break }
-    at = name.skip(x + 1, styles.hex_digits)
-    if at == x + 1 or x <= piece_start or name[x - 1] != '0' { continue }
-
-    var piece_end = x - 1
-    if piece_end > piece_start {
-      before = name[piece_end - 1]
-      if before.is_letter() or before.is_digit() { continue }  // as in Grid10x10
-      if before is '+' | '@' { piece_end -= 1 }
-    }
-
-    proof address_ends_piece(name, piece_start, x - 1)
-    left.extend(name[piece_start..piece_end].trim_end_chars(blanks))
-    piece_start = at
-  }
-
-  prove next_address(name[piece_start..], 0) is none
-  left.extend(name[piece_start..])
-  trimmed = left.trim_start_chars(blanks).trim_end_chars(name_padding)
-  if trimmed.is_empty() { 0 } else { xxh64.hash(trimmed, seed: 0) }
+  joined = addresses.take_out(name)
+  left = addresses.trim(joined)
+  if left.is_empty() { 0 } else { xxh64.hash(left, seed: 0) }
 }

@@ -47,12 +47,3 @@ proof fn inverse_undoes_product(n: u64, factor: u64, inverse: u64) {
 
   prove n *% factor *% inverse == n *% (factor *% inverse)
 }
-
-proof fn address_ends_piece(name: [u8], start: Int, at: Int) {
-  require 0 <= start <= at, is_address(name, at)
-  require start == 0 or name[start] != '0'
-  require every earlier in start..at { not is_address(name, earlier) }
-  claim without_addresses(name[start..])
-    == addresses.without_lead(name[start..at])
-      + without_addresses(name[name.skip(at + 2, styles.hex_digits)..])
-}

@@ -19,6 +19,7 @@ None.
 13. Memory doesn't grow with the number of traces. Only with `--known` does it grow with the list, and with the distinct pairs of group and source.
 14. A trace that lies wholly outside the window changes no group, example or verdict, except that its first line stops its source's open trace, which takes no more lines and is listed as incomplete. Otherwise the new trace's lines could finish the old one, against rules 3 and 4.
 15. A window that holds every line gives the same report as no window.
+16. Calls that are named by their library are the same exactly when their libraries are, apart from addresses.
 
 A name is a call's or a kind of error's, as README.md's rules find it. Rules 2 and 7 speak of what follows the name so found, and rule 3 of that name. Rule 2 doesn't promise cycles of several calls.
 
@@ -27,6 +28,7 @@ A name is a call's or a kind of error's, as README.md's rules find it. Rules 2 a
 - A source's ordinary output doesn't end its open trace, join it, or keep its slot alive.
 - Only a first line starts a trace. A call, a cause or a closing line is skipped, and counted in the summary, if its source has no open trace in that style.
 - A source's name is compared byte for byte, and can't be empty or contain `]`.
+- In `#0 0x1 (a.so) 08:12` the name begins at the `(`, so it doesn't end there, and is the whole of `(a.so) 08:12`.
 - The same calls in two styles are two crashes.
 - Incomplete traces are grouped with each other by the lines that were read, whatever cut them short.
 - Recursion is never folded across a cause. Cycles are folded as soon as they repeat, the shortest first.

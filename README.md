@@ -116,6 +116,12 @@ The rule goes by the characters alone, so it can't suit every line:
 - **A name can end too early,** which lumps together calls that differ only after that point. That happens at a ` (` of its own outside brackets, as in `run(void (*)())::step`, or after an operator's `>` has closed a template's `<`, as in `Bind<&Ptr::operator->, void (int)>::call`.
 - **A name can end too late,** so that a file or a time becomes part of it and can split a group. That happens when a `<` with no partner in the name finds one after it, as in `Id::operator< (a.so) -> 08:12:01`.
 
+### Calls with no symbol
+If a basalt call's name ends at a ` (`, and is `??` or nothing once its addresses are out, its library is its name. That runs from this `(` through the first `)`, or else to the line's end, and loses its addresses as any name does. So `?? (a.so+0x4c)` and `0x7f3a (a.so)` are both named `(a.so)`. Folding and `[2 times]` go by that name.
+
+- **Such calls in one library are still lumped,** so one entry can still hide another crash that goes through the same libraries. So are libraries that differ only after a `)` of their own, as in `(Games (x86)/a.so)`.
+- **These crashes' fingerprints have changed,** since earlier versions left the library out. They're `new` until you list them again, even if they were `fixed`, and an old entry that isn't `fixed` is `not seen`.
+
 ### Where a kind of error ends
 In every line that has a KIND, in all three styles:
 - The kind ends at the first space or tab that is outside every pair of angle brackets. If there's none, it ends with the line. Colons at its end are dropped.
@@ -163,7 +169,7 @@ Some rules are proved for any bytes, and the rest are tested. The proofs cover s
 
 Proved:
 - **Reading lines.** The scanner finds every line of a block that has a trace's form, once and in order, with its source, its form and its name's hash. No form ends in the middle of a word. No block can crash the scanner or keep it going for ever.
-- **Names.** A kind of error, and a cinder or basalt call's name, end where the rules above say. A kind is never cut off inside a pair of angle brackets, and has no space or tab outside one.
+- **Names.** A kind of error, and a cinder or basalt call's name, end where the rules above say, and a basalt call with no symbol is named by its library. A kind is never cut off inside a pair of angle brackets, and has no space or tab outside one.
 - **Sources.** All of a trace's lines are from one source, and no source has two slots. A trace's fingerprint and example are made from its own lines alone, so nothing is left over from the last trace in its slot.
 - **Addresses and times.** A fingerprint takes only each line's form, and its name without addresses. It never takes the line's time or what follows the name. Changing an address's digits doesn't change it. Nor does taking an address out, with its sign and blanks, unless a `0` and an `x` then meet.
 - **Recursion.** A call that repeats the one just before it doesn't change the fingerprint. A cycle of up to eight calls loses its second turn as soon as that's complete. The only calls ever dropped are a copy of those kept just before them. A cycle's depth can still split a group, as described above.

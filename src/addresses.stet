@@ -165,7 +165,7 @@ pub spec fn has_no_0x(bytes: [u8], start: Int, end: Int) -> Bool {
 pub proof fn plain_name_is_one_piece(name: [u8]) {
   require has_no_0x(name, 0, name.size), name.size > 0
   require not blanks.has(name[0]), not name_padding.has(name[name.size - 1])
-  claim hash_without_addresses(name) == hash_as_written(name)
+  claim left_of(name) == name
 }
 
 // For a name whose only address is at its end, and has a sign, as `+0x4c` does.
@@ -173,7 +173,7 @@ pub proof fn last_address_is_ignored(name: [u8], size: Int) {
   require 0 <= size, size + 3 < name.size, has_no_0x(name, 0, size + 1), not blanks.has(name[0])
   require name[size] is '+' | '@', name[size + 1] == '0', name[size + 2] == 'x'
   require every at in size + 3..name.size { hex_digits.has(name[at]) }
-  claim hash_without_addresses(name) == hash_as_written(name[..size].trim_end_chars(name_padding))
+  claim left_of(name) == name[..size].trim_end_chars(name_padding)
 
   left = name[..size].trim_end_chars(blanks)
   prove without_addresses(name) == left

@@ -277,8 +277,12 @@ inline fn CallReader.finds_name(self, lane: Size) -> Bool {
   needs_trimming = (@edges[lane] & 0xff) == ':'
   is_in_row
     & (not needs_trimming)
+    & (not may_lack_symbol(@edges[lane] & 0xff, @kinds[lane]))
     & ends_name(@edges[lane], name_size != hashed_size, @endings[lane], @kinds[lane])
 }
+
+// `last` is the last byte that would be hashed.
+inline fn may_lack_symbol(last: u64, kind: Kind) -> Bool { (kind == basalt) & (last == '?') }
 
 // `edge` is the last byte that's hashed and the one after it, and `ending` is the eight bytes after
 // the name. An address has to have a `+` or `@`, and a name without one mustn't need trimming.
@@ -338,9 +342,11 @@ pub inline fn CallReader.read_long(
   if hashed_end <= name or address_size == 2 { return none }
   (edge, ending) = (log.load_le16(hashed_end - 1), log.load_le64(stop + address_size))
   if not ends_name(edge, has_address, ending, kind) { return none }
+  size = log[name..hashed_end].trim_end_chars(styles.name_padding).size
+  if size == 0 or may_lack_symbol(log[name + size - 1], kind) { return none }
   proof address_is_measured(log, stop, digits)
   proof name_is_read(log, start, end, kind, name, stop, stop + address_size)
-  (name, log[name..hashed_end].trim_end_chars(styles.name_padding).size)
+  (name, size)
 }
 
 // Finds the first `0x` or likely `, line `, or else the end of the line.

@@ -56,7 +56,7 @@ const pieces: List<Text> = [
 
 test "so is every call of up to four pieces, in one row or across two" {
   var rig = Rig {}
-  front = each("  at ", "#0 0x4f ", "  > ") + each("", "f", "f".repeat(62))
+  front = each("  at ", "#0 0x4f ", "  > ") + each("", "f", "??", "f".repeat(62))
   for length in 0..=4 {
     for choices in 0..pieces.size.pow(length) {
       var text = copy front

@@ -24,7 +24,7 @@ fn wording_of(form: Form) -> Wording? {
   words = match form.name_end {
     none => form.pattern
     some(:blank) => try form.pattern.strip_suffix("_")
-    some(:line_number | :location) => return none
+    some(:line_number | :location | :library) => return none
   }
 
   if words.size < 8 or words.size > 32 or words.has('_') or words.has('%') { return none }

@@ -20,6 +20,10 @@ const name_pieces =
 const address_pieces = "0x|0x1f|+0x4C|@0x7f3a|+0x|Grid10x10|<void (int)>"
 
 pub fn name(edit rng: Rng) -> Text {
+  if rng.below(8) == 0 {
+    return pick(edit rng, ["??", "??", "??:", "?", ":", "0x7f3a"])
+  }
+
   pieces = "{name_pieces}|{address_pieces}".split('|').list()
   var name = ""
   for _ in 0..=rng.below(8) {

@@ -22,6 +22,7 @@ pub type NameEnd =
   | blank        // a space or a tab that isn't in angle brackets
   | line_number  // `, line `
   | location     // a ` (` that isn't part of the name
+  | library      // the same, but a call with no symbol takes the library there as its name
 
 // A line has a form if it starts with the form's pattern, in whole words. There `_` stands for one
 // or more spaces or tabs, and `%` for one or more hex digits. The name of the call or the error
@@ -32,7 +33,7 @@ pub table Form | style: Style | role: Role | pattern: Str          | name_end: N
   cinder_cause | :cinder      | :cause     | "!! Caused by_"       | :blank
   cinder_end   | :cinder      | :end       | "!! End of trace"     | none
   basalt_begin | :basalt      | :begin     | "*** Fatal signal_"   | :blank
-  basalt_call  | :basalt      | :call      | "#%_0x%_"             | :location
+  basalt_call  | :basalt      | :call      | "#%_0x%_"             | :library
   basalt_cause | :basalt      | :cause     | "*** While handling_" | :blank
   basalt_end   | :basalt      | :end       | "*** Core dumped"     | none
   quill_begin  | :quill       | :begin     | "Script backtrace:"   | none
@@ -133,12 +134,31 @@ pub fn tokenize(text: [u8]) -> Token? {
       :blank => rest[..brackets.find_end(rest, :blank)]
       :line_number => rest[..rest.find_bytes(", line ") else rest.size]
       :location => rest[..brackets.find_end(rest, :location)]
+      :library => symbol_or_library(rest)
     }
 
     return Token { form, name: name.trim_end_chars(name_padding) }
   }
 
   none
+}
+
+fn symbol_or_library(rest: [u8]) -> [u8] {
+  claim result == (library_of(rest) else rest[..brackets.first_end(rest, :location, 0)])
+
+  end = brackets.find_end(rest, :location)
+  if end == rest.size or is_symbol(rest[..end].trim_end_chars(name_padding)) { return rest[..end] }
+  library = rest[end + 1..]
+  library[..(library.find(')') else return library) + 1]
+}
+
+// A stripped build writes `??` or an address where the symbol would be.
+fn is_symbol(name: [u8]) -> Bool {
+  claim result == (addresses.left_of(name).size > 0 and addresses.left_of(name) != "??".bytes)
+
+  joined = addresses.take_out(name)
+  left = addresses.trim(joined)
+  not left.is_empty() and left != "??".bytes
 }
 
 // Whether these two bytes are in one word, as the `e` and the `r` of `!! End of tracer` are.
@@ -228,11 +248,15 @@ pub spec fn library_of(rest: [u8]) -> [u8]? {
 
 pub spec fn name_of(text: [u8], form: Form) -> [u8] {
   rest = after_pattern(text, form)
+  if form.name_end == :library and library_of(rest) is some(library) {
+    return library.trim_end_chars(name_padding)
+  }
+
   end = match form.name_end {
     none => 0
     some(:blank) => brackets.first_end(rest, :blank, 0)
     some(:line_number) => rest.find_bytes(", line ") else rest.size
-    some(:location) => brackets.first_end(rest, :location, 0)
+    some(:location | :library) => brackets.first_end(rest, :location, 0)
   }
 
   rest[..end].trim_end_chars(name_padding)

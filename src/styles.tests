@@ -56,6 +56,22 @@ test "the rule for a call's name has the limits that README.md gives" {
     == "basalt_call Id::operator< (a.so) -> 08:12:01"
 }
 
+test "only a basalt call with no symbol and a ` (` is named by its library" {
+  (written, name) = each(
+    ("?? (a.so) (pid 7)", "(a.so)"),
+    ("0x7f3a (a.so+0x4c) 08:12:01", "(a.so+0x4c)"),
+    ("??: (a.so: ", "(a.so"),
+    ("?? (Games (x86)/a.so)", "(Games (x86)"),
+    ("?? (anonymous)", "(anonymous)"),
+    ("?? (anonymous namespace) (a.so)", "?? (anonymous namespace)"),
+    ("??", "??"),
+    ("??\t(a.so)", "??\t(a.so)"),
+    ("(a.so) 08:12:01", "(a.so) 08:12:01"),
+  )
+  expect reading("#0 0x4f {written}") == "basalt_call {name}"
+  expect reading("  at ?? (a.cn:1)") == "cinder_call ??"
+}
+
 test "the rule for a kind of error has the limits that README.md gives" {
   expect reading("!! Unhandled Out of memory: x") == "cinder_begin Out"
   expect reading("!! Unhandled Bind<&Ptr::operator->, Id>: x")

@@ -311,11 +311,11 @@ proof fn name_is_read(
   require name < hashed_end, name_end + 8 <= log.size
   require ends_name(log.load_le16(hashed_end - 1), stop != name_end, log.load_le64(name_end), kind)
 
-  claim says(
-    log[start..end],
-    call_form(kind),
-    hash_as_written(log[name..hashed_end].trim_end_chars(styles.name_padding)),
-  )
+  spec left = log[name..hashed_end].trim_end_chars(styles.name_padding)
+
+  require left.last() is some(last) and not may_lack_symbol(last, kind)
+
+  claim says(log[start..end], call_form(kind), hash_as_written(left))
 
   call_is_in_line(log, start, end, kind, name)
   edges_are_read(log, hashed_end, name_end, kind)
@@ -334,6 +334,9 @@ proof fn name_is_read(
   } else {
     address_rules.last_address_is_ignored(whole, hashed_end - name)
   }
+
+  prove address_rules.left_of(whole) == left
+  prove if kind == basalt { styles.library_of(rest) is none }
 }
 
 proof fn edges_are_read(log: [u8], hashed_end: Int, name_end: Int, kind: Kind) {

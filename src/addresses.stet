@@ -157,6 +157,13 @@ proof fn plain_start_is_kept(name: [u8], size: Int) {
   }
 }
 
+pub proof fn first_letter_is_kept(name: [u8]) {
+  require name.size > 0, name[0].is_letter()
+  claim left_of(name).first() == name[0]
+
+  prove without_addresses(name).first() == name[0]
+}
+
 // Whether no `0x` begins in `bytes[start..end]`.
 pub spec fn has_no_0x(bytes: [u8], start: Int, end: Int) -> Bool {
   every at in start..end { bytes.get(at) != '0' or bytes.get(at + 1) != 'x' }

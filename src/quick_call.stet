@@ -327,6 +327,10 @@ pub inline fn CallReader.read_long(
 
   (kind, name) = (@kinds[lane], start + Int(@name_offsets[lane]))
   proof call_is_in_line(log, start, end, kind, name)
+  if kind == basalt and log.load_le32(name) == word("?? (") {
+    return read_library(log, start, end, name + 3)
+  }
+
   stop = if kind == quill {
     find_line_number(log, name, end)
   } else {
@@ -347,6 +351,24 @@ pub inline fn CallReader.read_long(
   proof address_is_measured(log, stop, digits)
   proof name_is_read(log, start, end, kind, name, stop, stop + address_size)
   (name, size)
+}
+
+// Reads the library that begins at `open`, after a `??`, if it has no address.
+inline fn read_library(log: [u8], _start: Size, end: Size, open: Size) -> (Size, Size)? {
+  proved require is_text(log, _start, end), is_call_up_to(log, _start, basalt, open - 3)
+  proved require 3 <= open <= end + 3, appears_at(log, "?? (", open - 3)
+  claim if result is some((name, size)) {
+    name + size <= end
+      and says(log[_start..end], :basalt_call, hash_as_written(log[name..name + size]))
+  }
+
+  claim never panics
+
+  row = rows.at(log, open)
+  close = open + first_set_bit(row.equal_to(')') | row.equal_to(' ') | find_addresses(log, open))
+  if close >= end or log[close] != ')' { return none }
+  proof library_is_read(log, _start, end, open, close)
+  (open, close + 1 - open)
 }
 
 // Finds the first `0x` or likely `, line `, or else the end of the line.

@@ -32,6 +32,11 @@ test "the usual calls aren't left to the plain code" {
   expect rig.reads("\t> {name}{address}, line 7")
 }
 
+test "nor are a stripped build's" {
+  var rig = Rig {}
+  expect rig.reads("#12 0x7f3a ?? (/usr/lib/a.so){each("", " (pid 7)")}")
+}
+
 test "a call that's read quickly is read as the plain code would" (seed: u64) {
   var rng = random.new(seed), rig = Rig {}
   for _ in 0..200 {
@@ -44,6 +49,7 @@ const pieces: List<Text> = [
   "<",
   ">",
   " (",
+  ")",
   " ",
   ":",
   "+0x",

@@ -87,3 +87,20 @@ proof fn passed_are_in_pairs(log: [u8], start: Int, found: Int, end: Int) {
     prove bracket_depth(log, start, min(found, end)) <= 0
   }
 }
+
+// A library with no space in it isn't an anonymous namespace.
+proof fn library_is_read(log: [u8], start: Int, end: Int, open: Int, close: Int) {
+  require is_text(log, start, end), is_call_up_to(log, start, basalt, open - 3)
+  require appears_at(log, "?? (", open - 3), open < close < end, log[close] == ')'
+  require has_no_0x(log, open, close), every at in open..close { log[at] is not ')' | ' ' }
+  claim says(log[start..end], :basalt_call, hash_as_written(log[open..close + 1]))
+
+  call_is_in_line(log, start, end, basalt, open - 3)
+  (rest, library) = (log[open - 3..end], log[open..close + 1])
+  prove not rest[2..].starts_with(" (anonymous namespace)")
+  brackets.pair_has_both_brackets(rest, 2)
+  prove brackets.first_end(rest, :location, 0) == 2
+  address_rules.plain_name_is_one_piece(rest[..2])
+  prove styles.library_of(rest) == library
+  address_rules.plain_name_is_one_piece(library)
+}

@@ -1259,3 +1259,42 @@ test "a call with no symbol is named by its library" with scenarios {
     """
   expect_checked("e8129ebc56d973e9 open\n", log, CommandResult { exit_code: 1, stdout: report })
 }
+
+test "misplaced first lines are counted, and need attention" with scenarios {
+  log = """
+    07:59 [eu-1] chat: Script backtrace: again
+    08:10 [eu-west-1] !! Unhandled Fault: *** Fatal signal in a plugin
+    08:10 [eu-west-1]   at Turret.aim (turret.cn:88)
+    08:10 [eu-west-1] !! End of trace
+    08:12 [ERROR] [eu-1] !! Unhandled Fault
+    08:13 [us-2]      *** Fatal signal SIGSEGV
+    08:13 [us-2]      *** Core dumped
+    ap-3 | Script backtrace: !! Unhandled
+    [07:00] [ap-3] Script backtrace:
+    08:14 [ap-3] !! unhandled, Fatal signal
+
+    """
+  report = """
+    10 lines: 1 distinct crash in 1 whole trace, 0 incomplete traces
+    skipped 1 line with no source
+    skipped 4 misplaced first lines, starting at line 5
+    0 back, 0 new, 0 worse, 0 unsure, 1 known, 0 not seen
+
+    known: crash d29912973b06d46b (cinder), seen 1 time on 1 source, listed as open
+
+    """
+  expected = CommandResult { exit_code: 1, stdout: report }
+  expect_checked("d29912973b06d46b open\n", log, expected, "--since 08:00")
+}
+
+test "one misplaced first line is enough, in a log with no trace" with scenarios {
+  log = "server started\n08:12 [eu-1]: !! Unhandled Fault: x\n"
+  report = """
+    2 lines: 0 distinct crashes in 0 whole traces, 0 incomplete traces
+    skipped 1 line with no source
+    skipped 1 misplaced first line, starting at line 2
+    0 back, 0 new, 0 worse, 0 unsure, 0 known, 0 not seen
+
+    """
+  expect_checked("", log, CommandResult { exit_code: 1, stdout: report })
+}

@@ -1287,6 +1287,21 @@ test "misplaced first lines are counted, and need attention" with scenarios {
   expect_checked("d29912973b06d46b open\n", log, expected, "--since 08:00")
 }
 
+// It's either read, and is new, or is misplaced.
+test "a crash doesn't pass the check, however its lines are laid out" with scenarios {
+  front = each("", "08:12 ", "[08:12] ", "\u{0}") + each("[a]", "a |", "[]")
+  layout = front + each("", " ", "  ", "\t", ": ", " \u{1b}[31m")
+  (first, last) = each(
+    ("!! Unhandled Fault", "!! End of trace"),
+    ("*** Fatal signal SIGSEGV", "*** Core dumped"),
+    ("Script backtrace:", "Script stopped by Nil"),
+  )
+  log = "[b] started\n[b] ready\n{layout}{first}\n{layout}{last}\n"
+  scenarios.run(main, autostart: false, files: [("empty", "")], () => {
+    expect run_command("--known empty", input: log).exit_code == 1
+  })
+}
+
 test "one misplaced first line is enough, in a log with no trace" with scenarios {
   log = "server started\n08:12 [eu-1]: !! Unhandled Fault: x\n"
   report = """

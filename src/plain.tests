@@ -63,6 +63,13 @@ pub fn checked_report(
 ) -> (Text, u8) {
   (summary, crashes) = read(log, capacity, window)
   var counts = "", body = "", exit_code: u8 = 0
+  misplaced = misplaced_lines(log, window)
+  if misplaced.first() is some(number) {
+    counts.add("skipped {misplaced.size.with_noun("misplaced first line")}, ")
+    counts.add("starting at line {number}\n")
+    exit_code = 1
+  }
+
   for verdict in ["back", "new", "worse", "unsure", "known"] {
     section = crashes.filter(crash => verdict_of(crash, entries) == verdict)
     counts.add("{section.size.with_commas()} {verdict}, ")
@@ -91,6 +98,32 @@ pub fn checked_report(
   }
 
   ("{summary}{counts}{not_seen.size.with_commas()} not seen\n{body}", exit_code)
+}
+
+// Returns their numbers.
+fn misplaced_lines(log: [u8], window: Window) -> List<Int> {
+  var numbers = List<Int>()
+  for index, raw in lines_of(log) {
+    if log_line.parse(raw) is some(line) {
+      if styles.tokenize(line.text) is not none or is_outside(line.time.trim(), window) { continue }
+    }
+
+    if ["!! Unhandled", "*** Fatal signal", "Script backtrace:"].any(words => raw.contains(words)) {
+      numbers.push(index + 1)
+    }
+  }
+
+  numbers
+}
+
+fn lines_of(log: [u8]) -> List<List<u8>> {
+  var lines = List<List<u8>>()
+  for index, written in log.split_inclusive('\n') {
+    raw = if index == 0 { written.strip_prefix("\u{feff}") else written } else { written }
+    lines.push(raw.strip_suffix("\r\n") else raw.strip_suffix("\n") else raw)
+  }
+
+  lines
 }
 
 fn verdict_of(crash: Crash, entries: [Entry]) -> Text {
@@ -137,10 +170,9 @@ fn read(log: [u8], capacity: Int, window: Window) -> (Text, List<Crash>) {
   // `open` is in order of each one's latest line.
   var open = List<Trace>(), crashes = List<Crash>()
   var latest_first_lines = Map<List<u8>, Int>(), untagged = 0, stray = 0, outside = 0
-  lines = log.split_inclusive('\n')
-  for index, written in lines {
-    raw = if index == 0 { written.strip_prefix("\u{feff}") else written } else { written }
-    line = log_line.parse(raw.strip_suffix("\r\n") else raw.strip_suffix("\n") else raw) else {
+  lines = lines_of(log)
+  for index, raw in lines {
+    line = log_line.parse(raw) else {
       untagged += 1
       continue
     }

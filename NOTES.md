@@ -1,7 +1,7 @@
 # Notes
 
 ## Open questions
-None.
+1. **Is a stray call, cause or closing line "read as a trace's line", in rule 17?** It has a trace's form, so it isn't a misplaced first line even if it has a first line's words, and it's taken to be so read. But then a layout such as `[eu-1]  > !! Unhandled Fault`, which has a quill call's form, exits with 0, and only shows as trace lines outside any open trace.
 
 ## What must always hold
 1. Lines from different sources never end up in one trace.
@@ -12,7 +12,7 @@ None.
 6. No log or list of known crashes, however damaged, crashes the command or sends control codes to my terminal.
 7. Traces that are the same once their addresses are taken out, as README.md says, share a group. A file or time after a name never splits one.
 8. A line takes time in proportion to its length, however many brackets, blanks or addresses it has.
-9. The report is the same for a file as for a pipe, and on any number of cores.
+9. The report and the exit code are the same for a file as for a pipe, and on any number of cores.
 10. A group is passed as known only if its own fingerprint is listed as open, or with a number that it doesn't exceed.
 11. The list changes no group, fingerprint, count or example, and every group appears exactly once.
 12. A group's counts by source are exact, and add up to its count.
@@ -20,6 +20,7 @@ None.
 14. A trace that lies wholly outside the window changes no group, example or verdict, except that its first line stops its source's open trace, which takes no more lines and is listed as incomplete. Otherwise the new trace's lines could finish the old one, against rules 3 and 4.
 15. A window that holds every line gives the same report as no window.
 16. Calls that are named by their library are the same exactly when their libraries are, apart from addresses.
+17. With `--known`, exit 0 means that no line inside the window has a first line's words without being read as a trace's line.
 
 A name is a call's or a kind of error's, as README.md's rules find it. Rules 2 and 7 speak of what follows the name so found, and rule 3 of that name. Rule 2 doesn't promise cycles of several calls.
 
@@ -44,4 +45,5 @@ A name is a call's or a kind of error's, as README.md's rules find it. Rules 2 a
 - A trace that a first line outside the window has stopped keeps its slot, so that its reason and its place as an example don't depend on that line. It's cut short by whichever comes first of its source's next trace inside the window, the pool's limit and the end of the log.
 - If a trace begins inside the window, none of its lines are counted as skipped, whatever their times.
 - If a trace begins outside the window, any of its lines that are inside are counted as outside any open trace.
+- A line with no source has no time, however it begins. So a misplaced first line such as `07:00 eu-1 | !! Unhandled Fault` counts in every window.
 - Only spaces are taken off a TIME, so one with a tab is refused. A wrong window is refused before the list or the log is read.

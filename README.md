@@ -19,7 +19,7 @@ The first run prints [demo/report.txt](demo/report.txt), which begins:
 
 `--pool` is how many sources can be in the middle of a trace at once: 1,024 by default, and up to 1,000,000. When one more begins, the trace that has waited longest for its next line is cut short and listed as `incomplete`, with the reason. So is a trace that's still open when its source begins another, or when the log ends.
 
-It exits with 0 once it has printed a report, 2 for a wrong option, one that's given twice or a log that can't be read, and 3 if the report can't be written. If the report's reader goes away, as `head` does, it ends quietly with 141. With `--known`, 1 takes the place of 0 if a crash needs attention.
+It exits with 0 once it has printed a report, 2 for a wrong option, one that's given twice or a log that can't be read, and 3 if the report can't be written. If the report's reader goes away, as `head` does, it ends quietly with 141. With `--known`, 1 takes the place of 0 if a crash needs attention or a first line is misplaced.
 
 ## Which crashes need attention
 `--known FILE` checks the log against a list of the crashes that you know about:
@@ -69,6 +69,13 @@ A nightly run can then stay quiet unless there's something to do:
 Once you've filed the night's new crashes, this adds them to the list:
 
     sed -n 's/^new: crash \([0-9a-f]*\) .*/\1 open/p' tonight.txt >> known.txt
+
+### Crashes that weren't read
+A trace in a slightly different layout, such as `08:12 [ERROR] [eu-1] !! Unhandled Fault`, is ordinary output. So `--known` also looks for *misplaced first lines*: those that have no trace's form, yet have `!! Unhandled`, `*** Fatal signal` or `Script backtrace:` anywhere in them. Any such line gives exit 1, and the summary has this after its other skipped lines:
+
+    skipped 2 misplaced first lines, starting at line 7
+
+**Chat that quotes those words counts too,** and so does a line with no source. One whose time is outside the window doesn't. No other count, group or verdict changes.
 
 ## Checking one night of a longer log
 `--since TIME` and `--until TIME` give a window. They work alone or together, and with or without `--known`:

@@ -35,8 +35,8 @@ pub type Key = (u64, Bool)
 
 pub fn Group.key(self) -> Key { (@fingerprint, @is_complete) }
 
-// Counting by source takes time and memory, so it's only done if it's asked for.
-pub type Counting = totals_only | by_source
+// Counting by source and auditing the log take time and memory, so they have to be asked for.
+pub type Counting = totals_only | in_full
 
 // An example whose lines have yet to be fetched.
 type Unquoted { key: Key, source: List<u8>, excerpt: Excerpt }
@@ -64,7 +64,7 @@ pub type Groups {
 pub fn Groups.new(counting: Counting) -> Groups {
   claim result.total() == 0
 
-  Groups { sources: if counting == :by_source { Tally() } else { none } }
+  Groups { sources: if counting == :in_full { Tally() } else { none } }
 }
 
 // How many traces have been counted.

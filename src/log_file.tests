@@ -65,7 +65,7 @@ test "the counts by source are the same in any parts, whichever core finishes fi
   Fs.files["log"] = log
   (expected, _) = plain.checked_report(log, capacity, [])
   simulate(only: [], () => {
-    findings = read(io.open("log"), log.size, capacity, :by_source, Window {}, random_tuning(seed))
+    findings = read(io.open("log"), log.size, capacity, :in_full, Window {}, random_tuning(seed))
     (sources, nothing_known) = (findings.sources else panic("they were counted"), known.parse(""))
     var printed = List<u8>()
     report.render_triage(

@@ -49,8 +49,9 @@ fn check_against(list: cli.File, options: Options, window: Window) -> u8 {
     return io.report(2, "crashes: {list}: line {e.number}: {e.problem.message}")
   }
 
-  findings = scan(options, :by_source, window) catch e { return io.report(2, "crashes: {e}") }
+  findings = scan(options, :in_full, window) catch e { return io.report(2, "crashes: {e}") }
   sources = findings.sources else panic("the traces were counted by source")
+  audit = findings.audit else panic("the log was audited")
   checked = triage.check(findings.groups, sources, entries)
   io.with_stdout(
     write => report.render_triage(findings, checked, piece => write(piece.text))
@@ -58,7 +59,7 @@ fn check_against(list: cli.File, options: Options, window: Window) -> u8 {
     return lost_output(e)
   }
 
-  if checked.needs_attention() { 1 } else { 0 }
+  if checked.needs_attention() or audit.misplaced is not none { 1 } else { 0 }
 }
 
 fn lost_output(e: io.Error) -> u8 { io.report(3, "crashes: output was lost: {e}") }

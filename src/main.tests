@@ -1287,6 +1287,17 @@ test "misplaced first lines are counted, and need attention" with scenarios {
   expect_checked("d29912973b06d46b open\n", log, expected, "--since 08:00")
 }
 
+test "the first misplaced line's number is written as in examples" with scenarios {
+  log = "[a] hello\n".repeat(1200) + "[a] chat: Script backtrace:\n".repeat(1100)
+  report = """
+    2,300 lines: 0 distinct crashes in 0 whole traces, 0 incomplete traces
+    skipped 1,100 misplaced first lines, starting at line 1201
+    0 back, 0 new, 0 worse, 0 unsure, 0 known, 0 not seen
+
+    """
+  expect_checked("", log, CommandResult { exit_code: 1, stdout: report })
+}
+
 // It's either read, and is new, or is misplaced.
 test "a crash doesn't pass the check, however its lines are laid out" with scenarios {
   front = each("", "08:12 ", "[08:12] ", "\u{0}") + each("[a]", "a |", "[]")

@@ -1,5 +1,6 @@
 // Hands each line of the log to its source's recognizer, and collects the traces that come out.
 
+import ./audit { Audit }
 import ./excerpt { Place }
 import ./log_line
 import ./groups { Counting, Ending, Group, Groups }
@@ -19,7 +20,7 @@ pub data LineCounts {
   outside: Int = 0,   // likewise, but were outside the window
 }
 
-pub data Findings { groups: List<Group>, sources: Tally?, lines: LineCounts }
+pub data Findings { groups: List<Group>, sources: Tally?, lines: LineCounts, audit: Audit? }
 
 // What came before the stretch of the log that a reassembler reads.
 pub trait Past {
@@ -56,6 +57,7 @@ pub type Reassembler {
   guesses: [SlotId; lane_count] = [0; lane_count],  // one for each entry of the latest batch
   pub readonly groups: Groups,
   pub readonly lines: LineCounts = LineCounts {},
+  pub readonly audit: Audit?,  // if it was asked for
 }
   // Lines from different sources never end up in one trace, and none that's open has been closed.
   claim @traces.size == @pool.slot_count() and every id, trace in @traces {
@@ -77,7 +79,8 @@ pub fn Reassembler.new(capacity: Capacity, counting: Counting, window: Window) -
 
   var traces = List<Trace>()
   traces.reserve_exact(pool.usual_capacity)
-  Reassembler { window, pool: Pool(capacity), traces, groups: Groups(counting) }
+  audit: Audit? = if counting == :in_full { Audit {} } else { none }
+  Reassembler { window, pool: Pool(capacity), traces, groups: Groups(counting), audit }
 }
 
 pub fn Reassembler.slot_count(self) -> Size { @traces.size }
@@ -106,6 +109,8 @@ pub fn Reassembler.add_block_after<P: Past>(
   claim if succeeds {
     @trace_count() == (old self).trace_count() + traces_begun(block, @window)
   }
+
+  if edit @audit is some(audit) { audit.add_block(block, @window, @lines.all) }
 
   var at = block.start
   while at < block.end {
@@ -408,6 +413,10 @@ pub fn Reassembler.append<E>(
   }
 
   @groups.append(take next.groups, @lines.all, fetch)
+  if edit @audit is some(audit) {
+    audit.append(next.audit else panic("every part is counted in the same way"), @lines.all)
+  }
+
   @lines.all += next.lines.all
   @lines.untagged += next.lines.untagged
   @lines.stray += next.lines.stray
@@ -480,7 +489,7 @@ pub fn Reassembler.finish<E>(take self, fetch: fn(Place) -> List<u8> fails E) ->
   }
 
   (ranked, sources) = (take @groups).ranked()
-  Findings { lines: @lines, groups: ranked, sources }
+  Findings { lines: @lines, groups: ranked, sources, audit: @audit }
 }
 
 fn Reassembler.start(edit self, source: Source, first: Step, time: Place) {

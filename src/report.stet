@@ -71,6 +71,11 @@ fn summary(findings: Findings) -> Text {
     text.add("skipped {lines.outside.with_noun("trace line")} outside the window\n")
   }
 
+  if findings.audit?.misplaced is some(misplaced) {
+    text.add("skipped {misplaced.count.with_noun("misplaced first line")}, ")
+    text.add("starting at line {misplaced.first_line}\n")
+  }
+
   text
 }
 

@@ -4,7 +4,7 @@ import ./random_logs
 import ./report
 
 pub fn find(lines: [Str], capacity: Capacity = 8, window: Window = Window {}) -> Findings {
-  var stream = Stream { reassembler: Reassembler(capacity, :by_source, window) }
+  var stream = Stream { reassembler: Reassembler(capacity, :in_full, window) }
   stream.add(lines.map(line => "{line}\n").join(""))
   stream.finish()
 }

@@ -1,7 +1,10 @@
 // Looks through all of a log's lines, and not just its traces', for signs of a crash that wasn't
 // read. It's apart from the scanner, so that a run without a list of known crashes doesn't pay.
 
+part proofs/audit
+
 import ./log_line
+import ./meaning { lines_of }
 import ./rows
 import ./scanner { Block }
 import ./styles { Form }
@@ -17,14 +20,33 @@ const first_words: List<Str> =
   Form.all.filter(form => form.role == :begin).map(form => form.pattern.trim_suffix("_"))
 
 pub fn Audit.add_block(edit self, block: Block, window: Window, lines_before: Int) {
+  // Each misplaced line is counted once, and no other line is.
+  claim @misplaced_count()
+    == (old self).misplaced_count() + misplaced_in(block.bytes, block.start, block.end, window)
+  claim (@misplaced is none)
+    == (old @misplaced is none and misplaced_in(block.bytes, block.start, block.end, window) == 0)
+
   log = block.bytes
   var at = block.start
   while at < block.end {
-    found = find_words(log, at, block.end) else break
+    spec left = misplaced_in(log, at, block.end, window)
+    spec all = misplaced_in(log, block.start, block.end, window)
+
+    invariant block.start <= at <= block.end and left <= all
+    invariant @misplaced_count() + left == (old self).misplaced_count() + all
+    invariant (@misplaced is none) == (old @misplaced is none and left == all)
+
+    found = find_words(log, at, block.end) else {
+      proof passes_over(log, at, block.end, block.end, window)
+      break
+    }
+
     start = at + (log[at..found].find_last('\n') else -1) + 1
+    proof passes_over(log, at, start, block.end, window)
     at = found + log[found..block.end].find_or_end('\n') + 1
+    proof takes_line(log, start, found, at, block.end, window)
     line = log[start..at - 1]
-    if not is_misplaced(line.strip_suffix("\r") else line, window) { continue }
+    if not is_unread(line.strip_suffix("\r") else line, window) { continue }
     if edit @misplaced is some(misplaced) {
       misplaced.count += 1
     } else {
@@ -34,8 +56,11 @@ pub fn Audit.add_block(edit self, block: Block, window: Window, lines_before: In
   }
 }
 
-// Takes a line that has a first line's words. One with no source has no time either.
-fn is_misplaced(raw: [u8], window: Window) -> Bool {
+// Whether a line is inside the window, and has no trace's form. One with no source has no time.
+fn is_unread(raw: [u8], window: Window) -> Bool {
+  claim result
+    == (not meaning.is_traced(raw) and (not log_line.is_tagged(raw) or window.has_line(raw)))
+
   line = log_line.parse(raw) else return true
   styles.tokenize(line.text) is none and window.holds(line.time)
 }
@@ -45,7 +70,13 @@ const gap = 7
 
 // Finds the first place in `log[start..end]` where any of the words begin.
 simd fn find_words(log: [u8], start: Size, end: Size) -> Size? {
+  require start <= end, end + 2 * rows.size <= log.size
+  claim if result is some(found) { start <= found < end and has_words_at(log, found) }
+  claim every at in start..(result else end) { not has_words_at(log, at) }
+
   for at in start..end by rows.size {
+    invariant every earlier in start..min(at, end) { not has_words_at(log, earlier) }
+
     (here, further) = (rows.at(log, at), rows.at(log, at + gap))
     var likely: u64 = 0
     for words in first_words {
@@ -53,6 +84,10 @@ simd fn find_words(log: [u8], start: Size, end: Size) -> Size? {
     }
 
     while likely != 0 {
+      invariant every k in 0..64 {
+        if at + k < end and has_words_at(log, at + k) { has_bit(likely, k) }
+      }
+
       found = at + rows.take_first(edit likely)
       if found < end and first_words.any(words => log[found..].starts_with(words)) { return found }
     }
@@ -63,10 +98,28 @@ simd fn find_words(log: [u8], start: Size, end: Size) -> Size? {
 
 // Takes over what was found in the next part of the log.
 pub fn Audit.append(edit self, next: Audit, lines_before: Int) {
+  claim @misplaced_count() == (old self).misplaced_count() + next.misplaced_count()
+  claim (@misplaced is none) == (old @misplaced is none and next.misplaced is none)
+
   later = next.misplaced else return
   if edit @misplaced is some(misplaced) {
     misplaced.count += later.count
   } else {
     @misplaced = Misplaced { ..later, first_line: lines_before + later.first_line }
   }
+}
+
+spec fn Audit.misplaced_count(self) -> Int { @misplaced?.count else 0 }
+
+spec fn misplaced_in(log: [u8], start: Int, end: Int, window: Window) -> Int {
+  lines_of(log, start, end).count(raw => is_misplaced(raw, window))
+}
+
+// The words are written out, so that this doesn't depend on the table of forms.
+spec fn is_misplaced(raw: [u8], window: Window) -> Bool {
+  (raw.contains("!! Unhandled")
+      or raw.contains("*** Fatal signal")
+      or raw.contains("Script backtrace:"))
+    and not meaning.is_traced(raw)
+    and (not log_line.is_tagged(raw) or window.has_line(raw))
 }

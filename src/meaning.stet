@@ -89,6 +89,16 @@ pub spec fn line_at(log: [u8], start: Int) -> [u8] {
   if line.last() == '\r' { line[..line.size - 1] } else { line }
 }
 
+pub spec fn lines_of(log: [u8], start: Int, end: Int) -> [List<u8>] {
+  decreases end - start
+
+  if start >= end {
+    []
+  } else {
+    [line_at(log, start)] + lines_of(log, next_line(log, start), end)
+  }
+}
+
 // The lines of `log[start..end]` that have the form of a trace's.
 pub spec fn traced_lines(log: [u8], start: Int, end: Int) -> [List<u8>] {
   decreases end - start

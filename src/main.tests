@@ -1324,3 +1324,36 @@ test "one misplaced first line is enough, in a log with no trace" with scenarios
     """
   expect_checked("", log, CommandResult { exit_code: 1, stdout: report })
 }
+
+const mostly_untagged =
+  "crashes: the log wasn't checked, as more than half of its lines have no source\n"
+
+const none_inside = "crashes: the log wasn't checked, as none of its times is inside the window\n"
+
+const one_night = """
+  08:10 [eu-west-1] !! Unhandled Fault: *** Fatal signal in a plugin
+  08:10 [eu-west-1]   at Turret.aim (turret.cn:88)
+  08:10 [eu-west-1] !! End of trace
+
+  """
+
+test "a log whose lines mostly have no source exits with 2" with scenarios {
+  log = "[eu-1] started\neu-1 | !! Unhandled Fault: x\neu-1 | !! End of trace\n"
+  expect_checked("", log, CommandResult { exit_code: 2, stderr: mostly_untagged })
+}
+
+test "so does one that the window misses" with scenarios {
+  refused = CommandResult { exit_code: 2, stderr: none_inside }
+  expect_checked("", "[eu-1] started\n{one_night}", refused, "--since 2027-01-06")
+}
+
+test "a night of ordinary output passes" with scenarios {
+  report = """
+    4 lines: 0 distinct crashes in 0 whole traces, 0 incomplete traces
+    skipped 3 trace lines outside the window
+    0 back, 0 new, 0 worse, 0 unsure, 0 known, 0 not seen
+
+    """
+  log = "{one_night}08:11 [eu-1] player 9 joined\n"
+  expect_checked("", log, CommandResult { stdout: report }, "--since 08:11")
+}

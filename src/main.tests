@@ -938,14 +938,26 @@ test "the list is read before the log, and either can be unreadable" with scenar
 test "the report with a list is that of a plain version" (seed: u64, capacity: SmallCapacity)
     with scenarios {
   log = random_logs.log(seed, 200)
+  expect_plainly_checked(seed, log, capacity, Window {})
+}
+
+fn options_for(capacity: Int, window: Window) -> Text {
+  var options = "--pool {capacity}"
+  if window.since is some(time) { options.add(" --since '{time.utf8_lossy()}'") }
+  if window.until is some(time) { options.add(" --until '{time.utf8_lossy()}'") }
+  options
+}
+
+fn expect_plainly_checked(seed: u64, log: [u8], capacity: Int, window: Window) {
   entries = plain.random_entries(seed, log, capacity)
-  (stdout, exit_code) = plain.checked_report(log, capacity, entries)
-  expect_checked(
-    plain.list_of(entries),
-    log,
-    CommandResult { exit_code, stdout },
-    "--pool {capacity}",
-  )
+  (stdout, exit_code) = plain.checked_report(log, capacity, entries, window)
+  expected = match plain.refusal(log, window) {
+    none => CommandResult { exit_code, stdout }
+    some("window") => CommandResult { exit_code: 2, stderr: none_inside }
+    some(_) => CommandResult { exit_code: 2, stderr: mostly_untagged }
+  }
+
+  expect_checked(plain.list_of(entries), log, expected, options_for(capacity, window))
 }
 
 test "sources are ordered by their bytes, and shown whole and safe" with scenarios {
@@ -1175,14 +1187,8 @@ test "a wrong window exits with 2, and its option is named" with scenarios {
 test "the report for a window is that of a plain version" (seed: u64, capacity: SmallCapacity)
     with scenarios {
   (log, window) = (random_logs.timed_log(seed, 200), random_logs.window(seed))
-  var options = "--pool {capacity}"
-  if window.since is some(time) { options.add(" --since '{time.utf8_lossy()}'") }
-  if window.until is some(time) { options.add(" --until '{time.utf8_lossy()}'") }
-  expect_within(options, log, plain.report(log, capacity, window))
-
-  entries = plain.random_entries(seed, log, capacity)
-  (stdout, exit_code) = plain.checked_report(log, capacity, entries, window)
-  expect_checked(plain.list_of(entries), log, CommandResult { exit_code, stdout }, options)
+  expect_within(options_for(capacity, window), log, plain.report(log, capacity, window))
+  expect_plainly_checked(seed, log, capacity, window)
 }
 
 // No time comes before `+`, and none of these logs has one as late as `ZZZZ`.
@@ -1356,4 +1362,10 @@ test "a night of ordinary output passes" with scenarios {
     """
   log = "{one_night}08:11 [eu-1] player 9 joined\n"
   expect_checked("", log, CommandResult { stdout: report }, "--since 08:11")
+}
+
+test "a quiet log passes, needs attention or is refused as in a plain version" (seed: u64)
+    with scenarios {
+  window = each(Window {}, random_logs.window(seed))
+  expect_plainly_checked(seed, random_logs.quiet_log(seed, 40), 2, window)
 }

@@ -100,6 +100,25 @@ pub fn checked_report(
   ("{summary}{counts}{not_seen.size.with_commas()} not seen\n{body}", exit_code)
 }
 
+// If `--known` should exit with 2, returns the words that its message has.
+pub fn refusal(log: [u8], window: Window) -> Str? {
+  (_, crashes) = read(log, 1, window)
+  if not crashes.is_empty() { return none }
+
+  var untagged = 0, times = List<List<u8>>()
+  for raw in lines_of(log) {
+    line = log_line.parse(raw) else {
+      untagged += 1
+      continue
+    }
+
+    if not line.time.trim().is_empty() { times.push(line.time.trim()) }
+  }
+
+  if 2 * untagged > lines_of(log).size { return "no source" }
+  if times.size > 0 and times.all(time => is_outside(time, window)) { "window" } else { none }
+}
+
 // Returns their numbers.
 fn misplaced_lines(log: [u8], window: Window) -> List<Int> {
   var numbers = List<Int>()

@@ -119,6 +119,33 @@ pub fn timed_log(seed: u64, line_count: Size) -> List<u8> {
   timed
 }
 
+// A log with few traces or none. It often has few sources or times too, or none in a window.
+pub fn quiet_log(seed: u64, max_lines: Size) -> List<u8> {
+  var rng = random.new(seed ^ 2), log = List<u8>()
+  line_count = rng.below(1 + rng.below(max_lines))
+  (untagged, untimed, usual_hour) = (rng.below(4), rng.below(5), rng.below(20))
+  for _ in 0..line_count {
+    if rng.below(4) >= untimed {
+      hour = if rng.below(line_count) == 0 { rng.below(20) } else { usual_hour }
+      log.extend(blanks(edit rng).trim_prefix(" ") + time_at(edit rng, hour))
+    }
+
+    log.extend(usually(edit rng, [" ", "", "   "]))
+    log.extend(if rng.below(4) < untagged { pick(edit rng, ["", "[] ", "[a "]) } else { "[a] " })
+    if rng.below(line_count) == 0 {
+      style = rng.below(3)
+      log.extend(pick(edit rng, ["", " ", "chat: "]) + headings[style][0] + " X")
+    } else {
+      log.extend(pick(edit rng, ["", "hello", "  at f", "!".repeat(rng.below(150))]))
+    }
+
+    log.extend(usually(edit rng, ["\n", "\r\n"]))
+  }
+
+  log.truncate(max(log.size - rng.below(2), 0))
+  log
+}
+
 const time_chars = ascii_set("0123456789-+:.,/TZ ")
 
 pub fn window(seed: u64) -> Window {

@@ -46,4 +46,5 @@ A name is a call's or a kind of error's, as README.md's rules find it. Rules 2 a
 - If a trace begins inside the window, none of its lines are counted as skipped, whatever their times.
 - If a trace begins outside the window, any of its lines that are inside are counted as outside any open trace.
 - A line with no source has no time, however it begins. So a misplaced first line such as `07:00 eu-1 | !! Unhandled Fault` counts in every window.
+- An empty line is a line with no source. So with `--known`, a log of only an LF, or only a BOM, exits with 2.
 - Only spaces are taken off a TIME, so one with a tab is refused. A wrong window is refused before the list or the log is read.

@@ -19,7 +19,7 @@ The first run prints [demo/report.txt](demo/report.txt), which begins:
 
 `--pool` is how many sources can be in the middle of a trace at once: 1,024 by default, and up to 1,000,000. When one more begins, the trace that has waited longest for its next line is cut short and listed as `incomplete`, with the reason. So is a trace that's still open when its source begins another, or when the log ends.
 
-It exits with 0 once it has printed a report, 2 for a wrong option, one that's given twice or a log that can't be read, and 3 if the report can't be written. If the report's reader goes away, as `head` does, it ends quietly with 141. With `--known`, 1 takes the place of 0 if a crash needs attention or a first line is misplaced.
+It exits with 0 once it has printed a report, 2 for a wrong option, one that's given twice or a log that can't be read, and 3 if the report can't be written. If the report's reader goes away, as `head` does, it ends quietly with 141. With `--known`, 1 takes the place of 0 if a crash needs attention or a first line is misplaced, and a log that wasn't checked gives 2.
 
 ## Which crashes need attention
 `--known FILE` checks the log against a list of the crashes that you know about:
@@ -76,6 +76,12 @@ A trace in a slightly different layout, such as `08:12 [ERROR] [eu-1] !! Unhandl
     skipped 2 misplaced first lines, starting at line 7
 
 **Chat that quotes those words counts too,** and so does a line with no source. One whose time is outside the window doesn't. No other count, group or verdict changes.
+
+If no trace was counted, whole or not, `--known` exits with 2 and prints no report in two cases, even if there are misplaced first lines:
+- More than half of the lines have no source, as in a gzipped log.
+- Otherwise, some lines have both a source and a time, and none of those is inside the window. That can happen if the log ends before the night begins, or if `--since` has a date and the log's times don't. But one time that happens to compare as inside is enough to pass, as `21:00` does with `--since 2027-01-06` and no `--until`.
+
+An empty log passes, and so does a night of ordinary output.
 
 ## Checking one night of a longer log
 `--since TIME` and `--until TIME` give a window. They work alone or together, and with or without `--known`:

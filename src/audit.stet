@@ -13,13 +13,32 @@ import ./window { Window }
 // A line is misplaced if it has a first line's words, but no trace's form.
 pub data Misplaced { count: Int, first_line: Int }
 
-pub data Audit { misplaced: Misplaced? = none }
+// Of the lines that have both a source and a time. They're only looked at if there's a window.
+pub type Times = unseen | all_outside | some_inside
+
+pub data Audit { misplaced: Misplaced? = none, times: Times = :unseen }
+
+// Why a log that has no trace can't be said to have no crash.
+pub table Unchecked | reason: LogLine {
+  no_source         | "more than half of its lines have no source"
+  window_missed     | "none of its times is inside the window"
+}
+
+pub fn Audit.why_unchecked(self, line_count: Int, untagged: Int) -> Unchecked? {
+  if untagged > line_count - untagged { return :no_source }
+  if @times == :all_outside { :window_missed } else { none }
+}
 
 // The patterns of the first lines, without their last `_`.
 const first_words: List<Str> =
   Form.all.filter(form => form.role == :begin).map(form => form.pattern.trim_suffix("_"))
 
 pub fn Audit.add_block(edit self, block: Block, window: Window, lines_before: Int) {
+  @count_misplaced(block, window, lines_before)
+  if window != Window {} { @read_times(block, window) }
+}
+
+fn Audit.count_misplaced(edit self, block: Block, window: Window, lines_before: Int) {
   // Each misplaced line is counted once, and no other line is.
   claim @misplaced_count()
     == (old self).misplaced_count() + misplaced_in(block.bytes, block.start, block.end, window)
@@ -96,11 +115,24 @@ simd fn find_words(log: [u8], start: Size, end: Size) -> Size? {
   none
 }
 
+fn Audit.read_times(edit self, block: Block, window: Window) {
+  log = block.bytes
+  var at = block.start
+  while at < block.end and @times != :some_inside {
+    raw = log[at..at + log[at..block.end].find_or_end('\n')]
+    at += raw.size + 1
+    line = log_line.parse(raw) else continue
+    if line.time.trim_chars(" ").is_empty() { continue }
+    @times = if window.holds(line.time) { :some_inside } else { :all_outside }
+  }
+}
+
 // Takes over what was found in the next part of the log.
 pub fn Audit.append(edit self, next: Audit, lines_before: Int) {
   claim @misplaced_count() == (old self).misplaced_count() + next.misplaced_count()
   claim (@misplaced is none) == (old @misplaced is none and next.misplaced is none)
 
+  if Int(next.times) > Int(@times) { @times = next.times }
   later = next.misplaced else return
   if edit @misplaced is some(misplaced) {
     misplaced.count += later.count

@@ -77,6 +77,14 @@ test "the counts by source are the same in any parts, whichever core finishes fi
   })
 }
 
+test "a quiet log's audit is the same in any parts" (seed: u64, core_count: CoreCount) {
+  cores.at_most(core_count)
+  (log, window) = (concat(["[a]\n", random_logs.quiet_log(seed, 100)]), random_logs.window(seed))
+  Fs.files["log"] = log
+  findings = read(io.open("log"), log.size, each(1, 2), :in_full, window, random_tuning(seed))
+  expect findings.audit == plain.audit_of(log, window)
+}
+
 test "the cores can take their turns in any order" (seed: u64) {
   log = random_logs.log(seed, 60)
   expected = plain.report(log, 6)

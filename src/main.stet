@@ -42,7 +42,7 @@ fn scan(options: Options, counting: Counting, window: Window) -> Findings {
   }
 }
 
-// Returns the exit code, which is 1 if a crash needs attention.
+// Returns the exit code, which is 1 if a crash or a misplaced first line needs attention.
 fn check_against(list: cli.File, options: Options, window: Window) -> u8 {
   bytes = io.read(list.path()) catch e { return io.report(2, "crashes: {e}") }
   entries = known.parse(bytes) catch e {
@@ -52,6 +52,11 @@ fn check_against(list: cli.File, options: Options, window: Window) -> u8 {
   findings = scan(options, :in_full, window) catch e { return io.report(2, "crashes: {e}") }
   sources = findings.sources else panic("the traces were counted by source")
   audit = findings.audit else panic("the log was audited")
+  lines = findings.lines
+  if findings.groups.is_empty() and audit.why_unchecked(lines.all, lines.untagged) is some(why) {
+    return io.report(2, "crashes: the log wasn't checked, as {why.reason}")
+  }
+
   checked = triage.check(findings.groups, sources, entries)
   io.with_stdout(
     write => report.render_triage(findings, checked, piece => write(piece.text))

@@ -1353,6 +1353,28 @@ test "so does one that the window misses" with scenarios {
   expect_checked("", "[eu-1] started\n{one_night}", refused, "--since 2027-01-06")
 }
 
+test "which logs with no trace exit with 2" with scenarios {
+  (log, exit_code, stderr) = each(
+    ("", 0, ""),
+    ("\n", 2, mostly_untagged),
+    ("x\n2 [a] hello\n", 0, ""),
+    ("x\ny\n2 [a] hello\n", 2, mostly_untagged),
+    ("x\ny\n1 [a] hello\n", 2, mostly_untagged),
+    ("x\ny\n2 [a] !! Unhandled X\n", 0, ""),
+    ("x\ny\n1 [a] !! Unhandled X\n", 2, mostly_untagged),
+    ("[a] hello\n  [a] hello\n1 x\n", 0, ""),
+    ("1 [a] hello\n2 x\n", 2, none_inside),
+    ("1 [a] hello\n3 [a] hello\n[a] chat: !! Unhandled\n", 2, none_inside),
+    ("1 [a] hello\n[a] !! Unhandled X\n", 0, ""),
+  )
+  scenarios.run(main, autostart: false, files: [("empty", "")], () => {
+    result = run_command("--known empty --since 2 --until 3", input: log)
+    expect result.exit_code == exit_code and result.stderr == stderr
+    expect result.stdout.is_empty() == (exit_code == 2)
+    expect run_command("--since 2 --until 3", input: log).exit_code == 0
+  })
+}
+
 test "a night of ordinary output passes" with scenarios {
   report = """
     4 lines: 0 distinct crashes in 0 whole traces, 0 incomplete traces

@@ -4,6 +4,7 @@ import printf
 import random
 import splitmix
 import xxh
+import ./audit { Audit, Misplaced }
 import ./log_line
 import ./styles { Form, Style }
 import ./window { Window }
@@ -105,18 +106,29 @@ pub fn refusal(log: [u8], window: Window) -> Str? {
   (_, crashes) = read(log, 1, window)
   if not crashes.is_empty() { return none }
 
-  var untagged = 0, times = List<List<u8>>()
-  for raw in lines_of(log) {
-    line = log_line.parse(raw) else {
-      untagged += 1
-      continue
-    }
+  lines = lines_of(log)
+  if 2 * lines.count(raw => log_line.parse(raw) is none) > lines.size { return "no source" }
+  if audit_of(log, window).times == :all_outside { "window" } else { none }
+}
 
+pub fn audit_of(log: [u8], window: Window) -> Audit {
+  var audit = Audit {}, times = List<List<u8>>()
+  for raw in lines_of(log) {
+    line = log_line.parse(raw) else continue
     if not line.time.trim().is_empty() { times.push(line.time.trim()) }
   }
 
-  if 2 * untagged > lines_of(log).size { return "no source" }
-  if times.size > 0 and times.all(time => is_outside(time, window)) { "window" } else { none }
+  if times.size > 0 {
+    audit.times = if times.all(time => is_outside(time, window)) {
+      :all_outside
+    } else {
+      :some_inside
+    }
+  }
+
+  numbers = misplaced_lines(log, window)
+  audit.misplaced = numbers.first().map(first_line => Misplaced { count: numbers.size, first_line })
+  audit
 }
 
 // Returns their numbers.

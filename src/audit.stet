@@ -3,6 +3,7 @@
 
 part proofs/audit
 
+import ./lines { Lines }
 import ./log_line
 import ./meaning { lines_of }
 import ./rows
@@ -115,16 +116,32 @@ simd fn find_words(log: [u8], start: Size, end: Size) -> Size? {
   none
 }
 
-fn Audit.read_times(edit self, block: Block, window: Window) {
-  log = block.bytes
-  var at = block.start
+simd fn Audit.read_times(edit self, block: Block, window: Window) {
+  (log, edges) = (block.bytes, window.edges())
+  var lines = Lines(), at = block.start
   while at < block.end and @times != :some_inside {
-    raw = log[at..at + log[at..block.end].find_or_end('\n')]
-    at += raw.size + 1
-    line = log_line.parse(raw) else continue
-    if line.time.trim_chars(" ").is_empty() { continue }
-    @times = if window.holds(line.time) { :some_inside } else { :all_outside }
+    lines.split(log, at, block.end)
+    for line in 0..lines.count {
+      // A line's first bytes nearly always show that it would change nothing.
+      start = lines.starts[line]
+      first = if log[start] == ' ' { log.skip(start, " ") } else { start }
+      if not log_line.is_time_char(log[first]) { continue }
+      if @times == :all_outside and edges.rule_out(log[first..]) { continue }
+      @add_times(times_of(log[start..lines.starts[line + 1]], window))
+    }
+
+    at = lines.starts[lines.count]
   }
+}
+
+fn times_of(raw: [u8], window: Window) -> Times {
+  line = log_line.parse(raw) else return :unseen
+  if line.time.trim_chars(" ").is_empty() { return :unseen }
+  if window.holds(line.time) { :some_inside } else { :all_outside }
+}
+
+fn Audit.add_times(edit self, times: Times) {
+  if Int(times) > Int(@times) { @times = times }
 }
 
 // Takes over what was found in the next part of the log.
@@ -132,7 +149,7 @@ pub fn Audit.append(edit self, next: Audit, lines_before: Int) {
   claim @misplaced_count() == (old self).misplaced_count() + next.misplaced_count()
   claim (@misplaced is none) == (old @misplaced is none and next.misplaced is none)
 
-  if Int(next.times) > Int(@times) { @times = next.times }
+  @add_times(next.times)
   later = next.misplaced else return
   if edit @misplaced is some(misplaced) {
     misplaced.count += later.count

@@ -1,8 +1,11 @@
+import ./plain
+import ./random_logs
+
 // What follows the block has a first line's words, which aren't part of it.
 fn audit_of(log: Str, window: Window = Window {}) -> Audit {
   bytes = "!! Unhandled\n{log}" + "!! Unhandled\n".repeat(20)
   var audit = Audit {}
-  audit.add_block(Block { bytes, start: 13, end: 13 + log.size }, window, lines_before: 10)
+  audit.add_block(Block { bytes, start: 13, end: 13 + log.size }, window, lines_before: 0)
   audit
 }
 
@@ -33,6 +36,21 @@ test "the words are found anywhere in a line, and it's counted once" {
   for size in 0..140 {
     line = "{filler.repeat(size)}{words}"
     log = "[a] hello\n\n{line}\n{line[..line.size - 1]}\n{line} {line}\n"
-    expect audit_of(log).misplaced == Misplaced { count: 2, first_line: 13 }
+    expect audit_of(log).misplaced == Misplaced { count: 2, first_line: 3 }
   }
+}
+
+test "a quiet log's audit is that of a plain version" (seed: u64) {
+  for n in u64(0)..20 {
+    (log, window) = (random_logs.quiet_log(seed +% n, 40), random_logs.window(seed +% n))
+    whole_lines = log.utf8_lossy() + "\n"
+    expect audit_of(whole_lines, window) == plain.audit_of(whole_lines, window)
+  }
+}
+
+test "one time inside the window is found, among any number of others" {
+  outside = each("1 [a] x\n", " 3 [a] x\n", "\n").repeat(each(0, 1, 255, 256, 700))
+  window = Window { since: copy "2".bytes, until: copy "3".bytes }
+  expect audit_of("{outside}1 [a]\n{outside}2 a\n", window).times == :all_outside
+  expect audit_of("{outside}  2[a]\n{outside}1 [a]\n", window).times == :some_inside
 }

@@ -2,6 +2,7 @@
 
 must only panic explicitly
 
+import masks { bitmask_x32 }
 import ./log_line
 
 // With neither end, it holds every line.
@@ -40,6 +41,33 @@ pub inline fn Window.holds(self, written: [u8]) -> Bool {
   if time.is_empty() { return true }
   if @since is some(since) and time.less(since) { return false }
   if @until is some(until) { time.less(until) } else { true }
+}
+
+// The first bytes of a window's ends, to compare with those of a line all at once.
+pub type Edges { since: [u8; 32], until: [u8; 32] }
+
+// No byte is below 0 or above 255. Spaces at the end of a time don't count.
+pub fn Window.edges(self) -> Edges {
+  Edges {
+    since: if @since is some(time) { padded(time, 0) } else { [0; 32] },
+    until: if @until is some(time) { padded(time, ' ') } else { [255; 32] },
+  }
+}
+
+fn padded(time: [u8], filler: u8) -> [u8; 32] {
+  var bytes = [filler; 32]
+  for k in 0..min(time.size, 32) { bytes[k] = time[k] }
+  bytes
+}
+
+// `front` is the log from the start of a time on. Returns false if it can't tell.
+pub inline fn Edges.rule_out(self, front: [u8]) -> Bool {
+  require front.size >= 32
+
+  early = bitmask_x32(k => front[k] != @since[k]).trailing_zeros()
+  if early < 32 and front[early] < @since[early] { return true }
+  late = bitmask_x32(k => front[k] != @until[k]).trailing_zeros()
+  late < 32 and front[late] > max(@until[late], ' ') and log_line.is_time_char(front[late])
 }
 
 pub spec fn Window.has_time(self, written: [u8]) -> Bool {

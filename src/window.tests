@@ -32,3 +32,24 @@ test "a window has to begin before it ends" {
   expect parse(each("2027-01-07", " 2027-01-07 ", "2027-01-07T00", "3"), "2027-01-07") fails :empty
   expect is_inside("2027-01-07", "2027-01-07T00", "2027-01-07")
 }
+
+fn rules_out(since: Str?, until: Str?, line: Str) -> Bool {
+  parse(since, until).edges().rule_out(line.pad_end(32, 'x'))
+}
+
+test "a line's first bytes show that the usual times are outside" {
+  expect rules_out("01/06 18:00", none, each("01/05 23:00 [a]", "01/06 17:59[a]", "01 [a]"))
+  expect rules_out(each(none, "01/05"), "01/06", each("01/06 00:00 [a]", "01/07[a]", "2 [a]"))
+}
+
+test "they never rule out a time that's inside" {
+  (stem, rest) = (each("", "1".repeat(30)), each("[a]", " [a]", "  [a]"))
+  times = ["1", "2", "1 1", "1 2", "1  1", "11", "12", "1Z", "121"].map(time => stem + time)
+  for edge in times {
+    for time in times {
+      line = time + rest
+      expect not (rules_out(edge, none, line) and is_inside(edge, none, time))
+      expect not (rules_out(none, edge, line) and is_inside(none, edge, time))
+    }
+  }
+}

@@ -3,13 +3,13 @@
 
 part proofs/audit
 
-import ./lines { Lines }
+import ./lines { Lines, starts_rise }
 import ./log_line
 import ./meaning { lines_of }
 import ./rows
 import ./scanner { Block }
 import ./styles { Form }
-import ./window { Window }
+import ./window { Window, ruled_out_is_outside }
 
 // A line is misplaced if it has a first line's words, but no trace's form.
 pub data Misplaced { count: Int, first_line: Int }
@@ -116,25 +116,47 @@ simd fn find_words(log: [u8], start: Size, end: Size) -> Size? {
   none
 }
 
-simd fn Audit.read_times(edit self, block: Block, window: Window) {
-  (log, edges) = (block.bytes, window.edges())
-  var lines = Lines(), at = block.start
-  while at < block.end and @times != :some_inside {
-    lines.split(log, at, block.end)
-    for line in 0..lines.count {
-      // A line's first bytes nearly always show that it would change nothing.
-      start = lines.starts[line]
-      first = if log[start] == ' ' { log.skip(start, " ") } else { start }
-      if not log_line.is_time_char(log[first]) { continue }
-      if @times == :all_outside and edges.rule_out(log[first..]) { continue }
-      @add_times(times_of(log[start..lines.starts[line + 1]], window))
-    }
+fn Audit.read_times(edit self, block: Block, window: Window) {
+  // No line's time is missed.
+  spec goal = max(Int(old @times), times_in(block.bytes, block.start, block.end, window))
+  claim Int(@times) == goal
 
+  var lines = Lines(), at: Size = block.start
+  while at < block.end and @times != :some_inside {
+    invariant block.start <= at
+    invariant max(Int(@times), times_in(block.bytes, at, block.end, window)) == goal
+
+    lines.split(block.bytes, at, block.end)
+    @add_lines(block, lines, window)
     at = lines.starts[lines.count]
   }
 }
 
+simd fn Audit.add_lines(edit self, block: Block, lines: Lines, window: Window) {
+  proved require lines.is_split(block.bytes), lines.starts[lines.count] <= block.end
+
+  spec goal = max(Int(old @times), times_in(block.bytes, lines.starts[0], block.end, window))
+  claim max(Int(@times), times_in(block.bytes, lines.starts[lines.count], block.end, window))
+    == goal
+
+  (log, edges) = (block.bytes, window.edges())
+  proof starts_rise(lines.starts, lines.count, log)
+  for line in 0..lines.count {
+    invariant max(Int(@times), times_in(log, lines.starts[line], block.end, window)) == goal
+
+    // A line's first bytes nearly always show that it would change nothing.
+    start = lines.starts[line]
+    first = if log[start] == ' ' { log.skip(start, " ") } else { start }
+    proof front_shows_time(log, start, first, lines.starts[line + 1], block.end, window)
+    if not log_line.is_time_char(log[first]) { continue }
+    if @times == :all_outside and edges.rule_out(log[first..]) { continue }
+    @add_times(times_of(log[start..lines.end(log, line)], window))
+  }
+}
+
 fn times_of(raw: [u8], window: Window) -> Times {
+  claim result == times_in_line(raw, window)
+
   line = log_line.parse(raw) else return :unseen
   if line.time.trim_chars(" ").is_empty() { return :unseen }
   if window.holds(line.time) { :some_inside } else { :all_outside }
@@ -148,6 +170,7 @@ fn Audit.add_times(edit self, times: Times) {
 pub fn Audit.append(edit self, next: Audit, lines_before: Int) {
   claim @misplaced_count() == (old self).misplaced_count() + next.misplaced_count()
   claim (@misplaced is none) == (old @misplaced is none and next.misplaced is none)
+  claim Int(@times) == max(Int(old @times), Int(next.times))
 
   @add_times(next.times)
   later = next.misplaced else return
@@ -171,4 +194,22 @@ spec fn is_misplaced(raw: [u8], window: Window) -> Bool {
       or raw.contains("Script backtrace:"))
     and not meaning.is_traced(raw)
     and (not log_line.is_tagged(raw) or window.has_line(raw))
+}
+
+// The position of the furthest case of Times that any of the lines has.
+spec fn times_in(log: [u8], start: Int, end: Int, window: Window) -> Int {
+  decreases end - start
+  claim 0 <= result <= Int(Times.some_inside)
+
+  if start >= end { return 0 }
+  rest = times_in(log, meaning.next_line(log, start), end, window)
+  max(Int(times_in_line(meaning.line_at(log, start), window)), rest)
+}
+
+spec fn times_in_line(raw: [u8], window: Window) -> Times {
+  if not log_line.is_tagged(raw) or raw[..log_line.source_open(raw)].trim_chars(" ").size == 0 {
+    return :unseen
+  }
+
+  if window.has_line(raw) { :some_inside } else { :all_outside }
 }

@@ -6,7 +6,9 @@ import masks { bitmask_x32 }
 import ./log_line
 
 // With neither end, it holds every line.
-pub data Window { since: List<u8>? = none, until: List<u8>? = none }
+pub data Window { since: Time? = none, until: Time? = none }
+
+pub type Time = List<u8> where it.all(log_line.is_time_char)
 
 pub table Problem | message: LogLine {
   bad_since       | "--since has to be a time as the log writes it, of digits, spaces and -+:.,/TZ"
@@ -26,10 +28,9 @@ pub fn parse(since: Str?, until: Str?) -> Window {
   window
 }
 
-fn parse_time(text: [u8]) -> List<u8>? {
+fn parse_time(text: [u8]) -> Time? {
   time = text.trim_chars(" ")
-  if time.is_empty() or not time.all(log_line.is_time_char) { return none }
-  copy time
+  if time.is_empty() { none } else { Time.of(copy time) }
 }
 
 // `written` is all that stands before a line's `[`.
@@ -55,6 +56,8 @@ pub fn Window.edges(self) -> Edges {
 }
 
 fn padded(time: [u8], filler: u8) -> [u8; 32] {
+  claim every k in 0..32 { result[k] == (time.get(k) else filler) }
+
   var bytes = [filler; 32]
   for k in 0..min(time.size, 32) { bytes[k] = time[k] }
   bytes
@@ -64,10 +67,19 @@ fn padded(time: [u8], filler: u8) -> [u8; 32] {
 pub inline fn Edges.rule_out(self, front: [u8]) -> Bool {
   require front.size >= 32
 
-  early = bitmask_x32(k => front[k] != @since[k]).trailing_zeros()
+  early = first_difference(front, @since)
   if early < 32 and front[early] < @since[early] { return true }
-  late = bitmask_x32(k => front[k] != @until[k]).trailing_zeros()
+  late = first_difference(front, @until)
   late < 32 and front[late] > max(@until[late], ' ') and log_line.is_time_char(front[late])
+}
+
+inline fn first_difference(front: [u8], edge: [u8; 32]) -> Size {
+  require front.size >= 32
+  claim result <= 32 and every k in 0..result { front[k] == edge[k] }
+  claim result == 32 or front[result] != edge[result]
+  claim never panics
+
+  bitmask_x32(k => front[k] != edge[k]).trailing_zeros()
 }
 
 pub spec fn Window.has_time(self, written: [u8]) -> Bool {
@@ -80,6 +92,30 @@ pub spec fn Window.has_time(self, written: [u8]) -> Bool {
 }
 
 pub spec fn Window.has_line(self, raw: [u8]) -> Bool { @has_time(raw[..log_line.source_open(raw)]) }
+
+// `front` begins with the line's time, which goes on to its last time character but a space.
+pub proof fn ruled_out_is_outside(window: Window, front: [u8], written: [u8]) {
+  spec time = written.trim_chars(" ")
+
+  require 32 <= front.size <= 1 << 48, window.edges().rule_out(front)
+  require 0 < time.size <= front.size, time == front[..time.size]
+  require every k in time.size..front.size {
+    if every earlier in 0..=k { log_line.is_time_char(front[earlier]) } { front[k] == ' ' }
+  }
+
+  claim not window.has_time(written)
+
+  edges = window.edges()
+  early = first_difference(front, edges.since)
+  late = first_difference(front, edges.until)
+  if early < 32 and front[early] < edges.since[early] {
+    if window.since is some(since) { less_past(time, since, min(early, time.size)) }
+  } else if window.until is some(until) {
+    prove every k in 0..=late { log_line.is_time_char(front[k]) }
+    prove late < time.size
+    less_past(time, until, min(late, until.size))
+  }
+}
 
 // No time falls between two nights, or into both.
 pub proof fn nights_meet(first: Window, second: Window, written: [u8]) {

@@ -33,3 +33,26 @@ proof fn takes_line(log: [u8], start: Int, found: Int, next: Int, end: Int, wind
   meaning.line_is_found(log, start, next)
   prove has_words_at(raw, found - start)
 }
+
+// `first` is where the line's spaces end.
+proof fn front_shows_time(log: [u8], start: Int, first: Int, next: Int, end: Int, window: Window) {
+  require meaning.is_line(log, start, next), next <= end, end + 32 <= log.size <= 1 << 48
+  require first == log.skip(start, " ")
+
+  spec raw = meaning.line_at(log, start)
+  spec times = times_in_line(raw, window)
+  claim first < next
+  claim times_in(log, start, end, window) == max(Int(times), times_in(log, next, end, window))
+  claim log_line.is_time_char(log[first]) or times == :unseen
+  claim if window.edges().rule_out(log[first..]) { times != :some_inside }
+
+  meaning.line_is_found(log, start, next)
+  if times != :unseen {
+    written = raw[..log_line.source_open(raw)]
+    time = written.trim_chars(" ")
+    prove every k in 0..raw.size { raw[k] == log[start + k] }
+    prove written.trim_end_chars(" ").skip(0, " ") == first - start
+    prove time == log[first..first + time.size]
+    if window.edges().rule_out(log[first..]) { ruled_out_is_outside(window, log[first..], written) }
+  }
+}

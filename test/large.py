@@ -170,6 +170,19 @@ def check_many_addresses():
         assert counts_of("crash", run(b"".join(template % name for name in names))) == [3, 1]
 
 
+def check_long_libraries():
+    """Likewise for a call with no symbol."""
+    n = 2_000_000
+    calls = [
+        # One crash, and then another.
+        b"?? (" + b"." * n + b")",
+        b"0x1 " * n + b"(" + b".+0x1 0x2" * n + b")" + b" (b)" * n,
+        b"??" + b"+0x1" * n + b" (" + b"." * n,
+    ]
+    template = b"[a] *** Fatal signal X\n[a] #0 0x1 %s\n[a] *** Core dumped\n"
+    assert counts_of("crash", run(b"".join(template % call for call in calls))) == [2, 1]
+
+
 if __name__ == "__main__":
     check_busy_log()
     check_largest_pool()
@@ -179,3 +192,4 @@ if __name__ == "__main__":
     check_many_brackets()
     check_long_kinds()
     check_many_addresses()
+    check_long_libraries()

@@ -173,9 +173,11 @@ A part is up to 512 MB. It's read again, on one core, if the pool could have fil
 
 Without `--known`, memory grows only with the pool, the longest line, the number of distinct crashes and the number of cores, each of which has a pool of its own. `STET_CORES=1` keeps it to one. A million distinct crashes take about 700 MB, and so do a million open traces.
 
-With `--known` and 100,000 entries, the second log above takes 10 to 25% longer, and about 40 MB as a file or 25 MB as a pipe. The extra time is for each trace and not for each line, so it shows more if traces are short. A log of nothing but three-line traces, spread evenly over 300,000 pairs of group and source, takes up to about three times as long, and up to 190 MB on four cores. Memory then also grows with the list, and with those pairs, which each part of a file counts for itself. It doesn't grow with the number of traces.
+With `--known` and 100,000 entries, the second log above takes 25 to 40% longer, and about 40 MB as a file or 25 MB as a pipe. About half of the extra time goes on looking for misplaced first lines, which adds about a quarter to the first log's. The rest is for each trace, so it shows more if traces are short. A log of nothing but three-line traces, spread evenly over 300,000 pairs of group and source, takes up to about three times as long, and up to 190 MB on four cores. Memory then also grows with the list, and with those pairs, which each part of a file counts for itself. It doesn't grow with the number of traces.
 
-With a window, the whole log is still read. The second log above takes up to about 15% longer, in the same memory.
+With a window, the whole log is still read. The second log above takes up to about 15% longer, in the same memory. With `--known` too, each line's time is looked at until one is inside, which adds up to about 15% more.
+
+If every basalt call has no symbol, and an address in its library, the second log takes about 40% longer.
 
 ## How it's checked
 Some rules are proved for any bytes, and the rest are tested. The proofs cover single steps: reading a block of whole lines, adding a line to a trace, counting a trace and joining a file's parts. That these steps make the right report for a whole log is only tested. src/meaning.stet says what a line means to the proofs.
@@ -194,6 +196,8 @@ Proved:
 - **A file's parts.** On any number of cores, each byte is in exactly one part. When a part is joined, the pool has room, and the counts of lines and of each group add up. Each trace that's still open keeps its source, its lines and its place in the pool's order.
 - **Counts by source.** With `--known`, counting a trace adds one for its own source in its own group, and for no other. The counts from a file's parts add up. A group's counts by source add up to its count, and each that goes to the report is the one for that group and source.
 - **Verdicts.** Checking against the list gives every group exactly once, unchanged. A group is known only if its own fingerprint is listed as open, or with a number that it doesn't exceed. It needs attention exactly if it's whole and not listed, is listed as fixed, or exceeds its number.
+- **Misplaced first lines.** In a block that's searched for them, each is counted once, and no other line is. The counts from a file's parts add up.
+- **A missed window.** A block that's searched for times is found to have none, only ones outside the window, or one inside it, exactly as its lines with a source do. Joining parts loses none of that.
 - **The report** is made of pieces that have no ASCII control code but LF.
 
 The proofs assume that the libraries are right, and that work on several cores has a plain loop's result. Apart from the scanner's, they're about runs that don't crash.
@@ -204,7 +208,9 @@ Only tested, by examples, against a plain version and a plain model on random lo
 - That a file or a pipe is cut into blocks with no line lost or repeated, and that a file's parts begin where lines do.
 - That each call, cause, closing line and first line outside the window gets from the scanner to its source's trace, once and in order, even across a file's parts.
 - That a whole trace is never marked incomplete: nothing cuts a trace short or stops it but what this page says. Also that a stopped trace stays stopped, and which trace a full pool cuts short.
-- That the report is the same for a file as for a pipe, however it's divided, on 1 to 4 and 16 cores, and whichever core finishes first.
+- That with `--known` every block is searched for misplaced first lines, and for times if there's a window. Also the first such line's number, that any gives exit 1, and which logs give exit 2.
+- That calls with no symbol share a group exactly when their libraries do.
+- That the report and the exit code are the same for a file as for a pipe, however it's divided, on 1 to 4 and 16 cores, and whichever core finishes first.
 - The numbers of lines, and the summary's counts of them.
 - That a window which holds every line changes nothing, and that traces wholly outside one change no group or example, apart from stopping an open trace.
 - That nights which meet share out the log's traces, each in the group that it has with no window. This needs a slot for every source and a time on every first line.

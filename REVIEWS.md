@@ -64,3 +64,6 @@ Each was seen, and none is counted as a bug. The 15 above stand. Worst first.
 
 22. `_` ends a word, so `!! End of trace_buffer reached` closes a trace as whole, and its later calls are skipped.
 23. README.md gives about 700 MB for a million open traces. With 30 calls each, they took 780 MB as a file, but 2.6 GB as a pipe.
+
+## The owner's answers, 2027-01-07
+Gaps 1, 15, 16, 17 and 22 were mended, as README.md now describes. Gap 9's two decisions stand. The others stay as limits.

@@ -157,13 +157,6 @@ proof fn plain_start_is_kept(name: [u8], size: Int) {
   }
 }
 
-pub proof fn first_letter_is_kept(name: [u8]) {
-  require name.size > 0, name[0].is_letter()
-  claim left_of(name).first() == name[0]
-
-  prove without_addresses(name).first() == name[0]
-}
-
 // Whether no `0x` begins in `bytes[start..end]`.
 pub spec fn has_no_0x(bytes: [u8], start: Int, end: Int) -> Bool {
   every at in start..end { bytes.get(at) != '0' or bytes.get(at + 1) != 'x' }
@@ -181,8 +174,4 @@ pub proof fn last_address_is_ignored(name: [u8], size: Int) {
   require name[size] is '+' | '@', name[size + 1] == '0', name[size + 2] == 'x'
   require every at in size + 3..name.size { hex_digits.has(name[at]) }
   claim left_of(name) == name[..size].trim_end_chars(name_padding)
-
-  left = name[..size].trim_end_chars(blanks)
-  prove without_addresses(name) == left
-  prove left.trim_end_chars(name_padding) == name[..size].trim_end_chars(name_padding)
 }

@@ -157,10 +157,7 @@ fn is_symbol(name: [u8]) -> Bool {
   claim result == (addresses.left_of(name).size > 0 and addresses.left_of(name) != "??".bytes)
 
   // This is only a shortcut.
-  if name.first() is some(first) and first.is_letter() {
-    proof addresses.first_letter_is_kept(name)
-    return true
-  }
+  if name.first() is some(first) and first.is_letter() { return true }
 
   joined = addresses.take_out(name)
   left = addresses.trim(joined)

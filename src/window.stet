@@ -111,8 +111,6 @@ pub proof fn ruled_out_is_outside(window: Window, front: [u8], written: [u8]) {
   if early < 32 and front[early] < edges.since[early] {
     if window.since is some(since) { less_past(time, since, min(early, time.size)) }
   } else if window.until is some(until) {
-    prove every k in 0..=late { log_line.is_time_char(front[k]) }
-    prove late < time.size
     less_past(time, until, min(late, until.size))
   }
 }

@@ -50,7 +50,6 @@ proof fn front_shows_time(log: [u8], start: Int, first: Int, next: Int, end: Int
   if times != :unseen {
     written = raw[..log_line.source_open(raw)]
     time = written.trim_chars(" ")
-    prove every k in 0..raw.size { raw[k] == log[start + k] }
     prove written.trim_end_chars(" ").skip(0, " ") == first - start
     prove time == log[first..first + time.size]
     if window.edges().rule_out(log[first..]) { ruled_out_is_outside(window, log[first..], written) }

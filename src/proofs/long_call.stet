@@ -101,6 +101,5 @@ proof fn library_is_read(log: [u8], start: Int, end: Int, open: Int, close: Int)
   brackets.pair_has_both_brackets(rest, 2)
   prove brackets.first_end(rest, :location, 0) == 2
   address_rules.plain_name_is_one_piece(rest[..2])
-  prove styles.library_of(rest) == library
   address_rules.plain_name_is_one_piece(library)
 }

@@ -43,7 +43,6 @@ A name is a call's or a kind of error's, as README.md's rules find it. Rules 2 a
 - An entry goes by the fingerprint alone. If a whole and an incomplete group ever share one, each is judged against that entry by its own count.
 - Sources are counted and ordered by the bytes of their names, so two that are shown alike, with U+FFFD, are still two.
 - A trace that a first line outside the window has stopped keeps its slot, so that its reason and its place as an example don't depend on that line. It's cut short by whichever comes first of its source's next trace inside the window, the pool's limit and the end of the log.
-- If a trace begins inside the window, none of its lines are counted as skipped, whatever their times.
 - If a trace begins outside the window, any of its lines that are inside are counted as outside any open trace.
 - A line with no source has no time, however it begins. So a misplaced first line such as `07:00 eu-1 | !! Unhandled Fault` counts in every window.
 - An empty line is a line with no source. So with `--known`, a log of only an LF, or only a BOM, exits with 2.

@@ -1,28 +1,21 @@
 # Notes
 
-## Open questions
-1. **Is a stray call, cause or closing line "read as a trace's line", in rule 17?** It has a trace's form, so it isn't a misplaced first line even if it has a first line's words, and it's taken to be so read. But then a layout such as `[eu-1]  > !! Unhandled Fault`, which has a quill call's form, exits with 0, and only shows as trace lines outside any open trace.
-
 ## What must always hold
 1. Lines from different sources never end up in one trace.
-2. Traces that differ only in addresses, times or the depth of a call that repeats itself share a group.
-3. Crashes with different calls, causes or kinds of error aren't lumped together. Calls or kinds are different if they differ anywhere in their names, apart from addresses.
+2. Traces that differ only in addresses, times, a file after a name or the depth of a call that repeats itself share a group. This doesn't promise cycles of several calls.
+3. Crashes with different calls, causes or kinds of error aren't lumped together. Calls or kinds are the same exactly when their names are, apart from addresses. That goes for calls that are named by their library too.
 4. A trace that was cut short, by the pool's limit or anything else, is marked incomplete, and a whole one never is.
-5. Every trace that begins is counted exactly once. With a window, that's every trace that begins inside it, and no other.
+5. Every trace that begins is counted exactly once, and every group appears exactly once. With a window, that's every trace that begins inside it, and no other.
 6. No log or list of known crashes, however damaged, crashes the command or sends control codes to my terminal.
-7. Traces that are the same once their addresses are taken out, as README.md says, share a group. A file or time after a name never splits one.
-8. A line takes time in proportion to its length, however many brackets, blanks or addresses it has.
+7. A line takes time in proportion to its length, however many brackets, blanks or addresses it has.
+8. Memory doesn't grow with the number of traces. Only with `--known` does it grow with the list, and with the distinct pairs of group and source.
 9. The report and the exit code are the same for a file as for a pipe, and on any number of cores.
-10. A group is passed as known only if its own fingerprint is listed as open, or with a number that it doesn't exceed.
-11. The list changes no group, fingerprint, count or example, and every group appears exactly once.
-12. A group's counts by source are exact, and add up to its count.
-13. Memory doesn't grow with the number of traces. Only with `--known` does it grow with the list, and with the distinct pairs of group and source.
-14. A trace that lies wholly outside the window changes no group, example or verdict, except that its first line stops its source's open trace, which takes no more lines and is listed as incomplete. Otherwise the new trace's lines could finish the old one, against rules 3 and 4.
-15. A window that holds every line gives the same report as no window.
-16. Calls that are named by their library are the same exactly when their libraries are, apart from addresses.
-17. With `--known`, exit 0 means that no line inside the window has a first line's words without being read as a trace's line.
+10. The list only gives verdicts, and changes no group, fingerprint, count or example. A group is passed as known only if its own fingerprint is listed as open, or with a number that it doesn't exceed.
+11. A group's counts by source are exact, and add up to its count.
+12. A window that holds every line changes nothing in the report. A trace that lies wholly outside one changes no group, example or verdict, except that its first line stops its source's open trace, which takes no more lines and is listed as incomplete. Otherwise the new trace's lines could finish the old one, against rules 3 and 4.
+13. With `--known`, exit 0 means that no line inside the window has a first line's words without being read as a trace's line. A stray call, cause or closing line is read as a trace's line, though it belongs to no open trace.
 
-A name is a call's or a kind of error's, as README.md's rules find it. Rules 2 and 7 speak of what follows the name so found, and rule 3 of that name. Rule 2 doesn't promise cycles of several calls.
+Names and addresses are as README.md's rules find them. Rule 2 speaks of what follows the name so found, and rule 3 of that name.
 
 ## Other rules
 - Each line is taken to be written whole. If two servers wrote into the middle of each other's lines, nothing here would notice. That goes for a last line with no LF too, so a log that's cut off in `Script stopped by Ques` has a whole trace of the kind `Ques`.

@@ -1391,3 +1391,250 @@ test "a quiet log passes, needs attention or is refused as in a plain version" (
   window = each(Window {}, random_logs.window(seed))
   expect_plainly_checked(seed, random_logs.quiet_log(seed, 40), 2, window)
 }
+
+test "a long trace's example keeps its first and last calls and causes" with scenarios {
+  log = """
+    [a] !! Unhandled Fault: x
+    [a]   at f1 (game.cn:8)
+    [a]   at f1 (game.cn:8)
+    [a]   at f2 (game.cn:8)
+    [a]   at f3 (game.cn:8)
+    [a]   at f4 (game.cn:8)
+    [a]   at f4 (game.cn:8)
+    [a]   at f5 (game.cn:8)
+    [a]   at f6 (game.cn:8)
+    [a]   at f7 (game.cn:8)
+    [a]   at f8 (game.cn:8)
+    [a] !! Caused by Disk: x
+    [a]   at g (game.cn:8)
+    [a] !! Caused by Net: x
+    [a]   at h (game.cn:8)
+    [a] !! Caused by Timeout: x
+    [a]   at i (game.cn:8)
+    [a] !! Caused by Lock: x
+    [a]   at j (game.cn:8)
+    [a] !! End of trace
+
+    """
+  report = """
+    20 lines: 1 distinct crash in 1 whole trace, 0 incomplete traces
+
+    crash 233625299b39de3d (cinder), seen 1 time
+      example from [a], line 1:
+        !! Unhandled Fault: x
+          at f1 (game.cn:8)  [2 times]
+          at f2 (game.cn:8)
+          at f3 (game.cn:8)
+          ... 3 more calls
+          at f6 (game.cn:8)
+          at f7 (game.cn:8)
+          at f8 (game.cn:8)
+        !! Caused by Disk: x
+          at g (game.cn:8)
+        ... 2 more causes
+        !! Caused by Lock: x
+          at j (game.cn:8)
+        !! End of trace
+
+    """
+  expect_report(log, report)
+}
+
+test "a cycle of calls is folded, but nothing is folded across a cause" with scenarios {
+  log = """
+    [a] !! Unhandled Fault: x
+    [a]   at eval (game.cn:8)
+    [a]   at apply (game.cn:8)
+    [a]   at main (game.cn:8)
+    [a] !! End of trace
+    [b] !! Unhandled Fault: x
+    [b]   at eval (game.cn:8)
+    [b]   at apply (game.cn:8)
+    [b]   at eval (game.cn:8)
+    [b]   at apply (game.cn:8)
+    [b]   at apply (game.cn:8)
+    [b]   at eval (game.cn:8)
+    [b]   at apply (game.cn:8)
+    [b]   at main (game.cn:8)
+    [b] !! End of trace
+    [c] !! Unhandled Fault: x
+    [c]   at eval (game.cn:8)
+    [c] !! Caused by Disk: x
+    [c]   at eval (game.cn:8)
+    [c] !! End of trace
+    [d] !! Unhandled Fault: x
+    [d]   at eval (game.cn:8)
+    [d] !! Caused by Disk: x
+    [d] !! End of trace
+
+    """
+  report = """
+    24 lines: 3 distinct crashes in 4 whole traces, 0 incomplete traces
+
+    crash 37135e8bca8d1fbc (cinder), seen 2 times
+      example from [a], line 1:
+        !! Unhandled Fault: x
+          at eval (game.cn:8)
+          at apply (game.cn:8)
+          at main (game.cn:8)
+        !! End of trace
+
+    crash e5758616b5bb21cd (cinder), seen 1 time
+      example from [c], line 16:
+        !! Unhandled Fault: x
+          at eval (game.cn:8)
+        !! Caused by Disk: x
+          at eval (game.cn:8)
+        !! End of trace
+
+    crash a64fef21124187d2 (cinder), seen 1 time
+      example from [d], line 21:
+        !! Unhandled Fault: x
+          at eval (game.cn:8)
+        !! Caused by Disk: x
+        !! End of trace
+
+    """
+  expect_report(log, report)
+}
+
+test "a full pool cuts short the trace that has waited longest, whatever else its source wrote"
+    with scenarios {
+  log = """
+    [a] !! Unhandled A
+    [b] !! Unhandled B
+    [a]   at f (game.cn:8)
+    [b] player 7 joined
+    [c] !! Unhandled C
+    [b]   at g (game.cn:8)
+    [b] !! End of trace
+    [c] !! End of trace
+    [a] !! End of trace
+
+    """
+  report = """
+    9 lines: 2 distinct crashes in 2 whole traces, 1 incomplete trace
+    skipped 2 trace lines outside any open trace
+
+    crash 79bf2deec1bc7677 (cinder), seen 1 time
+      example from [a], line 1:
+        !! Unhandled A
+          at f (game.cn:8)
+        !! End of trace
+
+    crash be696add4a60099d (cinder), seen 1 time
+      example from [c], line 5:
+        !! Unhandled C
+        !! End of trace
+
+    incomplete eff6cfdd3957156f (cinder), seen 1 time
+      1 cut short by the pool's limit
+      example from [b], line 2:
+        !! Unhandled B
+
+    """
+  expect_within("-p 2", log, report)
+}
+
+test "an example is made safe to show, and a long line is cut between characters" with scenarios {
+  long = "x".repeat(140)
+  log = """
+    \u{feff}08:12 [a\u{1b}] !! Unhandled Fault: \u{1b}[2J\r
+    08:12 [a\u{1b}] \tat f (game.cn:8)\r
+    08:12 [a\u{1b}] !! Caused by Disk: {long}é and more\r
+    08:12 [a\u{1b}] !! End of trace
+    """
+  report = """
+    4 lines: 1 distinct crash in 1 whole trace, 0 incomplete traces
+
+    crash 7474d31c7f570ec4 (cinder), seen 1 time
+      example from [a\u{fffd}], line 1, at 08:12:
+        !! Unhandled Fault: \u{fffd}[2J
+          at f (game.cn:8)
+        !! Caused by Disk: {long}...
+        !! End of trace
+
+    """
+  with_tool(() => {
+    expect run_command("-", input: log) == CommandResult { stdout: report }
+  })
+}
+
+test "a trace that begins inside the window is read to its end, unless another stops it"
+    with scenarios {
+  log = """
+    07:59 [c] !! Unhandled Early
+    08:00 [c] !! End of trace
+    08:59 [a] !! Unhandled Fault: x
+    08:59 [b] !! Unhandled Fault: x
+    09:00 [a]   at Turret.aim (turret.cn:88)
+    09:00 [a] !! End of trace
+    09:00 [b] !! Unhandled Late
+    09:00 [b]   at Net.poll (net.cn:4)
+    09:00 [b] !! End of trace
+
+    """
+  report = """
+    9 lines: 1 distinct crash in 1 whole trace, 1 incomplete trace
+    skipped 1 trace line outside any open trace
+    skipped 4 trace lines outside the window
+
+    crash d29912973b06d46b (cinder), seen 1 time
+      example from [a], line 3, at 08:59:
+        !! Unhandled Fault: x
+          at Turret.aim (turret.cn:88)
+        !! End of trace
+
+    incomplete dbe175690f30a188 (cinder), seen 1 time
+      1 cut short by the end of the log
+      example from [b], line 4, at 08:59:
+        !! Unhandled Fault: x
+
+    """
+  expect_within("--since 08:00 --until 09:00", log, report)
+}
+
+test "a quill name ends at its first `, line `, and other styles' lines are skipped"
+    with scenarios {
+  log = """
+    [a] Script backtrace:
+    [b] Script backtrace:
+    [a]   > draw(canvas, line a), line 3
+    [a]   at f (game.cn:8)
+    [a] *** Core dumped
+    [b]   > draw(canvas, line b), line 9
+    [b] Script stopped by Nil: x
+    [a] Script stopped by Nil: y
+
+    """
+  report = """
+    8 lines: 1 distinct crash in 2 whole traces, 0 incomplete traces
+    skipped 2 trace lines outside any open trace
+
+    crash c41bc4cc5605666c (quill), seen 2 times
+      example from [b], line 2:
+        Script backtrace:
+          > draw(canvas, line b), line 9
+        Script stopped by Nil: x
+
+    """
+  expect_report(log, report)
+}
+
+test "a stray call that has a first line's words isn't a misplaced first line" with scenarios {
+  log = """
+    server started
+    [eu-1]  > !! Unhandled Fault
+
+    [eu-1]  > !! End of trace
+
+    """
+  report = """
+    4 lines: 0 distinct crashes in 0 whole traces, 0 incomplete traces
+    skipped 2 lines with no source
+    skipped 2 trace lines outside any open trace
+    0 back, 0 new, 0 worse, 0 unsure, 0 known, 0 not seen
+
+    """
+  expect_checked("", log, CommandResult { stdout: report })
+}

@@ -3,13 +3,11 @@
 import cores
 import io
 import ./backlog { TooTangled }
-import ./groups { Counting }
 import ./part { Part }
-import ./pool { Capacity }
 import ./quoting { Quoter, read_exactly }
 import ./reassembler { Findings, Reassembler }
 import ./scanner { Batch, Block, byte_order_mark, padding }
-import ./window { Window }
+import ./setup { Setup }
 
 // No choice of these changes the answer.
 pub data Tuning {
@@ -23,21 +21,14 @@ pub data Tuning {
 data Span { start: Size, end: Size }
 
 // Reads the first `size` bytes, which have to be more than a byte order mark.
-pub fn read(
-  file: io.File,
-  size: Size,
-  capacity: Capacity,
-  counting: Counting,
-  window: Window,
-  tuning: Tuning = Tuning {},
-) -> Findings {
+pub fn read(file: io.File, size: Size, setup: Setup, tuning: Tuning = Tuning {}) -> Findings {
   mark = read_exactly(file, 0, byte_order_mark.size)
   start = if mark == byte_order_mark.bytes { mark.size } else { 0 }
   reassembler = cores.fold(
     divide(file, Span { start, end: size }, tuning, cores.count()),
     :in_order,
-    Reassembler(capacity, counting, window),
-    span => (span, read_part(file, span, capacity, counting, window, tuning)),
+    Reassembler(setup),
+    span => (span, read_part(file, span, setup, tuning)),
     (edit earlier, take outcome) => {
       var quoter = Quoter(file, size)
       match take outcome {
@@ -96,15 +87,8 @@ fn end_of_line(file: io.File, start: Size, limit: Size) -> Size {
   limit
 }
 
-fn read_part(
-  file: io.File,
-  span: Span,
-  capacity: Capacity,
-  counting: Counting,
-  window: Window,
-  tuning: Tuning,
-) -> Part? {
-  var part = Part(capacity, counting, window, tuning.max_deferred), quoter = Quoter(file, span.end)
+fn read_part(file: io.File, span: Span, setup: Setup, tuning: Tuning) -> Part? {
+  var part = Part(setup, tuning.max_deferred), quoter = Quoter(file, span.end)
   each_block(file, span, tuning, (block, edit batch) => {
     part.add_block(block, edit batch)
     part.limit_unquoted(place => quoter.fetch(place))

@@ -2,9 +2,11 @@ import random
 import system { FakeDisk }
 import ./known
 import ./plain
+import ./pool { Capacity }
 import ./random_logs
 import ./report
 import ./triage
+import ./window { Window }
 
 with Fs, Disk, FileInfo, FileControl = FakeDisk.new()
 
@@ -12,7 +14,7 @@ fn report_of(log: [u8], capacity: Capacity, tuning: Tuning, window: Window = Win
   Fs.files["log"] = log
   var printed = List<u8>()
   report.render(
-    read(io.open("log"), log.size, capacity, :totals_only, window, tuning),
+    read(io.open("log"), log.size, Setup { capacity, window }, tuning),
     piece => printed.extend(piece.text),
   )
   printed.utf8_lossy()
@@ -65,7 +67,8 @@ test "the counts by source are the same in any parts, whichever core finishes fi
   Fs.files["log"] = log
   (expected, _) = plain.checked_report(log, capacity, [])
   simulate(only: [], () => {
-    findings = read(io.open("log"), log.size, capacity, :in_full, Window {}, random_tuning(seed))
+    findings =
+      read(io.open("log"), log.size, Setup { capacity, counting: :in_full }, random_tuning(seed))
     (sources, nothing_known) = (findings.sources else panic("they were counted"), known.parse(""))
     var printed = List<u8>()
     report.render_triage(
@@ -81,7 +84,8 @@ test "a quiet log's audit is the same in any parts" (seed: u64, core_count: Core
   cores.at_most(core_count)
   (log, window) = (concat(["[a]\n", random_logs.quiet_log(seed, 100)]), random_logs.window(seed))
   Fs.files["log"] = log
-  findings = read(io.open("log"), log.size, each(1, 2), :in_full, window, random_tuning(seed))
+  setup = Setup { capacity: each(1, 2), counting: :in_full, window }
+  findings = read(io.open("log"), log.size, setup, random_tuning(seed))
   expect findings.audit == plain.audit_of(log, window)
 }
 
@@ -153,7 +157,7 @@ test "a trace can cross the window's edge, or be stopped, wherever the parts mee
 
 test "a file that has become shorter can't be read" {
   Fs.files["log"] = "[a] !! Unhandled X\n"
-  expect read(io.open("log"), 100, 1, :totals_only, Window {}) fails io.Error { reason: :busy, .. }
+  expect read(io.open("log"), 100, Setup { capacity: 1 }) fails io.Error { reason: :busy, .. }
 }
 
 test "a read that fails never gives a wrong report" (seed: u64) {

@@ -1,14 +1,14 @@
 import cli
 import io
-import ./groups { Counting }
 import ./known
 import ./log_file
 import ./pool
 import ./reassembler { Findings }
 import ./report
+import ./setup { Setup }
 import ./stream
 import ./triage
-import ./window as windows { Window }
+import ./window as windows
 
 // Picks the crash traces out of a shared server log, and lists the distinct crashes.
 data Options {
@@ -31,25 +31,28 @@ Options is cli.Cli {
 // in /sys.
 const large_file_size = 8 << 20
 
-fn scan(options: Options, counting: Counting, window: Window) -> Findings {
-  opened = if options.log?.path() is some(path) { io.open(path) } else { io.open_stdin() }
-  file = take opened else return stream.read(io.stdin(), options.pool, counting, window)
+fn scan(log: cli.FileOrDash?, setup: Setup) -> Findings {
+  opened = if log?.path() is some(path) { io.open(path) } else { io.open_stdin() }
+  file = take opened else return stream.read(io.stdin(), setup)
   stat = file.stat()
   if stat.kind == :file and stat.size >= large_file_size {
-    log_file.read(file, stat.size, options.pool, counting, window)
+    log_file.read(file, stat.size, setup)
   } else {
-    stream.read(file.into_reader(), options.pool, counting, window)
+    stream.read(file.into_reader(), setup)
   }
 }
 
 // Returns the exit code, which is 1 if a crash or a misplaced first line needs attention.
-fn check_against(list: cli.File, options: Options, window: Window) -> u8 {
+fn check_against(list: cli.File, log: cli.FileOrDash?, setup: Setup) -> u8 {
   bytes = io.read(list.path()) catch e { return io.report(2, "crashes: {e}") }
   entries = known.parse(bytes) catch e {
     return io.report(2, "crashes: {list}: line {e.number}: {e.problem.message}")
   }
 
-  findings = scan(options, :in_full, window) catch e { return io.report(2, "crashes: {e}") }
+  findings = scan(log, Setup { ..setup, counting: :in_full }) catch e {
+    return io.report(2, "crashes: {e}")
+  }
+
   sources = findings.sources else panic("the traces were counted by source")
   audit = findings.audit else panic("the log was audited")
   lines = findings.lines
@@ -75,9 +78,10 @@ fn main() -> u8 {
     return cli.report(cli.invalid("crashes", e.message))
   }
 
-  if options.known is some(list) { return check_against(list, options, window) }
+  setup = Setup { capacity: options.pool, window }
+  if options.known is some(list) { return check_against(list, options.log, setup) }
 
-  findings = scan(options, :totals_only, window) catch e { return io.report(2, "crashes: {e}") }
+  findings = scan(options.log, setup) catch e { return io.report(2, "crashes: {e}") }
   io.with_stdout(write => report.render(findings, piece => write(piece.text))) catch e {
     return lost_output(e)
   }

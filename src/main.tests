@@ -2,6 +2,7 @@
 import server/scenarios { CommandResult, run_command, start_command }
 import ./plain
 import ./random_logs
+import ./window { Window }
 
 const sample = """
   08:00:01 [eu-1] !! Unhandled NullTarget: unit 4411

@@ -11,29 +11,20 @@ must only panic explicitly
 
 import ./backlog { Backlog }
 import ./excerpt { Place }
-import ./groups { Counting }
-import ./pool { Capacity, Pool }
+import ./pool { Pool }
 import ./reassembler { Reassembler }
 import ./scanner { Batch, Block }
-import ./window { Window }
+import ./setup { Setup }
 
 pub type Part { reassembler: Reassembler, backlog: Backlog }
   claim @reassembler.is_settled_in(@backlog)
 
 pub spec fn Part.trace_count(self) -> Int { @reassembler.trace_count() }
 
-pub fn Part.new(
-  capacity: Capacity,
-  counting: Counting,
-  window: Window,
-  max_deferred: Size,
-) -> Part {
+pub fn Part.new(setup: Setup, max_deferred: Size) -> Part {
   claim result.trace_count() == 0
 
-  Part {
-    reassembler: Reassembler(capacity, counting, window),
-    backlog: Backlog(capacity, max_deferred),
-  }
+  Part { reassembler: Reassembler(setup), backlog: Backlog(setup.capacity, max_deferred) }
 }
 
 pub fn Part.add_block(edit self, block: Block, edit batch: Batch) {

@@ -6,8 +6,9 @@ import ./log_line
 import ./groups { Counting, Ending, Group, Groups }
 import ./meaning { line_at, traced_lines }
 import ./name_hashes { lane_count }
-import ./pool { Capacity, Pool, SlotId }
+import ./pool { Pool, SlotId }
 import ./scanner { Batch, Block }
+import ./setup { Setup }
 import ./source { Front, Source }
 import ./tally { Tally }
 import ./trace { State, Step, Trace, next_action, starts_trace }
@@ -74,9 +75,10 @@ pub spec fn Reassembler.is_settled_in(self, past: any Past) -> Bool {
   }
 }
 
-pub fn Reassembler.new(capacity: Capacity, counting: Counting, window: Window) -> Reassembler {
+pub fn Reassembler.new(setup: Setup) -> Reassembler {
   claim result.trace_count() == 0 and result.pool.slot_count() == 0
 
+  Setup { capacity, counting, window } = setup
   var traces = List<Trace>()
   traces.reserve_exact(pool.usual_capacity)
   audit: Audit? = if counting == :in_full { Audit {} } else { none }

@@ -90,7 +90,7 @@ test "a time after a kind of error and a tab doesn't split a group" {
   expect outline(findings) == ["a: 2 whole"]
 }
 
-fn find_between(since: Str?, until: Str?, lines: [Str], capacity: Capacity = 8) -> Findings {
+fn find_between(since: Str?, until: Str?, lines: [Str], capacity: pool.Capacity = 8) -> Findings {
   find(lines, capacity, window.parse(since, until))
 }
 

@@ -3,11 +3,9 @@
 import cores
 import io
 import ./excerpt { Place }
-import ./groups { Counting }
-import ./pool { Capacity }
 import ./reassembler { Findings, Reassembler }
 import ./scanner { Batch, Block, byte_order_mark, padding }
-import ./window { Window }
+import ./setup { Setup }
 
 // A place is an index of `bytes`, which holds the lines that have been read until they take up too
 // much room. Then only those that an open trace may yet quote are kept.
@@ -22,13 +20,8 @@ type Stream {
 
 const piece_size = 256 << 10
 
-pub fn read(
-  take input: io.Reader,
-  capacity: Capacity,
-  counting: Counting,
-  window: Window,
-) -> Findings {
-  var stream = Stream { reassembler: Reassembler(capacity, counting, window) }
+pub fn read(take input: io.Reader, setup: Setup) -> Findings {
+  var stream = Stream { reassembler: Reassembler(setup) }
 
   // A short log isn't worth starting cores for.
   while input.position() < 4 * piece_size {

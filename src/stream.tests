@@ -1,10 +1,12 @@
 import random
 import ./plain
+import ./pool { Capacity }
 import ./random_logs
 import ./report
+import ./window { Window }
 
 pub fn find(lines: [Str], capacity: Capacity = 8, window: Window = Window {}) -> Findings {
-  var stream = Stream { reassembler: Reassembler(capacity, :in_full, window) }
+  var stream = Stream { reassembler: Reassembler(Setup { capacity, counting: :in_full, window }) }
   stream.add(lines.map(line => "{line}\n").join(""))
   stream.finish()
 }
@@ -19,7 +21,7 @@ test "a log can arrive in any pieces, and be cleared out after any" (
     (random_logs.log(seed, 150), Window {}),
     (random_logs.timed_log(seed, 150), random_logs.window(seed)),
   )
-  var stream = Stream { reassembler: Reassembler(capacity, :totals_only, window) }
+  var stream = Stream { reassembler: Reassembler(Setup { capacity, window }) }
   var rng = random.new(seed)
   for piece in log.chunks(1 + rng.below(1 << rng.below(11))) {
     stream.add(piece)

@@ -2,7 +2,6 @@
 
 import ./excerpt { Example, Excerpt, Place }
 import ./styles { Style }
-import ./tally { Tally }
 import ./trace { Trace }
 
 pub type Ending =
@@ -35,19 +34,12 @@ pub type Key = (u64, Bool)
 
 pub fn Group.key(self) -> Key { (@fingerprint, @is_complete) }
 
-// Counting by source and auditing the log take time and memory, so they have to be asked for.
-pub type Counting = totals_only | in_full
-
 // An example whose lines have yet to be fetched.
 type Unquoted { key: Key, source: List<u8>, excerpt: Excerpt }
 
 // Traces that were cut short are grouped apart from whole ones, since their missing lines could
 // have been anything.
-pub type Groups {
-  by_key: Map<Key, Group> = Map(),
-  unquoted: List<Unquoted> = [],
-  pub readonly sources: Tally?,  // if they're counted
-}
+pub type Groups { by_key: Map<Key, Group> = Map(), unquoted: List<Unquoted> = [] }
   // No group mixes whole traces with incomplete ones, or is labeled as the wrong kind.
   claim every key, group in @by_key { key == group.key() }
   claim every _, group in @by_key {
@@ -56,32 +48,30 @@ pub type Groups {
     }
   }
 
-  // A group's counts by source add up to its count.
-  claim if @sources is some(sources) {
-    every key: Key { sources.total(key) == @total_of(key) }
-  }
+pub fn Groups.new() -> Groups {
+  claim result.total() == 0 and every key: Key { result.total_of(key) == 0 }
 
-pub fn Groups.new(counting: Counting) -> Groups {
-  claim result.total() == 0
-
-  Groups { sources: if counting == :in_full { Tally() } else { none } }
+  Groups {}
 }
 
 // How many traces have been counted.
 pub spec fn Groups.total(self) -> Int { @by_key.values().sum(group => group.total()) }
 
 pub spec fn Groups.is_sum_of(self, first: Groups, second: Groups) -> Bool {
-  @total() == first.total() + second.total() and every hash: u64, ending: Ending {
-    @tally(hash, ending) == first.tally(hash, ending) + second.tally(hash, ending)
-  }
+  @total() == first.total() + second.total()
+    and (every key: Key { @total_of(key) == first.total_of(key) + second.total_of(key) })
+    and every hash: u64, ending: Ending {
+      @tally(hash, ending) == first.tally(hash, ending) + second.tally(hash, ending)
+    }
 }
 
 spec fn Groups.has_counts_of(self, other: Groups) -> Bool {
   @total() == other.total()
+    and (every key: Key { @total_of(key) == other.total_of(key) })
     and every hash: u64, ending: Ending { @tally(hash, ending) == other.tally(hash, ending) }
 }
 
-spec fn Groups.total_of(self, key: Key) -> Int { @by_key.get(key)?.total() else 0 }
+pub spec fn Groups.total_of(self, key: Key) -> Int { @by_key.get(key)?.total() else 0 }
 
 spec fn Groups.tally(self, hash: u64, ending: Ending) -> Int {
   if @by_key.get((hash, ending == :whole)) is some(group) { group.count_of(ending) } else { 0 }
@@ -99,11 +89,9 @@ pub fn Groups.record(edit self, trace: Trace, source: [u8], ending: Ending, line
   }
 
   claim @total() == (old self).total() + 1
-
-  // If sources are counted, it's also counted once in that group for its own source.
-  claim if old @sources is some(earlier) {
-    @sources is some(now)
-      and now.is_one_more_than(earlier, (trace.fingerprint.value, ending == :whole), source)
+  claim every key: Key {
+    @total_of(key)
+      == (old self).total_of(key) + Int(key == (trace.fingerprint.value, ending == :whole))
   }
 
   fingerprint = trace.fingerprint.value
@@ -121,12 +109,11 @@ pub fn Groups.record(edit self, trace: Trace, source: [u8], ending: Ending, line
   })
 
   group.counts[Int(ending)] += 1
-  if edit @sources is some(sources) { sources.add(key, source) }
 }
 
 // Gives each new group its example. `fetch` gets the bytes at a place.
 pub fn Groups.quote_examples<E>(edit self, fetch: fn(Place) -> List<u8> fails E) fails E {
-  claim @has_counts_of(old self)
+  claim @has_counts_of(old self) and @unquoted_count() == 0
 
   for Unquoted { key, source, excerpt } in replace(edit @unquoted, []) {
     @set_example(key, excerpt.render(source, fetch))
@@ -143,31 +130,18 @@ fn Groups.set_example(edit self, key: Key, take example: Example) {
 pub fn Groups.unquoted_count(self) -> Size { @unquoted.size }
 
 // Adds the groups of a later part of the log, which counts its lines from `lines_before`.
-pub fn Groups.append<E>(
-  edit self,
-  take later: Groups,
-  lines_before: Int,
-  fetch: fn(Place) -> List<u8> fails E,
-) fails E {
-  claim if succeeds { @is_sum_of(old self, old later) }
-  claim if succeeds and old @sources is some(first) {
-    (old later).sources is some(second) and @sources is some(both) and both.is_sum_of(first, second)
-  }
+// The earlier examples have to have been quoted, or they could later overwrite that part's.
+pub fn Groups.append(edit self, take later: Groups, lines_before: Int) {
+  proved require @unquoted_count() == 0
+  claim @is_sum_of(old self, old later)
 
   spec theirs = later.by_key
 
   // A trace that began before that part can have ended in it, either before or after one of its
   // own.
-  @quote_examples(fetch)
   for unquoted in take later.unquoted {
     group = later.by_key.get(unquoted.key) else panic("a group is never removed")
     if @is_earliest(unquoted.key, lines_before + group.joined_at) { @unquoted.push(unquoted) }
-  }
-
-  // The counts by source are set aside until the groups' own have caught up with them.
-  var sources = @sources.take()
-  if edit sources is some(ours) {
-    ours.add_all(later.sources else panic("every part is counted in the same way"))
   }
 
   spec before = self
@@ -198,14 +172,11 @@ pub fn Groups.append<E>(
       joined_at: lines_before + added.joined_at,
     })
   }
-
-  @sources = sources
-  @quote_examples(fetch)
 }
 
 // Adds a group's counts, and takes its example if that ended first.
 fn Groups.merge(edit self, key: Key, take group: Group) {
-  proved require key == group.key(), @sources is none
+  proved require key == group.key()
   proved require every ending: Ending {
     if (ending == :whole) != key.1 { group.count_of(ending) == 0 }
   }
@@ -243,15 +214,12 @@ fn Groups.is_earliest(self, key: Key, line: Int) -> Bool {
 }
 
 // Whole crashes come first, then the commonest, and then the earliest.
-pub fn Groups.ranked(take self) -> (List<Group>, Tally?) {
-  claim result.0.sum(group => group.total()) == (old self).total()
-  claim identical(result.1, old @sources)
-  claim if result.1 is some(sources) {
-    every group in result.0 { sources.total(group.key()) == group.total() }
-  }
+pub fn Groups.ranked(take self) -> List<Group> {
+  claim result.sum(group => group.total()) == (old self).total()
+  claim every group in result { (old self).total_of(group.key()) == group.total() }
 
   var groups = List<Group>()
   for (_, group) in (take @by_key).into_list() { groups.push(group) }
   groups.sort_by(group => (not group.is_complete, -group.count(), group.first_line))
-  (groups, take @sources)
+  groups
 }

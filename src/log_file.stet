@@ -3,6 +3,7 @@
 import cores
 import io
 import ./backlog { TooTangled }
+import ./extras { Extras }
 import ./part { Part }
 import ./quoting { Quoter, read_exactly }
 import ./reassembler { Findings, Reassembler }
@@ -21,14 +22,19 @@ pub data Tuning {
 data Span { start: Size, end: Size }
 
 // Reads the first `size` bytes, which have to be more than a byte order mark.
-pub fn read(file: io.File, size: Size, setup: Setup, tuning: Tuning = Tuning {}) -> Findings {
+pub fn read<X: Extras>(
+  file: io.File,
+  size: Size,
+  setup: Setup,
+  tuning: Tuning = Tuning {},
+) -> Findings<X> {
   mark = read_exactly(file, 0, byte_order_mark.size)
   start = if mark == byte_order_mark.bytes { mark.size } else { 0 }
   reassembler = cores.fold(
     divide(file, Span { start, end: size }, tuning, cores.count()),
     :in_order,
-    Reassembler(setup),
-    span => (span, read_part(file, span, setup, tuning)),
+    Reassembler<X>(setup),
+    span => (span, read_part<X>(file, span, setup, tuning)),
     (edit earlier, take outcome) => {
       var quoter = Quoter(file, size)
       match take outcome {
@@ -87,8 +93,8 @@ fn end_of_line(file: io.File, start: Size, limit: Size) -> Size {
   limit
 }
 
-fn read_part(file: io.File, span: Span, setup: Setup, tuning: Tuning) -> Part? {
-  var part = Part(setup, tuning.max_deferred), quoter = Quoter(file, span.end)
+fn read_part<X: Extras>(file: io.File, span: Span, setup: Setup, tuning: Tuning) -> Part<X>? {
+  var part = Part<X>(setup, tuning.max_deferred), quoter = Quoter(file, span.end)
   each_block(file, span, tuning, (block, edit batch) => {
     part.add_block(block, edit batch)
     part.limit_unquoted(place => quoter.fetch(place))

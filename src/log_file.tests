@@ -1,5 +1,6 @@
 import random
 import system { FakeDisk }
+import ./extras { Evidence, NoExtras }
 import ./known
 import ./plain
 import ./pool { Capacity }
@@ -67,13 +68,12 @@ test "the counts by source are the same in any parts, whichever core finishes fi
   Fs.files["log"] = log
   (expected, _) = plain.checked_report(log, capacity, [])
   simulate(only: [], () => {
-    findings =
-      read(io.open("log"), log.size, Setup { capacity, counting: :in_full }, random_tuning(seed))
-    (sources, nothing_known) = (findings.sources else panic("they were counted"), known.parse(""))
+    findings = read<Evidence>(io.open("log"), log.size, Setup { capacity }, random_tuning(seed))
+    nothing_known = known.parse("")
     var printed = List<u8>()
     report.render_triage(
       findings,
-      triage.check(findings.groups, sources, nothing_known),
+      triage.check(findings.groups, findings.extras.sources, nothing_known),
       piece => printed.extend(piece.text),
     )
     expect printed.utf8_lossy() == expected
@@ -84,9 +84,9 @@ test "a quiet log's audit is the same in any parts" (seed: u64, core_count: Core
   cores.at_most(core_count)
   (log, window) = (concat(["[a]\n", random_logs.quiet_log(seed, 100)]), random_logs.window(seed))
   Fs.files["log"] = log
-  setup = Setup { capacity: each(1, 2), counting: :in_full, window }
-  findings = read(io.open("log"), log.size, setup, random_tuning(seed))
-  expect findings.audit == plain.audit_of(log, window)
+  setup = Setup { capacity: each(1, 2), window }
+  findings = read<Evidence>(io.open("log"), log.size, setup, random_tuning(seed))
+  expect findings.extras.audit == plain.audit_of(log, window)
 }
 
 test "the cores can take their turns in any order" (seed: u64) {
@@ -157,7 +157,10 @@ test "a trace can cross the window's edge, or be stopped, wherever the parts mee
 
 test "a file that has become shorter can't be read" {
   Fs.files["log"] = "[a] !! Unhandled X\n"
-  expect read(io.open("log"), 100, Setup { capacity: 1 }) fails io.Error { reason: :busy, .. }
+  expect read<NoExtras>(io.open("log"), 100, Setup { capacity: 1 }) fails io.Error {
+    reason: :busy,
+    ..,
+  }
 }
 
 test "a read that fails never gives a wrong report" (seed: u64) {

@@ -1,5 +1,6 @@
 import cli
 import io
+import ./extras { Evidence, Extras, NoExtras }
 import ./known
 import ./log_file
 import ./pool
@@ -31,7 +32,7 @@ Options is cli.Cli {
 // in /sys.
 const large_file_size = 8 << 20
 
-fn scan(log: cli.FileOrDash?, setup: Setup) -> Findings {
+fn scan<X: Extras>(log: cli.FileOrDash?, setup: Setup) -> Findings<X> {
   opened = if log?.path() is some(path) { io.open(path) } else { io.open_stdin() }
   file = take opened else return stream.read(io.stdin(), setup)
   stat = file.stat()
@@ -49,12 +50,8 @@ fn check_against(list: cli.File, log: cli.FileOrDash?, setup: Setup) -> u8 {
     return io.report(2, "crashes: {list}: line {e.number}: {e.problem.message}")
   }
 
-  findings = scan(log, Setup { ..setup, counting: :in_full }) catch e {
-    return io.report(2, "crashes: {e}")
-  }
-
-  sources = findings.sources else panic("the traces were counted by source")
-  audit = findings.audit else panic("the log was audited")
+  findings = scan<Evidence>(log, setup) catch e { return io.report(2, "crashes: {e}") }
+  Evidence { sources, audit } = findings.extras
   lines = findings.lines
   if findings.groups.is_empty() and audit.why_unchecked(lines.all, lines.untagged) is some(why) {
     return io.report(2, "crashes: the log wasn't checked, as {why.reason}")
@@ -81,7 +78,7 @@ fn main() -> u8 {
   setup = Setup { capacity: options.pool, window }
   if options.known is some(list) { return check_against(list, options.log, setup) }
 
-  findings = scan(options.log, setup) catch e { return io.report(2, "crashes: {e}") }
+  findings = scan<NoExtras>(options.log, setup) catch e { return io.report(2, "crashes: {e}") }
   io.with_stdout(write => report.render(findings, piece => write(piece.text))) catch e {
     return lost_output(e)
   }

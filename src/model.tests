@@ -161,7 +161,7 @@ test "the groups are those of a plain model" (seed: u64, capacity: SmallCapacity
 
   findings = stream.find(log.map(line => line[..]), capacity)
   expect findings.lines.stray == model.stray and findings.groups.size == crashes.size
-  spreads = (findings.sources else panic("they were counted")).spreads()
+  spreads = findings.extras.sources.spreads()
   for at, group in findings.groups {
     Crash { first, is_complete, endings, sources } = crashes[at]
     expect group.is_complete == is_complete and group.style.name == first.dialect.name

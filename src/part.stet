@@ -11,17 +11,18 @@ must only panic explicitly
 
 import ./backlog { Backlog }
 import ./excerpt { Place }
+import ./extras { Extras }
 import ./pool { Pool }
 import ./reassembler { Reassembler }
 import ./scanner { Batch, Block }
 import ./setup { Setup }
 
-pub type Part { reassembler: Reassembler, backlog: Backlog }
+pub type Part<X: Extras> { reassembler: Reassembler<X>, backlog: Backlog }
   claim @reassembler.is_settled_in(@backlog)
 
 pub spec fn Part.trace_count(self) -> Int { @reassembler.trace_count() }
 
-pub fn Part.new(setup: Setup, max_deferred: Size) -> Part {
+pub fn Part.new(setup: Setup, max_deferred: Size) -> Part<X> {
   claim result.trace_count() == 0
 
   Part { reassembler: Reassembler(setup), backlog: Backlog(setup.capacity, max_deferred) }
@@ -40,7 +41,7 @@ pub fn Part.add_block(edit self, block: Block, edit batch: Batch) {
 // But past this many, they take too much memory, and too long for the one core that joins parts.
 const max_unquoted = 16_384
 
-pub fn Part.limit_unquoted<E>(edit self, fetch: fn(Place) -> List<u8> fails E) fails E {
+pub fn Part.limit_unquoted<X, E>(edit self, fetch: fn(Place) -> List<u8> fails E) fails E {
   claim @trace_count() == (old self).trace_count()
 
   if @reassembler.unquoted_count() > max_unquoted { @reassembler.quote_examples(fetch) }
@@ -48,7 +49,7 @@ pub fn Part.limit_unquoted<E>(edit self, fetch: fn(Place) -> List<u8> fails E) f
 
 // Whether the pool would have had a slot for every trace, if `earlier` had read on through the
 // part.
-pub fn Part.can_follow(self, earlier: Reassembler) -> Bool {
+pub fn Part.can_follow(self, earlier: Reassembler<X>) -> Bool {
   claim result == @has_room_after(earlier)
 
   var slots_needed = earlier.pool.lent_count
@@ -63,7 +64,7 @@ pub fn Part.can_follow(self, earlier: Reassembler) -> Bool {
   slots_needed <= earlier.pool.capacity
 }
 
-pub spec fn Part.has_room_after(self, earlier: Reassembler) -> Bool {
+pub spec fn Part.has_room_after(self, earlier: Reassembler<X>) -> Bool {
   earlier.pool.lent_count + @newcomers(earlier.pool, @backlog.has_begun.size).size
     <= earlier.pool.capacity
 }
@@ -86,8 +87,11 @@ spec fn Part.newcomers(self, earlier: Pool, count: Int) -> [List<u8>] {
 }
 
 // Leaves `earlier` as it would be if it had read on through the part.
-pub fn Part.join<E>(take self, edit earlier: Reassembler, fetch: fn(Place) -> List<u8> fails E)
-    fails E {
+pub fn Part.join<X, E>(
+  take self,
+  edit earlier: Reassembler<X>,
+  fetch: fn(Place) -> List<u8> fails E,
+) fails E {
   proved require @has_room_after(earlier)
 
   // No trace is lost or counted twice.

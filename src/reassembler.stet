@@ -1,16 +1,16 @@
 // Hands each line of the log to its source's recognizer, and collects the traces that come out.
 
-import ./audit { Audit }
 import ./excerpt { Place }
+import ./extras { Extras }
+import ./groups { Ending, Group, Groups }
+import ./ledger { Ledger }
 import ./log_line
-import ./groups { Counting, Ending, Group, Groups }
 import ./meaning { line_at, traced_lines }
 import ./name_hashes { lane_count }
 import ./pool { Pool, SlotId }
 import ./scanner { Batch, Block }
 import ./setup { Setup }
 import ./source { Front, Source }
-import ./tally { Tally }
 import ./trace { State, Step, Trace, next_action, starts_trace }
 import ./window { Window }
 
@@ -21,7 +21,7 @@ pub data LineCounts {
   outside: Int = 0,   // likewise, but were outside the window
 }
 
-pub data Findings { groups: List<Group>, sources: Tally?, lines: LineCounts, audit: Audit? }
+pub data Findings<X> { groups: List<Group>, lines: LineCounts, extras: X }
 
 // What came before the stretch of the log that a reassembler reads.
 pub trait Past {
@@ -51,14 +51,13 @@ NoPast is Past {
 }
 
 // A source is active, and has a slot, only while it's in the middle of a trace.
-pub type Reassembler {
+pub type Reassembler<X: Extras> {
   pub readonly window: Window,
   pub readonly pool: Pool,
   traces: List<Trace> = [],                         // one for each slot
   guesses: [SlotId; lane_count] = [0; lane_count],  // one for each entry of the latest batch
-  pub readonly groups: Groups,
+  pub readonly ledger: Ledger<X>,
   pub readonly lines: LineCounts = LineCounts {},
-  pub readonly audit: Audit?,  // if it was asked for
 }
   // Lines from different sources never end up in one trace, and none that's open has been closed.
   claim @traces.size == @pool.slot_count() and every id, trace in @traces {
@@ -67,7 +66,7 @@ pub type Reassembler {
   claim @lines.all >= 0
 
 // The traces that have been counted, and those that are still open.
-pub spec fn Reassembler.trace_count(self) -> Int { @groups.total() + @pool.lent_count }
+pub spec fn Reassembler.trace_count(self) -> Int { @ledger.groups.total() + @pool.lent_count }
 
 pub spec fn Reassembler.is_settled_in(self, past: any Past) -> Bool {
   every id in 0..@pool.slot_count() {
@@ -75,19 +74,18 @@ pub spec fn Reassembler.is_settled_in(self, past: any Past) -> Bool {
   }
 }
 
-pub fn Reassembler.new(setup: Setup) -> Reassembler {
+pub fn Reassembler.new(setup: Setup) -> Reassembler<X> {
   claim result.trace_count() == 0 and result.pool.slot_count() == 0
 
-  Setup { capacity, counting, window } = setup
+  Setup { capacity, window } = setup
   var traces = List<Trace>()
   traces.reserve_exact(pool.usual_capacity)
-  audit: Audit? = if counting == :in_full { Audit {} } else { none }
-  Reassembler { window, pool: Pool(capacity), traces, groups: Groups(counting), audit }
+  Reassembler { window, pool: Pool(capacity), traces, ledger: Ledger() }
 }
 
 pub fn Reassembler.slot_count(self) -> Size { @traces.size }
 
-pub fn Reassembler.unquoted_count(self) -> Size { @groups.unquoted_count() }
+pub fn Reassembler.unquoted_count(self) -> Size { @ledger.groups.unquoted_count() }
 
 // `batch` is only room to work in.
 pub fn Reassembler.add_block(edit self, block: Block, edit batch: Batch) {
@@ -97,7 +95,7 @@ pub fn Reassembler.add_block(edit self, block: Block, edit batch: Batch) {
   @add_block_after(edit past, block, edit batch)
 }
 
-pub fn Reassembler.add_block_after<P: Past>(
+pub fn Reassembler.add_block_after<X, P: Past>(
   edit self,
   edit past: P,
   block: Block,
@@ -112,7 +110,7 @@ pub fn Reassembler.add_block_after<P: Past>(
     @trace_count() == (old self).trace_count() + traces_begun(block, @window)
   }
 
-  if edit @audit is some(audit) { audit.add_block(block, @window, @lines.all) }
+  @ledger.gather_extras(block, @window, @lines.all)
 
   var at = block.start
   while at < block.end {
@@ -133,7 +131,7 @@ spec fn first_lines(lines: [List<u8>], window: Window) -> Int {
   lines.count(raw => meaning.has_role(raw, :begin) and window.has_line(raw))
 }
 
-fn Reassembler.add_batch<P: Past>(edit self, edit past: P, block: Block, batch: Batch)
+fn Reassembler.add_batch<X, P: Past>(edit self, edit past: P, block: Block, batch: Batch)
     fails P.Failure {
   spec log = block.bytes
   proved require batch.is_from(log), @is_settled_in(past)
@@ -298,7 +296,7 @@ fn Reassembler.add(
         or not (slot is some(id)
           and step.form.style == old @traces[id].style
           and not old @traces[id].is_stopped)) {
-    identical(@groups, old @groups)
+    identical(@ledger, old @ledger)
       and identical(@pool, old @pool)
       and @lines.outside == old @lines.outside + 1
       and @lines.stray == old @lines.stray
@@ -335,7 +333,7 @@ fn Reassembler.add(
     }
     (:finish, some(id)) => {
       @traces[id].add(step)
-      @groups.record(@traces[id], source.name(), :whole, step.line)
+      @ledger.record(@traces[id], source.name(), :whole, step.line)
       @pool.release(id)
     }
     (_, none) => panic("an idle source can only start a trace")
@@ -362,9 +360,9 @@ pub fn Reassembler.add_deferred(edit self, source: Source, deferred: Step, is_in
 }
 
 // Takes over all that was found in the next part of the log.
-pub fn Reassembler.append<E>(
+pub fn Reassembler.append<X, E>(
   edit self,
-  take next: Reassembler,
+  take next: Reassembler<X>,
   fetch: fn(Place) -> List<u8> fails E,
 ) fails E {
   spec later = old next
@@ -373,7 +371,7 @@ pub fn Reassembler.append<E>(
 
   // The counts add up.
   claim if succeeds {
-    @groups.is_sum_of(old @groups, later.groups)
+    @ledger.groups.is_sum_of(old @ledger.groups, later.ledger.groups)
       and @pool.lent_count == old @pool.lent_count + later.pool.lent_count
   }
 
@@ -414,11 +412,7 @@ pub fn Reassembler.append<E>(
     _ = @adopt(next, theirs)
   }
 
-  @groups.append(take next.groups, @lines.all, fetch)
-  if edit @audit is some(audit) {
-    audit.append(next.audit else panic("every part is counted in the same way"), @lines.all)
-  }
-
+  @ledger.append(take next.ledger, @lines.all, fetch)
   @lines.all += next.lines.all
   @lines.untagged += next.lines.untagged
   @lines.stray += next.lines.stray
@@ -426,7 +420,7 @@ pub fn Reassembler.append<E>(
 }
 
 // Takes over one of the next part's open traces.
-fn Reassembler.adopt(edit self, next: Reassembler, theirs: SlotId) -> SlotId {
+fn Reassembler.adopt(edit self, next: Reassembler<X>, theirs: SlotId) -> SlotId {
   proved require next.pool.is_lent(theirs), not @pool.has(next.pool.name(theirs))
 
   // So the pool has room.
@@ -445,7 +439,13 @@ fn Reassembler.adopt(edit self, next: Reassembler, theirs: SlotId) -> SlotId {
 }
 
 // Whether a slot has the open trace that `other` has in `theirs`, `shift` lines further on.
-pub spec fn Reassembler.holds(self, id: Int, other: Reassembler, theirs: Int, shift: Int) -> Bool {
+pub spec fn Reassembler.holds(
+  self,
+  id: Int,
+  other: Reassembler<X>,
+  theirs: Int,
+  shift: Int,
+) -> Bool {
   @traces.get(id) is some(trace)
     and other.traces.get(theirs) is some(original)
     and @pool.name(id) == other.pool.name(theirs)
@@ -457,10 +457,10 @@ pub spec fn Reassembler.holds(self, id: Int, other: Reassembler, theirs: Int, sh
 }
 
 // Gives each new group its example. `fetch` gets the bytes at a place.
-pub fn Reassembler.quote_examples<E>(edit self, fetch: fn(Place) -> List<u8> fails E) fails E {
+pub fn Reassembler.quote_examples<X, E>(edit self, fetch: fn(Place) -> List<u8> fails E) fails E {
   claim @trace_count() == (old self).trace_count()
 
-  @groups.quote_examples(fetch)
+  @ledger.quote_examples(fetch)
 }
 
 // Replaces each place that an open trace has noted with the one that `move` returns for it.
@@ -468,7 +468,8 @@ pub fn Reassembler.move_places(edit self, move: fn(Place) -> Place) {
   for id in @pool.lent() { @traces[id].move_places(move) }
 }
 
-pub fn Reassembler.finish<E>(take self, fetch: fn(Place) -> List<u8> fails E) -> Findings fails E {
+pub fn Reassembler.finish<X, E>(take self, fetch: fn(Place) -> List<u8> fails E) -> Findings<X>
+    fails E {
   claim before Groups.record(_, _, _, ending, _) { ending == :end_of_log }
 
   // Every trace is in the findings, once.
@@ -477,8 +478,8 @@ pub fn Reassembler.finish<E>(take self, fetch: fn(Place) -> List<u8> fails E) ->
   }
 
   // Each group's counts by source add up to its count.
-  claim if succeeds and result.sources is some(sources) {
-    every group in result.groups { sources.total(group.key()) == group.total() }
+  claim if succeeds and result.extras.tally() is some(tally) {
+    every group in result.groups { tally.total(group.key()) == group.total() }
   }
 
   open = @pool.in_order_of_use()
@@ -487,11 +488,11 @@ pub fn Reassembler.finish<E>(take self, fetch: fn(Place) -> List<u8> fails E) ->
     invariant every left in at..open.size { @pool.is_lent(open[left]) }
 
     @cut_short(id, :end_of_log, @lines.all + 1)
-    @groups.quote_examples(fetch)
+    @ledger.quote_examples(fetch)
   }
 
-  (ranked, sources) = (take @groups).ranked()
-  Findings { lines: @lines, groups: ranked, sources, audit: @audit }
+  (groups, extras) = (take @ledger).close()
+  Findings { groups, lines: @lines, extras }
 }
 
 fn Reassembler.start(edit self, source: Source, first: Step, time: Place) {
@@ -526,6 +527,6 @@ fn Reassembler.cut_short(edit self, id: SlotId, ending: Ending, line: Int) {
     and not @pool.is_lent(id)
   claim @trace_count() == (old self).trace_count() and @pool.lent_count == old @pool.lent_count - 1
 
-  @groups.record(@traces[id], @pool.source(id).name(), ending, line)
+  @ledger.record(@traces[id], @pool.source(id).name(), ending, line)
   @pool.release(id)
 }

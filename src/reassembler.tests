@@ -1,7 +1,8 @@
+import ./extras { Evidence }
 import ./stream { find }
 
 // Describes each group as its first source and the endings of its traces.
-fn outline(findings: Findings) -> List<Text> {
+fn outline(findings: Findings<Evidence>) -> List<Text> {
   findings.groups.map(group => {
     endings = Ending.all.filter(ending => group.count_of(ending) > 0)
     counts = endings.map(ending => "{group.count_of(ending)} {ending.name}")
@@ -90,7 +91,12 @@ test "a time after a kind of error and a tab doesn't split a group" {
   expect outline(findings) == ["a: 2 whole"]
 }
 
-fn find_between(since: Str?, until: Str?, lines: [Str], capacity: pool.Capacity = 8) -> Findings {
+fn find_between(
+  since: Str?,
+  until: Str?,
+  lines: [Str],
+  capacity: pool.Capacity = 8,
+) -> Findings<Evidence> {
   find(lines, capacity, window.parse(since, until))
 }
 

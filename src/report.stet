@@ -1,6 +1,8 @@
 // Words the findings for a terminal.
 
+import ./audit { Audit }
 import ./excerpt { is_printable, printable, quote }
+import ./extras { Evidence, NoExtras }
 import ./groups { Ending, Group }
 import ./known { Entry }
 import ./reassembler { Findings }
@@ -18,7 +20,7 @@ table explain(ending: Ending) -> Str? {
 pub type Piece { pub readonly text: Text }
   claim is_printable(@text)
 
-pub fn render<E>(findings: Findings, write: fn(Piece) fails E) fails E {
+pub fn render<E>(findings: Findings<NoExtras>, write: fn(Piece) fails E) fails E {
   write(Piece { text: summary(findings) })
   for group in findings.groups {
     write(Piece { text: "\n{headline(group)}\n{details(group)}" })
@@ -26,8 +28,12 @@ pub fn render<E>(findings: Findings, write: fn(Piece) fails E) fails E {
 }
 
 // The report on findings that have been checked against the list of known crashes.
-pub fn render_triage<E>(findings: Findings, triage: Triage, write: fn(Piece) fails E) fails E {
-  write(Piece { text: summary(findings) + verdict_counts(triage) })
+pub fn render_triage<E>(findings: Findings<Evidence>, triage: Triage, write: fn(Piece) fails E)
+    fails E {
+  write(Piece {
+    text: summary(findings) + misplaced_line(findings.extras.audit) + verdict_counts(triage),
+  })
+
   var previous: Verdict? = none
   for judged in triage.judged {
     // The known groups come last, and share one empty line.
@@ -42,7 +48,7 @@ pub fn render_triage<E>(findings: Findings, triage: Triage, write: fn(Piece) fai
   }
 }
 
-fn summary(findings: Findings) -> Text {
+fn summary<X>(findings: Findings<X>) -> Text {
   claim is_printable(result)
 
   var crashes = 0, whole = 0, incomplete = 0
@@ -71,12 +77,15 @@ fn summary(findings: Findings) -> Text {
     text.add("skipped {lines.outside.with_noun("trace line")} outside the window\n")
   }
 
-  if findings.audit?.misplaced is some(misplaced) {
-    text.add("skipped {misplaced.count.with_noun("misplaced first line")}, ")
-    text.add("starting at line {misplaced.first_line}\n")
-  }
-
   text
+}
+
+fn misplaced_line(audit: Audit) -> Text {
+  claim is_printable(result)
+
+  misplaced = audit.misplaced else return ""
+  skipped = misplaced.count.with_noun("misplaced first line")
+  "skipped {skipped}, starting at line {misplaced.first_line}\n"
 }
 
 fn verdict_counts(triage: Triage) -> Text {

@@ -3,14 +3,15 @@
 import cores
 import io
 import ./excerpt { Place }
+import ./extras { Extras }
 import ./reassembler { Findings, Reassembler }
 import ./scanner { Batch, Block, byte_order_mark, padding }
 import ./setup { Setup }
 
 // A place is an index of `bytes`, which holds the lines that have been read until they take up too
 // much room. Then only those that an open trace may yet quote are kept.
-type Stream {
-  reassembler: Reassembler,
+type Stream<X: Extras> {
+  reassembler: Reassembler<X>,
   batch: Batch = Batch(),
   bytes: List<u8> = [],
   scanned: Size = 0,  // `bytes[scanned..filled]` is the start of a line
@@ -20,8 +21,8 @@ type Stream {
 
 const piece_size = 256 << 10
 
-pub fn read(take input: io.Reader, setup: Setup) -> Findings {
-  var stream = Stream { reassembler: Reassembler(setup) }
+pub fn read<X: Extras>(take input: io.Reader, setup: Setup) -> Findings<X> {
+  var stream = Stream { reassembler: Reassembler<X>(setup) }
 
   // A short log isn't worth starting cores for.
   while input.position() < 4 * piece_size {
@@ -88,7 +89,7 @@ fn Stream.clear_out(edit self) {
   (@scanned, @filled) = (@kept, kept.size)
 }
 
-fn Stream.finish(take self) -> Findings {
+fn Stream.finish(take self) -> Findings<X> {
   if @filled > @scanned { @add(scanner.last_ending) }
   (take @reassembler).finish(place => copy at(@bytes, place))
 }

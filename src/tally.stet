@@ -27,24 +27,24 @@ pub spec fn Tally.total(self, key: Key) -> Int {
 pub spec fn Tally.is_one_more_than(self, earlier: Tally, key: Key, source: [u8]) -> Bool {
   every other: Key, name: List<u8> {
     @count(other, name) == earlier.count(other, name) + Int(other == key and name == source)
+      and @total(other) == earlier.total(other) + Int(other == key)
   }
 }
 
 pub spec fn Tally.is_sum_of(self, first: Tally, second: Tally) -> Bool {
   every key: Key, source: List<u8> {
     @count(key, source) == first.count(key, source) + second.count(key, source)
+      and @total(key) == first.total(key) + second.total(key)
   }
 }
 
 pub fn Tally.add(edit self, key: Key, source: [u8]) {
-  claim every other: Key { @total(other) == (old self).total(other) + Int(other == key) }
   claim @is_one_more_than(old self, key, source)
 
   @by_source.get_or_insert(source, Map()).get_or_insert(key, 0) += 1
 }
 
 pub fn Tally.add_all(edit self, other: Tally) {
-  claim every key: Key { @total(key) == (old self).total(key) + other.total(key) }
   claim @is_sum_of(old self, other)
 
   for source, added in other.by_source {

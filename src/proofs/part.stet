@@ -1,7 +1,7 @@
 part of part
 
 // `was` is the earlier pool before the part's deferred lines, and `now` is it after them.
-proof fn open_traces_fit(part: Part, was: Pool, now: Pool) {
+proof fn open_traces_fit<X: Extras>(part: Part<X>, was: Pool, now: Pool) {
   spec (backlog, later) = (part.backlog, part.reassembler.pool)
 
   require now.is_within(was)

@@ -5,8 +5,8 @@ must only panic explicitly
 
 import ./excerpt { Place }
 import ./log_line
+import ./past { Past }
 import ./pool { Capacity, Pool, SlotId }
-import ./reassembler { Past }
 import ./source { Source }
 import ./styles { Form }
 import ./trace { Step, starts_trace }

@@ -4,9 +4,10 @@ import cores
 import io
 import ./backlog { TooTangled }
 import ./extras { Extras }
+import ./findings { Findings }
 import ./part { Part }
 import ./quoting { Quoter, read_exactly }
-import ./reassembler { Findings, Reassembler }
+import ./reassembler { Reassembler }
 import ./scanner { Batch, Block, byte_order_mark, padding }
 import ./setup { Setup }
 

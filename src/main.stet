@@ -1,10 +1,10 @@
 import cli
 import io
 import ./extras { Evidence, Extras, NoExtras }
+import ./findings { Findings }
 import ./known
 import ./log_file
 import ./pool
-import ./reassembler { Findings }
 import ./report
 import ./setup { Setup }
 import ./stream

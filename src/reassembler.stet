@@ -1,54 +1,22 @@
 // Hands each line of the log to its source's recognizer, and collects the traces that come out.
 
+part joining
+
+import ./entries { front_of, source_of, step_of, time_of, written_time }
 import ./excerpt { Place }
 import ./extras { Extras }
-import ./groups { Ending, Group, Groups }
+import ./findings { Findings, LineCounts }
+import ./groups { Ending, Groups }
 import ./ledger { Ledger }
-import ./log_line
 import ./meaning { line_at, traced_lines }
 import ./name_hashes { lane_count }
+import ./past { NoPast, Past }
 import ./pool { Pool, SlotId }
 import ./scanner { Batch, Block }
 import ./setup { Setup }
-import ./source { Front, Source }
+import ./source { Source }
 import ./trace { State, Step, Trace, next_action, starts_trace }
 import ./window { Window }
-
-pub data LineCounts {
-  all: Int = 0,
-  untagged: Int = 0,  // named no source
-  stray: Int = 0,     // had the form of a trace's line, but belonged to no open trace
-  outside: Int = 0,   // likewise, but were outside the window
-}
-
-pub data Findings<X> { groups: List<Group>, lines: LineCounts, extras: X }
-
-// What came before the stretch of the log that a reassembler reads.
-pub trait Past {
-  type Failure
-
-  // Whether the source is known to have no open trace from then.
-  spec is_settled(self, name: [u8]) -> Bool
-
-  // This is asked about each line whose source has no open trace in the stretch. It can return
-  // false to have the line left out.
-  is_idle(edit self, source: Source, step: Step, is_inside: Bool) -> Bool fails Self.Failure
-    proved require source.name() == step.source()
-    claim every name: List<u8> {
-      if (old self).is_settled(name) { @is_settled(name) }
-    }
-    claim if succeeds {
-      if starts_trace(step, is_inside) { result and @is_settled(source.name()) }
-    }
-}
-
-// For a reassembler that has read the log from its start.
-data NoPast {}
-
-NoPast is Past {
-  spec fn is_settled(self, _name: [u8]) -> Bool { true }
-  fn is_idle(edit self, _source: Source, _step: Step, _is_inside: Bool) -> Bool { true }
-}
 
 // A source is active, and has a slot, only while it's in the middle of a trace.
 pub type Reassembler<X: Extras> {
@@ -218,48 +186,6 @@ spec fn Reassembler.has_in_guessed_slot(self, log: [u8], batch: Batch, entry: In
     and trace.lines().has(line_at(log, batch.starts[entry]))
 }
 
-inline fn front_of(block: Block, batch: Batch, entry: Size) -> Front {
-  Front.at(block.bytes, batch.source_starts[entry], batch.source_sizes[entry])
-}
-
-inline fn source_of(block: Block, batch: Batch, entry: Size) -> Source {
-  proved require entry < batch.count, batch.is_from(block.bytes)
-  claim result.name() == log_line.source_of(line_at(block.bytes, batch.starts[entry]))
-
-  Source { padded: block.bytes[batch.source_starts[entry]..], size: batch.source_sizes[entry] }
-}
-
-inline fn step_of(block: Block, batch: Batch, entry: Size, lines_before: Int) -> Step? {
-  spec raw = line_at(block.bytes, batch.starts[entry])
-  proved require entry < batch.count, batch.is_from(block.bytes), lines_before >= 0
-  claim if result is some(step) { step.text.raw == raw } else { not meaning.is_traced(raw) }
-
-  prove batch.agrees_with_line(block.bytes, entry)
-  proof unfold meaning.says(log_line.text_of(raw), batch.forms[entry], batch.names.hashes[entry])
-  form = try batch.forms[entry]
-  text =
-    Place(block.offset + batch.text_starts[entry], batch.text_sizes[entry]).in_line(proof_only(raw))
-  Step(form, batch.names.hashes[entry], lines_before + batch.numbers[entry], text)
-}
-
-inline fn written_time(block: Block, batch: Batch, entry: Size) -> [u8] {
-  spec raw = line_at(block.bytes, batch.starts[entry])
-  proved require entry < batch.count, batch.is_from(block.bytes)
-  claim result == raw[..log_line.source_open(raw)]
-
-  block.bytes[batch.starts[entry]..batch.source_starts[entry] - 1]
-}
-
-fn time_of(block: Block, batch: Batch, entry: Size) -> Place {
-  proved require entry < batch.count, batch.is_from(block.bytes)
-  claim result.raw == line_at(block.bytes, batch.starts[entry])
-
-  end = batch.source_starts[entry] - 1
-  time = written_time(block, batch, entry).trim_start()
-  Place(block.offset + end - time.size, time.trim_end().size)
-    .in_line(proof_only(line_at(block.bytes, batch.starts[entry])))
-}
-
 fn Reassembler.add(
   edit self,
   source: Source,
@@ -338,122 +264,6 @@ fn Reassembler.add(
     }
     (_, none) => panic("an idle source can only start a trace")
   }
-}
-
-// Takes a line that the next part of the log couldn't place, before that part is appended.
-pub fn Reassembler.add_deferred(edit self, source: Source, deferred: Step, is_inside: Bool) {
-  proved require source.name() == deferred.source()
-  claim @trace_count() == (old self).trace_count() and @pool.is_within(old @pool)
-  claim if starts_trace(deferred, is_inside) { not @pool.has(source.name()) }
-  claim before Groups.record(_, _, _, ending, _) {
-    (ending == :whole) == (deferred.form.role == :end)
-  }
-
-  step = Step(deferred.form, deferred.name_hash, @lines.all + deferred.line, deferred.text)
-  slot = @pool.find(source)
-  if not starts_trace(step, is_inside) {
-    return @add(source, slot, step, time: Place(0, 0), is_inside)
-  }
-
-  // The part has the new trace.
-  if slot is some(id) { @cut_short(id, :next_trace, step.line) }
-}
-
-// Takes over all that was found in the next part of the log.
-pub fn Reassembler.append<X, E>(
-  edit self,
-  take next: Reassembler<X>,
-  fetch: fn(Place) -> List<u8> fails E,
-) fails E {
-  spec later = old next
-  proved require @pool.is_apart_from(next.pool),
-    @pool.lent_count + next.pool.lent_count <= @pool.capacity
-
-  // The counts add up.
-  claim if succeeds {
-    @ledger.groups.is_sum_of(old @ledger.groups, later.ledger.groups)
-      and @pool.lent_count == old @pool.lent_count + later.pool.lent_count
-  }
-
-  claim if succeeds {
-    @lines.all == old @lines.all + later.lines.all
-      and @lines.untagged == old @lines.untagged + later.lines.untagged
-      and @lines.stray == old @lines.stray + later.lines.stray
-      and @lines.outside == old @lines.outside + later.lines.outside
-  }
-
-  // Each open trace keeps its source, its lines and its place in the pool's order.
-  claim every id in 0..old @traces.size {
-    if (old @pool).is_lent(id) { @holds(id, old self, id, 0) }
-  }
-
-  claim every theirs in 0..later.traces.size {
-    if later.pool.is_lent(theirs) {
-      any id in 0..@traces.size { @holds(id, later, theirs, old @lines.all) }
-    }
-  }
-
-  open = next.pool.lent()
-  for at, theirs in open {
-    invariant @traces.size == @pool.slot_count() and every id, trace in @traces {
-      if @pool.is_lent(id) { trace.is_open_for(@pool.name(id)) }
-    }
-
-    invariant every id in 0..old @traces.size {
-      if (old @pool).is_lent(id) { @holds(id, old self, id, 0) }
-    }
-
-    invariant every done in 0..at {
-      any id in 0..@traces.size { @holds(id, later, open[done], @lines.all) }
-    }
-
-    invariant every left in at..open.size { not @pool.has(later.pool.name(open[left])) }
-
-    _ = @adopt(next, theirs)
-  }
-
-  @ledger.append(take next.ledger, @lines.all, fetch)
-  @lines.all += next.lines.all
-  @lines.untagged += next.lines.untagged
-  @lines.stray += next.lines.stray
-  @lines.outside += next.lines.outside
-}
-
-// Takes over one of the next part's open traces.
-fn Reassembler.adopt(edit self, next: Reassembler<X>, theirs: SlotId) -> SlotId {
-  proved require next.pool.is_lent(theirs), not @pool.has(next.pool.name(theirs))
-
-  // So the pool has room.
-  proved require @pool.lent_count < @pool.capacity
-  claim Pool.acquire never returned none
-  claim @holds(result, next, theirs, @lines.all) and @pool.lent_count == old @pool.lent_count + 1
-  claim @pool.only_changed(old @pool, result) and not (old @pool).is_lent(result)
-  claim every id, trace in old @traces { id == result or identical(@traces[id], trace) }
-
-  last_used = @lines.all + next.pool.last_used(theirs)
-  id = @pool.acquire(next.pool.source(theirs), last_used) else panic("the pool has room")
-  if id == @traces.size { @traces.push(Trace()) }
-  @traces[id] = next.traces[theirs]
-  @traces[id].renumber(@lines.all)
-  id
-}
-
-// Whether a slot has the open trace that `other` has in `theirs`, `shift` lines further on.
-pub spec fn Reassembler.holds(
-  self,
-  id: Int,
-  other: Reassembler<X>,
-  theirs: Int,
-  shift: Int,
-) -> Bool {
-  @traces.get(id) is some(trace)
-    and other.traces.get(theirs) is some(original)
-    and @pool.name(id) == other.pool.name(theirs)
-    and @pool.use(id) == other.pool.use(theirs) + shift
-    and trace.first_line == original.first_line + shift
-    and trace.style == original.style
-    and trace.is_stopped == original.is_stopped
-    and trace.lines() == original.lines()
 }
 
 // Gives each new group its example. `fetch` gets the bytes at a place.

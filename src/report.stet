@@ -3,9 +3,9 @@
 import ./audit { Audit }
 import ./excerpt { is_printable, printable, quote }
 import ./extras { Evidence, NoExtras }
+import ./findings { Findings }
 import ./groups { Ending, Group }
 import ./known { Entry }
-import ./reassembler { Findings }
 import ./tally { Spread }
 import ./triage { Judged, Triage, Verdict }
 

@@ -4,7 +4,8 @@ import cores
 import io
 import ./excerpt { Place }
 import ./extras { Extras }
-import ./reassembler { Findings, Reassembler }
+import ./findings { Findings }
+import ./reassembler { Reassembler }
 import ./scanner { Batch, Block, byte_order_mark, padding }
 import ./setup { Setup }
 

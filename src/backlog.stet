@@ -9,7 +9,7 @@ import ./past { Past }
 import ./pool { Capacity, Pool, SlotId }
 import ./source { Source }
 import ./styles { Form }
-import ./trace { Step, starts_trace }
+import ./trace { Step }
 
 // A line that may belong to a trace from an earlier part, or cut one short.
 // It has a Step's fields, which pack better here than inside one.
@@ -23,7 +23,7 @@ pub type Deferred {
 }
   claim trace.is_step(@form, @name_hash, @line, @text.raw)
 
-pub inline fn Deferred.step(self) -> Step { Step(@form, @name_hash, @line, @text) }
+pub inline fn Deferred.step(self) -> Step { Step(@form, @name_hash, @line, @text, @is_inside) }
 
 pub type Backlog {
   pub readonly sources: Pool,               // all that have written a line of a trace
@@ -74,7 +74,7 @@ pub spec fn Backlog.knows(self, name: [u8]) -> Bool {
 
 // Takes a line whose source has no open trace in the part. Returns true if the part has to deal
 // with it, since it starts a trace or can do nothing to one from an earlier part.
-inline fn Backlog.take_line(edit self, source: Source, step: Step, is_inside: Bool) -> Bool {
+inline fn Backlog.take_line(edit self, source: Source, step: Step) -> Bool {
   proved require source.name() == step.source()
   claim every id, had_begun in old @has_begun {
     if had_begun {
@@ -83,7 +83,7 @@ inline fn Backlog.take_line(edit self, source: Source, step: Step, is_inside: Bo
   }
 
   claim if succeeds {
-    if starts_trace(step, is_inside) { result and @knows(source.name()) }
+    if step.starts_trace() { result and @knows(source.name()) }
   }
 
   // No line is kept from an earlier part's trace, unless a first line has come between them.
@@ -99,11 +99,11 @@ inline fn Backlog.take_line(edit self, source: Source, step: Step, is_inside: Bo
     @has_begun_any.push(false)
   }
 
-  starts = starts_trace(step, is_inside)
+  starts = step.starts_trace()
   if @has_begun[id] or (@has_begun_any[id] and not starts) { return true }
 
   if @deferred.size == @max_deferred { fail TooTangled {} }
-  Step { form, name_hash, line, text } = step
+  Step { form, name_hash, line, text, is_inside } = step
   @deferred.push(Deferred { name_hash, line, text, source: id, form, is_inside })
   @has_begun[id] = starts
   @has_begun_any[id] = form.role == :begin
@@ -112,8 +112,7 @@ inline fn Backlog.take_line(edit self, source: Source, step: Step, is_inside: Bo
 
 pub Backlog is Past {
   spec fn is_settled(self, name: [u8]) -> Bool { @knows(name) }
-  inline fn is_idle(edit self, source: Source, step: Step, is_inside: Bool) -> Bool
-      fails TooTangled {
-    @take_line(source, step, is_inside)
+  inline fn is_idle(edit self, source: Source, step: Step) -> Bool fails TooTangled {
+    @take_line(source, step)
   }
 }

@@ -2,23 +2,17 @@
 
 part of reassembler
 
-// Takes a line that the next part of the log couldn't place, before that part is appended.
-pub fn Reassembler.add_deferred(edit self, source: Source, deferred: Step, is_inside: Bool) {
+// Takes a line that the next part of the log couldn't place, before that part is appended. If it
+// starts a trace, the part already has that.
+pub fn Reassembler.add_deferred(edit self, source: Source, deferred: Step) {
   proved require source.name() == deferred.source()
   claim @trace_count() == (old self).trace_count() and @pool.is_within(old @pool)
-  claim if starts_trace(deferred, is_inside) { not @pool.has(source.name()) }
+  claim if deferred.starts_trace() { not @pool.has(source.name()) }
   claim before Groups.record(_, _, _, ending, _) {
     (ending == :whole) == (deferred.form.role == :end)
   }
 
-  step = Step(deferred.form, deferred.name_hash, @lines.all + deferred.line, deferred.text)
-  slot = @pool.find(source)
-  if not starts_trace(step, is_inside) {
-    return @add(source, slot, step, time: Place(0, 0), is_inside)
-  }
-
-  // The part has the new trace.
-  if slot is some(id) { @cut_short(id, :next_trace, step.line) }
+  @add(source, @pool.find(source), deferred.renumbered(@lines.all))
 }
 
 // Takes over all that was found in the next part of the log.

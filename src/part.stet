@@ -108,11 +108,7 @@ pub fn Part.join<X, E>(
       }
     }
 
-    earlier.add_deferred(
-      @backlog.sources.source(deferred.source),
-      deferred.step(),
-      deferred.is_inside,
-    )
+    earlier.add_deferred(@backlog.sources.source(deferred.source), deferred.step())
   }
 
   proof open_traces_fit(self, old earlier.pool, earlier.pool)

@@ -1,7 +1,7 @@
 // What came before the stretch of the log that a reassembler reads.
 
 import ./source { Source }
-import ./trace { Step, starts_trace }
+import ./trace { Step }
 
 pub trait Past {
   type Failure
@@ -11,13 +11,13 @@ pub trait Past {
 
   // This is asked about each line whose source has no open trace in the stretch. It can return
   // false to have the line left out.
-  is_idle(edit self, source: Source, step: Step, is_inside: Bool) -> Bool fails Self.Failure
+  is_idle(edit self, source: Source, step: Step) -> Bool fails Self.Failure
     proved require source.name() == step.source()
     claim every name: List<u8> {
       if (old self).is_settled(name) { @is_settled(name) }
     }
     claim if succeeds {
-      if starts_trace(step, is_inside) { result and @is_settled(source.name()) }
+      if step.starts_trace() { result and @is_settled(source.name()) }
     }
 }
 
@@ -26,5 +26,5 @@ pub data NoPast {}
 
 pub NoPast is Past {
   spec fn is_settled(self, _name: [u8]) -> Bool { true }
-  fn is_idle(edit self, _source: Source, _step: Step, _is_inside: Bool) -> Bool { true }
+  fn is_idle(edit self, _source: Source, _step: Step) -> Bool { true }
 }

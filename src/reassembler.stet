@@ -2,12 +2,13 @@
 
 part joining
 
-import ./entries { front_of, source_of, step_of, time_of, written_time }
+import ./entries { front_of, reading_of, source_of, step_of, time_of }
 import ./excerpt { Place }
 import ./extras { Extras }
 import ./findings { Findings, LineCounts }
 import ./groups { Ending, Groups }
 import ./ledger { Ledger }
+import ./log_line
 import ./meaning { line_at, traced_lines }
 import ./name_hashes { lane_count }
 import ./past { NoPast, Past }
@@ -15,7 +16,7 @@ import ./pool { Pool, SlotId }
 import ./scanner { Batch, Block }
 import ./setup { Setup }
 import ./source { Source }
-import ./trace { State, Step, Trace, next_action, starts_trace }
+import ./trace { State, Step, Trace, next_action }
 import ./window { Window }
 
 // A source is active, and has a slot, only while it's in the middle of a trace.
@@ -122,12 +123,11 @@ fn Reassembler.add_batch<X, P: Past>(edit self, edit past: P, block: Block, batc
 
     proof scanner.one_more_entry(batch, log, entry)
     source = source_of(block, batch, entry)
-    step = step_of(block, batch, entry, @lines.all) else continue
+    step = step_of(block, batch, entry, @lines.all, @window) else continue
     slot = @pool.find(source)
-    is_inside = @window.holds(written_time(block, batch, entry))
-    if slot is none and not past.is_idle(source, step, is_inside) { continue }
-    time = if starts_trace(step, is_inside) { time_of(block, batch, entry) } else { Place(0, 0) }
-    @add(source, slot, step, time, is_inside)
+    if slot is none and not past.is_idle(source, step) { continue }
+    @add(source, slot, step)
+    if step.starts_trace() { @start(source, step, time_of(block, batch, entry)) }
   }
 
   @lines.all += batch.line_count
@@ -145,7 +145,8 @@ simd fn Reassembler.guess_slots(edit self, block: Block, batch: Batch) {
 }
 
 // Does what `add` would with the entries from `first` on, for as long as each is a call that
-// extends the trace in its guessed slot. Returns the one that it stopped at.
+// extends the trace in its guessed slot. Returns the one that it stopped at. Such a call is added
+// whatever its time, so this saves comparing that with the window.
 simd fn Reassembler.add_calls(edit self, block: Block, batch: Batch, first: Size) -> Size {
   spec log = block.bytes
   proved require batch.is_from(log), first <= batch.count
@@ -168,13 +169,13 @@ simd fn Reassembler.add_calls(edit self, block: Block, batch: Batch, first: Size
       == first_lines(batch.traced(log, first), @window)
     invariant every done in first..entry { @has_in_guessed_slot(log, batch, done) }
 
-    step = step_of(block, batch, entry, @lines.all) else return entry
+    call = reading_of(block, batch, entry, @lines.all) else return entry
     (id, source) = (@guesses[entry], front_of(block, batch, entry))
-    if not @pool.is_surely_lent(id, source) or @traces[id].call_form != step.form { return entry }
-    prove batch.agrees_with_line(log, entry) and step.source() == @pool.name(id)
+    if not @pool.is_surely_lent(id, source) or @traces[id].call_form != call.form { return entry }
+    prove batch.agrees_with_line(log, entry) and log_line.source_of(call.text.raw) == @pool.name(id)
     proof scanner.one_more_entry(batch, log, entry)
-    @traces[id].add_call(step)
-    @pool.mark_used(id, step.line)
+    @traces[id].add_call(call.name_hash, call.text)
+    @pool.mark_used(id, call.line)
   }
 
   batch.count
@@ -186,15 +187,10 @@ spec fn Reassembler.has_in_guessed_slot(self, log: [u8], batch: Batch, entry: In
     and trace.lines().has(line_at(log, batch.starts[entry]))
 }
 
-fn Reassembler.add(
-  edit self,
-  source: Source,
-  slot: SlotId?,
-  step: Step,
-  time: Place,
-  is_inside: Bool,
-) {
-  proved require source.name() == step.source(), time.is_in([step.text.raw])
+// Hands a line to its source's open trace, or else counts it as skipped. For a line that starts a
+// trace, this only clears the way for `start`.
+fn Reassembler.add(edit self, source: Source, slot: SlotId?, step: Step) {
+  proved require source.name() == step.source()
   proved require if slot is some(id) {
     @pool.is_lent(id) and @pool.name(id) == source.name()
   } else {
@@ -203,7 +199,7 @@ fn Reassembler.add(
 
   // A trace is counted as whole on a closing line, and as incomplete on any other.
   claim before Groups.record(_, _, _, ending, _) { (ending == :whole) == (step.form.role == :end) }
-  claim @trace_count() == (old self).trace_count() + Int(starts_trace(step, is_inside))
+  claim @trace_count() == (old self).trace_count() and @pool.is_within(old @pool)
 
   // A line in its open trace's style is added to it at any time, unless that has been stopped. Only
   // a closing line ends it.
@@ -217,7 +213,7 @@ fn Reassembler.add(
 
   // Any other line outside the window is counted as that, and changes no group, slot or trace's
   // lines.
-  claim if not is_inside
+  claim if not step.is_inside
       and (step.form.role == :begin
         or not (slot is some(id)
           and step.form.style == old @traces[id].style
@@ -230,29 +226,22 @@ fn Reassembler.add(
   }
 
   // So that no trace is finished by the next one's lines, a first line there stops it.
-  claim if slot is some(id) and step.form.role == :begin and not is_inside {
+  claim if slot is some(id) and step.form.role == :begin and not step.is_inside {
     @traces[id].is_stopped
   }
 
-  claim if starts_trace(step, is_inside) {
-    @pool.only_gained(old @pool, source.name())
-  } else {
-    @pool.is_within(old @pool)
-  }
+  claim if step.starts_trace() { not @pool.has(source.name()) }
 
   state: State = if slot is some(id) { @traces[id].state_for(step.form.style) } else { :idle }
-  match (next_action(state, step.form.role, is_inside), slot) {
+  match (next_action(state, step.form.role, step.is_inside), slot) {
+    (:nothing, _) => {}
     (:skip, _) => @lines.stray += 1
     (:pass_over, _) => @lines.outside += 1
     (:stop, some(id)) => {
       @traces[id].stop()
       @lines.outside += 1
     }
-    (:start, _) => @start(source, step, time)
-    (:restart, some(id)) => {
-      @cut_short(id, :next_trace, step.line)
-      @start(source, step, time)
-    }
+    (:cut_short, some(id)) => @cut_short(id, :next_trace, step.line)
     (:extend, some(id)) => {
       @traces[id].add(step)
       @pool.mark_used(id, step.line)
@@ -262,7 +251,7 @@ fn Reassembler.add(
       @ledger.record(@traces[id], source.name(), :whole, step.line)
       @pool.release(id)
     }
-    (_, none) => panic("an idle source can only start a trace")
+    (_, none) => panic("an idle source has no trace to act on")
   }
 }
 
@@ -311,6 +300,7 @@ fn Reassembler.start(edit self, source: Source, first: Step, time: Place) {
 
   // No trace loses its slot without being marked as cut short by the pool's limit.
   claim before Pool.release(_, _) { Groups.record(ending: :pool_limit) returned _ }
+  claim before Groups.record(_, _, _, ending, _) { ending == :pool_limit }
 
   // That only happens if every slot is lent.
   claim before Pool.release(_, _) { old @pool.lent_count == old @pool.capacity }

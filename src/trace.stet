@@ -9,20 +9,21 @@ import ./styles { Form, Role, Style }
 // What a source is in the middle of, compared with the style of the line that it has just written.
 pub type State = idle | in_same_style | in_other_style | stopped
 
+// What a line does to its source's open trace, if there is one.
 pub type Action =
-  | start
-  | restart  // the open trace will never be finished
+  | nothing    // the line starts a trace, and no other is in its way
+  | cut_short  // it starts a trace, so the open one will never be finished
   | extend
   | finish
-  | skip       // the line belongs to no open trace
+  | skip       // it belongs to no open trace
   | pass_over  // nor is it inside the window
   | stop       // it's passed over too, and the open trace will never be finished
 
 // Only a first line starts a trace, so the rest of one that was cut short can't pass for a new one.
 // A trace that begins inside the window is read to its end, so that no time can change its group.
 pub table next_action(state: State, role: Role, is_inside: Bool) -> Action {
-  :idle          | :begin          | true  => :start
-  _              | :begin          | true  => :restart
+  :idle          | :begin          | true  => :nothing
+  _              | :begin          | true  => :cut_short
   :idle          | :begin          | false => :pass_over
   _              | :begin          | false => :stop
   :in_same_style | :call or :cause | _     => :extend
@@ -37,6 +38,7 @@ pub type Step {
   pub readonly name_hash: u64,
   pub readonly line: Int,
   pub readonly text: Place,
+  pub readonly is_inside: Bool,  // the window
 }
   // It's what the plain code finds in the log's own line.
   claim is_step(@form, @name_hash, @line, @text.raw)
@@ -45,16 +47,27 @@ pub spec fn is_step(form: Form, name_hash: u64, line: Int, raw: [u8]) -> Bool {
   line > 0 and meaning.form_in(raw) == form and meaning.says(log_line.text_of(raw), form, name_hash)
 }
 
-pub inline fn Step.new(form: Form, name_hash: u64, line: Int, text: Place) -> Step {
+pub inline fn Step.new(
+  form: Form,
+  name_hash: u64,
+  line: Int,
+  text: Place,
+  is_inside: Bool,
+) -> Step {
   proved require is_step(form, name_hash, line, text.raw)
 
-  Step { form, name_hash, line, text }
+  Step { form, name_hash, line, text, is_inside }
 }
 
 pub spec fn Step.source(self) -> [u8] { log_line.source_of(@text.raw) }
 
-pub inline fn starts_trace(step: Step, is_inside: Bool) -> Bool {
-  step.form.role == :begin and is_inside
+pub inline fn Step.starts_trace(self) -> Bool { @form.role == :begin and @is_inside }
+
+// For a line that was numbered from the start of a part of the log.
+pub inline fn Step.renumbered(self, lines_before: Int) -> Step {
+  proved require lines_before >= 0
+
+  Step { ..self, line: lines_before + @line }
 }
 
 pub type Trace {
@@ -126,7 +139,7 @@ pub fn Trace.add(edit self, step: Step) {
   proved require not @is_stopped
   claim @lines() == (old self).lines() + [step.text.raw]
 
-  if step.form.role == :call { return @add_call(step) }
+  if step.form.role == :call { return @add_call(step.name_hash, step.text) }
   @fingerprint.add_heading(step.form, step.name_hash)
   if step.form.role == :end {
     @excerpt.add_closing_line(step.text)
@@ -135,13 +148,18 @@ pub fn Trace.add(edit self, step: Step) {
   }
 }
 
-pub inline fn Trace.add_call(edit self, step: Step) {
-  proved require step.form.role == :call, not @is_stopped
-  claim @lines() == (old self).lines() + [step.text.raw]
+pub inline fn Trace.add_call(edit self, name_hash: u64, text: Place) {
+  proved require not @is_stopped
+  proved require meaning.has_role(text.raw, :call),
+    meaning.says(log_line.text_of(text.raw), meaning.form_in(text.raw), name_hash)
+  claim @lines() == (old self).lines() + [text.raw]
 
-  proof meaning.line_is_folded(@lines(), step.text.raw, step.form, step.name_hash)
-  is_repeat = @fingerprint.add_call(step.name_hash)
-  @excerpt.add_call(step.text, is_repeat)
+  proof if meaning.form_in(text.raw) is some(form) {
+    meaning.line_is_folded(@lines(), text.raw, form, name_hash)
+  }
+
+  is_repeat = @fingerprint.add_call(name_hash)
+  @excerpt.add_call(text, is_repeat)
 }
 
 // Starts to load what the next call will need.

@@ -25,25 +25,28 @@ pub type Deferred {
 
 pub inline fn Deferred.step(self) -> Step { Step(@form, @name_hash, @line, @text, @is_inside) }
 
+// What a source has begun so far in the part, which decides the lines that it puts aside.
+pub type Begun =
+  | nothing       // so any line may be for a trace from an earlier part
+  | only_outside  // which has stopped that trace, but one inside the window can still cut it short
+  | inside        // so that trace is over
+
 pub type Backlog {
-  pub readonly sources: Pool,               // all that have written a line of a trace
-  pub readonly has_begun: List<Bool> = [],  // for each of those, a trace inside the window
-  has_begun_any: List<Bool> = [],           // inside it or not
+  pub readonly sources: Pool,            // all that have written a line of a trace
+  pub readonly begun: List<Begun> = [],  // for each of those
   pub readonly deferred: List<Deferred>,
   max_deferred: Size,
 }
-  claim @has_begun.size == @has_begun_any.size == @sources.slot_count()
-    and every id in 0..@has_begun.size { @sources.is_lent(id) }
+  claim @begun.size == @sources.slot_count() and every id in 0..@begun.size { @sources.is_lent(id) }
 
   // Each line is kept with its own source.
   claim every line in @deferred {
-    line.source < @has_begun.size
-      and @sources.name(line.source) == log_line.source_of(line.text.raw)
+    line.source < @begun.size and @sources.name(line.source) == log_line.source_of(line.text.raw)
   }
 
   // A source's first trace will cut short any that it has in an earlier part.
-  claim every id, has_begun in @has_begun {
-    if has_begun {
+  claim every id, begun in @begun {
+    if begun == :inside {
       any line in @deferred {
         line.source == id and line.form.role == :begin and line.is_inside
       }
@@ -51,8 +54,8 @@ pub type Backlog {
   }
 
   // One that begins outside the window will stop the earlier one.
-  claim every id, has_begun in @has_begun_any {
-    if has_begun {
+  claim every id, begun in @begun {
+    if begun == :only_outside {
       any line in @deferred { line.source == id and line.form.role == :begin }
     }
   }
@@ -69,16 +72,16 @@ pub fn Backlog.new(capacity: Capacity, max_deferred: Size) -> Backlog {
 }
 
 pub spec fn Backlog.knows(self, name: [u8]) -> Bool {
-  any id, has_begun in @has_begun { has_begun and @sources.name(id) == name }
+  any id, begun in @begun { begun == :inside and @sources.name(id) == name }
 }
 
 // Takes a line whose source has no open trace in the part. Returns true if the part has to deal
 // with it, since it starts a trace or can do nothing to one from an earlier part.
 inline fn Backlog.take_line(edit self, source: Source, step: Step) -> Bool {
   proved require source.name() == step.source()
-  claim every id, had_begun in old @has_begun {
-    if had_begun {
-      @has_begun.get(id) == true and @sources.name(id) == (old @sources).name(id)
+  claim every id, begun in old @begun {
+    if begun == :inside {
+      @begun.get(id) == :inside and @sources.name(id) == (old @sources).name(id)
     }
   }
 
@@ -94,19 +97,18 @@ inline fn Backlog.take_line(edit self, source: Source, step: Step) -> Bool {
   }
 
   id = @sources.find(source) else @sources.acquire(source, step.line) else fail TooTangled {}
-  if id == @has_begun.size {
-    @has_begun.push(false)
-    @has_begun_any.push(false)
-  }
+  if id == @begun.size { @begun.push(:nothing) }
 
   starts = step.starts_trace()
-  if @has_begun[id] or (@has_begun_any[id] and not starts) { return true }
+  if @begun[id] == :inside or (@begun[id] == :only_outside and not starts) { return true }
 
   if @deferred.size == @max_deferred { fail TooTangled {} }
   Step { form, name_hash, line, text, is_inside } = step
   @deferred.push(Deferred { name_hash, line, text, source: id, form, is_inside })
-  @has_begun[id] = starts
-  @has_begun_any[id] = form.role == :begin
+  if form.role == :begin {
+    @begun[id] = if is_inside { :inside } else { :only_outside }
+  }
+
   starts
 }
 

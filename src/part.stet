@@ -53,11 +53,11 @@ pub fn Part.can_follow(self, earlier: Reassembler<X>) -> Bool {
   claim result == @has_room_after(earlier)
 
   var slots_needed = earlier.pool.lent_count
-  for id in 0..@backlog.has_begun.size {
+  for id in 0..@backlog.begun.size {
     invariant slots_needed == earlier.pool.lent_count + @newcomers(earlier.pool, id).size
 
     slots_needed += Int(
-      @backlog.has_begun[id] and earlier.pool.find(@backlog.sources.source(u32(id))) is none
+      @backlog.begun[id] == :inside and earlier.pool.find(@backlog.sources.source(u32(id))) is none
     )
   }
 
@@ -65,7 +65,7 @@ pub fn Part.can_follow(self, earlier: Reassembler<X>) -> Bool {
 }
 
 pub spec fn Part.has_room_after(self, earlier: Reassembler<X>) -> Bool {
-  earlier.pool.lent_count + @newcomers(earlier.pool, @backlog.has_begun.size).size
+  earlier.pool.lent_count + @newcomers(earlier.pool, @backlog.begun.size).size
     <= earlier.pool.capacity
 }
 
@@ -74,12 +74,12 @@ spec fn Part.newcomers(self, earlier: Pool, count: Int) -> [List<u8>] {
   decreases count
   claim every id in 0..count {
     name = @backlog.sources.name(id)
-    if @backlog.has_begun.get(id) == true and not earlier.has(name) { result.has(name) }
+    if @backlog.begun.get(id) == :inside and not earlier.has(name) { result.has(name) }
   }
 
   if count <= 0 { return [] }
   (before, name) = (@newcomers(earlier, count - 1), @backlog.sources.name(count - 1))
-  if @backlog.has_begun.get(count - 1) == true and not earlier.has(name) {
+  if @backlog.begun.get(count - 1) == :inside and not earlier.has(name) {
     before + [name]
   } else {
     before

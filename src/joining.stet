@@ -108,6 +108,6 @@ pub spec fn Reassembler.holds(
     and @pool.use(id) == other.pool.use(theirs) + shift
     and trace.first_line == original.first_line + shift
     and trace.style == original.style
-    and trace.is_stopped == original.is_stopped
+    and trace.is_stopped() == original.is_stopped()
     and trace.lines() == original.lines()
 }

@@ -206,7 +206,7 @@ fn Reassembler.add(edit self, source: Source, slot: SlotId?, step: Step) {
   claim if slot is some(id)
       and step.form.role != :begin
       and step.form.style == old @traces[id].style
-      and not old @traces[id].is_stopped {
+      and not old @traces[id].is_stopped() {
     @traces[id].lines() == old @traces[id].lines() + [step.text.raw]
       and @pool.is_lent(id) == (step.form.role != :end)
   }
@@ -217,7 +217,7 @@ fn Reassembler.add(edit self, source: Source, slot: SlotId?, step: Step) {
       and (step.form.role == :begin
         or not (slot is some(id)
           and step.form.style == old @traces[id].style
-          and not old @traces[id].is_stopped)) {
+          and not old @traces[id].is_stopped())) {
     identical(@ledger, old @ledger)
       and identical(@pool, old @pool)
       and @lines.outside == old @lines.outside + 1
@@ -227,7 +227,7 @@ fn Reassembler.add(edit self, source: Source, slot: SlotId?, step: Step) {
 
   // So that no trace is finished by the next one's lines, a first line there stops it.
   claim if slot is some(id) and step.form.role == :begin and not step.is_inside {
-    @traces[id].is_stopped
+    @traces[id].is_stopped()
   }
 
   claim if step.starts_trace() { not @pool.has(source.name()) }

@@ -72,17 +72,20 @@ pub inline fn Step.renumbered(self, lines_before: Int) -> Step {
 
 pub type Trace {
   pub readonly style: Style = :cinder,
-  pub readonly call_form: Form? = none,   // in that style, unless it's stopped
-  pub readonly is_stopped: Bool = false,  // its source has since begun one outside the window
-  pub readonly first_line: Int = 0,       // its number in the log
+
+  // The form of the calls that it takes, or none once it's stopped. One field says both, so that
+  // the loop over a batch's calls needs just one comparison.
+  pub readonly call_form: Form? = none,
+  pub readonly first_line: Int = 0,  // its number in the log
   pub readonly fingerprint: Fingerprint = Fingerprint(),
   pub readonly excerpt: Excerpt = Excerpt(),
 }
   // The fingerprint is made of the same lines as the example, and of nothing else.
   claim @fingerprint.folded() == meaning.folded(@lines())
-  claim if @call_form is some(form) {
-    form.role == :call and form.style == @style and not @is_stopped
-  }
+  claim if @call_form is some(form) { form.role == :call and form.style == @style }
+
+// Whether it takes no more lines, because its source has since begun a trace outside the window.
+pub inline fn Trace.is_stopped(self) -> Bool { @call_form is none }
 
 // The log's lines that are in the trace.
 pub spec fn Trace.lines(self) -> [List<u8>] { @excerpt.lines }
@@ -97,8 +100,9 @@ pub spec fn Trace.is_closed(self) -> Bool {
 
 pub spec fn Trace.is_open_for(self, source: [u8]) -> Bool { @is_from(source) and not @is_closed() }
 
-const call_forms: List<Form?> = Style.all.map(style => {
-  Form.all.filter(form => form.style == style and form.role == :call).first().map(form => form)
+const call_forms: List<Form> = Style.all.map(style => {
+  Form.all.first_where(form => form.style == style and form.role == :call)
+    else panic("every style has a form of call")
 })
 
 pub fn Trace.new() -> Trace {
@@ -108,7 +112,7 @@ pub fn Trace.new() -> Trace {
 }
 
 pub fn Trace.state_for(self, style: Style) -> State {
-  if @is_stopped { return :stopped }
+  if @is_stopped() { return :stopped }
   if style == @style { :in_same_style } else { :in_other_style }
 }
 
@@ -116,10 +120,10 @@ pub fn Trace.state_for(self, style: Style) -> State {
 pub fn Trace.reset(edit self, first: Step, time: Place) {
   proved require first.form.role == :begin, time.is_in([first.text.raw])
   claim @lines() == [first.text.raw] and @style == first.form.style and @first_line == first.line
+  claim not @is_stopped()
 
   @style = first.form.style
   @call_form = call_forms[Int(@style)]
-  @is_stopped = false
   @first_line = first.line
   @fingerprint = Fingerprint()
   @fingerprint.add_heading(first.form, first.name_hash)
@@ -129,14 +133,13 @@ pub fn Trace.reset(edit self, first: Step, time: Place) {
 // The lines that follow are another trace's. This one isn't counted yet, since a trace outside the
 // window mustn't change why or when it's cut short.
 pub fn Trace.stop(edit self) {
-  claim @is_stopped and @lines() == (old self).lines()
+  claim @is_stopped() and @lines() == (old self).lines()
 
   @call_form = none
-  @is_stopped = true
 }
 
 pub fn Trace.add(edit self, step: Step) {
-  proved require not @is_stopped
+  proved require not @is_stopped()
   claim @lines() == (old self).lines() + [step.text.raw]
 
   if step.form.role == :call { return @add_call(step.name_hash, step.text) }
@@ -149,7 +152,7 @@ pub fn Trace.add(edit self, step: Step) {
 }
 
 pub inline fn Trace.add_call(edit self, name_hash: u64, text: Place) {
-  proved require not @is_stopped
+  proved require not @is_stopped()
   proved require meaning.has_role(text.raw, :call),
     meaning.says(log_line.text_of(text.raw), meaning.form_in(text.raw), name_hash)
   claim @lines() == (old self).lines() + [text.raw]

@@ -4,6 +4,24 @@ import ./plain
 import ./random_logs
 import ./window { Window }
 
+// Plays a scene on a machine that has these files, each of which is a name and its contents.
+fn with_files(files: [(Str, [u8])], scene: fn()) {
+  scenarios.run(main, autostart: false, files: files, scene)
+}
+
+// Runs the command on a log, as a file and as standard input, and expects the same result of both.
+// With `known`, it checks the log against that list.
+pub fn run(log: [u8], options: Str = "", known: [u8]? = none) -> CommandResult {
+  arguments: Text = if known is none { options } else { "{options} --known known.txt" }
+  var result = CommandResult {}
+  with_files([("log", log), ("known.txt", known else [])], () => {
+    result = run_command("{arguments} log")
+    expect run_command(arguments, input: log) == result
+  })
+
+  result
+}
+
 const sample = """
   08:00:01 [eu-1] !! Unhandled NullTarget: unit 4411
   08:00:01 [us-2] *** Fatal signal SIGSEGV at 0x18
@@ -13,10 +31,6 @@ const sample = """
   08:00:02 [eu-1] !! End of trace
   08:00:02 [us-2] *** Core dumped
   """
-
-fn with_tool(scene: fn()) {
-  scenarios.run(main, autostart: false, files: [("log", sample)], scene)
-}
 
 test "a log is read from a file or from standard input" with scenarios {
   expected = """
@@ -36,9 +50,8 @@ test "a log is read from a file or from standard input" with scenarios {
         *** Core dumped
 
     """
-  with_tool(() => {
-    expect run_command("log") == CommandResult { stdout: expected }
-    expect run_command("", input: sample) == CommandResult { stdout: expected }
+  expect run(sample) == CommandResult { stdout: expected }
+  with_files([], () => {
     expect run_command("-", input: sample.replace("\n", "\r\n"))
       == CommandResult { stdout: expected }
   })
@@ -62,9 +75,7 @@ test "a trace that the pool cuts short is marked incomplete" with scenarios {
         !! Unhandled NullTarget: unit 4411
 
     """
-  with_tool(() => {
-    expect run_command("--pool 1 log") == CommandResult { stdout: expected }
-  })
+  expect run(sample, "--pool 1") == CommandResult { stdout: expected }
 }
 
 test "an incomplete group counts each reason" with scenarios {
@@ -76,9 +87,7 @@ test "an incomplete group counts each reason" with scenarios {
       example from [a], line 1:
     """
   log = "[a] Script backtrace:\n".repeat(3) + "[b] Script backtrace:\n"
-  with_tool(() => {
-    expect run_command("--pool 1", input: log).stdout.contains(reasons)
-  })
+  expect run(log, "--pool 1").stdout.contains(reasons)
 }
 
 const demo_log: [u8] = embed "../demo/servers.log"
@@ -86,37 +95,30 @@ const demo_report: [u8] = embed "../demo/report.txt"
 
 // The demo has every form of line, so it's also what the damaged logs are made from.
 test "the demo's report is as shown" with scenarios {
-  with_tool(() => {
-    expect run_command("", input: demo_log) == CommandResult { stdout: demo_report.utf8_lossy() }
-  })
+  expect run(demo_log) == CommandResult { stdout: demo_report.utf8_lossy() }
 }
 
 type SmallCapacity = Int where 1 <= it <= 7
 
 test "the report is that of a plain version" (seed: u64, capacity: SmallCapacity) with scenarios {
   log = random_logs.log(seed, 200)
-  with_tool(() => {
-    expect run_command("--pool {capacity}", input: log)
-      == CommandResult { stdout: plain.report(log, capacity) }
-  })
+  expect run(log, "--pool {capacity}") == CommandResult { stdout: plain.report(log, capacity) }
 }
 
 test "a log can begin and end in any way" with scenarios {
   log = each("", "\u{feff}")
     + each("", "\u{feff}", "[a] !! Unhandled X")
     + each("", "\r", "\n", "\r\n")
-  expect_report(log, plain.report(log, 1))
+  expect run(log) == CommandResult { stdout: plain.report(log, 1) }
 }
 
 test "an empty log has no crashes" with scenarios {
   expected = "0 lines: 0 distinct crashes in 0 whole traces, 0 incomplete traces\n"
-  with_tool(() => {
-    expect run_command("", input: "") == CommandResult { stdout: expected }
-  })
+  expect run("") == CommandResult { stdout: expected }
 }
 
 test "a wrong command line or a missing log exits with 2" with scenarios {
-  with_tool(() => {
+  with_files([("log", sample)], () => {
     expect run_command("x")
       == CommandResult { exit_code: 2, stderr: "crashes: \"x\": no such file or folder\n" }
     expect run_command("--pool 0 log").exit_code == 2
@@ -127,17 +129,10 @@ test "a wrong command line or a missing log exits with 2" with scenarios {
 
 test "a reader that goes away ends the tool with 141" with scenarios {
   options = each("", "--known empty ")
-  with_tool(() => {
-    scenarios.write_file("empty", "")
+  with_files([("log", sample), ("empty", "")], () => {
     process = start_command("{options}log")
     process.close_output()
     expect process.wait_for_exit(1m) == 141
-  })
-}
-
-fn expect_report(log: Str, report: Str) {
-  with_tool(() => {
-    expect run_command("", input: log) == CommandResult { stdout: report }
   })
 }
 
@@ -175,7 +170,7 @@ test "calls that differ after a ` (` in angle brackets are different crashes" wi
         *** Core dumped
 
     """
-  expect_report(log, report)
+  expect run(log) == CommandResult { stdout: report }
 }
 
 test "calls in an anonymous namespace are different crashes" with scenarios {
@@ -204,7 +199,7 @@ test "calls in an anonymous namespace are different crashes" with scenarios {
         *** Core dumped
 
     """
-  expect_report(log, report)
+  expect run(log) == CommandResult { stdout: report }
 }
 
 test "a call is only marked as a repeat if its whole name repeats" with scenarios {
@@ -240,7 +235,7 @@ test "a call is only marked as a repeat if its whole name repeats" with scenario
         !! End of trace
 
     """
-  expect_report(log, report)
+  expect run(log) == CommandResult { stdout: report }
 }
 
 test "a bracket with no partner is an ordinary character" with scenarios {
@@ -282,7 +277,7 @@ test "a bracket with no partner is an ordinary character" with scenarios {
         *** Core dumped
 
     """
-  expect_report(log, report)
+  expect run(log) == CommandResult { stdout: report }
 }
 
 test "what follows a name is ignored, even if it has parentheses or brackets" with scenarios {
@@ -317,7 +312,7 @@ test "what follows a name is ignored, even if it has parentheses or brackets" wi
         !! End of trace
 
     """
-  expect_report(log, report)
+  expect run(log) == CommandResult { stdout: report }
 }
 
 test "a call can be cut off after its name, and quill's names keep their parentheses"
@@ -359,7 +354,7 @@ test "a call can be cut off after its name, and quill's names keep their parenth
         Script stopped by Nil: x
 
     """
-  expect_report(log, report)
+  expect run(log) == CommandResult { stdout: report }
 }
 
 test "kinds that differ after a space in angle brackets are different crashes" with scenarios {
@@ -391,7 +386,7 @@ test "kinds that differ after a space in angle brackets are different crashes" w
         !! End of trace
 
     """
-  expect_report(log, report)
+  expect run(log) == CommandResult { stdout: report }
 }
 
 test "a kind runs on through angle brackets in every line that has one" with scenarios {
@@ -478,7 +473,7 @@ test "a kind runs on through angle brackets in every line that has one" with sce
         Script stopped by <no memory>
 
     """
-  expect_report(log, report)
+  expect run(log) == CommandResult { stdout: report }
 }
 
 test "a kind takes in none of its message, even if that has brackets" with scenarios {
@@ -525,7 +520,7 @@ test "a kind takes in none of its message, even if that has brackets" with scena
         !! End of trace
 
     """
-  expect_report(log, report)
+  expect run(log) == CommandResult { stdout: report }
 }
 
 test "a call is the same with an address as without, and repeats as one" with scenarios {
@@ -563,7 +558,7 @@ test "a call is the same with an address as without, and repeats as one" with sc
         *** Core dumped
 
     """
-  expect_report(log, report)
+  expect run(log) == CommandResult { stdout: report }
 }
 
 test "an address takes only one sign with it" with scenarios {
@@ -622,7 +617,7 @@ test "an address takes only one sign with it" with scenarios {
         *** Core dumped
 
     """
-  expect_report(log, report)
+  expect run(log) == CommandResult { stdout: report }
 }
 
 test "kinds lose their addresses as calls do, and what's left is trimmed" with scenarios {
@@ -657,7 +652,7 @@ test "kinds lose their addresses as calls do, and what's left is trimmed" with s
         Script stopped by Bad<Door 0x7f00, shut>: x
 
     """
-  expect_report(log, report)
+  expect run(log) == CommandResult { stdout: report }
 }
 
 // A cinder trace with one call, and no closing line.
@@ -668,13 +663,6 @@ fn unfinished(source: Str, call: Str) -> Text {
 // A whole trace from each of the sources in turn.
 fn crashes(sources: Str, call: Str) -> Text {
   sources.words().map(source => unfinished(source, call) + "[{source}] !! End of trace\n").join("")
-}
-
-fn expect_checked(list: [u8], log: [u8], expected: CommandResult, options: Str = "") {
-  scenarios.run(main, autostart: false, files: [("known.txt", list), ("night.log", log)], () => {
-    expect run_command("{options} --known known.txt night.log") == expected
-    expect run_command("{options} --known known.txt", input: log) == expected
-  })
 }
 
 test "each group gets a verdict from the list of known crashes" with scenarios {
@@ -745,7 +733,7 @@ test "each group gets a verdict from the list of known crashes" with scenarios {
     not seen: 791fa5f48d4e98a3, listed as open GAME-9
 
     """
-  expect_checked(list, log, CommandResult { exit_code: 1, stdout: report })
+  expect run(log, known: list) == CommandResult { exit_code: 1, stdout: report }
 }
 
 test "a crash on many sources outranks a crash loop on one" with scenarios {
@@ -786,7 +774,7 @@ test "a crash on many sources outranks a crash loop on one" with scenarios {
         !! End of trace
 
     """
-  expect_checked("", log, CommandResult { exit_code: 1, stdout: report })
+  expect run(log, known: "") == CommandResult { exit_code: 1, stdout: report }
 }
 
 test "an entry is shown as it was written, but made safe" with scenarios {
@@ -806,7 +794,7 @@ test "an entry is shown as it was written, but made safe" with scenarios {
     not seen: 0000000000000001, listed as 0
 
     """
-  expect_checked(list, log, CommandResult { stdout: report })
+  expect run(log, known: list) == CommandResult { stdout: report }
 }
 
 test "an incomplete group that isn't listed is unsure, and doesn't need attention" with scenarios {
@@ -830,12 +818,8 @@ test "an incomplete group that isn't listed is unsure, and doesn't need attentio
     known: crash b9a92abdf34a94da (cinder), seen 1 time on 1 source, listed as open GAME-412
 
     """
-  expect_checked(
-    "b9a92abdf34a94da open GAME-412\n",
-    log,
-    CommandResult { stdout: report },
-    "--pool 1",
-  )
+  expect run(log, "--pool 1", known: "b9a92abdf34a94da open GAME-412\n")
+    == CommandResult { stdout: report }
 }
 
 test "an incomplete group can be listed" with scenarios {
@@ -873,7 +857,7 @@ test "an incomplete group can be listed" with scenarios {
     known: incomplete 0cf78f98869fd393 (cinder), seen 1 time on 1 source, listed as open
 
     """
-  expect_checked(list, log, CommandResult { exit_code: 1, stdout: report })
+  expect run(log, known: list) == CommandResult { exit_code: 1, stdout: report }
 }
 
 test "a long entry is cut like an example's line" with scenarios {
@@ -886,24 +870,19 @@ test "a long entry is cut like an example's line" with scenarios {
     not seen: b9a92abdf34a94da, listed as open {note}...
 
     """
-  expect_checked(list, "", CommandResult { stdout: report })
+  expect run("", known: list) == CommandResult { stdout: report }
 }
 
 test "a wrong line in the list exits with 2, and the first is named" with scenarios {
   log = crashes("a", "Door.open")
   repeated = "crashes: known.txt: line 3: this fingerprint is already listed\n"
-  expect_checked(
-    "b9a92abdf34a94da open\n# again\nB9A92ABDF34A94DA fixed\nnonsense\n",
-    log,
-    CommandResult { exit_code: 2, stderr: repeated },
-  )
+  expect run(log, known: "b9a92abdf34a94da open\n# again\nB9A92ABDF34A94DA fixed\nnonsense\n")
+    == CommandResult { exit_code: 2, stderr: repeated }
 
   bad_status = "crashes: known.txt: line 2: "
     + "expected open, fixed or a number of up to nine digits after the fingerprint\n"
-  expect_checked("\nb9a92abdf34a94da opened GAME-412\n", log, CommandResult {
-    exit_code: 2,
-    stderr: bad_status,
-  })
+  expect run(log, known: "\nb9a92abdf34a94da opened GAME-412\n")
+    == CommandResult { exit_code: 2, stderr: bad_status }
 }
 
 test "an option that's given twice exits with 2, and is named" with scenarios {
@@ -917,9 +896,8 @@ test "an option that's given twice exits with 2, and is named" with scenarios {
     ("--pool 1 -p2", "--pool"),
     ("-p 1 -p 1", "--pool"),
   )
-  with_tool(() => {
-    scenarios.write_file("fixed", "d29912973b06d46b fixed\n")
-    scenarios.write_file("open", "d29912973b06d46b open\n")
+  (fixed, open) = ("d29912973b06d46b fixed\n", "d29912973b06d46b open\n")
+  with_files([("log", sample), ("fixed", fixed), ("open", open)], () => {
     refused = run_command(options, input: crashes("a", "Turret.aim"))
     expect refused.exit_code == 2 and refused.stdout == ""
     expect refused.stderr.starts_with("crashes: {name} was given twice")
@@ -928,7 +906,7 @@ test "an option that's given twice exits with 2, and is named" with scenarios {
 
 test "the list is read before the log, and either can be unreadable" with scenarios {
   missing = CommandResult { exit_code: 2, stderr: "crashes: \"x\": no such file or folder\n" }
-  scenarios.run(main, autostart: false, files: [("empty", ""), ("wrong", "?")], () => {
+  with_files([("empty", ""), ("wrong", "?")], () => {
     expect run_command("--known x y") == missing
     expect run_command("--known empty x") == missing
     expect run_command("--known wrong x").stderr.contains("line 1")
@@ -958,7 +936,7 @@ fn expect_plainly_checked(seed: u64, log: [u8], capacity: Int, window: Window) {
     some(_) => CommandResult { exit_code: 2, stderr: mostly_untagged }
   }
 
-  expect_checked(plain.list_of(entries), log, expected, options_for(capacity, window))
+  expect run(log, options_for(capacity, window), known: plain.list_of(entries)) == expected
 }
 
 test "sources are ordered by their bytes, and shown whole and safe" with scenarios {
@@ -966,16 +944,7 @@ test "sources are ordered by their bytes, and shown whole and safe" with scenari
   log = concat(["[", [u8(0xff)], "] !! Unhandled X\n[", [u8(0xfe)], "] !! Unhandled X\n"])
     + concat(["[{long}] !! Unhandled X\n[a\tb] !! Unhandled X\n"])
   from = "on 4 sources\n  from [\u{fffd}{long[1..]}] 1, [a  b] 1, [\u{fffd}] 1, and 1 more\n"
-  scenarios.run(main, autostart: false, files: [("empty", "")], () => {
-    expect run_command("--known empty", input: log).stdout.contains(from)
-  })
-}
-
-fn expect_within(options: Str, log: [u8], report: Str) {
-  scenarios.run(main, autostart: false, files: [("week.log", log)], () => {
-    expect run_command("{options} week.log") == CommandResult { stdout: report }
-    expect run_command(options, input: log) == CommandResult { stdout: report }
-  })
+  expect run(log, known: "").stdout.contains(from)
 }
 
 test "a window holds one night of a longer log" with scenarios {
@@ -1012,7 +981,7 @@ test "a window holds one night of a longer log" with scenarios {
         *** Core dumped
 
     """
-  expect_within("--since 2027-01-06 --until 2027-01-07", log, report)
+  expect run(log, "--since 2027-01-06 --until 2027-01-07") == CommandResult { stdout: report }
 }
 
 test "a window holds its start and not its end, and a shorter time comes first" with scenarios {
@@ -1045,7 +1014,7 @@ test "a window holds its start and not its end, and a shorter time comes first" 
         *** Core dumped
 
     """
-  expect_within("--since 08:12:00.000 --until 08:13:00.000", log, report)
+  expect run(log, "--since 08:12:00.000 --until 08:13:00.000") == CommandResult { stdout: report }
 }
 
 test "verdicts go by the traces in the window" with scenarios {
@@ -1083,7 +1052,7 @@ test "verdicts go by the traces in the window" with scenarios {
     not seen: 33a78dc2f81e0cf3, listed as open GAME-412
 
     """
-  expect_checked(list, log, CommandResult { stdout: late }, "--since 2027-01-06")
+  expect run(log, "--since 2027-01-06", known: list) == CommandResult { stdout: late }
 
   early = """
     15 lines: 2 distinct crashes in 2 whole traces, 0 incomplete traces
@@ -1102,7 +1071,8 @@ test "verdicts go by the traces in the window" with scenarios {
     not seen: 33a78dc2f81e0cf3, listed as open GAME-412
 
     """
-  expect_checked(list, log, CommandResult { exit_code: 1, stdout: early }, "--until 2027-01-05")
+  expect run(log, "--until 2027-01-05", known: list)
+    == CommandResult { exit_code: 1, stdout: early }
 }
 
 test "a log needn't be in order, and a line with no time is inside the window" with scenarios {
@@ -1140,7 +1110,7 @@ test "a log needn't be in order, and a line with no time is inside the window" w
         Script stopped by QuestFailed: gave up
 
     """
-  expect_within("--pool 1 --since 08:00", log, report)
+  expect run(log, "--pool 1 --since 08:00") == CommandResult { stdout: report }
 }
 
 test "times lose the spaces around them" with scenarios {
@@ -1161,7 +1131,7 @@ test "times lose the spaces around them" with scenarios {
         #0 0x7f3a12c4 Octree::insert+0x4c (libphys.so)
 
     """
-  expect_within("--since ' 2027/01/06 18:00:00 '", log, report)
+  expect run(log, "--since ' 2027/01/06 18:00:00 '") == CommandResult { stdout: report }
 }
 
 test "a wrong window exits with 2, and its option is named" with scenarios {
@@ -1178,17 +1148,16 @@ test "a wrong window exits with 2, and its option is named" with scenarios {
     ("--since 1 --until ' ' --known missing", "--until {bad_time}"),
     ("--since 2027-01-06 --until 2027-01-06", "--since has to be before --until"),
   )
-  with_tool(() => {
-    refused = run_command(options, input: log)
-    expect refused.exit_code == 2 and refused.stdout == ""
-    expect refused.stderr.starts_with("crashes: {message}")
-  })
+  refused = run(log, options)
+  expect refused.exit_code == 2 and refused.stdout == ""
+  expect refused.stderr.starts_with("crashes: {message}")
 }
 
 test "the report for a window is that of a plain version" (seed: u64, capacity: SmallCapacity)
     with scenarios {
   (log, window) = (random_logs.timed_log(seed, 200), random_logs.window(seed))
-  expect_within(options_for(capacity, window), log, plain.report(log, capacity, window))
+  expect run(log, options_for(capacity, window))
+    == CommandResult { stdout: plain.report(log, capacity, window) }
   expect_plainly_checked(seed, log, capacity, window)
 }
 
@@ -1196,10 +1165,7 @@ test "the report for a window is that of a plain version" (seed: u64, capacity: 
 test "a window that holds every line changes nothing" (seed: u64, capacity: SmallCapacity)
     with scenarios {
   log = random_logs.timed_log(seed, 200)
-  with_tool(() => {
-    expect run_command("--pool {capacity} --since + --until ZZZZ", input: log)
-      == run_command("--pool {capacity}", input: log)
-  })
+  expect run(log, "--pool {capacity} --since + --until ZZZZ") == run(log, "--pool {capacity}")
 }
 
 test "ordinary output that goes on with a `_` doesn't close a trace" with scenarios {
@@ -1228,7 +1194,7 @@ test "ordinary output that goes on with a `_` doesn't close a trace" with scenar
         *** Fatal signal SIGBUS
 
     """
-  expect_report(log, report)
+  expect run(log) == CommandResult { stdout: report }
 }
 
 test "a call with no symbol is named by its library" with scenarios {
@@ -1264,7 +1230,8 @@ test "a call with no symbol is named by its library" with scenarios {
     known: crash e8129ebc56d973e9 (basalt), seen 2 times on 2 sources, listed as open
 
     """
-  expect_checked("e8129ebc56d973e9 open\n", log, CommandResult { exit_code: 1, stdout: report })
+  expect run(log, known: "e8129ebc56d973e9 open\n")
+    == CommandResult { exit_code: 1, stdout: report }
 }
 
 test "misplaced first lines are counted, and need attention" with scenarios {
@@ -1291,7 +1258,7 @@ test "misplaced first lines are counted, and need attention" with scenarios {
 
     """
   expected = CommandResult { exit_code: 1, stdout: report }
-  expect_checked("d29912973b06d46b open\n", log, expected, "--since 08:00")
+  expect run(log, "--since 08:00", known: "d29912973b06d46b open\n") == expected
 }
 
 test "the first misplaced line's number is written as in examples" with scenarios {
@@ -1302,7 +1269,7 @@ test "the first misplaced line's number is written as in examples" with scenario
     0 back, 0 new, 0 worse, 0 unsure, 0 known, 0 not seen
 
     """
-  expect_checked("", log, CommandResult { exit_code: 1, stdout: report })
+  expect run(log, known: "") == CommandResult { exit_code: 1, stdout: report }
 }
 
 // It's either read, and is new, or is misplaced.
@@ -1315,9 +1282,7 @@ test "a crash doesn't pass the check, however its lines are laid out" with scena
     ("Script backtrace:", "Script stopped by Nil"),
   )
   log = "[b] started\n[b] ready\n{layout}{first}\n{layout}{last}\n"
-  scenarios.run(main, autostart: false, files: [("empty", "")], () => {
-    expect run_command("--known empty", input: log).exit_code == 1
-  })
+  expect run(log, known: "").exit_code == 1
 }
 
 test "one misplaced first line is enough, in a log with no trace" with scenarios {
@@ -1329,7 +1294,7 @@ test "one misplaced first line is enough, in a log with no trace" with scenarios
     0 back, 0 new, 0 worse, 0 unsure, 0 known, 0 not seen
 
     """
-  expect_checked("", log, CommandResult { exit_code: 1, stdout: report })
+  expect run(log, known: "") == CommandResult { exit_code: 1, stdout: report }
 }
 
 const mostly_untagged =
@@ -1346,12 +1311,12 @@ const one_night = """
 
 test "a log whose lines mostly have no source exits with 2" with scenarios {
   log = "[eu-1] started\neu-1 | !! Unhandled Fault: x\neu-1 | !! End of trace\n"
-  expect_checked("", log, CommandResult { exit_code: 2, stderr: mostly_untagged })
+  expect run(log, known: "") == CommandResult { exit_code: 2, stderr: mostly_untagged }
 }
 
 test "so does one that the window misses" with scenarios {
   refused = CommandResult { exit_code: 2, stderr: none_inside }
-  expect_checked("", "[eu-1] started\n{one_night}", refused, "--since 2027-01-06")
+  expect run("[eu-1] started\n{one_night}", "--since 2027-01-06", known: "") == refused
 }
 
 test "which logs with no trace exit with 2" with scenarios {
@@ -1368,12 +1333,10 @@ test "which logs with no trace exit with 2" with scenarios {
     ("1 [a] hello\n3 [a] hello\n[a] chat: !! Unhandled\n", 2, none_inside),
     ("1 [a] hello\n[a] !! Unhandled X\n", 0, ""),
   )
-  scenarios.run(main, autostart: false, files: [("empty", "")], () => {
-    result = run_command("--known empty --since 2 --until 3", input: log)
-    expect result.exit_code == exit_code and result.stderr == stderr
-    expect result.stdout.is_empty() == (exit_code == 2)
-    expect run_command("--since 2 --until 3", input: log).exit_code == 0
-  })
+  result = run(log, "--since 2 --until 3", known: "")
+  expect result.exit_code == exit_code and result.stderr == stderr
+  expect result.stdout.is_empty() == (exit_code == 2)
+  expect run(log, "--since 2 --until 3").exit_code == 0
 }
 
 test "a night of ordinary output passes" with scenarios {
@@ -1384,7 +1347,7 @@ test "a night of ordinary output passes" with scenarios {
 
     """
   log = "{one_night}08:11 [eu-1] player 9 joined\n"
-  expect_checked("", log, CommandResult { stdout: report }, "--since 08:11")
+  expect run(log, "--since 08:11", known: "") == CommandResult { stdout: report }
 }
 
 test "a quiet log passes, needs attention or is refused as in a plain version" (seed: u64)
@@ -1438,7 +1401,7 @@ test "a long trace's example keeps its first and last calls and causes" with sce
         !! End of trace
 
     """
-  expect_report(log, report)
+  expect run(log) == CommandResult { stdout: report }
 }
 
 test "a cycle of calls is folded, but nothing is folded across a cause" with scenarios {
@@ -1496,7 +1459,7 @@ test "a cycle of calls is folded, but nothing is folded across a cause" with sce
         !! End of trace
 
     """
-  expect_report(log, report)
+  expect run(log) == CommandResult { stdout: report }
 }
 
 test "a full pool cuts short the trace that has waited longest, whatever else its source wrote"
@@ -1534,7 +1497,7 @@ test "a full pool cuts short the trace that has waited longest, whatever else it
         !! Unhandled B
 
     """
-  expect_within("-p 2", log, report)
+  expect run(log, "-p 2") == CommandResult { stdout: report }
 }
 
 test "an example is made safe to show, and a long line is cut between characters" with scenarios {
@@ -1556,7 +1519,7 @@ test "an example is made safe to show, and a long line is cut between characters
         !! End of trace
 
     """
-  with_tool(() => {
+  with_files([], () => {
     expect run_command("-", input: log) == CommandResult { stdout: report }
   })
 }
@@ -1592,7 +1555,7 @@ test "a trace that begins inside the window is read to its end, unless another s
         !! Unhandled Fault: x
 
     """
-  expect_within("--since 08:00 --until 09:00", log, report)
+  expect run(log, "--since 08:00 --until 09:00") == CommandResult { stdout: report }
 }
 
 test "a quill name ends at its first `, line `, and other styles' lines are skipped"
@@ -1619,7 +1582,7 @@ test "a quill name ends at its first `, line `, and other styles' lines are skip
         Script stopped by Nil: x
 
     """
-  expect_report(log, report)
+  expect run(log) == CommandResult { stdout: report }
 }
 
 test "a stray call that has a first line's words isn't a misplaced first line" with scenarios {
@@ -1637,5 +1600,5 @@ test "a stray call that has a first line's words isn't a misplaced first line" w
     0 back, 0 new, 0 worse, 0 unsure, 0 known, 0 not seen
 
     """
-  expect_checked("", log, CommandResult { stdout: report })
+  expect run(log, known: "") == CommandResult { stdout: report }
 }

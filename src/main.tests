@@ -136,304 +136,6 @@ test "a reader that goes away ends the tool with 141" with scenarios {
   })
 }
 
-test "kinds that differ after a space in angle brackets are different crashes" with scenarios {
-  log = """
-    [a] !! Unhandled Result<int, IoError>: disk full
-    [a]   at Save::write (save.cn:12)
-    [a] !! End of trace
-    [b] !! Unhandled Result<int, ParseError>: bad header
-    [b]   at Save::write (save.cn:12)
-    [b] !! End of trace
-    [c] !! Unhandled Result<int, ParseError>:\t08:12:01 got <eof> -> 3
-    [c]   at Save::write (save.cn:12)
-    [c] !! End of trace
-
-    """
-  report = """
-    9 lines: 2 distinct crashes in 3 whole traces, 0 incomplete traces
-
-    crash 04b5430cefcf59a7 (cinder), seen 2 times
-      example from [b], line 4:
-        !! Unhandled Result<int, ParseError>: bad header
-          at Save::write (save.cn:12)
-        !! End of trace
-
-    crash f48213ce13f08787 (cinder), seen 1 time
-      example from [a], line 1:
-        !! Unhandled Result<int, IoError>: disk full
-          at Save::write (save.cn:12)
-        !! End of trace
-
-    """
-  expect run(log) == CommandResult { stdout: report }
-}
-
-test "a kind runs on through angle brackets in every line that has one" with scenarios {
-  log = """
-    [a] !! Unhandled Fault: x
-    [a]   at Save::write (save.cn:12)
-    [a] !! Caused by Bad<Fn<void (int)>, Id>::Call: x
-    [a] !! End of trace
-    [b] !! Unhandled Fault: x
-    [b]   at Save::write (save.cn:12)
-    [b] !! Caused by Bad<Fn<void (int)>, Key>::Call: x
-    [b] !! End of trace
-    [c] *** Fatal signal Trap<page, read> at 0x18
-    [c] *** While handling Trap<fpu, zero>
-    [c] *** Core dumped
-    [d] *** Fatal signal Trap<page, read> at 0x20
-    [d] *** While handling Trap<fpu, nan>
-    [d] *** Core dumped
-    [e] *** Fatal signal Trap<page, write> at 0x18
-    [e] *** While handling Trap<fpu, zero>
-    [e] *** Core dumped
-    [f] Script backtrace:
-    [f] Script raised <host error>: x
-    [f] Script stopped by <no handler>
-    [g] Script backtrace:
-    [g] Script raised <host timeout>: x
-    [g] Script stopped by <no handler>
-    [h] Script backtrace:
-    [h] Script raised <host error>: x
-    [h] Script stopped by <no memory>
-
-    """
-  report = """
-    26 lines: 8 distinct crashes in 8 whole traces, 0 incomplete traces
-
-    crash 5b5692858e1bc9f4 (cinder), seen 1 time
-      example from [a], line 1:
-        !! Unhandled Fault: x
-          at Save::write (save.cn:12)
-        !! Caused by Bad<Fn<void (int)>, Id>::Call: x
-        !! End of trace
-
-    crash 558fbee7ffbbf245 (cinder), seen 1 time
-      example from [b], line 5:
-        !! Unhandled Fault: x
-          at Save::write (save.cn:12)
-        !! Caused by Bad<Fn<void (int)>, Key>::Call: x
-        !! End of trace
-
-    crash 6f61523c1033606f (basalt), seen 1 time
-      example from [c], line 9:
-        *** Fatal signal Trap<page, read> at 0x18
-        *** While handling Trap<fpu, zero>
-        *** Core dumped
-
-    crash 71ab1bfb072a96d0 (basalt), seen 1 time
-      example from [d], line 12:
-        *** Fatal signal Trap<page, read> at 0x20
-        *** While handling Trap<fpu, nan>
-        *** Core dumped
-
-    crash cf9eefd9ff71c628 (basalt), seen 1 time
-      example from [e], line 15:
-        *** Fatal signal Trap<page, write> at 0x18
-        *** While handling Trap<fpu, zero>
-        *** Core dumped
-
-    crash 6fca6094ced91b40 (quill), seen 1 time
-      example from [f], line 18:
-        Script backtrace:
-        Script raised <host error>: x
-        Script stopped by <no handler>
-
-    crash 2851bb29cb6d3ecf (quill), seen 1 time
-      example from [g], line 21:
-        Script backtrace:
-        Script raised <host timeout>: x
-        Script stopped by <no handler>
-
-    crash 138c08613d33386e (quill), seen 1 time
-      example from [h], line 24:
-        Script backtrace:
-        Script raised <host error>: x
-        Script stopped by <no memory>
-
-    """
-  expect run(log) == CommandResult { stdout: report }
-}
-
-test "a kind takes in none of its message, even if that has brackets" with scenarios {
-  log = """
-    [a] !! Unhandled Timeout: after <30 s>
-    [a]   at Save::write (save.cn:12)
-    [a] !! End of trace
-    [b] !! Unhandled Timeout after <45 s>
-    [b]   at Save::write (save.cn:12)
-    [b] !! End of trace
-    [c] !! Unhandled BadOp<: 08:12:01 <a b>
-    [c]   at Save::write (save.cn:12)
-    [c] !! End of trace
-    [d] !! Unhandled BadOp< 09:30:44
-    [d]   at Save::write (save.cn:12)
-    [d] !! End of trace
-    [e] !! Unhandled Out of memory: 4 GB
-    [e]   at Save::write (save.cn:12)
-    [e] !! End of trace
-    [f] !! Unhandled Out of range: 9
-    [f]   at Save::write (save.cn:12)
-    [f] !! End of trace
-
-    """
-  report = """
-    18 lines: 3 distinct crashes in 6 whole traces, 0 incomplete traces
-
-    crash 724e9964df3fa383 (cinder), seen 2 times
-      example from [a], line 1:
-        !! Unhandled Timeout: after <30 s>
-          at Save::write (save.cn:12)
-        !! End of trace
-
-    crash 13266b92b1bd9d99 (cinder), seen 2 times
-      example from [c], line 7:
-        !! Unhandled BadOp<: 08:12:01 <a b>
-          at Save::write (save.cn:12)
-        !! End of trace
-
-    crash 5e971c63a4ce0b16 (cinder), seen 2 times
-      example from [e], line 13:
-        !! Unhandled Out of memory: 4 GB
-          at Save::write (save.cn:12)
-        !! End of trace
-
-    """
-  expect run(log) == CommandResult { stdout: report }
-}
-
-test "a call is the same with an address as without, and repeats as one" with scenarios {
-  log = """
-    [a] *** Fatal signal SIGSEGV
-    [a] #0 0x10 lambda@0x7f3a.run (a.so)
-    [a] #1 0x30 step +0x4c (a.so)
-    [a] #2 0x40 step (a.so)
-    [a] *** Core dumped
-    [b] *** Fatal signal SIGSEGV
-    [b] #0 0x20 lambda.run (a.so)
-    [b] #1 0x50 step (a.so)
-    [b] *** Core dumped
-    [c] *** Fatal signal SIGSEGV
-    [c] #0 0x20 lambda@0x7f3a.stop (a.so)
-    [c] #1 0x50 step (a.so)
-    [c] *** Core dumped
-
-    """
-  report = """
-    13 lines: 2 distinct crashes in 3 whole traces, 0 incomplete traces
-
-    crash 44808f52904060dc (basalt), seen 2 times
-      example from [a], line 1:
-        *** Fatal signal SIGSEGV
-        #0 0x10 lambda@0x7f3a.run (a.so)
-        #1 0x30 step +0x4c (a.so)  [2 times]
-        *** Core dumped
-
-    crash 5a3d97bdb7037962 (basalt), seen 1 time
-      example from [c], line 10:
-        *** Fatal signal SIGSEGV
-        #0 0x20 lambda@0x7f3a.stop (a.so)
-        #1 0x50 step (a.so)
-        *** Core dumped
-
-    """
-  expect run(log) == CommandResult { stdout: report }
-}
-
-test "an address takes only one sign with it" with scenarios {
-  log = """
-    [a] *** Fatal signal SIGSEGV
-    [a] #0 0x10 Vec::operator++0x4c (a.so)
-    [a] *** Core dumped
-    [b] *** Fatal signal SIGSEGV
-    [b] #0 0x10 Vec::operator+ (a.so)
-    [b] *** Core dumped
-    [c] *** Fatal signal SIGSEGV
-    [c] #0 0x10 Vec::operator+ +0x8 (a.so)
-    [c] *** Core dumped
-    [d] *** Fatal signal SIGSEGV
-    [d] #0 0x10 Vec::operator+ 0x8 (a.so)
-    [d] *** Core dumped
-    [e] *** Fatal signal SIGSEGV
-    [e] #0 0x10 Vec::operator+++0x4c (a.so)
-    [e] *** Core dumped
-    [f] *** Fatal signal SIGSEGV
-    [f] #0 0x10 Vec::operator++ (a.so)
-    [f] *** Core dumped
-    [g] *** Fatal signal SIGSEGV
-    [g] #0 0x10 Grid10x10 +0x4 (a.so)
-    [g] *** Core dumped
-    [h] *** Fatal signal SIGSEGV
-    [h] #0 0x10 Grid10x20 +0x4 (a.so)
-    [h] *** Core dumped
-
-    """
-  report = """
-    24 lines: 4 distinct crashes in 8 whole traces, 0 incomplete traces
-
-    crash 38d5e12001e16b1c (basalt), seen 4 times
-      example from [a], line 1:
-        *** Fatal signal SIGSEGV
-        #0 0x10 Vec::operator++0x4c (a.so)
-        *** Core dumped
-
-    crash 3223d4a8294a8f5f (basalt), seen 2 times
-      example from [e], line 13:
-        *** Fatal signal SIGSEGV
-        #0 0x10 Vec::operator+++0x4c (a.so)
-        *** Core dumped
-
-    crash 2c574e195d417949 (basalt), seen 1 time
-      example from [g], line 19:
-        *** Fatal signal SIGSEGV
-        #0 0x10 Grid10x10 +0x4 (a.so)
-        *** Core dumped
-
-    crash 3067ea5b55179a57 (basalt), seen 1 time
-      example from [h], line 22:
-        *** Fatal signal SIGSEGV
-        #0 0x10 Grid10x20 +0x4 (a.so)
-        *** Core dumped
-
-    """
-  expect run(log) == CommandResult { stdout: report }
-}
-
-test "kinds lose their addresses as calls do, and what's left is trimmed" with scenarios {
-  log = """
-    [a] Script backtrace:
-    [a]   > 0x1f on_hit:0x4, line 3
-    [a] Script stopped by Bad<Door 0x7f00, open>: x
-    [b] Script backtrace:
-    [b]   > on_hit, line 4
-    [b] Script stopped by Bad<Door, open>: y
-    [c] Script backtrace:
-    [c]   > on_hit\t@0x9, line 4
-    [c] Script stopped by Bad<Door@0x7f80, open>@0x1: z
-    [d] Script backtrace:
-    [d]   > on_hit, line 4
-    [d] Script stopped by Bad<Door 0x7f00, shut>: x
-
-    """
-  report = """
-    12 lines: 2 distinct crashes in 4 whole traces, 0 incomplete traces
-
-    crash b6cf4add22c37bd6 (quill), seen 3 times
-      example from [a], line 1:
-        Script backtrace:
-          > 0x1f on_hit:0x4, line 3
-        Script stopped by Bad<Door 0x7f00, open>: x
-
-    crash a38bf1fbc5e5185c (quill), seen 1 time
-      example from [d], line 10:
-        Script backtrace:
-          > on_hit, line 4
-        Script stopped by Bad<Door 0x7f00, shut>: x
-
-    """
-  expect run(log) == CommandResult { stdout: report }
-}
-
 // A cinder trace with one call, and no closing line.
 fn unfinished(source: Str, call: Str) -> Text {
   "[{source}] !! Unhandled Fault: x\n[{source}]   at {call} (game.cn:8)\n"

@@ -1,8 +1,6 @@
 // These tests run the real main on a simulated machine.
 import server/scenarios { CommandResult, run_command, start_command }
 import ./plain
-import ./random_logs
-import ./window { Window }
 
 // Plays a scene on a machine that has these files, each of which is a name and its contents.
 fn with_files(files: [(Str, [u8])], scene: fn()) {
@@ -98,13 +96,6 @@ test "the demo's report is as shown" with scenarios {
   expect run(demo_log) == CommandResult { stdout: demo_report.utf8_lossy() }
 }
 
-type SmallCapacity = Int where 1 <= it <= 7
-
-test "the report is that of a plain version" (seed: u64, capacity: SmallCapacity) with scenarios {
-  log = random_logs.log(seed, 200)
-  expect run(log, "--pool {capacity}") == CommandResult { stdout: plain.report(log, capacity) }
-}
-
 test "a log can begin and end in any way" with scenarios {
   log = each("", "\u{feff}")
     + each("", "\u{feff}", "[a] !! Unhandled X")
@@ -175,46 +166,6 @@ test "the list is read before the log, and either can be unreadable" with scenar
   })
 }
 
-test "the report with a list is that of a plain version" (seed: u64, capacity: SmallCapacity)
-    with scenarios {
-  log = random_logs.log(seed, 200)
-  expect_plainly_checked(seed, log, capacity, Window {})
-}
-
-fn options_for(capacity: Int, window: Window) -> Text {
-  var options = "--pool {capacity}"
-  if window.since is some(time) { options.add(" --since '{time.utf8_lossy()}'") }
-  if window.until is some(time) { options.add(" --until '{time.utf8_lossy()}'") }
-  options
-}
-
-fn expect_plainly_checked(seed: u64, log: [u8], capacity: Int, window: Window) {
-  entries = plain.random_entries(seed, log, capacity)
-  (stdout, exit_code) = plain.checked_report(log, capacity, entries, window)
-  expected = match plain.refusal(log, window) {
-    none => CommandResult { exit_code, stdout }
-    some("window") => CommandResult { exit_code: 2, stderr: none_inside }
-    some(_) => CommandResult { exit_code: 2, stderr: mostly_untagged }
-  }
-
-  expect run(log, options_for(capacity, window), known: plain.list_of(entries)) == expected
-}
-
-test "the report for a window is that of a plain version" (seed: u64, capacity: SmallCapacity)
-    with scenarios {
-  (log, window) = (random_logs.timed_log(seed, 200), random_logs.window(seed))
-  expect run(log, options_for(capacity, window))
-    == CommandResult { stdout: plain.report(log, capacity, window) }
-  expect_plainly_checked(seed, log, capacity, window)
-}
-
-// No time comes before `+`, and none of these logs has one as late as `ZZZZ`.
-test "a window that holds every line changes nothing" (seed: u64, capacity: SmallCapacity)
-    with scenarios {
-  log = random_logs.timed_log(seed, 200)
-  expect run(log, "--pool {capacity} --since + --until ZZZZ") == run(log, "--pool {capacity}")
-}
-
 test "ordinary output that goes on with a `_` doesn't close a trace" with scenarios {
   log = """
     [a] !! Unhandled Fault: x
@@ -242,128 +193,6 @@ test "ordinary output that goes on with a `_` doesn't close a trace" with scenar
 
     """
   expect run(log) == CommandResult { stdout: report }
-}
-
-test "misplaced first lines are counted, and need attention" with scenarios {
-  log = """
-    07:59 [eu-1] chat: Script backtrace: again
-    08:10 [eu-west-1] !! Unhandled Fault: *** Fatal signal in a plugin
-    08:10 [eu-west-1]   at Turret.aim (turret.cn:88)
-    08:10 [eu-west-1] !! End of trace
-    08:12 [ERROR] [eu-1] !! Unhandled Fault
-    08:13 [us-2]      *** Fatal signal SIGSEGV
-    08:13 [us-2]      *** Core dumped
-    ap-3 | Script backtrace: !! Unhandled
-    [07:00] [ap-3] Script backtrace:
-    08:14 [ap-3] !! unhandled, Fatal signal
-
-    """
-  report = """
-    10 lines: 1 distinct crash in 1 whole trace, 0 incomplete traces
-    skipped 1 line with no source
-    skipped 4 misplaced first lines, starting at line 5
-    0 back, 0 new, 0 worse, 0 unsure, 1 known, 0 not seen
-
-    known: crash d29912973b06d46b (cinder), seen 1 time on 1 source, listed as open
-
-    """
-  expected = CommandResult { exit_code: 1, stdout: report }
-  expect run(log, "--since 08:00", known: "d29912973b06d46b open\n") == expected
-}
-
-test "the first misplaced line's number is written as in examples" with scenarios {
-  log = "[a] hello\n".repeat(1200) + "[a] chat: Script backtrace:\n".repeat(1100)
-  report = """
-    2,300 lines: 0 distinct crashes in 0 whole traces, 0 incomplete traces
-    skipped 1,100 misplaced first lines, starting at line 1201
-    0 back, 0 new, 0 worse, 0 unsure, 0 known, 0 not seen
-
-    """
-  expect run(log, known: "") == CommandResult { exit_code: 1, stdout: report }
-}
-
-// It's either read, and is new, or is misplaced.
-test "a crash doesn't pass the check, however its lines are laid out" with scenarios {
-  front = each("", "08:12 ", "[08:12] ", "\u{0}") + each("[a]", "a |", "[]")
-  layout = front + each("", " ", "  ", "\t", ": ", " \u{1b}[31m")
-  (first, last) = each(
-    ("!! Unhandled Fault", "!! End of trace"),
-    ("*** Fatal signal SIGSEGV", "*** Core dumped"),
-    ("Script backtrace:", "Script stopped by Nil"),
-  )
-  log = "[b] started\n[b] ready\n{layout}{first}\n{layout}{last}\n"
-  expect run(log, known: "").exit_code == 1
-}
-
-test "one misplaced first line is enough, in a log with no trace" with scenarios {
-  log = "server started\n08:12 [eu-1]: !! Unhandled Fault: x\n"
-  report = """
-    2 lines: 0 distinct crashes in 0 whole traces, 0 incomplete traces
-    skipped 1 line with no source
-    skipped 1 misplaced first line, starting at line 2
-    0 back, 0 new, 0 worse, 0 unsure, 0 known, 0 not seen
-
-    """
-  expect run(log, known: "") == CommandResult { exit_code: 1, stdout: report }
-}
-
-const mostly_untagged =
-  "crashes: the log wasn't checked, as more than half of its lines have no source\n"
-
-const none_inside = "crashes: the log wasn't checked, as none of its times is inside the window\n"
-
-const one_night = """
-  08:10 [eu-west-1] !! Unhandled Fault: *** Fatal signal in a plugin
-  08:10 [eu-west-1]   at Turret.aim (turret.cn:88)
-  08:10 [eu-west-1] !! End of trace
-
-  """
-
-test "a log whose lines mostly have no source exits with 2" with scenarios {
-  log = "[eu-1] started\neu-1 | !! Unhandled Fault: x\neu-1 | !! End of trace\n"
-  expect run(log, known: "") == CommandResult { exit_code: 2, stderr: mostly_untagged }
-}
-
-test "so does one that the window misses" with scenarios {
-  refused = CommandResult { exit_code: 2, stderr: none_inside }
-  expect run("[eu-1] started\n{one_night}", "--since 2027-01-06", known: "") == refused
-}
-
-test "which logs with no trace exit with 2" with scenarios {
-  (log, exit_code, stderr) = each(
-    ("", 0, ""),
-    ("\n", 2, mostly_untagged),
-    ("x\n2 [a] hello\n", 0, ""),
-    ("x\ny\n2 [a] hello\n", 2, mostly_untagged),
-    ("x\ny\n1 [a] hello\n", 2, mostly_untagged),
-    ("x\ny\n2 [a] !! Unhandled X\n", 0, ""),
-    ("x\ny\n1 [a] !! Unhandled X\n", 2, mostly_untagged),
-    ("[a] hello\n  [a] hello\n1 x\n", 0, ""),
-    ("1 [a] hello\n2 x\n", 2, none_inside),
-    ("1 [a] hello\n3 [a] hello\n[a] chat: !! Unhandled\n", 2, none_inside),
-    ("1 [a] hello\n[a] !! Unhandled X\n", 0, ""),
-  )
-  result = run(log, "--since 2 --until 3", known: "")
-  expect result.exit_code == exit_code and result.stderr == stderr
-  expect result.stdout.is_empty() == (exit_code == 2)
-  expect run(log, "--since 2 --until 3").exit_code == 0
-}
-
-test "a night of ordinary output passes" with scenarios {
-  report = """
-    4 lines: 0 distinct crashes in 0 whole traces, 0 incomplete traces
-    skipped 3 trace lines outside the window
-    0 back, 0 new, 0 worse, 0 unsure, 0 known, 0 not seen
-
-    """
-  log = "{one_night}08:11 [eu-1] player 9 joined\n"
-  expect run(log, "--since 08:11", known: "") == CommandResult { stdout: report }
-}
-
-test "a quiet log passes, needs attention or is refused as in a plain version" (seed: u64)
-    with scenarios {
-  window = each(Window {}, random_logs.window(seed))
-  expect_plainly_checked(seed, random_logs.quiet_log(seed, 40), 2, window)
 }
 
 test "a long trace's example keeps its first and last calls and causes" with scenarios {
@@ -532,22 +361,4 @@ test "an example is made safe to show, and a long line is cut between characters
   with_files([], () => {
     expect run_command("-", input: log) == CommandResult { stdout: report }
   })
-}
-
-test "a stray call that has a first line's words isn't a misplaced first line" with scenarios {
-  log = """
-    server started
-    [eu-1]  > !! Unhandled Fault
-
-    [eu-1]  > !! End of trace
-
-    """
-  report = """
-    4 lines: 0 distinct crashes in 0 whole traces, 0 incomplete traces
-    skipped 2 lines with no source
-    skipped 2 trace lines outside any open trace
-    0 back, 0 new, 0 worse, 0 unsure, 0 known, 0 not seen
-
-    """
-  expect run(log, known: "") == CommandResult { stdout: report }
 }

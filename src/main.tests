@@ -1,6 +1,20 @@
-// These tests run the real main on a simulated machine.
+// These tests run the real main on a simulated machine, to try its options, its input and its
+// output. Those in command/ use the helpers here, and have a file for each other subject.
 import server/scenarios { CommandResult, run_command, start_command }
 import ./plain
+
+const sample = """
+  08:00:01 [eu-1] !! Unhandled NullTarget: unit 4411
+  08:00:01 [us-2] *** Fatal signal SIGSEGV at 0x18
+  08:00:01 [us-2] #0 0x7f3a Body::step+0x4c (libphys.so)
+  log rotated
+  08:00:02 [eu-1]   at Turret.aim (turret.cn:88)
+  08:00:02 [eu-1] !! End of trace
+  08:00:02 [us-2] *** Core dumped
+  """
+
+const demo_log: [u8] = embed "../demo/servers.log"
+const demo_report: [u8] = embed "../demo/report.txt"
 
 // Plays a scene on a machine that has these files, each of which is a name and its contents.
 fn with_files(files: [(Str, [u8])], scene: fn()) {
@@ -20,15 +34,15 @@ pub fn run(log: [u8], options: Str = "", known: [u8]? = none) -> CommandResult {
   result
 }
 
-const sample = """
-  08:00:01 [eu-1] !! Unhandled NullTarget: unit 4411
-  08:00:01 [us-2] *** Fatal signal SIGSEGV at 0x18
-  08:00:01 [us-2] #0 0x7f3a Body::step+0x4c (libphys.so)
-  log rotated
-  08:00:02 [eu-1]   at Turret.aim (turret.cn:88)
-  08:00:02 [eu-1] !! End of trace
-  08:00:02 [us-2] *** Core dumped
-  """
+// A cinder trace with one call, and no closing line.
+pub fn unfinished(source: Str, call: Str) -> Text {
+  "[{source}] !! Unhandled Fault: x\n[{source}]   at {call} (game.cn:8)\n"
+}
+
+// A whole trace from each of the sources in turn.
+pub fn crashes(sources: Str, call: Str) -> Text {
+  sources.words().map(source => unfinished(source, call) + "[{source}] !! End of trace\n").join("")
+}
 
 test "a log is read from a file or from standard input" with scenarios {
   expected = """
@@ -55,6 +69,11 @@ test "a log is read from a file or from standard input" with scenarios {
   })
 }
 
+// The demo has every form of line, so it's also what the damaged logs are made from.
+test "the demo's report is as shown" with scenarios {
+  expect run(demo_log) == CommandResult { stdout: demo_report.utf8_lossy() }
+}
+
 test "a trace that the pool cuts short is marked incomplete" with scenarios {
   expected = """
     7 lines: 1 distinct crash in 1 whole trace, 1 incomplete trace
@@ -76,24 +95,9 @@ test "a trace that the pool cuts short is marked incomplete" with scenarios {
   expect run(sample, "--pool 1") == CommandResult { stdout: expected }
 }
 
-test "an incomplete group counts each reason" with scenarios {
-  reasons = """
-    (quill), seen 4 times
-      1 cut short by the pool's limit
-      2 cut short by its source's next trace
-      1 cut short by the end of the log
-      example from [a], line 1:
-    """
-  log = "[a] Script backtrace:\n".repeat(3) + "[b] Script backtrace:\n"
-  expect run(log, "--pool 1").stdout.contains(reasons)
-}
-
-const demo_log: [u8] = embed "../demo/servers.log"
-const demo_report: [u8] = embed "../demo/report.txt"
-
-// The demo has every form of line, so it's also what the damaged logs are made from.
-test "the demo's report is as shown" with scenarios {
-  expect run(demo_log) == CommandResult { stdout: demo_report.utf8_lossy() }
+test "an empty log has no crashes" with scenarios {
+  expected = "0 lines: 0 distinct crashes in 0 whole traces, 0 incomplete traces\n"
+  expect run("") == CommandResult { stdout: expected }
 }
 
 test "a log can begin and end in any way" with scenarios {
@@ -103,9 +107,28 @@ test "a log can begin and end in any way" with scenarios {
   expect run(log) == CommandResult { stdout: plain.report(log, 1) }
 }
 
-test "an empty log has no crashes" with scenarios {
-  expected = "0 lines: 0 distinct crashes in 0 whole traces, 0 incomplete traces\n"
-  expect run("") == CommandResult { stdout: expected }
+test "an example is made safe to show, and a long line is cut between characters" with scenarios {
+  long = "x".repeat(140)
+  log = """
+    \u{feff}08:12 [a\u{1b}] !! Unhandled Fault: \u{1b}[2J\r
+    08:12 [a\u{1b}] \tat f (game.cn:8)\r
+    08:12 [a\u{1b}] !! Caused by Disk: {long}é and more\r
+    08:12 [a\u{1b}] !! End of trace
+    """
+  report = """
+    4 lines: 1 distinct crash in 1 whole trace, 0 incomplete traces
+
+    crash 7474d31c7f570ec4 (cinder), seen 1 time
+      example from [a\u{fffd}], line 1, at 08:12:
+        !! Unhandled Fault: \u{fffd}[2J
+          at f (game.cn:8)
+        !! Caused by Disk: {long}...
+        !! End of trace
+
+    """
+  with_files([], () => {
+    expect run_command("-", input: log) == CommandResult { stdout: report }
+  })
 }
 
 test "a wrong command line or a missing log exits with 2" with scenarios {
@@ -116,25 +139,6 @@ test "a wrong command line or a missing log exits with 2" with scenarios {
     expect run_command("--pool 1000001 log").exit_code == 2
     expect run_command("--help").stdout.contains("--pool")
   })
-}
-
-test "a reader that goes away ends the tool with 141" with scenarios {
-  options = each("", "--known empty ")
-  with_files([("log", sample), ("empty", "")], () => {
-    process = start_command("{options}log")
-    process.close_output()
-    expect process.wait_for_exit(1m) == 141
-  })
-}
-
-// A cinder trace with one call, and no closing line.
-pub fn unfinished(source: Str, call: Str) -> Text {
-  "[{source}] !! Unhandled Fault: x\n[{source}]   at {call} (game.cn:8)\n"
-}
-
-// A whole trace from each of the sources in turn.
-pub fn crashes(sources: Str, call: Str) -> Text {
-  sources.words().map(source => unfinished(source, call) + "[{source}] !! End of trace\n").join("")
 }
 
 test "an option that's given twice exits with 2, and is named" with scenarios {
@@ -166,199 +170,11 @@ test "the list is read before the log, and either can be unreadable" with scenar
   })
 }
 
-test "ordinary output that goes on with a `_` doesn't close a trace" with scenarios {
-  log = """
-    [a] !! Unhandled Fault: x
-    [b] *** Fatal signal SIGBUS
-    [a] !! End of trace_buffer reached
-    [b] *** Core dumped_files: 3
-    [a]   at Turret.aim (turret.cn:88)
-    [a] !! End of trace
-    [c] chat: !! Unhandled again
-
-    """
-  report = """
-    7 lines: 1 distinct crash in 1 whole trace, 1 incomplete trace
-
-    crash d29912973b06d46b (cinder), seen 1 time
-      example from [a], line 1:
-        !! Unhandled Fault: x
-          at Turret.aim (turret.cn:88)
-        !! End of trace
-
-    incomplete d23f64cce017c0e3 (basalt), seen 1 time
-      1 cut short by the end of the log
-      example from [b], line 2:
-        *** Fatal signal SIGBUS
-
-    """
-  expect run(log) == CommandResult { stdout: report }
-}
-
-test "a long trace's example keeps its first and last calls and causes" with scenarios {
-  log = """
-    [a] !! Unhandled Fault: x
-    [a]   at f1 (game.cn:8)
-    [a]   at f1 (game.cn:8)
-    [a]   at f2 (game.cn:8)
-    [a]   at f3 (game.cn:8)
-    [a]   at f4 (game.cn:8)
-    [a]   at f4 (game.cn:8)
-    [a]   at f5 (game.cn:8)
-    [a]   at f6 (game.cn:8)
-    [a]   at f7 (game.cn:8)
-    [a]   at f8 (game.cn:8)
-    [a] !! Caused by Disk: x
-    [a]   at g (game.cn:8)
-    [a] !! Caused by Net: x
-    [a]   at h (game.cn:8)
-    [a] !! Caused by Timeout: x
-    [a]   at i (game.cn:8)
-    [a] !! Caused by Lock: x
-    [a]   at j (game.cn:8)
-    [a] !! End of trace
-
-    """
-  report = """
-    20 lines: 1 distinct crash in 1 whole trace, 0 incomplete traces
-
-    crash 233625299b39de3d (cinder), seen 1 time
-      example from [a], line 1:
-        !! Unhandled Fault: x
-          at f1 (game.cn:8)  [2 times]
-          at f2 (game.cn:8)
-          at f3 (game.cn:8)
-          ... 3 more calls
-          at f6 (game.cn:8)
-          at f7 (game.cn:8)
-          at f8 (game.cn:8)
-        !! Caused by Disk: x
-          at g (game.cn:8)
-        ... 2 more causes
-        !! Caused by Lock: x
-          at j (game.cn:8)
-        !! End of trace
-
-    """
-  expect run(log) == CommandResult { stdout: report }
-}
-
-test "a cycle of calls is folded, but nothing is folded across a cause" with scenarios {
-  log = """
-    [a] !! Unhandled Fault: x
-    [a]   at eval (game.cn:8)
-    [a]   at apply (game.cn:8)
-    [a]   at main (game.cn:8)
-    [a] !! End of trace
-    [b] !! Unhandled Fault: x
-    [b]   at eval (game.cn:8)
-    [b]   at apply (game.cn:8)
-    [b]   at eval (game.cn:8)
-    [b]   at apply (game.cn:8)
-    [b]   at apply (game.cn:8)
-    [b]   at eval (game.cn:8)
-    [b]   at apply (game.cn:8)
-    [b]   at main (game.cn:8)
-    [b] !! End of trace
-    [c] !! Unhandled Fault: x
-    [c]   at eval (game.cn:8)
-    [c] !! Caused by Disk: x
-    [c]   at eval (game.cn:8)
-    [c] !! End of trace
-    [d] !! Unhandled Fault: x
-    [d]   at eval (game.cn:8)
-    [d] !! Caused by Disk: x
-    [d] !! End of trace
-
-    """
-  report = """
-    24 lines: 3 distinct crashes in 4 whole traces, 0 incomplete traces
-
-    crash 37135e8bca8d1fbc (cinder), seen 2 times
-      example from [a], line 1:
-        !! Unhandled Fault: x
-          at eval (game.cn:8)
-          at apply (game.cn:8)
-          at main (game.cn:8)
-        !! End of trace
-
-    crash e5758616b5bb21cd (cinder), seen 1 time
-      example from [c], line 16:
-        !! Unhandled Fault: x
-          at eval (game.cn:8)
-        !! Caused by Disk: x
-          at eval (game.cn:8)
-        !! End of trace
-
-    crash a64fef21124187d2 (cinder), seen 1 time
-      example from [d], line 21:
-        !! Unhandled Fault: x
-          at eval (game.cn:8)
-        !! Caused by Disk: x
-        !! End of trace
-
-    """
-  expect run(log) == CommandResult { stdout: report }
-}
-
-test "a full pool cuts short the trace that has waited longest, whatever else its source wrote"
-    with scenarios {
-  log = """
-    [a] !! Unhandled A
-    [b] !! Unhandled B
-    [a]   at f (game.cn:8)
-    [b] player 7 joined
-    [c] !! Unhandled C
-    [b]   at g (game.cn:8)
-    [b] !! End of trace
-    [c] !! End of trace
-    [a] !! End of trace
-
-    """
-  report = """
-    9 lines: 2 distinct crashes in 2 whole traces, 1 incomplete trace
-    skipped 2 trace lines outside any open trace
-
-    crash 79bf2deec1bc7677 (cinder), seen 1 time
-      example from [a], line 1:
-        !! Unhandled A
-          at f (game.cn:8)
-        !! End of trace
-
-    crash be696add4a60099d (cinder), seen 1 time
-      example from [c], line 5:
-        !! Unhandled C
-        !! End of trace
-
-    incomplete eff6cfdd3957156f (cinder), seen 1 time
-      1 cut short by the pool's limit
-      example from [b], line 2:
-        !! Unhandled B
-
-    """
-  expect run(log, "-p 2") == CommandResult { stdout: report }
-}
-
-test "an example is made safe to show, and a long line is cut between characters" with scenarios {
-  long = "x".repeat(140)
-  log = """
-    \u{feff}08:12 [a\u{1b}] !! Unhandled Fault: \u{1b}[2J\r
-    08:12 [a\u{1b}] \tat f (game.cn:8)\r
-    08:12 [a\u{1b}] !! Caused by Disk: {long}é and more\r
-    08:12 [a\u{1b}] !! End of trace
-    """
-  report = """
-    4 lines: 1 distinct crash in 1 whole trace, 0 incomplete traces
-
-    crash 7474d31c7f570ec4 (cinder), seen 1 time
-      example from [a\u{fffd}], line 1, at 08:12:
-        !! Unhandled Fault: \u{fffd}[2J
-          at f (game.cn:8)
-        !! Caused by Disk: {long}...
-        !! End of trace
-
-    """
-  with_files([], () => {
-    expect run_command("-", input: log) == CommandResult { stdout: report }
+test "a reader that goes away ends the tool with 141" with scenarios {
+  options = each("", "--known empty ")
+  with_files([("log", sample), ("empty", "")], () => {
+    process = start_command("{options}log")
+    process.close_output()
+    expect process.wait_for_exit(1m) == 141
   })
 }

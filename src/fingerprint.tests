@@ -1,4 +1,5 @@
 import ./plain
+import ./texts { each_text }
 
 // Each word is a call, except that one that starts with `!` is a cause.
 fn of(words: Str) -> u64 {
@@ -41,19 +42,10 @@ test "a name is hashed as what's left of it" {
   expect hash_name(name) == xxh.xxh64(left)
 }
 
-const name_pieces: List<Text> = ["0x1", "0", "x", "+", "@", " ", "\t", ":"]
-
 test "every name of up to six pieces has the plain version's hash" {
-  for length in 0..=6 {
-    for choices in 0..name_pieces.size.pow(length) {
-      var name = ""
-      for place in 0..length {
-        name.add(name_pieces[choices / name_pieces.size.pow(place) % name_pieces.size])
-      }
-
-      expect hash_name(name) == plain.hash_name(name)
-    }
-  }
+  each_text(["0x1", "0", "x", "+", "@", " ", "\t", ":"], 6, name => {
+    expect hash_name(name) == plain.hash_name(name)
+  })
 }
 
 test "what only looks like an address is kept" {

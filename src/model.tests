@@ -2,6 +2,7 @@
 // means, keeps every trace whole, and uses no hashes.
 import random
 import ./groups
+import ./random_logs { pick }
 import ./stream
 import ./window { Window }
 
@@ -235,21 +236,19 @@ test "a trace that lies wholly outside the window changes no group or example" (
     == stream.find(without.map(line => line[..]), capacity, night).groups
 }
 
-fn any_of(edit rng: random.Rng, choices: [Str]) -> Text { "{choices[rng.below(choices.size)]}" }
-
 // Returns a basalt call's text, and the name that it should have. An address may go at each `$`.
 fn stripped_call(edit rng: random.Rng, stem: Str) -> (Text, Text) {
   library =
-    any_of(edit rng, ["({stem}a.so$)", "({stem}b$.so)", "({stem}$ (x86)", "($)", "(<{stem}>$)"])
+    pick(edit rng, ["({stem}a.so$)", "({stem}b$.so)", "({stem}$ (x86)", "($)", "(<{stem}>$)"])
   (symbol, rest) = if rng.below(4) == 0 {
-    (any_of(edit rng, ["?", "???", "f??", "??f", "? ?", ":??", "0x", "?? ??"]), library)
+    (pick(edit rng, ["?", "???", "f??", "??f", "? ?", ":??", "0x", "?? ??"]), library)
   } else if rng.below(6) == 0 {
     ("", library.trim_suffix(")"))
   } else {
-    ("", library + any_of(edit rng, ["", "", " 08:12:01", " (pid 7)", "/c.so)", " -> 0x1"]))
+    ("", library + pick(edit rng, ["", "", " 08:12:01", " (pid 7)", "/c.so)", " -> 0x1"]))
   }
 
-  no_symbol = any_of(edit rng, ["??", "??", "??$", "?$?", "??:$", "?? ", "0x7f3a$", "0x1 ??", ":$"])
+  no_symbol = pick(edit rng, ["??", "??", "??$", "?$?", "??:$", "?? ", "0x7f3a$", "0x1 ??", ":$"])
   written = "{if symbol.is_empty() { no_symbol } else { symbol }} {rest}"
   address = if rng.below(2) == 0 { "" } else { address_or_nothing(address_leads, rng.below(1000)) }
   name = if symbol.is_empty() { library[..min(rest.size, library.size)] } else { symbol }

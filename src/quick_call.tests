@@ -2,6 +2,7 @@ import random
 import ./plain
 import ./random_logs
 import ./scanner
+import ./texts { each_text }
 
 type Rig { reader: CallReader = CallReader(), names: NameHashes = NameHashes() }
 
@@ -45,7 +46,7 @@ test "a call that's read quickly is read as the plain code would" (seed: u64) {
   }
 }
 
-const pieces: List<Text> = [
+const pieces: List<Str> = [
   "<",
   ">",
   " (",
@@ -63,14 +64,5 @@ const pieces: List<Text> = [
 test "so is every call of up to four pieces, in one row or across two" {
   var rig = Rig {}
   front = each("  at ", "#0 0x4f ", "  > ") + each("", "f", "??", "f".repeat(62))
-  for length in 0..=4 {
-    for choices in 0..pieces.size.pow(length) {
-      var text = copy front
-      for place in 0..length {
-        text.add(pieces[choices / pieces.size.pow(place) % pieces.size])
-      }
-
-      _ = rig.reads(text)
-    }
-  }
+  each_text(pieces, 4, rest => { _ = rig.reads(front + rest) })
 }

@@ -1,6 +1,7 @@
 import xxh
 import ./plain
 import ./scanner
+import ./texts { each_text }
 
 // Returns false if the text is left to the plain code, and otherwise expects the plain answer.
 fn is_read(text: [u8]) -> Bool {
@@ -20,19 +21,10 @@ test "the usual headings aren't left to the plain code" {
   }
 }
 
-const pieces: List<Text> = [" ", "\t", ":", "\r", "0x1", "<", ">", "_", "f", "f".repeat(62)]
-
 test "a heading that's read quickly is read as the plain code would" {
   words = each(Form.all).pattern.trim_suffix("_")
   for size in 0..words.size { expect not is_read(words[..size] + "? Fault") }
-  for length in 0..=4 {
-    for choices in 0..pieces.size.pow(length) {
-      var text = copy words
-      for place in 0..length {
-        text.add(pieces[choices / pieces.size.pow(place) % pieces.size])
-      }
-
-      _ = is_read(text)
-    }
-  }
+  each_text([" ", "\t", ":", "\r", "0x1", "<", ">", "_", "f", "f".repeat(62)], 4, rest => {
+    _ = is_read(words + rest)
+  })
 }

@@ -3,7 +3,7 @@
 import random { Rng }
 import ./window { Window }
 
-fn pick(edit rng: Rng, choices: [Str]) -> Text { "{choices[rng.below(choices.size)]}" }
+pub fn pick(edit rng: Rng, choices: [Str]) -> Text { "{choices[rng.below(choices.size)]}" }
 
 // Returns the first choice most of the time.
 fn usually(edit rng: Rng, choices: [Str]) -> Text {

@@ -1,3 +1,5 @@
+import ./texts { each_text }
+
 fn reading(text: [u8]) -> Text? {
   token = try tokenize(text)
   "{token.form.name} {token.name.utf8_lossy()}"
@@ -95,25 +97,12 @@ fn plain_name(text: Str, ends_name: fn(Str) -> Bool) -> Str {
   text
 }
 
-fn each_text_of_six(pieces: [Str], check: fn(Str)) {
-  for length in 0..=6 {
-    for choices in 0..pieces.size.pow(length) {
-      var text = ""
-      for place in 0..length {
-        text.add(pieces[choices / pieces.size.pow(place) % pieces.size])
-      }
-
-      check(text)
-    }
-  }
-}
-
 fn is_location(rest: Str) -> Bool {
   rest.starts_with(" (") and not rest.starts_with(" (anonymous namespace)")
 }
 
 test "a call's name ends where the rule says, in every line of up to six pieces" {
-  each_text_of_six(["<", ">", " (", " ", "(anonymous namespace)", "(anonymous"], rest => {
+  each_text(["<", ">", " (", " ", "(anonymous namespace)", "(anonymous"], 6, rest => {
     text = "f{rest}"
     name = plain_name(text, is_location).trim_end()
     expect reading("  at {text}") == "cinder_call {name}"
@@ -123,7 +112,7 @@ test "a call's name ends where the rule says, in every line of up to six pieces"
 
 test "so does a kind of error" {
   form = each(Form.all.filter(form => form.name_end == :blank))
-  each_text_of_six(["<", ">", " ", "\t", ":"], rest => {
+  each_text(["<", ">", " ", "\t", ":"], 6, rest => {
     text = rest.trim_start()
     kind = plain_name(text, left => left[0] is ' ' | '\t').trim_end_chars(":")
     expect reading(form.pattern.replace("_", " ") + text) == "{form.name} {kind}"

@@ -1,27 +1,10 @@
 #!/usr/bin/env python3
 """Runs the built program on large logs whose answers are known from how they were made."""
 import collections
-import os
 import random
 import re
-import subprocess
 
-
-def run(log, *options):
-    """A pipe is read in order, and a large file in parts on all cores. The report is the same."""
-    command = [os.environ["PROGRAM"], *options]
-    piped = subprocess.check_output(command, input=log)
-    with open("large.log", "wb") as file:
-        file.write(log)
-    assert subprocess.check_output([*command, "large.log"]) == piped
-    return piped.decode()
-
-
-def expect_on_any_cores(report, *options):
-    """The number of cores also decides where the latest log is divided into parts."""
-    for count in ["1", "2", "3", "16"]:
-        command = [os.environ["PROGRAM"], *options, "large.log"]
-        assert subprocess.check_output(command, env={"STET_CORES": count}).decode() == report
+from program import OTHER_CORES, OWN_CORES, report_of, run_once
 
 
 def trace(crash, rng):
@@ -72,16 +55,14 @@ def counts_of(label, report):
 
 def check_busy_log():
     log, counts = busy_log(1_000_000, 1000, chatter_share=0.3)
-    report = run(log)
+    report = report_of(log, cores=OWN_CORES + OTHER_CORES)
     assert counts_of("crash", report) == sorted(counts.values(), reverse=True)
     assert counts_of("incomplete", report) == []
-    expect_on_any_cores(report)
     with open("large.log", "rb") as file:
-        assert subprocess.check_output([os.environ["PROGRAM"]], stdin=file).decode() == report
+        assert run_once(stdin=file) == (0, report, "")
 
     # A pool that's too small loses no trace from the count, and invents no crash.
-    squeezed = run(log, "--pool", "900")
-    expect_on_any_cores(squeezed, "--pool", "900")
+    squeezed = report_of(log, "--pool", "900", cores=OWN_CORES + OTHER_CORES)
     whole, cut = sum(counts_of("crash", squeezed)), sum(counts_of("incomplete", squeezed))
     assert whole > 0 and cut > 0 and whole + cut == sum(counts.values())
     fingerprints = re.compile(r"^crash (\w+)", re.MULTILINE)
@@ -90,22 +71,22 @@ def check_busy_log():
 
 def check_largest_pool():
     log = b"".join(b"[%d] !! Unhandled X\n" % source for source in range(1_000_001))
-    report = run(log, "--pool", "1000000")
+    report = report_of(log, "--pool", "1000000")
     assert "  1 cut short by the pool's limit\n  1,000,000 cut short by the end" in report
 
 
 def check_chosen_sources():
     """These would take minutes if they shared a bucket, as they do for one choice of key."""
     log = b"".join(b"[\x87\xca\xeb\x85%04x] !! Unhandled X\n" % n for n in range(1 << 16)) * 8
-    report = subprocess.check_output([os.environ["PROGRAM"], "-p", "65536"], input=log, timeout=30)
-    assert counts_of("incomplete", report.decode()) == [8 << 16]
+    code, report, _ = run_once("-p", "65536", input=log, timeout=30)
+    assert code == 0 and counts_of("incomplete", report) == [8 << 16]
 
 
 def check_many_crashes():
     """There are enough here for each part to quote its own examples, from pages of the file."""
     count, padding = 100_000, "." * 150
     template = "[a] !! Unhandled X: {1}\n[a]  at f{0} ({1})\n[a] !! End of trace\n"
-    report = run("".join(template.format(n, padding) for n in range(count)).encode())
+    report = report_of("".join(template.format(n, padding) for n in range(count)).encode())
     assert re.findall(r"^ +at f(\d+) ", report, re.MULTILINE) == [str(n) for n in range(count)]
 
 
@@ -113,7 +94,7 @@ def check_deep_trace_and_long_line():
     log = b"[a] !! Unhandled Overflow: " + b"x" * 50_000_000 + b"\n"
     log += b"[a]  at ping\n[a]  at pong\n" * 1_000_000 + b"[a] !! End of trace\n"
     log += b"[b] !! Unhandled Overflow\n[b]  at ping\n[b]  at pong\n[b] !! End of trace\n"
-    report = run(log)
+    report = report_of(log)
     assert counts_of("crash", report) == [2]
     assert "... 1,999,994 more calls" in report and len(report) < 1000
 
@@ -134,7 +115,7 @@ def check_many_brackets():
     ]
     template = b"[a] !! Unhandled X\n[a]  at %s\n[a] !! End of trace\n"
     log = b"".join(template % call for call in calls)
-    assert counts_of("crash", run(log)) == [2, 1, 1, 1, 1]
+    assert counts_of("crash", report_of(log)) == [2, 1, 1, 1, 1]
 
 
 def check_long_kinds():
@@ -150,7 +131,7 @@ def check_long_kinds():
         b"E<" + b" \t" * n,
     ]
     log = b"".join(b"[a] !! Unhandled %s\n[a] !! End of trace\n" % kind for kind in kinds)
-    assert counts_of("crash", run(log)) == [3, 1, 1]
+    assert counts_of("crash", report_of(log)) == [3, 1, 1]
 
 
 def check_many_addresses():
@@ -167,7 +148,7 @@ def check_many_addresses():
     for template in [b"[a] !! Unhandled %s\n[a] !! End of trace\n",
                      b"[a] !! Unhandled X\n[a]  at %s (a.cn:1)\n[a] !! End of trace\n",
                      b"[a] Script backtrace:\n[a]  > %s, line 1\n[a] Script stopped by X\n"]:
-        assert counts_of("crash", run(b"".join(template % name for name in names))) == [3, 1]
+        assert counts_of("crash", report_of(b"".join(template % name for name in names))) == [3, 1]
 
 
 def check_long_libraries():
@@ -180,7 +161,7 @@ def check_long_libraries():
         b"??" + b"+0x1" * n + b" (" + b"." * n,
     ]
     template = b"[a] *** Fatal signal X\n[a] #0 0x1 %s\n[a] *** Core dumped\n"
-    assert counts_of("crash", run(b"".join(template % call for call in calls))) == [2, 1]
+    assert counts_of("crash", report_of(b"".join(template % call for call in calls))) == [2, 1]
 
 
 if __name__ == "__main__":

@@ -3,22 +3,12 @@
 import gzip
 import os
 import random
-import subprocess
+
+from program import OTHER_CORES, run
 
 
-def run(log, *options):
-    """Returns the exit code and all that was printed, which are the same for a file and a pipe."""
-    def once(*more, **how):
-        command = [os.environ["PROGRAM"], "--known", os.devnull, *options, *more]
-        done = subprocess.run(command, capture_output=True, timeout=60, **how)
-        return done.returncode, done.stdout.decode(), done.stderr.decode()
-
-    with open("audit.log", "wb") as file:
-        file.write(log)
-    piped = once(input=log)
-    for cores in ["1", "2", "3", "16"]:
-        assert once("audit.log", env={"STET_CORES": cores}) == piped
-    return piped
+def audit(log, *options):
+    return run(log, "--known", os.devnull, *options, cores=OTHER_CORES)
 
 
 def day(number):
@@ -30,23 +20,23 @@ def check_misplaced_lines():
         return b"2027-01-%02dT08:12:00Z [ERROR] [eu-1] !! Unhandled Fault\n" % number
 
     log = b"".join(day(number) + misplaced(number) for number in [4, 5, 6, 7])
-    code, report, _ = run(log)
+    code, report, _ = audit(log)
     assert code == 1 and "skipped 4 misplaced first lines, starting at line 300001\n" in report
-    code, report, _ = run(log, "--since", "2027-01-06", "--until", "2027-01-07")
+    code, report, _ = audit(log, "--since", "2027-01-06", "--until", "2027-01-07")
     assert code == 1 and "skipped 1 misplaced first line, starting at line 900003\n" in report
 
 
 def check_missed_window():
     night = ["--since", "2027-01-06", "--until", "2027-01-07"]
-    code, report, message = run(day(5) + day(7) + day(8), *night)
+    code, report, message = audit(day(5) + day(7) + day(8), *night)
     assert (code, report) == (2, "") and "window" in message
-    assert run(day(5) + day(7) + b"2027-01-06 [a] hello\n" + day(8), *night)[0] == 0
+    assert audit(day(5) + day(7) + b"2027-01-06 [a] hello\n" + day(8), *night)[0] == 0
 
 
 def check_gzipped_log():
     rng = random.Random(1)
     log = b"".join(b"[a] !! Unhandled X: %x\n" % rng.getrandbits(800) for _ in range(100_000))
-    code, report, message = run(gzip.compress(log, 1))
+    code, report, message = audit(gzip.compress(log, 1))
     assert (code, report) == (2, "") and "no source" in message
 
 
@@ -55,7 +45,7 @@ def check_long_lines():
     n = 2_000_000
     texts = [b"!! Unhandle" * n, b"Script backtrace:" * n, b" " * n + b"1 *** Fatal signal"]
     log = b"".join(b"1 [a]\n%s\n2 [a] x%s\n" % (text, text) for text in texts)
-    code, report, _ = run(log, "--since", "2")
+    code, report, _ = audit(log, "--since", "2")
     assert code == 1 and "skipped 4 misplaced first lines, starting at line 5\n" in report
 
 

@@ -4,18 +4,8 @@ import collections
 import os
 import random
 import re
-import subprocess
 
-
-def run(*options, **how):
-    command = [os.environ["PROGRAM"], *options]
-    done = subprocess.run(command, stdout=subprocess.PIPE, timeout=60, **how)
-    return done.returncode, done.stdout.decode()
-
-
-def write(name, contents):
-    with open(name, "wb") as file:
-        file.write(contents)
+from program import OTHER_CORES, report_of, run
 
 
 def busy_log():
@@ -39,8 +29,7 @@ def spread(by_source):
 
 def check_busy_log_and_long_list():
     log, counts = busy_log()
-    write("busy.log", log)
-    _, plain = run("busy.log")
+    plain = report_of(log)
     groups = re.findall(r"^crash (\w+) (.*)\n(.*\n.*\n +at f(\d+) .*\n.*\n)", plain, re.MULTILINE)
     assert len(groups) == len(counts)
 
@@ -61,26 +50,23 @@ def check_busy_log_and_long_list():
         details = "" if verdict == "known" else f"  from {spread(by_source)}\n{example}"
         sections[verdict].append(f"{text}\n{details}")
 
-    write("known.txt", "".join(entries).encode())
+    with open("known.txt", "w") as file:
+        file.writelines(entries)
     totals = "".join(f"{len(texts):,} {verdict}, " for verdict, texts in sections.items())
     expected = "\n".join([
         f"{plain.splitlines()[0]}\n{totals}100,000 not seen\n",
         *sections["back"], *sections["new"], *sections["worse"], "".join(sections["known"]),
         "".join(f"not seen: {fingerprint}, listed as open GAME-1\n" for fingerprint in others),
     ])
-    assert run("--known", "known.txt", input=log) == (1, expected)
-    for cores in ["1", "2", "3", "16"]:
-        assert run("--known", "known.txt", "busy.log", env={"STET_CORES": cores}) == (1, expected)
+    assert run(log, "--known", "known.txt", cores=OTHER_CORES) == (1, expected, "")
 
     # With fewer slots than sources, each part is read again, which mustn't count its traces twice.
-    assert run("--known", "known.txt", "--pool", "100", "busy.log") == (1, expected)
+    assert run(log, "--known", "known.txt", "--pool", "100") == (1, expected, "")
 
 
 def check_many_sources():
     log = b"".join(b"[s%05x] !! Unhandled X\n" % n for n in range(1_000_000))
-    write("sources.log", log + b"[z] !! Unhandled X\n" * 1000)
-    write("empty.txt", b"")
-    code, report = run("--known", "empty.txt", "sources.log")
+    code, report, _ = run(log + b"[z] !! Unhandled X\n" * 1000, "--known", os.devnull)
     assert code == 0 and "seen 1,001,000 times on 1,000,001 sources\n  from [z] 1,000, " in report
     assert "[s00000] 1, [s00001] 1, and 999,998 more\n" in report
 

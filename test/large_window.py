@@ -1,10 +1,10 @@
 #!/usr/bin/env python3
 """Runs the built program on each night of a large log, whose traces' days are known."""
 import collections
-import os
 import random
 import re
-import subprocess
+
+from program import OTHER_CORES, report_of
 
 DAYS = [f"2027-01-{day:02}" for day in range(1, 9)]
 
@@ -37,10 +37,6 @@ def week_log():
     return "".join(lines).encode(), counts
 
 
-def run(*options, **how):
-    return subprocess.check_output([os.environ["PROGRAM"], *options], timeout=60, **how).decode()
-
-
 def crashes_in(report):
     """Gives each crash's fingerprint and count."""
     found = re.findall(r"^crash (\w+) .* seen ([\d,]+) .*\n.*\n.* Fault(\d+)$", report, re.M)
@@ -49,20 +45,16 @@ def crashes_in(report):
 
 if __name__ == "__main__":
     log, counts = week_log()
-    with open("week.log", "wb") as file:
-        file.write(log)
-    whole_week = run("week.log")
-    assert run("--since", "2027", "--until", "2028", "week.log") == whole_week
+    whole_week = report_of(log)
+    assert report_of(log, "--since", "2027", "--until", "2028") == whole_week
 
     groups = crashes_in(whole_week)
     for day, next_day in zip(DAYS, DAYS[1:]):
         night = ["--since", day, "--until", next_day]
-        report = run(*night, input=log)
+        report = report_of(log, *night, cores=OTHER_CORES)
         expected = {crash: (groups[crash][0], count) for crash, count in counts[day].items()}
         assert crashes_in(report) == expected
         assert ", 0 incomplete traces\n" in report
-        for cores in ["1", "2", "3", "16"]:
-            assert run(*night, "week.log", env={"STET_CORES": cores}) == report
 
-        # With fewer slots than sources, each part is read again.
-        assert run(*night, "--pool", "500", "week.log") == run(*night, "--pool", "500", input=log)
+        # With fewer slots than sources, each part is read again, and still agrees with the pipe.
+        report_of(log, *night, "--pool", "500")

@@ -7,25 +7,25 @@ must not panic
 import splitmix
 import xxh
 import ./addresses
-import ./folding { Folded, ends_twice, max_cycle, shortest_cycle, window_size }
+import ./folding { Folded, ends_twice, max_cycle, shortest_cycle, max_recent }
 import ./styles { Form }
 import ./xxh64
 
-type WindowCount = Int where 0 <= it <= window_size
+type RecentCount = Int where 0 <= it <= max_recent
 
-// The latest calls are also kept in a window, since they may yet turn out to be a repeat.
+// The latest calls are also kept as they are, since they may yet turn out to be a repeat.
 pub type Fingerprint {
   pub readonly value: u64 = 0,
-  count: WindowCount = 0,
-  window: [u64; window_size] = [0; window_size],
-  settled: ProofOnly<List<u64>> = proof_only([]),  // the words that came before the window's
+  count: RecentCount = 0,
+  recent: [u64; max_recent] = [0; max_recent],
+  settled: ProofOnly<List<u64>> = proof_only([]),  // the words that came before those calls
 }
   // The value is the hash of the folded trace. So once a turn of a cycle is folded away, the value
   // is what it was before that turn.
-  claim @value == hash_words(@settled + @window[..@count])
+  claim @value == hash_words(@settled + @recent[..@count])
 
 pub spec fn Fingerprint.folded(self) -> Folded {
-  Folded { settled: @settled, recent: @window[..@count] }
+  Folded { settled: @settled, recent: @recent[..@count] }
 }
 
 pub spec fn hash_words(words: [u64]) -> u64 {
@@ -49,43 +49,43 @@ pub inline fn Fingerprint.add_call(edit self, call: u64) -> Bool {
   claim result == ((old self).folded().recent.last() == call)
 
   // Together these say that making a call again, any number of times, changes nothing.
-  claim @count > 0 and @window[@count - 1] == call
-  claim if old (@count > 0 and @window[@count - 1] == call) { identical(self, old self) }
+  claim @count > 0 and @recent[@count - 1] == call
+  claim if old (@count > 0 and @recent[@count - 1] == call) { identical(self, old self) }
 
   // A call can only repeat or end a cycle if it's one of the last few.
   first = max(@count - max_cycle, 0)
   var is_recent = false
-  for k in 0..max_cycle { is_recent |= @window[first + k] == call }
-  if is_recent and @count > 0 and @window[@count - 1] == call { return true }
+  for k in 0..max_cycle { is_recent |= @recent[first + k] == call }
+  if is_recent and @count > 0 and @recent[@count - 1] == call { return true }
 
-  if @count == window_size { @retire_oldest() }
+  if @count == max_recent { @retire_oldest() }
   @push(call)
   if is_recent { @fold_cycle() }
   false
 }
 
 inline fn Fingerprint.retire_oldest(edit self) {
-  require @count == window_size
-  claim @settled == old (@settled + @window[..max_cycle])
-  claim @window[..@count] == (old @window)[max_cycle..]
+  require @count == max_recent
+  claim @settled == old (@settled + @recent[..max_cycle])
+  claim @recent[..@count] == (old @recent)[max_cycle..]
 
-  @settled = proof_only(@settled + @window[..max_cycle])
-  for k in 0..window_size - max_cycle { @window[k] = @window[k + max_cycle] }
+  @settled = proof_only(@settled + @recent[..max_cycle])
+  for k in 0..max_recent - max_cycle { @recent[k] = @recent[k + max_cycle] }
   @count -= max_cycle
 }
 
 inline fn Fingerprint.push(edit self, call: u64) {
-  require @count < window_size
-  claim @settled == old @settled and @window[..@count] == old @window[..@count] + [call]
+  require @count < max_recent
+  claim @settled == old @settled and @recent[..@count] == old @recent[..@count] + [call]
 
-  @window[@count] = call
+  @recent[@count] = call
   @count += 1
   @value = absorb(@value, call)
 }
 
 pub inline fn Fingerprint.prefetch(self) {
-  @window.prefetch(max(@count - max_cycle, 0))
-  @window.prefetch(@count)
+  @recent.prefetch(max(@count - max_cycle, 0))
+  @recent.prefetch(@count)
 }
 
 // Adds a line that isn't a call. Recursion is never folded across one.
@@ -99,16 +99,16 @@ pub inline fn Fingerprint.add_heading(edit self, form: Form, name_hash: u64) {
 }
 
 fn Fingerprint.fold_cycle(edit self) {
-  spec calls = old @window[..@count]
+  spec calls = old @recent[..@count]
   claim @settled == old @settled
-  claim @window[..@count] == calls[..calls.size - shortest_cycle(calls)]
+  claim @recent[..@count] == calls[..calls.size - shortest_cycle(calls)]
 
-  turn = @count - repeated_length(@window[..@count])
+  turn = @count - repeated_length(@recent[..@count])
   for at in reverse turn..@count {
-    invariant @value == hash_words(@settled + @window[..at])
+    invariant @value == hash_words(@settled + @recent[..at])
 
-    proof hash_takes_word(@settled + @window[..at], @window[at])
-    @value = undo_absorb(@value, @window[at])
+    proof hash_takes_word(@settled + @recent[..at], @recent[at])
+    @value = undo_absorb(@value, @recent[at])
   }
 
   @count = turn

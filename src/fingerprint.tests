@@ -63,7 +63,7 @@ test "a call that repeats itself counts once" (depth: u8) {
 
 fn calls(prefix: Str, count: Size) -> Text { List.filled_by(count, n => "{prefix}{n} ").join("") }
 
-test "a cycle of up to eight calls counts once, wherever it falls in the window" {
+test "a cycle of up to eight calls counts once, however many calls come before it" {
   before = calls("before", each(0..40))
   for length in 2..=9 {
     cycle = calls("turn", length)
@@ -88,7 +88,7 @@ test "a cycle that overlaps another repeat can split by depth" {
   expect is_same("c a b", "c a b a c a b a b")
 }
 
-test "a call still matters once it has left the window" {
+test "a call still matters once it's too old to be folded" {
   deep = calls("f", 100)
   expect not is_same(deep, deep.replace("f{each(0..100)} ", "other "))
 }

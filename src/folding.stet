@@ -5,7 +5,7 @@ pub const max_cycle = 8
 
 // Finding a cycle takes two turns of it. The rest is slack, so that folding an inner cycle leaves
 // enough calls to find an outer one.
-pub const window_size = 4 * max_cycle
+pub const max_recent = 4 * max_cycle
 
 // A trace's lines as words, without its repeats. Only the recent ones can still be folded.
 pub spec data Folded { settled: List<u64> = [], recent: List<u64> = [] }
@@ -18,7 +18,7 @@ pub spec fn Folded.with_heading(self, form: u64, name: u64) -> Folded {
 
 pub spec fn Folded.with_call(self, call: u64) -> Folded {
   if @recent.last() == call { return self }
-  retired = if @recent.size == window_size { max_cycle } else { 0 }
+  retired = if @recent.size == max_recent { max_cycle } else { 0 }
   calls = @recent[retired..] + [call]
   Folded {
     settled: @settled + @recent[..retired],
@@ -64,12 +64,12 @@ pub proof fn only_repeats_are_dropped(folded: Folded, call: u64) {
 pub proof fn cycles_are_folded(folded: Folded, call: u64, length: Int) {
   spec calls = folded.recent + [call]
 
-  require folded.recent.size <= window_size, length <= max_cycle and ends_twice(calls, length)
+  require folded.recent.size <= max_recent, length <= max_cycle and ends_twice(calls, length)
   require every shorter in 1..length { not ends_twice(calls, shorter) }
 
   claim folded.with_call(call).words() == folded.settled + calls[..calls.size - length]
 
-  seen = calls[if folded.recent.size == window_size { max_cycle } else { 0 }..]
+  seen = calls[if folded.recent.size == max_recent { max_cycle } else { 0 }..]
   prove every n in 1..=max_cycle { ends_twice(seen, n) == ends_twice(calls, n) }
   prove if length > 1 { shortest_cycle(seen) == length }
 }

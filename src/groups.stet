@@ -61,19 +61,19 @@ pub spec fn Groups.is_sum_of(self, first: Groups, second: Groups) -> Bool {
   @total() == first.total() + second.total()
     and (every key: Key { @total_of(key) == first.total_of(key) + second.total_of(key) })
     and every hash: u64, ending: Ending {
-      @tally(hash, ending) == first.tally(hash, ending) + second.tally(hash, ending)
+      @count_of(hash, ending) == first.count_of(hash, ending) + second.count_of(hash, ending)
     }
 }
 
 spec fn Groups.has_counts_of(self, other: Groups) -> Bool {
   @total() == other.total()
     and (every key: Key { @total_of(key) == other.total_of(key) })
-    and every hash: u64, ending: Ending { @tally(hash, ending) == other.tally(hash, ending) }
+    and every hash: u64, ending: Ending { @count_of(hash, ending) == other.count_of(hash, ending) }
 }
 
 pub spec fn Groups.total_of(self, key: Key) -> Int { @by_key.get(key)?.total() else 0 }
 
-spec fn Groups.tally(self, hash: u64, ending: Ending) -> Int {
+spec fn Groups.count_of(self, hash: u64, ending: Ending) -> Int {
   if @by_key.get((hash, ending == :whole)) is some(group) { group.count_of(ending) } else { 0 }
 }
 
@@ -83,8 +83,8 @@ pub fn Groups.record(edit self, trace: Trace, source: [u8], ending: Ending, line
 
   // The trace is counted once, in the group for its fingerprint, and no other count changes.
   claim every hash: u64, counted: Ending {
-    @tally(hash, counted)
-      == (old self).tally(hash, counted)
+    @count_of(hash, counted)
+      == (old self).count_of(hash, counted)
         + Int(hash == trace.fingerprint.value and counted == ending)
   }
 
@@ -151,10 +151,10 @@ pub fn Groups.append(edit self, take later: Groups, lines_before: Int) {
 
     invariant @total() == before.total() + done.sum(entry => entry.value.total())
     invariant every hash: u64, ending: Ending {
-      @tally(hash, ending)
-        == before.tally(hash, ending)
+      @count_of(hash, ending)
+        == before.count_of(hash, ending)
           + if done.any(entry => entry.key == (hash, ending == :whole)) {
-            (old later).tally(hash, ending)
+            (old later).count_of(hash, ending)
           } else {
             0
           }
@@ -188,8 +188,8 @@ fn Groups.merge(edit self, key: Key, take group: Group) {
   }
 
   claim every hash: u64, ending: Ending {
-    @tally(hash, ending)
-      == (old self).tally(hash, ending)
+    @count_of(hash, ending)
+      == (old self).count_of(hash, ending)
         + if key == (hash, ending == :whole) { (old group).count_of(ending) } else { 0 }
   }
 

@@ -132,20 +132,20 @@ pub simd fn Lines.find_sources(edit self, log: [u8]) {
   }
 }
 
-// These have a bit for each line of a group.
-pub data Kinds {
+// These have a bit for each of `mask_size` lines.
+pub data Screening {
   candidates: u64,  // The source was found, and the text may be part of a trace.
   untagged: u64,    // There's plainly no source.
   unclear: u64,     // Only log_line.parse can tell, as when the time or the source is very long.
 }
 
-pub const group_size = 64
+pub const mask_size = 64
 
-// Sorts the group of lines that begins with `first`. Those of no kind are ordinary output.
-pub inline fn Lines.kinds(self, _log: [u8], first: Size) -> Kinds {
-  require first < @count, first + group_size <= max_count
+// Screens as many lines from `first` on as a mask holds. Those with no bit set are ordinary output.
+pub inline fn Lines.screen(self, _log: [u8], first: Size) -> Screening {
+  require first < @count, first + mask_size <= max_count
   proved require @is_split(_log), every line in 0..@count { @has_front(_log, line) }
-  claim every k in 0..group_size {
+  claim every k in 0..mask_size {
     (is_candidate, is_unclear) = (has_bit(result.candidates, k), has_bit(result.unclear, k))
     if first + k < @count {
       raw = line_at(_log, @starts[first + k])
@@ -160,8 +160,8 @@ pub inline fn Lines.kinds(self, _log: [u8], first: Size) -> Kinds {
 
   claim never panics
 
-  var firsts = [u8(0); group_size], seconds = [u8(0); group_size]
-  for k in 0..group_size {
+  var firsts = [u8(0); mask_size], seconds = [u8(0); mask_size]
+  for k in 0..mask_size {
     text = text_front(@at_closes[first + k])
     firsts[k] = u8.wrap(text)
     seconds[k] = u8.wrap(text >> 8)
@@ -176,20 +176,20 @@ pub inline fn Lines.kinds(self, _log: [u8], first: Size) -> Kinds {
   in_line = bitmask_x64(k => @starts[first + k] + @closes[first + k] < @starts[first + k + 1])
   tagged = opened & closed & in_line
   likely = bitmask_x64(k => styles.may_have_form(firsts[k], seconds[k]))
-  kinds = Kinds {
+  screening = Screening {
     candidates: present & tagged & likely,
     untagged: present & untagged,
     unclear: present & ~(tagged | untagged),
   }
 
-  prove every k in 0..group_size { has_bit(untagged, k) == @looks_untagged(first + k) }
-  prove every k in 0..group_size { has_bit(likely, k) == @looks_traced(first + k) }
+  prove every k in 0..mask_size { has_bit(untagged, k) == @looks_untagged(first + k) }
+  prove every k in 0..mask_size { has_bit(likely, k) == @looks_traced(first + k) }
 
   prove every line in 0..@count { @looks_as_it_is(_log, line) } by {
     looks_are_right(self, _log, line)
   }
 
-  kinds
+  screening
 }
 
 // Takes the four bytes from a source's `]` on, and drops those that come before the text.

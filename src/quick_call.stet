@@ -1,4 +1,4 @@
-// Reads the usual kinds of call with masks, for a whole batch at once. It only gives an answer that
+// Reads the usual calls with masks, for a whole batch at once. It only gives an answer that
 // styles.tokenize and fingerprint.hash_name would, and leaves any other line to them.
 //
 // Steps that load what they need of each line alternate with ones that work on eight lines at a
@@ -20,19 +20,19 @@ type Lanes = [u64; lane_count]
 type Offset = u64 where it <= rows.size
 type Offsets = [Offset; lane_count]
 
-// A call's kind is an index of this.
+// A StyleNumber is an index of this. It's as wide as the other lanes, unlike a Style.
 const call_forms: [Form?; 3] = [:cinder_call, :basalt_call, :quill_call]
-type Kind = u64 where it < 3
-const cinder: Kind = 0
-const basalt: Kind = 1
-const quill: Kind = 2
+type StyleNumber = u64 where it < 3
+const cinder: StyleNumber = 0
+const basalt: StyleNumber = 1
+const quill: StyleNumber = 2
 
 pub type CallReader {
   // From the row where the text starts. The mark is the `at`, the `0x` or the `>`.
   first_bytes: Lanes = [0; lane_count],
   blanks: Lanes = [0; lane_count],
   digits: Lanes = [0; lane_count],  // This is used again for the name's row.
-  kinds: [Kind; lane_count] = [0; lane_count],
+  style_numbers: [StyleNumber; lane_count] = [0; lane_count],
   mark_offsets: Offsets = [0; lane_count],
   name_offsets: Offsets = [0; lane_count],
 
@@ -93,7 +93,7 @@ pub simd fn CallReader.read(
     around = log[start - 1..start + 2 * rows.size]
     @edges[lane] = around.load_le16(size)
     @endings[lane] = around.load_le64(1 + name_size)
-    forms[lane] = call_forms[Int(@kinds[lane])]
+    forms[lane] = call_forms[Int(@style_numbers[lane])]
     names.set(log, lane, around[1..], start, size)
   }
 
@@ -133,7 +133,7 @@ inline fn CallReader.find_name_starts(
       name_start_is_found(log, starts[lane], @first_bytes[lane], @blanks[lane], @digits[lane])
     }
 
-    (@kinds[lane], @mark_offsets[lane], @name_offsets[lane]) =
+    (@style_numbers[lane], @mark_offsets[lane], @name_offsets[lane]) =
       find_name_start(@first_bytes[lane], @blanks[lane], @digits[lane])
   })
 }
@@ -225,8 +225,12 @@ inline fn each_lane(count: Size, step: fn(Int)) {
 inline fn offset_of(bit: u64) -> Offset { u64(bit.trailing_zeros()) }
 
 // Moves one bit along the row as a pattern would. A mismatch drops the bit.
-// Returns the kind of call that it may be, and the offsets of its mark and its name.
-inline fn find_name_start(first_byte: u64, blanks: u64, digits: u64) -> (Kind, Offset, Offset) {
+// Returns the style that the call may be in, and the offsets of its mark and its name.
+inline fn find_name_start(
+  first_byte: u64,
+  blanks: u64,
+  digits: u64,
+) -> (StyleNumber, Offset, Offset) {
   is_numbered = first_byte == '#'
   mark = after_run(if is_numbered { after_run(2, digits) } else { 1 }, blanks)
   is_short = ((mark <<% 1) & blanks) != 0
@@ -238,8 +242,8 @@ inline fn find_name_start(first_byte: u64, blanks: u64, digits: u64) -> (Kind, O
     mark <<% 2
   }
 
-  kind = if is_numbered { basalt } else if is_short { quill } else { cinder }
-  (kind, offset_of(mark), offset_of(after_run(after_mark, blanks)))
+  style = if is_numbered { basalt } else if is_short { quill } else { cinder }
+  (style, offset_of(mark), offset_of(after_run(after_mark, blanks)))
 }
 
 // Most names are one word with no brackets, and at most an address after it. Returns the size of
@@ -256,13 +260,13 @@ inline fn find_name_end(breaks: u64, addresses: u64, digits: u64) -> (Offset, Of
 inline fn CallReader.finds_call(self, lane: Size) -> Bool {
   require lane < lane_count
 
-  is_mark(@marks[lane], @kinds[lane]) & (@name_offsets[lane] < rows.size)
+  is_mark(@marks[lane], @style_numbers[lane]) & (@name_offsets[lane] < rows.size)
 }
 
-inline fn is_mark(mark: u64, kind: Kind) -> Bool {
-  if kind == basalt {
+inline fn is_mark(mark: u64, style: StyleNumber) -> Bool {
+  if style == basalt {
     mark == word("0x")
-  } else if kind == cinder {
+  } else if style == cinder {
     mark == word("at")
   } else {
     (mark & 0xff) == '>'
@@ -277,22 +281,24 @@ inline fn CallReader.finds_name(self, lane: Size) -> Bool {
   needs_trimming = (@edges[lane] & 0xff) == ':'
   is_in_row
     & (not needs_trimming)
-    & (not may_lack_symbol(@edges[lane] & 0xff, @kinds[lane]))
-    & ends_name(@edges[lane], name_size != hashed_size, @endings[lane], @kinds[lane])
+    & (not may_lack_symbol(@edges[lane] & 0xff, @style_numbers[lane]))
+    & ends_name(@edges[lane], name_size != hashed_size, @endings[lane], @style_numbers[lane])
 }
 
 // `last` is the last byte that would be hashed.
-inline fn may_lack_symbol(last: u64, kind: Kind) -> Bool { (kind == basalt) & (last == '?') }
+inline fn may_lack_symbol(last: u64, style: StyleNumber) -> Bool {
+  (style == basalt) & (last == '?')
+}
 
 // `edge` is the last byte that's hashed and the one after it, and `ending` is the eight bytes after
 // the name. An address has to have a `+` or `@`, and a name without one mustn't need trimming.
-inline fn ends_name(edge: u64, has_address: Bool, ending: u64, kind: Kind) -> Bool {
+inline fn ends_name(edge: u64, has_address: Bool, ending: u64, style: StyleNumber) -> Bool {
   (last, sign) = (edge & 0xff, edge >> 8)
   is_clean = if has_address { (sign == '+') | (sign == '@') } else { (last > ' ') & (last != ':') }
   ends_line = ((ending & 0xff) == '\n') | ((ending & 0xffff) == word("\r\n"))
   is_line_number = (ending & 0xff_ffff_ffff_ffff) == word(", line ")
   is_location = ((ending & 0xffff) == word(" (")) & (ending != word(" (anonym"))
-  is_clean & (ends_line | if kind == quill { is_line_number } else { is_location })
+  is_clean & (ends_line | if style == quill { is_line_number } else { is_location })
 }
 
 inline fn word(text: [u8]) -> u64 { text.load_le64_padded() }
@@ -325,13 +331,13 @@ pub inline fn CallReader.read_long(
   claim never panics
   claim terminates
 
-  (kind, name) = (@kinds[lane], start + Int(@name_offsets[lane]))
-  proof call_is_in_line(log, start, end, kind, name)
-  if kind == basalt and log.load_le32(name) == word("?? (") {
+  (style, name) = (@style_numbers[lane], start + Int(@name_offsets[lane]))
+  proof call_is_in_line(log, start, end, style, name)
+  if style == basalt and log.load_le32(name) == word("?? (") {
     return read_library(log, start, end, name + 3)
   }
 
-  stop = if kind == quill {
+  stop = if style == quill {
     find_line_number(log, name, end)
   } else {
     try find_location(log, name, end)
@@ -345,11 +351,11 @@ pub inline fn CallReader.read_long(
   hashed_end = stop - Int(has_address)
   if hashed_end <= name or address_size == 2 { return none }
   (edge, ending) = (log.load_le16(hashed_end - 1), log.load_le64(stop + address_size))
-  if not ends_name(edge, has_address, ending, kind) { return none }
+  if not ends_name(edge, has_address, ending, style) { return none }
   size = log[name..hashed_end].trim_end_chars(styles.name_padding).size
-  if size == 0 or may_lack_symbol(log[name + size - 1], kind) { return none }
+  if size == 0 or may_lack_symbol(log[name + size - 1], style) { return none }
   proof address_is_measured(log, stop, digits)
-  proof name_is_read(log, start, end, kind, name, stop, stop + address_size)
+  proof name_is_read(log, start, end, style, name, stop, stop + address_size)
   (name, size)
 }
 
@@ -465,9 +471,12 @@ pub spec fn CallReader.is_call_at(self, lane: Int) -> Bool { @is_call.get(lane) 
 
 pub spec fn CallReader.is_read_at(self, lane: Int) -> Bool { @is_read.get(lane) != 0 }
 
-pub spec fn CallReader.form_at(self, lane: Int) -> Form { call_form(@kinds.get(lane) else cinder) }
+pub spec fn CallReader.form_at(self, lane: Int) -> Form {
+  call_form(@style_numbers.get(lane) else cinder)
+}
 
-// Whether the lane has the kind of the call at `start`, and the offset of its name.
+// Whether the lane has the style of the call at `start`, and the offset of its name.
 pub spec fn CallReader.has_call(self, log: [u8], lane: Int, start: Int) -> Bool {
-  0 <= lane < lane_count and is_call_up_to(log, start, @kinds[lane], start + @name_offsets[lane])
+  0 <= lane < lane_count
+    and is_call_up_to(log, start, @style_numbers[lane], start + @name_offsets[lane])
 }

@@ -110,25 +110,25 @@ simd fn Batch.add_entries(edit self, log: [u8], end: Size) {
   claim @line_count == old @line_count + @lines.count and @untagged <= 128 * @line_count
   claim never panics
 
-  for first in 0..@lines.count by lines.group_size {
+  for first in 0..@lines.count by lines.mask_size {
     invariant @are_located(log, @count) and @count <= old @count + min(first, @lines.count)
     invariant @untagged <= old @untagged + 2 * first
 
-    kinds = @lines.kinds(log, first)
-    @untagged += kinds.untagged.count_ones()
-    if kinds.unclear == 0 {
-      @add_group(log, end, first, kinds.candidates, are_found: true)
+    screening = @lines.screen(log, first)
+    @untagged += screening.untagged.count_ones()
+    if screening.unclear == 0 {
+      @add_chosen(log, end, first, screening.candidates, are_found: true)
     } else {
-      @add_group(log, end, first, kinds.candidates | kinds.unclear, are_found: false)
+      @add_chosen(log, end, first, screening.candidates | screening.unclear, are_found: false)
     }
   }
 
   @line_count += @lines.count
 }
 
-// `chosen` has a bit for each line of the group that begins with `first`. Their sources are left to
-// the plain code unless they all `are_found`.
-inline fn Batch.add_group(
+// `chosen` has a bit for each of the 64 lines from `first` on. Their sources are left to the plain
+// code unless they all `are_found`.
+inline fn Batch.add_chosen(
   edit self,
   log: [u8],
   _end: Size,
@@ -243,7 +243,7 @@ simd fn Batch.read_texts(edit self, log: [u8]) {
       if has_bit(unread[entry / 64], entry % 64) { entry < @count }
     }
 
-    unread[first / 64] = @read_group(log, first)
+    unread[first / 64] = @read_leftovers(log, first)
   }
 
   spec ready = self
@@ -265,7 +265,7 @@ simd fn Batch.read_texts(edit self, log: [u8]) {
 
 // Tries again with what the call reader left of 64 entries. Returns a bit for each that's still
 // left.
-inline fn Batch.read_group(edit self, log: [u8], first: Size) -> u64 {
+inline fn Batch.read_leftovers(edit self, log: [u8], first: Size) -> u64 {
   proved require first < @count, first + 64 <= lane_count
   proved require every entry in 0..@count { @has_text(log, entry) }
   proved require every entry in first..@count { @is_first_read(log, entry) }

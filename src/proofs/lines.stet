@@ -44,7 +44,7 @@ pub spec fn Lines.has_front(self, log: [u8], line: Int) -> Bool {
     and @at_closes[line] == log.load_le32(start + close)
 }
 
-// What `kinds` tests of each line.
+// What `screen` tests of each line.
 spec fn Lines.looks_tagged(self, line: Int) -> Bool {
   require 0 <= line < max_count
 

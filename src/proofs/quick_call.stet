@@ -1,6 +1,6 @@
 part of quick_call
 
-spec fn call_form(kind: Kind) -> Form { call_forms[Int(kind)] else :cinder_call }
+spec fn call_form(style: StyleNumber) -> Form { call_forms[Int(style)] else :cinder_call }
 
 spec fn has_room(log: [u8], start: Int) -> Bool { 0 < start and start + 4 * rows.size < log.size }
 
@@ -19,24 +19,24 @@ spec fn shows_start(log: [u8], start: Int, first_byte: u64, blanks: u64, digits:
     and first_byte == log[start]
 }
 
-spec fn is_call_up_to(log: [u8], start: Int, kind: Kind, name: Int) -> Bool {
+spec fn is_call_up_to(log: [u8], start: Int, style: StyleNumber, name: Int) -> Bool {
   opaque
 
-  0 <= start <= log.size and styles.pattern_end(call_form(kind).pattern, log, start) == name
+  0 <= start <= log.size and styles.pattern_end(call_form(style).pattern, log, start) == name
 }
 
 // All that's left to check of the call's pattern is its mark.
-spec fn is_start(log: [u8], start: Int, found: (Kind, Offset, Offset)) -> Bool {
-  (kind, mark, name) = found
+spec fn is_start(log: [u8], start: Int, found: (StyleNumber, Offset, Offset)) -> Bool {
+  (style, mark, name) = found
   has_room(log, start)
-    and if name < rows.size and is_mark(log.load_le16(start + mark), kind) {
-      is_call_up_to(log, start, kind, start + name)
+    and if name < rows.size and is_mark(log.load_le16(start + mark), style) {
+      is_call_up_to(log, start, style, start + name)
     }
 }
 
 spec fn CallReader.has_start(self, log: [u8], lane: Int, start: Int) -> Bool {
   0 <= lane < lane_count
-    and is_start(log, start, (@kinds[lane], @mark_offsets[lane], @name_offsets[lane]))
+    and is_start(log, start, (@style_numbers[lane], @mark_offsets[lane], @name_offsets[lane]))
 }
 
 spec fn is_cursor(mask: u64) -> Bool { mask == 0 or mask == u64(1) <<% mask.trailing_zeros() }
@@ -108,16 +108,16 @@ proof fn name_start_is_found(log: [u8], start: Int, first_byte: u64, blanks: u64
     cursor_passes_run(1, blanks, log, start, styles.blanks)
     mark = after_run(1, blanks)
     cursor_moves(mark)
-    kind = if ((mark <<% 1) & blanks) != 0 { quill } else { cinder }
-    after_mark = if kind == quill { mark <<% 1 } else { mark <<% 2 }
+    style = if ((mark <<% 1) & blanks) != 0 { quill } else { cinder }
+    after_mark = if style == quill { mark <<% 1 } else { mark <<% 2 }
     cursor_passes_run(after_mark, blanks, log, start, styles.blanks)
     name = after_run(after_mark, blanks)
-    prove find_name_start(first_byte, blanks, digits) == (kind, offset_of(mark), offset_of(name))
-    if name.trailing_zeros() < 64 and is_mark(log.load_le16(start + mark.trailing_zeros()), kind) {
+    prove find_name_start(first_byte, blanks, digits) == (style, offset_of(mark), offset_of(name))
+    if name.trailing_zeros() < 64 and is_mark(log.load_le16(start + mark.trailing_zeros()), style) {
       indented_call_matches(
         log,
         start,
-        kind,
+        style,
         start + mark.trailing_zeros(),
         start + name.trailing_zeros(),
       )
@@ -135,14 +135,14 @@ proof fn numbered_call_matches(log: [u8], start: Int, mark: Int, name: Int) {
   claim is_call_up_to(log, start, basalt, name)
 }
 
-proof fn indented_call_matches(log: [u8], start: Int, kind: Kind, mark: Int, name: Int) {
-  spec after_mark = mark + if kind == quill { 1 } else { 2 }
+proof fn indented_call_matches(log: [u8], start: Int, style: StyleNumber, mark: Int, name: Int) {
+  spec after_mark = mark + if style == quill { 1 } else { 2 }
 
-  require kind != basalt, 0 <= start < mark, after_mark < name <= log.size
+  require style != basalt, 0 <= start < mark, after_mark < name <= log.size
   require log.skip(start, styles.blanks) == mark, log.skip(after_mark, styles.blanks) == name
-  require is_mark(log.load_le16(mark), kind)
+  require is_mark(log.load_le16(mark), style)
 
-  claim is_call_up_to(log, start, kind, name)
+  claim is_call_up_to(log, start, style, name)
 }
 
 // Where a name of one word ends
@@ -252,29 +252,29 @@ proof fn lane_is_right(reader: CallReader, log: [u8], lane: Int, start: Int, end
   claim reader.is_right(log, lane, start, end)
 
   if reader.is_call_at(lane) and reader.is_read_at(lane) {
-    (kind, name) = (reader.kinds[lane], start + reader.name_offsets[lane])
+    (style, name) = (reader.style_numbers[lane], start + reader.name_offsets[lane])
     (hashed_end, name_end) = (name + reader.hashed_sizes[lane], name + reader.name_sizes[lane])
     stop = hashed_end + Int(name_end != hashed_end)
-    call_is_in_line(log, start, end, kind, name)
+    call_is_in_line(log, start, end, style, name)
     unfold is_end(log, name, (reader.hashed_sizes[lane], reader.name_sizes[lane]))
-    name_is_read(log, start, end, kind, name, stop, name_end)
+    name_is_read(log, start, end, style, name, stop, name_end)
   }
 }
 
-proof fn call_is_in_line(log: [u8], start: Int, end: Int, kind: Kind, name: Int) {
-  require is_text(log, start, end), is_call_up_to(log, start, kind, name)
-  claim start < name <= end and styles.form_of(log[start..end]) == call_form(kind)
+proof fn call_is_in_line(log: [u8], start: Int, end: Int, style: StyleNumber, name: Int) {
+  require is_text(log, start, end), is_call_up_to(log, start, style, name)
+  claim start < name <= end and styles.form_of(log[start..end]) == call_form(style)
   claim not styles.blanks.has(log[name])
-  claim styles.pattern_end(call_form(kind).pattern, log[start..end], 0) == name - start
+  claim styles.pattern_end(call_form(style).pattern, log[start..end], 0) == name - start
 
-  styles.form_is_found(log, start, end, call_form(kind), name)
+  styles.form_is_found(log, start, end, call_form(style), name)
 }
 
 // Nothing ends the name before `stop`, and a ` (` that comes next isn't in a pair.
-spec fn goes_on(log: [u8], name: Int, stop: Int, end: Int, kind: Kind) -> Bool {
+spec fn goes_on(log: [u8], name: Int, stop: Int, end: Int, style: StyleNumber) -> Bool {
   0 <= name <= stop <= end <= log.size - 4
     and has_no_0x(log, name, stop)
-    and if kind == quill {
+    and if style == quill {
       every at in name..stop { not is_likely_line_number(log, at) }
     } else {
       (every at in name..stop {
@@ -299,29 +299,29 @@ proof fn name_is_read(
   log: [u8],
   start: Int,
   end: Int,
-  kind: Kind,
+  style: StyleNumber,
   name: Int,
   stop: Int,
   name_end: Int,
 ) {
   spec hashed_end = stop - Int(stop != name_end)
 
-  require is_text(log, start, end), is_call_up_to(log, start, kind, name)
-  require goes_on(log, name, stop, end, kind), is_address_or_empty(log, stop, name_end)
+  require is_text(log, start, end), is_call_up_to(log, start, style, name)
+  require goes_on(log, name, stop, end, style), is_address_or_empty(log, stop, name_end)
   require name < hashed_end, name_end + 8 <= log.size
-  require ends_name(log.load_le16(hashed_end - 1), stop != name_end, log.load_le64(name_end), kind)
+  require ends_name(log.load_le16(hashed_end - 1), stop != name_end, log.load_le64(name_end), style)
 
   spec left = log[name..hashed_end].trim_end_chars(styles.name_padding)
 
-  require left.last() is some(last) and not may_lack_symbol(last, kind)
+  require left.last() is some(last) and not may_lack_symbol(last, style)
 
-  claim says(log[start..end], call_form(kind), hash_as_written(left))
+  claim says(log[start..end], call_form(style), hash_as_written(left))
 
-  call_is_in_line(log, start, end, kind, name)
-  edges_are_read(log, hashed_end, name_end, kind)
+  call_is_in_line(log, start, end, style, name)
+  edges_are_read(log, hashed_end, name_end, style)
 
   (rest, whole) = (log[name..end], log[name..name_end])
-  if kind == quill {
+  if style == quill {
     line_number_is_first(log, name, name_end, end)
   } else {
     location_is_first(log, name, name_end, end)
@@ -336,16 +336,16 @@ proof fn name_is_read(
   }
 
   prove address_rules.left_of(whole) == left
-  prove if kind == basalt { styles.library_of(rest) is none }
+  prove if style == basalt { styles.library_of(rest) is none }
 }
 
-proof fn edges_are_read(log: [u8], hashed_end: Int, name_end: Int, kind: Kind) {
+proof fn edges_are_read(log: [u8], hashed_end: Int, name_end: Int, style: StyleNumber) {
   require 0 < hashed_end <= name_end <= log.size - 8
   require ends_name(
     log.load_le16(hashed_end - 1),
     hashed_end != name_end,
     log.load_le64(name_end),
-    kind,
+    style,
   )
   claim if hashed_end == name_end {
     log[name_end - 1] > ' ' and log[name_end - 1] != ':'
@@ -355,7 +355,7 @@ proof fn edges_are_read(log: [u8], hashed_end: Int, name_end: Int, kind: Kind) {
 
   claim log[name_end] == '\n'
     or (log[name_end] == '\r' and log[name_end + 1] == '\n')
-    or if kind == quill {
+    or if style == quill {
       appears_at(log, ", line ", name_end)
     } else {
       is_location(log, name_end) and not appears_at(log, " (anonym", name_end)

@@ -41,7 +41,7 @@ spec fn Batch.can_add(self, log: [u8], end: Int) -> Bool {
     and @line_count + @lines.count <= @lines.starts[@lines.count] <= end <= log.size - padding
 }
 
-// `chosen` has every line of the group that's part of a trace, and none that's empty.
+// `chosen` has every one of its 64 lines that's part of a trace, and none that's empty.
 spec fn Batch.can_choose(self, log: [u8], first: Int, chosen: u64) -> Bool {
   0 <= first < @lines.count
     and @count + min(64, @lines.count - first) <= lane_count
@@ -115,7 +115,7 @@ spec fn Batch.is_read(self, log: [u8], entry: Int) -> Bool {
   @has_text(log, entry) and says(@text(log, entry), @forms[entry], @names.hashes[entry])
 }
 
-// Since `before`, all of the group has been tried but for `long_calls` and `others`.
+// Since `before`, the 64 entries from `first` on have been tried but for `long_calls` and `others`.
 spec fn Batch.is_under_way(
   self,
   before: Batch,

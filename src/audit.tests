@@ -30,7 +30,7 @@ test is_counted {
   "1 [] !! Unhandled X"             => true
 }
 
-test "the words are found anywhere in a line, and it's counted once" {
+test "a first line's words are found anywhere in a line, which is counted once" {
   words = each("!! Unhandled", "*** Fatal signal", "Script backtrace:")
   filler = each(" ", "!", "*", "S")
   for size in 0..140 {

@@ -33,7 +33,7 @@ test "the usual calls aren't left to the plain code" {
   expect rig.reads("\t> {name}{address}, line 7")
 }
 
-test "nor are a stripped build's" {
+test "a stripped build's usual calls aren't left to the plain code" {
   var rig = Rig {}
   expect rig.reads("#12 0x7f3a ?? (/usr/lib/a.so){each("", " (pid 7)")}")
 }
@@ -61,7 +61,7 @@ const pieces: List<Str> = [
   " (anonymous namespace)",
 ]
 
-test "so is every call of up to four pieces, in one row or across two" {
+test "every call of up to four pieces, in one row or across two, is read as the plain code would" {
   var rig = Rig {}
   front = each("  at ", "#0 0x4f ", "  > ") + each("", "f", "??", "f".repeat(62))
   each_text(pieces, 4, rest => { _ = rig.reads(front + rest) })

@@ -110,7 +110,7 @@ test "a call's name ends where the rule says, in every line of up to six pieces"
   })
 }
 
-test "so does a kind of error" {
+test "a kind of error ends where the rule says, in every line of up to six pieces" {
   form = each(Form.all.filter(form => form.name_end == :blank))
   each_text(["<", ">", " ", "\t", ":"], 6, rest => {
     text = rest.trim_start()

@@ -42,7 +42,7 @@ test "a line's first bytes show that the usual times are outside" {
   expect rules_out(each(none, "01/05"), "01/06", each("01/06 00:00 [a]", "01/07[a]", "2 [a]"))
 }
 
-test "they never rule out a time that's inside" {
+test "a line's first bytes never rule out a time that's inside" {
   (stem, rest) = (each("", "1".repeat(30)), each("[a]", " [a]", "  [a]"))
   times = ["1", "2", "1 1", "1 2", "1  1", "11", "12", "1Z", "121"].map(time => stem + time)
   for edge in times {

@@ -20,7 +20,7 @@ test "a log whose lines mostly have no source exits with 2" with scenarios {
   expect run(log, known: "") == CommandResult { exit_code: 2, stderr: mostly_untagged }
 }
 
-test "so does one that the window misses" with scenarios {
+test "a log that the window misses exits with 2" with scenarios {
   refused = CommandResult { exit_code: 2, stderr: none_inside }
   expect run("[eu-1] started\n{one_night}", "--since 2027-01-06", known: "") == refused
 }

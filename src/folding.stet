@@ -1,4 +1,5 @@
-// What a fingerprint is the hash of. This is only used in proofs.
+// What a fingerprint is the hash of. The two constants decide how fingerprint.stet folds calls, so
+// changing either can change fingerprints. The rest is only used in proofs.
 
 // The most calls that a cycle of mutual recursion can have, and still be folded.
 pub const max_cycle = 8

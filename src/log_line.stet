@@ -2,8 +2,9 @@
 
 must not panic
 
-// A time is only ever shown, so any mix of these will do. They leave out most letters, so that a
-// bracket in the middle of an untagged line isn't taken for a source.
+// A time is shown, and compared with the window byte by byte, but never parsed. So any mix of these
+// will do. They leave out most letters, so that a bracket in the middle of an untagged line isn't
+// taken for a source.
 // The first test is for `+,-./`, the digits and `:`, which are neighbors in ASCII.
 pub inline fn is_time_char(byte: u8) -> Bool {
   (byte -% '+' < 16) | (byte == ' ') | (byte == 'T') | (byte == 'Z')

@@ -69,7 +69,6 @@ test "a log is read from a file or from standard input" with scenarios {
   })
 }
 
-// The demo has every form of line, so it's also what the damaged logs are made from.
 test "the demo's report is as shown" with scenarios {
   expect run(demo_log) == CommandResult { stdout: demo_report.utf8_lossy() }
 }

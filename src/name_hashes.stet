@@ -8,6 +8,9 @@ import ./addresses { hash_as_written }
 import ./rows
 import ./xxh64 { add_byte, add_half_word, add_word, avalanche, hash_stripes, prime5, stripe_size }
 
+// The most entries in a batch. The scanner only splits off more lines while there's room for all
+// 256 of them (lines.max_count), so the other 64 let a quiet log gather that many entries before
+// they're read. It has to be a multiple of 64, since a mask covers that many lanes.
 pub const lane_count = 320
 
 pub type NameHashes {

@@ -54,11 +54,18 @@ fn next_piece(edit input: io.Reader) -> List<u8>? {
   if piece.is_empty() { none } else { piece }
 }
 
+// A clearing out copies all that's kept and visits every slot, so it waits until enough of the log
+// has been read to pay for both. That's five new bytes for each that was kept, and about a line for
+// each slot. No choice of these changes the answer. Larger ones save time, and take more memory.
+const min_limit = 64 << 10
+const growth_factor = 6
+const bytes_per_slot = 64
+
 fn Stream.add_and_tidy(edit self, piece: [u8]) {
   @add(piece)
 
-  // A clearing out visits every slot and copies what's kept, so it has to be this rare.
-  if @scanned > (64 << 10) + 6 * @kept + 64 * @reassembler.slot_count() { @clear_out() }
+  limit = min_limit + growth_factor * @kept + bytes_per_slot * @reassembler.slot_count()
+  if @scanned > limit { @clear_out() }
 }
 
 fn Stream.add(edit self, piece: [u8]) {

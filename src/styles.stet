@@ -1,6 +1,8 @@
-// The trace styles, as a table of the forms that their lines take. A new style needs only new rows,
-// and a NameEnd if its names end in a new way. quick_call.stet is a shortcut for the three forms of
-// call that are here now, so a change to one of those has to be made there too.
+// The trace styles, as a table of the forms that their lines take. A new style needs a Style, its
+// rows, and a NameEnd if its names end in a new way. Two other places have to be kept in step:
+// - The audit's specs, `is_misplaced` and `has_words_at`, spell out each first line's words, as
+//   plain.tests does. Those words have to be longer than the audit's `gap`.
+// - quick_call.stet is a shortcut for the three forms of call that are here now.
 
 part proofs/styles
 

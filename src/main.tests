@@ -1,5 +1,5 @@
 // These tests run the real main on a simulated machine, to try its options, its input and its
-// output. Those in command/ use the helpers here, and have a file for each other subject.
+// output. Each other subject has a file main_SUBJECT.tests, which uses the helpers here.
 import server/scenarios { CommandResult, run_command, start_command }
 import ./plain
 

@@ -1,6 +1,6 @@
 // Checking a log against the list of known crashes.
 import server/scenarios { CommandResult }
-import ../main { crashes, run, unfinished }
+import ./main { crashes, run, unfinished }
 
 test "each group gets a verdict from the list of known crashes" with scenarios {
   list = """

@@ -1,6 +1,6 @@
 // Reading just the part of a log that `--since` and `--until` give.
 import server/scenarios { CommandResult }
-import ../main { run }
+import ./main { run }
 
 test "a window holds one night of a longer log" with scenarios {
   log = """

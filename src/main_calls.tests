@@ -1,6 +1,6 @@
 // Where a call's name ends, which decides the traces that share a group.
 import server/scenarios { CommandResult }
-import ../main { run }
+import ./main { run }
 
 test "calls that differ after a ` (` in angle brackets are different crashes" with scenarios {
   log = """

@@ -1,6 +1,6 @@
 // Which lines make up a trace, what cuts one short, and how its example is shortened.
 import server/scenarios { CommandResult }
-import ../main { run }
+import ./main { run }
 
 test "ordinary output that goes on with a `_` doesn't close a trace" with scenarios {
   log = """

@@ -1,10 +1,10 @@
 // Compares the command on random logs with a plain version, and with itself.
 import server/scenarios { CommandResult }
-import ../main { run }
-import ../plain
-import ../random_logs
-import ../window { Window }
-import ./refusals { mostly_untagged, none_inside }
+import ./main { run }
+import ./main_refusals { mostly_untagged, none_inside }
+import ./plain
+import ./random_logs
+import ./window { Window }
 
 type SmallCapacity = Int where 1 <= it <= 7
 

@@ -1,6 +1,6 @@
 // Where a kind of error ends, which decides the traces that share a group.
 import server/scenarios { CommandResult }
-import ../main { run }
+import ./main { run }
 
 test "kinds that differ after a space in angle brackets are different crashes" with scenarios {
   log = """

@@ -1,6 +1,6 @@
 // With `--known`, a first line that wasn't read as one needs attention.
 import server/scenarios { CommandResult }
-import ../main { run }
+import ./main { run }
 
 test "misplaced first lines are counted, and need attention" with scenarios {
   log = """

@@ -1,6 +1,6 @@
 // How addresses are taken out of calls and kinds of error.
 import server/scenarios { CommandResult }
-import ../main { run }
+import ./main { run }
 
 test "a call is the same with an address as without, and repeats as one" with scenarios {
   log = """

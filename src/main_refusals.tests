@@ -1,6 +1,6 @@
 // With `--known`, a log that has no trace is refused if it couldn't be checked.
 import server/scenarios { CommandResult }
-import ../main { run }
+import ./main { run }
 
 pub const mostly_untagged =
   "crashes: the log wasn't checked, as more than half of its lines have no source\n"

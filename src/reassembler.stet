@@ -189,7 +189,7 @@ spec fn Reassembler.has_in_guessed_slot(self, log: [u8], batch: Batch, entry: In
 
 // Hands a line to its source's open trace, or else counts it as skipped. For a line that starts a
 // trace, this only clears the way for `start`.
-fn Reassembler.add(edit self, source: Source, slot: SlotId?, step: Step) {
+inline fn Reassembler.add(edit self, source: Source, slot: SlotId?, step: Step) {
   proved require source.name() == step.source()
   proved require if slot is some(id) {
     @pool.is_lent(id) and @pool.name(id) == source.name()

@@ -1,12 +1,46 @@
 # Crash Trace Reassembler
 
-Picks multi-line crash traces out of a log that many servers share, and lists the distinct crashes, each with a count and one shortened example.
+When many servers write to one log, the lines of their crash traces get shuffled together. This command puts each trace back together, and groups the traces that are the same crash. It then lists the distinct crashes, each with a count and one shortened example.
+
+It can also [tell you which crashes need attention](#which-crashes-need-attention), and [check just one night of a longer log](#checking-one-night-of-a-longer-log).
+
+## What a log looks like
+Here is the start of [demo/servers.log](demo/servers.log), in which the servers `eu-1` and `us-2` crash at the same moment:
+
+    08:12:00.101 [eu-1] match 4411 started on Harbor
+    08:12:00.340 [eu-1] !! Unhandled NullTarget: unit 17 has no target
+    08:12:00.340 [us-2] *** Fatal signal SIGSEGV at 0x18
+    08:12:00.341 [eu-1]   at Turret.aim (turret.cn:88)
+    08:12:00.341 [us-2] #0 0x7f3a12c4 Octree::insert+0x4c (libphys.so)
+    08:12:00.341 [us-2] #1 0x7f3a1388 Octree::insert+0x110 (libphys.so)
+    08:12:00.341 [ap-3] player 9 joined
+    08:12:00.342 [eu-1]   at World.tick (world.cn:210)
+    08:12:00.342 [us-2] #2 0x7f3a1388 Octree::insert+0x110 (libphys.so)
+    08:12:00.342 [eu-1] !! Caused by AssetMissing: turret_mk2.mesh
+    08:12:00.342 [eu-1] autosave finished in 12 ms
+    08:12:00.343 [us-2] #3 0x55d01f00 main+0x20 (server)
+    08:12:00.343 [eu-1]   at Assets.load (assets.cn:31)
+    08:12:00.343 [us-2] *** Core dumped
+    08:12:00.344 [eu-1] !! End of trace
+
+Each line is `TIME [SOURCE] TEXT`, where the *source* is the server that wrote it. The time is optional, and is made of digits, spaces and `-+:.,/TZ`. Lines with no source are counted and skipped.
+
+A *trace* has a first line, then any calls and chained causes, and then a closing line. The command knows three styles of trace, whose lines have the forms below. KIND is a kind of error, and NAME is a call's name. Any other text is ordinary output, and is ignored.
+
+| | cinder | basalt | quill |
+|-|-|-|-|
+| First line | `!! Unhandled KIND: …` | `*** Fatal signal KIND …` | `Script backtrace:` |
+| A call | indented `at NAME (…)` | `#3 0x7f3a NAME (…)` | indented `> NAME, line …` |
+| A chained cause | `!! Caused by KIND: …` | `*** While handling KIND …` | `Script raised KIND: …` |
+| Closing line | `!! End of trace` | `*** Core dumped` | `Script stopped by KIND: …` |
+
+## Listing a log's crashes
+From the top of this project, build the command and give it a log:
 
     stet build -o tmp/crashes
     tmp/crashes demo/servers.log
-    tmp/crashes --pool 1 < demo/servers.log
 
-The first run prints [demo/report.txt](demo/report.txt), which begins:
+That prints [demo/report.txt](demo/report.txt), which begins:
 
     28 lines: 3 distinct crashes in 4 whole traces, 1 incomplete trace
 
@@ -17,9 +51,31 @@ The first run prints [demo/report.txt](demo/report.txt), which begins:
         #3 0x55d01f00 main+0x20 (server)
         *** Core dumped
 
-`--pool` is how many sources can be in the middle of a trace at once: 1,024 by default, and up to 1,000,000. When one more begins, the trace that has waited longest for its next line is cut short and listed as `incomplete`, with the reason. So is a trace that's still open when its source begins another, or when the log ends.
+    crash 58c1c248e8501d47 (cinder), seen 1 time
+      example from [eu-1], line 2, at 08:12:00.340:
+        !! Unhandled NullTarget: unit 17 has no target
+          at Turret.aim (turret.cn:88)
+          at World.tick (world.cn:210)
+        !! Caused by AssetMissing: turret_mk2.mesh
+          at Assets.load (assets.cn:31)
+        !! End of trace
 
-It exits with 0 once it has printed a report, 2 for a wrong option, one that's given twice or a log that can't be read, and 3 if the report can't be written. If the report's reader goes away, as `head` does, it ends quietly with 141. With `--known`, 1 takes the place of 0 if a crash needs attention or a first line is misplaced, and a log that wasn't checked gives 2.
+The 16 hex digits are the crash's *fingerprint*, and the traces that share one are a *group*. The first crash was seen twice, because a later trace differs from it only in its addresses, its times and the depth of its recursion. If you name no log, the command reads standard input.
+
+The command follows up to 1,024 sources that are in the middle of a trace at once, each in a slot of its *pool*. `--pool` sets that number, up to 1,000,000. When one more begins, the trace that has waited longest for its next line is cut short and listed as `incomplete`, with the reason. So is a trace that's still open when its source begins another, or when the log ends.
+
+| Exit code | Meaning |
+|-|-|
+| 0 | The report was printed. With `--known`, nothing in it needs attention. |
+| 1 | With `--known`, a crash needs attention or a first line is misplaced. |
+| 2 | An option is wrong or was given twice, or the log can't be read. With `--known`, it can also mean that the list is wrong or can't be read, or that the log wasn't checked. |
+| 3 | The report can't be written. |
+| 141 | The report's reader went away, as `head` does. No message is printed. |
+
+## What you can rely on
+The main steps are proved for any input. Lines from different sources never end up in one trace. Addresses, times and a call that repeats itself don't change a fingerprint. A trace that the pool cuts short is counted as incomplete.
+
+It's only tested that those steps add up to the right report and exit code for a whole log. [How it's checked](#how-its-checked) lists both kinds of rule in full. The rules themselves don't suit every log, so read the [limits](#limits) before you trust a quiet night.
 
 ## Which crashes need attention
 `--known FILE` checks the log against a list of the crashes that you know about:
@@ -41,7 +97,7 @@ Each group gets a verdict, and the first three give exit 1:
 | `unsure` | incomplete, and not listed. Its fingerprint depends on where it was cut |
 | `known` | listed as open, or seen no more times than its number |
 
-The report goes in that order, and within a verdict, the groups that were seen on the most sources come first. With that list, the demo's begins:
+The report goes in that order, and within a verdict, the groups that were seen on the most sources come first. With that list in known.txt, `tmp/crashes --known known.txt demo/servers.log` prints a report that begins:
 
     28 lines: 3 distinct crashes in 4 whole traces, 1 incomplete trace
     1 back, 0 new, 0 worse, 1 unsure, 2 known, 0 not seen
@@ -102,17 +158,8 @@ Lines outside the window that have a trace's form, and aren't read as part of on
 
 The summary's number of lines, its lines with no source, and examples' line numbers still go by the whole log.
 
-## The log
-Each line is `TIME [SOURCE] TEXT`. The time is optional, and is made of digits, spaces and `-+:.,/TZ`. Lines with no source are counted and skipped. These texts make up a trace, and any others are ordinary output:
-
-| | cinder | basalt | quill |
-|-|-|-|-|
-| First line | `!! Unhandled KIND: …` | `*** Fatal signal KIND …` | `Script backtrace:` |
-| A call | indented `at NAME (…)` | `#3 0x7f3a NAME (…)` | indented `> NAME, line …` |
-| A chained cause | `!! Caused by KIND: …` | `*** While handling KIND …` | `Script raised KIND: …` |
-| Closing line | `!! End of trace` | `*** Core dumped` | `Script stopped by KIND: …` |
-
-Each is matched at the start of the text, in whole words, which are made of ASCII letters, digits and `_`. So `!! End of trace at 08:12` is a closing line, and `!! End of tracer rounds` and `!! End of trace_buffer reached` aren't.
+## How traces are read and grouped
+Each form in the table above is matched at the start of a line's text, in whole words, which are made of ASCII letters, digits and `_`. So `!! End of trace at 08:12` is a closing line, and `!! End of tracer rounds` and `!! End of trace_buffer reached` aren't.
 
 The styles are rows of a table in src/styles.stet. A fingerprint covers the style and each KIND and NAME in order, without any addresses in them. A call that repeats straight away counts once.
 
@@ -157,7 +204,7 @@ This rule goes by the characters alone too:
 - **A hex constant is taken for an address,** so `Mask<0x10>` and `Mask<0x20>` are lumped together. An address that's written another way, as in `node0x7f3a` or `job@7f3a`, stays in the name and can split a group.
 - **What's left isn't searched again.** `0@0x1x5` leaves `0x5`, which is kept, though a name that's written as `0x5` leaves nothing.
 
-### Size and speed
+## Size and speed
 A file of 8 MB or more is read in parts, on all cores, whether it's named or given by `< file`. Only the lines of examples are read twice. A pipe is read in order. The report is the same either way.
 
 These times are for 3 GB from 1,000 sources, already in the system's cache, on four cores with AVX-512. The machine was noisy, and with only AVX2 a file takes about a quarter longer. `bench/make_log.py 3000 50` writes the second log.
@@ -182,7 +229,7 @@ If every basalt call has no symbol, and an address in its library, the second lo
 ## How it's checked
 Some rules are proved for any bytes, and the rest are tested. The proofs cover single steps: reading a block of whole lines, adding a line to a trace, counting a trace and joining a file's parts. That these steps make the right report for a whole log is only tested. src/meaning.stet says what a line means to the proofs.
 
-Proved:
+### What is proved
 - **Reading lines.** The scanner finds every line of a block that has a trace's form, once and in order, with its source, its form and its name's hash. No form ends in the middle of a word. No block can crash the scanner or keep it going for ever.
 - **Names.** A kind of error, and a cinder or basalt call's name, end where the rules above say, and a basalt call with no symbol is named by its library. A kind is never cut off inside a pair of angle brackets, and has no space or tab outside one.
 - **Sources.** All of a trace's lines are from one source, and no source has two slots. A trace's fingerprint and example are made from its own lines alone, so nothing is left over from the last trace in its slot.
@@ -202,7 +249,8 @@ Proved:
 
 The proofs assume that the libraries are right, and that work on several cores has a plain loop's result. Apart from the scanner's, they're about runs that don't crash.
 
-Only tested, by examples, against a plain version and a plain model on random logs, and on logs of millions of lines:
+### What is only tested
+These are tested by examples, against a plain version and a plain model on random logs, and on logs of millions of lines:
 - That the lines' forms, and the characters that a time can have, are the ones on this page. The proofs take both from the code.
 - That the options are read correctly, and that every part of the log is read with the window and the pool that you gave.
 - That a file or a pipe is cut into blocks with no line lost or repeated, and that a file's parts begin where lines do.

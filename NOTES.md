@@ -18,7 +18,6 @@
 Names and addresses are as README.md's rules find them. Rule 2 speaks of what follows the name so found, and rule 3 of that name.
 
 ## Other rules
-- Each line is taken to be written whole. If two servers wrote into the middle of each other's lines, nothing here would notice. That goes for a last line with no LF too, so a log that's cut off in `Script stopped by Ques` has a whole trace of the kind `Ques`.
 - A source's ordinary output doesn't end its open trace, join it, or keep its slot alive.
 - Only a first line starts a trace. A call, a cause or a closing line is skipped, and counted in the summary, if its source has no open trace in that style.
 - A source's name is compared byte for byte, and can't be empty or contain `]`.
@@ -26,10 +25,8 @@ Names and addresses are as README.md's rules find them. Rule 2 speaks of what fo
 - The same calls in two styles are two crashes.
 - Incomplete traces are grouped with each other by the lines that were read, whatever cut them short.
 - Recursion is never folded across a cause. Cycles are folded as soon as they repeat, the shortest first.
-- Groups are told apart by a 64-bit hash that isn't cryptographic. Two crashes could collide, by a very small chance or by design, as when a call has the name of a row in the table of forms, such as `cinder_cause`.
 - Whole crashes are listed first, then the commonest, then the one whose example begins earliest. The example is the first trace of its group to end.
 - A file is read up to the size that it had at the start. If it's found to have become shorter, that's a log that can't be read.
-- A large file's examples are read back from it after their traces end. If it's overwritten in place meanwhile, an example may show the new bytes.
 - An example keeps the first three and last three calls under each error, the first two and last two lines that aren't calls, and 160 bytes of each line's text. Its source's name is shown whole. Tabs become two spaces, and other control characters and invalid bytes become U+FFFD.
 - The list's `open` and `fixed` are in lower case only. A CR that no LF follows is part of its line, even at the end of the list, and so is a BOM anywhere but at the very start. A note or a comment can have any bytes.
 - The list has to be named, so `--known -` is refused.

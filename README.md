@@ -135,7 +135,7 @@ A trace in a slightly different layout, such as `08:12 [ERROR] [eu-1] !! Unhandl
 
 If no trace was counted, whole or not, `--known` exits with 2 and prints no report in two cases, even if there are misplaced first lines:
 - More than half of the lines have no source, as in a gzipped log.
-- Otherwise, some lines have both a source and a time, and none of those is inside the window. That can happen if the log ends before the night begins, or if `--since` has a date and the log's times don't. But one time that happens to compare as inside is enough to pass, as `21:00` does with `--since 2027-01-06` and no `--until`.
+- Otherwise, some lines have both a source and a time, and none of those is inside the window. That can happen if the log ends before the night begins, or if `--since` has a date and the log's times don't.
 
 An empty log passes, and so does a night of ordinary output.
 
@@ -161,9 +161,7 @@ The summary's number of lines, its lines with no source, and examples' line numb
 ## How traces are read and grouped
 Each form in the table above is matched at the start of a line's text, in whole words, which are made of ASCII letters, digits and `_`. So `!! End of trace at 08:12` is a closing line, and `!! End of tracer rounds` and `!! End of trace_buffer reached` aren't.
 
-The styles are rows of a table in src/styles.stet. A fingerprint covers the style and each KIND and NAME in order, without any addresses in them. A call that repeats straight away counts once.
-
-So does a cycle of up to eight calls, unless it overlaps another repeat: `c a b a c a b` isn't grouped with `c a b a c a b a b`, which is folded to `c a b`. A longer cycle splits a group at every depth. NOTES.md has the finer rules.
+The styles are rows of a table in src/styles.stet. A fingerprint covers the style and each KIND and NAME in order, without any addresses in them. A call that repeats straight away counts once. So does a cycle of up to eight calls, unless it overlaps another repeat. NOTES.md has the finer rules.
 
 ### Where a call's name ends
 In a cinder or basalt call:
@@ -172,24 +170,17 @@ In a cinder or basalt call:
 
 So `Handler<void (), Audio::mix>::invoke` and `void (anonymous namespace)::load<Mesh>` are whole names. What follows a name is ignored, even if it has parentheses of its own.
 
-The rule goes by the characters alone, so it can't suit every line:
-- **A name can end too early,** which lumps together calls that differ only after that point. That happens at a ` (` of its own outside brackets, as in `run(void (*)())::step`, or after an operator's `>` has closed a template's `<`, as in `Bind<&Ptr::operator->, void (int)>::call`.
-- **A name can end too late,** so that a file or a time becomes part of it and can split a group. That happens when a `<` with no partner in the name finds one after it, as in `Id::operator< (a.so) -> 08:12:01`.
+A quill call's name ends at its first `, line `, or else with the line.
 
 ### Calls with no symbol
 If a basalt call's name ends at a ` (`, and is `??` or nothing once its addresses are out, its library is its name. That runs from this `(` through the first `)`, or else to the line's end, and loses its addresses as any name does. So `?? (a.so+0x4c)` and `0x7f3a (a.so)` are both named `(a.so)`. Folding and `[2 times]` go by that name.
-
-- **Such calls in one library are still lumped,** so one entry can still hide another crash that goes through the same libraries. So are libraries that differ only after a `)` of their own, as in `(Games (x86)/a.so)`.
-- **These crashes' fingerprints have changed,** since earlier versions left the library out. They're `new` until you list them again, even if they were `fixed`, and an old entry that isn't `fixed` is `not seen`.
 
 ### Where a kind of error ends
 In every line that has a KIND, in all three styles:
 - The kind ends at the first space or tab that is outside every pair of angle brackets. If there's none, it ends with the line. Colons at its end are dropped.
 - Pairs are found as for a call's name, from the start of the kind to the end of the line.
 
-So `Result<int, IoError>` and `<host error>` are whole kinds. This rule has the same two limits:
-- **A kind can end too early.** `Out of memory` and `Out of range` are one kind, `Out`, since the line can't tell such a kind from its message. An operator's `>` can close a template's `<` here too.
-- **A kind can end too late,** so that some of its message becomes part of it and can split a group, as in `BadOp<: 08:12:01 -> 3`.
+So `Result<int, IoError>` and `<host error>` are whole kinds.
 
 ### How addresses are taken out
 One rule goes for calls and kinds, in all three styles, once the name's end has been found:
@@ -199,10 +190,42 @@ One rule goes for calls and kinds, in all three styles, once the name's end has 
 
 Two names are the same exactly when what's left is the same, also when repeats are folded, and when an example marks a call `[2 times]`. So `lambda@0x7f3a.run` has the fingerprint of `lambda.run`, and `step +0x4c` that of `step`. Examples show lines as they were written.
 
-This rule goes by the characters alone too:
-- **Only one sign goes.** `operator++0x4c` is `operator+`, and `operator+++0x4c` is `operator++`. A sign that stands apart stays, so `step + 0x4c` is `step +`, and not `step`.
-- **A hex constant is taken for an address,** so `Mask<0x10>` and `Mask<0x20>` are lumped together. An address that's written another way, as in `node0x7f3a` or `job@7f3a`, stays in the name and can split a group.
-- **What's left isn't searched again.** `0@0x1x5` leaves `0x5`, which is kept, though a name that's written as `0x5` leaves nothing.
+## Limits
+### A crash can pass `--known` with exit 0
+- **An unlisted trace that's cut short is only `unsure`.** That happens if a server dies before its closing line. It also happens if only the pool cut the trace, though the log has all of it, and even if the whole crash is listed as fixed. If a report mentions the pool's limit, run again with a larger `--pool`.
+- **A first line that has another line's form isn't misplaced.** `[eu-1]  > !! Unhandled Fault` has a quill call's form, so a log in that layout only shows trace lines outside any open trace.
+- **A missed window can go unnoticed.** One time that happens to compare as inside is enough to pass, as `21:00` does with `--since 2027-01-06` and no `--until`.
+- **One entry covers every crash that shares its group,** as those below do.
+
+### Different crashes can share a group
+- **A cinder or basalt name can end too early.** That happens at a ` (` of its own outside brackets, as in `run(void (*)())::step`, or after an operator's `>` has closed a template's `<`, as in `Bind<&Ptr::operator->, void (int)>::call`.
+- **A quill name ends at its first `, line `.** So `> draw(canvas, line a), line 3` and `> draw(canvas, line b), line 9` are one call.
+- **A kind can end too early.** `Out of memory` and `Out of range` are one kind, `Out`, since the line can't tell such a kind from its message. An operator's `>` can close a template's `<` here too.
+- **A hex constant is taken for an address,** so `Mask<0x10>` and `Mask<0x20>` are one name.
+- **Calls with no symbol are all the same within one library.** So are those in libraries that differ only after a `)` of their own, as in `(Games (x86)/a.so)`.
+- **A line that nearly has a form is dropped unseen.** `!! Caused by: Disk`, `#1 g (a.so)` and `#3 0x55` are ordinary output. They aren't counted as skipped, and their trace is still called whole.
+- **A fingerprint is a 64-bit hash that isn't cryptographic.** Two crashes could collide, by a very small chance or by design, as when a call has the name of a row in the table of forms, such as `cinder_cause`.
+
+### One crash can split into several groups
+- **Ordinary output that has a call's form joins its source's open trace** in that style, as an indented `at 08:12 the gate opened` does.
+- **A name or a kind can end too late,** and take in a file, a time or a message. That happens when a `<` with no partner in it finds one after it, as in `Id::operator< (a.so) -> 08:12:01` or `BadOp<: 08:12:01 -> 3`. It also happens if a call has a tab before its `(`, or has no name, as in `at (a.cn:1) 08:12:01`.
+- **An address that's written another way stays in the name,** as in `node0x7f3a`, `job@7f3a` or `f+0X4C`.
+- **Only one sign goes with an address.** `operator++0x4c` is `operator+`, and `operator+++0x4c` is `operator++`. A sign that stands apart stays, so `step + 0x4c` is `step +`, and not `step`.
+- **What's left of a name isn't searched again.** `0@0x1x5` leaves `0x5`, which is kept, though a name that's written as `0x5` leaves nothing.
+- **Some cycles aren't folded.** One of more than eight calls splits a group at every depth. A shorter one can if it overlaps another repeat: `c a b a c a b` isn't grouped with `c a b a c a b a b`, which is folded to `c a b`.
+
+### A trace can be misread
+- **Each line is taken to be written whole.** Nothing notices if two servers write into the middle of each other's lines. A log that's still being written, and is cut off in `Script stopped by Ques`, has a whole trace of the kind `Ques`.
+- **Two damaged traces can become one.** If a source's trace loses its closing line and its next loses its first line, they make one whole crash. A color code before `!! Unhandled` is enough to lose that line, though `--known` then counts it as misplaced.
+- **Traces can't nest.** A quill trace inside its source's cinder trace makes the cinder one incomplete, though all its lines are there.
+- **Stray bytes at the start of a line take its source away.** Logs that are joined by `cat` can have a BOM there, and one that was rotated by truncating can have NULs. A trace that begins on that line is skipped, and `--known` counts the line as misplaced.
+- **A trace whose first line has no time is counted in every window,** and so on every night.
+
+### Files and memory
+- **Appending to a list with no last LF can lose an entry.** `>> known.txt` joins the first new entry to the last line. If that has a note or is a comment, the entry is lost without warning, and its crash is `new` again.
+- **An old list may not match crashes that have calls with no symbol,** since earlier versions left the library out of their fingerprints. They're `new` until you list them again, even if they were `fixed`, and an old entry that isn't `fixed` is `not seen`.
+- **A file that's overwritten during the run can change counts as well as examples.** The report is then of a mix of the old bytes and the new, with no warning.
+- **Many open traces take a lot of memory, most of all from a pipe.** A million with 30 calls each take 0.7 to 0.8 GB as a file. A pipe can't be read twice, so the lines that examples may need are kept too. The same traces then take 1.7 GB if their lines are short. Other logs have taken 2.6 GB, and 4.5 GB with calls of about 160 bytes.
 
 ## Size and speed
 A file of 8 MB or more is read in parts, on all cores, whether it's named or given by `< file`. Only the lines of examples are read twice. A pipe is read in order. The report is the same either way.
@@ -218,7 +241,7 @@ Reading the file and doing nothing with it takes 0.14 s, and the pipe 2 s. If ne
 
 A part is up to 512 MB. It's read again, on one core, if the pool could have filled there, as when more sources write traces in it than the pool has slots. So for a log with more than 1,024 sources, a larger `--pool` is also faster. A part is read again too if it has over 262,144 trace lines from before their sources' first traces in it.
 
-Without `--known`, memory grows only with the pool, the longest line, the number of distinct crashes and the number of cores, each of which has a pool of its own. `STET_CORES=1` keeps it to one. A million distinct crashes take about 700 MB, and so do a million open traces.
+Without `--known`, memory grows only with the pool, the longest line, the number of distinct crashes and the number of cores, each of which has a pool of its own. `STET_CORES=1` keeps it to one. A million distinct crashes take about 700 MB, and a million open traces [can take several GB](#files-and-memory).
 
 With `--known` and 100,000 entries, the second log above takes 25 to 40% longer, and about 40 MB as a file or 25 MB as a pipe. About half of the extra time goes on looking for misplaced first lines, which adds about a quarter to the first log's. The rest is for each trace, so it shows more if traces are short. A log of nothing but three-line traces, spread evenly over 300,000 pairs of group and source, takes up to about three times as long, and up to 190 MB on four cores. Memory then also grows with the list, and with those pairs, which each part of a file counts for itself. It doesn't grow with the number of traces.
 

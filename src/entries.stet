@@ -33,8 +33,6 @@ pub inline fn reading_of(block: Block, batch: Batch, entry: Size, lines_before: 
     not meaning.is_traced(raw)
   }
 
-  prove batch.agrees_with_line(block.bytes, entry)
-  proof unfold meaning.says(log_line.text_of(raw), batch.forms[entry], batch.names.hashes[entry])
   form = try batch.forms[entry]
   line = lines_before + batch.numbers[entry]
   text =

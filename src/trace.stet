@@ -157,6 +157,7 @@ pub inline fn Trace.add_call(edit self, name_hash: u64, text: Place) {
     meaning.says(log_line.text_of(text.raw), meaning.form_in(text.raw), name_hash)
   claim @lines() == (old self).lines() + [text.raw]
 
+  // One more line in the trace is one more call in its folded words.
   proof if meaning.form_in(text.raw) is some(form) {
     meaning.line_is_folded(@lines(), text.raw, form, name_hash)
   }
